@@ -1,0 +1,34 @@
+// What a deal takes off one set of units, however it was worded.
+
+pub type Money = Decimal(2)
+
+// These bounds are far beyond any shelf, and keep every sum exact.
+pub type Price = Money where 0 <= it <= 1_000_000
+pub type Quantity = Int where 1 <= it <= 1_000_000
+
+type Hundredths = Decimal(2)
+pub type Percent = Hundredths where 0 <= it <= 100
+
+// A deal applies to exactly `quantity` units at a time, which may be different products.
+pub data Deal { quantity: Quantity, reward: Reward }
+
+pub type Reward =
+  | pay(Price)                                // for the units together
+  | save(Price)                               // on the units together
+  | percent_off(Percent, cheapest: Quantity)  // on that many of the units, cheapest first
+
+// Returns what the deal takes off units that have these prices. Half a cent goes to the shopper.
+pub fn Deal.saving(self, prices: [Price]) -> Money {
+  // A deal never adds to the bill, and never pays the shopper.
+  claim 0 <= result <= prices.sum()
+
+  total: Money = prices.sum()
+  match @reward {
+    :pay(amount) => total - min(amount, total)
+    :save(amount) => min(amount, total)
+    :percent_off(percent, cheapest) => {
+      reduced: Money = prices.sorted().first_items(cheapest).sum()
+      reduced.mul_div(percent.units, 100_00, :half_up) else never
+    }
+  }
+}
