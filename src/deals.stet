@@ -6,7 +6,7 @@ pub type Money = Decimal(2)
 pub type Price = Money where 0 <= it <= 1_000_000
 pub type Quantity = Int where 1 <= it <= 1_000_000
 
-type Hundredths = Decimal(2)
+pub type Hundredths = Decimal(2)
 pub type Percent = Hundredths where 0 <= it <= 100
 
 // A deal applies to exactly `quantity` units at a time, which may be different products.

@@ -1,0 +1,56 @@
+import ./deals { Reward }
+
+fn deal(quantity: Quantity, reward: Reward) -> Meaning { :deal(Deal { quantity, reward }) }
+
+test "an amount alone is a regular price" {
+  expect parse(each("$0.99", "0.99", "$.99", "99c", "99¢", "99 cents")) == :regular_price(0.99)
+}
+
+test "so many for an amount" {
+  wording = each("3 for $5", "3/$5.00", "Three for five dollars", " 3  FOR 5.00! ")
+  expect parse(wording) == deal(3, :pay(5))
+}
+
+test "free and reduced units" {
+  wording = each("3 for 2", "3 for the price of 2", "Buy two, get one free")
+  expect parse(wording) == deal(3, :percent_off(100, 1))
+  expect parse("BOGO") == deal(2, :percent_off(100, 1))
+  expect parse("buy 1 get 1 half price") == deal(2, :percent_off(50, 1))
+  expect parse("buy 3 get 2 25% off") == deal(5, :percent_off(25, 2))
+}
+
+test "reductions" {
+  expect parse(each("12.5% off", "save 12.5%")) == deal(1, :percent_off(12.5, 1))
+  expect parse(each("$1 off", "save one dollar")) == deal(1, :save(1))
+  expect parse(each("now $1.49", "Sale 1.49")) == deal(1, :pay(1.49))
+  expect parse("half price") == deal(1, :percent_off(50, 1))
+  expect parse("buy 5 save $5") == deal(5, :save(5))
+  expect parse("buy 6, save 10%") == deal(6, :percent_off(10, 6))
+}
+
+test "what's unclear or out of range is refused" {
+  wording = each(
+    "",
+    "$",
+    ".",
+    "5",
+    "off",
+    "3 for 5",
+    "3 for 3",
+    "0 for $5",
+    "3 for $-5",
+    "3 for $5 on Mondays",
+    "$1.999",
+    "$1e2",
+    "$1,99",
+    "$1000000.01",
+    "0.99c",
+    "101% off",
+    "buy 1 get 0 free",
+    "buy 1000000 get 1 free",
+    "99999999999999999999 for $1",
+  )
+  expect parse(wording) is none
+}
+
+test "no wording crashes the reader" (wording: Text) { _ = parse(wording) }
