@@ -1,0 +1,40 @@
+const bogo = Offer { id: 0, deal: Deal { quantity: 2, reward: :percent_off(100, 1) } }
+const sale = Offer { id: 1, deal: Deal { quantity: 1, reward: :pay(1.50) } }
+
+const coupon = Offer {
+  id: 2,
+  deal: Deal { quantity: 1, reward: :percent_off(10, 1) },
+  layer: 2,
+  excluded: [1],
+}
+
+fn receipt_of(prices: [Price]) -> Receipt {
+  Receipt(prices.map(regular => Item { product: 0, regular, offers: [bogo, sale, coupon] }))
+}
+
+fn Receipt.using(self, offer: Offer, positions: [Size]) -> Receipt {
+  @with_offer(offer, positions) else panic("the offer was refused")
+}
+
+test "a saving is shared by price, and a higher layer starts from what's left" {
+  paired = receipt_of([3.00, 1.00]).using(bogo, [0, 1])
+  expect paired.lines.map(line => line.price) == [2.25, 0.75]
+  expect paired.using(coupon, [0]).total() == 2.77
+}
+
+test "a unit can't count twice in one layer" {
+  paired = receipt_of([2.00, 2.00, 2.00]).using(bogo, [0, 1])
+  expect paired.with_offer(bogo, [1, 2]) is none
+  expect paired.with_offer(bogo, [2, 2]) is none
+  expect paired.using(sale, [2]).total() == 3.50
+}
+
+test "an offer doesn't stack on one that it excludes" {
+  expect receipt_of([2.00]).using(sale, [0]).with_offer(coupon, [0]) is none
+}
+
+test "an offer needs its whole quantity, its own products and a saving" {
+  expect receipt_of([2.00]).with_offer(bogo, [0]) is none
+  expect receipt_of([2.00]).with_offer(Offer { ..sale, id: 9 }, [0]) is none
+  expect receipt_of([1.50]).with_offer(sale, [0]) is none
+}
