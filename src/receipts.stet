@@ -17,6 +17,9 @@ pub fn Offer.excludes(self, other: Offer) -> Bool {
   @layer == other.layer or @excluded.has(other.id) or other.excluded.has(@id)
 }
 
+// Whether using this offer on one unit affects what another unit can get.
+pub fn Offer.links_units(self) -> Bool { @deal.quantity > 1 or @limit is not none }
+
 // One unit of a product, with what the shelf or the checkout offers on it to one shopper on one
 // day.
 pub data Item { product: ProductId, regular: Price, offers: List<Offer> }
@@ -63,7 +66,11 @@ pub fn Line.with_discount(self, offer: Offer, amount: Money) -> Line? {
   claim if result is some(line) { line.item == @item and line.price == @price - amount }
 
   if not @can_take(offer) { return none }
-  Line { item: @item, discounts: @discounts + [Discount { offer, amount }], price: @price - amount }
+  Line {
+    item: @item,
+    discounts: copy @discounts + [Discount { offer, amount }],
+    price: @price - amount,
+  }
 }
 
 // There's a line for each unit.

@@ -1,0 +1,171 @@
+// Finds the cheapest way to use overlapping offers on a basket.
+//
+// The search takes the offers a layer at a time, and tries every way of using each. Two receipts
+// whose undecided units are alike have the same future, so it keeps only the cheaper one.
+import ./deals { Price }
+import ./receipts { Item, Line, ListingId, Offer, ProductId, Receipt }
+
+// The choices grow exponentially with the basket, so past this many lines of draft receipts, which
+// take a few seconds, we refuse to give a total.
+const default_max_work = 20_000_000
+
+pub data TooManyChoices {}
+
+// Lines with equal keys are interchangeable. The order of keys also decides who gets an odd cent.
+type LineKey = (ProductId, Price, List<ListingId>)
+
+fn key_of(line: Line) -> LineKey {
+  (line.item.product, line.price, line.discounts.map(discount => discount.offer.id))
+}
+
+// Whether what's best for this unit may still depend on the others.
+fn is_undecided(line: Line, remaining: [Offer]) -> Bool {
+  remaining.any(offer => offer.links_units() and line.can_take(offer))
+}
+
+// Gives a unit the best stack of those offers that it can use on its own.
+fn best_alone(line: Line, offers: [Offer]) -> Line {
+  claim result.item == line.item
+
+  var best = copy line
+  for at, offer in offers {
+    if offer.links_units() or not line.can_take(offer) { continue }
+    saving = offer.deal.saving([line.price])
+    if saving == 0 { continue }
+    reduced = best_alone(line.with_discount(offer, saving) else never, offers[at + 1..])
+    if reduced.price < best.price { best = reduced }
+  }
+
+  best
+}
+
+// Gives each unit its final price if that no longer depends on the others, and returns the rest.
+fn settle(edit lines: [Line], remaining: [Offer]) -> List<LineKey> {
+  claim every at in 0..lines.size { lines[at].item == (old lines)[at].item }
+
+  var undecided = List<LineKey>()
+  for edit line in lines {
+    if is_undecided(line, remaining) {
+      undecided.push(key_of(line))
+    } else if remaining.any(offer => line.can_take(offer)) {
+      line = best_alone(line, remaining)
+    }
+  }
+
+  undecided.sort()
+  undecided
+}
+
+// The cheapest receipt so far for each set of undecided units.
+type Drafts = Map<List<LineKey>, Receipt>
+
+spec fn are_for(drafts: Drafts, items: [Item]) -> Bool {
+  every _, receipt in drafts { receipt.is_for(items) }
+}
+
+fn keep_if_cheapest(edit drafts: Drafts, take receipt: Receipt, remaining: [Offer]) {
+  claim every items: List<Item> {
+    if are_for(old drafts, items) and (old receipt).is_for(items) { are_for(drafts, items) }
+  }
+
+  undecided = settle(edit receipt.lines, remaining)
+  if drafts.get(undecided) is some(rival) and rival.total() <= receipt.total() { return }
+  drafts[undecided] = receipt
+}
+
+// Visits each way to fill `chosen` up to `size` positions, but only one of those that differ by
+// interchangeable lines. The candidates are sorted.
+fn each_choice<E>(candidates: [(LineKey, Size)], size: Int, visit: fn([Size]) fails E) {
+  var chosen = List<Size>(), next = 0
+  loop {
+    if chosen.size == size {
+      visit(chosen.map(at => candidates[at].1))
+    } else if candidates.size - next >= size - chosen.size {
+      chosen.push(next)
+      next += 1
+      continue
+    }
+
+    last = chosen.pop() else return
+    next = candidates.partition_point(candidate => candidate.0 <= candidates[last].0)
+  }
+}
+
+fn candidates_for(offer: Offer, receipt: Receipt) -> List<(LineKey, Size)> {
+  var candidates = List<(LineKey, Size)>()
+  for at, line in receipt.lines {
+    if line.can_take(offer) { candidates.push((key_of(line), at)) }
+  }
+
+  candidates.sort()
+  candidates
+}
+
+// Tries the first of the offers on each draft, every number of times up to its limit.
+fn try_first_offer(
+  take drafts: Drafts,
+  offers: [Offer],
+  edit work_left: Int,
+  items: ProofOnly<List<Item>>,
+) -> Drafts {
+  proved require are_for(drafts, items)
+  claim if succeeds { are_for(result, items) }
+
+  offer = offers[0]
+  var finished: Drafts = Map(), uses = 0
+  while not drafts.is_empty() {
+    invariant are_for(drafts, items) and are_for(finished, items)
+
+    var used_again: Drafts = Map()
+    for _, receipt in drafts {
+      invariant are_for(used_again, items) and are_for(finished, items)
+
+      keep_if_cheapest(edit finished, receipt, offers[1..])
+      if offer.limit == uses { continue }
+      each_choice(candidates_for(offer, receipt), offer.deal.quantity, positions => {
+        invariant are_for(used_again, items)
+
+        work_left -= receipt.lines.size
+        if work_left < 0 { fail TooManyChoices {} }
+        if receipt.with_offer(offer, positions) is some(reduced) {
+          keep_if_cheapest(edit used_again, reduced, offers)
+        }
+      })
+    }
+
+    drafts = used_again
+    uses += 1
+  }
+
+  finished
+}
+
+// Returns the offers that the basket has enough units for, lowest layer first. Within a layer,
+// those that link units go first, so that the others are left to `best_alone`.
+fn usable_offers(items: [Item]) -> List<Offer> {
+  var offers = List<Offer>()
+  for item in items {
+    for offer in item.offers { offers.push_unique(offer) }
+  }
+
+  offers.retain(offer => items.count(item => item.offers.has(offer)) >= offer.deal.quantity)
+  offers.sort_by(offer => (offer.layer, not offer.links_units(), offer.id))
+  offers
+}
+
+// Returns a receipt with the lowest total that the offers allow. Items of one product must be
+// equal.
+pub fn cheapest(items: [Item], max_work: Int = default_max_work) -> Receipt {
+  claim if succeeds { result.is_for(items) }
+
+  offers = usable_offers(items)
+  var drafts: Drafts = Map(), work_left = max_work
+  keep_if_cheapest(edit drafts, Receipt(items), offers)
+  for at in 0..offers.size {
+    invariant are_for(drafts, items)
+
+    drafts = try_first_offer(drafts, offers[at..], edit work_left, proof_only(items))
+  }
+
+  drafts.swap_remove([]) else panic("no unit is undecided after the last offer")
+}

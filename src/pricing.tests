@@ -1,0 +1,138 @@
+import random
+import ./deals { Deal, Money, Quantity, Reward }
+
+fn offer_of(id: ListingId, quantity: Quantity, reward: Reward) -> Offer {
+  Offer { id, deal: Deal { quantity, reward } }
+}
+
+fn total_of(count: Size, regular: Price, offers: [Offer]) -> Money {
+  cheapest(List.filled(count, Item { product: 0, regular, offers })).total()
+}
+
+expect cheapest([]).total() == 0
+
+test "units left over from a multi-buy get the next best price" {
+  offers = [offer_of(0, 3, :pay(5)), offer_of(1, 1, :save(0.10))]
+  expect total_of(7, 1.99, offers) == 11.89
+}
+
+test "the largest saving isn't always part of the cheapest mix" {
+  expect total_of(4, 2.00, [offer_of(0, 3, :pay(4.50)), offer_of(1, 2, :pay(3))]) == 6
+}
+
+test "a limited offer goes to the units that save most" {
+  offers = [Offer { ..offer_of(0, 1, :percent_off(50, 1)), limit: 1 }]
+  items = [Item { product: 0, regular: 2, offers }, Item { product: 1, regular: 6, offers }]
+  expect cheapest(items).total() == 5
+}
+
+test "a smaller offer wins if only it stacks" {
+  coupon = Offer { ..offer_of(2, 2, :save(1)), layer: 2, excluded: [0] }
+  offers = [offer_of(0, 1, :save(0.60)), offer_of(1, 1, :save(0.20)), coupon]
+  expect total_of(3, 2.00, offers) == 4.00
+}
+
+test "a search that runs out of work gives no total" {
+  items = List.filled(6, Item { product: 0, regular: 2, offers: [offer_of(0, 2, :pay(3))] })
+  expect cheapest(items, max_work: 17) fails TooManyChoices {}
+  expect cheapest(items, max_work: 18).total() == 9
+}
+
+// The model tries every subset of the units for every use of every offer, in plain cents.
+type Unit { product: Int, cents: Int, offered: List<ListingId>, used: List<ListingId> }
+
+fn model_saving(reward: Reward, prices: [Int]) -> Int {
+  match reward {
+    :pay(amount) => max(prices.sum() - amount.units, 0)
+    :save(amount) => min(prices.sum(), amount.units)
+    :percent_off(percent, count) => (prices.sorted()[..count].sum() * percent.units + 5000) / 10_000
+  }
+}
+
+fn model_qualifies(unit: Unit, offer: Offer, offers: [Offer]) -> Bool {
+  unit.offered.has(offer.id) and unit.used.all(id => {
+    offers[id].layer != offer.layer
+      and not offers[id].excluded.has(offer.id)
+      and not offer.excluded.has(id)
+  })
+}
+
+// Shares the saving by price. Odd cents go to the largest remainders, and then in catalog order.
+fn model_use(take units: List<Unit>, group: [Int], offer: Offer) -> List<Unit>? {
+  prices = group.map(at => units[at].cents)
+  saving = model_saving(offer.deal.reward, prices)
+  if saving == 0 { return none }
+  whole = prices.sum()
+  odd_cents = saving - prices.sum(price => saving * price / whole)
+  ranked = group.sorted_by(at => {
+    (-(saving * units[at].cents % whole), units[at].product, units[at].cents, copy units[at].used)
+  })
+
+  for rank, at in ranked {
+    units[at].cents -= saving * units[at].cents / whole + (if rank < odd_cents { 1 } else { 0 })
+    units[at].used.push(offer.id)
+  }
+
+  units
+}
+
+// The offers are in order of layer, and each one's id is its position.
+fn model_total(units: [Unit], offers: [Offer], id: Int = 0, uses: Int = 0) -> Int {
+  offer = offers.get(id) else return units.sum(unit => unit.cents)
+  var best = model_total(units, offers, id + 1)
+  if offer.limit is some(limit) and uses >= limit { return best }
+  for subset in 0..(1 << units.size) {
+    group = List.filled_by(units.size, at => Int(at)).filter(at => ((subset >> at) & 1) == 1)
+    if group.size != offer.deal.quantity { continue }
+    if not group.all(at => model_qualifies(units[at], offer, offers)) { continue }
+    after = model_use(units, group, offer) else continue
+    best = min(best, model_total(after, offers, id, uses + 1))
+  }
+
+  best
+}
+
+fn random_offers(edit rng: random.Rng) -> List<Offer> {
+  var offers = List<Offer>(), layer = 1
+  for id in 0..rng.below(6) {
+    quantity = 1 + rng.below(3)
+    reward: Reward = match rng.below(3) {
+      0 => :pay(Money.units(rng.below(250 * quantity)))
+      1 => :save(Money.units(rng.below(150)))
+      else => :percent_off(deals.Hundredths(5 * rng.below(21)), 1 + rng.below(quantity))
+    }
+
+    layer += rng.below(2)
+    excluded: List<ListingId> = [rng.below(12)]
+    offers.push(Offer {
+      ..offer_of(id, quantity, reward),
+      limit: Quantity.of(rng.below(6) - 3),
+      layer,
+      excluded,
+    })
+  }
+
+  offers
+}
+
+test "the search finds the same total as trying everything" (seed: u64) {
+  var rng = random.new(seed)
+  for _ in 0..10 {
+    offers = random_offers(edit rng)
+    products = List.filled_by(3, product => Item {
+      product,
+      regular: Money.units(rng.below(5) * 83),
+      offers: offers.filter(_ => rng.below(4) > 0),
+    })
+
+    items = List.filled_by(rng.below(6), _ => products[rng.below(3)])
+    units = items.map(item => Unit {
+      product: item.product,
+      cents: item.regular.units,
+      offered: item.offers.map(offer => offer.id),
+      used: [],
+    })
+
+    expect cheapest(items).total().units == model_total(units, offers)
+  }
+}
