@@ -1,0 +1,127 @@
+// A price book is one side's account of what things cost: the shelf's labels, or the checkout's
+// rules. Both sides are priced by the same code.
+import time { Date }
+import ./deals { Price }
+import ./pricing
+import ./receipts { Item, ListingId, Offer, ProductId, Receipt }
+
+// The day of a purchase, and the loyalty card that the shopper shows, if any.
+pub data Visit { date: Date, card: Text? = none }
+
+pub type Terms = regular_price(Price) | offer(Offer)
+
+// A label or a rule.
+pub data Listing {
+  name: Text,
+  line_number: Size,
+  wording: Text,
+  terms: Terms,
+  products: Set<ProductId>,
+  starts: Date? = none,
+  ends: Date? = none,
+  cards: List<Text> = [],  // any one will do, and if there are none it's for everyone
+}
+
+pub fn Listing.runs_on(self, date: Date) -> Bool {
+  (@starts else date) <= date and date <= (@ends else date)
+}
+
+pub fn Listing.accepts(self, card: Text?) -> Bool {
+  @cards.is_empty() or (card is some(shown) and @cards.has(shown))
+}
+
+spec fn is_due(listing: Listing, product: ProductId, visit: Visit) -> Bool {
+  if listing.starts is some(first_day) and visit.date < first_day { return false }
+  if listing.ends is some(last_day) and last_day < visit.date { return false }
+  if listing.cards.size > 0 and not (visit.card is some(card) and listing.cards.has(card)) {
+    return false
+  }
+
+  listing.products.has(product)
+}
+
+pub type Book {
+  pub readonly listings: List<Listing>,
+  catalog_prices: List<Price>,
+  listings_by_product: List<List<ListingId>>,
+}
+  claim every product, ids in @listings_by_product {
+    every id in ids { id < @listings.size and @listings[id].products.has(product) }
+  }
+
+pub fn Book.new(take listings: List<Listing>, take catalog_prices: List<Price>) -> Book {
+  var listings_by_product = List.filled(catalog_prices.size, List<ListingId>())
+  for id, listing in listings {
+    for product in listing.products { listings_by_product[product].push(id) }
+  }
+
+  Book { listings, catalog_prices, listings_by_product }
+}
+
+// Returns the listings that name the product, whatever their dates and cards.
+pub fn Book.covering(self, product: ProductId) -> [ListingId] { @listings_by_product[product] }
+
+fn Book.in_force(self, product: ProductId, visit: Visit) -> List<ListingId> {
+  claim every id in result {
+    id < @listings.size and is_due(@listings[id], product, visit)
+  }
+
+  @covering(product)
+    .filter(id => @listings[id].runs_on(visit.date) and @listings[id].accepts(visit.card))
+}
+
+// Returns the lowest regular price that's listed, and its listing, or else the catalog's price.
+pub fn Book.regular_price(self, product: ProductId, visit: Visit) -> (Price, ListingId?) {
+  var listed = List<(Price, ListingId)>()
+  for id in @in_force(product, visit) {
+    if @listings[id].terms is :regular_price(price) { listed.push((price, id)) }
+  }
+
+  (price, id) = listed.min() else return (@catalog_prices[product], none)
+  (price, id)
+}
+
+pub spec fn Book.grants(self, offer: Offer, product: ProductId, visit: Visit) -> Bool {
+  any listing in @listings {
+    listing.terms == :offer(offer) and is_due(listing, product, visit)
+  }
+}
+
+pub fn Book.item(self, product: ProductId, visit: Visit) -> Item {
+  claim result.product == product
+  claim every offer in result.offers { @grants(offer, product, visit) }
+
+  var offers = List<Offer>()
+  for id in @in_force(product, visit) {
+    if @listings[id].terms is :offer(offer) { offers.push(offer) }
+  }
+
+  Item { product, regular: @regular_price(product, visit).0, offers }
+}
+
+// Prices a basket, which has an entry for each unit.
+pub fn Book.ring_up(self, basket: [ProductId], visit: Visit) -> Receipt {
+  // Each unit is charged exactly once.
+  claim if succeeds {
+    result.lines.map(line => line.item.product) == basket.sorted()
+  }
+
+  // An offer is only given on its products, on its dates and with its card.
+  claim if succeeds {
+    every line in result.lines {
+      every discount in line.discounts { @grants(discount.offer, line.item.product, visit) }
+    }
+  }
+
+  pricing.cheapest(basket.sorted().map(product => @item(product, visit)))
+}
+
+// Two orders of scanning give the same receipt, or are both refused.
+pub fn scanning_order_is_ignored(book: Book, a: [ProductId], b: [ProductId], visit: Visit) -> Bool {
+  proved require is_permutation(a, b)
+  claim result
+
+  first: Receipt? = some(book.ring_up(a, visit)) catch pricing.TooManyChoices(_) { none }
+  second: Receipt? = some(book.ring_up(b, visit)) catch pricing.TooManyChoices(_) { none }
+  first == second
+}
