@@ -30,7 +30,7 @@ fn Catalog.add(edit self, row: Row) {
   product = @products.size
   @skus[name_key(sku)] = product
   @products.push(Product { sku, name: row.cell("name"), price })
-  for group in row.list("groups") {
+  for group in sheets.entries(row.cell("groups")) {
     if @find_sku(group) is not none { fail row.mistake("the group \"{group}\" is also a SKU") }
     @groups.get_or_insert(name_key(group), []).push(product)
   }

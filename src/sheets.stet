@@ -22,11 +22,8 @@ pub fn Row.required(self, column: Str) -> Text {
 }
 
 // Returns the entries of a cell such as "yogurt; dairy".
-pub fn Row.list(self, column: Str) -> List<Text> {
-  @cell(column)
-    .split(';')
-    .map(entry => Text(unicode.trim(entry)))
-    .filter(entry => not entry.is_empty())
+pub fn entries(cell: Str) -> List<Text> {
+  cell.split(';').map(entry => Text(unicode.trim(entry))).filter(entry => not entry.is_empty())
 }
 
 // Returns none for a blank cell. `expected` describes what `parse` accepts.

@@ -1,0 +1,51 @@
+import ./deals { Deal }
+
+const products = "sku,name,price,groups\nA,,2,yogurt\nB,,2,yogurt\nC,,2,yogurt\nD,,2,"
+const header = "id,products,offer,starts,ends,loyalty,limit,layer,excludes\n"
+
+fn listings_of(rows: Str) -> List<Listing> {
+  parse(header + rows, catalog.parse(products)).listings
+}
+
+fn mistake_in(row: Str) -> Text {
+  _ = listings_of("L1,A,$1,,,,,,\n{row}") catch invalid {
+    return "{invalid.line_number}: {invalid.message}"
+  }
+
+  "accepted"
+}
+
+test "every column is read" {
+  listings = listings_of(
+    "L1,yogurt; D except B; C,3/$5,2027-01-04,2027-01-10,Silver; Gold,2,3,l2\nL2,A,$1.89,,,No,,,"
+  )
+
+  deal = Deal { quantity: 3, reward: :pay(5) }
+  expect listings[0] == Listing {
+    name: "L1",
+    line_number: 2,
+    wording: "3/$5",
+    terms: :offer(Offer { id: 0, deal, limit: 2, layer: 3, excluded: [1] }),
+    products: Set.of([0, 3]),
+    starts: Date.of(2027, 1, 4),
+    ends: Date.of(2027, 1, 10),
+    cards: ["silver", "gold"],
+  }
+
+  expect listings[1].terms == :regular_price(1.89) and listings[1].cards.is_empty()
+}
+
+test "a mistake is reported with its line" {
+  expect mistake_in("l1,A,$1,,,,,,") == `3: the id "l1" is used twice`
+  expect mistake_in("L2,kefir,$1,,,,,,") == `3: no SKU or group is named "kefir"`
+  expect mistake_in("L2,A except yogurt,$1,,,,,,") == "3: it covers no products"
+  expect mistake_in("L2,A,bargain,,,,,,").starts_with(`3: can't understand "bargain"`)
+  expect mistake_in("L2,A,$1,2027-02-30,,,,,")
+    == `3: starts must be a date such as 2027-01-31, not "2027-02-30"`
+  expect mistake_in("L2,A,$1,2027-02-02,2027-02-01,,,,") == "3: it ends before it starts"
+  expect mistake_in("L2,A,bogo,,,,0,,")
+    == `3: limit must be a whole number from 1 to 1000000, not "0"`
+  expect mistake_in("L2,A,bogo,,,,,,L3") == `3: it excludes "L3", which isn't an id in this file`
+  expect mistake_in("L2,A,$1,,,,2,,")
+    == `3: a regular price has no limit, layer or excludes: for a sale, write "now $1.00"`
+}
