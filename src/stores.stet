@@ -1,0 +1,17 @@
+// A store's three files, once they're read.
+import ./books { Book }
+import ./catalog { Catalog }
+
+pub table Side | title: Str | noun: Str {
+  shelf        | "Shelf"    | "label"
+  checkout     | "Checkout" | "rule"
+}
+
+pub data Store { catalog: Catalog, shelf: Book, checkout: Book }
+
+pub fn Store.book(self, side: Side) -> read Book {
+  match side {
+    :shelf => @shelf
+    :checkout => @checkout
+  }
+}
