@@ -1,7 +1,6 @@
 import random
 import ./deals { Deal, Money }
-
-fn january(day: Int) -> Date { Date.of(2027, 1, day) else panic("that's a date") }
+import ./fixtures { january }
 
 fn listing_of(take terms: Terms, products: [ProductId]) -> Listing {
   Listing { name: "L", line_number: 2, wording: "", terms, products: Set.of(products) }

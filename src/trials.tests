@@ -1,0 +1,40 @@
+import ./fixtures { january, store_of }
+
+// Returns the products and size of each trial, after the four of single products.
+fn mixed_trials(labels: [Str], rules: [Str]) -> Text {
+  trials = plan(store_of(labels, rules), Visit { date: january(1) }).keys()
+  trials[4..]
+    .map(trial => "{trial.pairs.map(pair => pair.shelf.product)} x {trial.max_size}")
+    .join("; ")
+}
+
+fn baskets_of(effort: Effort) -> (Text, Bool) {
+  store = store_of(["L1,all,3 for $5"], ["R1,A,$1 off"])
+  trial = plan(store, Visit { date: january(1) }).keys()[4]
+  var baskets = List<Text>()
+  is_complete = trial.each_basket(effort, basket => baskets.push(basket.map(at => "{at}").join("")))
+  (baskets.join(" "), is_complete)
+}
+
+test "offers on the same products share a trial, with one product of each kind" {
+  expect mixed_trials(["L1,all,3 for $5"], ["R1,all,3 for 2"]) == "[0, 3] x 3"
+}
+
+test "a product that one side leaves out is a kind of its own" {
+  expect mixed_trials(["L1,A;B;C,3 for $5"], ["R1,A;B,3 for $5"]) == "[0, 2] x 3; [0] x 3"
+}
+
+test "a trial goes one use past a limit" {
+  expect mixed_trials(["L1,A,3 for $3"], ["R1,A,now $1,4"]) == "[0] x 3; [0] x 7"
+}
+
+test "every basket is tried, smallest first" {
+  expect baskets_of(Effort { max_baskets: 19 })
+    == ("0 1 2 00 01 02 11 12 22 000 001 002 011 012 022 111 112 122 222", true)
+}
+
+test "a trial that's cut down says so" {
+  expect baskets_of(Effort { max_baskets: 18 })
+    == ("0 1 2 00 01 02 11 12 22 000 111 222 001 112", false)
+  expect baskets_of(Effort { max_items: 2 }) == ("0 1 2 00 01 02 11 12 22", false)
+}
