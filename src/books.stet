@@ -30,6 +30,14 @@ pub fn Listing.accepts(self, card: Text?) -> Bool {
   @cards.is_empty() or (card is some(shown) and @cards.has(shown))
 }
 
+pub fn Listing.is_in_force(self, visit: Visit) -> Bool {
+  @runs_on(visit.date) and @accepts(visit.card)
+}
+
+pub fn Listing.offer(self) -> read Offer? {
+  if @terms is :offer(offer) { offer } else { none }
+}
+
 spec fn is_due(listing: Listing, product: ProductId, visit: Visit) -> Bool {
   if listing.starts is some(first_day) and visit.date < first_day { return false }
   if listing.ends is some(last_day) and last_day < visit.date { return false }
@@ -66,8 +74,7 @@ fn Book.in_force(self, product: ProductId, visit: Visit) -> List<ListingId> {
     id < @listings.size and is_due(@listings[id], product, visit)
   }
 
-  @covering(product)
-    .filter(id => @listings[id].runs_on(visit.date) and @listings[id].accepts(visit.card))
+  @covering(product).filter(id => @listings[id].is_in_force(visit))
 }
 
 // Returns the lowest regular price that's listed, and its listing, or else the catalog's price.

@@ -7,6 +7,10 @@ pub table Side | title: Str | noun: Str {
   checkout     | "Checkout" | "rule"
 }
 
+pub fn Side.other(self) -> Side {
+  if self == :shelf { :checkout } else { :shelf }
+}
+
 pub data Store { catalog: Catalog, shelf: Book, checkout: Book }
 
 pub fn Store.book(self, side: Side) -> read Book {

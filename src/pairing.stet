@@ -1,0 +1,70 @@
+// Pairs labels with rules by the products they cover. This only serves to explain a disagreement:
+// whether there is one is decided by pricing baskets.
+import ./books { Listing, Visit }
+import ./deals { Deal, Price }
+import ./receipts { ListingId, ProductId }
+import ./stores { Side, Store }
+
+// A label and a rule are twins if they share a product and a day, and save as much on each unit.
+pub type Pairing { twins: Map<(Side, ListingId), Set<ListingId>> }
+
+fn share_a_day(a: Listing, b: Listing) -> Bool { not ends_before(a, b) and not ends_before(b, a) }
+
+fn ends_before(a: Listing, b: Listing) -> Bool {
+  a.ends is some(last_day) and b.starts is some(first_day) and last_day < first_day
+}
+
+fn save_alike(a: Deal, b: Deal, price: Price) -> Bool {
+  if a == b { return true }
+  by_a = i128(a.saving(List.filled(a.quantity, price)).units)
+  by_b = i128(b.saving(List.filled(b.quantity, price)).units)
+  by_a > 0 and by_a * b.quantity == by_b * a.quantity
+}
+
+fn are_twins(label: Listing, rule: Listing, price: Price) -> Bool {
+  label.offer() is some(a)
+    and rule.offer() is some(b)
+    and share_a_day(label, rule)
+    and save_alike(a.deal, b.deal, price)
+}
+
+pub fn Pairing.new(store: Store) -> Pairing {
+  var twins = Map<(Side, ListingId), Set<ListingId>>()
+  for id, product in store.catalog.products {
+    for label in store.shelf.covering(id) {
+      for rule in store.checkout.covering(id) {
+        if are_twins(store.shelf.listings[label], store.checkout.listings[rule], product.price) {
+          twins.get_or_insert((:shelf, label), Set()).add(rule)
+          twins.get_or_insert((:checkout, rule), Set()).add(label)
+        }
+      }
+    }
+  }
+
+  Pairing { twins }
+}
+
+pub fn Pairing.twins_of(self, side: Side, id: ListingId) -> List<ListingId> {
+  if @twins.get((side, id)) is some(twins) { twins.keys() } else { [] }
+}
+
+// Returns the offers that `side` makes on any of these products with no twin in force. One of them
+// may be the other side's offer with the wrong amount.
+pub fn Pairing.unpaired(
+  self,
+  store: Store,
+  side: Side,
+  products: [ProductId],
+  visit: Visit,
+) -> List<ListingId> {
+  book = store.book(side)
+  others = store.book(side.other()).listings
+  var ids = Set<ListingId>()
+  for product in products { ids.extend(book.covering(product)) }
+
+  ids.keys().filter(id => {
+    book.listings[id].offer() is not none
+      and book.listings[id].is_in_force(visit)
+      and not @twins_of(side, id).any(twin => others[twin].is_in_force(visit))
+  })
+}

@@ -1,0 +1,28 @@
+import ./fixtures { january, store_of }
+
+test "twins share a product and save as much, whatever their wording" {
+  pairing = Pairing(
+    store_of(
+      ["L1,A;B,bogo"],
+      ["R1,B;C,2 for $2", "R2,A,half price", "R3,C,bogo", "R4,A,2 for $3", "R5,A,$1"],
+    )
+  )
+  expect pairing.twins_of(:shelf, 0).sorted() == [0, 1]
+  expect pairing.twins_of(:checkout, 1) == [0]
+}
+
+test "last week's rule isn't the twin of this week's label" {
+  store = store_of(
+    ["L1,A,bogo,,,,,2027-01-08"],
+    ["R1,A,bogo,,,,,,2027-01-07", "R2,A,bogo,,,,,,2027-01-08"],
+  )
+  expect Pairing(store).twins_of(:shelf, 0) == [1]
+}
+
+test "a rule is unpaired if it's in force and its label isn't" {
+  store = store_of(
+    ["L1,A,bogo", "L2,A,$0.10 off,,,,member"],
+    ["R1,A,bogo", "R2,A,$0.10 off", "R3,A,3 for 2,,,,member", "R4,B,3 for 2"],
+  )
+  expect Pairing(store).unpaired(store, :checkout, [0], Visit { date: january(1) }) == [1]
+}
