@@ -6,8 +6,9 @@ import ./pricing
 import ./receipts { Item, ListingId, Offer }
 import ./stores { Side, Store }
 
-// How a label or a rule falls short of the other side's offer.
-pub type Gap = dates | card | products | limit | amount
+// How a label or a rule falls short of the other side's offer. With any gap but the first, it
+// covers all the units in question.
+pub type Gap = products | dates | card | limit | amount
 
 pub type Verdict = honored(ListingId) | falls_short(ListingId, Gap) | unmatched
 
@@ -21,9 +22,9 @@ fn total_with_only(offer: Offer, items: [Item]) -> Money {
 
 fn gaps_in(listing: Listing, promise: Promise, visit: Visit) -> List<Gap> {
   var gaps = List<Gap>()
+  if not promise.given.all(item => listing.products.has(item.product)) { gaps.push(:products) }
   if not listing.runs_on(visit.date) { gaps.push(:dates) }
   if not listing.accepts(visit.card) { gaps.push(:card) }
-  if not promise.given.all(item => listing.products.has(item.product)) { gaps.push(:products) }
   if not gaps.is_empty() { return gaps }
 
   offer = listing.offer() else panic("only offers are paired")

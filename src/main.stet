@@ -77,16 +77,13 @@ fn price(store: Store, skus: [Text], options: PriceOptions) -> Outcome {
     card: options.card.map(name => known_card(store, name)),
   }
 
-  (shelf, checkout) = (
-    store.shelf.ring_up(basket, visit),
-    store.checkout.ring_up(basket, visit),
-  ) catch pricing.TooManyChoices(_) {
+  comparison = store.compare(basket, visit) catch pricing.TooManyChoices(_) {
     fail Refusal { message: "this basket's offers combine in too many ways: try a smaller one" }
   }
 
   Outcome {
-    output: report.itemized(store, :shelf, shelf) + report.itemized(store, :checkout, checkout),
-    agrees: shelf.total() == checkout.total(),
+    output: Side.all.map(side => report.itemized(store, side, comparison.receipt(side))).join(""),
+    agrees: comparison.cheaper_side() is none,
   }
 }
 

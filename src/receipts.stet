@@ -88,6 +88,14 @@ pub spec fn Receipt.is_for(self, items: [Item]) -> Bool {
 
 pub fn Receipt.total(self) -> Money { @lines.sum(line => line.price) }
 
+// Returns the offers that were used, lowest layer first.
+pub fn Receipt.offers(self) -> List<Offer> {
+  var offers = @lines.flat_map(line => line.discounts.map(discount => discount.offer))
+  offers.sort_by(offer => (offer.layer, offer.id))
+  offers.dedup()
+  offers
+}
+
 // Uses the offer once, on the lines at these positions. Returns none if they don't qualify, or if
 // it would save nothing.
 //

@@ -1,6 +1,8 @@
-// A store's three files, once they're read.
-import ./books { Book }
+// A store's three files, once they're read, and what a basket comes to on each side.
+import ./books { Book, Visit }
 import ./catalog { Catalog }
+import ./deals { Money }
+import ./receipts { ProductId, Receipt }
 
 pub table Side | title: Str | noun: Str {
   shelf        | "Shelf"    | "label"
@@ -19,3 +21,39 @@ pub fn Store.book(self, side: Side) -> read Book {
     :checkout => @checkout
   }
 }
+
+// A basket that was priced both ways. Only `Store.compare` can make one, and nothing can change it.
+pub type Comparison {
+  pub readonly basket: List<ProductId>,
+  pub readonly visit: Visit,
+  pub readonly shelf: Receipt,
+  pub readonly checkout: Receipt,
+}
+
+pub fn Store.compare(self, basket: [ProductId], visit: Visit) -> Comparison {
+  claim if succeeds { result.basket == basket and result.visit == visit }
+  claim if succeeds { result.shelf == @shelf.ring_up(basket, visit) }
+  claim if succeeds { result.checkout == @checkout.ring_up(basket, visit) }
+
+  Comparison {
+    basket,
+    visit,
+    shelf: @shelf.ring_up(basket, visit),
+    checkout: @checkout.ring_up(basket, visit),
+  }
+}
+
+pub fn Comparison.receipt(self, side: Side) -> read Receipt {
+  match side {
+    :shelf => @shelf
+    :checkout => @checkout
+  }
+}
+
+// Returns none if the two sides charge the same.
+pub fn Comparison.cheaper_side(self) -> Side? {
+  if @shelf.total() == @checkout.total() { return none }
+  if @shelf.total() < @checkout.total() { :shelf } else { :checkout }
+}
+
+pub fn Comparison.difference(self) -> Money { (@checkout.total() - @shelf.total()).abs() }

@@ -1,0 +1,175 @@
+// Prices one trial's baskets both ways, and traces each difference to its cause.
+//
+// A fault spoils every basket that has it, including ones where sound offers are at work. So causes
+// are found by elimination: we make the regular prices agree, withdraw the offers that were already
+// blamed, and see if a difference is left. Small baskets come first, so that has no bystanders in
+// it.
+import ./deals { Money }
+import ./gaps { Gap, Promise }
+import ./pairing { Pairing }
+import ./pricing
+import ./receipts { Item, ListingId, Offer, ProductId, Receipt }
+import ./stores { Comparison, Side, Store }
+import ./books { Visit }
+import ./trials { Effort, Pair, Trial }
+
+// An offer is on the cheaper side, and its counterpart is on the dearer one.
+pub type Cause =
+  | regular_price(product: ProductId, shelf: Money, checkout: Money)
+  | unmatched(offer: ListingId)
+  | falls_short(offer: ListingId, counterpart: ListingId, Gap)
+  | not_combined(offers: List<ListingId>, counterparts: List<ListingId>)
+
+// It's an overcharge if the shelf is cheaper, and an undercharge if the checkout is.
+pub type Finding {
+  pub readonly cheaper: Side,
+  pub readonly cause: Cause,
+  pub readonly sample: Comparison,
+}
+  // Nothing is flagged without a basket that really costs less on that side.
+  claim match @cheaper {
+    :shelf => sum_of(@sample.shelf) < sum_of(@sample.checkout)
+    :checkout => sum_of(@sample.checkout) < sum_of(@sample.shelf)
+  }
+
+spec fn sum_of(receipt: Receipt) -> Money { receipt.lines.sum(line => line.price) }
+
+// Lowers each regular price in `dear` that's above the one in `cheap`, and returns the products for
+// which that lowered the total, and the new total.
+fn level_prices(edit dear: [Item], cheap: [Item], old_total: Money) -> (List<ProductId>, Money) {
+  var products = List<ProductId>(), total = old_total
+  for at, wanted in cheap {
+    if dear[at].regular <= wanted.regular { continue }
+    for edit item in dear {
+      if item.product == wanted.product { item.regular = wanted.regular }
+    }
+
+    before = replace(edit total, pricing.cheapest(dear).total())
+    if total < before { products.push(wanted.product) }
+  }
+
+  (products, total)
+}
+
+fn promise_of(offer: Offer, receipt: Receipt, dear: [Item]) -> Promise {
+  var promise = Promise { offer, given: [], withheld: [] }
+  for at, line in receipt.lines {
+    if line.discounts.any(discount => discount.offer == offer) {
+      promise.given.push(line.item.value)
+      promise.withheld.push(dear[at])
+    }
+  }
+
+  promise
+}
+
+// `pairs` are the trial's, less the offers that have been blamed.
+type Inquiry {
+  store: read Store,
+  pairing: read Pairing,
+  pairs: List<Pair>,
+  findings: List<Finding> = [],
+}
+
+// Blames the first offer on the receipt that isn't honored alone, or else their combination. An
+// offer that the sample's own receipt doesn't use isn't blamed, since the sample wouldn't show the
+// fault.
+fn Inquiry.blame(
+  self,
+  cheaper: Side,
+  sample: Comparison,
+  receipt: Receipt,
+  dear: [Item],
+) -> Cause? {
+  offers = receipt.offers()
+  shown = sample.receipt(cheaper).offers()
+  var counterparts = List<ListingId>()
+  for offer in offers {
+    if not shown.has(offer) { continue }
+    promise = promise_of(offer, receipt, dear)
+    match gaps.judge(@store, @pairing, cheaper.other(), promise, sample.visit) {
+      :honored(counterpart) => counterparts.push_unique(counterpart)
+      :falls_short(counterpart, gap) => return :falls_short(offer.id, counterpart, gap)
+      :unmatched => return :unmatched(offer.id)
+    }
+  }
+
+  if not offers.all(offer => shown.has(offer)) { return none }
+  :not_combined(offers.map(offer => offer.id), counterparts)
+}
+
+// Whether the cause accounts for this offer not being given on this product.
+fn explains(cause: Cause, offer: ListingId, product: ProductId, dearer: books.Book) -> Bool {
+  match cause {
+    :falls_short(blamed, counterpart, :products) =>
+      offer == blamed and not dearer.listings[counterpart].products.has(product)
+    :falls_short(blamed, counterpart, _) =>
+      offer == blamed and dearer.listings[counterpart].products.has(product)
+    :unmatched(blamed) => offer == blamed
+    :not_combined(offers, _) => offers.last() == offer
+    :regular_price(_, _, _) => false
+  }
+}
+
+fn Inquiry.withdraw(edit self, cheaper: Side, cause: Cause) {
+  dearer = @store.book(cheaper.other())
+  for edit pair in @pairs {
+    product = pair.shelf.product
+    pair.on(cheaper).offers.retain(offer => not explains(cause, offer.id, product, dearer))
+  }
+}
+
+fn Inquiry.record(edit self, take finding: Finding) {
+  if @findings.any(known => known.cheaper == finding.cheaper and known.cause == finding.cause) {
+    return
+  }
+
+  @findings.push(finding)
+}
+
+fn Inquiry.examine(edit self, trial: Trial, basket: [Size], visit: Visit) {
+  sample = @store.compare(basket.map(at => trial.pairs[at].shelf.product), visit)
+  cheaper = sample.cheaper_side() else return
+  dearer = cheaper.other()
+
+  var dear = basket.map(at => trial.pairs[at].on(dearer))
+  cheap = basket.map(at => trial.pairs[at].on(cheaper))
+  (mispriced, dear_total) = level_prices(edit dear, cheap, sample.receipt(dearer).total())
+  for product in mispriced {
+    cause = Cause.regular_price(
+      product,
+      @store.shelf.regular_price(product, visit).0,
+      @store.checkout.regular_price(product, visit).0,
+    )
+    @record(Finding { cheaper, cause, sample })
+  }
+
+  // Each round withdraws an offer from a unit of the basket, so this ends.
+  loop {
+    receipt = pricing.cheapest(basket.map(at => @pairs[at].on(cheaper)))
+    if receipt.total() >= dear_total { return }
+    cause = @blame(cheaper, sample, receipt, dear) else return
+    @withdraw(cheaper, cause)
+    @record(Finding { cheaper, cause, sample })
+  }
+}
+
+pub data TrialResult { findings: List<Finding>, is_complete: Bool }
+
+pub fn investigate(
+  store: Store,
+  pairing: Pairing,
+  trial: Trial,
+  visit: Visit,
+  effort: Effort,
+) -> TrialResult {
+  var inquiry = Inquiry { store, pairing, pairs: trial.pairs }
+  is_complete = trial.each_basket(
+    effort,
+    basket => inquiry.examine(trial, basket, visit),
+  ) catch pricing.TooManyChoices(_) {
+    false
+  }
+
+  TrialResult { findings: inquiry.findings, is_complete }
+}
