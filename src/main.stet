@@ -58,7 +58,7 @@ fn today() -> Date {
 
 fn known_card(store: Store, name: Str) -> Text {
   card = unicode.name_key(name)
-  if not Side.all.any(side => store.book(side).listings.any(listing => listing.cards.has(card))) {
+  if not store.cards().has(card) {
     fail Refusal { message: "no label or rule mentions the card \"{name}\"" }
   }
 

@@ -22,6 +22,11 @@ pub fn Store.book(self, side: Side) -> read Book {
   }
 }
 
+// Returns each loyalty card that a label or a rule asks for.
+pub fn Store.cards(self) -> List<Text> {
+  Set.of(Side.all.flat_map(side => @book(side).listings.flat_map(listing => listing.cards))).keys()
+}
+
 // A basket that was priced both ways. Only `Store.compare` can make one, and nothing can change it.
 pub type Comparison {
   pub readonly basket: List<ProductId>,

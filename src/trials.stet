@@ -1,8 +1,9 @@
 // Chooses the baskets to price.
 //
-// Both sides give the cheapest mix, so a basket never costs more than its parts would. A
-// disagreement over one offer therefore shows in a basket that uses it once, or once more than a
-// limit allows.
+// Both sides give the cheapest mix, so a basket never costs more than its parts would, until a
+// limit is reached. A disagreement over one offer therefore shows in a basket that uses it once, or
+// once more than a limit allows. Offers that stack or have limits can also disagree only in
+// combination, so they get a wider trial too.
 import ./books { Visit }
 import ./receipts { Item, ListingId, Offer, ProductId }
 import ./stores { Side, Store }
@@ -32,36 +33,78 @@ fn representatives(pairs: [Pair]) -> List<Pair> {
   }))
 }
 
-// Past a limit, there has to be room for one more use of any offer on these products.
-fn size_needed(offer: Offer, pairs: [Pair]) -> Int {
-  limit = offer.limit else return offer.deal.quantity
-  quantities = pairs.flat_map(
-    pair => (pair.shelf.offers + pair.checkout.offers).map(other => other.deal.quantity)
-  )
-  limit * offer.deal.quantity + (quantities.max() else panic("the offer itself is among them"))
+// For each multi-buy or limited offer, a product of each kind that it covers.
+type Coverage = Map<(Side, Offer), List<Pair>>
+
+// How many of an overlapping offer's other products join a wider trial. It may cover the whole
+// store.
+const max_borrowed = 3
+
+fn offers_on(pairs: [Pair]) -> List<(Side, Offer)> {
+  Set.of(
+    pairs.flat_map(
+      pair => Side.all.flat_map(side => pair.on(side).offers.map(offer => (side, offer)))
+    )
+  ).keys()
 }
 
-// Plans a trial of each product alone, and one of the products of each multi-buy or limited offer.
+// Makes room for either side to use each of the offers, up to its limit if it has one. Past a
+// limit, there has to be room for one more use of any offer on these products.
+fn trial_of(offers: [(Side, Offer)], take pairs: List<Pair>) -> Trial {
+  var units = [0, 0]
+  for (side, offer) in offers {
+    units[Int(side)] += (offer.limit else 1) * offer.deal.quantity
+  }
+
+  var max_size = max(units[0], units[1])
+  if offers.any(((_, offer)) => offer.limit is not none) {
+    quantities = offers_on(pairs).map(((_, offer)) => offer.deal.quantity)
+    max_size += quantities.max() else panic("the limited offer is among them")
+  }
+
+  Trial { pairs, max_size }
+}
+
+// Returns a trial of an offer together with the overlapping ones that can affect its other units.
+fn wider_trial(side: Side, offer: Offer, coverage: Coverage) -> Trial {
+  own = coverage[(side, offer)]
+  involved = offers_on(own).filter(((other_side, other)) => {
+    interacts = other.layer != offer.layer or other.limit is not none or offer.limit is not none
+    (other_side == side and other == offer) or (other.links_units() and interacts)
+  })
+
+  var pairs = Set.of(own)
+  for other in involved {
+    room = pairs.size + max_borrowed
+    for pair in coverage[other] {
+      if pairs.size == room { break }
+      pairs.add(pair)
+    }
+  }
+
+  trial_of(involved, pairs.keys().sorted_by(pair => pair.shelf.product))
+}
+
+// Plans a trial of each product alone, and then those of each multi-buy or limited offer.
 pub fn plan(store: Store, visit: Visit) -> Plan {
   pairs = List.filled_by(store.catalog.products.size, product => Pair {
     shelf: store.shelf.item(product, visit),
     checkout: store.checkout.item(product, visit),
   })
 
-  var covered = Map<(Side, Offer), List<Pair>>()
+  var coverage: Coverage = Map()
   for pair in representatives(pairs) {
-    for side in Side.all {
-      for offer in pair.on(side).offers {
-        if offer.links_units() { covered.get_or_insert((side, offer), []).push(pair) }
-      }
+    for (side, offer) in offers_on([pair]) {
+      if offer.links_units() { coverage.get_or_insert((side, offer), []).push(pair) }
     }
   }
 
   var trials: Plan = Map()
   for pair in take pairs { trials[Trial { pairs: [pair], max_size: 1 }] = [] }
-  for (side, offer), mixed in covered {
-    trials.get_or_insert(Trial { pairs: mixed, max_size: size_needed(offer, mixed) }, [])
-      .push((side, offer.id))
+  for (side, offer), own in coverage {
+    for trial in [trial_of([(side, offer)], own), wider_trial(side, offer, coverage)] {
+      trials.get_or_insert(trial, []).push_unique((side, offer.id))
+    }
   }
 
   trials

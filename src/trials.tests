@@ -28,6 +28,15 @@ test "a trial goes one use past a limit" {
   expect mixed_trials(["L1,A,3 for $3"], ["R1,A,now $1,4"]) == "[0] x 3; [0] x 7"
 }
 
+test "multi-buys that stack are also tried together" {
+  expect mixed_trials(["L1,A;B,bogo", "L2,B;D,3 for $5,,2"], [])
+    == "[0, 1] x 2; [0, 1, 3] x 5; [1, 3] x 3"
+}
+
+test "limits on the same product add up" {
+  expect mixed_trials([], ["R1,A,now $1,2", "R2,A,$1 off,2"]) == "[0] x 3; [0] x 5"
+}
+
 test "every basket is tried, smallest first" {
   expect baskets_of(Effort { max_baskets: 19 })
     == ("0 1 2 00 01 02 11 12 22 000 001 002 011 012 022 111 112 122 222", true)

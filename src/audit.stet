@@ -1,0 +1,71 @@
+// Runs the trials for every day and every kind of shopper, and keeps one finding for each cause.
+import parallel
+import time { Date }
+import ./books { Visit }
+import ./findings { Cause, Finding }
+import ./pairing { Pairing }
+import ./receipts { ListingId }
+import ./stores { Side, Store }
+import ./trials { Effort, Trial }
+
+pub data Period { first: Date, last: Date } where first <= last
+
+pub data Audit {
+  findings: List<Finding>,               // overcharges first, and the largest first
+  partly_tried: Set<(Side, ListingId)>,  // offers for which some trial baskets weren't priced
+}
+
+// Returns the period's first day, and each later one on which a listing has just begun or ended.
+fn days_of_change(store: Store, period: Period) -> List<Date> {
+  var days = Set.of([period.first])
+  for side in Side.all {
+    for listing in store.book(side).listings {
+      if listing.starts is some(day) { days.add(day) }
+      if listing.ends?.plus_days(1) is some(day) { days.add(day) }
+    }
+  }
+
+  days.keys().filter(day => period.first <= day and day <= period.last).sorted()
+}
+
+fn visits(store: Store, period: Period) -> List<Visit> {
+  cards = store.cards()
+  days_of_change(store, period)
+    .flat_map(date => [Visit { date }] + cards.map(card => Visit { date, card }))
+}
+
+fn keep_smallest(edit found: Map<(Side, Cause), Finding>, finding: Finding) {
+  key = (finding.cheaper, finding.cause)
+  if found.get(key) is some(known) and known.sample.basket.size <= finding.sample.basket.size {
+    return
+  }
+
+  found[key] = finding
+}
+
+pub fn run(store: Store, period: Period, effort: Effort) -> Audit {
+  pairing = Pairing(store)
+  var found = Map<(Side, Cause), Finding>(), partly_tried = Set<(Side, ListingId)>()
+
+  // Most trials are the same from one visit to the next. One that found something is still run
+  // again, since its cause may be a card on one day and a date on another.
+  var passed = Set<Trial>()
+  for visit in visits(store, period) {
+    var plan = trials.plan(store, visit)
+    plan.retain((trial, _) => not passed.has(trial))
+    due = plan.entry_list()
+    results =
+      parallel.map(due, entry => findings.investigate(store, pairing, entry.key, visit, effort))
+    for at, outcome in results {
+      if outcome.findings.is_empty() { passed.add(due[at].key) }
+      if not outcome.is_complete { partly_tried.extend(due[at].value) }
+      for finding in outcome.findings { keep_smallest(edit found, finding) }
+    }
+  }
+
+  Audit {
+    findings: found.values()
+      .sorted_by(finding => (finding.cheaper != :shelf, -finding.sample.difference())),
+    partly_tried,
+  }
+}

@@ -1,0 +1,139 @@
+import random
+import ./fixtures { january, store_of }
+import ./receipts { ProductId }
+
+fn audit_of(store: Store, last_day: Int = 3) -> Audit {
+  run(store, Period { first: january(1), last: january(last_day) }, Effort {})
+}
+
+test "offers that are worded differently but charge the same aren't flagged" {
+  (labels, rules) = each(
+    ("L1,A;B,buy one get one free", "R1,A;B,2 for $2"),
+    ("L1,all,3 for 2", "R1,all,buy 2 get 1 free"),
+    ("L1,A;D,half price", "R1,A,now $1|R2,D,$1.50 off"),
+    ("L1,A,$1.50", "R1,A,25% off"),
+    ("L1,A,2 for $3|L2,A,4 for $6", "R1,A,buy 1 get 1 half price"),
+    ("L1,A,$0.50 off|L2,A,10% off,,2", "R1,A,now $1.35"),
+    ("L1,A,bogo|L2,A,$0.30 off,,2", "R1,A,2 for $2|R2,A,$0.30 off,,2"),
+  )
+  expect audit_of(store_of(labels.split('|').list(), rules.split('|').list())).findings.is_empty()
+}
+
+test "offers that only agree at one price are flagged by a mixed basket" {
+  [finding] = audit_of(store_of(["L1,A;D,buy 2 save 50%"], ["R1,A;D,bogo"])).findings
+    else panic("expected one")
+  expect finding.sample.basket == [0, 3] and finding.sample.difference() == 0.50
+}
+
+test "a rule that needs a card and also ends early is reported for both" {
+  store = store_of(["L1,A,bogo"], ["R1,A,bogo,,,,member,,2027-01-02"])
+  expect audit_of(store).findings.map(finding => (finding.cause, finding.sample.visit.date))
+    == [(:falls_short(0, 0, :card), january(1)), (:falls_short(0, 0, :dates), january(3))]
+  expect audit_of(store, last_day: 2).findings.size == 1
+}
+
+test "overcharges come first, and the largest first" {
+  findings = audit_of(store_of(["L1,A,5% off", "L2,B,10% off"], ["R1,C,$1 off"])).findings
+  expect findings.map(finding => finding.sample.difference()) == [0.20, 0.10, 1.00]
+}
+
+test "a limit beyond the largest basket is only partly tried" {
+  audit = audit_of(store_of(["L1,A,$1 off"], ["R1,A,$1 off,24"]))
+  expect audit.findings.is_empty() and audit.partly_tried.keys() == [(:checkout, 0)]
+}
+
+test "an overcharge that takes two stacked multi-buys on different products" {
+  offers = ["X1,all,bogo", "X2,A,2 for $3,1,2"]
+  store = store_of(offers, [offers[0], offers[1], "R3,A,$1.85"])
+  expect audit_of(store).findings.any(finding => finding.cheaper == :shelf)
+}
+
+// The choices for each column after the id. With so few, offers often overlap.
+const cells: List<List<Text>> = [
+  ["A", "A;B", "B;D", "A;B;C", "all"],
+  ["$1.85", "now $1.50", "25% off", "$0.35 off", "bogo", "2 for $3", "3 for $5", "buy 2 save 15%"],
+  ["", "", "", "1", "2"],
+  ["", "", "2"],
+  ["", "", "", "X0"],
+  ["", "", "", "member"],
+  ["", "", "", "2027-01-02"],
+  ["", "", "", "2027-01-02"],
+]
+
+fn random_cell(edit rng: random.Rng, column: Size) -> Text {
+  cells[column][rng.below(cells[column].size)]
+}
+
+fn row_of(id: Int, take row: List<Text>) -> Text {
+  if row[1] == "$1.85" {
+    for column in 2..=4 { row[column] = "" }  // A regular price can't have these.
+  }
+
+  "X{id},{row.join(",")}"
+}
+
+// The rules are a copy of the labels, with `slips` cells drawn again. Also returns the rows of
+// those.
+fn random_store(seed: u64, slips: Size) -> (Store, List<Int>) {
+  var rng = random.new(seed)
+  var rows = List.filled_by(
+    1 + rng.below(4),
+    _ => List.filled_by(cells.size, column => random_cell(edit rng, column)),
+  )
+  labels = List.filled_by(rows.size, id => row_of(id, rows[id]))
+  slipped = List.filled_by(slips, _ => Int(rng.below(rows.size)))
+  for id in slipped {
+    column = rng.below(cells.size)
+    rows[id][column] = random_cell(edit rng, column)
+  }
+
+  rules = List.filled_by(rows.size, id => row_of(id, rows[id]))
+  (store_of(labels.map(row => row[..]), rules.map(row => row[..])), slipped)
+}
+
+// Every basket of up to `room` units, of the products from `first` on.
+fn all_baskets(room: Int, first: ProductId = 0) -> List<List<ProductId>> {
+  var baskets: List<List<ProductId>> = [[]]
+  if room == 0 { return baskets }
+  for product in first..4 {
+    baskets.append(all_baskets(room - 1, product).map(rest => rest + [product]))
+  }
+
+  baskets
+}
+
+test "if any basket differs on any visit, the audit finds one that differs that way" (seed: u64) {
+  (store, _) = random_store(seed, 2)
+  reported = audit_of(store).findings.map(finding => finding.cheaper)
+  for day in 1..=3 {
+    for visit in [Visit { date: january(day) }, Visit { date: january(day), card: "member" }] {
+      for basket in all_baskets(4) {
+        if store.compare(basket, visit).cheaper_side() is some(side) { expect reported.has(side) }
+      }
+    }
+  }
+}
+
+test "every sample comes to its two totals when it's scanned again, backward" (seed: u64) {
+  (store, _) = random_store(seed, 5)
+  for finding in audit_of(store).findings {
+    for side in Side.all {
+      again = store.book(side).ring_up(finding.sample.basket.reversed(), finding.sample.visit)
+      expect again.total() == finding.sample.receipt(side).total()
+    }
+  }
+}
+
+test "after one slip, every finding names the row that has it" (seed: u64) {
+  (store, slipped) = random_store(seed, 1)
+  row = slipped[0]
+  for finding in audit_of(store).findings {
+    expect match finding.cause {
+      :regular_price(product, _, _) =>
+        Side.all.any(side => store.book(side).regular_price(product, finding.sample.visit).1 == row)
+      :unmatched(offer) => offer == row
+      :falls_short(offer, counterpart, _) => offer == row or counterpart == row
+      :not_combined(offers, counterparts) => offers.has(row) or counterparts.has(row)
+    }
+  }
+}
