@@ -4,7 +4,7 @@ import time { Date }
 import ./books { Visit }
 import ./findings { Cause, Finding }
 import ./pairing { Pairing }
-import ./receipts { ListingId }
+import ./receipts { ListingId, ProductId }
 import ./stores { Side, Store }
 import ./trials { Effort, Trial }
 
@@ -13,6 +13,25 @@ pub data Period { first: Date, last: Date } where first <= last
 pub data Audit {
   findings: List<Finding>,               // overcharges first, and the largest first
   partly_tried: Set<(Side, ListingId)>,  // offers for which some trial baskets weren't priced
+  pairing: Pairing,
+}
+
+// Returns the offer's products that its counterpart lacks. Those that another twin looks after are
+// only included if the sample shows that they don't mix.
+pub fn Audit.left_out(
+  self,
+  store: Store,
+  finding: Finding,
+  offer: ListingId,
+  counterpart: ListingId,
+) -> List<ProductId> {
+  dearer = store.book(finding.cheaper.other())
+  twins = Set.of(@pairing.twins_of(finding.cheaper, offer))
+  lacking = store.book(finding.cheaper).listings[offer].products
+    .difference(dearer.listings[counterpart].products)
+  lacking.keys().filter(product => {
+    finding.sample.basket.has(product) or not dearer.covering(product).any(id => twins.has(id))
+  })
 }
 
 // Returns the period's first day, and each later one on which a listing has just begun or ended.
@@ -67,5 +86,6 @@ pub fn run(store: Store, period: Period, effort: Effort) -> Audit {
     findings: found.values()
       .sorted_by(finding => (finding.cheaper != :shelf, -finding.sample.difference())),
     partly_tried,
+    pairing,
   }
 }

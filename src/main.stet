@@ -5,6 +5,7 @@ import system
 import time { Date }
 import unicode
 import zone
+import ./audit
 import ./books { Visit }
 import ./catalog
 import ./listings
@@ -13,13 +14,25 @@ import ./receipts { ProductId }
 import ./report
 import ./sheets { InvalidSheet }
 import ./stores { Side, Store }
+import ./trials
 
 // Compares the offers on a supermarket's shelves with the rules of its checkout.
 type Command =
+  // list each disagreement, with a basket that shows it
+  | audit(products: cli.File, labels: cli.File, rules: cli.File, AuditOptions)
   // price one basket both ways
   | price(products: cli.File, labels: cli.File, rules: cli.File, skus: Skus, PriceOptions)
 
 type Skus = List<Text> where it.size > 0
+
+type Count = Int where it >= 1, "must be at least 1"
+
+data AuditOptions {
+  on: Date?,  // the day to check, as in 2027-01-31 (default: today)
+  through: Date?,  // also check each later day up to this one
+  max_items: Count = trials.default_max_items,  // the most units in a trial basket
+  max_baskets: Count = trials.default_max_baskets,  // an offer's baskets are sampled past this many
+}
 
 data PriceOptions {
   on: Date?,    // the day of the purchase, as in 2027-01-31 (default: today)
@@ -27,6 +40,7 @@ data PriceOptions {
 }
 
 Command is cli.Cli
+AuditOptions is cli.Cli { on as "--on DATE", through as "--through DATE" }
 PriceOptions is cli.Cli { on as "--on DATE", card as "--card NAME" }
 
 // Why no answer could be given.
@@ -54,6 +68,20 @@ fn today() -> Date {
   }
 
   local.to_local(Clock.now()).date
+}
+
+fn audit_store(store: Store, options: AuditOptions) -> Outcome {
+  first = options.on else today()
+  last = options.through else first
+  if last < first { fail Refusal { message: "--through is before {first}" } }
+
+  period = audit.Period { first, last }
+  audited = audit.run(store, period, trials.Effort {
+    max_items: options.max_items,
+    max_baskets: options.max_baskets,
+  })
+
+  Outcome { output: report.of_audit(store, period, audited), agrees: audited.findings.is_empty() }
 }
 
 fn known_card(store: Store, name: Str) -> Text {
@@ -89,6 +117,8 @@ fn price(store: Store, skus: [Text], options: PriceOptions) -> Outcome {
 
 fn run(command: Command) -> Outcome {
   match command {
+    :audit(products, labels, rules, options) =>
+      audit_store(load_store(products, labels, rules), options)
     :price(products, labels, rules, skus, options) =>
       price(load_store(products, labels, rules), skus, options)
   }

@@ -4,6 +4,7 @@ import server/scenarios { CommandResult, run_command, write_file }
 const sample_products: Str = embed "../sample/products.csv"
 const sample_labels: Str = embed "../sample/labels.csv"
 const sample_rules: Str = embed "../sample/rules.csv"
+const sample_report: Str = embed "../sample/report.txt"
 
 fn with_sample(scene: fn()) {
   scenarios.run(
@@ -54,5 +55,45 @@ test "bad input is refused" with scenarios {
     expect run_command("price p l x SOUP") == refusal("x: no such file or folder")
     write_file("l", "id,products,offer\nL1,TEA,bogo\n")
     expect run_command("price p l r SOUP") == refusal(`l:2: no SKU or group is named "TEA"`)
+  })
+}
+
+test "audit explains each disagreement in the sample" with scenarios {
+  with_sample(() => {
+    expect run_command("audit p l r --on 2027-01-08 --through 2027-01-31")
+      == CommandResult { exit_code: 1, stdout: sample_report }
+  })
+}
+
+test "audit exits with 0 when it finds nothing, and says what it only sampled" with scenarios {
+  summary = "Found 0 overcharges and 0 undercharges on 2027-01-08.\n"
+  with_sample(() => {
+    expect run_command("audit p l l --on 2027-01-08") == CommandResult { stdout: summary }
+    expect run_command("audit p l l --on 2027-01-08 --max-items 2").stdout
+      == "{summary}Only some baskets were tried for label L1.\nOnly some baskets were tried for rule L1.\n"
+  })
+}
+
+test "audit names each product that's left out, unless another rule has it" with scenarios {
+  with_sample(() => {
+    write_file("l", "id,products,offer\nL1,yogurt; SOUP,10% off\n")
+    write_file("r", "id,products,offer\nR1,YOG-PLAIN,10% off\nR2,YOG-BERRY,10% off\n")
+    expect run_command("audit p l r").stdout.lines()[0]
+      == "Overcharge of $0.20: rule R1 leaves out YOG-PEACH, SOUP"
+  })
+}
+
+test "a file can't put control characters in the report" with scenarios {
+  with_sample(() => {
+    write_file("l", "id,products,offer\nL\u{1b}[2J,BUTTER,bogo\n")
+    stdout = run_command("audit p l r").stdout
+    expect stdout.contains("no rule matches label L\u{fffd}[2J") and not stdout.contains("\u{1b}")
+  })
+}
+
+test "audit refuses a period that runs backward" with scenarios {
+  with_sample(() => {
+    expect run_command("audit p l r --on 2027-01-08 --through 2027-01-07")
+      == refusal("--through is before 2027-01-08")
   })
 }

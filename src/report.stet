@@ -1,7 +1,11 @@
 // Puts receipts and findings into words.
+import printf
 import unicode
+import ./audit { Audit, Period }
+import ./books { Listing, Visit }
 import ./deals { Money }
-import ./receipts { Line, ListingId, Receipt }
+import ./findings { Finding }
+import ./receipts { Line, ListingId, ProductId, Receipt }
 import ./stores { Side, Store }
 
 // Returns how the lines' total came about, as in "= $5.97 - $0.97 (L1)", or "" at regular prices.
@@ -32,4 +36,136 @@ pub fn itemized(store: Store, side: Side, receipt: Receipt) -> Text {
 
   rows.push(["", "Total", "", "${receipt.total()}"])
   "{side.title}\n{unicode.format_table(rows, [:left, :left, :left, :right])}"
+}
+
+// Returns a phrase such as "labels L1, L2".
+fn names(store: Store, side: Side, ids: [ListingId]) -> Text {
+  plural = if ids.size == 1 { "" } else { "s" }
+  "{side.noun}{plural} {abridged(ids.map(id => store.book(side).listings[id].name))}"
+}
+
+const max_listed = 10
+
+fn abridged(entries: [Text]) -> Text {
+  rest = if entries.size > max_listed { " and {entries.size - max_listed} more" } else { "" }
+  entries.first_items(max_listed).join(", ") + rest
+}
+
+fn headline(store: Store, audited: Audit, finding: Finding) -> Text {
+  cheaper = finding.cheaper
+  dearer = cheaper.other()
+  visit = finding.sample.visit
+  match finding.cause {
+    :regular_price(product, shelf, checkout) =>
+      "{store.catalog.products[product].sku} is marked ${shelf} but scans at ${checkout}"
+    :unmatched(offer) => "no {dearer.noun} matches {names(store, cheaper, [offer])}"
+    :not_combined(offers, _) =>
+      "the {dearer.name} doesn't give {names(store, cheaper, offers)} in full when they're combined"
+    :falls_short(offer, counterpart, gap) => {
+      fault = match gap {
+        :products => {
+          left_out = audited.left_out(store, finding, offer, counterpart)
+          "leaves out {abridged(left_out.map(product => store.catalog.products[product].sku))}"
+        }
+        :dates => "doesn't run on {visit.date}"
+        :card => "needs the {store.book(dearer).listings[counterpart].cards.join(" or ")} card"
+        :limit => "reaches its limit before {names(store, cheaper, [offer])}"
+        :amount => "takes off less than {names(store, cheaper, [offer])}"
+      }
+
+      "{names(store, dearer, [counterpart])} {fault}"
+    }
+  }
+}
+
+// Returns the side's labels or rules that the finding is about.
+fn involved(store: Store, finding: Finding, side: Side) -> List<ListingId> {
+  is_cheaper = side == finding.cheaper
+  match finding.cause {
+    :regular_price(product, _, _) => if store.book(side)
+          .regular_price(product, finding.sample.visit).1
+        is some(id) {
+      [id]
+    } else {
+      []
+    }
+    :unmatched(offer) => if is_cheaper { [offer] } else { [] }
+    :falls_short(offer, counterpart, _) => if is_cheaper { [offer] } else { [counterpart] }
+    :not_combined(offers, counterparts) => if is_cheaper { offers } else { counterparts }
+  }
+}
+
+fn terms_of(store: Store, side: Side, listing: Listing) -> Text {
+  var text = "{listing.name} (line {listing.line_number}) \"{listing.wording}\""
+  if listing.starts is some(day) { text.add(", from {day}") }
+  if listing.ends is some(day) { text.add(", through {day}") }
+  if not listing.cards.is_empty() { text.add(", {listing.cards.join(" or ")} card") }
+  offer = listing.offer() else return text
+  if offer.limit is some(limit) { text.add(", limit {limit}") }
+  if offer.layer > 1 { text.add(", layer {offer.layer}") }
+  if not offer.excluded.is_empty() { text.add(", not with {names(store, side, offer.excluded)}") }
+  text
+}
+
+fn purchase(store: Store, basket: [ProductId], visit: Visit) -> Text {
+  contents = basket.sorted().group_by(id => id).map((id, units) => {
+    product = store.catalog.products[id]
+    "{units.size} x {product.sku}"
+      + (if product.name.is_empty() { "" } else { " ({product.name})" })
+  })
+
+  card = if visit.card is some(name) { "the {name} card" } else { "no card" }
+  "{contents.join(" + ")}, on {visit.date} with {card}"
+}
+
+fn describe(store: Store, audited: Audit, finding: Finding) -> Text {
+  sample = finding.sample
+  var rows = List<List<Text>>()
+  for side in Side.all {
+    for id in involved(store, finding, side) {
+      rows.push(["", side.noun, terms_of(store, side, store.book(side).listings[id])])
+    }
+  }
+
+  rows.push(["", "basket", purchase(store, sample.basket, sample.visit)])
+  for side in Side.all {
+    receipt = sample.receipt(side)
+    rows.push([
+      "",
+      side.name,
+      "${receipt.total()} {working(store, side, receipt.lines)}".trim_end(),
+    ])
+  }
+
+  kind = if finding.cheaper == :shelf { "Overcharge" } else { "Undercharge" }
+  title = printf.replace_control_chars(headline(store, audited, finding))
+  "{kind} of ${sample.difference()}: {title}\n{unicode.format_table(rows, [])}"
+}
+
+pub fn of_audit(store: Store, period: Period, audited: Audit) -> Text {
+  var text = ""
+  for finding in audited.findings { text.add("{describe(store, audited, finding)}\n") }
+
+  over = audited.findings.count(finding => finding.cheaper == :shelf)
+  under = audited.findings.size - over
+  days = if period.first == period.last {
+    "on {period.first}"
+  } else {
+    "from {period.first} through {period.last}"
+  }
+
+  text.add("Found {over.with_noun("overcharge", "overcharges")} ")
+  text.add("and {under.with_noun("undercharge", "undercharges")} {days}.\n")
+  for side in Side.all {
+    ids = audited.partly_tried.keys()
+      .filter(entry => entry.0 == side)
+      .map(entry => entry.1)
+      .sorted()
+    if ids.is_empty() { continue }
+    text.add(
+      "Only some baskets were tried for {printf.replace_control_chars(names(store, side, ids))}.\n"
+    )
+  }
+
+  text
 }

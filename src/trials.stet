@@ -110,8 +110,11 @@ pub fn plan(store: Store, visit: Visit) -> Plan {
   trials
 }
 
+pub const default_max_items = 24
+pub const default_max_baskets = 1000
+
 // How far to search in one trial.
-pub data Effort { max_items: Int = 24, max_baskets: Int = 1000 }
+pub data Effort { max_items: Int = default_max_items, max_baskets: Int = default_max_baskets }
 
 // Each product by itself, and with one unit of the next, which shows whether they mix and match.
 fn each_sample<E>(kinds: Size, size: Size, visit: fn([Size]) fails E) {

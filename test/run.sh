@@ -21,5 +21,7 @@ printf 'id,products,offer\nR1,PLAIN,3/$5\n' > rules
 
 expect 0 '$5.00' price products labels rules PLAIN PLAIN PLAIN
 expect 1 '$5.97' price products labels rules PLAIN PEACH PLAIN
+expect 1 'rule R1 leaves out PEACH' audit products labels rules
+expect 0 'Found 0 overcharges' audit products labels labels
 expect 2 'no such file or folder' price products labels missing PLAIN
 expect 0 usage --help
