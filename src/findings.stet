@@ -163,6 +163,8 @@ pub fn investigate(
   visit: Visit,
   effort: Effort,
 ) -> TrialResult {
+  if trial.is_mirrored() { return TrialResult { findings: [], is_complete: true } }
+
   var inquiry = Inquiry { store, pairing, pairs: trial.pairs }
   is_complete = trial.each_basket(
     effort,

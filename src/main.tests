@@ -69,7 +69,8 @@ test "audit exits with 0 when it finds nothing, and says what it only sampled" w
   summary = "Found 0 overcharges and 0 undercharges on 2027-01-08.\n"
   with_sample(() => {
     expect run_command("audit p l l --on 2027-01-08") == CommandResult { stdout: summary }
-    expect run_command("audit p l l --on 2027-01-08 --max-items 2").stdout
+    write_file("r", sample_labels.replace("Three for five dollars", "buy 3 save 97c"))
+    expect run_command("audit p l r --on 2027-01-08 --max-items 2").stdout
       == "{summary}Only some baskets were tried for label L1.\nOnly some baskets were tried for rule L1.\n"
   })
 }

@@ -21,6 +21,34 @@ pub fn Pair.on(self, side: Side) -> edit Item {
 // Some products to mix in baskets of up to `max_size` units.
 pub data Trial { pairs: List<Pair>, max_size: Int }
 
+// Groups a side's offers by their terms and the positions of their products.
+fn Trial.offers_by_terms(self, side: Side) -> Map<(Offer, List<Size>), List<Offer>> {
+  var positions = Map<Offer, List<Size>>()
+  for at, pair in @pairs {
+    for offer in pair.on(side).offers { positions.get_or_insert(offer, []).push(at) }
+  }
+
+  positions.keys()
+    .group_by(offer => (Offer { ..offer, id: 0, excluded: [] }, copy positions[offer]))
+}
+
+// Whether the sides have the very same prices and offers, so that there's no basket worth trying.
+pub fn Trial.is_mirrored(self) -> Bool {
+  if @pairs.any(pair => pair.shelf.regular != pair.checkout.regular) { return false }
+  labels = @offers_by_terms(:shelf)
+  rules = @offers_by_terms(:checkout)
+  if labels.size != rules.size { return false }
+
+  var matches = List<(Offer, Offer)>()
+  for terms, alike in labels {
+    [label] = alike else return false
+    some([rule]) = rules.get(terms) else return false
+    matches.push((label, rule))
+  }
+
+  matches.all(a => matches.all(b => a.0.excludes(b.0) == a.1.excludes(b.1)))
+}
+
 // The trials for a visit, each with the offers that called for it.
 pub type Plan = Map<Trial, List<(Side, ListingId)>>
 
@@ -116,11 +144,21 @@ pub const default_max_baskets = 1000
 // How far to search in one trial.
 pub data Effort { max_items: Int = default_max_items, max_baskets: Int = default_max_baskets }
 
-// Each product by itself, and with one unit of the next, which shows whether they mix and match.
-fn each_sample<E>(kinds: Size, size: Size, visit: fn([Size]) fails E) {
-  for kind in 0..kinds { visit(List.filled(size, kind)) }
-  if size == 1 { return }
-  for kind in 1..kinds { visit(List.filled(size - 1, kind - 1) + [kind]) }
+// Visits each product by itself, and with one unit of the next, which shows whether they mix and
+// match. A product's baskets stop at the size that its own offers call for.
+fn each_sample<E>(pairs: [Pair], smallest: Size, largest: Size, visit: fn([Size]) fails E) {
+  needed = pairs.map(
+    pair => trial_of(offers_on([pair]).filter(((_, offer)) => offer.links_units()), [pair]).max_size
+  )
+  for size in smallest..=largest {
+    for kind in 0..pairs.size {
+      if size <= needed[kind] { visit(List.filled(size, kind)) }
+    }
+
+    for kind in 1..pairs.size {
+      if size <= needed[kind - 1] { visit(List.filled(size - 1, kind - 1) + [kind]) }
+    }
+  }
 }
 
 // Visits baskets from small to large, as positions in `pairs`. It visits all of each size until
@@ -132,7 +170,7 @@ pub fn Trial.each_basket<E>(self, effort: Effort, visit: fn([Size]) fails E) -> 
   for size in 1..=largest {
     budget -= baskets.sum(basket => kinds - (basket.last() else 0))
     if budget < 0 and size > 1 {
-      for sampled_size in size..=largest { each_sample(kinds, sampled_size, visit) }
+      each_sample(@pairs, size, largest, visit)
       return false
     }
 

@@ -47,3 +47,21 @@ test "a trial that's cut down says so" {
     == ("0 1 2 00 01 02 11 12 22 000 111 222 001 112", false)
   expect baskets_of(Effort { max_items: 2 }) == ("0 1 2 00 01 02 11 12 22", false)
 }
+
+fn mirrors(rules: [Str]) -> Bool {
+  store = store_of(["L1,A;B,bogo", "L2,A,10% off,,2"], rules)
+  plan(store, Visit { date: january(1) }).all((trial, _) => trial.is_mirrored())
+}
+
+test "sides mirror each other only if all their terms are the same" {
+  expect mirrors(["R1,A,save 10%,,2", "R2,B;A,2 for 1"])
+  expect not mirrors(["R1,A,save 10%,,2", "R2,B;A,2 for 1", each("R3,B,$2.01", "R3,B,5% off")])
+  changed = each(
+    "R1,A,11% off,,2",
+    "R1,B,10% off,,2",
+    "R1,A,10% off,9,2",
+    "R1,A,10% off",
+    "R1,A,10% off,,2,R2",
+  )
+  expect not mirrors([changed, "R2,B;A,2 for 1"])
+}
