@@ -2,8 +2,8 @@ import random
 import ./fixtures { january, store_of }
 import ./receipts { ProductId }
 
-fn audit_of(store: Store, last_day: Int = 3) -> Audit {
-  run(store, Period { first: january(1), last: january(last_day) }, Effort {})
+fn audit_of(store: Store, last_day: Int = 3, max_items: Int = 24) -> Audit {
+  run(store, Period { first: january(1), last: january(last_day) }, Effort { max_items })
 }
 
 test "offers that are worded differently but charge the same aren't flagged" {
@@ -104,7 +104,7 @@ fn all_baskets(room: Int, first: ProductId = 0) -> List<List<ProductId>> {
 
 test "if any basket differs on any visit, the audit finds one that differs that way" (seed: u64) {
   (store, _) = random_store(seed, 2)
-  reported = audit_of(store).findings.map(finding => finding.cheaper)
+  reported = audit_of(store, max_items: 4).findings.map(finding => finding.cheaper)
   for day in 1..=3 {
     for visit in [Visit { date: january(day) }, Visit { date: january(day), card: "member" }] {
       for basket in all_baskets(4) {
@@ -116,7 +116,7 @@ test "if any basket differs on any visit, the audit finds one that differs that 
 
 test "every sample comes to its two totals when it's scanned again, backward" (seed: u64) {
   (store, _) = random_store(seed, 5)
-  for finding in audit_of(store).findings {
+  for finding in audit_of(store, max_items: 6).findings {
     for side in Side.all {
       again = store.book(side).ring_up(finding.sample.basket.reversed(), finding.sample.visit)
       expect again.total() == finding.sample.receipt(side).total()
@@ -127,7 +127,7 @@ test "every sample comes to its two totals when it's scanned again, backward" (s
 test "after one slip, every finding names the row that has it" (seed: u64) {
   (store, slipped) = random_store(seed, 1)
   row = slipped[0]
-  for finding in audit_of(store).findings {
+  for finding in audit_of(store, max_items: 6).findings {
     expect match finding.cause {
       :regular_price(product, _, _) =>
         Side.all.any(side => store.book(side).regular_price(product, finding.sample.visit).1 == row)

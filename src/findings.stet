@@ -34,9 +34,13 @@ pub type Finding {
 
 spec fn sum_of(receipt: Receipt) -> Money { receipt.lines.sum(line => line.price) }
 
-// Lowers each regular price in `dear` that's above the one in `cheap`, and returns the products for
-// which that lowered the total, and the new total.
-fn level_prices(edit dear: [Item], cheap: [Item], old_total: Money) -> (List<ProductId>, Money) {
+// Gives `dear` the regular prices in `cheap`, unless its own are lower and do no harm. Returns the
+// products for which that lowered the total, and the new total.
+fn level_prices(
+  edit dear: List<Item>,
+  cheap: [Item],
+  old_total: Money,
+) -> (List<ProductId>, Money) {
   var products = List<ProductId>(), total = old_total
   for at, wanted in cheap {
     if dear[at].regular <= wanted.regular { continue }
@@ -48,7 +52,18 @@ fn level_prices(edit dear: [Item], cheap: [Item], old_total: Money) -> (List<Pro
     if total < before { products.push(wanted.product) }
   }
 
-  (products, total)
+  // A lower price can cost more too, by taking a smaller share of a saving under a stacked offer.
+  var raised = copy dear, lower = List<ProductId>()
+  for at, wanted in cheap {
+    if dear[at].regular < wanted.regular { lower.push_unique(wanted.product) }
+    raised[at].regular = wanted.regular
+  }
+
+  if lower.is_empty() { return (products, total) }
+  raised_total = pricing.cheapest(raised).total()
+  if raised_total >= total { return (products, total) }
+  dear = raised
+  (products + lower, raised_total)
 }
 
 fn promise_of(offer: Offer, receipt: Receipt, dear: [Item]) -> Promise {
@@ -154,6 +169,17 @@ fn Inquiry.examine(edit self, trial: Trial, basket: [Size], visit: Visit) {
   }
 }
 
+fn Inquiry.run(edit self, trial: Trial, visit: Visit, effort: Effort) -> Bool {
+  is_complete = trial.each_basket(effort, basket => @examine(trial, basket, visit))
+
+  // The side that's ahead may fall behind once its limited offer is used up.
+  if not @findings.is_empty() and trial.has_limit() {
+    trial.each_bulk_basket(effort, basket => @examine(trial, basket, visit))
+  }
+
+  is_complete
+}
+
 pub data TrialResult { findings: List<Finding>, is_complete: Bool }
 
 pub fn investigate(
@@ -166,12 +192,6 @@ pub fn investigate(
   if trial.is_mirrored() { return TrialResult { findings: [], is_complete: true } }
 
   var inquiry = Inquiry { store, pairing, pairs: trial.pairs }
-  is_complete = trial.each_basket(
-    effort,
-    basket => inquiry.examine(trial, basket, visit),
-  ) catch pricing.TooManyChoices(_) {
-    false
-  }
-
+  is_complete = inquiry.run(trial, visit, effort) catch pricing.TooManyChoices(_) { false }
   TrialResult { findings: inquiry.findings, is_complete }
 }

@@ -59,3 +59,14 @@ test "two labels that share one rule's limit" {
 test "a missing offer that a better one always beats costs nobody anything" {
   expect overcharges(["L1,A,half price", "L2,A,3 for 2"], ["R1,A,now $1"]).is_empty()
 }
+
+test "a limited discount only hides a wrong price tag in small baskets" {
+  expect overcharges(["L1,A,$1.85"], ["R1,A,25% off,1"])
+    == [(:regular_price(0, 1.85, 2), [0, 0, 0, 0])]
+}
+
+test "a lower price that shifts a saving away from a stacked offer is the cause" {
+  sound = ["X1,B;D,2 for $3", "X2,B,25% off,,2"]
+  expect overcharges(sound, [sound[0], sound[1], "R3,B,$1.85"])
+    == [(:regular_price(1, 2, 1.85), [1, 3])]
+}

@@ -185,3 +185,14 @@ pub fn Trial.each_basket<E>(self, effort: Effort, visit: fn([Size]) fails E) -> 
 
   largest == @max_size
 }
+
+pub fn Trial.has_limit(self) -> Bool {
+  offers_on(@pairs).any(((_, offer)) => offer.limit is not none)
+}
+
+// Visits the baskets of a single product that are larger than the trial's own.
+pub fn Trial.each_bulk_basket<E>(self, effort: Effort, visit: fn([Size]) fails E) {
+  for size in @max_size + 1..=effort.max_items {
+    for kind in 0..@pairs.size { visit(List.filled(size, kind)) }
+  }
+}
