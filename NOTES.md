@@ -5,6 +5,8 @@
   shelf too. A checkout that goes by priority can overcharge in ways that we won't find.
 - Is an offer that stacks worked out from the regular price or from the reduced one? We take the
   reduced one.
+- The spec gives no file formats, so README.md defines them. They have no way to write spend thresholds,
+  meal deals, weighed goods or times of day. Are any of those needed?
 - Does "3 for $5" make a single unit $1.67, as it does in some stores? We say no: it takes all three.
 
 ## Rules that must always hold
@@ -15,3 +17,24 @@
 5. I only get an offer on its products, on its dates, with its loyalty card and within its limit.
 6. Each unit is charged once, never above its regular price and never below zero.
 7. If a trial basket is overcharged, I'm told, and the label or rule that's named is at fault.
+
+## Other rules that a user would notice
+- A product with no regular price in a file costs the catalog's price on that side. If several are in
+  force, the lowest counts.
+- A rule with no label is reported as an undercharge, so a survey of part of a store lists the rest of
+  its promotions that way.
+- The products of an offer mix and match, and the free or reduced units are the cheapest of each group.
+- An offer that would save nothing isn't used.
+- A percentage is rounded each time that it's used, and half a cent goes to the shopper. So `10% off`
+  rounds on each unit, and `buy 6 save 10%` once for the six.
+- A group's saving is shared among its units in proportion to their prices, before a higher layer
+  applies. Odd cents go to the largest remainders, and then in catalog order.
+- A bare whole number counts units: `5 for 4` is five for the price of four, and not for $4.
+- A shopper shows at most one loyalty card.
+- SKUs, groups, ids and cards match whatever their case.
+- A cause is reported once, with its smallest trial basket. Overcharges come first, and the largest first.
+- A faulty offer isn't reported while a better one beats it in every trial basket, so audit again after
+  mending the files.
+- The first mistake in a file stops the run. Prices go up to $1,000,000, and quantities to 1,000,000.
+- A basket whose offers combine in too many ways gets no total, which can happen with some 20 mixed
+  units of one multi-buy. `price` refuses it, and `audit` lists the offer as only partly tried.
