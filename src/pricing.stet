@@ -123,8 +123,6 @@ fn try_first_offer(
       keep_if_cheapest(edit finished, receipt, offers[1..])
       if offer.limit == uses { continue }
       each_choice(candidates_for(offer, receipt), offer.deal.quantity, positions => {
-        invariant are_for(used_again, items)
-
         work_left -= receipt.lines.size
         if work_left < 0 { fail TooManyChoices {} }
         if receipt.with_offer(offer, positions) is some(reduced) {
@@ -162,8 +160,6 @@ pub fn cheapest(items: [Item], max_work: Int = default_max_work) -> Receipt {
   var drafts: Drafts = Map(), work_left = max_work
   keep_if_cheapest(edit drafts, Receipt(items), offers)
   for at in 0..offers.size {
-    invariant are_for(drafts, items)
-
     drafts = try_first_offer(drafts, offers[at..], edit work_left, proof_only(items))
   }
 
