@@ -76,17 +76,18 @@ fn model_use(take units: List<Unit>, group: [Int], offer: Offer) -> List<Unit>? 
   units
 }
 
-// The offers are in order of layer, and each one's id is its position.
-fn model_total(units: [Unit], offers: [Offer], id: Int = 0, uses: Int = 0) -> Int {
+// The offers are in order of layer, and each one's id is its position. The uses of one offer share
+// no units, so trying them in one order is enough.
+fn model_total(units: [Unit], offers: [Offer], id: Int = 0, uses: Int = 0, from: Int = 0) -> Int {
   offer = offers.get(id) else return units.sum(unit => unit.cents)
   var best = model_total(units, offers, id + 1)
   if offer.limit is some(limit) and uses >= limit { return best }
-  for subset in 0..(1 << units.size) {
+  for subset in from..(1 << units.size) {
     group = List.filled_by(units.size, at => Int(at)).filter(at => ((subset >> at) & 1) == 1)
     if group.size != offer.deal.quantity { continue }
     if not group.all(at => model_qualifies(units[at], offer, offers)) { continue }
     after = model_use(units, group, offer) else continue
-    best = min(best, model_total(after, offers, id, uses + 1))
+    best = min(best, model_total(after, offers, id, uses + 1, subset))
   }
 
   best
