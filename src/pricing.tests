@@ -1,5 +1,6 @@
 import random
 import ./deals { Deal, Money, Quantity, Reward }
+import ./model { Unit }
 
 fn offer_of(id: ListingId, quantity: Quantity, reward: Reward) -> Offer {
   Offer { id, deal: Deal { quantity, reward } }
@@ -38,61 +39,7 @@ test "a search that runs out of work gives no total" {
   expect cheapest(items, max_work: 18).total() == 9
 }
 
-// The model tries every subset of the units for every use of every offer, in plain cents.
-type Unit { product: Int, cents: Int, offered: List<ListingId>, used: List<ListingId> }
-
-fn model_saving(reward: Reward, prices: [Int]) -> Int {
-  match reward {
-    :pay(amount) => max(prices.sum() - amount.units, 0)
-    :save(amount) => min(prices.sum(), amount.units)
-    :percent_off(percent, count) => (prices.sorted()[..count].sum() * percent.units + 5000) / 10_000
-  }
-}
-
-fn model_qualifies(unit: Unit, offer: Offer, offers: [Offer]) -> Bool {
-  unit.offered.has(offer.id) and unit.used.all(id => {
-    offers[id].layer != offer.layer
-      and not offers[id].excluded.has(offer.id)
-      and not offer.excluded.has(id)
-  })
-}
-
-// Shares the saving by price. Odd cents go to the largest remainders, and then in catalog order.
-fn model_use(take units: List<Unit>, group: [Int], offer: Offer) -> List<Unit>? {
-  prices = group.map(at => units[at].cents)
-  saving = model_saving(offer.deal.reward, prices)
-  if saving == 0 { return none }
-  whole = prices.sum()
-  odd_cents = saving - prices.sum(price => saving * price / whole)
-  ranked = group.sorted_by(at => {
-    (-(saving * units[at].cents % whole), units[at].product, units[at].cents, copy units[at].used)
-  })
-
-  for rank, at in ranked {
-    units[at].cents -= saving * units[at].cents / whole + (if rank < odd_cents { 1 } else { 0 })
-    units[at].used.push(offer.id)
-  }
-
-  units
-}
-
-// The offers are in order of layer, and each one's id is its position. The uses of one offer share
-// no units, so trying them in one order is enough.
-fn model_total(units: [Unit], offers: [Offer], id: Int = 0, uses: Int = 0, from: Int = 0) -> Int {
-  offer = offers.get(id) else return units.sum(unit => unit.cents)
-  var best = model_total(units, offers, id + 1)
-  if offer.limit is some(limit) and uses >= limit { return best }
-  for subset in from..(1 << units.size) {
-    group = List.filled_by(units.size, at => Int(at)).filter(at => ((subset >> at) & 1) == 1)
-    if group.size != offer.deal.quantity { continue }
-    if not group.all(at => model_qualifies(units[at], offer, offers)) { continue }
-    after = model_use(units, group, offer) else continue
-    best = min(best, model_total(after, offers, id, uses + 1, subset))
-  }
-
-  best
-}
-
+// The offers come in order of layer.
 fn random_offers(edit rng: random.Rng) -> List<Offer> {
   var offers = List<Offer>(), layer = 1
   for id in 0..rng.below(6) {
@@ -131,9 +78,8 @@ test "the search finds the same total as trying everything" (seed: u64) {
       product: item.product,
       cents: item.regular.units,
       offered: item.offers.map(offer => offer.id),
-      used: [],
     })
 
-    expect cheapest(items).total().units == model_total(units, offers)
+    expect cheapest(items).total().units == model.lowest_total(units, offers)
   }
 }

@@ -1,0 +1,182 @@
+// Draws stores at random, and writes them as the three files that a supermarket would supply.
+import random { Rng }
+import ./books { Terms, Visit }
+import ./catalog
+import ./deals { Deal, Hundredths, Money, Price, Quantity, Reward }
+import ./fixtures { january }
+import ./listings
+import ./model { Row, Shopper }
+import ./receipts { ListingId, Offer, ProductId }
+import ./stores { Side, Store }
+
+// A label and a rule in the same position have the same id.
+pub data DrawnStore { prices: List<Price>, labels: List<Row>, rules: List<Row> }
+
+pub fn DrawnStore.rows(self, side: Side) -> edit List<Row> {
+  match side {
+    :shelf => @labels
+    :checkout => @rules
+  }
+}
+
+// Returns the model's total.
+pub fn DrawnStore.total(self, side: Side, basket: [ProductId], shopper: Shopper) -> Money {
+  Money.units(model.total(@prices, @rows(side), basket, shopper))
+}
+
+pub const last_day = 3
+const cards: List<Text> = ["silver", "gold"]
+
+pub fn all_shoppers() -> List<Shopper> {
+  List
+    .filled_by(last_day, at => at + 1)
+    .flat_map(day => [Shopper { day }] + cards.map(card => Shopper { day, card }))
+}
+
+pub fn visit_of(shopper: Shopper) -> Visit {
+  Visit { date: january(shopper.day), card: shopper.card }
+}
+
+pub fn pick<T: Copy>(edit rng: Rng, choices: [T]) -> T { choices[rng.below(choices.size)] }
+
+// There are few prices, so that products often tie.
+fn draw_price(edit rng: Rng) -> Price {
+  pick<Price>(edit rng, [0.99, 1.05, 1.99, 1.99, 2.50, 3.33])
+}
+
+fn draw_deal(edit rng: Rng) -> Deal {
+  quantity = rng.between(1, 3)
+  percent: Hundredths = pick<Hundredths>(edit rng, [10, 12.5, 25, 50, 100])
+  reward: Reward = match rng.below(3) {
+    0 => :pay(Money.units(rng.between(50, 200) * quantity))
+    1 => :save(Money.units(rng.between(1, 120)))
+    else => :percent_off(percent, rng.between(1, quantity))
+  }
+
+  Deal { quantity, reward }
+}
+
+fn draw_terms(edit rng: Rng, id: ListingId, row_count: Size) -> Terms {
+  if rng.chance(0.2) { return :regular_price(draw_price(edit rng)) }
+  :offer(Offer {
+    id,
+    deal: draw_deal(edit rng),
+    limit: Quantity.of(rng.between(-3, 2)),
+    layer: pick(edit rng, [1, 1, 2, 3]),
+    excluded: if rng.chance(0.2) { [rng.below(row_count)] } else { [] },
+  })
+}
+
+fn draw_row(edit rng: Rng, id: ListingId, row_count: Size, product_count: Size) -> Row {
+  everything: List<ProductId> = List.filled_by(product_count, product => product)
+  starts = rng.between(-4, last_day)
+  ends = rng.between(max(starts, 1), 3 * last_day)
+  Row {
+    products: rng.sample(everything, rng.between(1, product_count)).sorted(),
+    terms: draw_terms(edit rng, id, row_count),
+    starts: if starts >= 1 { starts } else { none },
+    ends: if ends <= last_day { ends } else { none },
+    cards: rng.sample(cards, pick(edit rng, [0, 0, 0, 0, 1, 2])),
+  }
+}
+
+// Draws a store with up to four products and four labels, whose rules are a copy of its labels.
+pub fn sound_store(edit rng: Rng) -> DrawnStore {
+  prices = List.filled_by(rng.between(1, 4), _ => draw_price(edit rng))
+  row_count = rng.between(1, 4)
+  labels = List.filled_by(row_count, id => draw_row(edit rng, id, row_count, prices.size))
+  DrawnStore { prices, rules: labels, labels }
+}
+
+pub fn DrawnStore.draw_basket(self, edit rng: Rng, max_size: Size) -> List<ProductId> {
+  List.filled_by(rng.between(1, max_size), _ => rng.below(@prices.size))
+}
+
+fn amount_words(edit rng: Rng, amount: Price) -> Text {
+  pick<Text>(edit rng, ["${amount}", "{amount}", "{amount.units}c", "{amount.units} cents"])
+}
+
+// Returns one of the ways that README.md gives to word the deal.
+fn wording_of(edit rng: Rng, deal: Deal) -> Text {
+  count = deal.quantity
+  var wordings = List<Text>()
+  match deal.reward {
+    :pay(price) => {
+      amount = amount_words(edit rng, price)
+      wordings = ["{count} for {amount}", "{count}/{amount}"]
+      if count == 1 { wordings.extend(["Now {amount}", "sale {amount}"]) }
+    }
+    :save(price) => {
+      amount = amount_words(edit rng, price)
+      wordings = ["buy {count} save {amount}"]
+      if count == 1 { wordings.extend(["{amount} off", "Save {amount}"]) }
+    }
+    :percent_off(percent, reduced) if reduced == count => {
+      wordings = ["buy {count} save {percent}%"]
+      if count == 1 { wordings.extend(["{percent}% off", "save {percent}%"]) }
+      if count == 1 and percent == 50 { wordings.push("half price") }
+    }
+    :percent_off(percent, reduced) => {
+      bought = count - reduced
+      wordings = ["buy {bought} get {reduced} {percent}% off"]
+      if percent == 100 {
+        wordings.extend(["{count} for {bought}", "buy {bought} get {reduced} free"])
+      }
+
+      if percent == 100 and count == 2 { wordings.push("BOGO") }
+    }
+  }
+
+  pick(edit rng, wordings)
+}
+
+// Names the products one by one, or as the exceptions to a group.
+fn products_cell(edit rng: Rng, products: [ProductId], product_count: Size) -> Text {
+  if rng.chance(0.5) { return products.map(product => "P{product}").join("; ") }
+  others =
+    List.filled_by(product_count, product => product).filter(other => not products.has(other))
+  if others.is_empty() { "all" } else { "all except {others.map(other => "p{other}").join(";")}" }
+}
+
+fn sheet_of(edit rng: Rng, rows: [Row], product_count: Size) -> Text {
+  var text = "id,products,starts,ends,loyalty,offer,limit,layer,excludes\n"
+  for id, row in rows {
+    dates = [row.starts, row.ends].map(day => day.map(number => "{january(number)}") else "")
+    terms = match row.terms {
+      :regular_price(price) => "{amount_words(edit rng, price)},,,"
+      :offer(offer) => [
+        wording_of(edit rng, offer.deal),
+        offer.limit.map(limit => "{limit}") else "",
+        "{offer.layer}",
+        offer.excluded.map(other => "x{other}").join(";"),
+      ].join(",")
+    }
+
+    products = products_cell(edit rng, row.products, product_count)
+    text.add("X{id},{products},{dates.join(",")},{row.cards.join(";").upper_ascii()},{terms}\n")
+  }
+
+  text
+}
+
+// The products are P0, P1 and so on, and the rows are X0, X1 and so on.
+pub data Files { products: Text, labels: Text, rules: Text }
+
+pub fn DrawnStore.write(self, edit rng: Rng) -> Files {
+  var products = "sku,name,price,groups\n"
+  for product, price in @prices { products.add("P{product},,{price},all\n") }
+  Files {
+    products,
+    labels: sheet_of(edit rng, @labels, @prices.size),
+    rules: sheet_of(edit rng, @rules, @prices.size),
+  }
+}
+
+pub fn Files.load(self) -> Store {
+  stocked = catalog.parse(@products)
+  Store {
+    shelf: listings.parse(@labels, stocked),
+    checkout: listings.parse(@rules, stocked),
+    catalog: stocked,
+  }
+}

@@ -1,0 +1,98 @@
+// A slow, plain account of what a basket costs. It borrows the program's types and none of its
+// code, so that a slip there can't change both.
+import ./books { Terms }
+import ./deals { Price, Reward }
+import ./receipts { ListingId, Offer, ProductId }
+
+pub data Unit { product: Int, cents: Int, offered: List<ListingId>, used: List<Offer> = [] }
+
+fn saving_on(prices: [Int], reward: Reward) -> Int {
+  match reward {
+    :pay(amount) => max(prices.sum() - amount.units, 0)
+    :save(amount) => min(prices.sum(), amount.units)
+    :percent_off(percent, count) => (prices.sorted()[..count].sum() * percent.units + 5000) / 10_000
+  }
+}
+
+fn qualifies(unit: Unit, offer: Offer) -> Bool {
+  unit.offered.has(offer.id) and unit.used.all(used => {
+    used.layer != offer.layer
+      and not used.excluded.has(offer.id)
+      and not offer.excluded.has(used.id)
+  })
+}
+
+// Shares the saving by price. Odd cents go to the largest remainders, and then in catalog order.
+fn after_use(take units: List<Unit>, group: [Int], offer: Offer) -> List<Unit>? {
+  prices = group.map(at => units[at].cents)
+  saving = saving_on(prices, offer.deal.reward)
+  if saving == 0 { return none }
+  whole = prices.sum()
+  odd_cents = saving - prices.sum(price => saving * price / whole)
+  ranked = group.sorted_by(at => {
+    unit = units[at]
+    (-(saving * unit.cents % whole), unit.product, unit.cents, unit.used.map(used => used.id))
+  })
+
+  for rank, at in ranked {
+    units[at].cents -= saving * units[at].cents / whole + (if rank < odd_cents { 1 } else { 0 })
+    units[at].used.push(offer)
+  }
+
+  units
+}
+
+// Tries every subset of the units for every use of every offer, and returns the lowest total in
+// cents. The offers are in order of layer. The uses of one offer share no units, so trying them in
+// one order is enough.
+pub fn lowest_total(units: [Unit], offers: [Offer], uses: Int = 0, from: Int = 0) -> Int {
+  offer = offers.first() else return units.sum(unit => unit.cents)
+  var best = lowest_total(units, offers[1..])
+  if offer.limit is some(limit) and uses >= limit { return best }
+  for subset in from..(1 << units.size) {
+    group = List.filled_by(units.size, at => Int(at)).filter(at => ((subset >> at) & 1) == 1)
+    if group.size != offer.deal.quantity { continue }
+    if not group.all(at => qualifies(units[at], offer)) { continue }
+    after = after_use(units, group, offer) else continue
+    best = min(best, lowest_total(after, offers, uses + 1, subset))
+  }
+
+  best
+}
+
+// Days are those of January 2027.
+pub data Shopper { day: Int, card: Text? = none }
+
+// A label or a rule. An offer's id is the position of its row.
+pub data Row {
+  products: List<ProductId>,
+  terms: Terms,
+  starts: Int? = none,
+  ends: Int? = none,
+  cards: List<Text> = [],
+}
+
+pub fn Row.applies(self, product: ProductId, shopper: Shopper) -> Bool {
+  @products.has(product)
+    and (@starts else 1) <= shopper.day <= (@ends else 31)
+    and (@cards.is_empty() or @cards.any(card => shopper.card == card))
+}
+
+// Returns what the basket costs in cents, given the catalog's prices and one file's rows.
+pub fn total(prices: [Price], rows: [Row], basket: [ProductId], shopper: Shopper) -> Int {
+  units = basket.map(product => {
+    var tags = List<Price>(), offered = List<ListingId>()
+    for row in rows {
+      if not row.applies(product, shopper) { continue }
+      match row.terms {
+        :regular_price(price) => tags.push(price)
+        :offer(offer) => offered.push(offer.id)
+      }
+    }
+
+    Unit { product, cents: (tags.min() else prices[product]).units, offered }
+  })
+
+  offers = rows.filter_map(row => if row.terms is :offer(offer) { offer } else { none })
+  lowest_total(units, offers.sorted_by(offer => offer.layer))
+}
