@@ -88,6 +88,33 @@ pub fn sound_store(edit rng: Rng) -> DrawnStore {
   DrawnStore { prices, rules: labels, labels }
 }
 
+// Draws one cell of a label or a rule again, which may leave it as it was.
+pub fn DrawnStore.slip(edit self, edit rng: Rng, id: ListingId) {
+  other = draw_row(edit rng, id, @labels.size, @prices.size)
+  edit row = @rows(pick(edit rng, Side.all))[id]
+  match rng.below(8) {
+    0 => row.products = other.products
+    1 => row = Row { ..row, starts: other.starts, ends: other.ends }
+    2 => row.cards = other.cards
+    cell => if (row.terms, other.terms) is (:offer(offer), :offer(changed)) {
+      row.terms = :offer(match cell {
+        3 => Offer { ..offer, limit: changed.limit }
+        4 => Offer { ..offer, layer: changed.layer }
+        5 => Offer { ..offer, excluded: changed.excluded }
+        else => Offer { ..offer, deal: changed.deal }
+      })
+    } else {
+      row.terms = other.terms
+    }
+  }
+}
+
+pub fn faulty_store(edit rng: Rng, slips: Size) -> DrawnStore {
+  var rows = sound_store(edit rng)
+  for _ in 0..slips { rows.slip(edit rng, rng.below(rows.labels.size)) }
+  rows
+}
+
 pub fn DrawnStore.draw_basket(self, edit rng: Rng, max_size: Size) -> List<ProductId> {
   List.filled_by(rng.between(1, max_size), _ => rng.below(@prices.size))
 }
