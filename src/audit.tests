@@ -1,6 +1,9 @@
 import random
+import ./drawn { DrawnStore }
 import ./fixtures { january, store_of }
+import ./model { Shopper }
 import ./receipts { ProductId }
+import ./stores { Comparison }
 
 fn audit_of(store: Store, last_day: Int = 3, max_items: Int = 24) -> Audit {
   run(store, Period { first: january(1), last: january(last_day) }, Effort { max_items })
@@ -30,6 +33,11 @@ test "a rule that needs a card and also ends early is reported for both" {
   expect audit_of(store).findings.map(finding => (finding.cause, finding.sample.visit.date))
     == [(:falls_short(0, 0, :card), january(1)), (:falls_short(0, 0, :dates), january(3))]
   expect audit_of(store, last_day: 2).findings.size == 1
+}
+
+test "two wrong price tags with the same price are both reported" {
+  store = store_of(["L1,A,$1.85,,,,,,2027-01-01", "L2,A,$1.85,,,,,2027-01-02"], [])
+  expect audit_of(store).findings.map(finding => rows_named(finding.cause)) == [[0], [1]]
 }
 
 test "overcharges come first, and the largest first" {
@@ -129,11 +137,58 @@ test "after one slip, every finding names the row that has it" (seed: u64) {
   row = slipped[0]
   for finding in audit_of(store, max_items: 6).findings {
     expect match finding.cause {
-      :regular_price(product, _, _) =>
-        Side.all.any(side => store.book(side).regular_price(product, finding.sample.visit).1 == row)
+      :regular_price(_, shelf, checkout) => shelf.listing == row or checkout.listing == row
       :unmatched(offer) => offer == row
       :falls_short(offer, counterpart, _) => offer == row or counterpart == row
       :not_combined(offers, counterparts) => offers.has(row) or counterparts.has(row)
+    }
+  }
+}
+
+// Returns the positions of the labels and rules that the report lists for this cause.
+fn rows_named(cause: Cause) -> List<ListingId> {
+  match cause {
+    :regular_price(_, shelf, checkout) => [shelf, checkout].filter_map(tag => tag.listing)
+    :unmatched(offer) => [offer]
+    :falls_short(offer, counterpart, _) => [offer, counterpart]
+    :not_combined(offers, counterparts) => offers + counterparts
+  }
+}
+
+// Returns the rows that differ between the files, and that bear on this purchase in either.
+fn suspects(rows: DrawnStore, basket: [ProductId], shopper: Shopper) -> List<ListingId> {
+  List.filled_by(rows.labels.size, id => ListingId(id)).filter(id => {
+    rows.labels[id] != rows.rules[id]
+      and Side.all.any(side => basket.any(product => rows.rows(side)[id].applies(product, shopper)))
+  })
+}
+
+// Whether the audit blames a row that's at fault in this purchase, if it's overcharged or
+// undercharged. A finding about any other row doesn't count.
+fn accounts_for(audit: Audit, rows: DrawnStore, purchase: Comparison, shopper: Shopper) -> Bool {
+  cheaper = purchase.cheaper_side() else return true
+  faulty = suspects(rows, purchase.basket, shopper)
+  audit.findings.any(finding => {
+    finding.cheaper == cheaper and rows_named(finding.cause).any(id => faulty.has(id))
+  })
+}
+
+fn blames_only_faults(audit: Audit, rows: DrawnStore) -> Bool {
+  audit.findings.all(
+    finding => rows_named(finding.cause).any(id => rows.labels[id] != rows.rules[id])
+  )
+}
+
+test "each of several faults is reported, and every finding names one" (seed: u64) {
+  var rng = random.new(seed)
+  rows = drawn.faulty_store(edit rng, rng.below(6))
+  store = rows.write(edit rng).load()
+  audit = audit_of(store, max_items: 4)
+  expect blames_only_faults(audit, rows)
+  baskets = all_baskets(4).filter(basket => basket.all(product => product < rows.prices.size))
+  for shopper in drawn.all_shoppers() {
+    for basket in baskets {
+      expect accounts_for(audit, rows, store.compare(basket, drawn.visit_of(shopper)), shopper)
     }
   }
 }

@@ -77,15 +77,18 @@ fn Book.in_force(self, product: ProductId, visit: Visit) -> List<ListingId> {
   @covering(product).filter(id => @listings[id].is_in_force(visit))
 }
 
-// Returns the lowest regular price that's listed, and its listing, or else the catalog's price.
-pub fn Book.regular_price(self, product: ProductId, visit: Visit) -> (Price, ListingId?) {
+// A regular price, and the listing that gives it unless it's the catalog's.
+pub data Tag { price: Price, listing: ListingId? = none }
+
+// Returns the lowest regular price that's listed, or else the catalog's price.
+pub fn Book.regular_price(self, product: ProductId, visit: Visit) -> Tag {
   var listed = List<(Price, ListingId)>()
   for id in @in_force(product, visit) {
     if @listings[id].terms is :regular_price(price) { listed.push((price, id)) }
   }
 
-  (price, id) = listed.min() else return (@catalog_prices[product], none)
-  (price, id)
+  (price, id) = listed.min() else return Tag { price: @catalog_prices[product] }
+  Tag { price, listing: id }
 }
 
 pub spec fn Book.grants(self, offer: Offer, product: ProductId, visit: Visit) -> Bool {
@@ -103,7 +106,7 @@ pub fn Book.item(self, product: ProductId, visit: Visit) -> Item {
     if @listings[id].terms is :offer(offer) { offers.push(offer) }
   }
 
-  Item { product, regular: @regular_price(product, visit).0, offers }
+  Item { product, regular: @regular_price(product, visit).price, offers }
 }
 
 // Prices a basket, which has an entry for each unit.

@@ -10,12 +10,12 @@ import ./pairing { Pairing }
 import ./pricing
 import ./receipts { Item, ListingId, Offer, ProductId, Receipt }
 import ./stores { Comparison, Side, Store }
-import ./books { Visit }
+import ./books { Tag, Visit }
 import ./trials { Effort, Pair, Trial }
 
 // An offer is on the cheaper side, and its counterpart is on the dearer one.
 pub type Cause =
-  | regular_price(product: ProductId, shelf: Money, checkout: Money)
+  | regular_price(product: ProductId, shelf: Tag, checkout: Tag)
   | unmatched(offer: ListingId)
   | falls_short(offer: ListingId, counterpart: ListingId, Gap)
   | not_combined(offers: List<ListingId>, counterparts: List<ListingId>)
@@ -153,8 +153,8 @@ fn Inquiry.examine(edit self, trial: Trial, basket: [Size], visit: Visit) {
   for product in mispriced {
     cause = Cause.regular_price(
       product,
-      @store.shelf.regular_price(product, visit).0,
-      @store.checkout.regular_price(product, visit).0,
+      @store.shelf.regular_price(product, visit),
+      @store.checkout.regular_price(product, visit),
     )
     @record(Finding { cheaper, cause, sample })
   }

@@ -1,5 +1,7 @@
 import ./fixtures { january, store_of }
 
+const catalog_tag = Tag { price: 2 }
+
 // Returns the cause and the first basket of each overcharge.
 fn overcharges(labels: [Str], rules: [Str]) -> List<(Cause, List<ProductId>)> {
   store = store_of(labels, rules)
@@ -33,12 +35,14 @@ test "two faults in one rule get a basket each" {
 
 test "a wrong price tag doesn't taint a sound offer" {
   expect overcharges(["L1,A,$1.80", "L2,A;B,bogo"], ["R1,A;B,bogo"])
-    == [(:regular_price(0, 1.80, 2), [0])]
+    == [(:regular_price(0, Tag { price: 1.80, listing: 0 }, catalog_tag), [0])]
 }
 
 test "a wrong price tag doesn't hide a missing offer" {
-  expect overcharges(["L1,A,$1.80", "L2,A,bogo"], [])
-    == [(:regular_price(0, 1.80, 2), [0]), (:unmatched(1), [0, 0])]
+  expect overcharges(["L1,A,$1.80", "L2,A,bogo"], []) == [
+    (:regular_price(0, Tag { price: 1.80, listing: 0 }, catalog_tag), [0]),
+    (:unmatched(1), [0, 0]),
+  ]
 }
 
 test "a missing offer doesn't taint the ones that overlap it" {
@@ -62,11 +66,11 @@ test "a missing offer that a better one always beats costs nobody anything" {
 
 test "a limited discount only hides a wrong price tag in small baskets" {
   expect overcharges(["L1,A,$1.85"], ["R1,A,25% off,1"])
-    == [(:regular_price(0, 1.85, 2), [0, 0, 0, 0])]
+    == [(:regular_price(0, Tag { price: 1.85, listing: 0 }, catalog_tag), [0, 0, 0, 0])]
 }
 
 test "a lower price that shifts a saving away from a stacked offer is the cause" {
   sound = ["X1,B;D,2 for $3", "X2,B,25% off,,2"]
   expect overcharges(sound, [sound[0], sound[1], "R3,B,$1.85"])
-    == [(:regular_price(1, 2, 1.85), [1, 3])]
+    == [(:regular_price(1, catalog_tag, Tag { price: 1.85, listing: 2 }), [1, 3])]
 }

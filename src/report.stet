@@ -56,8 +56,7 @@ fn headline(store: Store, audited: Audit, finding: Finding) -> Text {
   dearer = cheaper.other()
   visit = finding.sample.visit
   match finding.cause {
-    :regular_price(product, shelf, checkout) =>
-      "{store.catalog.products[product].sku} is marked ${shelf} but scans at ${checkout}"
+    :regular_price(product, shelf, checkout) => "{store.catalog.products[product].sku} is marked ${shelf.price} but scans at ${checkout.price}"
     :unmatched(offer) => "no {dearer.noun} matches {names(store, cheaper, [offer])}"
     :not_combined(offers, _) =>
       "the {dearer.name} doesn't give {names(store, cheaper, offers)} in full when they're combined"
@@ -79,15 +78,12 @@ fn headline(store: Store, audited: Audit, finding: Finding) -> Text {
 }
 
 // Returns the side's labels or rules that the finding is about.
-fn involved(store: Store, finding: Finding, side: Side) -> List<ListingId> {
+fn involved(finding: Finding, side: Side) -> List<ListingId> {
   is_cheaper = side == finding.cheaper
   match finding.cause {
-    :regular_price(product, _, _) => if store.book(side)
-          .regular_price(product, finding.sample.visit).1
-        is some(id) {
-      [id]
-    } else {
-      []
+    :regular_price(_, shelf, checkout) => {
+      tag = if side == :shelf { shelf } else { checkout }
+      if tag.listing is some(id) { [id] } else { [] }
     }
     :unmatched(offer) => if is_cheaper { [offer] } else { [] }
     :falls_short(offer, counterpart, _) => if is_cheaper { [offer] } else { [counterpart] }
@@ -122,7 +118,7 @@ fn describe(store: Store, audited: Audit, finding: Finding) -> Text {
   sample = finding.sample
   var rows = List<List<Text>>()
   for side in Side.all {
-    for id in involved(store, finding, side) {
+    for id in involved(finding, side) {
       rows.push(["", side.noun, terms_of(store, side, store.book(side).listings[id])])
     }
   }
