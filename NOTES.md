@@ -8,6 +8,8 @@
 - The spec gives no file formats, so README.md defines them. They have no way to write spend thresholds,
   meal deals, weighed goods or times of day. Are any of those needed?
 - Does "3 for $5" make a single unit $1.67, as it does in some stores? We say no: it takes all three.
+- How long may an audit take? By default it samples where multi-buys stack so deeply that trying every
+  mix would take from seconds to minutes, and says so. That can miss a fault that only a large mix shows.
 
 ## Rules that must always hold
 1. Every reported basket really comes to the two totals shown, in whole cents.
@@ -36,5 +38,6 @@
 - A faulty offer isn't reported while a better one beats it in every trial basket, so audit again after
   mending the files.
 - The first mistake in a file stops the run. Prices go up to $1,000,000, and quantities to 1,000,000.
-- A basket whose offers combine in too many ways gets no total, which can happen with some 20 mixed
-  units of one multi-buy. `price` refuses it, and `audit` lists the offer as only partly tried.
+- A basket whose offers combine in too many ways gets no total. `price` refuses it past 20 million
+  steps, which some 20 mixed units of one multi-buy can take, or 10 under three that stack. `audit` gives
+  up on it at `--max-work`, goes on with samples, and lists the offer as only partly tried.

@@ -55,11 +55,17 @@ of which the first three are required:
 For a shopper with no card and one with each card, on every day that something changes, it tries each
 product alone. For each multi-buy or limited offer, it then tries the mixes of its products up to one
 use, or one past the limit, and wider mixes where such offers stack. Baskets have at most 24 units
-(`--max-items`), and past 1,000 baskets in a trial (`--max-baskets`) it samples. The report names the
-offers that were cut short. A clean report is not a proof that no basket differs.
+(`--max-items`). Past 1,000 baskets in a trial (`--max-baskets`), or once a basket takes 200,000 steps
+to price (`--max-work`), it only samples: each product by itself, and with one unit of the next. The
+report names the offers that were cut short. A clean report is not a proof that no basket differs.
 
 A store with 40,000 products and 4,000 offers takes under a second for one day, and about a minute for
 a year of daily changes, or if a multi-buy stacks on the whole store.
+
+Multi-buys that stack on each other are slow however small the store is, since the ways to combine
+them multiply with each unit. Three of them on two products reach `--max-work` at about 7 units, and
+take half a second. Of 400 small stores that were full of such offers, the slowest took 13 seconds for
+one day. Raising `--max-work` tries larger mixes, and can take minutes.
 
 ## What's proved, and what's tested
 Proved:

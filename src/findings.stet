@@ -169,15 +169,33 @@ fn Inquiry.examine(edit self, trial: Trial, basket: [Size], visit: Visit) {
   }
 }
 
+// Returns false if the basket's offers combine in too many ways to price it.
+fn Inquiry.try_basket(
+  edit self,
+  trial: Trial,
+  basket: [Size],
+  visit: Visit,
+  effort: Effort,
+) -> Bool {
+  {
+    totals = Side.all.map(side => {
+      pricing.cheapest(basket.map(at => trial.pairs[at].on(side)), effort.max_work).total()
+    })
+
+    if totals[0] != totals[1] { @examine(trial, basket, visit) }
+    true
+  } catch pricing.TooManyChoices(_) {
+    false
+  }
+}
+
 fn Inquiry.run(edit self, trial: Trial, visit: Visit, effort: Effort) -> Bool {
-  is_complete = trial.each_basket(effort, basket => @examine(trial, basket, visit))
+  is_complete = trial.each_basket(effort, basket => @try_basket(trial, basket, visit, effort))
+  if @findings.is_empty() or not trial.has_limit() { return is_complete }
 
   // The side that's ahead may fall behind once its limited offer is used up.
-  if not @findings.is_empty() and trial.has_limit() {
-    trial.each_bulk_basket(effort, basket => @examine(trial, basket, visit))
-  }
-
-  is_complete
+  trial.each_bulk_basket(effort, basket => @try_basket(trial, basket, visit, effort))
+    and is_complete
 }
 
 pub data TrialResult { findings: List<Finding>, is_complete: Bool }
@@ -192,6 +210,6 @@ pub fn investigate(
   if trial.is_mirrored() { return TrialResult { findings: [], is_complete: true } }
 
   var inquiry = Inquiry { store, pairing, pairs: trial.pairs }
-  is_complete = inquiry.run(trial, visit, effort) catch pricing.TooManyChoices(_) { false }
+  is_complete = inquiry.run(trial, visit, effort)
   TrialResult { findings: inquiry.findings, is_complete }
 }

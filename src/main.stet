@@ -32,6 +32,7 @@ data AuditOptions {
   through: Date?,  // also check each later day up to this one
   max_items: Count = trials.default_max_items,  // the most units in a trial basket
   max_baskets: Count = trials.default_max_baskets,  // an offer's baskets are sampled past this many
+  max_work: Count = trials.default_max_work,  // or once one takes this many steps to price
 }
 
 data PriceOptions {
@@ -79,6 +80,7 @@ fn audit_store(store: Store, options: AuditOptions) -> Outcome {
   audited = audit.run(store, period, trials.Effort {
     max_items: options.max_items,
     max_baskets: options.max_baskets,
+    max_work: options.max_work,
   })
 
   Outcome { output: report.of_audit(store, period, audited), agrees: audited.findings.is_empty() }

@@ -80,6 +80,18 @@ test "audit exits with 0 when it finds nothing, and says what it only sampled" w
   })
 }
 
+test "audit says so when it has too little work to price a basket" with scenarios {
+  with_sample(() => {
+    write_file("l", "id,products,offer\nL1,SOUP,bogo\n")
+    write_file("r", "id,products,offer\n")
+    expect run_command("audit p l r --on 2027-01-08 --max-work 1").stdout.lines() == [
+      "Found 0 overcharges and 0 undercharges on 2027-01-08.",
+      "Only some baskets were tried for label L1.",
+    ]
+    expect run_command("audit p l r --max-work 2").exit_code == 1
+  })
+}
+
 test "audit names each product that's left out, unless another rule has it" with scenarios {
   with_sample(() => {
     write_file("l", "id,products,offer\nL1,yogurt; SOUP,10% off\n")

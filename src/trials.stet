@@ -141,36 +141,49 @@ pub fn plan(store: Store, visit: Visit) -> Plan {
 pub const default_max_items = 24
 pub const default_max_baskets = 1000
 
-// How far to search in one trial.
-pub data Effort { max_items: Int = default_max_items, max_baskets: Int = default_max_baskets }
+// A trial prices up to a thousand baskets, so each gets a hundredth of the work that `price`
+// allows.
+pub const default_max_work = 200_000
+
+// How far to search in one trial. `max_work` limits the pricing of each basket.
+pub data Effort {
+  max_items: Int = default_max_items,
+  max_baskets: Int = default_max_baskets,
+  max_work: Int = default_max_work,
+}
 
 // Visits each product by itself, and with one unit of the next, which shows whether they mix and
-// match. A product's baskets stop at the size that its own offers call for.
-fn each_sample<E>(pairs: [Pair], smallest: Size, largest: Size, visit: fn([Size]) fails E) {
-  needed = pairs.map(
+// match. A product's baskets stop at the size that its own offers call for, or at the first that
+// can't be priced.
+fn each_sample(pairs: [Pair], smallest: Size, largest: Size, try_basket: fn([Size]) -> Bool) {
+  var alone = pairs.map(
     pair => trial_of(offers_on([pair]).filter(((_, offer)) => offer.links_units()), [pair]).max_size
   )
+  var with_next = copy alone
   for size in smallest..=largest {
     for kind in 0..pairs.size {
-      if size <= needed[kind] { visit(List.filled(size, kind)) }
+      if size <= alone[kind] and not try_basket(List.filled(size, kind)) { alone[kind] = 0 }
     }
 
-    for kind in 1..pairs.size {
-      if size <= needed[kind - 1] { visit(List.filled(size - 1, kind - 1) + [kind]) }
+    for kind in 0..pairs.size - 1 {
+      if size <= with_next[kind] and not try_basket(List.filled(size - 1, kind) + [kind + 1]) {
+        with_next[kind] = 0
+      }
     }
   }
 }
 
-// Visits baskets from small to large, as positions in `pairs`. It visits all of each size until
-// that would pass `max_baskets`, and samples of the rest. Returns whether it visited them all.
-pub fn Trial.each_basket<E>(self, effort: Effort, visit: fn([Size]) fails E) -> Bool {
+// Visits baskets from small to large, as positions in `pairs`. `try_basket` says whether it could
+// price one. This visits all of each size until that would pass `max_baskets`, or one can't be
+// priced, and samples of the rest. Returns whether all were priced.
+pub fn Trial.each_basket(self, effort: Effort, try_basket: fn([Size]) -> Bool) -> Bool {
   kinds = @pairs.size
   largest = min(@max_size, effort.max_items)
   var baskets: List<List<Size>> = [[]], budget = effort.max_baskets
   for size in 1..=largest {
     budget -= baskets.sum(basket => kinds - (basket.last() else 0))
     if budget < 0 and size > 1 {
-      each_sample(@pairs, size, largest, visit)
+      each_sample(@pairs, size, largest, try_basket)
       return false
     }
 
@@ -179,7 +192,13 @@ pub fn Trial.each_basket<E>(self, effort: Effort, visit: fn([Size]) fails E) -> 
       for kind in (basket.last() else 0)..kinds { grown.push(basket + [kind]) }
     }
 
-    for basket in grown { visit(basket) }
+    for basket in grown {
+      if not try_basket(basket) {
+        each_sample(@pairs, size, largest, try_basket)
+        return false
+      }
+    }
+
     baskets = grown
   }
 
@@ -190,9 +209,15 @@ pub fn Trial.has_limit(self) -> Bool {
   offers_on(@pairs).any(((_, offer)) => offer.limit is not none)
 }
 
-// Visits the baskets of a single product that are larger than the trial's own.
-pub fn Trial.each_bulk_basket<E>(self, effort: Effort, visit: fn([Size]) fails E) {
+// Visits the baskets of a single product that are larger than the trial's own, up to the first that
+// can't be priced. Returns whether all were.
+pub fn Trial.each_bulk_basket(self, effort: Effort, try_basket: fn([Size]) -> Bool) -> Bool {
+  var stopped = Set<Size>()
   for size in @max_size + 1..=effort.max_items {
-    for kind in 0..@pairs.size { visit(List.filled(size, kind)) }
+    for kind in 0..@pairs.size {
+      if not stopped.has(kind) and not try_basket(List.filled(size, kind)) { stopped.add(kind) }
+    }
   }
+
+  stopped.is_empty()
 }

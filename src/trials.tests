@@ -8,11 +8,16 @@ fn mixed_trials(labels: [Str], rules: [Str]) -> Text {
     .join("; ")
 }
 
-fn baskets_of(effort: Effort) -> (Text, Bool) {
+fn baskets_of(effort: Effort, too_hard: [Str] = []) -> (Text, Bool) {
   store = store_of(["L1,all,3 for $5"], ["R1,A,$1 off"])
   trial = plan(store, Visit { date: january(1) }).keys()[4]
   var baskets = List<Text>()
-  is_complete = trial.each_basket(effort, basket => baskets.push(basket.map(at => "{at}").join("")))
+  is_complete = trial.each_basket(effort, basket => {
+    name = basket.map(at => "{at}").join("")
+    baskets.push(name)
+    not too_hard.has(name)
+  })
+
   (baskets.join(" "), is_complete)
 }
 
@@ -46,6 +51,12 @@ test "a trial that's cut down says so" {
   expect baskets_of(Effort { max_baskets: 18 })
     == ("0 1 2 00 01 02 11 12 22 000 111 222 001 112", false)
   expect baskets_of(Effort { max_items: 2 }) == ("0 1 2 00 01 02 11 12 22", false)
+}
+
+test "after a basket that can't be priced, samples go on until each meets another" {
+  expect baskets_of(Effort {}, ["02"])
+    == ("0 1 2 00 01 02 00 11 22 01 12 000 111 222 001 112", false)
+  expect baskets_of(Effort {}, ["00", "12"]) == ("0 1 2 00 00 11 22 01 12 111 222 001", false)
 }
 
 fn mirrors(rules: [Str]) -> Bool {
