@@ -1,8 +1,10 @@
 import random
+import ./deals { Deal, Money }
 import ./drawn { DrawnStore }
 import ./fixtures { january, store_of }
-import ./model { Shopper }
-import ./receipts { ProductId }
+import ./model { Row, Shopper }
+import ./pricing
+import ./receipts { Offer, ProductId }
 import ./stores { Comparison }
 
 fn audit_of(store: Store, last_day: Int = 3, max_items: Int = 24) -> Audit {
@@ -190,5 +192,87 @@ test "each of several faults is reported, and every finding names one" (seed: u6
     for basket in baskets {
       expect accounts_for(audit, rows, store.compare(basket, drawn.visit_of(shopper)), shopper)
     }
+  }
+}
+
+fn is_quick(store: Store, basket: [ProductId], visit: Visit) -> Bool {
+  Side.all.all(side => {
+    items = basket.map(product => store.book(side).item(product, visit))
+    _ = pricing.cheapest(items, max_work: 20_000) catch _ { return false }
+    true
+  })
+}
+
+test "at the default size, a basket that differs is reported or its offer is named as cut short" (
+  seed: u64,
+) {
+  set_time_limit(120s)
+
+  var rng = random.new(seed)
+  rows = drawn.faulty_store(edit rng, 1)
+  store = rows.write(edit rng).load()
+  audit = run(store, Period { first: january(2), last: january(2) }, Effort { max_work: 5000 })
+  expect blames_only_faults(audit, rows)
+  for shopper in drawn.all_shoppers().filter(shopper => shopper.day == 2) {
+    for _ in 0..10 {
+      favorites = rows.draw_basket(edit rng, 2)
+      basket = List.filled_by(rng.between(1, 24), _ => drawn.pick(edit rng, favorites))
+      is_cut_short = audit.partly_tried.any(((side, id)) => {
+        basket.any(product => rows.rows(side)[id].applies(product, shopper))
+      })
+
+      if is_cut_short or not is_quick(store, basket, drawn.visit_of(shopper)) { continue }
+      expect accounts_for(audit, rows, store.compare(basket, drawn.visit_of(shopper)), shopper)
+    }
+  }
+}
+
+type Fault = left_out | split_in_two | dearer | limited | missing
+
+// Draws a large multi-buy on so many prices that its baskets have to be sampled, and may stack a
+// discount on it.
+fn wide_store(edit rng: random.Rng, fault: Fault) -> DrawnStore {
+  prices = List.filled_by(rng.between(10, 14), at => deals.Price(Money.units(150 + 7 * at)))
+  products = List.filled_by(prices.size, product => ProductId(product))
+  quantity = rng.between(5, 12)
+  multibuy = Offer { id: 0, deal: Deal { quantity, reward: :pay(Money(quantity)) } }
+  var labels: List<Row> = [Row { products, terms: :offer(multibuy) }]
+  if rng.chance(0.5) {
+    discount = Offer { id: 1, deal: Deal { quantity: 1, reward: :save(0.10) }, layer: 2 }
+    labels.push(Row { products, terms: :offer(discount) })
+  }
+
+  var rules = copy labels
+  some_products = rng.sample(products, rng.between(1, 3))
+  match fault {
+    :left_out | :split_in_two => {
+      rules[0].products.retain(product => not some_products.has(product))
+      if fault == :split_in_two { rules.push(Row { ..labels[0], products: some_products }) }
+    }
+    :dearer => {
+      deal = Deal { quantity, reward: :pay(Money(quantity) + 0.01) }
+      rules[0].terms = :offer(Offer { ..multibuy, deal })
+    }
+    :limited => rules[0].terms = :offer(Offer { ..multibuy, limit: 24 / quantity - 1 })
+    :missing => rules.remove(0)
+  }
+
+  DrawnStore { prices, labels, rules }
+}
+
+test "sampled trials of up to 24 units find each kind of fault in a large multi-buy" (seed: u64) {
+  set_time_limit(120s)
+
+  var rng = random.new(seed)
+  fault = drawn.pick(edit rng, Fault.all)
+  audit = audit_of(wide_store(edit rng, fault).write(edit rng).load(), last_day: 1)
+  expect audit.partly_tried.has((:shelf, 0))
+  [finding] = audit.findings else panic("expected one")
+  expect finding.cheaper == :shelf
+  expect match fault {
+    :left_out | :split_in_two => finding.cause is :falls_short(0, _, :products)
+    :dearer => finding.cause == :falls_short(0, 0, :amount)
+    :limited => finding.cause == :falls_short(0, 0, :limit) and finding.sample.basket.size > 12
+    :missing => finding.cause == :unmatched(0)
   }
 }
