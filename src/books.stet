@@ -50,14 +50,22 @@ spec fn is_due(listing: Listing, product: ProductId, visit: Visit) -> Bool {
 
 pub type Book {
   pub readonly listings: List<Listing>,
-  catalog_prices: List<Price>,
+  pub readonly catalog_prices: List<Price>,
   listings_by_product: List<List<ListingId>>,
 }
   claim every product, ids in @listings_by_product {
     every id in ids { id < @listings.size and @listings[id].products.has(product) }
   }
+  // No listing is left out of the index.
+  claim every product, ids in @listings_by_product {
+    every id, listing in @listings {
+      if listing.products.has(product) { ids.has(id) }
+    }
+  }
 
 pub fn Book.new(take listings: List<Listing>, take catalog_prices: List<Price>) -> Book {
+  claim identical(result.listings, old listings) and result.catalog_prices == old catalog_prices
+
   var listings_by_product = List.filled(catalog_prices.size, List<ListingId>())
   for id, listing in listings {
     for product in listing.products { listings_by_product[product].push(id) }
@@ -74,16 +82,50 @@ fn Book.in_force(self, product: ProductId, visit: Visit) -> List<ListingId> {
     id < @listings.size and is_due(@listings[id], product, visit)
   }
 
+  claim every id, listing in @listings {
+    if is_due(listing, product, visit) { result.has(id) }
+  }
+
   @covering(product).filter(id => @listings[id].is_in_force(visit))
 }
 
 // A regular price, and the listing that gives it unless it's the catalog's.
 pub data Tag { price: Price, listing: ListingId? = none }
 
+// Whether it's the lowest of the price tags that are due, or the catalog's price if none is.
+pub spec fn Book.is_regular_price(self, price: Price, product: ProductId, visit: Visit) -> Bool {
+  is_lowest = every listing in @listings {
+    if listing.terms is :regular_price(listed) and is_due(listing, product, visit) {
+      price <= listed
+    }
+  }
+
+  is_listed = any listing in @listings {
+    listing.terms == :regular_price(price) and is_due(listing, product, visit)
+  }
+
+  has_no_tag = every listing in @listings {
+    not (listing.terms is :regular_price(_) and is_due(listing, product, visit))
+  }
+
+  (is_lowest and is_listed) or (has_no_tag and @catalog_prices.get(product) == price)
+}
+
 // Returns the lowest regular price that's listed, or else the catalog's price.
 pub fn Book.regular_price(self, product: ProductId, visit: Visit) -> Tag {
+  claim @is_regular_price(result.price, product, visit)
+
   var listed = List<(Price, ListingId)>()
-  for id in @in_force(product, visit) {
+  ids = @in_force(product, visit)
+  for at, id in ids {
+    invariant every entry in listed {
+      ids.has(entry.1) and @listings[entry.1].terms == :regular_price(entry.0)
+    }
+
+    invariant every seen in ids[..at] {
+      if @listings[seen].terms is :regular_price(price) { listed.has((price, seen)) }
+    }
+
     if @listings[id].terms is :regular_price(price) { listed.push((price, id)) }
   }
 
@@ -97,9 +139,20 @@ pub spec fn Book.grants(self, offer: Offer, product: ProductId, visit: Visit) ->
   }
 }
 
+// Whether the item has the right regular price, all the offers that are due on it, and no others.
+pub spec fn Book.describes(self, item: Item, visit: Visit) -> Bool {
+  @is_regular_price(item.regular, item.product, visit)
+    and every offer in item.offers { @grants(offer, item.product, visit) }
+    and every listing in @listings {
+      if listing.terms is :offer(offer) and is_due(listing, item.product, visit) {
+        item.offers.has(offer)
+      }
+    }
+}
+
 pub fn Book.item(self, product: ProductId, visit: Visit) -> Item {
   claim result.product == product
-  claim every offer in result.offers { @grants(offer, product, visit) }
+  claim @describes(result, visit)
 
   var offers = List<Offer>()
   for id in @in_force(product, visit) {
@@ -121,6 +174,11 @@ pub fn Book.ring_up(self, basket: [ProductId], visit: Visit) -> Receipt {
     every line in result.lines {
       every discount in line.discounts { @grants(discount.offer, line.item.product, visit) }
     }
+  }
+
+  // Each unit starts from its regular price, and has every offer that's due to choose from.
+  claim if succeeds {
+    every line in result.lines { @describes(line.item.value, visit) }
   }
 
   pricing.cheapest(basket.sorted().map(product => @item(product, visit)))

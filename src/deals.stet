@@ -17,8 +17,23 @@ pub type Reward =
   | save(Price)                               // on the units together
   | percent_off(Percent, cheapest: Quantity)  // on that many of the units, cheapest first
 
+// What the deal's words promise on units that have these prices, in cents.
+pub spec fn Deal.cents_due(self, prices: [Price]) -> Int {
+  total = prices.sum(price => price.units)
+  match @reward {
+    :pay(amount) => max(total - amount.units, 0)
+    :save(amount) => min(amount.units, total)
+    :percent_off(percent, cheapest) => {
+      reduced = prices.sorted()[..min(cheapest, prices.size)].sum(price => price.units)
+      (reduced * percent.units + 50_00) / 100_00
+    }
+  }
+}
+
 // Returns what the deal takes off units that have these prices. Half a cent goes to the shopper.
 pub fn Deal.saving(self, prices: [Price]) -> Money {
+  claim result.units == @cents_due(prices)
+
   // A deal never adds to the bill, and never pays the shopper.
   claim 0 <= result <= prices.sum()
 

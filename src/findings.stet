@@ -28,11 +28,9 @@ pub type Finding {
 }
   // Nothing is flagged without a basket that really costs less on that side.
   claim match @cheaper {
-    :shelf => sum_of(@sample.shelf) < sum_of(@sample.checkout)
-    :checkout => sum_of(@sample.checkout) < sum_of(@sample.shelf)
+    :shelf => @sample.shelf.cents() < @sample.checkout.cents()
+    :checkout => @sample.checkout.cents() < @sample.shelf.cents()
   }
-
-spec fn sum_of(receipt: Receipt) -> Money { receipt.lines.sum(line => line.price) }
 
 // Gives `dear` the regular prices in `cheap`, unless its own are lower and do no harm. Returns the
 // products for which that lowered the total, and the new total.

@@ -86,7 +86,13 @@ pub spec fn Receipt.is_for(self, items: [Item]) -> Bool {
   @lines.size == items.size and every at in 0..items.size { @lines[at].item.value == items[at] }
 }
 
-pub fn Receipt.total(self) -> Money { @lines.sum(line => line.price) }
+pub spec fn Receipt.cents(self) -> Int { @lines.sum(line => line.price.units) }
+
+pub fn Receipt.total(self) -> Money {
+  claim result.units == @cents()
+
+  @lines.sum(line => line.price)
+}
 
 // Returns the offers that were used, lowest layer first.
 pub fn Receipt.offers(self) -> List<Offer> {

@@ -49,6 +49,8 @@ pub fn Store.compare(self, basket: [ProductId], visit: Visit) -> Comparison {
 }
 
 pub fn Comparison.receipt(self, side: Side) -> read Receipt {
+  claim result == if side == :shelf { @shelf } else { @checkout }
+
   match side {
     :shelf => @shelf
     :checkout => @checkout
@@ -57,8 +59,19 @@ pub fn Comparison.receipt(self, side: Side) -> read Receipt {
 
 // Returns none if the two sides charge the same.
 pub fn Comparison.cheaper_side(self) -> Side? {
+  claim match result {
+    some(:shelf) => @shelf.cents() < @checkout.cents()
+    some(:checkout) => @checkout.cents() < @shelf.cents()
+    none => @shelf.cents() == @checkout.cents()
+  }
+
   if @shelf.total() == @checkout.total() { return none }
   if @shelf.total() < @checkout.total() { :shelf } else { :checkout }
 }
 
-pub fn Comparison.difference(self) -> Money { (@checkout.total() - @shelf.total()).abs() }
+pub fn Comparison.difference(self) -> Money {
+  claim result.units
+    == max(@shelf.cents(), @checkout.cents()) - min(@shelf.cents(), @checkout.cents())
+
+  (@checkout.total() - @shelf.total()).abs()
+}
