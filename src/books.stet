@@ -3,7 +3,7 @@
 import time { Date }
 import ./deals { Price }
 import ./pricing
-import ./receipts { Item, ListingId, Offer, ProductId, Receipt }
+import ./receipts { Item, Line, ListingId, Offer, ProductId, Receipt }
 
 // The day of a purchase, and the loyalty card that the shopper shows, if any.
 pub data Visit { date: Date, card: Text? = none }
@@ -189,7 +189,7 @@ pub fn scanning_order_is_ignored(book: Book, a: [ProductId], b: [ProductId], vis
   proved require is_permutation(a, b)
   claim result
 
-  first: Receipt? = some(book.ring_up(a, visit)) catch pricing.TooManyChoices(_) { none }
-  second: Receipt? = some(book.ring_up(b, visit)) catch pricing.TooManyChoices(_) { none }
+  first: List<Line>? = some(book.ring_up(a, visit).lines) catch pricing.TooManyChoices(_) { none }
+  second: List<Line>? = some(book.ring_up(b, visit).lines) catch pricing.TooManyChoices(_) { none }
   first == second
 }

@@ -25,8 +25,6 @@ fn is_undecided(line: Line, remaining: [Offer]) -> Bool {
 
 // Gives a unit the best stack of those offers that it can use on its own.
 fn best_alone(line: Line, offers: [Offer]) -> Line {
-  claim result.item == line.item
-
   var best = copy line
   for at, offer in offers {
     if offer.links_units() or not line.can_take(offer) { continue }
@@ -40,20 +38,27 @@ fn best_alone(line: Line, offers: [Offer]) -> Line {
 }
 
 // Gives each unit its final price if that no longer depends on the others, and returns the rest.
-fn settle(edit lines: [Line], remaining: [Offer]) -> List<LineKey> {
-  claim every at in 0..lines.size { lines[at].item == (old lines)[at].item }
+fn settle(take receipt: Receipt, remaining: [Offer]) -> (Receipt, List<LineKey>) {
+  claim every items: List<Item> {
+    if (old receipt).is_for(items) { result.0.is_for(items) }
+  }
 
   var undecided = List<LineKey>()
-  for edit line in lines {
+  for at in 0..receipt.lines.size {
+    line = receipt.lines[at]
     if is_undecided(line, remaining) {
       undecided.push(key_of(line))
     } else if remaining.any(offer => line.can_take(offer)) {
-      line = best_alone(line, remaining)
+      had = line.discounts.size
+      best = best_alone(line, remaining)
+      for discount in best.discounts[had..] {
+        receipt = receipt.with_offer(discount.offer, [at]) else panic("best_alone has used it")
+      }
     }
   }
 
   undecided.sort()
-  undecided
+  (receipt, undecided)
 }
 
 // The cheapest receipt so far for each set of undecided units.
@@ -68,9 +73,9 @@ fn keep_if_cheapest(edit drafts: Drafts, take receipt: Receipt, remaining: [Offe
     if are_for(old drafts, items) and (old receipt).is_for(items) { are_for(drafts, items) }
   }
 
-  undecided = settle(edit receipt.lines, remaining)
-  if drafts.get(undecided) is some(rival) and rival.total() <= receipt.total() { return }
-  drafts[undecided] = receipt
+  (settled, undecided) = settle(receipt, remaining)
+  if drafts.get(undecided) is some(rival) and rival.total() <= settled.total() { return }
+  drafts[undecided] = settled
 }
 
 // Visits each way to fill `chosen` up to `size` positions, but only one of those that differ by

@@ -59,11 +59,13 @@ pub fn Line.can_take(self, offer: Offer) -> Bool {
     and @item.offers.has(offer)
 }
 
+fn Line.has_used(self, offer: Offer) -> Bool { @discounts.any(discount => discount.offer == offer) }
+
 // Returns none if this unit can't count toward the offer.
 pub fn Line.with_discount(self, offer: Offer, amount: Money) -> Line? {
   require 0 <= amount <= @price
   claim (result is not none) == @can_take(offer)
-  claim if result is some(line) { line.item == @item and line.price == @price - amount }
+  claim if result is some(line) { gains(self, offer, line) and line.price == @price - amount }
 
   if not @can_take(offer) { return none }
   Line {
@@ -73,13 +75,78 @@ pub fn Line.with_discount(self, offer: Offer, amount: Money) -> Line? {
   }
 }
 
+// One use of an offer, on the lines at these positions.
+spec data Use { offer: Offer, positions: List<Size>, before: List<Line> }
+
 // There's a line for each unit.
-pub data Receipt { lines: List<Line> }
+pub type Receipt { pub readonly lines: List<Line>, history: ProofOnly<List<Use>> }
+  // Every discount comes from a whole use of its offer, which took off just what it promises.
+  claim is_earned(@lines, @history)
+  // No offer is used past its limit.
+  claim every offer: Offer {
+    if offer.limit is some(limit) { units_given(@lines, offer) <= limit * offer.deal.quantity }
+  }
+
+spec fn units_given(lines: [Line], offer: Offer) -> Int {
+  lines.count(line => line.has_used(offer))
+}
+
+// Whether these uses, one after another, lead from the regular prices to these lines.
+spec fn is_earned(lines: [Line], history: [Use]) -> Bool {
+  last = history.last() else return every line in lines { line.discounts.is_empty() }
+  leads_to(last, lines) and is_earned(last.before, history[..history.size - 1])
+}
+
+// Whether the positions are those of just as many different units as the offer takes.
+spec fn is_group(lines: [Line], offer: Offer, positions: [Size]) -> Bool {
+  positions.size == offer.deal.quantity
+    and (every at in positions { at < lines.size })
+    and (every later in 0..positions.size {
+      every earlier in 0..later { positions[earlier] != positions[later] }
+    })
+}
+
+spec fn prices_at(lines: [Line], positions: [Size]) -> [Price] {
+  positions.map(at => if at < lines.size { lines[at].price } else { 0 })
+}
+
+spec fn gains(before: Line, offer: Offer, after: Line) -> Bool {
+  after.item == before.item
+    and after.discounts.size == before.discounts.size + 1
+    and after.discounts[..before.discounts.size] == before.discounts
+    and after.discounts[before.discounts.size].offer == offer
+}
+
+spec fn leads_to(use: Use, after: [Line]) -> Bool {
+  if after.size != use.before.size or not is_group(use.before, use.offer, use.positions) {
+    return false
+  }
+
+  was = prices_at(use.before, use.positions)
+  now = prices_at(after, use.positions)
+  whole = was.sum(price => price.units)
+  saving = use.offer.deal.cents_due(was)
+
+  is_recorded = every at in 0..after.size {
+    if use.positions.any(position => position == at) {
+      gains(use.before[at], use.offer, after[at])
+    } else {
+      after[at] == use.before[at]
+    }
+  }
+
+  // Each unit's share is within a cent of its part of the price.
+  is_shared = every index in 0..was.size {
+    -whole < (was[index].units - now[index].units) * whole - saving * was[index].units < whole
+  }
+
+  saving > 0 and now.sum(price => price.units) == whole - saving and is_recorded and is_shared
+}
 
 pub fn Receipt.new(items: [Item]) -> Receipt {
   claim result.is_for(items)
 
-  Receipt { lines: items.map(item => Line(item)) }
+  Receipt { lines: items.map(item => Line(item)), history: proof_only([]) }
 }
 
 pub spec fn Receipt.is_for(self, items: [Item]) -> Bool {
@@ -102,28 +169,82 @@ pub fn Receipt.offers(self) -> List<Offer> {
   offers
 }
 
-// Uses the offer once, on the lines at these positions. Returns none if they don't qualify, or if
-// it would save nothing.
+fn Receipt.has_room_for(self, offer: Offer) -> Bool {
+  limit = offer.limit else return true
+  @lines.count(line => line.has_used(offer)) + offer.deal.quantity <= limit * offer.deal.quantity
+}
+
+// Uses the offer once, on the lines at these positions. Returns none if they don't qualify, if it
+// has reached its limit, or if it would save nothing.
 //
 // The saving is shared in proportion to the prices, even if the wording calls one unit free.
 // Otherwise a stacked offer could tell "buy 1 get 1 free" from a "2 for" that charges the same.
-pub fn Receipt.with_offer(self, offer: Offer, positions: [Size]) -> Receipt? {
+pub fn Receipt.with_offer(take self, offer: Offer, positions: [Size]) -> Receipt? {
   claim if result is some(after) {
-    after.lines.size == @lines.size
-      and every at in 0..@lines.size { after.lines[at].item == @lines[at].item }
+    after.lines.size == (old self).lines.size
+      and every at in 0..after.lines.size { after.lines[at].item == (old self).lines[at].item }
   }
 
-  if positions.size != offer.deal.quantity { return none }
+  if positions.size != offer.deal.quantity or not @has_room_for(offer) { return none }
   prices = positions.map(at => @lines[at].price)
   saving = offer.deal.saving(prices)
   if saving == 0 { return none }
   shares = saving.split_by_weights(prices.map(price => price.units))
     else panic("units that cost nothing save nothing")
 
-  var lines = @lines
+  spec before = @lines
+  spec use = Use { offer, positions, before }
+  spec history = @history + [use]
+  var lines = take @lines
   for index, at in positions {
+    invariant lines.size == before.size
+    invariant every later in 0..index {
+      every earlier in 0..later { positions[earlier] != positions[later] }
+    }
+
+    invariant every done in 0..index {
+      gains(before[positions[done]], offer, lines[positions[done]])
+        and lines[positions[done]].price == prices[done] - shares[done]
+    }
+
+    invariant every other in 0..lines.size {
+      positions[..index].has(other) or lines[other] == before[other]
+    }
+
+    invariant every other: Offer {
+      units_given(lines, other)
+        <= units_given(before, other) + (if other == offer { index } else { 0 })
+    }
+
     lines[at] = try lines[at].with_discount(offer, shares[index])
   }
 
-  Receipt { lines }
+  prove is_group(before, offer, positions)
+  prove prices_at(before, positions) == prices
+  spec now = prices_at(lines, positions)
+  spec whole = prices.sum(price => price.units)
+  prove prices.map(price => price.units).sum() == whole
+  prove every index in 0..prices.size {
+    now[index].units == prices[index].units - shares[index].units
+  }
+
+  prove every index in 0..prices.size {
+    -whole < shares[index].units * whole - saving.units * prices[index].units < whole
+  }
+
+  proof shares_add_up(prices, shares, now)
+  prove now.sum(price => price.units) == whole - saving.units
+  prove leads_to(use, lines)
+  Receipt { lines, history: proof_only(history) }
+}
+
+proof fn shares_add_up(was: [Price], shares: [Money], now: [Price]) {
+  require was.size == shares.size, now.size == shares.size
+  require every at in 0..was.size { now[at].units == was[at].units - shares[at].units }
+  claim now.sum(price => price.units)
+    == was.sum(price => price.units) - shares.sum(share => share.units)
+
+  if was.size > 0 {
+    shares_add_up(was[..was.size - 1], shares[..was.size - 1], now[..was.size - 1])
+  }
 }

@@ -33,6 +33,12 @@ test "an offer doesn't stack on one that it excludes" {
   expect receipt_of([2.00]).using(sale, [0]).with_offer(coupon, [0]) is none
 }
 
+test "an offer is refused once it has reached its limit" {
+  limited = Offer { ..bogo, limit: 2 }
+  fresh = Receipt(List.filled(6, Item { product: 0, regular: 2, offers: [limited] }))
+  expect fresh.using(limited, [0, 1]).using(limited, [2, 3]).with_offer(limited, [4, 5]) is none
+}
+
 test "an offer needs its whole quantity, its own products and a saving" {
   expect receipt_of([2.00]).with_offer(bogo, [0]) is none
   expect receipt_of([2.00]).with_offer(Offer { ..sale, id: 9 }, [0]) is none
