@@ -181,6 +181,9 @@ pub fn Book.ring_up(self, basket: [ProductId], visit: Visit) -> Receipt {
     every line in result.lines { @describes(line.item.value, visit) }
   }
 
+  // No offer is held back: none could be used once more, on the units that are still open to it.
+  claim if succeeds { result.misses_no_offer() }
+
   pricing.cheapest(basket.sorted().map(product => @item(product, visit)))
 }
 

@@ -159,7 +159,7 @@ fn usable_offers(items: [Item]) -> List<Offer> {
 // Returns a receipt with the lowest total that the offers allow. Items of one product must be
 // equal.
 pub fn cheapest(items: [Item], max_work: Int = default_max_work) -> Receipt {
-  claim if succeeds { result.is_for(items) }
+  claim if succeeds { result.is_for(items) and result.misses_no_offer() }
 
   offers = usable_offers(items)
   var drafts: Drafts = Map(), work_left = max_work
@@ -168,5 +168,7 @@ pub fn cheapest(items: [Item], max_work: Int = default_max_work) -> Receipt {
     drafts = try_first_offer(drafts, offers[at..], edit work_left, proof_only(items))
   }
 
-  drafts.swap_remove([]) else panic("no unit is undecided after the last offer")
+  receipt = drafts.swap_remove([]) else panic("no unit is undecided after the last offer")
+  if receipt.has_unused_offer() { panic("the search missed an offer") }
+  receipt
 }

@@ -2,6 +2,8 @@
 // price, so its rules hold whatever mix of offers a search proposes.
 import ./deals { Deal, Money, Price, Quantity }
 
+part proofs/receipts
+
 pub type ProductId = Size  // a position in the catalog
 pub type ListingId = Size  // a position among the labels, or among the rules
 
@@ -238,13 +240,65 @@ pub fn Receipt.with_offer(take self, offer: Offer, positions: [Size]) -> Receipt
   Receipt { lines, history: proof_only(history) }
 }
 
-proof fn shares_add_up(was: [Price], shares: [Money], now: [Price]) {
-  require was.size == shares.size, now.size == shares.size
-  require every at in 0..was.size { now[at].units == was[at].units - shares[at].units }
-  claim now.sum(price => price.units)
-    == was.sum(price => price.units) - shares.sum(share => share.units)
+spec fn is_open_to(line: Line, offer: Offer) -> Bool {
+  line.item.offers.has(offer) and every taken in line.discounts { may_stack(taken.offer, offer) }
+}
 
-  if was.size > 0 {
-    shares_add_up(was[..was.size - 1], shares[..was.size - 1], now[..was.size - 1])
+// Whether the offer could be used once more, on these units, and would save something.
+spec fn is_missed(lines: [Line], offer: Offer, positions: [Size]) -> Bool {
+  if offer.limit is some(limit) and units_given(lines, offer) > (limit - 1) * offer.deal.quantity {
+    return false
   }
+
+  is_group(lines, offer, positions)
+    and (every at in positions { is_open_to(lines[at], offer) })
+    and offer.deal.cents_due(prices_at(lines, positions)) > 0
+}
+
+pub spec fn Receipt.misses_no_offer(self) -> Bool {
+  every offer: Offer {
+    every positions: List<Size> { not is_missed(@lines, offer, positions) }
+  }
+}
+
+// A deal saves most on the dearest units, so only those have to be tried.
+fn Receipt.could_still_use(self, offer: Offer) -> Bool {
+  claim every positions: List<Size> {
+    if is_missed(@lines, offer, positions) { result }
+  }
+
+  prices = @lines.filter(line => line.can_take(offer)).map(line => line.price).sorted()
+  prove @lines.filter(line => line.can_take(offer))
+    == @lines.filter(line => is_open_to(line, offer))
+  prove every positions: List<Size> {
+    if is_missed(@lines, offer, positions) {
+      prices.size >= offer.deal.quantity
+        and offer.deal.cents_due(prices[prices.size - offer.deal.quantity..]) > 0
+    }
+  } by {
+    dearest_save_most(@lines, offer, positions, prices)
+  }
+
+  prices.size >= offer.deal.quantity
+    and @has_room_for(offer)
+    and offer.deal.saving(prices[prices.size - offer.deal.quantity..]) > 0
+}
+
+// Whether the units that are left could get one more use of some offer.
+pub fn Receipt.has_unused_offer(self) -> Bool {
+  claim result or @misses_no_offer()
+
+  found = @lines.any(
+    line => line.item.offers.any(offer => line.can_take(offer) and @could_still_use(offer))
+  )
+  prove every offer: Offer {
+    every positions: List<Size> {
+      if is_missed(@lines, offer, positions) { found }
+    }
+  } by {
+    prove is_open_to(@lines[positions[0]], offer)
+    prove @lines[positions[0]].can_take(offer)
+  }
+
+  found
 }

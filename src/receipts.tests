@@ -44,3 +44,14 @@ test "an offer needs its whole quantity, its own products and a saving" {
   expect receipt_of([2.00]).with_offer(Offer { ..sale, id: 9 }, [0]) is none
   expect receipt_of([1.50]).with_offer(sale, [0]) is none
 }
+
+test "an offer is unused while the dearest units that are left would save by it" {
+  offers = [Offer { id: 0, deal: Deal { quantity: 2, reward: :pay(3) }, limit: 2 }]
+  prices: List<Price> = [2, 1, 2, 2, 1, 2, 2, 2]
+  fresh = Receipt(prices.map(regular => Item { product: 0, regular, offers }))
+  once = fresh.using(offers[0], [0, 2])
+  expect fresh.has_unused_offer() and once.has_unused_offer()
+  expect not once.using(offers[0], [3, 5]).has_unused_offer()
+  expect not Receipt(prices[..2].map(regular => Item { product: 0, regular, offers }))
+    .has_unused_offer()
+}
