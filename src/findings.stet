@@ -85,22 +85,22 @@ type Inquiry {
 }
 
 // Blames the first offer on the receipt that isn't honored alone, or else their combination. An
-// offer that the sample's own receipt doesn't use isn't blamed, since the sample wouldn't show the
-// fault.
+// offer that isn't `shown` on the sample's own receipt isn't blamed, since the sample wouldn't show
+// the fault.
 fn Inquiry.blame(
   self,
   cheaper: Side,
-  sample: Comparison,
+  visit: Visit,
+  shown: [Offer],
   receipt: Receipt,
   dear: [Item],
 ) -> Cause? {
   offers = receipt.offers()
-  shown = sample.receipt(cheaper).offers()
   var counterparts = List<ListingId>()
   for offer in offers {
     if not shown.has(offer) { continue }
     promise = promise_of(offer, receipt, dear)
-    match gaps.judge(@store, @pairing, cheaper.other(), promise, sample.visit) {
+    match gaps.judge(@store, @pairing, cheaper.other(), promise, visit) {
       :honored(counterpart) => counterparts.push_unique(counterpart)
       :falls_short(counterpart, gap) => return :falls_short(offer.id, counterpart, gap)
       :unmatched => return :unmatched(offer.id)
@@ -132,38 +132,45 @@ fn Inquiry.withdraw(edit self, cheaper: Side, cause: Cause) {
   }
 }
 
-fn Inquiry.record(edit self, take finding: Finding) {
-  if @findings.any(known => known.cheaper == finding.cheaper and known.cause == finding.cause) {
-    return
-  }
+// A new finding's basket is rung up from the books, just as `price` would do it.
+fn Inquiry.record(edit self, cheaper: Side, cause: Cause, products: [ProductId], visit: Visit) {
+  if @findings.any(known => known.cheaper == cheaper and known.cause == cause) { return }
 
-  @findings.push(finding)
+  sample = @store.compare(products, visit)
+  @findings.push(Finding {
+    cheaper: sample.cheaper_side() else panic("a trial has the same prices as the books"),
+    cause,
+    sample,
+  })
 }
 
-fn Inquiry.examine(edit self, trial: Trial, basket: [Size], visit: Visit) {
-  sample = @store.compare(basket.map(at => trial.pairs[at].shelf.product), visit)
-  cheaper = sample.cheaper_side() else return
-  dearer = cheaper.other()
+fn Inquiry.examine(edit self, trial: Trial, basket: [Size], visit: Visit, max_work: Int) {
+  shelf = pricing.cheapest(basket.map(at => trial.pairs[at].shelf), max_work)
+  checkout = pricing.cheapest(basket.map(at => trial.pairs[at].checkout), max_work)
+  if shelf.total() == checkout.total() { return }
 
-  var dear = basket.map(at => trial.pairs[at].on(dearer))
+  cheaper: Side = if shelf.total() < checkout.total() { :shelf } else { :checkout }
+  shown = if cheaper == :shelf { shelf.offers() } else { checkout.offers() }
+  products = basket.map(at => trial.pairs[at].shelf.product)
+  var dear = basket.map(at => trial.pairs[at].on(cheaper.other()))
   cheap = basket.map(at => trial.pairs[at].on(cheaper))
-  (mispriced, dear_total) = level_prices(edit dear, cheap, sample.receipt(dearer).total())
+  (mispriced, dear_total) = level_prices(edit dear, cheap, max(shelf.total(), checkout.total()))
   for product in mispriced {
     cause = Cause.regular_price(
       product,
       @store.shelf.regular_price(product, visit),
       @store.checkout.regular_price(product, visit),
     )
-    @record(Finding { cheaper, cause, sample })
+    @record(cheaper, cause, products, visit)
   }
 
   // Each round withdraws an offer from a unit of the basket, so this ends.
   loop {
     receipt = pricing.cheapest(basket.map(at => @pairs[at].on(cheaper)))
     if receipt.total() >= dear_total { return }
-    cause = @blame(cheaper, sample, receipt, dear) else return
+    cause = @blame(cheaper, visit, shown, receipt, dear) else return
     @withdraw(cheaper, cause)
-    @record(Finding { cheaper, cause, sample })
+    @record(cheaper, cause, products, visit)
   }
 }
 
@@ -175,16 +182,8 @@ fn Inquiry.try_basket(
   visit: Visit,
   effort: Effort,
 ) -> Bool {
-  {
-    totals = Side.all.map(side => {
-      pricing.cheapest(basket.map(at => trial.pairs[at].on(side)), effort.max_work).total()
-    })
-
-    if totals[0] != totals[1] { @examine(trial, basket, visit) }
-    true
-  } catch pricing.TooManyChoices(_) {
-    false
-  }
+  @examine(trial, basket, visit, effort.max_work) catch pricing.TooManyChoices(_) { return false }
+  true
 }
 
 fn Inquiry.run(edit self, trial: Trial, visit: Visit, effort: Effort) -> Bool {
