@@ -51,13 +51,14 @@ fn level_prices(
   }
 
   // A lower price can cost more too, by taking a smaller share of a saving under a stacked offer.
-  var raised = copy dear, lower = List<ProductId>()
+  var lower = List<ProductId>()
   for at, wanted in cheap {
     if dear[at].regular < wanted.regular { lower.push_unique(wanted.product) }
-    raised[at].regular = wanted.regular
   }
 
   if lower.is_empty() { return (products, total) }
+  var raised = copy dear
+  for at, wanted in cheap { raised[at].regular = wanted.regular }
   raised_total = pricing.cheapest(raised).total()
   if raised_total >= total { return (products, total) }
   dear = raised
@@ -145,15 +146,15 @@ fn Inquiry.record(edit self, cheaper: Side, cause: Cause, products: [ProductId],
 }
 
 fn Inquiry.examine(edit self, trial: Trial, basket: [Size], visit: Visit, max_work: Int) {
-  shelf = pricing.cheapest(basket.map(at => trial.pairs[at].shelf), max_work)
-  checkout = pricing.cheapest(basket.map(at => trial.pairs[at].checkout), max_work)
+  var cheap = basket.map(at => trial.pairs[at].shelf)
+  var dear = basket.map(at => trial.pairs[at].checkout)
+  shelf = pricing.cheapest(cheap, max_work)
+  checkout = pricing.cheapest(dear, max_work)
   if shelf.total() == checkout.total() { return }
 
   cheaper: Side = if shelf.total() < checkout.total() { :shelf } else { :checkout }
-  shown = if cheaper == :shelf { shelf.offers() } else { checkout.offers() }
-  products = basket.map(at => trial.pairs[at].shelf.product)
-  var dear = basket.map(at => trial.pairs[at].on(cheaper.other()))
-  cheap = basket.map(at => trial.pairs[at].on(cheaper))
+  if cheaper == :checkout { swap(edit cheap, edit dear) }
+  products = cheap.map(item => item.product)
   (mispriced, dear_total) = level_prices(edit dear, cheap, max(shelf.total(), checkout.total()))
   for product in mispriced {
     cause = Cause.regular_price(
@@ -168,6 +169,7 @@ fn Inquiry.examine(edit self, trial: Trial, basket: [Size], visit: Visit, max_wo
   loop {
     receipt = pricing.cheapest(basket.map(at => @pairs[at].on(cheaper)))
     if receipt.total() >= dear_total { return }
+    shown = if cheaper == :shelf { shelf.offers() } else { checkout.offers() }
     cause = @blame(cheaper, visit, shown, receipt, dear) else return
     @withdraw(cheaper, cause)
     @record(cheaper, cause, products, visit)

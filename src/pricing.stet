@@ -23,15 +23,26 @@ fn is_undecided(line: Line, remaining: [Offer]) -> Bool {
   remaining.any(offer => offer.links_units() and line.can_take(offer))
 }
 
-// Gives a unit the best stack of those offers that it can use on its own.
-fn best_alone(line: Line, offers: [Offer]) -> Line {
-  var best = copy line
-  for at, offer in offers {
+// A unit's lowest price, and the positions of the offers that lead to it, highest layer first.
+type Stack { price: Price, offers: List<Size> = [] }
+
+// Finds the best stack of those offers that a unit can use on its own, among those from `first` on.
+fn best_alone(line: Line, offers: [Offer], first: Size = 0) -> Stack {
+  var best = Stack { price: line.price }
+  for at in first..offers.size {
+    offer = offers[at]
     if offer.links_units() or not line.can_take(offer) { continue }
     saving = offer.deal.saving([line.price])
     if saving == 0 { continue }
-    reduced = best_alone(line.with_discount(offer, saving) else never, offers[at + 1..])
-    if reduced.price < best.price { best = reduced }
+    var stack = Stack { price: line.price - saving }
+    if at + 1 < offers.size {
+      stack = best_alone(line.with_discount(offer, saving) else never, offers, at + 1)
+    }
+
+    if stack.price < best.price {
+      stack.offers.push(at)
+      best = stack
+    }
   }
 
   best
@@ -49,10 +60,10 @@ fn settle(take receipt: Receipt, remaining: [Offer]) -> (Receipt, List<LineKey>)
     if is_undecided(line, remaining) {
       undecided.push(key_of(line))
     } else if remaining.any(offer => line.can_take(offer)) {
-      had = line.discounts.size
-      best = best_alone(line, remaining)
-      for discount in best.discounts[had..] {
-        receipt = receipt.with_offer(discount.offer, [at]) else panic("best_alone has used it")
+      stack = best_alone(line, remaining)
+      for offer in reverse stack.offers {
+        receipt =
+          receipt.with_offer(remaining[offer], [at]) else panic("the unit can take its stack")
       }
     }
   }
