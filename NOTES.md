@@ -30,7 +30,8 @@
 - A percentage is rounded each time that it's used, and half a cent goes to the shopper. So `10% off`
   rounds on each unit, and `buy 6 save 10%` once for the six.
 - A group's saving is shared among its units in proportion to their prices, before a higher layer
-  applies. Odd cents go to the largest remainders, and then in catalog order.
+  applies. Odd cents go to the largest remainders, and then in catalog order. Between units of one
+  product at one price, they go where the total comes out lowest.
 - A bare whole number counts units: `5 for 4` is five for the price of four, and not for $4.
 - A shopper shows at most one loyalty card.
 - SKUs, groups, ids and cards match whatever their case.

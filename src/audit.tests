@@ -24,6 +24,13 @@ test "offers that are worded differently but charge the same aren't flagged" {
   expect audit_of(store_of(labels.split('|').list(), rules.split('|').list())).findings.is_empty()
 }
 
+test "the order of the rows doesn't decide who gets an odd cent" {
+  rest = ["X2,A,buy 2 save $1.01,,2", "X3,A,10% off,,3,X0"]
+  labels = ["X0,A,$0.35 off,1", "X1,A,$0.35 off,1", rest[0], rest[1]]
+  store = store_of(labels, [labels[1], labels[0], rest[0], rest[1]])
+  expect audit_of(store).findings.is_empty()
+}
+
 test "offers that only agree at one price are flagged by a mixed basket" {
   [finding] = audit_of(store_of(["L1,A;D,buy 2 save 50%"], ["R1,A;D,bogo"])).findings
     else panic("expected one")

@@ -22,24 +22,39 @@ fn qualifies(unit: Unit, offer: Offer) -> Bool {
   })
 }
 
-// Shares the saving by price. Odd cents go to the largest remainders, and then in catalog order.
-fn after_use(take units: List<Unit>, group: [Int], offer: Offer) -> List<Unit>? {
+// Shares the saving by price. Odd cents go to the largest remainders, then in catalog order, and
+// then to the cheaper unit. Returns an outcome for each way to break the ties that are left.
+fn after_use(units: [Unit], group: [Int], offer: Offer) -> List<List<Unit>> {
   prices = group.map(at => units[at].cents)
   saving = saving_on(prices, offer.deal.reward)
-  if saving == 0 { return none }
+  if saving == 0 { return [] }
   whole = prices.sum()
   odd_cents = saving - prices.sum(price => saving * price / whole)
-  ranked = group.sorted_by(at => {
-    unit = units[at]
-    (-(saving * unit.cents % whole), unit.product, unit.cents, unit.used.map(used => used.id))
-  })
+  ranks = units.map(unit => (-(saving * unit.cents % whole), unit.product, unit.cents))
 
-  for rank, at in ranked {
-    units[at].cents -= saving * units[at].cents / whole + (if rank < odd_cents { 1 } else { 0 })
-    units[at].used.push(offer)
+  var outcomes = List<List<Unit>>(), seen = Set<List<(Int, Int, List<ListingId>)>>()
+  for subset in 0..(1 << group.size) {
+    lucky = members(subset, group.size).map(index => group[index])
+    if lucky.size != odd_cents { continue }
+    if group.any(at => not lucky.has(at) and lucky.any(other => ranks[at] < ranks[other])) {
+      continue
+    }
+
+    var after = copy units
+    for at in group {
+      after[at].cents -= saving * units[at].cents / whole + (if lucky.has(at) { 1 } else { 0 })
+      after[at].used.push(offer)
+    }
+
+    kinds = after.map(unit => (unit.product, unit.cents, unit.used.map(used => used.id))).sorted()
+    if seen.add(kinds) { outcomes.push(after) }
   }
 
-  units
+  outcomes
+}
+
+fn members(subset: Int, size: Size) -> List<Int> {
+  List.filled_by(size, at => Int(at)).filter(at => ((subset >> at) & 1) == 1)
 }
 
 // Tries every subset of the units for every use of every offer, and returns the lowest total in
@@ -50,11 +65,12 @@ pub fn lowest_total(units: [Unit], offers: [Offer], uses: Int = 0, from: Int = 0
   var best = lowest_total(units, offers[1..])
   if offer.limit is some(limit) and uses >= limit { return best }
   for subset in from..(1 << units.size) {
-    group = List.filled_by(units.size, at => Int(at)).filter(at => ((subset >> at) & 1) == 1)
+    group = members(subset, units.size)
     if group.size != offer.deal.quantity { continue }
     if not group.all(at => qualifies(units[at], offer)) { continue }
-    after = after_use(units, group, offer) else continue
-    best = min(best, lowest_total(after, offers, uses + 1, subset))
+    for after in after_use(units, group, offer) {
+      best = min(best, lowest_total(after, offers, uses + 1, subset))
+    }
   }
 
   best

@@ -11,7 +11,7 @@ const default_max_work = 20_000_000
 
 pub data TooManyChoices {}
 
-// Lines with equal keys are interchangeable. The order of keys also decides who gets an odd cent.
+// Lines with equal keys are interchangeable. Odd cents go to products in the order of keys.
 type LineKey = (ProductId, Price, List<ListingId>)
 
 fn key_of(line: Line) -> LineKey {
@@ -89,13 +89,37 @@ fn keep_if_cheapest(edit drafts: Drafts, take receipt: Receipt, remaining: [Offe
   drafts[undecided] = settled
 }
 
+// Units of one product at one price have the same claim to an odd cent, but may go on to different
+// offers. This puts those in their next order, or returns false if there's none. The group starts
+// out sorted.
+fn reorder_ties(edit group: [Size], candidates: [(LineKey, Size)]) -> Bool {
+  for at in reverse 1..group.size {
+    key = candidates[group[at - 1]].0
+    next = group[at..].find_last_where(later => {
+      other = candidates[later].0
+      other.0 == key.0 and other.1 == key.1 and other.2 > key.2
+    }) else continue
+
+    group.swap(at - 1, at + next)
+    group[at..].sort()
+    return true
+  }
+
+  false
+}
+
 // Visits each way to fill `chosen` up to `size` positions, but only one of those that differ by
 // interchangeable lines. The candidates are sorted.
 fn each_choice<E>(candidates: [(LineKey, Size)], size: Int, visit: fn([Size]) fails E) {
   var chosen = List<Size>(), next = 0
   loop {
     if chosen.size == size {
-      visit(chosen.map(at => candidates[at].1))
+      loop {
+        visit(chosen.map(at => candidates[at].1))
+        if not reorder_ties(edit chosen, candidates) { break }
+      }
+
+      chosen.sort()
     } else if candidates.size - next >= size - chosen.size {
       chosen.push(next)
       next += 1

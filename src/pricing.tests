@@ -33,6 +33,23 @@ test "a smaller offer wins if only it stacks" {
   expect total_of(3, 2.00, offers) == 4.00
 }
 
+test "units that tie for an odd cent are tried in each order that differs" {
+  keys: List<LineKey> = [
+    (0, 2, [0]),
+    (0, 2, [0]),
+    (0, 2, [1]),
+    (1, 2, [0]),
+    (1, 2, [1]),
+    (1, 3, [2]),
+  ]
+  var orders = List<Text>()
+  each_choice(List.filled_by(6, at => (copy keys[at], Size(at))), 6, positions => {
+    orders.push(positions.map(at => "{keys[at].2[0]}").join(""))
+  })
+
+  expect orders.join(" ") == "001012 001102 010012 010102 100012 100102"
+}
+
 test "a search that runs out of work gives no total" {
   items = List.filled(6, Item { product: 0, regular: 2, offers: [offer_of(0, 2, :pay(3))] })
   expect cheapest(items, max_work: 17) fails TooManyChoices {}
