@@ -297,7 +297,6 @@ pub fn Receipt.has_unused_offer(self) -> Bool {
     }
   } by {
     prove is_open_to(@lines[positions[0]], offer)
-    prove @lines[positions[0]].can_take(offer)
   }
 
   found

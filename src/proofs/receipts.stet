@@ -23,7 +23,6 @@ proof fn group_counts_less(lines: [Line], positions: [Size], passes: fn(Line) ->
   if lines.size > 0 {
     last = lines.size - 1
     group_counts_less(lines[..last], positions, passes)
-    prove positions.count(at => at == last) <= 1
     prove positions.count(at => at < lines.size and passes(lines[at]))
       <= positions.count(at => at < last and passes(lines[..last][at]))
         + (if passes(lines[last]) { positions.count(at => at == last) } else { 0 })
@@ -41,12 +40,6 @@ spec fn is_rising(prices: [Price]) -> Bool {
 proof fn rank_by_count(prices: [Price], at: Int, floor: Price) {
   require is_rising(prices), 0 <= at < prices.size
   claim (prices[at] >= floor) == (count_from(prices, floor) >= prices.size - at)
-
-  if prices[at] >= floor {
-    prove prices[at..].count(price => price >= floor) == prices.size - at
-  } else {
-    prove prices[..at + 1].count(price => price >= floor) == 0
-  }
 }
 
 proof fn dearer_sum_to_more(low: [Price], high: [Price]) {
@@ -66,15 +59,6 @@ proof fn dearer_save_more(deal: Deal, group: [Price], high: [Price]) {
   low = group.sorted()
   prove high.sorted() == high
   dearer_sum_to_more(low, high)
-  if deal.reward is :percent_off(percent, cheapest) {
-    count = min(cheapest, low.size)
-    dearer_sum_to_more(low[..count], high[..count])
-    scaling_keeps_order(
-      low[..count].sum(price => price.units),
-      high[..count].sum(price => price.units),
-      percent.units,
-    )
-  }
 }
 
 proof fn sorting_keeps_count(prices: [Price], floor: Price) {
@@ -91,14 +75,6 @@ proof fn group_is_among(lines: [Line], offer: Offer, positions: [Size], floor: P
     <= count_from(open_prices(lines, offer), floor)
 
   group_counts_less(lines, positions, line => is_open_to(line, offer) and line.price >= floor)
-  prove count_from(prices_at(lines, positions), floor) == positions.count(
-    at => at < lines.size and (is_open_to(lines[at], offer) and lines[at].price >= floor)
-  )
-  prove count_from(open_prices(lines, offer), floor)
-    == lines.count(line => is_open_to(line, offer) and line.price >= floor)
-  prove positions.count(
-    at => at < lines.size and (is_open_to(lines[at], offer) and lines[at].price >= floor)
-  ) <= lines.count(line => is_open_to(line, offer) and line.price >= floor)
 }
 
 // No group saves more than the dearest units that are open to the offer.
@@ -111,12 +87,10 @@ proof fn dearest_save_most(lines: [Line], offer: Offer, positions: [Size], open:
 
   group = prices_at(lines, positions).sorted()
   group_is_among(lines, offer, positions, 0)
-  prove count_from(prices_at(lines, positions), 0) == positions.size
   spare = open.size - positions.size
   prove spare >= 0
   prove every at in 0..group.size { group[at] <= open[spare..][at] } by {
     group_is_among(lines, offer, positions, group[at])
-    sorting_keeps_count(prices_at(lines, positions), group[at])
     sorting_keeps_count(open_prices(lines, offer), group[at])
     rank_by_count(group, at, group[at])
     rank_by_count(open, spare + at, group[at])
