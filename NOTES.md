@@ -36,8 +36,9 @@
 - A shopper shows at most one loyalty card.
 - SKUs, groups, ids and cards match whatever their case.
 - A cause is reported once, with its smallest trial basket. Overcharges come first, and the largest first.
-- A faulty offer isn't reported while a better one beats it in every trial basket, so audit again after
-  mending the files.
+  Two wrong price tags are two causes, even if they have the same price.
+- A faulty offer isn't reported while a better one beats it in every trial basket, and one fault can hide
+  another that only shows in the same baskets. So audit again after mending the files.
 - The first mistake in a file stops the run. Prices go up to $1,000,000, and quantities to 1,000,000.
 - A basket whose offers combine in too many ways gets no total. `price` refuses it past 20 million
   steps, which some 20 mixed units of one multi-buy can take, or 10 under three that stack. `audit` gives

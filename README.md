@@ -60,25 +60,41 @@ to price (`--max-work`), it only samples: each product by itself, and with one u
 report names the offers that were cut short. A clean report is not a proof that no basket differs.
 
 A store with 40,000 products and 4,000 offers takes under a second for one day, and about a minute for
-a year of daily changes, or if a multi-buy stacks on the whole store.
+a year of daily changes.
 
-Multi-buys that stack on each other are slow however small the store is, since the ways to combine
-them multiply with each unit. Three of them on two products reach `--max-work` at about 7 units, and
-take half a second. Of 400 small stores that were full of such offers, the slowest took 13 seconds for
-one day. Raising `--max-work` tries larger mixes, and can take minutes.
+Multi-buys and limited offers that stack on each other are slow however small the store is, since the
+ways to combine them multiply with each unit. Three of them on two products reach `--max-work` at about
+seven units, and take half a second. Of 400 small stores that were full of such offers, the slowest took
+about 6 seconds for one day. Raising `--max-work` tries larger mixes, and can take minutes. So can one
+such offer that stacks on a whole store: with 6,000 products and 600 offers, it took up to 90 seconds.
 
 ## What's proved, and what's tested
+The proofs start from the prices, labels and rules once they're read, and stop at the amounts that are
+handed to the report. They cover each basket that gets a total, and don't show that one will.
+
 Proved:
-- The two receipts behind each finding are the ones that its basket rings up, in whole cents, and the
-  side that's called cheaper is cheaper. So offers that always charge the same are never flagged.
+- The two receipts behind each finding are the ones that its basket rings up, and the side that's called
+  cheaper is cheaper. So offers that always charge the same are never flagged.
+- A total is the sum of its receipt's lines, in whole cents, and a finding's difference is the gap
+  between its two totals.
+- Each unit is charged once, between zero and its regular price. That's the lowest price tag in force,
+  or the catalog's price if there's none.
+- A unit only gets an offer that covers it, on that offer's dates and with its card.
+- Every discount comes from a use of its offer on the full number of units. That use takes off just what
+  the deal promises, and its units share that by price, to within a cent.
+- No offer is used past its limit.
 - No unit counts toward two offers that exclude each other, or toward one offer twice.
 - The order of scanning never changes a receipt.
-- A unit only gets an offer that covers it, on that offer's dates and with its card.
-- Each unit is charged once, between zero and its regular price.
+
+Checked on every call, by a check that's proved right:
+- No offer in force is held back: none could be used once more on a finished receipt and save anything.
+  If one could, the program would crash, and not give that total.
 
 Only tested:
-- That a total is the lowest that the offers allow, with the right savings and within their limits.
-  It's compared with a model that tries everything.
-- That the trials find the disagreements, and blame the right label or rule.
-- Reading the files and the wordings, finding every offer and regular price that's in force, and
-  printing the report.
+- That a total is the lowest that the offers allow, and who gets an odd cent. Drawn stores are written
+  as CSV, read, and compared with a model that tries everything, on baskets of up to five units.
+- Reading the files and the wordings, and printing. Each basket in a drawn store's report is read back,
+  and its printed amounts are checked against the model and the `price` command.
+- That the trials find the disagreements, and blame the right label or rule. In drawn stores with several
+  faults, each basket of up to four units that differs has to be put down to a row that's at fault in
+  it. Other drawn stores reach sampling, and baskets of 24 units.
