@@ -90,7 +90,7 @@ pub type Receipt { pub readonly lines: List<Line>, history: ProofOnly<List<Use>>
   }
 
 spec fn units_given(lines: [Line], offer: Offer) -> Int {
-  lines.count(line => line.has_used(offer))
+  lines.count(line => any discount in line.discounts { discount.offer == offer })
 }
 
 // Whether these uses, one after another, lead from the regular prices to these lines.
@@ -112,6 +112,7 @@ spec fn prices_at(lines: [Line], positions: [Size]) -> [Price] {
   positions.map(at => if at < lines.size { lines[at].price } else { 0 })
 }
 
+// Whether it's the same line, with one more discount, from this offer.
 spec fn gains(before: Line, offer: Offer, after: Line) -> Bool {
   after.item == before.item
     and after.discounts.size == before.discounts.size + 1
@@ -119,6 +120,7 @@ spec fn gains(before: Line, offer: Offer, after: Line) -> Bool {
     and after.discounts[before.discounts.size].offer == offer
 }
 
+// Whether the use turns the lines that it started from into these.
 spec fn leads_to(use: Use, after: [Line]) -> Bool {
   if after.size != use.before.size or not is_group(use.before, use.offer, use.positions) {
     return false
