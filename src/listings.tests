@@ -49,3 +49,9 @@ test "a mistake is reported with its line" {
   expect mistake_in("L2,A,$1,,,,2,,")
     == `3: a regular price has no limit, layer or excludes: for a sale, write "now $1.00"`
 }
+
+test "an offer can't exclude a regular price, above it or below it" {
+  refusal = `it excludes "L1", which is a regular price: for a sale, write that one as "now $1.00"`
+  expect mistake_in("L2,A,10% off,,,,,,L1") == "3: {refusal}"
+  expect mistake_in("L2,A,10% off,,,,,,L3\nL3,A,$1,,,,,,") == "3: {refusal.replace("L1", "L3")}"
+}
