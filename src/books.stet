@@ -63,7 +63,14 @@ pub type Book {
     }
   }
 
+// Receipts only keep offers apart, so an exclusion of anything else would be ignored.
+fn excludes_only_offers(listing: Listing, listings: [Listing]) -> Bool {
+  offer = listing.offer() else return true
+  offer.excluded.all(id => listings.get(id)?.terms is some(:offer(_)))
+}
+
 pub fn Book.new(take listings: List<Listing>, take catalog_prices: List<Price>) -> Book {
+  require listings.all(listing => excludes_only_offers(listing, listings))
   claim identical(result.listings, old listings) and result.catalog_prices == old catalog_prices
 
   var listings_by_product = List.filled(catalog_prices.size, List<ListingId>())
