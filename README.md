@@ -41,7 +41,7 @@ of which the first three are required:
 | `loyalty` | The cards that qualify, as in `silver; gold`. Blank, `no` or `none` means everyone |
 | `limit` | How many times one basket can use it. With `3 for $5`, a limit of 2 is six units |
 | `layer` | 1 if blank. Offers in one layer exclude each other, and a higher layer stacks on lower ones |
-| `excludes` | Ids in the same file that it doesn't stack with, whatever their layers |
+| `excludes` | Ids of offers in the same file that it doesn't stack with, whatever their layers. A regular price can't be excluded |
 
 | Kind of offer | Wordings |
 |-|-|

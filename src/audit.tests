@@ -97,15 +97,21 @@ fn random_store(seed: u64, slips: Size) -> (Store, List<Int>) {
     1 + rng.below(4),
     _ => List.filled_by(cells.size, column => random_cell(edit rng, column)),
   )
-  labels = List.filled_by(rows.size, id => row_of(id, rows[id]))
+  var labels = copy rows
   slipped = List.filled_by(slips, _ => Int(rng.below(rows.size)))
   for id in slipped {
     column = rng.below(cells.size)
     rows[id][column] = random_cell(edit rng, column)
   }
 
-  rules = List.filled_by(rows.size, id => row_of(id, rows[id]))
-  (store_of(labels.map(row => row[..]), rules.map(row => row[..])), slipped)
+  // A file that excludes a regular price is refused.
+  if labels[0][1] == "$1.85" or rows[0][1] == "$1.85" {
+    for edit row in labels { row[4] = "" }
+    for edit row in rows { row[4] = "" }
+  }
+
+  sheets = [labels, rows].map(sheet => List.filled_by(sheet.size, id => row_of(id, sheet[id])))
+  (store_of(sheets[0].map(row => row[..]), sheets[1].map(row => row[..])), slipped)
 }
 
 // Every basket of up to `room` units, of the products from `first` on.

@@ -80,16 +80,31 @@ fn draw_row(edit rng: Rng, id: ListingId, row_count: Size, product_count: Size) 
   }
 }
 
+// A file that excludes a regular price is refused.
+fn DrawnStore.drop_exclusions_of_tags(edit self) {
+  is_tag = List.filled_by(
+    @labels.size,
+    id => Side.all.any(side => @rows(side)[id].terms is :regular_price(_)),
+  )
+  for side in Side.all {
+    for edit row in @rows(side) {
+      if edit row.terms is :offer(offer) { offer.excluded.retain(id => not is_tag[id]) }
+    }
+  }
+}
+
 // Draws a store with up to four products and four labels, whose rules are a copy of its labels.
 pub fn sound_store(edit rng: Rng) -> DrawnStore {
   prices = List.filled_by(rng.between(1, 4), _ => draw_price(edit rng))
   row_count = rng.between(1, 4)
   labels = List.filled_by(row_count, id => draw_row(edit rng, id, row_count, prices.size))
-  DrawnStore { prices, rules: labels, labels }
+  var rows = DrawnStore { prices, rules: labels, labels }
+  rows.drop_exclusions_of_tags()
+  rows
 }
 
 // Draws one cell of a label or a rule again, which may leave it as it was.
-pub fn DrawnStore.slip(edit self, edit rng: Rng, id: ListingId) {
+fn DrawnStore.slip(edit self, edit rng: Rng, id: ListingId) {
   other = draw_row(edit rng, id, @labels.size, @prices.size)
   edit row = @rows(pick(edit rng, Side.all))[id]
   match rng.below(8) {
@@ -112,6 +127,7 @@ pub fn DrawnStore.slip(edit self, edit rng: Rng, id: ListingId) {
 pub fn faulty_store(edit rng: Rng, slips: Size) -> DrawnStore {
   var rows = sound_store(edit rng)
   for _ in 0..slips { rows.slip(edit rng, rng.below(rows.labels.size)) }
+  rows.drop_exclusions_of_tags()
   rows
 }
 

@@ -83,6 +83,17 @@ fn parse_ids(text: Str) -> Map<Text, ListingId> {
   ids
 }
 
+fn check_exclusions(listing: Listing, listings: [Listing]) {
+  offer = listing.offer() else return
+  for id in offer.excluded {
+    :regular_price(price) = listings[id].terms else continue
+    fail InvalidSheet {
+      line_number: listing.line_number,
+      message: "it excludes \"{listings[id].name}\", which is a regular price: for a sale, write that one as \"now ${price}\"",
+    }
+  }
+}
+
 pub fn parse(text: Str, catalog: Catalog) -> Book {
   ids = parse_ids(text)
   var listings = List<Listing>()
@@ -105,5 +116,8 @@ pub fn parse(text: Str, catalog: Catalog) -> Book {
     })
   })
 
+  for listing in listings { check_exclusions(listing, listings) }
+
+  // allow(slow-guard): it runs once for each file.
   Book(listings, catalog.products.map(product => product.price))
 }

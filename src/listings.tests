@@ -17,7 +17,8 @@ fn mistake_in(row: Str) -> Text {
 
 test "every column is read" {
   listings = listings_of(
-    "L1,yogurt; D except B; C,3/$5,2027-01-04,2027-01-10,Silver; Gold,2,3,l2\nL2,A,$1.89,,,No,,,"
+    "L1,yogurt; D except B; C,3/$5,2027-01-04,2027-01-10,Silver; Gold,2,3,l3\n"
+      + "L2,A,$1.89,,,No,,,\nL3,A,bogo,,,,,,"
   )
 
   deal = Deal { quantity: 3, reward: :pay(5) }
@@ -25,7 +26,7 @@ test "every column is read" {
     name: "L1",
     line_number: 2,
     wording: "3/$5",
-    terms: :offer(Offer { id: 0, deal, limit: 2, layer: 3, excluded: [1] }),
+    terms: :offer(Offer { id: 0, deal, limit: 2, layer: 3, excluded: [2] }),
     products: Set.of([0, 3]),
     starts: Date.of(2027, 1, 4),
     ends: Date.of(2027, 1, 10),
