@@ -49,6 +49,27 @@ test "two wrong price tags with the same price are both reported" {
   expect audit_of(store).findings.map(finding => rows_named(finding.cause)) == [[0], [1]]
 }
 
+fn causes(labels: [Str], rules: [Str]) -> List<Cause> {
+  audit_of(store_of(labels, rules)).findings.map(finding => finding.cause)
+}
+
+test "a rule that agrees with its own label isn't blamed for another" {
+  sound = each(
+    "X,all,10% off,,2,,member",
+    "X,B;C,10% off",
+    "X,A;B,10% off,,,,,2027-01-02",
+    "X,A;B,10% off,1",
+  )
+  expect causes(["L1,A;B,10% off", sound], [sound]) == [:unmatched(0)]
+  expect causes(["L1,A;B,10% off", sound], ["R1,A;B,5% off", sound])
+    == [:falls_short(0, 0, :amount)]
+}
+
+test "where each product has a rule of its own, the wrong one is blamed" {
+  expect causes(["L1,A;B;C,now $1.50"], ["R1,A,now $1.50", "R2,B,now $1.50", "R3,C,now $1.60"])
+    == [:falls_short(0, 2, :amount)]
+}
+
 test "overcharges come first, and the largest first" {
   findings = audit_of(store_of(["L1,A,5% off", "L2,B,10% off"], ["R1,C,$1 off"])).findings
   expect findings.map(finding => finding.sample.difference()) == [0.20, 0.10, 1.00]
