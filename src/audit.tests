@@ -209,10 +209,17 @@ fn accounts_for(audit: Audit, rows: DrawnStore, purchase: Comparison, shopper: S
   })
 }
 
+// The row that's said to fall short has to be at fault itself.
 fn blames_only_faults(audit: Audit, rows: DrawnStore) -> Bool {
-  audit.findings.all(
-    finding => rows_named(finding.cause).any(id => rows.labels[id] != rows.rules[id])
-  )
+  audit.findings.all(finding => {
+    blamed = if finding.cause is :falls_short(_, counterpart, _) {
+      [counterpart]
+    } else {
+      rows_named(finding.cause)
+    }
+
+    blamed.any(id => rows.labels[id] != rows.rules[id])
+  })
 }
 
 test "each of several faults is reported, and every finding names one" (seed: u64) {
