@@ -37,6 +37,8 @@
 - SKUs, groups, ids and cards match whatever their case.
 - A cause is reported once, with its smallest trial basket. Overcharges come first, and the largest first.
   Two wrong price tags are two causes, even if they have the same price.
+- A rule isn't blamed for one label over a term that it shares with another label of the same amount,
+  such as a members' discount's card. The first label is then said to have no rule.
 - A faulty offer isn't reported while a better one beats it in every trial basket, and one fault can hide
   another that only shows in the same baskets. So audit again after mending the files.
 - The first mistake in a file stops the run. Prices go up to $1,000,000, and quantities to 1,000,000.

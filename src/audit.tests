@@ -65,6 +65,11 @@ test "a rule that agrees with its own label isn't blamed for another" {
     == [:falls_short(0, 0, :amount)]
 }
 
+test "two offers of one amount that only stack on the shelf each still have their rule" {
+  labels = ["L1,A,10% off", "X,all,10% off,,2,,member"]
+  expect causes(labels, ["R1,A,10% off", "X,all,10% off,,,,member"]) is [:not_combined([0, 1], _)]
+}
+
 test "where each product has a rule of its own, the wrong one is blamed" {
   expect causes(["L1,A;B;C,now $1.50"], ["R1,A,now $1.50", "R2,B,now $1.50", "R3,C,now $1.60"])
     == [:falls_short(0, 2, :amount)]
