@@ -75,6 +75,20 @@ test "where each product has a rule of its own, the wrong one is blamed" {
     == [:falls_short(0, 2, :amount)]
 }
 
+test "a sale that's worded differently isn't blamed for a multi-buy's fault" {
+  expect causes(["L1,A;B,3 for $4", "L2,A,$1.50"], ["R1,A,3 for $4", "R2,A,25% off"])
+    == [:falls_short(0, 0, :products)]
+  expect causes(["L1,A,bogo,,2", "L2,A,25% off"], ["R2,A,$1.50"]) == [:unmatched(0)]
+  expect causes(["L1,A,bogo,,3", "L2,A,now $1.35"], ["R2,A,$0.50 off", "R3,A,10% off,,2"])
+    == [:unmatched(0)]
+}
+
+test "offers that charge the same at the tag's price are paired" {
+  tag = "T,A,$2.50"
+  expect causes(["L1,A,3 for $3", "L2,A,2 for $4", tag], ["R2,A,buy 2 save $1", tag])
+    == [:unmatched(0)]
+}
+
 test "overcharges come first, and the largest first" {
   findings = audit_of(store_of(["L1,A,5% off", "L2,B,10% off"], ["R1,C,$1 off"])).findings
   expect findings.map(finding => finding.sample.difference()) == [0.20, 0.10, 1.00]

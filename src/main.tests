@@ -101,6 +101,15 @@ test "audit names each product that's left out, unless another rule has it" with
   })
 }
 
+test "a product that's charged right isn't listed as left out" with scenarios {
+  with_sample(() => {
+    write_file("l", "id,products,offer\nL1,yogurt,now $1.50\n")
+    write_file("r", "id,products,offer\nR1,YOG-PLAIN,now $1.50\nR2,YOG-BERRY,$1.50\n")
+    expect run_command("audit p l r").stdout.lines()[0]
+      == "Overcharge of $0.49: rule R1 leaves out YOG-PEACH"
+  })
+}
+
 test "a file can't put control characters in the report" with scenarios {
   with_sample(() => {
     write_file("l", "id,products,offer\nL\u{1b}[2J,BUTTER,bogo\n")
