@@ -336,3 +336,64 @@ test "sampled trials of up to 24 units find each kind of fault in a large multi-
     :missing => finding.cause == :unmatched(0)
   }
 }
+
+// Draws one of the ways to sell the product for a fifth less than its regular price.
+fn sale_rows(edit rng: random.Rng, sku: Str, regular: Money) -> List<Text> {
+  saving = Money.units(regular.units / 5)
+  ways: List<List<Text>> = [
+    ["${regular - saving}"],
+    ["now ${regular - saving}"],
+    ["${saving} off"],
+    ["20% off"],
+    ["$0.10 off", "${saving - 0.10} off,,2"],
+    ["${regular - 0.10}", "${saving - 0.10} off"],
+  ]
+  way = drawn.pick(edit rng, ways)
+  List.filled_by(way.size, at => "{sku}{at},{sku},{way[at]}")
+}
+
+test "however each side words its sales, only the offer that's at fault is named" (seed: u64) {
+  var rng = random.new(seed)
+  (offer, smaller) = drawn.pick<(Text, Text)>(edit rng, [
+    ("bogo", "buy 1 get 1 half price"),
+    ("3 for $4", "3 for $4.50"),
+    ("15% off", "7% off"),
+  ])
+  faulty = drawn.pick<Text>(edit rng, [
+    "",
+    "X,all,{smaller},,3",
+    "X,all except B,{offer},,3",
+    "X,all,{offer},1,3",
+    "X,all,{offer},,3,,member",
+  ])
+  var labels: List<Text> = ["X,all,{offer},,3"], rules: List<Text> = [faulty]
+  for (sku, in_catalog) in [("A", Money(2)), ("B", Money(2)), ("D", Money(3))] {
+    regular = if rng.chance(0.5) { in_catalog } else { in_catalog + 0.50 }
+    labels.append(sale_rows(edit rng, sku, regular) + ["T{sku},{sku},${regular}"])
+    rules.append(sale_rows(edit rng, sku, regular) + ["T{sku},{sku},${regular}"])
+  }
+
+  [cause] = causes(labels.map(row => row[..]), rules.map(row => row[..])) else panic("expected one")
+  expect if faulty.is_empty() { cause == :unmatched(0) } else { cause is :falls_short(0, 0, _) }
+}
+
+test "just the products that are overcharged are listed as left out" (seed: u64) {
+  var rng = random.new(seed)
+  var rules: List<Text> = ["X,A,20% off"], missing = List<ProductId>()
+  for at, (sku, regular) in [("B", Money(2)), ("C", Money(2)), ("D", Money(3))] {
+    if rng.chance(0.5) {
+      missing.push(at + 1)
+    } else {
+      rules.append(sale_rows(edit rng, sku, regular))
+    }
+  }
+
+  store = store_of(["X,all,20% off"], rules.map(row => row[..]))
+  audit = audit_of(store)
+  listed = audit.findings.flat_map(finding => {
+    :falls_short(offer, counterpart, :products) = finding.cause else panic("not a left-out product")
+    audit.left_out(store, finding, offer, counterpart)
+  })
+
+  expect listed == missing
+}
