@@ -39,6 +39,8 @@
   Two wrong price tags are two causes, even if they have the same price.
 - A rule isn't blamed for one label over a term that it shares with another label of the same amount,
   such as a members' discount's card. The first label is then said to have no rule.
+- A price that one side has as a tag and the other reaches by a discount is only blamed if nothing else
+  explains the basket, as when a multi-buy stacks on the tag but not on the discount.
 - A faulty offer isn't reported while a better one beats it in every trial basket, and one fault can hide
   another that only shows in the same baskets. So audit again after mending the files.
 - The first mistake in a file stops the run. Prices go up to $1,000,000, and quantities to 1,000,000.

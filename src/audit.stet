@@ -4,6 +4,7 @@ import time { Date }
 import ./books { Visit }
 import ./findings { Cause, Finding }
 import ./pairing { Pairing }
+import ./pricing
 import ./receipts { ListingId, ProductId }
 import ./stores { Side, Store }
 import ./trials { Effort, Trial }
@@ -16,8 +17,18 @@ pub data Audit {
   pairing: Pairing,
 }
 
+// Whether this basket differs the same way as the finding's own, or may do so.
+fn differs(store: Store, finding: Finding, basket: [ProductId]) -> Bool {
+  comparison = store.compare(basket, finding.sample.visit) catch pricing.TooManyChoices(_) {
+    return true
+  }
+
+  comparison.cheaper_side() == finding.cheaper
+}
+
 // Returns the offer's products that its counterpart lacks. Those that another twin looks after are
-// only included if the sample shows that they don't mix.
+// only included if the sample shows that they don't mix. Unless it's a multi-buy, those that get
+// their price some other way aren't included either.
 pub fn Audit.left_out(
   self,
   store: Store,
@@ -29,8 +40,15 @@ pub fn Audit.left_out(
   twins = Set.of(@pairing.twins_of(finding.cheaper, offer))
   lacking = store.book(finding.cheaper).listings[offer].products
     .difference(dearer.listings[counterpart].products)
+  is_multibuy = store.book(finding.cheaper).listings[offer].is_multibuy()
   lacking.keys().filter(product => {
-    finding.sample.basket.has(product) or not dearer.covering(product).any(id => twins.has(id))
+    if finding.sample.basket.has(product) { return true }
+    if dearer.covering(product).any(id => twins.has(id)) { return false }
+    is_multibuy or differs(store, finding, finding.sample.basket.map(unit => if lacking.has(unit) {
+      product
+    } else {
+      unit
+    }))
   })
 }
 

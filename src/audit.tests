@@ -83,6 +83,17 @@ test "a sale that's worded differently isn't blamed for a multi-buy's fault" {
     == [:unmatched(0)]
 }
 
+test "a sale that happens to save as much doesn't pass for a missing offer" {
+  labels = ["L1,A,15% off,,3", "L2,A,$1.90", "L3,A,$0.30 off"]
+  expect causes(labels, ["R1,A,$0.10 off", "R2,A,$0.30 off,,2"]) == [:unmatched(0)]
+  expect causes(["L1,A,15% off,,3", "L2,A,$1.70"], ["R1,A,$0.30 off"]) == [:unmatched(0)]
+}
+
+test "a price tag is still blamed if only it lets a multi-buy stack" {
+  expect causes(["L1,A,$1.50", "X,A,bogo"], ["R1,A,25% off", "X,A,bogo"])
+    is [:regular_price(0, _, _)]
+}
+
 test "offers that charge the same at the tag's price are paired" {
   tag = "T,A,$2.50"
   expect causes(["L1,A,3 for $3", "L2,A,2 for $4", tag], ["R2,A,buy 2 save $1", tag])
@@ -373,8 +384,14 @@ test "however each side words its sales, only the offer that's at fault is named
     rules.append(sale_rows(edit rng, sku, regular) + ["T{sku},{sku},${regular}"])
   }
 
-  [cause] = causes(labels.map(row => row[..]), rules.map(row => row[..])) else panic("expected one")
-  expect if faulty.is_empty() { cause == :unmatched(0) } else { cause is :falls_short(0, 0, _) }
+  store = store_of(labels.map(row => row[..]), rules.map(row => row[..]))
+  [finding] = audit_of(store, max_items: 6).findings else panic("expected one")
+  expect match finding.cause {
+    // A smaller offer may happen to save as much as one of the sales, and be paired with that.
+    :unmatched(0) => faulty.is_empty() or faulty.contains(smaller)
+    :falls_short(0, 0, _) => not faulty.is_empty()
+    else => false
+  }
 }
 
 test "just the products that are overcharged are listed as left out" (seed: u64) {

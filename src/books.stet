@@ -38,6 +38,8 @@ pub fn Listing.offer(self) -> read Offer? {
   if @terms is :offer(offer) { offer } else { none }
 }
 
+pub fn Listing.is_multibuy(self) -> Bool { @terms is :offer(offer) and offer.deal.quantity > 1 }
+
 spec fn is_due(listing: Listing, product: ProductId, visit: Visit) -> Bool {
   if listing.starts is some(first_day) and visit.date < first_day { return false }
   if listing.ends is some(last_day) and last_day < visit.date { return false }

@@ -5,6 +5,7 @@
 // blamed, and see if a difference is left. Small baskets come first, so that has no bystanders in
 // it.
 import ./deals { Money }
+import ./equivalents
 import ./gaps { Gap, Promise }
 import ./pairing { Pairing }
 import ./pricing
@@ -77,11 +78,11 @@ fn promise_of(offer: Offer, receipt: Receipt, dear: [Item]) -> Promise {
   promise
 }
 
-// `pairs` are the trial's, less the offers that have been blamed.
 type Inquiry {
   store: read Store,
   pairing: read Pairing,
-  pairs: List<Pair>,
+  pairs: List<Pair>,    // the trial's, less the offers that have been blamed
+  merged: List<Pair?>,  // the trial's, less what only differs in its wording
   findings: List<Finding> = [],
 }
 
@@ -145,35 +146,68 @@ fn Inquiry.record(edit self, cheaper: Side, cause: Cause, products: [ProductId],
   })
 }
 
-fn Inquiry.examine(edit self, trial: Trial, basket: [Size], visit: Visit, max_work: Int) {
-  var cheap = basket.map(at => trial.pairs[at].shelf)
-  var dear = basket.map(at => trial.pairs[at].checkout)
-  shelf = pricing.cheapest(cheap, max_work)
-  checkout = pricing.cheapest(dear, max_work)
-  if shelf.total() == checkout.total() { return }
+// Returns what's left of a unit's offers, now that some have been blamed.
+fn Inquiry.unblamed(self, side: Side, at: Size, item: Item) -> Item {
+  Item { ..item, offers: item.offers.filter(offer => @pairs[at].on(side).offers.has(offer)) }
+}
 
-  cheaper: Side = if shelf.total() < checkout.total() { :shelf } else { :checkout }
-  if cheaper == :checkout { swap(edit cheap, edit dear) }
+// A trial basket that costs less on one side. `shown` are the offers on that side's receipt.
+type Lead { basket: [Size], visit: read Visit, cheaper: Side, shown: List<Offer> }
+
+// Records the causes of the difference. `units` has a pair for each unit of the basket, which come
+// to `total` on the dearer side.
+fn Inquiry.explain(edit self, lead: Lead, units: [Pair], total: Money) {
+  cheap = units.map(pair => pair.on(lead.cheaper))
+  var dear = units.map(pair => pair.on(lead.cheaper.other()))
   products = cheap.map(item => item.product)
-  (mispriced, dear_total) = level_prices(edit dear, cheap, max(shelf.total(), checkout.total()))
+  (mispriced, dear_total) = level_prices(edit dear, cheap, total)
   for product in mispriced {
     cause = Cause.regular_price(
       product,
-      @store.shelf.regular_price(product, visit),
-      @store.checkout.regular_price(product, visit),
+      @store.shelf.regular_price(product, lead.visit),
+      @store.checkout.regular_price(product, lead.visit),
     )
-    @record(cheaper, cause, products, visit)
+    @record(lead.cheaper, cause, products, lead.visit)
   }
 
   // Each round withdraws an offer from a unit of the basket, so this ends.
   loop {
-    receipt = pricing.cheapest(basket.map(at => @pairs[at].on(cheaper)))
+    receipt = pricing.cheapest(
+      List.filled_by(cheap.size, unit => @unblamed(lead.cheaper, lead.basket[unit], cheap[unit]))
+    )
     if receipt.total() >= dear_total { return }
-    shown = if cheaper == :shelf { shelf.offers() } else { checkout.offers() }
-    cause = @blame(cheaper, visit, shown, receipt, dear) else return
-    @withdraw(cheaper, cause)
-    @record(cheaper, cause, products, visit)
+    cause = @blame(lead.cheaper, lead.visit, lead.shown, receipt, dear) else return
+    @withdraw(lead.cheaper, cause)
+    @record(lead.cheaper, cause, products, lead.visit)
   }
+}
+
+fn receipt_of(units: [Pair], side: Side, max_work: Int) -> Receipt {
+  pricing.cheapest(units.map(pair => pair.on(side)), max_work)
+}
+
+fn Inquiry.examine(edit self, trial: Trial, basket: [Size], visit: Visit, max_work: Int) {
+  units = basket.map(at => trial.pairs[at])
+  shelf = receipt_of(units, :shelf, max_work)
+  checkout = receipt_of(units, :checkout, max_work)
+  if shelf.total() == checkout.total() { return }
+
+  cheaper: Side = if shelf.total() < checkout.total() { :shelf } else { :checkout }
+  shown = if cheaper == :shelf { shelf.offers() } else { checkout.offers() }
+  lead = Lead { basket, visit, cheaper, shown }
+
+  // Prices and offers that charge the same are only suspected if nothing else explains it, as when
+  // a multi-buy stacks on a price tag but not on a sale.
+  if basket.any(at => @merged[at] is not none) {
+    merged = basket.map(at => @merged[at] else trial.pairs[at])
+    total = receipt_of(merged, cheaper.other(), max_work).total()
+    if receipt_of(merged, cheaper, max_work).total() < total {
+      @explain(lead, merged, total)
+      if @findings.any(finding => finding.cheaper == cheaper) { return }
+    }
+  }
+
+  @explain(lead, units, max(shelf.total(), checkout.total()))
 }
 
 // Returns false if the basket's offers combine in too many ways to price it.
@@ -208,7 +242,8 @@ pub fn investigate(
 ) -> TrialResult {
   if trial.is_mirrored() { return TrialResult { findings: [], is_complete: true } }
 
-  var inquiry = Inquiry { store, pairing, pairs: trial.pairs }
+  merged = trial.pairs.map(pair => equivalents.merged(pair))
+  var inquiry = Inquiry { store, pairing, pairs: trial.pairs, merged }
   is_complete = inquiry.run(trial, visit, effort)
   TrialResult { findings: inquiry.findings, is_complete }
 }

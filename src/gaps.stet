@@ -1,10 +1,12 @@
 // Works out why one side doesn't honor an offer that the other side makes.
 import ./books { Listing, Visit }
 import ./deals { Money }
+import ./equivalents
 import ./pairing { Pairing }
 import ./pricing
 import ./receipts { Item, ListingId, Offer }
 import ./stores { Side, Store }
+import ./trials { Pair }
 
 // How a label or a rule falls short of the other side's offer. With any gap but the first, it
 // covers all the units in question.
@@ -53,39 +55,80 @@ fn agree_on(gap: Gap, a: Listing, b: Listing) -> Bool {
   }
 }
 
-// Whether the listing is there for another of its twins, and so can't answer for this promise.
-// Either it only falls short where that twin says the same, or it's all that stands for that twin
-// in a stack that has both.
-fn is_spoken_for(
-  store: Store,
-  pairing: Pairing,
-  side: Side,
-  id: ListingId,
-  gaps: [Gap],
-  promise: Promise,
-  visit: Visit,
-) -> Bool {
-  listings = store.book(side).listings
-  reach = gaps_in_reach(listings[id], promise.given, visit)
-  pairing.twins_of(side, id).any(twin_id => {
-    twin = store.book(side.other()).listings[twin_id]
-    if twin_id == promise.offer.id or gaps_in_reach(twin, promise.given, visit) != reach {
-      return false
-    }
+fn likeness(a: Offer, b: Offer) -> (Bool, Bool) { (a.deal == b.deal, a.layer == b.layer) }
 
-    if not gaps.is_empty() { return gaps.any(gap => agree_on(gap, listings[id], twin)) }
+// A label or a rule that might have kept the promise, and how it falls short.
+type Candidate { id: ListingId, is_alike: Bool, gaps: List<Gap> }
 
-    offer_in(twin).layer == offer_in(listings[id]).layer
-      and not offer_in(twin).excludes(promise.offer)
-      and pairing.twins_of(side.other(), twin_id)
-        .all(other => other == id or gaps_in_reach(listings[other], promise.given, visit).size > 0)
-  })
+// A twin or a part of the offer is closest, then whatever has the fewest gaps, and then whatever
+// covers the products. One that has no gaps comes before them all.
+fn Candidate.distance(self) -> (Bool, Bool, Size, Bool) {
+  (not @gaps.is_empty(), not @is_alike, @gaps.size, @gaps.has(:products))
 }
 
-// Whether the listing looks like the promised one for some of its products, at any amount.
-fn is_part_of(listing: Listing, promised: Listing) -> Bool {
-  offer_in(listing).deal.quantity == offer_in(promised).deal.quantity
-    and promised.products.has_all(listing.products)
+// A promise that `side` has to answer for.
+type Hearing {
+  store: read Store,
+  pairing: read Pairing,
+  side: Side,
+  promise: read Promise,
+  visit: read Visit,
+}
+
+fn Hearing.listing(self, id: ListingId) -> read Listing { @store.book(@side).listings[id] }
+
+fn Hearing.opposite(self, id: ListingId) -> read Listing { @store.book(@side.other()).listings[id] }
+
+fn Hearing.reach(self, listing: Listing) -> List<Gap> {
+  gaps_in_reach(listing, @promise.given, @visit)
+}
+
+// Whether the listing looks like the promised offer for some of its products, at any amount.
+fn Hearing.is_part(self, id: ListingId) -> Bool {
+  offer_in(@listing(id)).deal.quantity == @promise.offer.deal.quantity
+    and @opposite(@promise.offer.id).products.has_all(@listing(id).products)
+}
+
+// Whether the candidate is there for this twin, and not for the promised offer. Either it falls
+// short where the twin says the same, or it's all that stands for the twin in a stack that has
+// both.
+fn Hearing.belongs_to(self, candidate: Candidate, twin_id: ListingId) -> Bool {
+  listing = @listing(candidate.id)
+  twin = @opposite(twin_id)
+  if twin_id == @promise.offer.id or @reach(twin) != @reach(listing) { return false }
+  if not candidate.gaps.is_empty() {
+    return candidate.gaps.any(gap => agree_on(gap, listing, twin))
+  }
+
+  offer = offer_in(listing)
+  has_stand_in = @pairing.twins_of(@side.other(), twin_id).any(id => {
+    id != candidate.id
+      and offer_in(@listing(id)).deal == offer.deal
+      and @reach(@listing(id)).is_empty()
+  })
+
+  not has_stand_in
+    and not offer_in(twin).excludes(@promise.offer)
+    and likeness(offer, offer_in(twin)) > likeness(offer, @promise.offer)
+}
+
+// Whether the listing serves to reach a price that the other side has without the promised offer.
+fn Hearing.stands_for_price(self, id: ListingId) -> Bool {
+  covered = @listing(id).products
+  product = @promise.given.first_where(item => covered.has(item.product))?.product
+    else covered.intersection(@opposite(@promise.offer.id).products).keys()[0]
+
+  pair = Pair(@store, product, @visit)
+  merged = equivalents.merged(pair) else return false
+  offer = offer_in(@listing(id))
+  pair.on(@side).offers.has(offer)
+    and not merged.on(@side).offers.has(offer)
+    and merged.on(@side.other()).offers.has(@promise.offer)
+}
+
+fn Hearing.is_spoken_for(self, candidate: Candidate) -> Bool {
+  @pairing.twins_of(@side, candidate.id).any(twin => @belongs_to(candidate, twin))
+    or @stands_for_price(candidate.id)
 }
 
 // Finds the listing of `side` that comes closest to keeping the other side's promise.
@@ -96,27 +139,21 @@ pub fn judge(
   promise: Promise,
   visit: Visit,
 ) -> Verdict {
+  hearing = Hearing { store, pairing, side, promise, visit }
   products = promise.given.map(item => item.product)
-  promised = store.book(side.other()).listings[promise.offer.id]
   twins = pairing.twins_of(side.other(), promise.offer.id)
   var candidates = List<Candidate>()
   for at, id in twins + pairing.unpaired(store, side, products, visit) {
-    listing = store.book(side).listings[id]
-    gaps = gaps_in(listing, promise, visit)
-    if is_spoken_for(store, pairing, side, id, gaps, promise, visit) { continue }
-    if gaps.is_empty() { return :honored(id) }
-    is_alike = at < twins.size or is_part_of(listing, promised)
-    candidates.push(Candidate { id, is_alike, gaps })
+    gaps = gaps_in(hearing.listing(id), promise, visit)
+    candidates.push(Candidate { id, is_alike: at < twins.size or hearing.is_part(id), gaps })
   }
 
-  closest = candidates.min_by(candidate => candidate.distance()) else return :unmatched
-  :falls_short(closest.id, closest.gaps[0])
-}
-
-type Candidate { id: ListingId, is_alike: Bool, gaps: List<Gap> }
-
-// A twin or a part of the offer is closest, then whatever has the fewest gaps, and then whatever
-// covers the products.
-fn Candidate.distance(self) -> (Bool, Size, Bool) {
-  (not @is_alike, @gaps.size, @gaps.has(:products))
+  candidates.sort_by(candidate => candidate.distance())
+  closest =
+    candidates.first_where(candidate => not hearing.is_spoken_for(candidate)) else return :unmatched
+  if closest.gaps.first() is some(gap) {
+    :falls_short(closest.id, gap)
+  } else {
+    :honored(closest.id)
+  }
 }

@@ -5,7 +5,8 @@ import ./deals { Deal, Price }
 import ./receipts { ListingId, ProductId }
 import ./stores { Side, Store }
 
-// A label and a rule are twins if they share a product and a day, and save as much on each unit.
+// A label and a rule are twins if they share a product and a day, and save as much on each unit at
+// one of its regular prices.
 pub type Pairing { twins: Map<(Side, ListingId), Set<ListingId>> }
 
 fn share_a_day(a: Listing, b: Listing) -> Bool { not ends_before(a, b) and not ends_before(b, a) }
@@ -21,19 +22,33 @@ fn save_alike(a: Deal, b: Deal, price: Price) -> Bool {
   by_a > 0 and by_a * b.quantity == by_b * a.quantity
 }
 
-fn are_twins(label: Listing, rule: Listing, price: Price) -> Bool {
+fn are_twins(label: Listing, rule: Listing, prices: [Price]) -> Bool {
   label.offer() is some(a)
     and rule.offer() is some(b)
     and share_a_day(label, rule)
-    and save_alike(a.deal, b.deal, price)
+    and prices.any(price => save_alike(a.deal, b.deal, price))
+}
+
+// Returns the product's price in the catalog, and on each of its tags.
+fn regular_prices(store: Store, product: ProductId) -> List<Price> {
+  var prices: List<Price> = [store.catalog.products[product].price]
+  for side in Side.all {
+    book = store.book(side)
+    for id in book.covering(product) {
+      if book.listings[id].terms is :regular_price(price) { prices.push_unique(price) }
+    }
+  }
+
+  prices
 }
 
 pub fn Pairing.new(store: Store) -> Pairing {
   var twins = Map<(Side, ListingId), Set<ListingId>>()
-  for id, product in store.catalog.products {
+  for id in 0..store.catalog.products.size {
+    prices = regular_prices(store, id)
     for label in store.shelf.covering(id) {
       for rule in store.checkout.covering(id) {
-        if are_twins(store.shelf.listings[label], store.checkout.listings[rule], product.price) {
+        if are_twins(store.shelf.listings[label], store.checkout.listings[rule], prices) {
           twins.get_or_insert((:shelf, label), Set()).add(rule)
           twins.get_or_insert((:checkout, rule), Set()).add(label)
         }

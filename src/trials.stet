@@ -11,6 +11,10 @@ import ./stores { Side, Store }
 // One product as each side sees it on a visit.
 pub data Pair { shelf: Item, checkout: Item }
 
+pub fn Pair.new(store: Store, product: ProductId, visit: Visit) -> Pair {
+  Pair { shelf: store.shelf.item(product, visit), checkout: store.checkout.item(product, visit) }
+}
+
 pub fn Pair.on(self, side: Side) -> edit Item {
   match side {
     :shelf => @shelf
@@ -115,10 +119,7 @@ fn wider_trial(side: Side, offer: Offer, coverage: Coverage) -> Trial {
 
 // Plans a trial of each product alone, and then those of each multi-buy or limited offer.
 pub fn plan(store: Store, visit: Visit) -> Plan {
-  pairs = List.filled_by(store.catalog.products.size, product => Pair {
-    shelf: store.shelf.item(product, visit),
-    checkout: store.checkout.item(product, visit),
-  })
+  pairs = List.filled_by(store.catalog.products.size, product => Pair(store, product, visit))
 
   var coverage: Coverage = Map()
   for pair in representatives(pairs) {
