@@ -100,6 +100,23 @@ test "offers that charge the same at the tag's price are paired" {
     == [:unmatched(0)]
 }
 
+test "each wrong price tag is reported, even if a limited sale hides them in small baskets" {
+  sale = "X,A;B,now $1,2"
+  found = causes(["L1,A,$1.85", "L2,B,$1.85", sale], [sale])
+  expect found.map(cause => rows_named(cause)) == [[0], [1]]
+}
+
+test "each flavor's multi-buy that isn't in force is reported" {
+  found = causes(["L1,A;B,bogo"], ["R1,A,bogo,,,,,,2026-12-31", "R2,B,bogo,,,,member"])
+  expect found.has(:falls_short(0, 0, :dates)) and found.has(:falls_short(0, 1, :card))
+}
+
+test "every flavor that doesn't mix is listed as left out" {
+  store = store_of(["L1,A;B;C,3 for $5"], ["R1,A,3/$5", "R2,B,3/$5", "R3,C,3/$5"])
+  audit = audit_of(store)
+  expect audit.left_out(store, audit.findings[0], 0, 0) == [1, 2]
+}
+
 test "overcharges come first, and the largest first" {
   findings = audit_of(store_of(["L1,A,5% off", "L2,B,10% off"], ["R1,C,$1 off"])).findings
   expect findings.map(finding => finding.sample.difference()) == [0.20, 0.10, 1.00]
