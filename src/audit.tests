@@ -431,3 +431,49 @@ test "just the products that are overcharged are listed as left out" (seed: u64)
 
   expect listed == missing
 }
+
+// Returns the products that someone who acts on the finding would put right.
+fn products_named(audit: Audit, store: Store, finding: Finding) -> List<ProductId> {
+  match finding.cause {
+    :regular_price(product, _, _) => [product]
+    :unmatched(label) => store.shelf.listings[label].products.keys()
+    :falls_short(label, rule, :products) => audit.left_out(store, finding, label, rule)
+    :falls_short(_, rule, _) => store.checkout.listings[rule].products.keys()
+    :not_combined(_, _) => []
+  }
+}
+
+test "each flavor that has a fault is named, however many ring up alike" (seed: u64) {
+  var rng = random.new(seed)
+  offer = drawn.pick<Text>(edit rng, ["2 for $3", "3 for $5", "20% off"])
+  var labels: List<Text> = ["X,A;B;C,{offer}"], rules = List<Text>(), sound = List<Text>()
+  var wrong_tags = List<ProductId>(), wrong_offers = List<ProductId>()
+  for product, sku in ["A", "B", "C"] {
+    if rng.chance(0.3) {
+      labels.push("T{sku},{sku},$1.85")
+      wrong_tags.push(product)
+    }
+
+    if rng.chance(0.4) {
+      sound.push(sku)
+    } else {
+      wrong_offers.push(product)
+      terms = drawn.pick<Text>(edit rng, ["", ",,,,member", ",,,,,,2026-12-31"])
+      if not terms.is_empty() { rules.push("R{sku},{sku},{offer}{terms}") }
+    }
+  }
+
+  if not sound.is_empty() { rules.push("X,{sound.join(";")},{offer}") }
+
+  // This hides every fault from a basket of one unit.
+  sale = "S,A;B;C,now $0.50,1"
+  store = store_of((labels + [sale]).map(row => row[..]), (rules + [sale]).map(row => row[..]))
+  audit = audit_of(store, last_day: 1, max_items: 6)
+  var tags = Set<ProductId>(), offers = Set<ProductId>()
+  for finding in audit.findings {
+    edit named = if finding.cause is :regular_price(_, _, _) { tags } else { offers }
+    named.extend(products_named(audit, store, finding))
+  }
+
+  expect tags == Set.of(wrong_tags) and offers.has_all(Set.of(wrong_offers))
+}
