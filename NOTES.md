@@ -37,6 +37,8 @@
 - SKUs, groups, ids and cards match whatever their case.
 - A cause is reported once, with its smallest trial basket. Overcharges come first, and the largest first.
   Two wrong price tags are two causes, even if they have the same price.
+- A multi-buy that's split over several rules is reported as one of them leaving out all the other
+  products, since they only mix in one rule.
 - A rule isn't blamed for one label over a term that it shares with another label of the same amount,
   such as a members' discount's card. The first label is then said to have no rule.
 - A price that one side has as a tag and the other reaches by a discount is only blamed if nothing else

@@ -14,7 +14,6 @@ pub data Period { first: Date, last: Date } where first <= last
 pub data Audit {
   findings: List<Finding>,               // overcharges first, and the largest first
   partly_tried: Set<(Side, ListingId)>,  // offers for which some trial baskets weren't priced
-  pairing: Pairing,
 }
 
 // Whether this basket differs the same way as the finding's own, or may do so.
@@ -26,9 +25,9 @@ fn differs(store: Store, finding: Finding, basket: [ProductId]) -> Bool {
   comparison.cheaper_side() == finding.cheaper
 }
 
-// Returns the offer's products that its counterpart lacks. Those that another twin looks after are
-// only included if the sample shows that they don't mix. Unless it's a multi-buy, those that get
-// their price some other way aren't included either.
+// Returns the offer's products that its counterpart lacks. A multi-buy needs them all in one place,
+// so that they mix. Any other offer only needs those that are charged differently and have no
+// finding of their own.
 pub fn Audit.left_out(
   self,
   store: Store,
@@ -36,19 +35,25 @@ pub fn Audit.left_out(
   offer: ListingId,
   counterpart: ListingId,
 ) -> List<ProductId> {
+  listing = store.book(finding.cheaper).listings[offer]
   dearer = store.book(finding.cheaper.other())
-  twins = Set.of(@pairing.twins_of(finding.cheaper, offer))
-  lacking = store.book(finding.cheaper).listings[offer].products
-    .difference(dearer.listings[counterpart].products)
-  is_multibuy = store.book(finding.cheaper).listings[offer].is_multibuy()
+  lacking = listing.products.difference(dearer.listings[counterpart].products)
+  if listing.is_multibuy() { return lacking.keys() }
+
+  var explained = Set<ProductId>()
+  for other in @findings {
+    :falls_short(its_offer, its_counterpart, gap) = other.cause else continue
+    if other.cheaper == finding.cheaper and its_offer == offer and gap != :products {
+      explained.add_all(dearer.listings[its_counterpart].products)
+    }
+  }
+
+  sample = finding.sample.basket
   lacking.keys().filter(product => {
-    if finding.sample.basket.has(product) { return true }
-    if dearer.covering(product).any(id => twins.has(id)) { return false }
-    is_multibuy or differs(store, finding, finding.sample.basket.map(unit => if lacking.has(unit) {
-      product
-    } else {
-      unit
-    }))
+    if sample.has(product) { return true }
+    if explained.has(product) { return false }
+    differs(store, finding, List.filled(sample.size, product))
+      or differs(store, finding, sample.map(unit => if lacking.has(unit) { product } else { unit }))
   })
 }
 
@@ -88,7 +93,7 @@ pub fn run(store: Store, period: Period, effort: Effort) -> Audit {
   // again, since its cause may be a card on one day and a date on another.
   var passed = Set<Trial>()
   for visit in visits(store, period) {
-    var plan = trials.plan(store, visit)
+    var plan = trials.plan(store, pairing, visit)
     plan.retain((trial, _) => not passed.has(trial))
     due = plan.entry_list()
     results =
@@ -104,6 +109,5 @@ pub fn run(store: Store, period: Period, effort: Effort) -> Audit {
     findings: found.values()
       .sorted_by(finding => (finding.cheaper != :shelf, -finding.sample.difference())),
     partly_tried,
-    pairing,
   }
 }

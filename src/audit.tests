@@ -117,6 +117,13 @@ test "every flavor that doesn't mix is listed as left out" {
   expect audit.left_out(store, audit.findings[0], 0, 0) == [1, 2]
 }
 
+test "a flavor is listed as left out even if it wouldn't show in the sample's place" {
+  sale = "S,A;B;C,now $0.50,1"
+  store = store_of(["L1,A;B;C,20% off", "L2,B,$1.85", sale], ["R1,A,20% off", sale])
+  audit = audit_of(store)
+  expect audit.findings.any(finding => products_named(audit, store, finding) == [1, 2])
+}
+
 test "overcharges come first, and the largest first" {
   findings = audit_of(store_of(["L1,A,5% off", "L2,B,10% off"], ["R1,C,$1 off"])).findings
   expect findings.map(finding => finding.sample.difference()) == [0.20, 0.10, 1.00]

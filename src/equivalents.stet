@@ -24,11 +24,7 @@ fn own_discounts(item: Item, other: Item) -> List<Discount> {
   })
 
   if offers.is_empty() { return [] }
-  receipt = pricing.cheapest([Item { ..item, offers }]) catch pricing.TooManyChoices(_) {
-    panic("one unit takes little work")
-  }
-
-  receipt.lines[0].discounts
+  pricing.alone(Item { ..item, offers }).discounts
 }
 
 // Returns the item as it is, and then with each discount in turn taken into its regular price.

@@ -59,6 +59,11 @@ pub fn Pairing.new(store: Store) -> Pairing {
   Pairing { twins }
 }
 
+// Whether this listing of `side` is a twin of that one on the other side.
+pub fn Pairing.has(self, side: Side, id: ListingId, other: ListingId) -> Bool {
+  @twins.get((side, id)) is some(twins) and twins.has(other)
+}
+
 pub fn Pairing.twins_of(self, side: Side, id: ListingId) -> List<ListingId> {
   if @twins.get((side, id)) is some(twins) { twins.keys() } else { [] }
 }

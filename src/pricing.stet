@@ -207,3 +207,9 @@ pub fn cheapest(items: [Item], max_work: Int = default_max_work) -> Receipt {
   if receipt.has_unused_offer() { panic("the search missed an offer") }
   receipt
 }
+
+// Prices a basket of just one unit.
+pub fn alone(item: Item) -> Line {
+  receipt = cheapest([item]) catch TooManyChoices(_) { panic("one unit takes little work") }
+  receipt.lines[0]
+}

@@ -5,6 +5,8 @@
 // once more than a limit allows. Offers that stack or have limits can also disagree only in
 // combination, so they get a wider trial too.
 import ./books { Visit }
+import ./pairing { Pairing }
+import ./pricing
 import ./receipts { Item, ListingId, Offer, ProductId }
 import ./stores { Side, Store }
 
@@ -56,13 +58,44 @@ pub fn Trial.is_mirrored(self) -> Bool {
 // The trials for a visit, each with the offers that called for it.
 pub type Plan = Map<Trial, List<(Side, ListingId)>>
 
-// Products with the same prices and offers ring up alike, so the first can stand for the rest.
-fn representatives(pairs: [Pair]) -> List<Pair> {
-  var seen = Set<Pair>()
-  pairs.filter(pair => seen.add(Pair {
-    shelf: Item { ..pair.shelf, product: 0 },
-    checkout: Item { ..pair.checkout, product: 0 },
-  }))
+// Products of one kind ring up alike, and any difference has the same cause for all of them.
+type Kind {
+  terms: Pair,                          // with no product
+  hidden_price: ProductId?,             // each wrong price is a cause of its own
+  idle_twins: List<(Side, ListingId)>,  // of its offers, which cover it but aren't in force
+}
+
+// Whether the regular prices differ, and a trial of the product alone wouldn't say so.
+fn hides_wrong_price(pair: Pair) -> Bool {
+  if pair.shelf.regular == pair.checkout.regular { return false }
+  lower: Side = if pair.shelf.regular < pair.checkout.regular { :shelf } else { :checkout }
+  cheap = pair.on(lower)
+  dear = pair.on(lower.other())
+  leveled = Item { ..dear, regular: cheap.regular }
+  pricing.alone(dear).price <= max(pricing.alone(cheap).price, pricing.alone(leveled).price)
+}
+
+fn kind_of(pair: Pair, store: Store, pairing: Pairing, visit: Visit) -> Kind {
+  product = pair.shelf.product
+  var idle_twins = List<(Side, ListingId)>()
+  for side in Side.all {
+    book = store.book(side)
+    for id in book.covering(product) {
+      if book.listings[id].is_in_force(visit) { continue }
+      if pair.on(side.other()).offers.any(offer => pairing.has(side, id, offer.id)) {
+        idle_twins.push((side, id))
+      }
+    }
+  }
+
+  Kind {
+    terms: Pair {
+      shelf: Item { ..pair.shelf, product: 0 },
+      checkout: Item { ..pair.checkout, product: 0 },
+    },
+    hidden_price: if hides_wrong_price(pair) { product } else { none },
+    idle_twins,
+  }
 }
 
 // For each multi-buy or limited offer, a product of each kind that it covers.
@@ -118,11 +151,14 @@ fn wider_trial(side: Side, offer: Offer, coverage: Coverage) -> Trial {
 }
 
 // Plans a trial of each product alone, and then those of each multi-buy or limited offer.
-pub fn plan(store: Store, visit: Visit) -> Plan {
+pub fn plan(store: Store, pairing: Pairing, visit: Visit) -> Plan {
   pairs = List.filled_by(store.catalog.products.size, product => Pair(store, product, visit))
 
-  var coverage: Coverage = Map()
-  for pair in representatives(pairs) {
+  // The first product of each kind stands for the rest.
+  var coverage: Coverage = Map(), seen = Set<Kind>()
+  for pair in pairs {
+    if not Side.all.any(side => pair.on(side).offers.any(offer => offer.links_units())) { continue }
+    if not seen.add(kind_of(pair, store, pairing, visit)) { continue }
     for (side, offer) in offers_on([pair]) {
       if offer.links_units() { coverage.get_or_insert((side, offer), []).push(pair) }
     }

@@ -1,8 +1,10 @@
 import ./fixtures { january, store_of }
 
+fn plan_of(store: Store) -> Plan { plan(store, Pairing(store), Visit { date: january(1) }) }
+
 // Returns the products and size of each trial, after the four of single products.
 fn mixed_trials(labels: [Str], rules: [Str]) -> Text {
-  trials = plan(store_of(labels, rules), Visit { date: january(1) }).keys()
+  trials = plan_of(store_of(labels, rules)).keys()
   trials[4..]
     .map(trial => "{trial.pairs.map(pair => pair.shelf.product)} x {trial.max_size}")
     .join("; ")
@@ -10,7 +12,7 @@ fn mixed_trials(labels: [Str], rules: [Str]) -> Text {
 
 fn baskets_of(effort: Effort, too_hard: [Str] = []) -> (Text, Bool) {
   store = store_of(["L1,all,3 for $5"], ["R1,A,$1 off"])
-  trial = plan(store, Visit { date: january(1) }).keys()[4]
+  trial = plan_of(store).keys()[4]
   var baskets = List<Text>()
   is_complete = trial.each_basket(effort, basket => {
     name = basket.map(at => "{at}").join("")
@@ -61,7 +63,7 @@ test "after a basket that can't be priced, samples go on until each meets anothe
 
 fn mirrors(rules: [Str]) -> Bool {
   store = store_of(["L1,A;B,bogo", "L2,A,10% off,,2"], rules)
-  plan(store, Visit { date: january(1) }).all((trial, _) => trial.is_mirrored())
+  plan_of(store).all((trial, _) => trial.is_mirrored())
 }
 
 test "sides mirror each other only if all their terms are the same" {
