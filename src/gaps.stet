@@ -83,12 +83,6 @@ fn Hearing.reach(self, listing: Listing) -> List<Gap> {
   gaps_in_reach(listing, @promise.given, @visit)
 }
 
-// Whether the listing looks like the promised offer for some of its products, at any amount.
-fn Hearing.is_part(self, id: ListingId) -> Bool {
-  offer_in(@listing(id)).deal.quantity == @promise.offer.deal.quantity
-    and @opposite(@promise.offer.id).products.has_all(@listing(id).products)
-}
-
 // Whether the candidate is there for this twin, and not for the promised offer. Either it falls
 // short where the twin says the same, or it's all that stands for the twin in a stack that has
 // both.
@@ -145,7 +139,8 @@ pub fn judge(
   var candidates = List<Candidate>()
   for at, id in twins + pairing.unpaired(store, side, products, visit) {
     gaps = gaps_in(hearing.listing(id), promise, visit)
-    candidates.push(Candidate { id, is_alike: at < twins.size or hearing.is_part(id), gaps })
+    is_alike = at < twins.size or pairing.is_part(store, side, id, promise.offer.id)
+    candidates.push(Candidate { id, is_alike, gaps })
   }
 
   candidates.sort_by(candidate => candidate.distance())

@@ -7,7 +7,10 @@ import ./stores { Side, Store }
 
 // A label and a rule are twins if they share a product and a day, and save as much on each unit at
 // one of its regular prices.
-pub type Pairing { twins: Map<(Side, ListingId), Set<ListingId>> }
+pub type Pairing {
+  twins: Map<(Side, ListingId), Set<ListingId>>,
+  overlaps: Map<(ListingId, ListingId), Int>,  // the products that a similar label and rule share
+}
 
 fn share_a_day(a: Listing, b: Listing) -> Bool { not ends_before(a, b) and not ends_before(b, a) }
 
@@ -29,6 +32,14 @@ fn are_twins(label: Listing, rule: Listing, prices: [Price]) -> Bool {
     and prices.any(price => save_alike(a.deal, b.deal, price))
 }
 
+// Whether they could be the same offer, whatever their amounts.
+fn are_similar(label: Listing, rule: Listing) -> Bool {
+  label.offer() is some(a)
+    and rule.offer() is some(b)
+    and a.deal.quantity == b.deal.quantity
+    and share_a_day(label, rule)
+}
+
 // Returns the product's price in the catalog, and on each of its tags.
 fn regular_prices(store: Store, product: ProductId) -> List<Price> {
   var prices: List<Price> = [store.catalog.products[product].price]
@@ -44,10 +55,15 @@ fn regular_prices(store: Store, product: ProductId) -> List<Price> {
 
 pub fn Pairing.new(store: Store) -> Pairing {
   var twins = Map<(Side, ListingId), Set<ListingId>>()
+  var overlaps = Map<(ListingId, ListingId), Int>()
   for id in 0..store.catalog.products.size {
     prices = regular_prices(store, id)
     for label in store.shelf.covering(id) {
       for rule in store.checkout.covering(id) {
+        if are_similar(store.shelf.listings[label], store.checkout.listings[rule]) {
+          overlaps.increment((label, rule))
+        }
+
         if are_twins(store.shelf.listings[label], store.checkout.listings[rule], prices) {
           twins.get_or_insert((:shelf, label), Set()).add(rule)
           twins.get_or_insert((:checkout, rule), Set()).add(label)
@@ -56,12 +72,19 @@ pub fn Pairing.new(store: Store) -> Pairing {
     }
   }
 
-  Pairing { twins }
+  Pairing { twins, overlaps }
 }
 
 // Whether this listing of `side` is a twin of that one on the other side.
 pub fn Pairing.has(self, side: Side, id: ListingId, other: ListingId) -> Bool {
   @twins.get((side, id)) is some(twins) and twins.has(other)
+}
+
+// Whether this listing of `side` looks like that one on the other side, at any amount, and covers
+// nothing that it doesn't.
+pub fn Pairing.is_part(self, store: Store, side: Side, id: ListingId, whole: ListingId) -> Bool {
+  label_and_rule = if side == :shelf { (id, whole) } else { (whole, id) }
+  @overlaps.get(label_and_rule) == store.book(side).listings[id].products.size
 }
 
 pub fn Pairing.twins_of(self, side: Side, id: ListingId) -> List<ListingId> {

@@ -26,3 +26,12 @@ test "a rule is unpaired if it's in force and its label isn't" {
   )
   expect Pairing(store).unpaired(store, :checkout, [0], Visit { date: january(1) }) == [1]
 }
+
+test "a rule is part of a label if it's for as many units, on some of its products" {
+  store = store_of(
+    ["L1,A;B,2 for $3"],
+    ["R1,A,bogo", "R2,A;B,2 for $1", "R3,B;C,2 for $3", "R4,A,3 for $3"],
+  )
+  expect [0, 1, 2, 3].filter(id => Pairing(store).is_part(store, :checkout, id, 0)) == [0, 1]
+  expect [0, 1, 2, 3].filter(id => Pairing(store).is_part(store, :shelf, 0, id)) == [1]
+}
