@@ -29,3 +29,7 @@ audit() {
 }
 
 audit 'buy 6 save 10%,,2'
+audit 'buy 4 save $1,,2'
+audit '3 for $4,2,2'
+audit 'bogo,,2'
+audit '$5 off,1,2'
