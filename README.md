@@ -59,14 +59,15 @@ use, or one past the limit, and wider mixes where such offers stack. Baskets hav
 to price (`--max-work`), it only samples: each product by itself, and with one unit of the next. The
 report names the offers that were cut short. A clean report is not a proof that no basket differs.
 
-A store with 40,000 products and 4,000 offers takes under a second for one day, and about a minute for
-a year of daily changes.
+A store with 40,000 products and 4,000 offers takes about a second for one day, and under a minute for
+a year of daily changes. A multi-buy that stacks on that whole store makes one day take some 15 seconds.
 
 Multi-buys and limited offers that stack on each other are slow however small the store is, since the
 ways to combine them multiply with each unit. Three of them on two products reach `--max-work` at about
 seven units, and take half a second. Of 400 small stores that were full of such offers, the slowest took
-about 6 seconds for one day. Raising `--max-work` tries larger mixes, and can take minutes. So can one
-such offer that stacks on a whole store: with 6,000 products and 600 offers, it took up to 90 seconds.
+about 6 seconds for one day. Raising `--max-work` tries larger mixes, and can take minutes. So can a
+multi-buy that stacks on a whole store, if the two sides differ on most products, as when that offer is
+itself wrong: with 6,000 products and 600 offers, it took about a minute.
 
 ## What's proved, and what's tested
 The proofs start from the prices, labels and rules once they're read, and stop at the amounts that are

@@ -81,8 +81,9 @@ fn promise_of(offer: Offer, receipt: Receipt, dear: [Item]) -> Promise {
 type Inquiry {
   store: read Store,
   pairing: read Pairing,
-  pairs: List<Pair>,    // the trial's, less the offers that have been blamed
-  merged: List<Pair?>,  // the trial's, less what only differs in its wording
+  pairs: List<Pair>,                        // the trial's, less the offers that have been blamed
+  merged: List<Pair?>,                      // the trial's, less what only differs in its wording
+  mirrored: Map<List<Size>, Bool> = Map(),  // for each mix of the trial's products so far
   findings: List<Finding> = [],
 }
 
@@ -210,6 +211,15 @@ fn Inquiry.examine(edit self, trial: Trial, basket: [Size], visit: Visit, max_wo
   @explain(lead, units, max(shelf.total(), checkout.total()))
 }
 
+// One fault in a storewide trial leaves thousands of products on which the sides are the same.
+fn Inquiry.is_mirrored(edit self, trial: Trial, basket: [Size]) -> Bool {
+  kinds = Set.of(basket).keys()
+  @mirrored.get_or_insert_by(
+    kinds,
+    () => Trial { pairs: kinds.map(at => trial.pairs[at]), max_size: basket.size }.is_mirrored(),
+  )
+}
+
 // Returns false if the basket's offers combine in too many ways to price it.
 fn Inquiry.try_basket(
   edit self,
@@ -218,6 +228,7 @@ fn Inquiry.try_basket(
   visit: Visit,
   effort: Effort,
 ) -> Bool {
+  if @is_mirrored(trial, basket) { return true }
   @examine(trial, basket, visit, effort.max_work) catch pricing.TooManyChoices(_) { return false }
   true
 }
