@@ -484,3 +484,41 @@ test "each flavor that has a fault is named, however many ring up alike" (seed: 
 
   expect tags == Set.of(wrong_tags) and offers.has_all(Set.of(wrong_offers))
 }
+
+// Two multi-buys share product 0, and only stack on the shelf. Each also has `others` products of
+// its own, and only saves anything if one of its units is the product at `dear` among those.
+fn overlapping_store(others: Size, dear: Size) -> DrawnStore {
+  own = List.filled_by(
+    others,
+    at => deals.Price(if at == dear { Money(6) } else { Money.units(110 + at) }),
+  )
+  deal = Deal { quantity: 2, reward: :pay(7) }
+  lower = Row {
+    products: List.filled_by(others + 1, at => at),
+    terms: :offer(Offer { id: 0, deal }),
+  }
+
+  products: List<ProductId> =
+    List.filled_by(others + 1, at => if at == 0 { 0 } else { others + at })
+  upper = Offer { id: 1, deal, layer: 2 }
+  DrawnStore {
+    prices: [deals.Price(2)] + own + own,
+    labels: [lower, Row { products, terms: :offer(upper) }],
+    rules: [lower, Row { products, terms: :offer(Offer { ..upper, excluded: [0] }) }],
+  }
+}
+
+fn is_found_or_cut_short(others: Size, dear: Size) -> Bool {
+  var rng = random.new(0)
+  store = overlapping_store(others, dear).write(edit rng).load()
+  visit = Visit { date: january(1) }
+  expect store.compare([0, 1 + dear, 1 + others + dear], visit).cheaper_side() == :shelf
+
+  audit =
+    run(store, Period { first: visit.date, last: visit.date }, Effort { max_baskets: 100_000 })
+  not audit.findings.is_empty() or audit.partly_tried.has((:checkout, 1))
+}
+
+test "an offer is named as cut short if a wider trial left out some of its neighbor's products" {
+  expect is_found_or_cut_short(7, 6)
+}
