@@ -522,3 +522,8 @@ fn is_found_or_cut_short(others: Size, dear: Size) -> Bool {
 test "an offer is named as cut short if a wider trial left out some of its neighbor's products" {
   expect is_found_or_cut_short(7, 6)
 }
+
+test "wherever the one product that shows a fault is, it's found or the report says it may not be" {
+  others = each(1..9)
+  expect is_found_or_cut_short(others, each(0, others / 2, others - 1))
+}
