@@ -54,10 +54,11 @@ of which the first three are required:
 ## What it tries
 For a shopper with no card and one with each card, on every day that something changes, it tries each
 product alone. For each multi-buy or limited offer, it then tries the mixes of its products up to one
-use, or one past the limit, and wider mixes where such offers stack. Baskets have at most 24 units
-(`--max-items`). Past 1,000 baskets in a trial (`--max-baskets`), or once a basket takes 200,000 steps
-to price (`--max-work`), it only samples: each product by itself, and with one unit of the next. The
-report names the offers that were cut short. A clean report is not a proof that no basket differs.
+use, or one past the limit, and where such offers stack, wider mixes with a few of the other's
+products. Baskets have at most 24 units (`--max-items`). Past 1,000 baskets in a trial
+(`--max-baskets`), or once a basket takes 200,000 steps to price (`--max-work`), it only samples: each
+product by itself, and with one unit of the next. The report names the offers that were cut short in any
+of these ways. A clean report is not a proof that no basket differs.
 
 A store with 40,000 products and 4,000 offers takes about a second for one day, and under a minute for
 a year of daily changes. A multi-buy that stacks on that whole store makes one day take some 15 seconds.

@@ -255,6 +255,6 @@ pub fn investigate(
 
   merged = trial.pairs.map(pair => equivalents.merged(pair))
   var inquiry = Inquiry { store, pairing, pairs: trial.pairs, merged }
-  is_complete = inquiry.run(trial, visit, effort)
+  is_complete = inquiry.run(trial, visit, effort) and not trial.is_narrowed
   TrialResult { findings: inquiry.findings, is_complete }
 }

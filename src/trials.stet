@@ -24,8 +24,9 @@ pub fn Pair.on(self, side: Side) -> edit Item {
   }
 }
 
-// Some products to mix in baskets of up to `max_size` units.
-pub data Trial { pairs: List<Pair>, max_size: Int }
+// Some products to mix in baskets of up to `max_size` units. It's narrowed if it had no room for
+// others that could matter.
+pub data Trial { pairs: List<Pair>, max_size: Int, is_narrowed: Bool = false }
 
 // Groups a side's offers by their terms and the positions of their products.
 fn Trial.offers_by_terms(self, side: Side) -> Map<(Offer, List<Size>), List<Offer>> {
@@ -147,7 +148,8 @@ fn wider_trial(side: Side, offer: Offer, coverage: Coverage) -> Trial {
     }
   }
 
-  trial_of(involved, pairs.keys().sorted_by(pair => pair.shelf.product))
+  is_narrowed = involved.any(other => coverage[other].any(pair => not pairs.has(pair)))
+  Trial { ..trial_of(involved, pairs.keys().sorted_by(pair => pair.shelf.product)), is_narrowed }
 }
 
 // Plans a trial of each product alone, and then those of each multi-buy or limited offer.
