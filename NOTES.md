@@ -10,6 +10,15 @@
 - Does "3 for $5" make a single unit $1.67, as it does in some stores? We say no: it takes all three.
 - How long may an audit take? By default it samples where multi-buys stack so deeply that trying every
   mix would take from seconds to minutes, and says so. That can miss a fault that only a large mix shows.
+  A storewide multi-buy that's itself wrong still takes minutes. Should the audit drop an offer once
+  it's been blamed? That would be quick, but could miss a second fault in its stacks.
+- Should an audit that was cut short fail? A label of "30 for $12" with no rule at all, or a rule that
+  limits "12 for $12" to two uses, needs more than 24 units. The report says that only some baskets were
+  tried, but finds nothing and exits with 0, so a script would take that as a pass.
+- Does `price` have to take a whole shopping trip? It refuses 12 different wines that have both "$1 off"
+  and "buy 6 save 10%" on top, and 18 with the multi-buy alone, since it only gives the cheapest total.
+- Do exports write `N`, `false` or `all` under `loyalty`? Any word but `no` or `none` is taken as a
+  card's name, so one side's `N` is reported as "needs the n card".
 
 ## Rules that must always hold
 1. Every reported basket really comes to the two totals shown, in whole cents.

@@ -23,7 +23,8 @@ Without dates it checks today. To see one basket unit by unit, list its SKUs:
 
     tmp/main price sample/products.csv sample/labels.csv sample/rules.csv GRANOLA GRANOLA --card member
 
-Both commands exit with 0 if they find no disagreement, 1 if they find one, and 2 for bad input.
+Both commands exit with 0 if they find no disagreement, 1 if they find one, and 2 for bad input. An
+audit that finds nothing exits with 0 even if it says that only some baskets were tried.
 
 ## The files
 All three are CSV in UTF-8, with a header. A `note` column is ignored, and any other unknown one is
@@ -76,7 +77,7 @@ handed to the report. They cover each basket that gets a total, and don't show t
 
 Proved:
 - The two receipts behind each finding are the ones that its basket rings up, and the side that's called
-  cheaper is cheaper. So offers that always charge the same are never flagged.
+  cheaper is cheaper. So if the two sides charge the same for every basket, nothing is flagged.
 - A total is the sum of its receipt's lines, in whole cents, and a finding's difference is the gap
   between its two totals.
 - Each unit is charged once, between zero and its regular price. That's the lowest price tag in force,
@@ -99,4 +100,7 @@ Only tested:
   and its printed amounts are checked against the model and the `price` command.
 - That the trials find the disagreements, and blame the right label or rule. In drawn stores with several
   faults, each basket of up to four units that differs has to be put down to a row that's at fault in
-  it. Other drawn stores reach sampling, and baskets of 24 units.
+  it, and a rule that's said to fall short has to be at fault itself. Other drawn stores reach sampling
+  and baskets of 24 units, or have several flavors that ring up alike.
+- That offers which charge the same aren't named when a basket differs for another reason. Drawn stores
+  word each sale differently on the two sides, beside one real fault.
