@@ -1,17 +1,6 @@
 # Notes
 
 ## Open questions about the spec
-- When deals overlap, does the checkout give the shopper the cheapest mix? We assume so, for the
-  shelf too. A checkout that goes by priority can overcharge in ways that we won't find.
-- Is an offer that stacks worked out from the regular price or from the reduced one? We take the
-  reduced one.
-- The spec gives no file formats, so README.md defines them. They have no way to write spend thresholds,
-  meal deals, weighed goods or times of day. Are any of those needed?
-- Does "3 for $5" make a single unit $1.67, as it does in some stores? We say no: it takes all three.
-- How long may an audit take? By default it samples where multi-buys stack so deeply that trying every
-  mix would take from seconds to minutes, and says so. That can miss a fault that only a large mix shows.
-  A storewide multi-buy that's itself wrong still takes minutes. Should the audit drop an offer once
-  it's been blamed? That would be quick, but could miss a second fault in its stacks.
 - Should an audit that was cut short fail? A label of "30 for $12" with no rule at all, or a rule that
   limits "12 for $12" to two uses, needs more than 24 units. The report says that only some baskets were
   tried, but finds nothing and exits with 0, so a script would take that as a pass.
@@ -30,6 +19,10 @@
 7. If a trial basket is overcharged, I'm told, and the label or rule that's named is at fault.
 
 ## Other rules that a user would notice
+- Where deals overlap, both sides give the cheapest mix.
+- An offer that stacks works from the reduced price.
+- "3 for $5" takes all three units, so a single one isn't $1.67.
+- Spend thresholds, meal deals, weighed goods and times of day can't be written in the files.
 - A product with no regular price in a file costs the catalog's price on that side. If several are in
   force, the lowest counts.
 - A rule with no label is reported as an undercharge, so a survey of part of a store lists the rest of
@@ -54,6 +47,7 @@
   explains the basket, as when a multi-buy stacks on the tag but not on the discount.
 - A faulty offer isn't reported while a better one beats it in every trial basket, and one fault can hide
   another that only shows in the same baskets. So audit again after mending the files.
+- An offer that has been blamed is still tried in its stacks, even if that's slow.
 - The first mistake in a file stops the run. Prices go up to $1,000,000, and quantities to 1,000,000.
 - A basket whose offers combine in too many ways gets no total. `price` refuses it past 20 million
   steps, which some 20 mixed units of one multi-buy can take, or 10 under three that stack. `audit` gives
