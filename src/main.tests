@@ -3,7 +3,7 @@ import random
 import server/scenarios { CommandResult, run_command, write_file }
 import ./deals { Money }
 import ./drawn { DrawnStore }
-import ./fixtures { january }
+import ./fixtures { january, sheet_of }
 import ./model { Shopper }
 
 const sample_products: Str = embed "../sample/products.csv"
@@ -122,6 +122,57 @@ test "audit refuses a period that runs backward" with scenarios {
   with_sample(() => {
     expect run_command("audit p l r --on 2027-01-08 --through 2027-01-07")
       == refusal("--through is before 2027-01-08")
+  })
+}
+
+// Audits 50-cent ramen, $1.50 soup and $3 rice. Rows are as `sheet_of` takes them.
+fn audit_pantry(labels: [Str], rules: [Str], options: Str = "") -> CommandResult {
+  write_file("p", "sku,name,price\nRAMEN,Ramen,0.50\nSOUP,Soup,1.50\nRICE,Rice,3.00\n")
+  write_file("l", sheet_of(labels))
+  write_file("r", sheet_of(rules))
+  run_command("audit p l r --on 2027-01-08 {options}")
+}
+
+const nothing_found = "Found 0 overcharges and 0 undercharges on 2027-01-08.\n"
+
+test "a bulk offer that has no rule is reported" with scenarios {
+  stdout = """
+    Overcharge of $3.00: no rule matches label L1
+      label     L1 (line 2) "30 for $12"
+      basket    30 x RAMEN (Ramen), on 2027-01-08 with no card
+      shelf     $12.00 = $15.00 - $3.00 (L1)
+      checkout  $15.00
+
+    Found 1 overcharge and 0 undercharges on 2027-01-08.
+
+    """
+  with_sample(() => {
+    expect audit_pantry(["L1,RAMEN,30 for $12"], []) == CommandResult { exit_code: 1, stdout }
+  })
+}
+
+test "a limit that only shows at 40 units is reported" with scenarios {
+  stdout = """
+    Overcharge of $5.00: rule R1 reaches its limit before label L1
+      label     L1 (line 2) "10 for $10"
+      rule      R1 (line 2) "10 for $10", limit 3
+      basket    40 x SOUP (Soup), on 2027-01-08 with no card
+      shelf     $40.00 = $60.00 - $20.00 (L1)
+      checkout  $45.00 = $60.00 - $15.00 (R1)
+
+    Found 1 overcharge and 0 undercharges on 2027-01-08.
+
+    """
+  with_sample(() => {
+    expect audit_pantry(["L1,SOUP,10 for $10"], ["R1,SOUP,10 for $10,3"])
+      == CommandResult { exit_code: 1, stdout }
+  })
+}
+
+test "bulk offers that charge the same pass, with nothing left untried" with scenarios {
+  with_sample(() => {
+    expect audit_pantry(["L1,SOUP,buy 10 save $5,3"], ["R1,SOUP,10/$10,3"])
+      == CommandResult { stdout: nothing_found }
   })
 }
 
