@@ -372,6 +372,71 @@ test "sampled trials of up to 24 units find each kind of fault in a large multi-
   }
 }
 
+// Draws a label that saves 50 cents or more on each of its units, and a rule with the fault, which
+// first shows at `size` units. With no fault, it words the first product's saving another way.
+fn bulk_store(edit rng: random.Rng, fault: Fault?, product_count: Size, size: Int) -> DrawnStore {
+  prices = List.filled_by(product_count, at => deals.Price(Money.units(150 + 7 * at)))
+  products = List.filled_by(prices.size, product => ProductId(product))
+  divisors = List.filled_by(size - 1, at => at + 1).filter(divisor => size % divisor == 0)
+  quantity = if fault == :limited { drawn.pick(edit rng, divisors) } else { size }
+  offer = Offer { id: 0, deal: Deal { quantity, reward: :pay(Money(quantity)) } }
+  label = Row { products, terms: :offer(offer) }
+  reworded = Offer { ..offer, deal: Deal { quantity, reward: :save(Money.units(50 * size)) } }
+  dearer = Offer { ..offer, deal: Deal { quantity, reward: :pay(Money(quantity) + 0.01) } }
+  odd_one = drawn.pick(edit rng, products)
+  others = Row { ..label, products: products.filter(product => product != odd_one) }
+  rules: List<Row> = match fault {
+    none => [Row { products, terms: :offer(reworded) }]
+    some(:left_out) => [others]
+    some(:split_in_two) => [others, Row { ..label, products: [odd_one] }]
+    some(:dearer) => [Row { products, terms: :offer(dearer) }]
+    some(:limited) => [
+      Row { products, terms: :offer(Offer { ..offer, limit: size / quantity - 1 }) },
+    ]
+    some(:missing) => []
+  }
+
+  DrawnStore { prices, labels: [label], rules }
+}
+
+fn audit_by_default(store: Store) -> Audit {
+  run(store, Period { first: january(1), last: january(1) }, Effort {})
+}
+
+test "each kind of fault that takes 25 to 100 units is found at just that size" (seed: u64) {
+  set_time_limit(120s)
+
+  var rng = random.new(seed)
+  fault = drawn.pick(edit rng, Fault.all)
+  product_count = rng.between(if fault is :left_out | :split_in_two { 2 } else { 1 }, 3)
+  size = drawn.pick(edit rng, [25, 100, rng.between(25, 100)])
+  audit = audit_by_default(bulk_store(edit rng, fault, product_count, size).write(edit rng).load())
+  [finding] = audit.findings else panic("expected one")
+  expect finding.cheaper == :shelf and finding.sample.basket.size == size
+  expect match fault {
+    :left_out | :split_in_two => finding.cause is :falls_short(0, _, :products)
+    :dearer => finding.cause == :falls_short(0, 0, :amount)
+    :limited => finding.cause == :falls_short(0, 0, :limit)
+    :missing => finding.cause == :unmatched(0)
+  }
+
+  // Only mixes are left out.
+  expect audit.partly_tried.is_empty() == (product_count == 1)
+}
+
+test "a sound offer on one product is named as cut short just if it takes over 100 units" {
+  var rng = random.new(0)
+  size = each(2..=110)
+  audit = audit_by_default(bulk_store(edit rng, none, 1, size).write(edit rng).load())
+  expect audit.findings.is_empty() and audit.partly_tried.is_empty() == (size <= 100)
+}
+
+test "an offer's one use is tried, even if its limit is out of reach" {
+  audit = audit_by_default(store_of(["L1,A,30 for $50,5"], []))
+  expect audit.findings.map(finding => finding.sample.basket.size) == [30]
+  expect audit.partly_tried.keys() == [(:shelf, 0)]
+}
+
 // Draws one of the ways to sell the product for a fifth less than its regular price.
 fn sale_rows(edit rng: random.Rng, sku: Str, regular: Money) -> List<Text> {
   saving = Money.units(regular.units / 5)
