@@ -1,9 +1,8 @@
 # Notes
 
 ## Open questions about the spec
-- Should an audit that was cut short fail? A label of "30 for $12" with no rule at all, or a rule that
-  limits "12 for $12" to two uses, needs more than 24 units. The report says that only some baskets were
-  tried, but finds nothing and exits with 0, so a script would take that as a pass.
+- Should an audit that was cut short fail? If it finds nothing it exits with 0, so a script would take
+  that as a pass.
 - Does `price` have to take a whole shopping trip? It refuses 12 different wines that have both "$1 off"
   and "buy 6 save 10%" on top, and 18 with the multi-buy alone, since it only gives the cheapest total.
 - Do exports write `N`, `false` or `all` under `loyalty`? Any word but `no` or `none` is taken as a
@@ -47,6 +46,10 @@
   explains the basket, as when a multi-buy stacks on the tag but not on the discount.
 - A faulty offer isn't reported while a better one beats it in every trial basket, and one fault can hide
   another that only shows in the same baskets. So audit again after mending the files.
+- A bulk offer whose products ring up differently is named as only partly tried, since most of its mixes
+  stop at 24 units. Products that ring up alike count as one.
+- Where the two sides have the very same terms, no basket is called for, so an offer isn't named as
+  partly tried however many units it takes.
 - An offer that has been blamed is still tried in its stacks, even if that's slow.
 - The first mistake in a file stops the run. Prices go up to $1,000,000, and quantities to 1,000,000.
 - A basket whose offers combine in too many ways gets no total. `price` refuses it past 20 million

@@ -56,10 +56,15 @@ of which the first three are required:
 For a shopper with no card and one with each card, on every day that something changes, it tries each
 product alone. For each multi-buy or limited offer, it then tries the mixes of its products up to one
 use, or one past the limit, and where such offers stack, wider mixes with a few of the other's
-products. Baskets have at most 24 units (`--max-items`). Past 1,000 baskets in a trial
-(`--max-baskets`), or once a basket takes 200,000 steps to price (`--max-work`), it only samples: each
-product by itself, and with one unit of the next. The report names the offers that were cut short in any
-of these ways. A clean report is not a proof that no basket differs.
+products. Past 1,000 baskets in a trial (`--max-baskets`), or once a basket takes 200,000 steps to price
+(`--max-work`), it only samples: each product by itself, and with one unit of the next.
+
+Baskets have at most 24 units, except under a bulk offer, which is one whose one use, or first use past
+its limit, takes 25 to 100. Its products are sampled as far as that calls for, up to 100 units. If you
+give `--max-items`, that caps every basket in place of both numbers.
+
+The report names the offers for which some baskets were left out in any of these ways. A clean report is
+not a proof that no basket differs.
 
 A store with 40,000 products and 4,000 offers takes about a second for one day, and under a minute for
 a year of daily changes. A multi-buy that stacks on that whole store makes one day take some 15 seconds.
@@ -101,6 +106,6 @@ Only tested:
 - That the trials find the disagreements, and blame the right label or rule. In drawn stores with several
   faults, each basket of up to four units that differs has to be put down to a row that's at fault in
   it, and a rule that's said to fall short has to be at fault itself. Other drawn stores reach sampling
-  and baskets of 24 units, or have several flavors that ring up alike.
+  and baskets of 24 units, have a bulk offer of up to 100, or have several flavors that ring up alike.
 - That offers which charge the same aren't named when a basket differs for another reason. Drawn stores
   word each sale differently on the two sides, beside one real fault.

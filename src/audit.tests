@@ -7,7 +7,7 @@ import ./pricing
 import ./receipts { Offer, ProductId }
 import ./stores { Comparison }
 
-fn audit_of(store: Store, last_day: Int = 3, max_items: Int = 24) -> Audit {
+fn audit_of(store: Store, last_day: Int = 3, max_items: Int? = none) -> Audit {
   run(store, Period { first: january(1), last: january(last_day) }, Effort { max_items })
 }
 
@@ -130,7 +130,8 @@ test "overcharges come first, and the largest first" {
 }
 
 test "a limit beyond the largest basket is only partly tried" {
-  audit = audit_of(store_of(["L1,A,$1 off"], ["R1,A,$1 off,24"]))
+  (limit, max_items) = each((100, none), (24, some(24)), (30, some(30)))
+  audit = audit_of(store_of(["L1,A,$1 off"], ["R1,A,$1 off,{limit}"]), max_items: max_items)
   expect audit.findings.is_empty() and audit.partly_tried.keys() == [(:checkout, 0)]
 }
 
@@ -399,10 +400,6 @@ fn bulk_store(edit rng: random.Rng, fault: Fault?, product_count: Size, size: In
   DrawnStore { prices, labels: [label], rules }
 }
 
-fn audit_by_default(store: Store) -> Audit {
-  run(store, Period { first: january(1), last: january(1) }, Effort {})
-}
-
 test "each kind of fault that takes 25 to 100 units is found at just that size" (seed: u64) {
   set_time_limit(120s)
 
@@ -410,7 +407,7 @@ test "each kind of fault that takes 25 to 100 units is found at just that size" 
   fault = drawn.pick(edit rng, Fault.all)
   product_count = rng.between(if fault is :left_out | :split_in_two { 2 } else { 1 }, 3)
   size = drawn.pick(edit rng, [25, 100, rng.between(25, 100)])
-  audit = audit_by_default(bulk_store(edit rng, fault, product_count, size).write(edit rng).load())
+  audit = audit_of(bulk_store(edit rng, fault, product_count, size).write(edit rng).load())
   [finding] = audit.findings else panic("expected one")
   expect finding.cheaper == :shelf and finding.sample.basket.size == size
   expect match fault {
@@ -427,12 +424,12 @@ test "each kind of fault that takes 25 to 100 units is found at just that size" 
 test "a sound offer on one product is named as cut short just if it takes over 100 units" {
   var rng = random.new(0)
   size = each(2..=110)
-  audit = audit_by_default(bulk_store(edit rng, none, 1, size).write(edit rng).load())
+  audit = audit_of(bulk_store(edit rng, none, 1, size).write(edit rng).load())
   expect audit.findings.is_empty() and audit.partly_tried.is_empty() == (size <= 100)
 }
 
 test "an offer's one use is tried, even if its limit is out of reach" {
-  audit = audit_by_default(store_of(["L1,A,30 for $50,5"], []))
+  audit = audit_of(store_of(["L1,A,30 for $50,5"], []))
   expect audit.findings.map(finding => finding.sample.basket.size) == [30]
   expect audit.partly_tried.keys() == [(:shelf, 0)]
 }

@@ -238,7 +238,7 @@ fn Inquiry.run(edit self, trial: Trial, visit: Visit, effort: Effort) -> Bool {
   if @findings.is_empty() or not trial.has_limit() { return is_complete }
 
   // The side that's ahead may fall behind once its limited offer is used up.
-  trial.each_bulk_basket(effort, basket => @try_basket(trial, basket, visit, effort))
+  trial.each_larger_basket(effort, basket => @try_basket(trial, basket, visit, effort))
     and is_complete
 }
 

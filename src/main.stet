@@ -30,7 +30,7 @@ type Count = Int where it >= 1, "must be at least 1"
 data AuditOptions {
   on: Date?,  // the day to check, as in 2027-01-31 (default: today)
   through: Date?,  // also check each later day up to this one
-  max_items: Count = trials.default_max_items,  // the most units in a trial basket
+  max_items: Count?,  // the most units in a trial basket (default: 24, or 100 for a bulk offer)
   max_baskets: Count = trials.default_max_baskets,  // an offer's baskets are sampled past this many
   max_work: Count = trials.default_max_work,  // or once one takes this many steps to price
 }

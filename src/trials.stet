@@ -177,7 +177,8 @@ pub fn plan(store: Store, pairing: Pairing, visit: Visit) -> Plan {
   trials
 }
 
-pub const default_max_items = 24
+const default_max_items = 24
+const max_bulk_items = 100
 pub const default_max_baskets = 1000
 
 // A trial prices up to a thousand baskets, so each gets a hundredth of the work that `price`
@@ -186,43 +187,62 @@ pub const default_max_work = 200_000
 
 // How far to search in one trial. `max_work` limits the pricing of each basket.
 pub data Effort {
-  max_items: Int = default_max_items,
+  max_items: Int? = none,  // caps every basket, if it's given
   max_baskets: Int = default_max_baskets,
   max_work: Int = default_max_work,
 }
 
-// Visits each product by itself, and with one unit of the next, which shows whether they mix and
-// match. A product's baskets stop at the size that its own offers call for, or at the first that
-// can't be priced.
-fn each_sample(pairs: [Pair], smallest: Size, largest: Size, try_basket: fn([Size]) -> Bool) {
-  var alone = pairs.map(
-    pair => trial_of(offers_on([pair]).filter(((_, offer)) => offer.links_units()), [pair]).max_size
+// Whether the offer's one use, or its first use past its limit, is too large for a mixed basket but
+// still worth trying.
+fn is_bulk(offer: Offer) -> Bool {
+  [1, (offer.limit else 0) + 1].any(
+    uses => default_max_items < uses * offer.deal.quantity <= max_bulk_items
   )
+}
+
+fn Effort.max_mixed_items(self) -> Int { @max_items else default_max_items }
+
+// Returns the size that the product's own offers call for, as far as the effort allows.
+fn Effort.largest_sample(self, pair: Pair) -> Int {
+  offers = offers_on([pair]).filter(((_, offer)) => offer.links_units())
+  has_bulk_offer = offers.any(((_, offer)) => is_bulk(offer))
+  allowed = @max_items else if has_bulk_offer { max_bulk_items } else { default_max_items }
+  min(trial_of(offers, [pair]).max_size, allowed)
+}
+
+// Visits each product by itself, and with one unit of the next, which shows whether they mix and
+// match. A product's baskets stop at its largest sample, or at the first that can't be priced.
+// Returns whether each product by itself got to the trial's full size.
+fn Trial.each_sample(self, smallest: Size, effort: Effort, try_basket: fn([Size]) -> Bool) -> Bool {
+  var alone = @pairs.map(pair => min(effort.largest_sample(pair), @max_size))
+  largest = alone.max() else panic("a trial has a product")
   var with_next = copy alone
   for size in smallest..=largest {
-    for kind in 0..pairs.size {
+    for kind in 0..@pairs.size {
       if size <= alone[kind] and not try_basket(List.filled(size, kind)) { alone[kind] = 0 }
     }
 
-    for kind in 0..pairs.size - 1 {
+    for kind in 0..@pairs.size - 1 {
       if size <= with_next[kind] and not try_basket(List.filled(size - 1, kind) + [kind + 1]) {
         with_next[kind] = 0
       }
     }
   }
+
+  alone.all(size => size == @max_size)
 }
 
 // Visits baskets from small to large, as positions in `pairs`. `try_basket` says whether it could
-// price one. This visits all of each size until that would pass `max_baskets`, or one can't be
-// priced, and samples of the rest. Returns whether all were priced.
+// price one. This visits all of each size until they're too large to mix, or that would pass
+// `max_baskets`, or one can't be priced, and samples of the rest. Returns whether all were priced.
 pub fn Trial.each_basket(self, effort: Effort, try_basket: fn([Size]) -> Bool) -> Bool {
   kinds = @pairs.size
-  largest = min(@max_size, effort.max_items)
+  largest = min(@max_size, effort.max_mixed_items())
   var baskets: List<List<Size>> = [[]], budget = effort.max_baskets
   for size in 1..=largest {
     budget -= baskets.sum(basket => kinds - (basket.last() else 0))
     if budget < 0 and size > 1 {
-      each_sample(@pairs, size, largest, try_basket)
+      _ = @each_sample(size, effort, try_basket)
       return false
     }
 
@@ -233,7 +253,7 @@ pub fn Trial.each_basket(self, effort: Effort, try_basket: fn([Size]) -> Bool) -
 
     for basket in grown {
       if not try_basket(basket) {
-        each_sample(@pairs, size, largest, try_basket)
+        _ = @each_sample(size, effort, try_basket)
         return false
       }
     }
@@ -241,7 +261,8 @@ pub fn Trial.each_basket(self, effort: Effort, try_basket: fn([Size]) -> Bool) -
     baskets = grown
   }
 
-  largest == @max_size
+  // Only a bulk offer's samples go further, and they're all the baskets that one product has.
+  largest == @max_size or (@each_sample(largest + 1, effort, try_basket) and kinds == 1)
 }
 
 pub fn Trial.has_limit(self) -> Bool {
@@ -250,9 +271,9 @@ pub fn Trial.has_limit(self) -> Bool {
 
 // Visits the baskets of a single product that are larger than the trial's own, up to the first that
 // can't be priced. Returns whether all were.
-pub fn Trial.each_bulk_basket(self, effort: Effort, try_basket: fn([Size]) -> Bool) -> Bool {
+pub fn Trial.each_larger_basket(self, effort: Effort, try_basket: fn([Size]) -> Bool) -> Bool {
   var stopped = Set<Size>()
-  for size in @max_size + 1..=effort.max_items {
+  for size in @max_size + 1..=effort.max_mixed_items() {
     for kind in 0..@pairs.size {
       if not stopped.has(kind) and not try_basket(List.filled(size, kind)) { stopped.add(kind) }
     }

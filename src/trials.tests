@@ -61,6 +61,19 @@ test "after a basket that can't be priced, samples go on until each meets anothe
   expect baskets_of(Effort {}, ["00", "12"]) == ("0 1 2 00 00 11 22 01 12 111 222 001", false)
 }
 
+test "past 24 units, only the products of a bulk offer are sampled" {
+  store = store_of(["L1,A,26 for $40", "L2,A;B,bogo,,2"], [])
+  [trial] = plan_of(store).keys().filter(trial => trial.max_size == 28) else panic("expected one")
+  var large = List<(Size, Int)>()
+  is_complete = trial.each_basket(Effort {}, basket => {
+    if basket.size > 24 { large.push((basket.size, basket.count(at => at == 1))) }
+    true
+  })
+
+  expect not is_complete
+  expect large == [(25, 0), (25, 1), (26, 0), (26, 1), (27, 0), (27, 1), (28, 0), (28, 1)]
+}
+
 fn mirrors(rules: [Str]) -> Bool {
   store = store_of(["L1,A;B,bogo", "L2,A,10% off,,2"], rules)
   plan_of(store).all((trial, _) => trial.is_mirrored())
