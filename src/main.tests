@@ -176,6 +176,27 @@ test "bulk offers that charge the same pass, with nothing left untried" with sce
   })
 }
 
+test "an audit that's cut short and finds nothing exits with 3" with scenarios {
+  with_sample(() => {
+    expect audit_pantry(["L1,RAMEN,30 for $12"], [], "--max-items 24") == CommandResult {
+      exit_code: 3,
+      stdout: "{nothing_found}Only some baskets were tried for label L1.\n",
+    }
+
+    expect audit_pantry(["L1,SOUP,now $1"], ["R1,SOUP,now $1,100"]) == CommandResult {
+      exit_code: 3,
+      stdout: "{nothing_found}Only some baskets were tried for rule R1.\n",
+    }
+  })
+}
+
+test "a disagreement exits with 1, even if the audit is cut short" with scenarios {
+  with_sample(() => {
+    outcome = audit_pantry(["L1,RAMEN,30 for $12", "L2,SOUP,now $1"], [], "--max-items 24")
+    expect outcome.exit_code == 1 and outcome.stdout.contains("Only some baskets")
+  })
+}
+
 // Reads an amount that's written in dollars and whole cents.
 fn money_of(word: Str) -> Money {
   amount = Money.read(word.trim_prefix("$")) else panic("{word} isn't an amount")
