@@ -127,6 +127,13 @@ fn run(command: Command) -> Outcome {
 }
 
 fn main() -> u8 {
+  // Scripts take 0 to mean that the shelves are right.
+  claim if result == 0 {
+    every audit.run returned audited {
+      audited.findings.is_empty() and audited.partly_tried.is_empty()
+    }
+  }
+
   command = cli.read<Command>("shelfcheck") catch error { return cli.report(error) }
   outcome = run(command) catch refusal {
     return io.report(2, "shelfcheck: {system.unquoted_line(refusal.message)}")

@@ -290,7 +290,44 @@ test "each printed basket comes to its two printed totals" (seed: u64) with scen
     over = excesses.count(excess => excess > 0).with_noun("overcharge", "overcharges")
     under = excesses.count(excess => excess < 0).with_noun("undercharge", "undercharges")
     expect parts[parts.size - 1].starts_with("Found {over} and {under} from")
-    expect outcome.exit_code == if excesses.is_empty() { 0 } else { 1 }
+    if_clean = if outcome.stdout.contains("Only some baskets") { 3 } else { 0 }
+    expect outcome.exit_code == if excesses.is_empty() { if_clean } else { 1 }
     check_price(rows, rows.draw_basket(edit rng, 5), Shopper { day: 2 })
+  })
+}
+
+// Checks the exit code against the report, and a pass against the model.
+fn check_exit_code(edit rng: random.Rng, rows: DrawnStore, outcome: CommandResult) {
+  lines = outcome.stdout.lines()
+  if not lines[0].starts_with("Found 0 overcharges and 0 undercharges") {
+    expect outcome.exit_code == 1
+  } else if lines.size > 1 {
+    expect outcome.exit_code == 3 and lines[1].starts_with("Only some baskets were tried")
+  } else {
+    expect outcome.exit_code == 0
+    for shopper in drawn.all_shoppers().filter(shopper => shopper.day == 2) {
+      basket = rows.draw_basket(edit rng, 4)
+      expect rows.total(:shelf, basket, shopper) == rows.total(:checkout, basket, shopper)
+    }
+  }
+}
+
+test "however an audit is limited, it only exits with 0 if the shelves are right" (seed: u64)
+    with scenarios {
+  set_time_limit(120s)
+
+  var rng = random.new(seed)
+  with_sample(() => {
+    for _ in 0..10 {
+      rows = drawn.faulty_store(edit rng, 2)
+      written = rows.write(edit rng)
+      write_file("p", written.products)
+      write_file("l", written.labels)
+      write_file("r", written.rules)
+      for limit in ["--max-items", "--max-baskets", "--max-work"] {
+        outcome = run_command("audit p l r --on 2027-01-02 {limit} {rng.between(1, 3)}")
+        check_exit_code(edit rng, rows, outcome)
+      }
+    }
   })
 }
