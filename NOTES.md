@@ -1,8 +1,6 @@
 # Notes
 
 ## Open questions about the spec
-- Should an audit that was cut short fail? If it finds nothing it exits with 0, so a script would take
-  that as a pass.
 - Does `price` have to take a whole shopping trip? It refuses 12 different wines that have both "$1 off"
   and "buy 6 save 10%" on top, and 18 with the multi-buy alone, since it only gives the cheapest total.
 - Do exports write `N`, `false` or `all` under `loyalty`? Any word but `no` or `none` is taken as a
@@ -16,6 +14,7 @@
 5. I only get an offer on its products, on its dates, with its loyalty card and within its limit.
 6. Each unit is charged once, never above its regular price and never below zero.
 7. If a trial basket is overcharged, I'm told, and the label or rule that's named is at fault.
+8. An audit exits with 0 only if it found no disagreement and cut nothing short.
 
 ## Other rules that a user would notice
 - Where deals overlap, both sides give the cheapest mix.

@@ -24,7 +24,7 @@ Without dates it checks today. To see one basket unit by unit, list its SKUs:
     tmp/main price sample/products.csv sample/labels.csv sample/rules.csv GRANOLA GRANOLA --card member
 
 Both commands exit with 0 if they find no disagreement, 1 if they find one, and 2 for bad input. An
-audit that finds nothing exits with 0 even if it says that only some baskets were tried.
+audit that finds nothing, but says that only some baskets were tried, exits with 3.
 
 ## The files
 All three are CSV in UTF-8, with a header. A `note` column is ignored, and any other unknown one is
@@ -78,7 +78,7 @@ itself wrong: with 6,000 products and 600 offers, it took about a minute.
 
 ## What's proved, and what's tested
 The proofs start from the prices, labels and rules once they're read, and stop at the amounts that are
-handed to the report. They cover each basket that gets a total, and don't show that one will.
+handed to the report, and the exit code. They cover each basket that gets a total, and don't show that one will.
 
 Proved:
 - The two receipts behind each finding are the ones that its basket rings up, and the side that's called
@@ -93,6 +93,8 @@ Proved:
 - No offer is used past its limit.
 - No unit counts toward two offers that exclude each other, or toward one offer twice.
 - The order of scanning never changes a receipt.
+- An audit only exits with 0 if it has no finding, and no offer that's listed as cut short. That each
+  offer which was cut short gets listed is only tested.
 
 Checked on every call, by a check that's proved right:
 - No offer in force is held back: none could be used once more on a finished receipt and save anything.

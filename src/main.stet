@@ -47,7 +47,13 @@ PriceOptions is cli.Cli { on as "--on DATE", card as "--card NAME" }
 // Why no answer could be given.
 type Refusal { message: Text }
 
-type Outcome { output: Text, agrees: Bool }
+table Verdict | exit_code: u8 {
+  agrees      | 0
+  disagrees   | 1
+  unfinished  | 3
+}
+
+type Outcome { output: Text, verdict: Verdict }
 
 fn load<T: Owned>(file: cli.File, parse: fn(Str) -> T fails InvalidSheet) -> T {
   text = io.read_text(file.path()) catch error { fail Refusal { message: "{error.unquoted()}" } }
@@ -71,6 +77,11 @@ fn today() -> Date {
   local.to_local(Clock.now()).date
 }
 
+fn verdict_of(audited: audit.Audit) -> Verdict {
+  if not audited.findings.is_empty() { return :disagrees }
+  if audited.partly_tried.is_empty() { :agrees } else { :unfinished }
+}
+
 fn audit_store(store: Store, options: AuditOptions) -> Outcome {
   first = options.on else today()
   last = options.through else first
@@ -83,7 +94,7 @@ fn audit_store(store: Store, options: AuditOptions) -> Outcome {
     max_work: options.max_work,
   })
 
-  Outcome { output: report.of_audit(store, period, audited), agrees: audited.findings.is_empty() }
+  Outcome { output: report.of_audit(store, period, audited), verdict: verdict_of(audited) }
 }
 
 fn known_card(store: Store, name: Str) -> Text {
@@ -113,7 +124,7 @@ fn price(store: Store, skus: [Text], options: PriceOptions) -> Outcome {
 
   Outcome {
     output: Side.all.map(side => report.itemized(store, side, comparison.receipt(side))).join(""),
-    agrees: comparison.cheaper_side() is none,
+    verdict: if comparison.cheaper_side() is none { :agrees } else { :disagrees },
   }
 }
 
@@ -143,5 +154,5 @@ fn main() -> u8 {
     return io.report(2, "shelfcheck: the output is incomplete: {error}")
   }
 
-  if outcome.agrees { 0 } else { 1 }
+  outcome.verdict.exit_code
 }

@@ -70,7 +70,8 @@ test "audit explains each disagreement in the sample" with scenarios {
   })
 }
 
-test "audit exits with 0 when it finds nothing, and says what it only sampled" with scenarios {
+test "audit exits with 0 when a whole audit finds nothing, and says what it only sampled"
+    with scenarios {
   summary = "Found 0 overcharges and 0 undercharges on 2027-01-08.\n"
   with_sample(() => {
     expect run_command("audit p l l --on 2027-01-08") == CommandResult { stdout: summary }
