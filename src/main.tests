@@ -198,6 +198,27 @@ test "a disagreement exits with 1, even if the audit is cut short" with scenario
   })
 }
 
+test "a loyalty flag that says no isn't taken for a card" with scenarios {
+  labels = ["L1,SOUP,now $1", "L2,RICE,$1 off,,,,ALL"]
+  rules = ["R1,SOUP,now $1,,,,N", "R2,RICE,now $2,,,,False"]
+  with_sample(() => {
+    expect audit_pantry(labels, rules) == CommandResult { stdout: nothing_found }
+  })
+}
+
+test "both commands refuse a loyalty flag that doesn't name a card" with scenarios {
+  (cell, message) = each(
+    ("Y", `loyalty is "y", which doesn't say which card: write the card's name`),
+    ("member; no", `loyalty lists "no", which isn't a card: write only the cards' names`),
+  )
+  sound = ["X,SOUP,now $1,,,,member"]
+  flagged = "X,SOUP,now $1,,,,{cell}"
+  with_sample(() => {
+    expect audit_pantry(sound, [flagged]) == refusal("r:2: {message}")
+    expect run_command("price p r l SOUP") == refusal("r:2: {message}")
+  })
+}
+
 // Reads an amount that's written in dollars and whole cents.
 fn money_of(word: Str) -> Money {
   amount = Money.read(word.trim_prefix("$")) else panic("{word} isn't an amount")
