@@ -181,6 +181,11 @@ fn products_cell(edit rng: Rng, products: [ProductId], product_count: Size) -> T
   if others.is_empty() { "all" } else { "all except {others.map(other => "p{other}").join(";")}" }
 }
 
+fn loyalty_cell(edit rng: Rng, names: [Text]) -> Text {
+  if not names.is_empty() { return names.join(";").upper_ascii() }
+  pick<Text>(edit rng, ["", "no", "None", "N", "false", "ALL"])
+}
+
 fn sheet_of(edit rng: Rng, rows: [Row], product_count: Size) -> Text {
   var text = "id,products,starts,ends,loyalty,offer,limit,layer,excludes\n"
   for id, row in rows {
@@ -196,7 +201,7 @@ fn sheet_of(edit rng: Rng, rows: [Row], product_count: Size) -> Text {
     }
 
     products = products_cell(edit rng, row.products, product_count)
-    text.add("X{id},{products},{dates.join(",")},{row.cards.join(";").upper_ascii()},{terms}\n")
+    text.add("X{id},{products},{dates.join(",")},{loyalty_cell(edit rng, row.cards)},{terms}\n")
   }
 
   text

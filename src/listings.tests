@@ -56,3 +56,33 @@ test "an offer can't exclude a regular price, above it or below it" {
   expect mistake_in("L2,A,10% off,,,,,,L1") == "3: {refusal}"
   expect mistake_in("L2,A,10% off,,,,,,L3\nL3,A,$1,,,,,,") == "3: {refusal.replace("L1", "L3")}"
 }
+
+// Returns none if the cell is refused.
+fn cards_in(cell: Str) -> List<Text>? {
+  listings = listings_of("L1,A,bogo,,,{cell},,,") catch invalid {
+    expect invalid.line_number == 2 and invalid.message.starts_with("loyalty")
+    return none
+  }
+
+  listings[0].cards
+}
+
+const flags: List<Text> = ["No", "None", "n", "False", "All", "y", "Yes", "True"]
+
+test "a flag by itself means everyone or is refused, however it's written" {
+  at = each(0..flags.size)
+  word = each(flags[at], flags[at].lower_ascii(), flags[at].upper_ascii())
+  expected: List<Text>? = if at < 5 { some([]) } else { none }
+  expect cards_in(each("{word}", " {word} ", "{word};", "; {word}")) == expected
+}
+
+test "a flag is refused anywhere in a list" {
+  flag = each(flags)
+  other = each(flags + ["member", "silver; gold"])
+  expect cards_in(each("{flag}; {other}", "{other};{flag.upper_ascii()}")) is none
+}
+
+test "every other word is a card's name" {
+  name = each("0", "1", "f", "t", "any", "n/a", "no card", "yes club", "allstar", "everyone")
+  expect cards_in(name) == [Text(name)] and cards_in("gold; {name}") == ["gold", Text(name)]
+}
