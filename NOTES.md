@@ -3,8 +3,6 @@
 ## Open questions about the spec
 - Does `price` have to take a whole shopping trip? It refuses 12 different wines that have both "$1 off"
   and "buy 6 save 10%" on top, and 18 with the multi-buy alone, since it only gives the cheapest total.
-- Do exports write `N`, `false` or `all` under `loyalty`? Any word but `no` or `none` is taken as a
-  card's name, so one side's `N` is reported as "needs the n card".
 
 ## Rules that must always hold
 1. Every reported basket really comes to the two totals shown, in whole cents.
@@ -34,7 +32,8 @@
   product at one price, they go where the total comes out lowest.
 - A bare whole number counts units: `5 for 4` is five for the price of four, and not for $4.
 - A shopper shows at most one loyalty card.
-- SKUs, groups, ids and cards match whatever their case.
+- SKUs, groups, ids, cards and loyalty flags match whatever their case.
+- A stray semicolon doesn't make a list, so `no;` means everyone. `no; none` is a list, and is refused.
 - A cause is reported once, with its smallest trial basket. Overcharges come first, and the largest first.
   Two wrong price tags are two causes, even if they have the same price.
 - A multi-buy that's split over several rules is reported as one of them leaving out all the other

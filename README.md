@@ -39,7 +39,7 @@ of which the first three are required:
 | `products` | SKUs or groups, as in `yogurt; kefir except YOG-PEACH; YOG-LIME` |
 | `offer` | The wording, as below |
 | `starts`, `ends` | Its first and last days, as in 2027-01-31 |
-| `loyalty` | The cards that qualify, as in `silver; gold`. Blank, `no` or `none` means everyone |
+| `loyalty` | The cards that qualify, as in `silver; gold`. Blank, `no`, `none`, `n`, `false` or `all` means everyone. `y`, `yes` and `true` are refused, since they don't say which card, and so is any of these eight words in a list |
 | `limit` | How many times one basket can use it. With `3 for $5`, a limit of 2 is six units |
 | `layer` | 1 if blank. Offers in one layer exclude each other, and a higher layer stacks on lower ones |
 | `excludes` | Ids of offers in the same file that it doesn't stack with, whatever their layers. A regular price can't be excluded |

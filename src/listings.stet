@@ -40,9 +40,19 @@ fn parse_products(row: Row, catalog: Catalog) -> Set<ProductId> {
   products
 }
 
+// Some exports have a yes-or-no flag under `loyalty`.
+fn means_everyone(word: Str) -> Bool { word is "no" | "none" | "n" | "false" | "all" }
+fn means_some_card(word: Str) -> Bool { word is "y" | "yes" | "true" }
+
 fn parse_cards(row: Row) -> List<Text> {
-  cell = name_key(row.cell("loyalty"))
-  if cell == "no" or cell == "none" { [] } else { sheets.entries(cell) }
+  words = sheets.entries(name_key(row.cell("loyalty")))
+  flag = words.first_where(word => means_everyone(word) or means_some_card(word)) else return words
+  if words.size > 1 {
+    fail row.mistake("loyalty lists \"{flag}\", which isn't a card: write only the cards' names")
+  }
+
+  if means_everyone(flag) { return [] }
+  fail row.mistake("loyalty is \"{flag}\", which doesn't say which card: write the card's name")
 }
 
 fn parse_terms(row: Row, id: ListingId, ids: Map<Text, ListingId>) -> Terms {
