@@ -346,7 +346,7 @@ test "however an audit is limited, it only exits with 0 if the shelves are right
       write_file("p", written.products)
       write_file("l", written.labels)
       write_file("r", written.rules)
-      for limit in ["--max-items", "--max-baskets", "--max-work"] {
+      for limit in ["--max-items", "--max-items 8 --max-baskets", "--max-work"] {
         outcome = run_command("audit p l r --on 2027-01-02 {limit} {rng.between(1, 3)}")
         check_exit_code(edit rng, rows, outcome)
       }
