@@ -76,6 +76,47 @@ pub fn lowest_total(units: [Unit], offers: [Offer], uses: Int = 0, from: Int = 0
   best
 }
 
+// Returns what the group costs with one use of the multi-buy, after trying each of its units with
+// and without the sale.
+fn lowest_for_group(group: [Unit], sale: Offer, multibuy: Offer) -> Int {
+  totals = List.filled_by(1 << group.size, on_sale => {
+    var prices = group.map(unit => unit.cents)
+    for at in members(on_sale, group.size) {
+      if qualifies(group[at], sale) { prices[at] -= saving_on([prices[at]], sale.deal.reward) }
+    }
+
+    prices.sum() - saving_on(prices, multibuy.deal.reward)
+  })
+
+  totals.min() else never
+}
+
+// Like `lowest_total`, for just a single-unit sale with no limit and a multi-buy that stacks on it.
+// It keeps the lowest total of each subset of the units, so it can take a dozen.
+pub fn lowest_stacked_total(units: [Unit], sale: Offer, multibuy: Offer) -> Int {
+  alone = units.map(unit => lowest_total([unit], [sale]))
+  var lowest = List<Int>(), groups = List<(Int, Int)>()
+  for subset in 0..(1 << units.size) {
+    positions = members(subset, units.size)
+    lowest.push(positions.sum(at => alone[at]))
+    if positions.size != multibuy.deal.quantity { continue }
+    if not positions.all(at => qualifies(units[at], multibuy)) { continue }
+    groups.push((subset, lowest_for_group(positions.map(at => units[at]), sale, multibuy)))
+  }
+
+  // Each round allows one more use. Larger subsets go first, so they build on the round before.
+  for _ in 0..(multibuy.limit else units.size / multibuy.deal.quantity) {
+    for subset in reverse 0..lowest.size {
+      for (group, total) in groups {
+        if (subset & group) != group { continue }
+        lowest[subset] = min(lowest[subset], lowest[subset - group] + total)
+      }
+    }
+  }
+
+  lowest[lowest.size - 1]
+}
+
 // Days are those of January 2027.
 pub data Shopper { day: Int, card: Text? = none }
 

@@ -80,6 +80,14 @@ fn random_offers(edit rng: random.Rng) -> List<Offer> {
   offers
 }
 
+fn units_of(items: [Item]) -> List<Unit> {
+  items.map(item => Unit {
+    product: item.product,
+    cents: item.regular.units,
+    offered: item.offers.map(offer => offer.id),
+  })
+}
+
 test "the search finds the same total as trying everything" (seed: u64) {
   var rng = random.new(seed)
   for _ in 0..10 {
@@ -91,12 +99,45 @@ test "the search finds the same total as trying everything" (seed: u64) {
     })
 
     items = List.filled_by(rng.below(6), _ => products[rng.below(3)])
-    units = items.map(item => Unit {
-      product: item.product,
-      cents: item.regular.units,
-      offered: item.offers.map(offer => offer.id),
-    })
-
-    expect cheapest(items).total().units == model.lowest_total(units, offers)
+    expect cheapest(items).total().units == model.lowest_total(units_of(items), offers)
   }
+}
+
+// The rewards are for units that cost from $5 to $25.
+fn wine_rewards(edit rng: random.Rng, quantity: Quantity) -> List<Reward> {
+  percent = deals.Hundredths.units(rng.between(1, 100_00))
+  [
+    :pay(Money.units(rng.between(500, 1500) * quantity)),
+    :save(Money.units(rng.between(1, 700) * quantity)),
+    :percent_off(percent, quantity),
+    :percent_off(percent, rng.between(1, quantity)),
+  ]
+}
+
+test "any twelve units under a sale and a multi-buy on top get their lowest total quickly" {
+  set_time_limit(120s)
+
+  quantity = each(2..=12)
+  kind = each(0..4)
+  var rng = random.new(u64(4 * quantity + kind))
+  sale = offer_of(0, 1, wine_rewards(edit rng, 1)[rng.below(4)])
+  multibuy = Offer {
+    ..offer_of(1, quantity, wine_rewards(edit rng, quantity)[kind]),
+    limit: Quantity.of(rng.between(-4, 2)),
+    layer: 2,
+  }
+
+  // Most baskets have twelve different products with both offers, which is the most work.
+  is_plain = rng.chance(0.7)
+  products = List.filled_by(12, product => Item {
+    product,
+    regular: Money.units(rng.between(500, 2500)),
+    offers: [sale, multibuy].filter(_ => is_plain or rng.chance(0.9)),
+  })
+
+  items = products.map(item => if is_plain or rng.chance(0.8) { item } else { products[0] })
+
+  // That's a twentieth of what `price` allows.
+  expect cheapest(items, max_work: 1_000_000).total().units
+    == model.lowest_stacked_total(units_of(items), sale, multibuy)
 }
