@@ -1,8 +1,7 @@
 # Notes
 
 ## Open questions about the spec
-- Does `price` have to take a whole shopping trip? It refuses 12 different wines that have both "$1 off"
-  and "buy 6 save 10%" on top, and 18 with the multi-buy alone, since it only gives the cheapest total.
+None.
 
 ## Rules that must always hold
 1. Every reported basket really comes to the two totals shown, in whole cents.
@@ -13,6 +12,7 @@
 6. Each unit is charged once, never above its regular price and never below zero.
 7. If a trial basket is overcharged, I'm told, and the label or rule that's named is at fault.
 8. An audit exits with 0 only if it found no disagreement and cut nothing short.
+9. No total is ever a guess: it's the lowest that the offers allow, or the basket is refused.
 
 ## Other rules that a user would notice
 - Where deals overlap, both sides give the cheapest mix.
@@ -50,6 +50,21 @@
   partly tried however many units it takes.
 - An offer that has been blamed is still tried in its stacks, even if that's slow.
 - The first mistake in a file stops the run. Prices go up to $1,000,000, and quantities to 1,000,000.
+- Any twelve units under one single-unit sale with no limit, and one multi-buy stacked on it, get their
+  total. The slowest that we measured took 0.3 seconds.
+- Where mixes tie, a receipt that's quick to find leaves off a sale that makes no difference, as under
+  "2 for $2". A larger one may show it.
 - A basket whose offers combine in too many ways gets no total. `price` refuses it past 20 million
-  steps, which some 20 mixed units of one multi-buy can take, or 10 under three that stack. `audit` gives
-  up on it at `--max-work`, goes on with samples, and lists the offer as only partly tried.
+  steps, which take a few seconds. `audit` gives up on it at `--max-work`, goes on with samples, and
+  lists the offer as only partly tried. These are the most units, all of different products, that `price`
+  took when we measured it. Repeats of a product usually allow more.
+
+  | Offers on every unit, lowest layer first | Units |
+  |-|-|
+  | One multi-buy of 3 to 6 units, alone or on "$1 off" | 15 |
+  | The same, of 2 or 7 units | 16 |
+  | The same, of 12 units | 22 |
+  | "$1 off" with a limit of 6, and "buy 6 save 10%" | 11 |
+  | "$1 off", "buy 6 save 10%" and "5% off" | 11 |
+  | "3 for 2" and "buy 2 save 10%" | 8 |
+  | "3 for 2", "buy 1 get 1 50% off" and "buy 3 save $4" | 6 |

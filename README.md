@@ -103,6 +103,7 @@ Checked on every call, by a check that's proved right:
 Only tested:
 - That a total is the lowest that the offers allow, and who gets an odd cent. Drawn stores are written
   as CSV, read, and compared with a model that tries everything, on baskets of up to five units.
+  Baskets of twelve, under a sale and a multi-buy on top, are compared with a second model.
 - Reading the files and the wordings, and printing. Each basket in a drawn store's report is read back,
   and its printed amounts are checked against the model and the `price` command.
 - That the trials find the disagreements, and blame the right label or rule. In drawn stores with several

@@ -428,6 +428,14 @@ test "a sound offer on one product is named as cut short just if it takes over 1
   expect audit.findings.is_empty() and audit.partly_tried.is_empty() == (size <= 100)
 }
 
+test "a bulk offer that stacks on a sale is tried to its full size" {
+  sale = "X,A,10% off"
+  audit = audit_of(store_of([sale, "L1,A,10 for $10,,2"], [sale, "R1,A,10 for $10,9,2"]))
+  expect audit.findings.map(finding => (finding.cause, finding.sample.basket.size))
+    == [(:falls_short(1, 1, :limit), 100)]
+  expect audit.partly_tried.is_empty()
+}
+
 test "an offer's one use is tried, even if its limit is out of reach" {
   audit = audit_of(store_of(["L1,A,30 for $50,5"], []))
   expect audit.findings.map(finding => finding.sample.basket.size) == [30]

@@ -9,6 +9,9 @@ import ./receipts { Item, Line, ListingId, Offer, ProductId, Receipt }
 // take a few seconds, we refuse to give a total.
 const default_max_work = 20_000_000
 
+// How long to search every mix, for a basket that has a shortcut. See `cheapest`.
+const max_work_before_shortcut = 200_000
+
 pub data TooManyChoices {}
 
 // Lines with equal keys are interchangeable. Odd cents go to products in the order of keys.
@@ -48,6 +51,20 @@ fn best_alone(line: Line, offers: [Offer], first: Size = 0) -> Stack {
   best
 }
 
+// Gives the unit at this position its best stack of the offers that it can use on its own.
+fn with_best_alone(take receipt: Receipt, at: Size, offers: [Offer]) -> Receipt {
+  claim every items: List<Item> {
+    if (old receipt).is_for(items) { result.is_for(items) }
+  }
+
+  stack = best_alone(receipt.lines[at], offers)
+  for offer in reverse stack.offers {
+    receipt = receipt.with_offer(offers[offer], [at]) else panic("the unit can take its stack")
+  }
+
+  receipt
+}
+
 // Gives each unit its final price if that no longer depends on the others, and returns the rest.
 fn settle(take receipt: Receipt, remaining: [Offer]) -> (Receipt, List<LineKey>) {
   claim every items: List<Item> {
@@ -60,11 +77,7 @@ fn settle(take receipt: Receipt, remaining: [Offer]) -> (Receipt, List<LineKey>)
     if is_undecided(line, remaining) {
       undecided.push(key_of(line))
     } else if remaining.any(offer => line.can_take(offer)) {
-      stack = best_alone(line, remaining)
-      for offer in reverse stack.offers {
-        receipt =
-          receipt.with_offer(remaining[offer], [at]) else panic("the unit can take its stack")
-      }
+      receipt = with_best_alone(receipt, at, remaining)
     }
   }
 
@@ -191,21 +204,74 @@ fn usable_offers(items: [Item]) -> List<Offer> {
   offers
 }
 
-// Returns a receipt with the lowest total that the offers allow. Items of one product must be
-// equal.
-pub fn cheapest(items: [Item], max_work: Int = default_max_work) -> Receipt {
+// Whether the item has sales, and taking the best of them can't raise the basket's total. That's so
+// if they all stack under its only linking offer, since no deal charges more for a cheaper group.
+// But a lower price also shifts the group's shares, so no unit may have an offer above that one.
+fn is_sure_of_sales(item: Item, items: [Item], offers: [Offer]) -> Bool {
+  own = offers.filter(offer => item.offers.has(offer))
+  if own.size < 2 { return false }
+  [linking] = own.filter(offer => offer.links_units()) else return false
+  higher = offers.filter(offer => offer.layer > linking.layer)
+  own.all(offer => offer == linking or not offer.excludes(linking))
+    and not items.any(
+      other => higher.any(offer => other.offers.has(offer)) and other.offers.has(linking)
+    )
+}
+
+// Returns a receipt on which the units that are sure of their sales already have them.
+fn with_sure_sales(items: [Item], offers: [Offer]) -> Receipt {
+  claim result.is_for(items)
+
+  var receipt = Receipt(items)
+  for at, item in items {
+    if is_sure_of_sales(item, items, offers) { receipt = with_best_alone(receipt, at, offers) }
+  }
+
+  receipt
+}
+
+// Returns the cheapest receipt that the offers lead to from this one.
+fn search(
+  take start: Receipt,
+  offers: [Offer],
+  max_work: Int,
+  items: ProofOnly<List<Item>>,
+) -> Receipt {
+  proved require start.is_for(items)
   claim if succeeds { result.is_for(items) and result.misses_no_offer() }
 
-  offers = usable_offers(items)
   var drafts: Drafts = Map(), work_left = max_work
-  keep_if_cheapest(edit drafts, Receipt(items), offers)
+  keep_if_cheapest(edit drafts, start, offers)
   for at in 0..offers.size {
-    drafts = try_first_offer(drafts, offers[at..], edit work_left, proof_only(items))
+    drafts = try_first_offer(drafts, offers[at..], edit work_left, items)
   }
 
   receipt = drafts.swap_remove([]) else panic("no unit is undecided after the last offer")
   if receipt.has_unused_offer() { panic("the search missed an offer") }
   receipt
+}
+
+// Returns a receipt with the lowest total that the offers allow. Items of one product must be
+// equal.
+pub fn cheapest(items: [Item], max_work: Int = default_max_work) -> Receipt {
+  claim if succeeds { result.is_for(items) and result.misses_no_offer() }
+
+  // An audit allows little work because it prices so many mixes, so those only get one search.
+  can_search_twice =
+    max_work > max_work_before_shortcut or items.all(item => item.product == items[0].product)
+
+  offers = usable_offers(items)
+  if not can_search_twice or not items.any(item => is_sure_of_sales(item, items, offers)) {
+    return search(Receipt(items), offers, max_work, proof_only(items))
+  }
+
+  // Trying each unit with and without its sale doubles the work for each product. It's still done
+  // if it's quick, since it leaves off a sale that makes no difference, as under "2 for $2", and an
+  // audit suspects every offer on a receipt.
+  quick_work = min(max_work, max_work_before_shortcut)
+  search(Receipt(items), offers, quick_work, proof_only(items)) catch TooManyChoices(_) {
+    search(with_sure_sales(items, offers), offers, max_work, proof_only(items))
+  }
 }
 
 // Prices a basket of just one unit.

@@ -88,6 +88,36 @@ fn units_of(items: [Item]) -> List<Unit> {
   })
 }
 
+// Takes the shortcut, which `cheapest` keeps for larger baskets.
+fn shortcut_total(items: [Item]) -> Money {
+  offers = usable_offers(items)
+  search(with_sure_sales(items, offers), offers, default_max_work, proof_only(items)).total()
+}
+
+test "the shortcut doesn't give a sale that would cost more later" {
+  sale = offer_of(0, 1, :save(0.10))
+  pair = Offer { ..offer_of(1, 2, :pay(2)), layer: 2 }
+  plain = Item { product: 0, regular: 2, offers: [sale, pair] }
+
+  // The sale would rule the multi-buy out.
+  rival = each(Offer { ..pair, excluded: [0] }, Offer { ..pair, layer: 1 })
+  expect shortcut_total(List.filled(2, Item { ..plain, offers: [sale, rival] })) == 2
+
+  // It would take the place of a better one, that has a limit.
+  coupon = Offer { ..offer_of(2, 1, :pay(0)), limit: 2 }
+  expect shortcut_total(List.filled(2, Item { ..plain, offers: [sale, pair, coupon] })) == 0
+
+  // On the unit that ends up free, it would leave the other one a larger part of the $2.
+  free = Offer { ..offer_of(2, 1, :pay(0)), layer: 3 }
+  other = Item { product: 1, regular: 2, offers: [pair] }
+  expect shortcut_total([Item { ..plain, offers: [sale, pair, free] }, other]) == 1
+}
+
+test "a sale that makes no difference is left off a small basket's receipt" {
+  offers = [offer_of(0, 1, :save(0.10)), Offer { ..offer_of(1, 2, :pay(2)), layer: 2 }]
+  expect cheapest(List.filled(2, Item { product: 0, regular: 2, offers })).offers() == [offers[1]]
+}
+
 test "the search finds the same total as trying everything" (seed: u64) {
   var rng = random.new(seed)
   for _ in 0..10 {
@@ -99,7 +129,9 @@ test "the search finds the same total as trying everything" (seed: u64) {
     })
 
     items = List.filled_by(rng.below(6), _ => products[rng.below(3)])
-    expect cheapest(items).total().units == model.lowest_total(units_of(items), offers)
+    lowest = model.lowest_total(units_of(items), offers)
+    expect cheapest(items).total().units == lowest
+    expect shortcut_total(items).units == lowest
   }
 }
 
