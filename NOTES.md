@@ -52,6 +52,8 @@ None.
 - The first mistake in a file stops the run. Prices go up to $1,000,000, and quantities to 1,000,000.
 - Any twelve units under one single-unit sale with no limit, and one multi-buy stacked on it, get their
   total. The slowest that we measured took 0.3 seconds.
+- If a basket of one product reaches `--max-work` under a sale and a multi-buy on top, it gets that much
+  work again, with the sale given outright.
 - Where mixes tie, a receipt that's quick to find leaves off a sale that makes no difference, as under
   "2 for $2". A larger one may show it.
 - A basket whose offers combine in too many ways gets no total. `price` refuses it past 20 million

@@ -68,6 +68,8 @@ not a proof that no basket differs.
 
 A store with 40,000 products and 4,000 offers takes about a second for one day, and under a minute for
 a year of daily changes. A multi-buy that stacks on that whole store makes one day take some 15 seconds.
+If all 4,000 are bulk offers, a day takes about 5 seconds while most of them are right. With 600 bulk
+offers under a storewide discount that's wrong, it took three minutes.
 
 Multi-buys and limited offers that stack on each other are slow however small the store is, since the
 ways to combine them multiply with each unit. Three of them on two products reach `--max-work` at about
@@ -78,7 +80,8 @@ itself wrong: with 6,000 products and 600 offers, it took about a minute.
 
 ## What's proved, and what's tested
 The proofs start from the prices, labels and rules once they're read, and stop at the amounts that are
-handed to the report, and the exit code. They cover each basket that gets a total, and don't show that one will.
+handed to the report, and at the exit code. They cover each basket that gets a total, and don't show
+that one will.
 
 Proved:
 - The two receipts behind each finding are the ones that its basket rings up, and the side that's called
