@@ -13,17 +13,25 @@ None.
 7. If a trial basket is overcharged, I'm told, and the label or rule that's named is at fault.
 8. An audit exits with 0 only if it found no disagreement and cut nothing short.
 9. No total is ever a guess: it's the lowest that the offers allow, or the basket is refused.
+10. A deal with parts is only given on a full set: each part is filled with its own products, and no
+    unit fills two places. Every other rule for a multi-buy holds for it too.
 
 ## Other rules that a user would notice
 - Where deals overlap, both sides give the cheapest mix.
 - An offer that stacks works from the reduced price.
 - "3 for $5" takes all three units, so a single one isn't $1.67.
-- Spend thresholds, meal deals, weighed goods and times of day can't be written in the files.
+- Spend thresholds, weighed goods and times of day can't be written in the files.
 - A product with no regular price in a file costs the catalog's price on that side. If several are in
   force, the lowest counts.
 - A rule with no label is reported as an undercharge, so a survey of part of a store lists the rest of
   its promotions that way.
 - The products of an offer mix and match, and the free or reduced units are the cheapest of each group.
+  With parts, they mix within a part, and BOGO and "buy 2 get 1" reduce the last part whatever it costs.
+- A `products` cell only has parts if it can't be read as a plain list. A part that begins like `2 x`
+  always has a count, so a group called `2 x 4` is written `1 x 2 x 4` there.
+- A unit that fits several parts goes where the total comes out lowest. A limit counts sets.
+- A set's saving is shared over all of its units, even if one part is free, and the order of the parts
+  has no say in who gets an odd cent.
 - An offer that would save nothing isn't used.
 - A percentage is rounded each time that it's used, and half a cent goes to the shopper. So `10% off`
   rounds on each unit, and `buy 6 save 10%` once for the six.
@@ -38,6 +46,9 @@ None.
   Two wrong price tags are two causes, even if they have the same price.
 - A multi-buy that's split over several rules is reported as one of them leaving out all the other
   products, since they only mix in one rule.
+- A product that's in none of a rule's parts is reported as left out. If the rule has all of the basket's
+  products but they don't fill its parts, it "has different parts". If they fill them with units to
+  spare, it "takes off less".
 - A rule isn't blamed for one label over a term that it shares with another label of the same amount,
   such as a members' discount's card. The first label is then said to have no rule.
 - A price that one side has as a tag and the other reaches by a discount is only blamed if nothing else
@@ -48,10 +59,15 @@ None.
   stop at 24 units. Products that ring up alike count as one.
 - Where the two sides have the very same terms, no basket is called for, so an offer isn't named as
   partly tried however many units it takes.
+- A deal with parts that's sampled still has each product of each part tried in a full set, with the
+  dearest products in the other places, and repeated to one use past a limit. Those samples go up to
+  100 units, or to `--max-items`.
+- If a deal with parts is named as partly tried, so is any on the other side that has no other products.
 - An offer that has been blamed is still tried in its stacks, even if that's slow.
 - The first mistake in a file stops the run. Prices go up to $1,000,000, and quantities to 1,000,000.
 - Any twelve units under one single-unit sale with no limit, and one multi-buy stacked on it, get their
   total. The slowest that we measured took 0.3 seconds.
+- So do any twelve units under a deal with parts, alone or on such a sale.
 - If a basket of one product reaches `--max-work` under a sale and a multi-buy on top, it gets that much
   work again, with the sale given outright.
 - Where mixes tie, a receipt that's quick to find leaves off a sale that makes no difference, as under
