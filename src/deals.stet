@@ -13,9 +13,13 @@ pub type Percent = Hundredths where 0 <= it <= 100
 pub data Deal { quantity: Quantity, reward: Reward }
 
 pub type Reward =
-  | pay(Price)                                // for the units together
-  | save(Price)                               // on the units together
-  | percent_off(Percent, cheapest: Quantity)  // on that many of the units, cheapest first
+  | pay(Price)                                 // for the units together
+  | save(Price)                                // on the units together
+  | percent_off(Percent, cheapest: Quantity)   // on that many of the units, cheapest first
+  | percent_off_last(Percent, last: Quantity)  // on the units in that many of a set's last places
+
+// Whether it matters which unit is in which place.
+pub fn Deal.reduces_last_part(self) -> Bool { @reward is :percent_off_last(_, _) }
 
 // What the deal's words promise on units that have these prices, in cents.
 pub spec fn Deal.cents_due(self, prices: [Price]) -> Int {
@@ -25,6 +29,10 @@ pub spec fn Deal.cents_due(self, prices: [Price]) -> Int {
     :save(amount) => min(amount.units, total)
     :percent_off(percent, cheapest) => {
       reduced = prices.sorted()[..min(cheapest, prices.size)].sum(price => price.units)
+      (reduced * percent.units + 50_00) / 100_00
+    }
+    :percent_off_last(percent, last) => {
+      reduced = prices[max(prices.size - last, 0)..].sum(price => price.units)
       (reduced * percent.units + 50_00) / 100_00
     }
   }
@@ -45,5 +53,30 @@ pub fn Deal.saving(self, prices: [Price]) -> Money {
       reduced: Money = prices.sorted().first_items(cheapest).sum()
       reduced.mul_div(percent.units, 100_00, :half_up) else never
     }
+    :percent_off_last(percent, last) => {
+      reduced: Money = prices.last_items(last).sum()
+      reduced.mul_div(percent.units, 100_00, :half_up) else never
+    }
+  }
+}
+
+// What a unit at this price and in this place counts toward the deal saving anything.
+pub fn Deal.stake(self, place: Size, price: Price) -> Size {
+  match @reward {
+    :percent_off(_, cheapest) if cheapest < @quantity => if price > 0 { 1 } else { 0 }
+    :percent_off_last(_, last) if place < @quantity - last => 0
+    else => price.units
+  }
+}
+
+// Whether a set whose stakes add up to this saves anything. It doesn't allow for a percentage of
+// only the cheapest units being rounded to nothing, since a deal with parts always makes them free.
+pub fn Deal.saves_at(self, stakes: Int) -> Bool {
+  match @reward {
+    :pay(amount) => stakes > amount.units
+    :save(amount) => stakes > 0 and amount > 0
+    :percent_off(_, cheapest) if cheapest < @quantity => stakes > @quantity - cheapest
+    :percent_off(percent, _) | :percent_off_last(percent, _) =>
+      i128(stakes) * percent.units >= 50_00
   }
 }

@@ -168,6 +168,7 @@ fn wording_of(edit rng: Rng, deal: Deal) -> Text {
 
       if percent == 100 and count == 2 { wordings.push("BOGO") }
     }
+    :percent_off_last(_, _) => panic("no drawn deal has parts")
   }
 
   pick(edit rng, wordings)

@@ -1,17 +1,47 @@
 // A slow, plain account of what a basket costs. It borrows the program's types and none of its
 // code, so that a slip there can't change both.
 import ./books { Terms }
-import ./deals { Price, Reward }
+import ./deals { Price, Quantity, Reward }
 import ./receipts { ListingId, Offer, ProductId }
 
-pub data Unit { product: Int, cents: Int, offered: List<ListingId>, used: List<Offer> = [] }
+pub data Unit {
+  product: Int,
+  cents: Int,
+  offered: List<ListingId>,
+  parts: List<(ListingId, Size)> = [],
+  used: List<Offer> = [],
+}
 
+// The prices of a set come part by part.
 fn saving_on(prices: [Int], reward: Reward) -> Int {
   match reward {
     :pay(amount) => max(prices.sum() - amount.units, 0)
     :save(amount) => min(prices.sum(), amount.units)
     :percent_off(percent, count) => (prices.sorted()[..count].sum() * percent.units + 5000) / 10_000
+    :percent_off_last(percent, count) =>
+      (prices.reversed()[..count].sum() * percent.units + 5000) / 10_000
   }
+}
+
+// Returns ways to line the group up part by part, with each unit in a part that has its product:
+// one for each choice of the last part's units. `parts` are the first few of the offer's.
+fn lineups(units: [Unit], group: [Int], offer: Offer, parts: [Quantity]) -> List<List<Int>> {
+  count = parts.last() else return [copy group]
+  earlier = parts[..parts.size - 1]
+  var found = List<List<Int>>()
+  for subset in 0..(1 << group.size) {
+    last = members(subset, group.size).map(index => group[index])
+    if last.size != count { continue }
+    if not last.all(at => units[at].parts.has((offer.id, earlier.size))) { continue }
+    rest =
+      lineups(units, group.filter(at => not last.has(at)), offer, earlier).first() else continue
+    found.push(rest + last)
+
+    // The order of the earlier parts' units changes nothing.
+    if parts.size < offer.parts.size { break }
+  }
+
+  found
 }
 
 fn qualifies(unit: Unit, offer: Offer) -> Bool {
@@ -68,8 +98,10 @@ pub fn lowest_total(units: [Unit], offers: [Offer], uses: Int = 0, from: Int = 0
     group = members(subset, units.size)
     if group.size != offer.deal.quantity { continue }
     if not group.all(at => qualifies(units[at], offer)) { continue }
-    for after in after_use(units, group, offer) {
-      best = min(best, lowest_total(after, offers, uses + 1, subset))
+    for lineup in lineups(units, group, offer, offer.parts) {
+      for after in after_use(units, lineup, offer) {
+        best = min(best, lowest_total(after, offers, uses + 1, subset))
+      }
     }
   }
 
@@ -101,7 +133,9 @@ pub fn lowest_stacked_total(units: [Unit], sale: Offer, multibuy: Offer) -> Int 
     lowest.push(positions.sum(at => alone[at]))
     if positions.size != multibuy.deal.quantity { continue }
     if not positions.all(at => qualifies(units[at], multibuy)) { continue }
-    groups.push((subset, lowest_for_group(positions.map(at => units[at]), sale, multibuy)))
+    totals = lineups(units, positions, multibuy, multibuy.parts)
+      .map(lineup => lowest_for_group(lineup.map(at => units[at]), sale, multibuy))
+    if totals.min() is some(total) { groups.push((subset, total)) }
   }
 
   // Each round allows one more use. Larger subsets go first, so they build on the round before.

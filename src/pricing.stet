@@ -14,6 +14,11 @@ const max_work_before_shortcut = 200_000
 
 pub data TooManyChoices {}
 
+fn spend(edit work_left: Int, work: Int) {
+  work_left -= work
+  if work_left < 0 { fail TooManyChoices {} }
+}
+
 // Lines with equal keys are interchangeable. Odd cents go to products in the order of keys.
 type LineKey = (ProductId, Price, List<ListingId>)
 
@@ -154,6 +159,51 @@ fn candidates_for(offer: Offer, receipt: Receipt) -> List<(LineKey, Size)> {
   candidates
 }
 
+// Returns each full set that the candidates make, as their positions in the order of places. Of the
+// sets that have the same units and save as much, it returns just one.
+fn full_sets(
+  offer: Offer,
+  receipt: Receipt,
+  candidates: [(LineKey, Size)],
+  edit work_left: Int,
+) -> List<List<Size>> {
+  var sets: List<List<Size>> = [[]]
+  for part, count in offer.parts {
+    is_reduced = offer.deal.reduces_last_part() and part == offer.parts.size - 1
+    fitting = candidates.filter(((_, at)) => receipt.lines[at].item.parts.has((offer.id, part)))
+    var grown = List<List<Size>>(), seen = Set<List<Size>>()
+    for set in sets {
+      each_choice(fitting.filter(((_, at)) => not set.has(at)), count, chosen => {
+        spend(edit work_left, set.size + count)
+        key = if is_reduced { set + chosen.sorted() } else { (set + chosen).sorted() }
+        if seen.add(key) { grown.push(set + chosen) }
+      })
+    }
+
+    sets = grown
+  }
+
+  sets
+}
+
+// Visits each way to use the offer once, as the positions and the set that `with_offer` takes.
+fn each_use(offer: Offer, receipt: Receipt, edit work_left: Int, visit: fn([Size], [Size])) {
+  candidates = candidates_for(offer, receipt)
+  if not offer.has_parts() {
+    return each_choice(candidates, offer.deal.quantity, positions => {
+      spend(edit work_left, receipt.lines.size)
+      visit(positions, [])
+    })
+  }
+
+  for set in full_sets(offer, receipt, candidates, edit work_left) {
+    each_choice(candidates.filter(((_, at)) => set.has(at)), set.size, positions => {
+      spend(edit work_left, receipt.lines.size)
+      visit(positions, set)
+    })
+  }
+}
+
 // Tries the first of the offers on each draft, every number of times up to its limit.
 fn try_first_offer(
   take drafts: Drafts,
@@ -175,10 +225,8 @@ fn try_first_offer(
 
       keep_if_cheapest(edit finished, receipt, offers[1..])
       if offer.limit == uses { continue }
-      each_choice(candidates_for(offer, receipt), offer.deal.quantity, positions => {
-        work_left -= receipt.lines.size
-        if work_left < 0 { fail TooManyChoices {} }
-        if receipt.with_offer(offer, positions) is some(reduced) {
+      each_use(offer, receipt, edit work_left, (positions, set) => {
+        if receipt.with_offer(offer, positions, set) is some(reduced) {
           keep_if_cheapest(edit used_again, reduced, offers)
         }
       })
@@ -191,6 +239,14 @@ fn try_first_offer(
   finished
 }
 
+fn has_enough_for(offer: Offer, items: [Item]) -> Bool {
+  for part, count in offer.parts {
+    if items.count(item => item.parts.has((offer.id, part))) < count { return false }
+  }
+
+  items.count(item => item.offers.has(offer)) >= offer.deal.quantity
+}
+
 // Returns the offers that the basket has enough units for, lowest layer first. Within a layer,
 // those that link units go first, so that the others are left to `best_alone`.
 fn usable_offers(items: [Item]) -> List<Offer> {
@@ -199,7 +255,7 @@ fn usable_offers(items: [Item]) -> List<Offer> {
     for offer in item.offers { offers.push_unique(offer) }
   }
 
-  offers.retain(offer => items.count(item => item.offers.has(offer)) >= offer.deal.quantity)
+  offers.retain(offer => has_enough_for(offer, items))
   offers.sort_by(offer => (offer.layer, not offer.links_units(), offer.id))
   offers
 }

@@ -85,6 +85,7 @@ fn units_of(items: [Item]) -> List<Unit> {
     product: item.product,
     cents: item.regular.units,
     offered: item.offers.map(offer => offer.id),
+    parts: item.parts,
   })
 }
 
@@ -172,4 +173,85 @@ test "any twelve units under a sale and a multi-buy on top get their lowest tota
   // That's a twentieth of what `price` allows.
   expect cheapest(items, max_work: 1_000_000).total().units
     == model.lowest_stacked_total(units_of(items), sale, multibuy)
+}
+
+// Gives the offer up to four parts, and a reward that can be worded with them.
+fn with_parts(edit rng: random.Rng, offer: Offer) -> Offer {
+  var parts = List<Quantity>.filled(rng.between(2, min(offer.deal.quantity, 4)), 1)
+  for _ in parts.size..offer.deal.quantity { parts[rng.below(parts.size)] += 1 }
+  reward: Reward = match offer.deal.reward {
+    :percent_off(percent, cheapest) if cheapest < offer.deal.quantity => if rng.chance(0.3) {
+      :percent_off(100, cheapest)
+    } else {
+      :percent_off_last(percent, parts[parts.size - 1])
+    }
+    else => offer.deal.reward
+  }
+
+  Offer { ..offer, deal: Deal { ..offer.deal, reward }, parts }
+}
+
+// Puts the item in one part of each of its offers, and in each other part by this chance.
+fn in_parts(edit rng: random.Rng, take item: Item, overlap: F64) -> Item {
+  for offer in copy item.offers {
+    for part in 0..offer.parts.size {
+      if part == item.product % offer.parts.size or rng.chance(overlap) {
+        item.parts.push((offer.id, part))
+      }
+    }
+  }
+
+  item
+}
+
+test "with parts too, the search finds the same total as trying everything" (seed: u64) {
+  var rng = random.new(seed)
+  for _ in 0..10 {
+    offers = random_offers(edit rng).map(offer => if offer.deal.quantity > 1 and rng.chance(0.8) {
+      with_parts(edit rng, offer)
+    } else {
+      offer
+    })
+
+    products = List.filled_by(3, product => {
+      regular: Price = Money.units(rng.below(5) * 83)
+      in_parts(
+        edit rng,
+        Item { product, regular, offers: offers.filter(_ => rng.below(6) > 0) },
+        0.4,
+      )
+    })
+
+    items = List.filled_by(rng.below(6), _ => products[rng.below(3)])
+    lowest = model.lowest_total(units_of(items), offers)
+    expect cheapest(items).total().units == lowest
+    expect shortcut_total(items).units == lowest
+  }
+}
+
+test "any twelve units under a deal with parts, alone or on a sale, get their lowest total" {
+  set_time_limit(120s)
+
+  quantity = each(2, 3, 4, 5, 6, 12)
+  kind = each(0..4)
+  var rng = random.new(u64(4 * quantity + kind))
+  sale = offer_of(0, 1, wine_rewards(edit rng, 1)[rng.below(4)])
+  deal = with_parts(edit rng, Offer {
+    ..offer_of(1, quantity, wine_rewards(edit rng, quantity)[kind]),
+    limit: Quantity.of(rng.between(-4, 2)),
+    layer: 2,
+  })
+
+  // It's the most work if every product is in every part.
+  overlap = if rng.chance(0.5) { 1.0 } else { 0.3 }
+  offers: List<Offer> = if rng.chance(0.7) { [sale, deal] } else { [deal] }
+  items = List.filled_by(12, product => {
+    in_parts(
+      edit rng,
+      Item { product, regular: Money.units(rng.between(500, 2500)), offers },
+      overlap,
+    )
+  })
+
+  expect cheapest(items).total().units == model.lowest_stacked_total(units_of(items), sale, deal)
 }

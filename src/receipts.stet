@@ -1,5 +1,6 @@
 // Receipts, which record the offers that each unit counts toward. Only this module can reduce a
 // price, so its rules hold whatever mix of offers a search proposes.
+import ./assignment
 import ./deals { Deal, Money, Price, Quantity }
 
 part proofs/receipts
@@ -13,7 +14,10 @@ pub data Offer {
   limit: Quantity? = none,  // uses in one basket
   layer: Quantity = 1,      // a higher layer stacks on the prices that lower ones leave
   excluded: List<ListingId> = [],
+  parts: List<Quantity> = [],  // how many units each takes. A set's places go part by part.
 }
+
+pub fn Offer.has_parts(self) -> Bool { not @parts.is_empty() }
 
 pub fn Offer.excludes(self, other: Offer) -> Bool {
   @layer == other.layer or @excluded.has(other.id) or other.excluded.has(@id)
@@ -24,7 +28,32 @@ pub fn Offer.links_units(self) -> Bool { @deal.quantity > 1 or @limit is not non
 
 // One unit of a product, with what the shelf or the checkout offers on it to one shopper on one
 // day.
-pub data Item { product: ProductId, regular: Price, offers: List<Offer> }
+pub data Item {
+  product: ProductId,
+  regular: Price,
+  offers: List<Offer>,
+  parts: List<(ListingId, Size)> = [],  // each part of those offers that has this product
+}
+
+// Whether that place in a set belongs to a part that has the item's product.
+spec fn belongs_in(item: Item, offer: Offer, place: Int) -> Bool {
+  offer.parts.is_empty() or any part in 0..offer.parts.size {
+    item.parts.has((offer.id, part))
+      and offer.parts[..part].sum() <= place < offer.parts[..part].sum() + offer.parts[part]
+  }
+}
+
+pub fn Item.fits(self, offer: Offer, place: Size) -> Bool {
+  claim result == belongs_in(self, offer, place)
+
+  var first = 0
+  for part, count in offer.parts {
+    if first <= place < first + count { return @parts.has((offer.id, part)) }
+    first += count
+  }
+
+  not offer.has_parts()
+}
 
 // One unit's share of what an offer saved.
 pub data Discount { offer: Offer, amount: Price }
@@ -77,8 +106,9 @@ pub fn Line.with_discount(self, offer: Offer, amount: Money) -> Line? {
   }
 }
 
-// One use of an offer, on the lines at these positions.
-spec data Use { offer: Offer, positions: List<Size>, before: List<Line> }
+// One use of an offer, on the lines at these positions. `set` has them in the order of their
+// places.
+spec data Use { offer: Offer, positions: List<Size>, set: List<Size>, before: List<Line> }
 
 // There's a line for each unit.
 pub type Receipt { pub readonly lines: List<Line>, history: ProofOnly<List<Use>> }
@@ -108,6 +138,12 @@ spec fn is_group(lines: [Line], offer: Offer, positions: [Size]) -> Bool {
     })
 }
 
+// Whether every place has a unit of its own, whose product is in that place's part.
+spec fn is_full_set(lines: [Line], offer: Offer, set: [Size]) -> Bool {
+  is_group(lines, offer, set)
+    and every place in 0..set.size { belongs_in(lines[set[place]].item.value, offer, place) }
+}
+
 spec fn prices_at(lines: [Line], positions: [Size]) -> [Price] {
   positions.map(at => if at < lines.size { lines[at].price } else { 0 })
 }
@@ -126,10 +162,14 @@ spec fn leads_to(use: Use, after: [Line]) -> Bool {
     return false
   }
 
+  if not is_full_set(use.before, use.offer, use.set) or not is_permutation(use.set, use.positions) {
+    return false
+  }
+
   was = prices_at(use.before, use.positions)
   now = prices_at(after, use.positions)
   whole = was.sum(price => price.units)
-  saving = use.offer.deal.cents_due(was)
+  saving = use.offer.deal.cents_due(prices_at(use.before, use.set))
 
   is_recorded = every at in 0..after.size {
     if use.positions.any(position => position == at) {
@@ -178,26 +218,47 @@ fn Receipt.has_room_for(self, offer: Offer) -> Bool {
   @lines.count(line => line.has_used(offer)) + offer.deal.quantity <= limit * offer.deal.quantity
 }
 
+// Whether `set` has the same lines as `positions`, each in a place that it fits.
+fn Receipt.fills_parts(self, offer: Offer, positions: [Size], set: [Size]) -> Bool {
+  for place, at in set {
+    if not @lines[at].item.fits(offer, place) { return false }
+  }
+
+  set.sorted() == positions.sorted()
+}
+
 // Uses the offer once, on the lines at these positions. Returns none if they don't qualify, if it
-// has reached its limit, or if it would save nothing.
+// has reached its limit, or if it would save nothing. Odd cents go in the order of `positions`. If
+// the offer has parts, `set` has to give the same positions in the order of their places.
 //
 // The saving is shared in proportion to the prices, even if the wording calls one unit free.
 // Otherwise a stacked offer could tell "buy 1 get 1 free" from a "2 for" that charges the same.
-pub fn Receipt.with_offer(take self, offer: Offer, positions: [Size]) -> Receipt? {
+pub fn Receipt.with_offer(
+  take self,
+  offer: Offer,
+  positions: [Size],
+  set: [Size] = [],
+) -> Receipt? {
   claim if result is some(after) {
     after.lines.size == (old self).lines.size
       and every at in 0..after.lines.size { after.lines[at].item == (old self).lines[at].item }
   }
 
   if positions.size != offer.deal.quantity or not @has_room_for(offer) { return none }
+  if offer.has_parts() and not @fills_parts(offer, positions, set) { return none }
   prices = positions.map(at => @lines[at].price)
-  saving = offer.deal.saving(prices)
+  saving = if offer.has_parts() {
+    offer.deal.saving(set.map(at => @lines[at].price))
+  } else {
+    offer.deal.saving(prices)
+  }
+
   if saving == 0 { return none }
   shares = saving.split_by_weights(prices.map(price => price.units))
     else panic("units that cost nothing save nothing")
 
   spec before = @lines
-  spec use = Use { offer, positions, before }
+  spec use = Use { offer, positions, set: if offer.has_parts() { set } else { positions }, before }
   spec history = @history + [use]
   var lines = take @lines
   for index, at in positions {
@@ -252,7 +313,7 @@ spec fn is_missed(lines: [Line], offer: Offer, positions: [Size]) -> Bool {
     return false
   }
 
-  is_group(lines, offer, positions)
+  is_full_set(lines, offer, positions)
     and (every at in positions { is_open_to(lines[at], offer) })
     and offer.deal.cents_due(prices_at(lines, positions)) > 0
 }
@@ -263,7 +324,18 @@ pub spec fn Receipt.misses_no_offer(self) -> Bool {
   }
 }
 
-// A deal saves most on the dearest units, so only those have to be tried.
+// Whether some full set of the units that are open to the offer would save anything.
+fn Receipt.has_saving_set(self, offer: Offer) -> Bool {
+  stakes = assignment.best_total(offer.deal.quantity, @lines.size, (place, at) => {
+    line = @lines[at]
+    if not line.can_take(offer) or not line.item.fits(offer, place) { return none }
+    offer.deal.stake(place, line.price)
+  })
+
+  offer.deal.saves_at(stakes)
+}
+
+// A deal without parts saves most on the dearest units, so only those have to be tried.
 fn Receipt.could_still_use(self, offer: Offer) -> Bool {
   claim every positions: List<Size> {
     if is_missed(@lines, offer, positions) { result }
@@ -281,18 +353,23 @@ fn Receipt.could_still_use(self, offer: Offer) -> Bool {
     dearest_save_most(@lines, offer, positions, prices)
   }
 
-  prices.size >= offer.deal.quantity
-    and @has_room_for(offer)
-    and offer.deal.saving(prices[prices.size - offer.deal.quantity..]) > 0
+  if prices.size < offer.deal.quantity or not @has_room_for(offer) { return false }
+  if offer.has_parts() or offer.deal.reduces_last_part() { return @has_saving_set(offer) }
+  offer.deal.saving(prices[prices.size - offer.deal.quantity..]) > 0
 }
 
 // Whether the units that are left could get one more use of some offer.
 pub fn Receipt.has_unused_offer(self) -> Bool {
   claim result or @misses_no_offer()
 
-  found = @lines.any(
-    line => line.item.offers.any(offer => line.can_take(offer) and @could_still_use(offer))
-  )
+  var open = List<Offer>()
+  for line in @lines {
+    for offer in line.item.offers {
+      if line.can_take(offer) { open.push_unique(offer) }
+    }
+  }
+
+  found = open.any(offer => @could_still_use(offer))
   prove every offer: Offer {
     every positions: List<Size> {
       if is_missed(@lines, offer, positions) { found }

@@ -55,3 +55,36 @@ test "an offer is unused while the dearest units that are left would save by it"
   expect not Receipt(prices[..2].map(regular => Item { product: 0, regular, offers }))
     .has_unused_offer()
 }
+
+// Buy a main, and get a drink free.
+const lunch = Offer {
+  id: 0,
+  deal: Deal { quantity: 2, reward: :percent_off_last(100, 1) },
+  parts: [1, 1],
+}
+
+// Each unit has a price, and the parts that it's in.
+fn lunch_receipt(units: [(Price, List<Size>)]) -> Receipt {
+  Receipt(units.map(((regular, parts)) => {
+    Item { product: 0, regular, offers: [lunch], parts: parts.map(part => (lunch.id, part)) }
+  }))
+}
+
+test "a deal with parts needs a unit of its own in each part" {
+  fresh = lunch_receipt([(1, [0]), (1, [0]), (3, [0, 1])])
+  (positions, set) = each(([0, 1], [0, 1]), ([0, 2], [2, 0]), ([2, 2], [2, 2]), ([0, 1], [0, 2]))
+  expect fresh.with_offer(lunch, positions.map(at => Size(at)), set.map(at => Size(at))) is none
+  expect fresh.with_offer(lunch, [0, 2]) is none
+}
+
+test "the last part is reduced whatever it costs, and the whole set shares the saving" {
+  receipt = lunch_receipt([(3, [1]), (1, [0])]).with_offer(lunch, [0, 1], [1, 0])
+    else panic("that's a full set")
+  expect receipt.lines.map(line => line.price) == [0.75, 0.25]
+}
+
+test "a deal with parts is only unused while a full set would save by it" {
+  expect lunch_receipt([(3, [0, 1]), (0, [0])]).has_unused_offer()
+  expect not lunch_receipt([(3, [0, 1]), (0, [1])]).has_unused_offer()
+  expect not lunch_receipt([(3, [0]), (3, [0])]).has_unused_offer()
+}
