@@ -17,6 +17,7 @@ pub data Listing {
   wording: Text,
   terms: Terms,
   products: Set<ProductId>,
+  parts: List<Set<ProductId>> = [],  // those products by part, if its offer has parts
   starts: Date? = none,
   ends: Date? = none,
   cards: List<Text> = [],  // any one will do, and if there are none it's for everyone
@@ -159,16 +160,35 @@ pub spec fn Book.describes(self, item: Item, visit: Visit) -> Bool {
     }
 }
 
+// Whether the item is in just those parts of the offers that are due on it which have its product.
+pub spec fn Book.gives_parts(self, item: Item, visit: Visit) -> Bool {
+  every id: ListingId {
+    every part: Size {
+      item.parts.has((id, part)) == any listing in @listings {
+        listing.terms is :offer(offer)
+          and offer.id == id
+          and is_due(listing, item.product, visit)
+          and part < listing.parts.size
+          and listing.parts[part].has(item.product)
+      }
+    }
+  }
+}
+
 pub fn Book.item(self, product: ProductId, visit: Visit) -> Item {
   claim result.product == product
-  claim @describes(result, visit)
+  claim @describes(result, visit) and @gives_parts(result, visit)
 
-  var offers = List<Offer>()
+  var offers = List<Offer>(), parts = List<(ListingId, Size)>()
   for id in @in_force(product, visit) {
-    if @listings[id].terms is :offer(offer) { offers.push(offer) }
+    :offer(offer) = @listings[id].terms else continue
+    offers.push(offer)
+    for part, products in @listings[id].parts {
+      if products.has(product) { parts.push((offer.id, part)) }
+    }
   }
 
-  Item { product, regular: @regular_price(product, visit).price, offers }
+  Item { product, regular: @regular_price(product, visit).price, offers, parts }
 }
 
 // Prices a basket, which has an entry for each unit.
@@ -188,6 +208,11 @@ pub fn Book.ring_up(self, basket: [ProductId], visit: Visit) -> Receipt {
   // Each unit starts from its regular price, and has every offer that's due to choose from.
   claim if succeeds {
     every line in result.lines { @describes(line.item.value, visit) }
+  }
+
+  // A unit can only fill the parts that have its product, and can fill any of those.
+  claim if succeeds {
+    every line in result.lines { @gives_parts(line.item.value, visit) }
   }
 
   // No offer is held back: none could be used once more, on the units that are still open to it.

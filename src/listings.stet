@@ -3,6 +3,7 @@ import time { Date }
 import unicode { name_key }
 import ./books { Book, Listing, Terms }
 import ./catalog { Catalog }
+import ./deals { Quantity }
 import ./receipts { ListingId, Offer, ProductId }
 import ./sheets { InvalidSheet, Row }
 import ./wording
@@ -30,14 +31,36 @@ fn named_products(row: Row, names: Str, catalog: Catalog) -> Set<ProductId> {
   products
 }
 
-// Reads a cell such as "yogurt; kefir except YOG-PEACH; YOG-LIME".
-fn parse_products(row: Row, catalog: Catalog) -> Set<ProductId> {
-  cell = row.required("products")
-  (included, excepted) = cell.cut_text(" except ")
+// Reads a list such as "yogurt; kefir except YOG-PEACH; YOG-LIME".
+fn parse_products(row: Row, list: Str, catalog: Catalog) -> Set<ProductId> {
+  (included, excepted) = list.cut_text(" except ")
   products = named_products(row, included, catalog)
     .difference(named_products(row, excepted else "", catalog))
   if products.is_empty() { fail row.mistake("it covers no products") }
   products
+}
+
+// A plus that's within the name of a SKU or a group doesn't join parts.
+fn has_parts(cell: Str, catalog: Catalog) -> Bool {
+  if not cell.contains(" + ") { return false }
+  (included, excepted) = cell.cut_text(" except ")
+  names = sheets.entries(included) + sheets.entries(excepted else "")
+  names.any(name => name.has('+') and catalog.find_all(name) is none)
+}
+
+// Splits a part such as "2 x side" into its count and its list.
+fn counted(part: Str) -> (Quantity, Text) {
+  if part.words().list() is [number, "x" | "X", _, ..]
+      and wording.parse_quantity(number.lower_ascii()) is some(count) {
+    return (count, part.trim_start()[number.size..].trim_start()[1..])
+  }
+
+  (1, part)
+}
+
+// Returns the parts of a cell such as "PIZZA + 2 x side", and none for a plain list.
+fn split_parts(cell: Str, catalog: Catalog) -> List<(Quantity, Text)> {
+  if has_parts(cell, catalog) { cell.split_text(" + ").map(part => counted(part)) } else { [] }
 }
 
 // Some exports have a yes-or-no flag under `loyalty`.
@@ -55,12 +78,23 @@ fn parse_cards(row: Row) -> List<Text> {
   fail row.mistake("loyalty is \"{flag}\", which doesn't say which card: write the card's name")
 }
 
-fn parse_terms(row: Row, id: ListingId, ids: Map<Text, ListingId>) -> Terms {
-  words = row.required("offer")
-  meaning = wording.parse(words) else fail row.mistake(
-    "can't understand \"{words}\": write it like $1.99, now $1.49, 20% off, 3 for $5 or buy 1 get 1 free"
-  )
+// Says how to mend a wording that doesn't go with these parts.
+fn wording_mistake(words: Str, parts: [Quantity]) -> Text {
+  if parts.last() is some(last) {
+    units = parts.sum()
+    return "\"{words}\" doesn't fit these parts: write it like meal deal $5, {units} for $5 or buy {units - last} get {last} free"
+  }
 
+  if wording.parse(words, [1, 1]) is not none {
+    return "\"{words}\" needs parts: write the products like main + snack + drink"
+  }
+
+  "can't understand \"{words}\": write it like $1.99, now $1.49, 20% off, 3 for $5 or buy 1 get 1 free"
+}
+
+fn parse_terms(row: Row, id: ListingId, ids: Map<Text, ListingId>, parts: [Quantity]) -> Terms {
+  words = row.required("offer")
+  meaning = wording.parse(words, parts) else fail row.mistake(wording_mistake(words, parts))
   limit = row.optional("limit", a_quantity, wording.parse_quantity)
   layer = row.optional("layer", a_quantity, wording.parse_quantity)
   var excluded = List<ListingId>()
@@ -72,7 +106,7 @@ fn parse_terms(row: Row, id: ListingId, ids: Map<Text, ListingId>) -> Terms {
   }
 
   match meaning {
-    :deal(deal) => :offer(Offer { id, deal, limit, layer: layer else 1, excluded })
+    :deal(deal) => :offer(Offer { id, deal, limit, layer: layer else 1, excluded, parts })
     :regular_price(price) if limit is none and layer is none and excluded.is_empty() =>
       :regular_price(price)
     :regular_price(price) => fail row.mistake(
@@ -114,12 +148,22 @@ pub fn parse(text: Str, catalog: Catalog) -> Book {
       fail row.mistake("it ends before it starts")
     }
 
+    written = split_parts(row.cell("products"), catalog)
+    parts = written.map(((_, list)) => parse_products(row, list, catalog))
+    terms = parse_terms(row, listings.size, ids, written.map(((count, _)) => count))
+    products = if parts.is_empty() {
+      parse_products(row, row.required("products"), catalog)
+    } else {
+      Set.of(parts.flat_map(part => part.keys()))
+    }
+
     listings.push(Listing {
       name: row.cell("id"),
       line_number: row.line_number(),
       wording: row.cell("offer"),
-      terms: parse_terms(row, listings.size, ids),
-      products: parse_products(row, catalog),
+      terms,
+      products,
+      parts,
       starts,
       ends,
       cards: parse_cards(row),

@@ -1,6 +1,8 @@
 import ./deals { Deal }
 
-const products = "sku,name,price,groups\nA,,2,yogurt\nB,,2,yogurt\nC,,2,yogurt\nD,,2,"
+const products =
+  "sku,name,price,groups\nA,,2,yogurt\nB,,2,yogurt\nC,,2,yogurt\nD,,2,Health + Beauty; 2 x 4"
+
 const header = "id,products,offer,starts,ends,loyalty,limit,layer,excludes\n"
 
 fn listings_of(rows: Str) -> List<Listing> {
@@ -85,4 +87,31 @@ test "a flag is refused anywhere in a list" {
 test "every other word is a card's name" {
   name = each("0", "1", "f", "t", "any", "n/a", "no card", "yes club", "allstar", "everyone")
   expect cards_in(name) == [Text(name)] and cards_in("gold; {name}") == ["gold", Text(name)]
+}
+
+test "each part has its own count, list and exceptions" {
+  cell = each("yogurt except A + 2 x A; D + 2 x 2 x 4", "B;C; +  Two  X  a;d  + 2 x D except A")
+  listing = listings_of("L1,{cell},meal deal $5,,,,,,")[0]
+  deal = Deal { quantity: 5, reward: :pay(5) }
+  expect listing.terms == :offer(Offer { id: 0, deal, parts: [1, 2, 2] })
+  expect listing.parts.map(part => part.keys()) == [[1, 2], [0, 3], [3]]
+  expect listing.products == Set.of([0, 1, 2, 3])
+}
+
+test "a cell that reads as a plain list has no parts" {
+  cell = each("health + beauty", "A; Health + Beauty except A", "2 x 4")
+  listing = listings_of("L1,{cell},bogo,,,,,,")[0]
+  expect listing.products.keys() == [3] and listing.parts.is_empty()
+  expect mistake_in("L2,Health + Beauty; E,bogo,,,,,,") == `3: no SKU or group is named "E"`
+}
+
+test "a mistake in a deal with parts is reported with its line" {
+  expect mistake_in("L2,A + {each("B except yogurt", "; + B")},meal deal $5,,,,,,")
+    == "3: it covers no products"
+  name = each("E", "0 x B", "2x B", "B+C", "B +")
+  expect mistake_in("L2,A + {name},meal deal $5,,,,,,") == "3: no SKU or group is named \"{name}\""
+  expect mistake_in("L2,A + 2 x B,bogo,,,,,,")
+    == `3: "bogo" doesn't fit these parts: write it like meal deal $5, 3 for $5 or buy 1 get 2 free`
+  expect mistake_in("L2,A; B,meal deal $5,,,,,,")
+    == `3: "meal deal $5" needs parts: write the products like main + snack + drink`
 }

@@ -391,3 +391,90 @@ test "however an audit is limited, it only exits with 0 if the shelves are right
     }
   })
 }
+
+// Rows are as `sheet_of` takes them.
+fn with_store(products: Str, labels: [Str], rules: [Str], scene: fn()) {
+  with_sample(() => {
+    write_file("p", products)
+    write_file("l", sheet_of(labels))
+    write_file("r", sheet_of(rules))
+    scene()
+  })
+}
+
+test "a product that's in two parts goes where the total is lowest" with scenarios {
+  products = """
+    sku,name,price,groups
+    SAND,Sandwich,4.00,main
+    WRAP,Wrap,4.50,main
+    CHIPS,Chips,1.50,snack
+    COLA,Cola,2.00,drink
+    SMOOTHIE,Smoothie,3.00,snack; drink
+    """
+  labels = ["L1,main + snack + drink,meal deal $5"]
+  rules = ["R1,main; snack; drink,3 for $5"]
+  stdout = """
+    Shelf
+      SAND      Sandwich  $4.00
+      WRAP      Wrap      $2.50  = $4.50 - $2.00 (L1)
+      CHIPS     Chips     $0.83  = $1.50 - $0.67 (L1)
+      SMOOTHIE  Smoothie  $1.67  = $3.00 - $1.33 (L1)
+      Total               $9.00
+    Checkout
+      SAND      Sandwich  $1.74  = $4.00 - $2.26 (R1)
+      WRAP      Wrap      $1.96  = $4.50 - $2.54 (R1)
+      CHIPS     Chips     $1.50
+      SMOOTHIE  Smoothie  $1.30  = $3.00 - $1.70 (R1)
+      Total               $6.50
+
+    """
+  with_store(products, labels, rules, () => {
+    expect run_command("price p l r SMOOTHIE SAND CHIPS WRAP --on 2027-01-08")
+      == CommandResult { exit_code: 1, stdout }
+  })
+}
+
+test "a discount stacks on each unit's share of a set" with scenarios {
+  products = """
+    sku,name,price,groups
+    CHEESE,Cheese pizza,7.00,pizza
+    MEAT,Meat pizza,8.00,pizza
+    SALAD,Salad,3.00,side
+    WINGS,Wings,5.00,side
+    """
+  labels = ["L1,pizza + 2 x side,meal deal $11", "L2,pizza,10% off,,2,,member"]
+  rules = ["R1,2 x side + pizza,buy 2 get 1 50% off", "R2,pizza,10% off,,2,,member"]
+  stdout = """
+    Shelf
+      CHEESE  Cheese pizza   $6.30  = $7.00 - $0.70 (L2)
+      MEAT    Meat pizza     $4.95  = $8.00 - $2.50 (L1) - $0.55 (L2)
+      SALAD   Salad          $2.06  = $3.00 - $0.94 (L1)
+      WINGS   Wings          $3.44  = $5.00 - $1.56 (L1)
+      Total                 $16.75
+    Checkout
+      CHEESE  Cheese pizza   $6.30  = $7.00 - $0.70 (R2)
+      MEAT    Meat pizza     $5.40  = $8.00 - $2.00 (R1) - $0.60 (R2)
+      SALAD   Salad          $2.25  = $3.00 - $0.75 (R1)
+      WINGS   Wings          $3.75  = $5.00 - $1.25 (R1)
+      Total                 $17.70
+
+    """
+  with_store(products, labels, rules, () => {
+    expect run_command("price p l r CHEESE MEAT SALAD WINGS --on 2027-01-08 --card member")
+      == CommandResult { exit_code: 1, stdout }
+  })
+}
+
+test "a wording for fewer units than the parts take is refused" with scenarios {
+  products = "sku,name,price\nSAND,Sandwich,4.00\nCHIPS,Chips,1.50\nCOLA,Cola,2.00"
+  with_store(
+    products,
+    ["L1,SAND + CHIPS + COLA,meal deal $5"],
+    ["R1,SAND + CHIPS + COLA,2 for $5"],
+    () => {
+      expect run_command("audit p l r --on 2027-01-08") == refusal(
+        `r:2: "2 for $5" doesn't fit these parts: write it like meal deal $5, 3 for $5 or buy 2 get 1 free`
+      )
+    },
+  )
+}

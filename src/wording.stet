@@ -60,8 +60,8 @@ fn parse_multibuy(quantity: Quantity, words: [Str]) -> Deal? {
   Deal { quantity, reward: :percent_off(100, try Quantity.of(quantity - paid)) }
 }
 
-// Reads what follows "buy 2 get 1".
-fn parse_buy_get(bought: Quantity, reduced: Quantity, words: [Str]) -> Deal? {
+// Reads what follows "buy 2 get 1". With parts, it's the last one that's reduced.
+fn parse_buy_get(bought: Quantity, reduced: Quantity, words: [Str], parts: [Quantity]) -> Deal? {
   percent: Percent = match words {
     ["free"] => 100
     ["half", "price" | "off"] => 50
@@ -69,15 +69,25 @@ fn parse_buy_get(bought: Quantity, reduced: Quantity, words: [Str]) -> Deal? {
     else => return none
   }
 
-  Deal { quantity: try Quantity.of(bought + reduced), reward: :percent_off(percent, reduced) }
+  reward: Reward = match parts.last() {
+    none => :percent_off(percent, reduced)
+    some(last) if last == reduced => :percent_off_last(percent, reduced)
+    some(_) => return none
+  }
+
+  Deal { quantity: try Quantity.of(bought + reduced), reward }
 }
 
-fn parse_deal(words: [Str]) -> Deal? {
+fn parse_deal(words: [Str], parts: [Quantity]) -> Deal? {
   match words {
-    ["bogo"] => parse_buy_get(1, 1, ["free"])
+    ["bogo"] => parse_buy_get(1, 1, ["free"], parts)
+    ["meal", "deal", ..] => Deal {
+      quantity: try Quantity.of(parts.sum()),
+      reward: :pay(try parse_amount(words[2..])),
+    }
     ["half", "price" | "off"] => parse_reduction(["50%"], 1)
     ["buy", bought, "get", reduced, ..] =>
-      parse_buy_get(try parse_quantity(bought), try parse_quantity(reduced), words[4..])
+      parse_buy_get(try parse_quantity(bought), try parse_quantity(reduced), words[4..], parts)
     ["buy", number, "save", ..] => parse_reduction(words[3..], try parse_quantity(number))
     [number, "for", ..] => parse_multibuy(try parse_quantity(number), words[2..])
     ["save", ..] => parse_reduction(words[1..], 1)
@@ -87,10 +97,12 @@ fn parse_deal(words: [Str]) -> Deal? {
   }
 }
 
-// Returns none unless every word is understood, since a skipped one could change a total.
-pub fn parse(wording: Str) -> Meaning? {
+// Returns none unless every word is understood, since a skipped one could change a total. `parts`
+// has the number of units in each of the offer's parts, and the wording has to be for just those.
+pub fn parse(wording: Str, parts: [Quantity] = []) -> Meaning? {
   plain = wording.lower_ascii().replace("/", " for ").replace(", ", " ").replace("!", " ")
   words = plain.words().list()
-  if parse_amount(words) is some(price) { return :regular_price(price) }
-  :deal(try parse_deal(words))
+  if parts.is_empty() and parse_amount(words) is some(price) { return :regular_price(price) }
+  deal = try parse_deal(words, parts)
+  if parts.is_empty() or deal.quantity == parts.sum() { :deal(deal) } else { none }
 }

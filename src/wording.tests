@@ -54,3 +54,31 @@ test "what's unclear or out of range is refused" {
 }
 
 test "no wording crashes the reader" (wording: Text) { _ = parse(wording) }
+
+test "with parts, a wording is for just as many units as they take" {
+  expect parse(each("Meal deal $5", "meal deal, five dollars!", "3/$5"), [1, 2]) == deal(3, :pay(5))
+  expect parse("buy 3 save $1", [1, 2]) == deal(3, :save(1))
+  expect parse("buy 3 save 10%", [1, 2]) == deal(3, :percent_off(10, 3))
+  expect parse("3 for 2", [1, 2]) == deal(3, :percent_off(100, 1))
+}
+
+test "with parts, it's the last one that you get" {
+  expect parse("BOGO", [1, 1]) == deal(2, :percent_off_last(100, 1))
+  expect parse("buy 1 get 2 half price", [1, 2]) == deal(3, :percent_off_last(50, 2))
+}
+
+test "a wording that doesn't fit the parts is refused" {
+  wording = each(
+    "$5",
+    "now $5",
+    "10% off",
+    "2 for $5",
+    "4 for 3",
+    "bogo",
+    "buy 2 get 1 free",
+    "meal deal",
+    "meal deal 5",
+  )
+  expect parse(wording, [1, 2]) is none
+  expect parse("meal deal $5") is none and parse("meal deal $5", [1_000_000, 1]) is none
+}
