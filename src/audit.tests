@@ -597,3 +597,7 @@ test "wherever the one product that shows a fault is, it's found or the report s
   others = each(1..9)
   expect is_found_or_cut_short(others, each(0, others / 2, others - 1))
 }
+
+test "a deal with parts that agrees with its own label isn't blamed for another" {
+  expect causes(["L1,A;D,2 for $3", "X,A + D,2 for $3"], ["X,D + A,2 for $3"]) == [:unmatched(0)]
+}

@@ -1,7 +1,7 @@
 // A price book is one side's account of what things cost: the shelf's labels, or the checkout's
 // rules. Both sides are priced by the same code.
 import time { Date }
-import ./deals { Price }
+import ./deals { Price, Quantity }
 import ./pricing
 import ./receipts { Item, Line, ListingId, Offer, ProductId, Receipt }
 
@@ -40,6 +40,14 @@ pub fn Listing.offer(self) -> read Offer? {
 }
 
 pub fn Listing.is_multibuy(self) -> Bool { @terms is :offer(offer) and offer.deal.quantity > 1 }
+
+// Returns each part's count and products, in a form that's the same however they were written.
+pub fn Listing.standard_parts(self) -> List<(Quantity, List<ProductId>)> {
+  offer = @offer() else return []
+  offer.deal.in_standard_order(
+    List.filled_by(@parts.size, part => (offer.parts[part], @parts[part].keys().sorted()))
+  )
+}
 
 spec fn is_due(listing: Listing, product: ProductId, visit: Visit) -> Bool {
   if listing.starts is some(first_day) and visit.date < first_day { return false }

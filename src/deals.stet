@@ -21,6 +21,13 @@ pub type Reward =
 // Whether it matters which unit is in which place.
 pub fn Deal.reduces_last_part(self) -> Bool { @reward is :percent_off_last(_, _) }
 
+// Sorts the deal's parts, as far as their order makes no difference.
+pub fn Deal.in_standard_order<T: Ordered + Owned>(self, take parts: List<T>) -> List<T> {
+  movable = if @reduces_last_part() { parts.size - 1 } else { parts.size }
+  parts[..movable].sort()
+  parts
+}
+
 // What the deal's words promise on units that have these prices, in cents.
 pub spec fn Deal.cents_due(self, prices: [Price]) -> Int {
   total = prices.sum(price => price.units)

@@ -1,4 +1,5 @@
 // Works out why one side doesn't honor an offer that the other side makes.
+import ./assignment
 import ./books { Listing, Visit }
 import ./deals { Money }
 import ./equivalents
@@ -10,7 +11,7 @@ import ./trials { Pair }
 
 // How a label or a rule falls short of the other side's offer. With any gap but the first, it
 // covers all the units in question.
-pub type Gap = products | dates | card | limit | amount
+pub type Gap = products | dates | card | parts | limit | amount
 
 pub type Verdict = honored(ListingId) | falls_short(ListingId, Gap) | unmatched
 
@@ -33,6 +34,18 @@ fn gaps_in_reach(listing: Listing, units: [Item], visit: Visit) -> List<Gap> {
 
 fn offer_in(listing: Listing) -> read Offer { listing.offer() else panic("only offers are paired") }
 
+// Whether the units fill the offer's parts as many times as they got the promised one. Where it
+// takes more units than that one, it's enough that they fill as many sets as they have room for.
+fn fills_parts(offer: Offer, promise: Promise) -> Bool {
+  units = promise.withheld
+  quantity = offer.deal.quantity
+  if units.size < quantity { return false }
+  sets = units.size / max(quantity, promise.offer.deal.quantity)
+  assignment.best_total(sets * quantity, units.size, (place, at) => {
+    if units[at].fits(offer, place % quantity) { 0 } else { none }
+  }) == 0
+}
+
 fn gaps_in(listing: Listing, promise: Promise, visit: Visit) -> List<Gap> {
   gaps = gaps_in_reach(listing, promise.given, visit)
   if not gaps.is_empty() { return gaps }
@@ -41,7 +54,8 @@ fn gaps_in(listing: Listing, promise: Promise, visit: Visit) -> List<Gap> {
   promised = total_with_only(promise.offer, promise.given)
   if total_with_only(offer, promise.withheld) <= promised { return [] }
   unlimited = Offer { ..offer, limit: none }
-  if total_with_only(unlimited, promise.withheld) <= promised { [:limit] } else { [:amount] }
+  if total_with_only(unlimited, promise.withheld) <= promised { return [:limit] }
+  if offer.has_parts() and not fills_parts(offer, promise) { [:parts] } else { [:amount] }
 }
 
 // Whether two twins say the same on this point.
@@ -50,6 +64,7 @@ fn agree_on(gap: Gap, a: Listing, b: Listing) -> Bool {
     :products => a.products == b.products
     :dates => a.starts == b.starts and a.ends == b.ends
     :card => Set.of(a.cards) == Set.of(b.cards)
+    :parts => a.standard_parts() == b.standard_parts()
     :limit => offer_in(a).limit == offer_in(b).limit
     :amount => true
   }

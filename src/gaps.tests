@@ -35,3 +35,11 @@ test "the rule for this product is closer than the rule for another" {
 test "a rule that belongs to another label isn't blamed" {
   expect verdict_on(["R1,all,5% off"]) == :unmatched
 }
+
+test "a rule has different parts if the units don't fill them" {
+  expect verdict_on([each("R1,A + B,2/$3", "R1,5 x A + A,6/$3")]) == :falls_short(0, :parts)
+  expect verdict_on(["R1,A + A;B,2/$3"]) == :honored(0)
+  expect verdict_on(["R1,A + A;B,2/$3,1"]) == :falls_short(0, :limit)
+  expect verdict_on([each("R1,A + A,2/$3.50", "R1,2 x A + A,3/$5")]) == :falls_short(0, :amount)
+  expect verdict_on(["R1,B + B;C,2/$3"]) == :falls_short(0, :products)
+}

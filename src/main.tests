@@ -478,3 +478,113 @@ test "a wording for fewer units than the parts take is refused" with scenarios {
     },
   )
 }
+
+test "a meal deal's rule leaves out a drink, and another has a limit" with scenarios {
+  products = """
+    sku,name,price,groups
+    SAND,Sandwich,4.00,main
+    CHIPS,Chips,1.50,snack
+    COLA,Cola,2.00,drink
+    JUICE,Juice,2.50,drink
+    PIZZA,Pizza,7.00,
+    BREAD,Garlic bread,2.00,
+    """
+  labels = ["L1,main + snack + drink,Meal deal $5", "L2,PIZZA + 2 x BREAD,meal deal $10"]
+  rules = ["R1,main + snack + drink except JUICE,3 for $5", "R2,PIZZA + 2 x BREAD,buy 3 save $1,1"]
+  stdout = """
+    Overcharge of $3.00: rule R1 leaves out JUICE
+      label     L1 (line 2) "Meal deal $5"
+      rule      R1 (line 2) "3 for $5"
+      basket    1 x SAND (Sandwich) + 1 x CHIPS (Chips) + 1 x JUICE (Juice), on 2027-01-08 with no card
+      shelf     $5.00 = $8.00 - $3.00 (L1)
+      checkout  $8.00
+
+    Overcharge of $1.00: rule R2 reaches its limit before label L2
+      label     L2 (line 3) "meal deal $10"
+      rule      R2 (line 3) "buy 3 save $1", limit 1
+      basket    2 x PIZZA (Pizza) + 4 x BREAD (Garlic bread), on 2027-01-08 with no card
+      shelf     $20.00 = $22.00 - $2.00 (L2)
+      checkout  $21.00 = $22.00 - $1.00 (R2)
+
+    Found 2 overcharges and 0 undercharges on 2027-01-08.
+
+    """
+  with_store(products, labels, rules, () => {
+    expect run_command("audit p l r --on 2027-01-08") == CommandResult { exit_code: 1, stdout }
+  })
+}
+
+test "a smoothie that's keyed as a snack is reported both ways" with scenarios {
+  products = """
+    sku,name,price
+    SAND,Sandwich,4.00
+    CHIPS,Chips,1.50
+    COLA,Cola,2.00
+    SMOOTHIE,Smoothie,3.00
+    """
+  labels = ["L1,SAND + CHIPS + COLA; SMOOTHIE,meal deal $5"]
+  rules = ["R1,SAND + CHIPS; SMOOTHIE + COLA,meal deal $5"]
+  stdout = """
+    Overcharge of $3.50: rule R1 has different parts from label L1
+      label     L1 (line 2) "meal deal $5"
+      rule      R1 (line 2) "meal deal $5"
+      basket    1 x SAND (Sandwich) + 1 x CHIPS (Chips) + 1 x SMOOTHIE (Smoothie), on 2027-01-08 with no card
+      shelf     $5.00 = $8.50 - $3.50 (L1)
+      checkout  $8.50
+
+    Undercharge of $4.00: label L1 has different parts from rule R1
+      label     L1 (line 2) "meal deal $5"
+      rule      R1 (line 2) "meal deal $5"
+      basket    1 x SAND (Sandwich) + 1 x COLA (Cola) + 1 x SMOOTHIE (Smoothie), on 2027-01-08 with no card
+      shelf     $9.00
+      checkout  $5.00 = $9.00 - $4.00 (R1)
+
+    Found 1 overcharge and 1 undercharge on 2027-01-08.
+
+    """
+  with_store(products, labels, rules, () => {
+    expect run_command("audit p l r --on 2027-01-08") == CommandResult { exit_code: 1, stdout }
+  })
+}
+
+test "a plain multi-buy at the checkout undercharges for a meal deal" with scenarios {
+  products = """
+    sku,name,price
+    SAND,Sandwich,4.00
+    COLA,Cola,2.00
+    """
+  labels = ["L1,SAND + COLA,meal deal $5"]
+  rules = ["R1,SAND; COLA,2 for $5"]
+  stdout = """
+    Undercharge of $3.00: label L1 has different parts from rule R1
+      label     L1 (line 2) "meal deal $5"
+      rule      R1 (line 2) "2 for $5"
+      basket    2 x SAND (Sandwich), on 2027-01-08 with no card
+      shelf     $8.00
+      checkout  $5.00 = $8.00 - $3.00 (R1)
+
+    Found 0 overcharges and 1 undercharge on 2027-01-08.
+
+    """
+  with_store(products, labels, rules, () => {
+    expect run_command("audit p l r --on 2027-01-08") == CommandResult { exit_code: 1, stdout }
+  })
+}
+
+test "deals that charge the same pass, however their parts are ordered" with scenarios {
+  products = """
+    sku,name,price,groups
+    PASTA,Pasta,1.50,
+    SAUCE,Sauce,3.00,
+    SOAP,Soap,3.00,Health + Beauty
+    """
+  labels = ["L1,PASTA + SAUCE,buy 1 get 1 free", "L2,Health + Beauty,$1 off"]
+  rules = ["R1,SAUCE + PASTA,2 for $1.50", "R2,SOAP,now $2"]
+  stdout = """
+    Found 0 overcharges and 0 undercharges on 2027-01-08.
+
+    """
+  with_store(products, labels, rules, () => {
+    expect run_command("audit p l r --on 2027-01-08") == CommandResult { exit_code: 0, stdout }
+  })
+}

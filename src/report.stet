@@ -68,6 +68,7 @@ fn headline(store: Store, audited: Audit, finding: Finding) -> Text {
         }
         :dates => "doesn't run on {visit.date}"
         :card => "needs the {store.book(dearer).listings[counterpart].cards.join(" or ")} card"
+        :parts => "has different parts from {names(store, cheaper, [offer])}"
         :limit => "reaches its limit before {names(store, cheaper, [offer])}"
         :amount => "takes off less than {names(store, cheaper, [offer])}"
       }

@@ -5,6 +5,7 @@
 // once more than a limit allows. Offers that stack or have limits can also disagree only in
 // combination, so they get a wider trial too.
 import ./books { Visit }
+import ./deals { Quantity }
 import ./pairing { Pairing }
 import ./pricing
 import ./receipts { Item, ListingId, Offer, ProductId }
@@ -28,15 +29,33 @@ pub fn Pair.on(self, side: Side) -> edit Item {
 // others that could matter.
 pub data Trial { pairs: List<Pair>, max_size: Int, is_narrowed: Bool = false }
 
-// Groups a side's offers by their terms and the positions of their products.
-fn Trial.offers_by_terms(self, side: Side) -> Map<(Offer, List<Size>), List<Offer>> {
+// One of an offer's parts, with the positions of its products in a trial.
+type Part = (Quantity, List<Size>)
+
+// Returns the offer's parts among the products at these positions.
+fn Trial.parts_of(self, side: Side, offer: Offer, positions: [Size]) -> List<Part> {
+  List.filled_by(offer.parts.size, part => {
+    (offer.parts[part], positions.filter(at => @pairs[at].on(side).parts.has((offer.id, part))))
+  })
+}
+
+// Returns the positions of the products that each of a side's offers covers.
+fn Trial.positions_by_offer(self, side: Side) -> Map<Offer, List<Size>> {
   var positions = Map<Offer, List<Size>>()
   for at, pair in @pairs {
     for offer in pair.on(side).offers { positions.get_or_insert(offer, []).push(at) }
   }
 
-  positions.keys()
-    .group_by(offer => (Offer { ..offer, id: 0, excluded: [] }, copy positions[offer]))
+  positions
+}
+
+// Groups a side's offers by their terms, the positions of their products, and their parts.
+fn Trial.offers_by_terms(self, side: Side) -> Map<(Offer, List<Size>, List<Part>), List<Offer>> {
+  positions = @positions_by_offer(side)
+  positions.keys().group_by(offer => {
+    parts = offer.deal.in_standard_order(@parts_of(side, offer, positions[offer]))
+    (Offer { ..offer, id: 0, excluded: [], parts: [] }, copy positions[offer], parts)
+  })
 }
 
 // Whether the sides have the very same prices and offers, so that there's no basket worth trying.

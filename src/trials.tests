@@ -91,3 +91,17 @@ test "sides mirror each other only if all their terms are the same" {
   )
   expect not mirrors([changed, "R2,B;A,2 for 1"])
 }
+
+test "parts mirror each other in any order, unless the last one is reduced" {
+  (label, rule, is_same) = each(
+    ("A;B + 2 x D,meal deal $5", "2 x D + B;A,3 for $5", true),
+    ("A + B + D,buy 2 get 1 free", "B + A + D,buy 2 get 1 free", true),
+    ("A + D,bogo", "D + A,bogo", false),
+    ("A + D,bogo", "A + D,2 for 1", false),
+    ("A + 2 x D,meal deal $5", "2 x A + D,meal deal $5", false),
+    ("A + B;D,meal deal $3", "A;B + D,meal deal $3", false),
+    ("A + D,meal deal $3", "A;D,2 for $3", false),
+  )
+  plan = plan_of(store_of(["L1,{label}"], ["R1,{rule}"]))
+  expect plan.all((trial, _) => trial.is_mirrored()) == is_same
+}
