@@ -49,6 +49,8 @@ pub fn Listing.standard_parts(self) -> List<(Quantity, List<ProductId>)> {
   )
 }
 
+pub fn Listing.has_parts(self) -> Bool { not @parts.is_empty() }
+
 spec fn is_due(listing: Listing, product: ProductId, visit: Visit) -> Bool {
   if listing.starts is some(first_day) and visit.date < first_day { return false }
   if listing.ends is some(last_day) and last_day < visit.date { return false }

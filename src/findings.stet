@@ -127,7 +127,21 @@ fn explains(cause: Cause, offer: ListingId, product: ProductId, dearer: books.Bo
   }
 }
 
+// Whether the cause says nothing about other baskets of the same products. A deal with parts needs
+// its sound products to show that another is left out, or is in the wrong part.
+fn Inquiry.is_about_one_set(self, cheaper: Side, cause: Cause) -> Bool {
+  own = @store.book(cheaper).listings
+  match cause {
+    :falls_short(offer, counterpart, gap) => gap != :products
+      and (own[offer].has_parts() or @store.book(cheaper.other()).listings[counterpart].has_parts())
+    :not_combined(offers, _) => offers.last() is some(offer) and own[offer].has_parts()
+    :unmatched(_) | :regular_price(_, _, _) => false
+  }
+}
+
 fn Inquiry.withdraw(edit self, cheaper: Side, cause: Cause) {
+  if @is_about_one_set(cheaper, cause) { return }
+
   dearer = @store.book(cheaper.other())
   for edit pair in @pairs {
     product = pair.shelf.product
@@ -135,9 +149,17 @@ fn Inquiry.withdraw(edit self, cheaper: Side, cause: Cause) {
   }
 }
 
+// An offer that doesn't combine is reported once, and not for each stack that it tops.
+fn is_repeat(known: Cause, cause: Cause) -> Bool {
+  match (known, cause) {
+    (:not_combined(a, _), :not_combined(b, _)) => a.last() == b.last()
+    else => known == cause
+  }
+}
+
 // A new finding's basket is rung up from the books, just as `price` would do it.
 fn Inquiry.record(edit self, cheaper: Side, cause: Cause, products: [ProductId], visit: Visit) {
-  if @findings.any(known => known.cheaper == cheaper and known.cause == cause) { return }
+  if @findings.any(known => known.cheaper == cheaper and is_repeat(known.cause, cause)) { return }
 
   sample = @store.compare(products, visit)
   @findings.push(Finding {
@@ -172,12 +194,18 @@ fn Inquiry.explain(edit self, lead: Lead, units: [Pair], total: Money) {
   }
 
   // Each round withdraws an offer from a unit of the basket, so this ends.
+  var left =
+    List.filled_by(cheap.size, unit => @unblamed(lead.cheaper, lead.basket[unit], cheap[unit]))
+  dearer = @store.book(lead.cheaper.other())
   loop {
-    receipt = pricing.cheapest(
-      List.filled_by(cheap.size, unit => @unblamed(lead.cheaper, lead.basket[unit], cheap[unit]))
-    )
+    receipt = pricing.cheapest(left)
     if receipt.total() >= dear_total { return }
     cause = @blame(lead.cheaper, lead.visit, lead.shown, receipt, dear) else return
+    for edit item in left {
+      product = item.product
+      item.offers.retain(offer => not explains(cause, offer.id, product, dearer))
+    }
+
     @withdraw(lead.cheaper, cause)
     @record(lead.cheaper, cause, products, lead.visit)
   }

@@ -74,3 +74,23 @@ test "a lower price that shifts a saving away from a stacked offer is the cause"
   expect overcharges(sound, [sound[0], sound[1], "R3,B,$1.85"])
     == [(:regular_price(1, catalog_tag, Tag { price: 1.85, listing: 2 }), [1, 3])]
 }
+
+test "one fault in a deal with parts doesn't hide another that has its own basket" {
+  label = "L1,A + B;C;D,meal deal $3"
+  expect overcharges([label], ["R1,A;C + B,meal deal $3.50"]) == [
+    (:falls_short(0, 0, :amount), [0, 1]),
+    (:falls_short(0, 0, :parts), [0, 2]),
+    (:falls_short(0, 0, :products), [0, 3]),
+  ]
+  expect overcharges([label], ["R1,A + B;C,meal deal $3,,,,member"])
+    == [(:falls_short(0, 0, :card), [0, 1]), (:falls_short(0, 0, :products), [0, 3])]
+  expect overcharges(["L1,A;B,2 for $3"], ["R1,A + B,meal deal $3,1"])
+    == [(:falls_short(0, 0, :parts), [0, 0]), (:falls_short(0, 0, :limit), [0, 0, 1, 1])]
+}
+
+test "a deal with parts that doesn't stack is reported once, and hides no other fault" {
+  sales = ["X1,B,10% off", "X2,C,20% off"]
+  labels = [sales[0], sales[1], "L1,A + B;C;D,buy 2 save $1,,2"]
+  expect overcharges(labels, [sales[0], sales[1], "R1,A + B;C,buy 2 save $1"])
+    == [(:not_combined([0, 2], [0, 2]), [0, 1]), (:falls_short(2, 2, :products), [0, 3])]
+}
