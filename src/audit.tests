@@ -601,3 +601,14 @@ test "wherever the one product that shows a fault is, it's found or the report s
 test "a deal with parts that agrees with its own label isn't blamed for another" {
   expect causes(["L1,A;D,2 for $3", "X,A + D,2 for $3"], ["X,D + A,2 for $3"]) == [:unmatched(0)]
 }
+
+test "a deal with parts that's worded differently is still paired once it has ended" {
+  expect causes(["L1,A + D,bogo"], ["R1,D + A,meal deal $2,,,,,,2027-01-02"])
+    == [:falls_short(0, 0, :dates)]
+}
+
+test "a rule that's keyed at another meal deal's price is blamed for its own label" {
+  other = "X,B + D,meal deal $4"
+  expect causes(["L1,A + D,meal deal $3", other], ["R1,A + D,meal deal $4", other])
+    == [:falls_short(0, 0, :amount)]
+}

@@ -6,7 +6,7 @@ import ./receipts { ListingId, ProductId }
 import ./stores { Side, Store }
 
 // A label and a rule are twins if they share a product and a day, and save as much on each unit at
-// one of its regular prices.
+// one of its regular prices. If either has parts, they have to save as much on a full set.
 pub type Pairing {
   twins: Map<(Side, ListingId), Set<ListingId>>,
   overlaps: Map<(ListingId, ListingId), Int>,  // the products that a similar label and rule share
@@ -28,6 +28,7 @@ fn save_alike(a: Deal, b: Deal, price: Price) -> Bool {
 fn are_twins(label: Listing, rule: Listing, prices: [Price]) -> Bool {
   label.offer() is some(a)
     and rule.offer() is some(b)
+    and not (a.has_parts() or b.has_parts())
     and share_a_day(label, rule)
     and prices.any(price => save_alike(a.deal, b.deal, price))
 }
@@ -53,26 +54,62 @@ fn regular_prices(store: Store, product: ProductId) -> List<Price> {
   prices
 }
 
+// Returns the prices of the dearest set that the listing's parts make from the other's products, or
+// none if some part has none of those. A listing without parts has an empty set.
+fn dearest_shared_set(listing: Listing, other: Listing, prices: [Price]) -> List<Price>? {
+  var set = List<Price>()
+  for part, count in (try listing.offer()).parts {
+    shared = listing.parts[part].intersection(other.products)
+    set.grow_by(count, try shared.map(product => prices[product]).max())
+  }
+
+  set
+}
+
+// Whether a similar label and rule, one of which has parts, save as much. Sharing a product isn't
+// enough, since a store's meal deals often have the same drinks.
+fn are_twin_sets(label: Listing, rule: Listing, prices: [Price]) -> Bool {
+  (some(a), some(b)) = (label.offer(), rule.offer()) else return false
+  on_shelf = dearest_shared_set(label, rule, prices) else return false
+  at_checkout = dearest_shared_set(rule, label, prices) else return false
+  by_a = a.deal.saving(if a.has_parts() { on_shelf } else { at_checkout })
+  by_b = b.deal.saving(if b.has_parts() { at_checkout } else { on_shelf })
+  a.deal == b.deal or (by_a > 0 and by_a == by_b)
+}
+
+fn Pairing.add(edit self, label: ListingId, rule: ListingId) {
+  @twins.get_or_insert((:shelf, label), Set()).add(rule)
+  @twins.get_or_insert((:checkout, rule), Set()).add(label)
+}
+
 pub fn Pairing.new(store: Store) -> Pairing {
-  var twins = Map<(Side, ListingId), Set<ListingId>>()
-  var overlaps = Map<(ListingId, ListingId), Int>()
+  var pairing = Pairing { twins: Map(), overlaps: Map() }, tagged = List<Price>()
   for id in 0..store.catalog.products.size {
     prices = regular_prices(store, id)
+    tagged.push(prices[prices.size - 1])
     for label in store.shelf.covering(id) {
       for rule in store.checkout.covering(id) {
         if are_similar(store.shelf.listings[label], store.checkout.listings[rule]) {
-          overlaps.increment((label, rule))
+          pairing.overlaps.increment((label, rule))
         }
 
         if are_twins(store.shelf.listings[label], store.checkout.listings[rule], prices) {
-          twins.get_or_insert((:shelf, label), Set()).add(rule)
-          twins.get_or_insert((:checkout, rule), Set()).add(label)
+          pairing.add(label, rule)
         }
       }
     }
   }
 
-  Pairing { twins, overlaps }
+  for (label, rule) in pairing.overlaps.keys() {
+    a = store.shelf.listings[label]
+    b = store.checkout.listings[rule]
+    if not (a.has_parts() or b.has_parts()) { continue }
+    if are_twin_sets(a, b, store.shelf.catalog_prices) or are_twin_sets(a, b, tagged) {
+      pairing.add(label, rule)
+    }
+  }
+
+  pairing
 }
 
 // Whether this listing of `side` is a twin of that one on the other side.

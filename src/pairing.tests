@@ -35,3 +35,21 @@ test "a rule is part of a label if it's for as many units, on some of its produc
   expect [0, 1, 2, 3].filter(id => Pairing(store).is_part(store, :checkout, id, 0)) == [0, 1]
   expect [0, 1, 2, 3].filter(id => Pairing(store).is_part(store, :shelf, 0, id)) == [1]
 }
+
+test "deals with parts are twins if they share a full set, and their terms or savings on it" {
+  (rule, is_twin) = each(
+    ("D + A,2 for $2", true),
+    ("A;D,buy 2 save $3", true),
+    ("A + C;D,bogo", true),
+    ("D + A,bogo", true),
+    ("D + A,2 for $3", false),
+    ("B + D,bogo", false),
+    ("A,half price", false),
+  )
+  expect Pairing(store_of(["L1,A + D,bogo"], ["R1,{rule}"])).has(:shelf, 0, 0) == is_twin
+}
+
+test "deals with parts that save as much at a tag's price are twins" {
+  expect Pairing(store_of(["L1,A + D,bogo", "T,A,$2.50"], ["R1,A + D,2 for $2.50"]))
+    .has(:shelf, 0, 0)
+}
