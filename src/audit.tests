@@ -612,3 +612,25 @@ test "a rule that's keyed at another meal deal's price is blamed for its own lab
   expect causes(["L1,A + D,meal deal $3", other], ["R1,A + D,meal deal $4", other])
     == [:falls_short(0, 0, :amount)]
 }
+
+test "a limit on sets is found up to 100 units, or as far as --max-items" {
+  (limit, max_items, sizes) =
+    each<(Int, Int?, List<Size>)>((49, none, [100]), (50, none, []), (50, 102, [102]), (5, 11, []))
+  store = store_of(["L1,A + D,meal deal $4"], ["R1,A + D,meal deal $4,{limit}"])
+  audit = audit_of(store, max_items: max_items)
+  expect audit.findings.map(finding => finding.sample.basket.size) == sizes
+  expect audit.findings.all(finding => finding.cause == :falls_short(0, 0, :limit))
+  expect audit.partly_tried.has((:checkout, 0))
+}
+
+test "a better price with a limit on sets is an overcharge in the end" {
+  expect causes(["L1,A + D,meal deal $4.50"], ["R1,A + D,meal deal $3,1"])
+    == [:falls_short(0, 0, :limit), :falls_short(0, 0, :amount)]
+}
+
+test "a product that's left out is found even if the dearest is on sale" {
+  sale = "X,D,now $1"
+  store = store_of(["L1,A;D + B;C,meal deal $3.50", sale], ["R1,A;D + B,meal deal $3.50", sale])
+  audit = run(store, Period { first: january(1), last: january(1) }, Effort { max_baskets: 1 })
+  expect audit.findings.map(finding => finding.sample.basket) == [[0, 2]]
+}

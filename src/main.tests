@@ -588,3 +588,28 @@ test "deals that charge the same pass, however their parts are ordered" with sce
     expect run_command("audit p l r --on 2027-01-08") == CommandResult { exit_code: 0, stdout }
   })
 }
+
+test "a cheap water that the rule leaves out is found among many prices" with scenarios {
+  mains = List.filled_by(12, at => "M{(at + 1).zero_pad(2)},,{Money.units(210 + 10 * at)},main")
+  snacks = List.filled_by(12, at => "S{(at + 1).zero_pad(2)},,{Money.units(60 + 5 * at)},snack")
+  drinks = List.filled_by(11, at => "D{(at + 1).zero_pad(2)},,{Money.units(110 + 10 * at)},drink")
+  products = "sku,name,price,groups\n{(mains + snacks + ["WATER,,0.70,drink"] + drinks).join("\n")}"
+  labels = ["L1,main + snack + drink,meal deal $5"]
+  rules = ["R1,main + snack + drink except WATER,3 for $5"]
+  stdout = """
+    Overcharge of $0.05: rule R1 leaves out WATER
+      label     L1 (line 2) "meal deal $5"
+      rule      R1 (line 2) "3 for $5"
+      basket    1 x M12 + 1 x S12 + 1 x WATER, on 2027-01-08 with no card
+      shelf     $5.00 = $5.05 - $0.05 (L1)
+      checkout  $5.05
+
+    Found 1 overcharge and 0 undercharges on 2027-01-08.
+    Only some baskets were tried for label L1.
+    Only some baskets were tried for rule R1.
+
+    """
+  with_store(products, labels, rules, () => {
+    expect run_command("audit p l r --on 2027-01-08") == CommandResult { exit_code: 1, stdout }
+  })
+}

@@ -5,7 +5,7 @@
 // once more than a limit allows. Offers that stack or have limits can also disagree only in
 // combination, so they get a wider trial too.
 import ./books { Visit }
-import ./deals { Quantity }
+import ./deals { Price, Quantity }
 import ./pairing { Pairing }
 import ./pricing
 import ./receipts { Item, ListingId, Offer, ProductId }
@@ -171,6 +171,17 @@ fn wider_trial(side: Side, offer: Offer, coverage: Coverage) -> Trial {
   Trial { ..trial_of(involved, pairs.keys().sorted_by(pair => pair.shelf.product)), is_narrowed }
 }
 
+// Returns the other side's deals with parts that have no products but this deal's. Its trial is
+// where they're compared with it, even if their own trials are mirrored.
+fn deals_within(side: Side, offer: Offer, coverage: Coverage) -> List<(Side, Offer)> {
+  if not offer.has_parts() { return [] }
+  offers_on(coverage[(side, offer)]).filter(((other_side, other)) => {
+    other_side != side
+      and other.has_parts()
+      and coverage[(other_side, other)].all(pair => pair.on(side).offers.has(offer))
+  })
+}
+
 // Plans a trial of each product alone, and then those of each multi-buy or limited offer.
 pub fn plan(store: Store, pairing: Pairing, visit: Visit) -> Plan {
   pairs = List.filled_by(store.catalog.products.size, product => Pair(store, product, visit))
@@ -188,8 +199,13 @@ pub fn plan(store: Store, pairing: Pairing, visit: Visit) -> Plan {
   var trials: Plan = Map()
   for pair in take pairs { trials[Trial { pairs: [pair], max_size: 1 }] = [] }
   for (side, offer), own in coverage {
-    for trial in [trial_of([(side, offer)], own), wider_trial(side, offer, coverage)] {
+    own_trial = trial_of([(side, offer)], own)
+    for trial in [own_trial, wider_trial(side, offer, coverage)] {
       trials.get_or_insert(trial, []).push_unique((side, offer.id))
+    }
+
+    for (other_side, other) in deals_within(side, offer, coverage) {
+      trials[own_trial].push_unique((other_side, other.id))
     }
   }
 
@@ -229,12 +245,82 @@ fn Effort.largest_sample(self, pair: Pair) -> Int {
   min(trial_of(offers, [pair]).max_size, allowed)
 }
 
-// Visits each product by itself, and with one unit of the next, which shows whether they mix and
-// match. A product's baskets stop at its largest sample, or at the first that can't be priced.
-// Returns whether each product by itself got to the trial's full size.
+// Returns a full set for each product of each part, with the dearest products in its other places.
+fn sets_of(parts: [Part], price_of: fn(Size) -> Price) -> List<List<Size>> {
+  var dearest = List<Size>()
+  for (count, products) in parts {
+    dearest.grow_by(count, products.max_by(at => price_of(at)) else return [])
+  }
+
+  var sets = List<List<Size>>(), place = 0
+  for (count, products) in parts {
+    for product in products {
+      var set = copy dearest
+      set[place] = product
+      sets.push(set.sorted())
+    }
+
+    place += count
+  }
+
+  sets
+}
+
+// Returns such sets for each deal with parts that takes at most `max_size` units. A sale may leave
+// the dearest product too cheap for the deal to save anything, so the dearest after sales is tried
+// as well.
+fn Trial.sample_sets(self, max_size: Int) -> List<List<Size>> {
+  var sets = Set<List<Size>>()
+  for side in Side.all {
+    if @pairs.all(pair => pair.on(side).parts.is_empty()) { continue }
+    on_sale = @pairs.map(pair => pricing.alone(pair.on(side)).price)
+    for offer, positions in @positions_by_offer(side) {
+      if not offer.has_parts() or offer.deal.quantity > max_size { continue }
+      parts = @parts_of(side, offer, positions)
+      sets.extend(sets_of(parts, at => @pairs[at].on(side).regular))
+      sets.extend(sets_of(parts, at => on_sale[at]))
+    }
+  }
+
+  sets.keys()
+}
+
+// Returns how many times to repeat the set: once, and to one use past each limit on its products.
+fn Trial.repeats_of(self, set: [Size]) -> List<Int> {
+  units = set.map(at => @pairs[at])
+  var repeats: List<Int> = [1]
+  for (side, offer) in offers_on(units) {
+    limit = offer.limit else continue
+    covered = units.count(pair => pair.on(side).offers.has(offer))
+    repeats.push_unique(((limit + 1) * offer.deal.quantity).ceil_div(covered))
+  }
+
+  repeats
+}
+
+fn repeated(set: [Size], times: Int) -> List<Size> { set.flat_map(at => List.filled(times, at)) }
+
+// Returns the samples that are made of full sets, by their size.
+fn Trial.set_samples(self, effort: Effort) -> Map<Int, List<List<Size>>> {
+  largest = min(@max_size, effort.max_items else max_bulk_items)
+  var samples = List<List<Size>>()
+  for set in @sample_sets(largest) {
+    for times in @repeats_of(set) {
+      if times <= largest / set.size { samples.push(repeated(set, times)) }
+    }
+  }
+
+  samples.group_by(basket => Int(basket.size))
+}
+
+// Visits each product by itself, with one unit of the next, which shows whether they mix and match,
+// and in the full sets of deals with parts. A product's baskets stop at its largest sample, or at
+// the first that can't be priced. Returns whether each product by itself got to the trial's full
+// size.
 fn Trial.each_sample(self, smallest: Size, effort: Effort, try_basket: fn([Size]) -> Bool) -> Bool {
   var alone = @pairs.map(pair => min(effort.largest_sample(pair), @max_size))
-  largest = alone.max() else panic("a trial has a product")
+  sets = @set_samples(effort)
+  largest = (alone + sets.keys()).max() else panic("a trial has a product")
   var with_next = copy alone
   for size in smallest..=largest {
     for kind in 0..@pairs.size {
@@ -246,6 +332,8 @@ fn Trial.each_sample(self, smallest: Size, effort: Effort, try_basket: fn([Size]
         with_next[kind] = 0
       }
     }
+
+    for basket in sets.get(size) else continue { _ = try_basket(basket) }
   }
 
   alone.all(size => size == @max_size)
@@ -288,13 +376,16 @@ pub fn Trial.has_limit(self) -> Bool {
   offers_on(@pairs).any(((_, offer)) => offer.limit is not none)
 }
 
-// Visits the baskets of a single product that are larger than the trial's own, up to the first that
-// can't be priced. Returns whether all were.
+// Visits the baskets of a single product, or of one repeated set, that are larger than the trial's
+// own, up to the first that can't be priced. Returns whether all were.
 pub fn Trial.each_larger_basket(self, effort: Effort, try_basket: fn([Size]) -> Bool) -> Bool {
+  sets = List.filled_by(@pairs.size, kind => List.filled(1, Size(kind)))
+    + @sample_sets(effort.max_mixed_items())
   var stopped = Set<Size>()
   for size in @max_size + 1..=effort.max_mixed_items() {
-    for kind in 0..@pairs.size {
-      if not stopped.has(kind) and not try_basket(List.filled(size, kind)) { stopped.add(kind) }
+    for at, set in sets {
+      if stopped.has(at) or size % set.size != 0 { continue }
+      if not try_basket(repeated(set, size / set.size)) { stopped.add(at) }
     }
   }
 

@@ -105,3 +105,24 @@ test "parts mirror each other in any order, unless the last one is reduced" {
   plan = plan_of(store_of(["L1,{label}"], ["R1,{rule}"]))
   expect plan.all((trial, _) => trial.is_mirrored()) == is_same
 }
+
+// Returns the samples of L1's trial that are made of sets, as SKUs. A sale on C and a tag on
+// B make each product a kind of its own.
+fn set_samples_of(label: Str, effort: Effort = Effort {}) -> Text {
+  trial = plan_of(store_of([label, "T,B,$2.50", "S,C,$0.10 off"], [])).keys()[4]
+  trial.set_samples(effort)
+    .values()
+    .flat_map(baskets => baskets.map(basket => basket.map(at => "ABCD"[at..at + 1]).join("")))
+    .join(" ")
+}
+
+test "each product of each part is sampled with the dearest in the other places" {
+  expect set_samples_of("L1,A;B + 2 x C;D,meal deal $5") == "ADD BDD BCD"
+}
+
+test "a sampled set is repeated to one use past a limit, as far as the effort allows" {
+  label = "L1,A;B + C;D,meal deal $3,2"
+  expect set_samples_of(label) == "AD BD BC AAADDD BBBDDD BBBCCC"
+  expect set_samples_of(label, Effort { max_items: 5 }) == "AD BD BC"
+  expect set_samples_of(label, Effort { max_items: 1 }) == ""
+}
