@@ -634,3 +634,10 @@ test "a product that's left out is found even if the dearest is on sale" {
   audit = run(store, Period { first: january(1), last: january(1) }, Effort { max_baskets: 1 })
   expect audit.findings.map(finding => finding.sample.basket) == [[0, 2]]
 }
+
+test "a deal with parts that stacks on a sale is tried to its full size" {
+  sale = "X,all,10% off"
+  store = store_of([sale, "L1,A + D,meal deal $4,,2"], [sale, "R1,A + D,meal deal $4,49,2"])
+  expect audit_of(store).findings.map(finding => (finding.cause, finding.sample.basket.size))
+    == [(:falls_short(1, 1, :limit), 100)]
+}

@@ -12,6 +12,10 @@ const default_max_work = 20_000_000
 // How long to search every mix, for a basket that has a shortcut. See `cheapest`.
 const max_work_before_shortcut = 200_000
 
+// An audit repeats hundreds of sets past their limit, so larger baskets of them go straight to the
+// shortcut.
+const max_set_items_before_shortcut = 8
+
 pub data TooManyChoices {}
 
 fn spend(edit work_left: Int, work: Int) {
@@ -312,11 +316,15 @@ fn search(
 pub fn cheapest(items: [Item], max_work: Int = default_max_work) -> Receipt {
   claim if succeeds { result.is_for(items) and result.misses_no_offer() }
 
+  offers = usable_offers(items)
+  if items.size > max_set_items_before_shortcut and offers.any(offer => offer.has_parts()) {
+    return search(with_sure_sales(items, offers), offers, max_work, proof_only(items))
+  }
+
   // An audit allows little work because it prices so many mixes, so those only get one search.
   can_search_twice =
     max_work > max_work_before_shortcut or items.all(item => item.product == items[0].product)
 
-  offers = usable_offers(items)
   if not can_search_twice or not items.any(item => is_sure_of_sales(item, items, offers)) {
     return search(Receipt(items), offers, max_work, proof_only(items))
   }
