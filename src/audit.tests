@@ -279,7 +279,7 @@ fn blames_only_faults(audit: Audit, rows: DrawnStore) -> Bool {
 
 test "each of several faults is reported, and every finding names one" (seed: u64) {
   var rng = random.new(seed)
-  rows = drawn.faulty_store(edit rng, rng.below(6))
+  rows = drawn.faulty_store(edit rng, rng.below(6), has_parts: each(false, true))
   store = rows.write(edit rng).load()
   audit = audit_of(store, max_items: 4)
   expect blames_only_faults(audit, rows)
@@ -305,7 +305,7 @@ test "at the default size, a basket that differs is reported or its offer is nam
   set_time_limit(120s)
 
   var rng = random.new(seed)
-  rows = drawn.faulty_store(edit rng, 1)
+  rows = drawn.faulty_store(edit rng, 1, has_parts: each(false, true))
   store = rows.write(edit rng).load()
   audit = run(store, Period { first: january(2), last: january(2) }, Effort { max_work: 5000 })
   expect blames_only_faults(audit, rows)

@@ -124,10 +124,55 @@ fn DrawnStore.slip(edit self, edit rng: Rng, id: ListingId) {
   }
 }
 
-pub fn faulty_store(edit rng: Rng, slips: Size) -> DrawnStore {
+// Gives the offer up to four parts, and a reward that can be worded with them.
+pub fn with_parts(edit rng: Rng, offer: Offer) -> Offer {
+  var parts = List<Quantity>.filled(rng.between(2, min(offer.deal.quantity, 4)), 1)
+  for _ in parts.size..offer.deal.quantity { parts[rng.below(parts.size)] += 1 }
+  reward: Reward = match offer.deal.reward {
+    :percent_off(percent, cheapest) if cheapest < offer.deal.quantity => if rng.chance(0.3) {
+      :percent_off(100, cheapest)
+    } else {
+      :percent_off_last(percent, parts[parts.size - 1])
+    }
+    else => offer.deal.reward
+  }
+
+  Offer { ..offer, deal: Deal { ..offer.deal, reward }, parts }
+}
+
+// Most often, divides a multi-buy's products among parts, which may overlap.
+fn Row.divide(edit self, seed: Int) {
+  var rng = random.new(u64(seed))
+  :offer(offer) = copy @terms else return
+  if offer.deal.quantity == 1 or rng.chance(0.2) { return }
+
+  divided = with_parts(edit rng, offer)
+  @terms = :offer(divided)
+  var parts = divided.parts.map(_ => List.filled(1, pick(edit rng, @products)))
+  for product in @products {
+    if not parts.any(part => part.has(product)) or rng.chance(0.2) {
+      parts[rng.below(parts.size)].push_unique(product)
+    }
+  }
+
+  @parts = parts.map(part => part.sorted())
+}
+
+// Divides each label and its rule alike, apart from up to `slips` rules.
+fn DrawnStore.divide(edit self, edit rng: Rng, slips: Size) {
+  slipped = List.filled_by(slips, _ => rng.below(@labels.size))
+  for id in 0..@labels.size {
+    seed = rng.below(1_000_000)
+    @labels[id].divide(seed)
+    @rules[id].divide(if slipped.has(id) { seed + 1 } else { seed })
+  }
+}
+
+pub fn faulty_store(edit rng: Rng, slips: Size, has_parts: Bool = false) -> DrawnStore {
   var rows = sound_store(edit rng)
   for _ in 0..slips { rows.slip(edit rng, rng.below(rows.labels.size)) }
   rows.drop_exclusions_of_tags()
+  if has_parts { rows.divide(edit rng, rng.between(0, slips)) }
   rows
 }
 
@@ -140,7 +185,8 @@ fn amount_words(edit rng: Rng, amount: Price) -> Text {
 }
 
 // Returns one of the ways that README.md gives to word the deal.
-fn wording_of(edit rng: Rng, deal: Deal) -> Text {
+fn wording_of(edit rng: Rng, offer: Offer) -> Text {
+  deal = offer.deal
   count = deal.quantity
   var wordings = List<Text>()
   match deal.reward {
@@ -148,6 +194,7 @@ fn wording_of(edit rng: Rng, deal: Deal) -> Text {
       amount = amount_words(edit rng, price)
       wordings = ["{count} for {amount}", "{count}/{amount}"]
       if count == 1 { wordings.extend(["Now {amount}", "sale {amount}"]) }
+      if offer.has_parts() { wordings.push("Meal deal {amount}") }
     }
     :save(price) => {
       amount = amount_words(edit rng, price)
@@ -159,16 +206,14 @@ fn wording_of(edit rng: Rng, deal: Deal) -> Text {
       if count == 1 { wordings.extend(["{percent}% off", "save {percent}%"]) }
       if count == 1 and percent == 50 { wordings.push("half price") }
     }
-    :percent_off(percent, reduced) => {
+    :percent_off(_, reduced) if offer.has_parts() => wordings = ["{count} for {count - reduced}"]
+    :percent_off(percent, reduced) | :percent_off_last(percent, reduced) => {
       bought = count - reduced
       wordings = ["buy {bought} get {reduced} {percent}% off"]
-      if percent == 100 {
-        wordings.extend(["{count} for {bought}", "buy {bought} get {reduced} free"])
-      }
-
+      if percent == 100 and not offer.has_parts() { wordings.push("{count} for {bought}") }
+      if percent == 100 { wordings.push("buy {bought} get {reduced} free") }
       if percent == 100 and count == 2 { wordings.push("BOGO") }
     }
-    :percent_off_last(_, _) => panic("no drawn deal has parts")
   }
 
   pick(edit rng, wordings)
@@ -180,6 +225,18 @@ fn products_cell(edit rng: Rng, products: [ProductId], product_count: Size) -> T
   others =
     List.filled_by(product_count, product => product).filter(other => not products.has(other))
   if others.is_empty() { "all" } else { "all except {others.map(other => "p{other}").join(";")}" }
+}
+
+// Writes the parts in any order, except that one which is reduced stays last.
+fn parts_cell(edit rng: Rng, row: Row, offer: Offer, product_count: Size) -> Text {
+  var parts = List.filled_by(row.parts.size, part => {
+    count = if offer.parts[part] > 1 or rng.chance(0.2) { "{offer.parts[part]} x " } else { "" }
+    count + products_cell(edit rng, row.parts[part], product_count)
+  })
+
+  movable = if offer.deal.reward is :percent_off_last(_, _) { parts.size - 1 } else { parts.size }
+  rng.shuffle(edit parts[..movable])
+  parts.join(" + ")
 }
 
 fn loyalty_cell(edit rng: Rng, names: [Text]) -> Text {
@@ -194,14 +251,18 @@ fn sheet_of(edit rng: Rng, rows: [Row], product_count: Size) -> Text {
     terms = match row.terms {
       :regular_price(price) => "{amount_words(edit rng, price)},,,"
       :offer(offer) => [
-        wording_of(edit rng, offer.deal),
+        wording_of(edit rng, offer),
         offer.limit.map(limit => "{limit}") else "",
         "{offer.layer}",
         offer.excluded.map(other => "x{other}").join(";"),
       ].join(",")
     }
 
-    products = products_cell(edit rng, row.products, product_count)
+    products = match row.terms {
+      :offer(offer) if offer.has_parts() => parts_cell(edit rng, row, offer, product_count)
+      else => products_cell(edit rng, row.products, product_count)
+    }
+
     text.add("X{id},{products},{dates.join(",")},{loyalty_cell(edit rng, row.cards)},{terms}\n")
   }
 

@@ -339,7 +339,7 @@ fn check_finding(rows: DrawnStore, finding: Str) -> Money {
 
 test "each printed basket comes to its two printed totals" (seed: u64) with scenarios {
   var rng = random.new(seed)
-  rows = drawn.faulty_store(edit rng, 5)
+  rows = drawn.faulty_store(edit rng, 5, has_parts: each(false, true))
   written = rows.write(edit rng)
   files = [("p", written.products.bytes), ("l", written.labels.bytes), ("r", written.rules.bytes)]
   scenarios.run(main, autostart: false, files: files, () => {
@@ -377,9 +377,10 @@ test "however an audit is limited, it only exits with 0 if the shelves are right
   set_time_limit(120s)
 
   var rng = random.new(seed)
+  has_parts = each(false, true)
   with_sample(() => {
     for _ in 0..10 {
-      rows = drawn.faulty_store(edit rng, 2)
+      rows = drawn.faulty_store(edit rng, 2, has_parts)
       written = rows.write(edit rng)
       write_file("p", written.products)
       write_file("l", written.labels)

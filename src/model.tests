@@ -157,6 +157,7 @@ pub data Shopper { day: Int, card: Text? = none }
 // A label or a rule. An offer's id is the position of its row.
 pub data Row {
   products: List<ProductId>,
+  parts: List<List<ProductId>> = [],
   terms: Terms,
   starts: Int? = none,
   ends: Int? = none,
@@ -172,16 +173,21 @@ pub fn Row.applies(self, product: ProductId, shopper: Shopper) -> Bool {
 // Returns what the basket costs in cents, given the catalog's prices and one file's rows.
 pub fn total(prices: [Price], rows: [Row], basket: [ProductId], shopper: Shopper) -> Int {
   units = basket.map(product => {
-    var tags = List<Price>(), offered = List<ListingId>()
+    var tags = List<Price>(), offered = List<ListingId>(), parts = List<(ListingId, Size)>()
     for row in rows {
       if not row.applies(product, shopper) { continue }
       match row.terms {
         :regular_price(price) => tags.push(price)
-        :offer(offer) => offered.push(offer.id)
+        :offer(offer) => {
+          offered.push(offer.id)
+          for part, products in row.parts {
+            if products.has(product) { parts.push((offer.id, part)) }
+          }
+        }
       }
     }
 
-    Unit { product, cents: (tags.min() else prices[product]).units, offered }
+    Unit { product, cents: (tags.min() else prices[product]).units, offered, parts }
   })
 
   offers = rows.filter_map(row => if row.terms is :offer(offer) { offer } else { none })

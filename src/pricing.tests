@@ -1,5 +1,6 @@
 import random
 import ./deals { Deal, Money, Quantity, Reward }
+import ./drawn
 import ./model { Unit }
 
 fn offer_of(id: ListingId, quantity: Quantity, reward: Reward) -> Offer {
@@ -175,22 +176,6 @@ test "any twelve units under a sale and a multi-buy on top get their lowest tota
     == model.lowest_stacked_total(units_of(items), sale, multibuy)
 }
 
-// Gives the offer up to four parts, and a reward that can be worded with them.
-fn with_parts(edit rng: random.Rng, offer: Offer) -> Offer {
-  var parts = List<Quantity>.filled(rng.between(2, min(offer.deal.quantity, 4)), 1)
-  for _ in parts.size..offer.deal.quantity { parts[rng.below(parts.size)] += 1 }
-  reward: Reward = match offer.deal.reward {
-    :percent_off(percent, cheapest) if cheapest < offer.deal.quantity => if rng.chance(0.3) {
-      :percent_off(100, cheapest)
-    } else {
-      :percent_off_last(percent, parts[parts.size - 1])
-    }
-    else => offer.deal.reward
-  }
-
-  Offer { ..offer, deal: Deal { ..offer.deal, reward }, parts }
-}
-
 // Puts the item in one part of each of its offers, and in each other part by this chance.
 fn in_parts(edit rng: random.Rng, take item: Item, overlap: F64) -> Item {
   for offer in copy item.offers {
@@ -208,7 +193,7 @@ test "with parts too, the search finds the same total as trying everything" (see
   var rng = random.new(seed)
   for _ in 0..10 {
     offers = random_offers(edit rng).map(offer => if offer.deal.quantity > 1 and rng.chance(0.8) {
-      with_parts(edit rng, offer)
+      drawn.with_parts(edit rng, offer)
     } else {
       offer
     })
@@ -236,7 +221,7 @@ test "any twelve units under a deal with parts, alone or on a sale, get their lo
   kind = each(0..4)
   var rng = random.new(u64(4 * quantity + kind))
   sale = offer_of(0, 1, wine_rewards(edit rng, 1)[rng.below(4)])
-  deal = with_parts(edit rng, Offer {
+  deal = drawn.with_parts(edit rng, Offer {
     ..offer_of(1, quantity, wine_rewards(edit rng, quantity)[kind]),
     limit: Quantity.of(rng.between(-4, 2)),
     layer: 2,
