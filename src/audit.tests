@@ -641,3 +641,71 @@ test "a deal with parts that stacks on a sale is tried to its full size" {
   expect audit_of(store).findings.map(finding => (finding.cause, finding.sample.basket.size))
     == [(:falls_short(1, 1, :limit), 100)]
 }
+
+type SetFault = left_out | in_wrong_part | dearer | limited | missing | plain
+
+// Draws a deal whose parts have so many prices that its baskets have to be sampled. The cheapest
+// products only save anything beside the dearest. Also returns the product that the fault is about.
+fn meal_store(edit rng: random.Rng, fault: SetFault) -> (DrawnStore, ProductId) {
+  counts = List.filled_by(rng.between(3, 4), _ => deals.Quantity(rng.between(1, 2)))
+  parts = List.filled_by(counts.size, part => List.filled_by(8, at => ProductId(8 * part + at)))
+  prices =
+    List.filled_by(8 * parts.size, product => deals.Price(Money.units(100 + 10 * (product % 8))))
+  quantity = counts.sum()
+  offer = Offer {
+    id: 0,
+    deal: Deal { quantity, reward: :pay(Money.units(170 * quantity - 71)) },
+    parts: counts,
+  }
+
+  label = Row { products: parts.flat_map(part => copy part), parts, terms: :offer(offer) }
+  odd_one = drawn.pick(edit rng, label.products)
+  var rule = copy label
+  match fault {
+    :left_out => {
+      rule.parts[odd_one / 8].retain(product => product != odd_one)
+      rule.products.retain(product => product != odd_one)
+    }
+    :in_wrong_part => {
+      rule.parts[odd_one / 8].retain(product => product != odd_one)
+      rule.parts[(odd_one / 8 + 1) % parts.size].push(odd_one)
+    }
+    :dearer => {
+      deal = Deal { quantity, reward: :pay(Money.units(170 * quantity - 70)) }
+      rule.terms = :offer(Offer { ..offer, deal })
+    }
+    :limited => rule.terms = :offer(Offer { ..offer, limit: rng.between(1, 100 / quantity - 1) })
+    :plain => rule = Row { products: label.products, terms: :offer(Offer { ..offer, parts: [] }) }
+    :missing => {}
+  }
+
+  (
+    DrawnStore { prices, labels: [label], rules: if fault == :missing { [] } else { [rule] } },
+    odd_one,
+  )
+}
+
+test "sampled sets find each kind of fault in a large deal with parts" (seed: u64) {
+  set_time_limit(120s)
+
+  var rng = random.new(seed)
+  fault = drawn.pick(edit rng, SetFault.all)
+  (rows, odd_one) = meal_store(edit rng, fault)
+  audit = audit_of(rows.write(edit rng).load(), last_day: 1)
+  expect audit.partly_tried.has((:shelf, 0))
+  expect audit.findings.map(finding => (finding.cheaper, finding.cause)) == match fault {
+    :left_out => [(:shelf, :falls_short(0, 0, :products))]
+    :in_wrong_part => [
+      (:shelf, :falls_short(0, 0, :parts)),
+      (:checkout, :falls_short(0, 0, :parts)),
+    ]
+    :dearer => [(:shelf, :falls_short(0, 0, :amount))]
+    :limited => [(:shelf, :falls_short(0, 0, :limit))]
+    :missing => [(:shelf, :unmatched(0))]
+    :plain => [(:checkout, :falls_short(0, 0, :parts))]
+  }
+
+  if fault is :left_out | :in_wrong_part {
+    expect audit.findings.all(finding => finding.sample.basket.has(odd_one))
+  }
+}
