@@ -93,14 +93,17 @@ pub fn run(store: Store, period: Period, effort: Effort) -> Audit {
   // again, since its cause may be a card on one day and a date on another.
   var passed = Set<Trial>()
   for visit in visits(store, period) {
-    var plan = trials.plan(store, pairing, visit)
-    plan.retain((trial, _) => not passed.has(trial))
-    due = plan.entry_list()
+    var due = List<MapEntry<Trial, List<(Side, ListingId)>>>()
+    for key, value in take trials.plan(store, pairing, visit) {
+      if not passed.has(key) { due.push(MapEntry { key, value }) }
+    }
+
     results =
       parallel.map(due, entry => findings.investigate(store, pairing, entry.key, visit, effort))
-    for at, outcome in results {
-      if outcome.findings.is_empty() { passed.add(due[at].key) }
-      if not outcome.is_complete { partly_tried.extend(due[at].value) }
+    for at, entry in take due {
+      outcome = results[at]
+      if not outcome.is_complete { partly_tried.extend(entry.value) }
+      if outcome.findings.is_empty() { passed.add(take entry.key) }
       for finding in outcome.findings { keep_smallest(edit found, finding) }
     }
   }

@@ -51,11 +51,14 @@ fn Trial.positions_by_offer(self, side: Side) -> Map<Offer, List<Size>> {
 
 // Groups a side's offers by their terms, the positions of their products, and their parts.
 fn Trial.offers_by_terms(self, side: Side) -> Map<(Offer, List<Size>, List<Part>), List<Offer>> {
-  positions = @positions_by_offer(side)
-  positions.keys().group_by(offer => {
-    parts = offer.deal.in_standard_order(@parts_of(side, offer, positions[offer]))
-    (Offer { ..offer, id: 0, excluded: [], parts: [] }, copy positions[offer], parts)
-  })
+  var groups = Map<(Offer, List<Size>, List<Part>), List<Offer>>()
+  for offer, positions in @positions_by_offer(side) {
+    parts = offer.deal.in_standard_order(@parts_of(side, offer, positions))
+    terms = (Offer { ..offer, id: 0, excluded: [], parts: [] }, copy positions, parts)
+    groups.get_or_insert(terms, []).push(offer)
+  }
+
+  groups
 }
 
 // Whether the sides have the very same prices and offers, so that there's no basket worth trying.
@@ -126,11 +129,14 @@ type Coverage = Map<(Side, Offer), List<Pair>>
 const max_borrowed = 3
 
 fn offers_on(pairs: [Pair]) -> List<(Side, Offer)> {
-  Set.of(
-    pairs.flat_map(
-      pair => Side.all.flat_map(side => pair.on(side).offers.map(offer => (side, offer)))
-    )
-  ).keys()
+  var offers = List<(Side, Offer)>()
+  for pair in pairs {
+    for side in Side.all {
+      for offer in pair.on(side).offers { offers.push((side, offer)) }
+    }
+  }
+
+  if pairs.size == 1 { offers } else { Set.of(offers).keys() }
 }
 
 // Makes room for either side to use each of the offers, up to its limit if it has one. Past a
@@ -158,6 +164,8 @@ fn wider_trial(side: Side, offer: Offer, coverage: Coverage) -> Trial {
     (other_side == side and other == offer) or (other.links_units() and interacts)
   })
 
+  if involved.size == 1 { return trial_of(involved, own) }
+
   var pairs = Set.of(own)
   for other in involved {
     room = pairs.size + max_borrowed
@@ -174,7 +182,6 @@ fn wider_trial(side: Side, offer: Offer, coverage: Coverage) -> Trial {
 // Returns the other side's deals with parts that have no products but this deal's. Its trial is
 // where they're compared with it, even if their own trials are mirrored.
 fn deals_within(side: Side, offer: Offer, coverage: Coverage) -> List<(Side, Offer)> {
-  if not offer.has_parts() { return [] }
   offers_on(coverage[(side, offer)]).filter(((other_side, other)) => {
     other_side != side
       and other.has_parts()
@@ -199,13 +206,14 @@ pub fn plan(store: Store, pairing: Pairing, visit: Visit) -> Plan {
   var trials: Plan = Map()
   for pair in take pairs { trials[Trial { pairs: [pair], max_size: 1 }] = [] }
   for (side, offer), own in coverage {
-    own_trial = trial_of([(side, offer)], own)
-    for trial in [own_trial, wider_trial(side, offer, coverage)] {
+    for trial in take [trial_of([(side, offer)], own), wider_trial(side, offer, coverage)] {
       trials.get_or_insert(trial, []).push_unique((side, offer.id))
     }
 
+    if not offer.has_parts() { continue }
+    edit named = trials[trial_of([(side, offer)], own)]
     for (other_side, other) in deals_within(side, offer, coverage) {
-      trials[own_trial].push_unique((other_side, other.id))
+      named.push_unique((other_side, other.id))
     }
   }
 
