@@ -11,10 +11,16 @@ pub spec fn is_assignment(chosen: [Size], units: Size, worth: fn(Size, Size) -> 
     })
 }
 
+pub spec fn total_worth(chosen: [Size], worth: fn(Size, Size) -> Size?) -> Int {
+  range_list(0, chosen.size).sum(place => worth(place, chosen[place]) else 0)
+}
+
 // Splits each worth into a rate for the place and a premium for the unit, by the Hungarian method,
 // and returns the rates. The places are filled one at a time. Each lowers rates and raises premiums
 // until a chain of moves that lose nothing ends at a free unit.
 fn rates_of(places: Size, units: Size, worth: fn(Size, Size) -> Int) -> List<Int> {
+  claim result.size == places
+
   var rates = List.filled(places, 0), premiums = List.filled(units, 0)
   var holders = List<Size?>.filled(units, none)
   for place in 0..places {
@@ -55,10 +61,30 @@ fn rates_of(places: Size, units: Size, worth: fn(Size, Size) -> Int) -> List<Int
   rates
 }
 
+// Returns the most by which the unit's worth in any place exceeds that place's rate.
+fn premium_of(unit: Size, rates: [Int], worth: fn(Size, Size) -> Size?) -> Int {
+  claim result >= 0
+  claim every place, rate in rates {
+    if worth(place, unit) is some(amount) { amount <= rate + result }
+  }
+
+  var premium = 0
+  for place, rate in rates {
+    if worth(place, unit) is some(amount) { premium = max(premium, amount - rate) }
+  }
+
+  premium
+}
+
 // Returns the highest total, or a negative number if the places can't all be filled.
 // `worth(place, unit)` is none if the unit can't fill that place.
 pub fn best_total(places: Size, units: Size, worth: fn(Size, Size) -> Size?) -> Int {
   require places <= units
+  claim every chosen: List<Size> {
+    if chosen.size == places and is_assignment(chosen, units, worth) {
+      total_worth(chosen, worth) <= result
+    }
+  }
 
   var highest = 0
   for place in 0..places {
@@ -71,14 +97,35 @@ pub fn best_total(places: Size, units: Size, worth: fn(Size, Size) -> Size?) -> 
 
   // With any rates at all, no assignment is worth more than this. With these, the best one is worth
   // just as much.
-  var premiums = List.filled(units, 0)
-  for unit in 0..units {
-    for place in 0..places {
-      if worth(place, unit) is some(amount) {
-        premiums[unit] = max(premiums[unit], amount - rates[place])
-      }
+  premiums = List.filled_by(units, unit => premium_of(unit, rates, worth))
+  prove every chosen: List<Size> {
+    if chosen.size == places and is_assignment(chosen, units, worth) {
+      total_worth(chosen, worth) <= rates.sum() + premiums.sum()
     }
+  } by {
+    stays_within(chosen, rates, premiums, worth)
   }
 
   rates.sum() + premiums.sum()
+}
+
+// Each unit takes its premium with it, so it's counted at most once.
+proof fn stays_within(
+  chosen: [Size],
+  rates: [Int],
+  premiums: [Int],
+  worth: fn(Size, Size) -> Size?,
+) {
+  require chosen.size == rates.size, is_assignment(chosen, premiums.size, worth)
+  require every premium in premiums { premium >= 0 }
+  require every place in 0..chosen.size {
+    (worth(place, chosen[place]) else 0) <= rates[place] + premiums[chosen[place]]
+  }
+
+  claim total_worth(chosen, worth) <= rates.sum() + premiums.sum()
+
+  if chosen.size > 0 {
+    last = chosen.size - 1
+    stays_within(chosen[..last], rates[..last], premiums.with_item_at(chosen[last], 0), worth)
+  }
 }

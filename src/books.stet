@@ -51,6 +51,30 @@ pub fn Listing.standard_parts(self) -> List<(Quantity, List<ProductId>)> {
 
 pub fn Listing.has_parts(self) -> Bool { not @parts.is_empty() }
 
+// Whether the entry names the listing's offer, and one of its parts that has the product.
+spec fn has_in_part(listing: Listing, product: ProductId, entry: (ListingId, Size)) -> Bool {
+  listing.terms is :offer(offer)
+    and offer.id == entry.0
+    and entry.1 < listing.parts.size
+    and listing.parts[entry.1].has(product)
+}
+
+fn Listing.parts_with(self, product: ProductId) -> List<(ListingId, Size)> {
+  claim every entry: (ListingId, Size) { result.has(entry) == has_in_part(self, product, entry) }
+
+  :offer(offer) = @terms else return []
+  var parts = List<(ListingId, Size)>()
+  for part, products in @parts {
+    invariant every entry: (ListingId, Size) {
+      parts.has(entry) == (entry.1 < part and has_in_part(self, product, entry))
+    }
+
+    if products.has(product) { parts.push((offer.id, part)) }
+  }
+
+  parts
+}
+
 spec fn is_due(listing: Listing, product: ProductId, visit: Visit) -> Bool {
   if listing.starts is some(first_day) and visit.date < first_day { return false }
   if listing.ends is some(last_day) and last_day < visit.date { return false }
@@ -84,6 +108,12 @@ fn excludes_only_offers(listing: Listing, listings: [Listing]) -> Bool {
 
 pub fn Book.new(take listings: List<Listing>, take catalog_prices: List<Price>) -> Book {
   require listings.all(listing => excludes_only_offers(listing, listings))
+
+  // Items name the parts that they're in by their offers' ids.
+  require every id, listing in listings {
+    if listing.terms is :offer(offer) { offer.id == id }
+  }
+
   claim identical(result.listings, old listings) and result.catalog_prices == old catalog_prices
 
   var listings_by_product = List.filled(catalog_prices.size, List<ListingId>())
@@ -172,15 +202,9 @@ pub spec fn Book.describes(self, item: Item, visit: Visit) -> Bool {
 
 // Whether the item is in just those parts of the offers that are due on it which have its product.
 pub spec fn Book.gives_parts(self, item: Item, visit: Visit) -> Bool {
-  every id: ListingId {
-    every part: Size {
-      item.parts.has((id, part)) == any listing in @listings {
-        listing.terms is :offer(offer)
-          and offer.id == id
-          and is_due(listing, item.product, visit)
-          and part < listing.parts.size
-          and listing.parts[part].has(item.product)
-      }
+  every entry: (ListingId, Size) {
+    item.parts.has(entry) == any listing in @listings {
+      is_due(listing, item.product, visit) and has_in_part(listing, item.product, entry)
     }
   }
 }
@@ -190,12 +214,15 @@ pub fn Book.item(self, product: ProductId, visit: Visit) -> Item {
   claim @describes(result, visit) and @gives_parts(result, visit)
 
   var offers = List<Offer>(), parts = List<(ListingId, Size)>()
-  for id in @in_force(product, visit) {
+  ids = @in_force(product, visit)
+  for at, id in ids {
+    invariant every entry: (ListingId, Size) {
+      parts.has(entry) == any seen in ids[..at] { has_in_part(@listings[seen], product, entry) }
+    }
+
     :offer(offer) = @listings[id].terms else continue
     offers.push(offer)
-    for part, products in @listings[id].parts {
-      if products.has(product) { parts.push((offer.id, part)) }
-    }
+    parts.append(@listings[id].parts_with(product))
   }
 
   Item { product, regular: @regular_price(product, visit).price, offers, parts }

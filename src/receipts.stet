@@ -15,7 +15,7 @@ pub data Offer {
   layer: Quantity = 1,      // a higher layer stacks on the prices that lower ones leave
   excluded: List<ListingId> = [],
   parts: List<Quantity> = [],  // how many units each takes. A set's places go part by part.
-}
+} where parts.is_empty() or parts.sum() == deal.quantity
 
 pub fn Offer.has_parts(self) -> Bool { not @parts.is_empty() }
 
@@ -220,6 +220,13 @@ fn Receipt.has_room_for(self, offer: Offer) -> Bool {
 
 // Whether `set` has the same lines as `positions`, each in a place that it fits.
 fn Receipt.fills_parts(self, offer: Offer, positions: [Size], set: [Size]) -> Bool {
+  claim if result { is_permutation(set, positions) }
+  claim if result {
+    every place, at in set {
+      at < @lines.size and belongs_in(@lines[at].item.value, offer, place)
+    }
+  }
+
   for place, at in set {
     if not @lines[at].item.fits(offer, place) { return false }
   }
@@ -285,6 +292,12 @@ pub fn Receipt.with_offer(
   }
 
   prove is_group(before, offer, positions)
+  prove is_group(before, offer, use.set) by {
+    if offer.has_parts() { reordering_keeps_group(before, offer, positions, set) }
+  }
+
+  prove is_full_set(before, offer, use.set) and is_permutation(use.set, positions)
+  prove saving.units == offer.deal.cents_due(prices_at(before, use.set))
   prove prices_at(before, positions) == prices
   spec now = prices_at(lines, positions)
   spec whole = prices.sum(price => price.units)
@@ -324,13 +337,36 @@ pub spec fn Receipt.misses_no_offer(self) -> Bool {
   }
 }
 
+// Returns none unless the line at this position is open to the offer, and fits that place.
+fn stake_of(lines: [Line], offer: Offer, place: Size, at: Size) -> Size? {
+  line = try lines.get(at)
+  if not line.can_take(offer) or not line.item.fits(offer, place) { return none }
+  offer.deal.stake(place, line.price)
+}
+
 // Whether some full set of the units that are open to the offer would save anything.
 fn Receipt.has_saving_set(self, offer: Offer) -> Bool {
-  stakes = assignment.best_total(offer.deal.quantity, @lines.size, (place, at) => {
-    line = @lines[at]
-    if not line.can_take(offer) or not line.item.fits(offer, place) { return none }
-    offer.deal.stake(place, line.price)
-  })
+  claim every set: List<Size> {
+    if is_missed(@lines, offer, set) { result }
+  }
+
+  stakes = assignment.best_total(
+    offer.deal.quantity,
+    @lines.size,
+    (place, at) => stake_of(@lines, offer, place, at),
+  )
+  prove every set: List<Size> {
+    if is_missed(@lines, offer, set) { offer.deal.saves_at(stakes) }
+  } by {
+    prove assignment.is_assignment(
+      set,
+      @lines.size,
+      (place, at) => stake_of(@lines, offer, place, at),
+    )
+    prove assignment.total_worth(set, (place, at) => stake_of(@lines, offer, place, at))
+      == stakes_in(offer.deal, prices_at(@lines, set))
+    saving_takes_stakes(offer.deal, prices_at(@lines, set), stakes)
+  }
 
   offer.deal.saves_at(stakes)
 }
@@ -347,7 +383,8 @@ fn Receipt.could_still_use(self, offer: Offer) -> Bool {
   prove every positions: List<Size> {
     if is_missed(@lines, offer, positions) {
       prices.size >= offer.deal.quantity
-        and offer.deal.cents_due(prices[prices.size - offer.deal.quantity..]) > 0
+        and (offer.deal.reduces_last_part()
+          or offer.deal.cents_due(prices[prices.size - offer.deal.quantity..]) > 0)
     }
   } by {
     dearest_save_most(@lines, offer, positions, prices)
@@ -363,8 +400,24 @@ pub fn Receipt.has_unused_offer(self) -> Bool {
   claim result or @misses_no_offer()
 
   var open = List<Offer>()
-  for line in @lines {
-    for offer in line.item.offers {
+  for at, line in @lines {
+    invariant every seen in @lines[..at] {
+      every offer in seen.item.offers {
+        if seen.can_take(offer) { open.has(offer) }
+      }
+    }
+
+    for index, offer in line.item.offers {
+      invariant every seen in @lines[..at] {
+        every other in seen.item.offers {
+          if seen.can_take(other) { open.has(other) }
+        }
+      }
+
+      invariant every other in line.item.offers[..index] {
+        if line.can_take(other) { open.has(other) }
+      }
+
       if line.can_take(offer) { open.push_unique(offer) }
     }
   }

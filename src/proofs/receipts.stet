@@ -52,7 +52,7 @@ proof fn dearer_sum_to_more(low: [Price], high: [Price]) {
 }
 
 proof fn dearer_save_more(deal: Deal, group: [Price], high: [Price]) {
-  require group.size == high.size, is_rising(high)
+  require group.size == high.size, is_rising(high), not deal.reduces_last_part()
   require every at in 0..group.size { group.sorted()[at] <= high[at] }
   claim deal.cents_due(group) <= deal.cents_due(high)
 
@@ -82,8 +82,10 @@ proof fn dearest_save_most(lines: [Line], offer: Offer, positions: [Size], open:
   require is_group(lines, offer, positions), every at in positions { is_open_to(lines[at], offer) }
   require open == open_prices(lines, offer).sorted()
   claim open.size >= positions.size
-    and offer.deal.cents_due(prices_at(lines, positions))
-      <= offer.deal.cents_due(open[open.size - positions.size..])
+    and if not offer.deal.reduces_last_part() {
+      offer.deal.cents_due(prices_at(lines, positions))
+        <= offer.deal.cents_due(open[open.size - positions.size..])
+    }
 
   group = prices_at(lines, positions).sorted()
   group_is_among(lines, offer, positions, 0)
@@ -96,5 +98,55 @@ proof fn dearest_save_most(lines: [Line], offer: Offer, positions: [Size], open:
     rank_by_count(open, spare + at, group[at])
   }
 
-  dearer_save_more(offer.deal, prices_at(lines, positions), open[spare..])
+  if not offer.deal.reduces_last_part() {
+    dearer_save_more(offer.deal, prices_at(lines, positions), open[spare..])
+  }
+}
+
+spec fn stakes_in(deal: Deal, prices: [Price]) -> Int {
+  range_list(0, prices.size).sum(place => deal.stake(place, prices[place]))
+}
+
+proof fn stakes_by_reward(deal: Deal, prices: [Price]) {
+  require prices.size <= deal.quantity
+  claim stakes_in(deal, prices) == match deal.reward {
+    :percent_off(_, cheapest) if cheapest < deal.quantity => count_from(prices, 0.01)
+    :percent_off_last(_, last) =>
+      prices[min(max(deal.quantity - last, 0), prices.size)..].sum(price => price.units)
+    else => prices.sum(price => price.units)
+  }
+
+  if prices.size > 0 { stakes_by_reward(deal, prices[..prices.size - 1]) }
+}
+
+// If the cheapest few of a group cost anything, so do the dearest of those and all above it.
+proof fn few_are_free(prices: [Price], cheapest: Int) {
+  require 0 < cheapest <= prices.size, prices.sorted()[..cheapest].sum(price => price.units) > 0
+  claim count_from(prices, 0.01) > prices.size - cheapest
+
+  sorting_keeps_count(prices, 0.01)
+  rank_by_count(prices.sorted(), cheapest - 1, 0.01)
+}
+
+proof fn saving_takes_stakes(deal: Deal, prices: [Price], stakes: Int) {
+  require prices.size == deal.quantity, deal.cents_due(prices) > 0
+  require stakes_in(deal, prices) <= stakes
+  claim deal.saves_at(stakes)
+
+  stakes_by_reward(deal, prices)
+  if deal.reward is :percent_off(percent, cheapest) {
+    reduced = prices.sorted()[..min(cheapest, prices.size)].sum(price => price.units)
+    prove reduced * percent.units >= 50_00
+    if cheapest < deal.quantity {
+      few_are_free(prices, cheapest)
+    } else {
+      prove reduced == prices.sum(price => price.units)
+      prove stakes * percent.units >= reduced * percent.units
+    }
+  }
+}
+
+proof fn reordering_keeps_group(lines: [Line], offer: Offer, positions: [Size], set: [Size]) {
+  require is_group(lines, offer, positions), is_permutation(set, positions)
+  claim is_group(lines, offer, set)
 }
