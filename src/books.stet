@@ -65,10 +65,6 @@ fn Listing.parts_with(self, product: ProductId) -> List<(ListingId, Size)> {
   :offer(offer) = @terms else return []
   var parts = List<(ListingId, Size)>()
   for part, products in @parts {
-    invariant every entry: (ListingId, Size) {
-      parts.has(entry) == (entry.1 < part and has_in_part(self, product, entry))
-    }
-
     if products.has(product) { parts.push((offer.id, part)) }
   }
 

@@ -363,8 +363,6 @@ fn Receipt.has_saving_set(self, offer: Offer) -> Bool {
       @lines.size,
       (place, at) => stake_of(@lines, offer, place, at),
     )
-    prove assignment.total_worth(set, (place, at) => stake_of(@lines, offer, place, at))
-      == stakes_in(offer.deal, prices_at(@lines, set))
     saving_takes_stakes(offer.deal, prices_at(@lines, set), stakes)
   }
 

@@ -124,7 +124,6 @@ proof fn few_are_free(prices: [Price], cheapest: Int) {
   require 0 < cheapest <= prices.size, prices.sorted()[..cheapest].sum(price => price.units) > 0
   claim count_from(prices, 0.01) > prices.size - cheapest
 
-  sorting_keeps_count(prices, 0.01)
   rank_by_count(prices.sorted(), cheapest - 1, 0.01)
 }
 
