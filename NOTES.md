@@ -26,10 +26,10 @@ None.
 - A rule with no label is reported as an undercharge, so a survey of part of a store lists the rest of
   its promotions that way.
 - The products of an offer mix and match, and the free or reduced units are the cheapest of each group.
-  With parts, they mix within a part, and BOGO and "buy 2 get 1" reduce the last part whatever it costs.
+  With parts, they mix within a part, and README.md says which units are reduced.
 - A `products` cell only has parts if it can't be read as a plain list. A part that begins like `2 x`
   always has a count, so a group called `2 x 4` is written `1 x 2 x 4` there.
-- A unit that fits several parts goes where the total comes out lowest. A limit counts sets.
+- A unit that fits several parts goes where the total comes out lowest.
 - A set's saving is shared over all of its units, even if one part is free, and the order of the parts
   has no say in who gets an odd cent.
 - An offer that would save nothing isn't used.
@@ -59,19 +59,18 @@ None.
   stop at 24 units. Products that ring up alike count as one.
 - Where the two sides have the very same terms, no basket is called for, so an offer isn't named as
   partly tried however many units it takes.
-- A deal with parts that's sampled still has each product of each part tried in a full set, with the
-  dearest products in the other places, and repeated to one use past a limit. Those samples go up to
-  100 units, or to `--max-items`.
+- In a sampled set, the dearest products are those with the highest regular price. If others are dearest
+  after sales, sets are tried with those too.
 - If a deal with parts is named as partly tried, so is any on the other side that has no other products.
 - An offer that has been blamed is still tried in its stacks, even if that's slow.
 - The first mistake in a file stops the run. Prices go up to $1,000,000, and quantities to 1,000,000.
 - Any twelve units under one single-unit sale with no limit, and one multi-buy stacked on it, get their
   total. The slowest that we measured took 0.3 seconds.
-- So do any twelve units under a deal with parts, alone or on such a sale.
+- So do any twelve units under a deal with parts, alone or on such a sale. The slowest took 0.5 seconds.
 - If a basket of one product reaches `--max-work` under a sale and a multi-buy on top, it gets that much
   work again, with the sale given outright.
 - Where mixes tie, a receipt that's quick to find leaves off a sale that makes no difference, as under
-  "2 for $2". A larger one may show it.
+  "2 for $2". A larger one may show it, as may one of over eight units that has a deal with parts.
 - A basket whose offers combine in too many ways gets no total. `price` refuses it past 20 million
   steps, which take a few seconds. `audit` gives up on it at `--max-work`, goes on with samples, and
   lists the offer as only partly tried. These are the most units, all of different products, that `price`
@@ -82,6 +81,7 @@ None.
   | One multi-buy of 3 to 6 units, alone or on "$1 off" | 15 |
   | The same, of 2 or 7 units | 16 |
   | The same, of 12 units | 22 |
+  | A meal deal of three parts on "$1 off", with a third of the units in each | 18 |
   | "$1 off" with a limit of 6, and "buy 6 save 10%" | 11 |
   | "$1 off", "buy 6 save 10%" and "5% off" | 11 |
   | "3 for 2" and "buy 2 save 10%" | 8 |

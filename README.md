@@ -36,7 +36,7 @@ of which the first three are required:
 | Column | Holds |
 |-|-|
 | `id` | What to call it in the report |
-| `products` | SKUs or groups, as in `yogurt; kefir except YOG-PEACH; YOG-LIME` |
+| `products` | SKUs or groups, as in `yogurt; kefir except YOG-PEACH; YOG-LIME`, or parts, as below |
 | `offer` | The wording, as below |
 | `starts`, `ends` | Its first and last days, as in 2027-01-31 |
 | `loyalty` | The cards that qualify, as in `silver; gold`. Blank, `no`, `none`, `n`, `false` or `all` means everyone. `y`, `yes` and `true` are refused, since they don't say which card, and so is any of these eight words in a list |
@@ -51,6 +51,23 @@ of which the first three are required:
 | A reduction | `20% off`, `save 20%`, `$1 off`, `save $1`, `half price` |
 | A multi-buy | `3 for $5`, `3/$5`, `three for five dollars`, `buy 5 save $5`, `buy 6 save 10%` |
 | Free or reduced units | `BOGO`, `3 for 2`, `buy 2 get 1 free`, `buy 1 get 1 50% off` |
+| The price of a full set of parts | `meal deal $5` |
+
+### Meal deals, and other offers with parts
+To take one of each, join two or more lists by a plus with a space on each side:
+
+    id,products,offer
+    L1,main + snack + drink except JUICE,meal deal $5
+    L2,PIZZA + 2 x side,buy 3 save $2
+    L3,pasta + sauce,buy 1 get 1 free
+
+Each part has its own `except`, and takes one unit unless it begins with a count. One use takes a full
+set, and a limit counts sets. The wording is `meal deal $5`, or any multi-buy or free-unit wording for
+just as many units as the parts take. `BOGO` and the `buy 2 get 1` wordings reduce the last part whatever
+it costs, so it has to take as many units as are reduced. `3 for 2` still frees the cheapest.
+
+A SKU or a group whose name has such a plus, like `Health + Beauty`, works in a plain list, but not inside
+a part.
 
 ## What it tries
 For a shopper with no card and one with each card, on every day that something changes, it tries each
@@ -63,6 +80,10 @@ Baskets have at most 24 units, except under a bulk offer, which is one whose one
 its limit, takes 25 to 100. Its products are sampled as far as that calls for, up to 100 units. If you
 give `--max-items`, that caps every basket in place of both numbers.
 
+A deal with parts that's sampled also has each product of each part tried in a full set, with the dearest
+products in the other places. Under a limit, that set is repeated to one use past it. These samples go
+up to 100 units, or to `--max-items`.
+
 The report names the offers for which some baskets were left out in any of these ways. A clean report is
 not a proof that no basket differs.
 
@@ -70,6 +91,9 @@ A store with 40,000 products and 4,000 offers takes about a second for one day, 
 a year of daily changes. A multi-buy that stacks on that whole store makes one day take some 15 seconds.
 If all 4,000 are bulk offers, a day takes about 5 seconds while most of them are right. With 600 bulk
 offers under a storewide discount that's wrong, it took three minutes.
+
+A meal deal of 40 mains, 60 snacks and 80 drinks takes well under a second, or up to 4 seconds with a
+limit of 32 sets. If the checkout also has it as a plain multi-buy, that limit takes some 13 seconds.
 
 Multi-buys and limited offers that stack on each other are slow however small the store is, since the
 ways to combine them multiply with each unit. Three of them on two products reach `--max-work` at about
@@ -93,6 +117,8 @@ Proved:
 - A unit only gets an offer that covers it, on that offer's dates and with its card.
 - Every discount comes from a use of its offer on the full number of units. That use takes off just what
   the deal promises, and its units share that by price, to within a cent.
+- A deal with parts is only given on a full set: each part is filled with its own products, and no unit
+  fills two places.
 - No offer is used past its limit.
 - No unit counts toward two offers that exclude each other, or toward one offer twice.
 - The order of scanning never changes a receipt.
@@ -106,12 +132,14 @@ Checked on every call, by a check that's proved right:
 Only tested:
 - That a total is the lowest that the offers allow, and who gets an odd cent. Drawn stores are written
   as CSV, read, and compared with a model that tries everything, on baskets of up to five units.
-  Baskets of twelve, under a sale and a multi-buy on top, are compared with a second model.
+  Baskets of twelve, under a sale and a multi-buy or a deal with parts on top, are compared with a second
+  model.
 - Reading the files and the wordings, and printing. Each basket in a drawn store's report is read back,
   and its printed amounts are checked against the model and the `price` command.
 - That the trials find the disagreements, and blame the right label or rule. In drawn stores with several
   faults, each basket of up to four units that differs has to be put down to a row that's at fault in
   it, and a rule that's said to fall short has to be at fault itself. Other drawn stores reach sampling
-  and baskets of 24 units, have a bulk offer of up to 100, or have several flavors that ring up alike.
+  and baskets of 24 units, have a bulk offer of up to 100, have several flavors that ring up alike, or
+  have a deal with parts, small or sampled.
 - That offers which charge the same aren't named when a basket differs for another reason. Drawn stores
   word each sale differently on the two sides, beside one real fault.
