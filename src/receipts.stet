@@ -60,7 +60,7 @@ pub data Discount { offer: Offer, amount: Price }
 
 pub type Line {
   pub readonly item: Frozen<Item>,
-  pub readonly discounts: Frozen<List<Discount>>,
+  pub readonly discounts: List<Discount>,
   pub readonly price: Price,
 }
   // No unit counts toward two offers that exclude each other, or toward one offer twice.
@@ -82,7 +82,7 @@ spec fn may_stack(lower: Offer, upper: Offer) -> Bool {
 }
 
 pub fn Line.new(take item: Item) -> Line {
-  Line { price: item.regular, item: Frozen.of(item), discounts: Frozen.of([]) }
+  Line { price: item.regular, item: Frozen.of(item), discounts: [] }
 }
 
 pub fn Line.can_take(self, offer: Offer) -> Bool {
@@ -101,7 +101,7 @@ pub fn Line.with_discount(self, offer: Offer, amount: Money) -> Line? {
   if not @can_take(offer) { return none }
   Line {
     item: @item,
-    discounts: Frozen.of(copy @discounts.value + [Discount { offer, amount }]),
+    discounts: copy @discounts + [Discount { offer, amount }],
     price: @price - amount,
   }
 }
