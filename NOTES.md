@@ -1,7 +1,10 @@
 # Notes
 
 ## Open questions about the spec
-None.
+- With `--surveyed`, the audit is to run as it would without the rows that are set aside. But a row that's
+  kept may also cover a product elsewhere, whose price those rows change. Without them, its basket would
+  get a total that the store doesn't charge, against rules 1 and 4. We keep those rules: such a basket is
+  priced with every row, and is only reported if it still differs. Is that what's wanted?
 
 ## Rules that must always hold
 1. Every reported basket really comes to the two totals shown, in whole cents.
@@ -15,6 +18,7 @@ None.
 9. No total is ever a guess: it's the lowest that the offers allow, or the basket is refused.
 10. A deal with parts is only given on a full set: each part is filled with its own products, and no
     unit fills two places. Every other rule for a multi-buy holds for it too.
+11. Giving `--surveyed` never loses an overcharge on a basket of surveyed products.
 
 ## Other rules that a user would notice
 - Where deals overlap, both sides give the cheapest mix.
@@ -23,8 +27,10 @@ None.
 - Spend thresholds, weighed goods and times of day can't be written in the files.
 - A product with no regular price in a file costs the catalog's price on that side. If several are in
   force, the lowest counts.
-- A rule with no label is reported as an undercharge, so a survey of part of a store lists the rest of
-  its promotions that way.
+- A rule with no label is reported as an undercharge, unless `--surveyed` sets it aside.
+- A row that's set aside is left out of another row's "not with", and adds no card or day to try.
+- A product that a row takes out by `except` doesn't count as one that it covers, for `--surveyed`.
+- A mistake in the files is reported before one in `--surveyed`.
 - The products of an offer mix and match, and the free or reduced units are the cheapest of each group.
   With parts, they mix within a part, and README.md says which units are reduced.
 - A `products` cell only has parts if it can't be read as a plain list. A part that begins like `2 x`
