@@ -20,24 +20,39 @@ fn each_row(text: Str, visit: fn(Row) fails InvalidSheet) {
   )
 }
 
-fn named_products(row: Row, names: Str, catalog: Catalog) -> Set<ProductId> {
+// What's wrong with a list of products.
+pub data InvalidList { message: Text }
+
+fn named_products(names: Str, catalog: Catalog) -> Set<ProductId> {
   var products = Set<ProductId>()
   for name in sheets.entries(names) {
-    products.extend(
-      catalog.find_all(name) else fail row.mistake("no SKU or group is named \"{name}\"")
-    )
+    products.extend(catalog.find_all(name)
+      else fail InvalidList { message: "no SKU or group is named \"{name}\"" })
   }
 
   products
 }
 
 // Reads a list such as "yogurt; kefir except YOG-PEACH; YOG-LIME".
-fn parse_products(row: Row, list: Str, catalog: Catalog) -> Set<ProductId> {
+fn parse_list(list: Str, catalog: Catalog) -> Set<ProductId> {
   (included, excepted) = list.cut_text(" except ")
-  products = named_products(row, included, catalog)
-    .difference(named_products(row, excepted else "", catalog))
-  if products.is_empty() { fail row.mistake("it covers no products") }
+  products = named_products(included, catalog).difference(named_products(excepted else "", catalog))
+  if products.is_empty() { fail InvalidList { message: "it covers no products" } }
   products
+}
+
+fn parse_products(row: Row, list: Str, catalog: Catalog) -> Set<ProductId> {
+  parse_list(list, catalog) catch invalid { fail row.mistake(invalid.message) }
+}
+
+// Reads a list that's written like a `products` cell without parts.
+pub fn parse_plain_list(text: Str, catalog: Catalog) -> Set<ProductId> {
+  list = unicode.trim(text)
+  if has_parts(list, catalog) {
+    fail InvalidList { message: "it can't have parts: write it like dairy; bakery except CAKE" }
+  }
+
+  parse_list(list, catalog)
 }
 
 // A plus that's within the name of a SKU or a group doesn't join parts.

@@ -115,3 +115,24 @@ test "a mistake in a deal with parts is reported with its line" {
   expect mistake_in("L2,A; B,meal deal $5,,,,,,")
     == `3: "meal deal $5" needs parts: write the products like main + snack + drink`
 }
+
+fn plain_list(text: Str) -> List<ProductId> {
+  parse_plain_list(text, catalog.parse(products)).keys()
+}
+
+test "a plain list is read as a cell is" {
+  expect plain_list(" Yogurt; d except b ") == [0, 2, 3]
+  expect plain_list("Health + Beauty") == [3]
+}
+
+test "a plain list can't have an unknown name or parts, or be empty" {
+  (text, message) = each(
+    ("yogurt; diary", `no SKU or group is named "diary"`),
+    ("yogurt except E", `no SKU or group is named "E"`),
+    ("yogurt + D", "it can't have parts: write it like dairy; bakery except CAKE"),
+    ("A except yogurt", "it covers no products"),
+    (" ; ", "it covers no products"),
+    ("", "it covers no products"),
+  )
+  expect plain_list(text) fails InvalidList { message }
+}
