@@ -7,6 +7,7 @@ import ./pairing { Pairing }
 import ./pricing
 import ./receipts { ListingId, ProductId }
 import ./stores { Side, Store }
+import ./surveys { Survey }
 import ./trials { Effort, Trial }
 
 pub data Period { first: Date, last: Date } where first <= last
@@ -14,6 +15,11 @@ pub data Period { first: Date, last: Date } where first <= last
 pub data Audit {
   findings: List<Finding>,               // overcharges first, and the largest first
   partly_tried: Set<(Side, ListingId)>,  // offers for which some trial baskets weren't priced
+  survey: Survey? = none,                // if just part of the store was audited
+}
+
+pub fn Audit.is_set_aside(self, side: Side, id: ListingId) -> Bool {
+  @survey is some(survey) and survey.set_aside.has((side, id))
 }
 
 // Whether this basket differs the same way as the finding's own, or may do so.
@@ -85,7 +91,7 @@ fn keep_smallest(edit found: Map<(Side, Cause), Finding>, finding: Finding) {
   found[key] = finding
 }
 
-pub fn run(store: Store, period: Period, effort: Effort) -> Audit {
+fn run_trials(store: Store, period: Period, effort: Effort) -> Audit {
   pairing = Pairing(store)
   var found = Map<(Side, Cause), Finding>(), partly_tried = Set<(Side, ListingId)>()
 
@@ -113,4 +119,9 @@ pub fn run(store: Store, period: Period, effort: Effort) -> Audit {
       .sorted_by(finding => (finding.cheaper != :shelf, -finding.sample.difference())),
     partly_tried,
   }
+}
+
+pub fn run(store: Store, period: Period, effort: Effort, take surveyed: Survey? = none) -> Audit {
+  survey = surveyed else return run_trials(store, period, effort)
+  Audit { ..run_trials(survey.narrowed, period, effort), survey }
 }

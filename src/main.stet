@@ -14,6 +14,7 @@ import ./receipts { ProductId }
 import ./report
 import ./sheets { InvalidSheet }
 import ./stores { Side, Store }
+import ./surveys { Survey }
 import ./trials
 
 // Compares the offers on a supermarket's shelves with the rules of its checkout.
@@ -30,6 +31,7 @@ type Count = Int where it >= 1, "must be at least 1"
 data AuditOptions {
   on: Date?,  // the day to check, as in 2027-01-31 (default: today)
   through: Date?,  // also check each later day up to this one
+  surveyed: Text?,  // set aside rows that cover none of these products, as in "dairy; bakery"
   max_items: Count?,  // the most units in a trial basket (default: 24, or 100 for a bulk offer)
   max_baskets: Count = trials.default_max_baskets,  // an offer's baskets are sampled past this many
   max_work: Count = trials.default_max_work,  // or once one takes this many steps to price
@@ -41,7 +43,11 @@ data PriceOptions {
 }
 
 Command is cli.Cli
-AuditOptions is cli.Cli { on as "--on DATE", through as "--through DATE" }
+
+AuditOptions is cli.Cli {
+  on as "--on DATE", through as "--through DATE", surveyed as "--surveyed LIST"
+}
+
 PriceOptions is cli.Cli { on as "--on DATE", card as "--card NAME" }
 
 // Why no answer could be given.
@@ -82,18 +88,27 @@ fn verdict_of(audited: audit.Audit) -> Verdict {
   if audited.partly_tried.is_empty() { :agrees } else { :unfinished }
 }
 
+fn survey_of(store: Store, list: Str) -> Survey {
+  products = listings.parse_plain_list(list, store.catalog) catch invalid {
+    fail Refusal { message: "--surveyed: {invalid.message}" }
+  }
+
+  Survey(store, products)
+}
+
 fn audit_store(store: Store, options: AuditOptions) -> Outcome {
   first = options.on else today()
   last = options.through else first
   if last < first { fail Refusal { message: "--through is before {first}" } }
 
   period = audit.Period { first, last }
-  audited = audit.run(store, period, trials.Effort {
+  effort = trials.Effort {
     max_items: options.max_items,
     max_baskets: options.max_baskets,
     max_work: options.max_work,
-  })
+  }
 
+  audited = audit.run(store, period, effort, options.surveyed.map(list => survey_of(store, list)))
   Outcome { output: report.of_audit(store, period, audited), verdict: verdict_of(audited) }
 }
 

@@ -614,3 +614,160 @@ test "a cheap water that the rule leaves out is found among many prices" with sc
     expect run_command("audit p l r --on 2027-01-08") == CommandResult { exit_code: 1, stdout }
   })
 }
+
+const aisles = """
+  sku,name,price,groups
+  MILK,Milk,1.50,dairy
+  YOG,Yogurt,2.00,dairy
+  BRIE,Brie,4.00,dairy
+  LOAF,Loaf,2.50,bakery
+  CAKE,Cake,6.00,bakery
+  WRAP,Wrap,3.50,lunch
+  COLA,Cola,1.80,drink
+  JUICE,Juice,2.20,drink
+  SOAP,Soap,3.00,home
+  FOIL,Foil,2.40,home
+  """
+
+// Audits the aisles, with rows as `sheet_of` takes them.
+fn audit_aisles(labels: [Str], rules: [Str], surveyed: Str, options: Str = "") -> CommandResult {
+  write_file("p", aisles)
+  write_file("l", sheet_of(labels))
+  write_file("r", sheet_of(rules))
+  run_command("audit p l r --on 2027-01-08 --surveyed '{surveyed}' {options}")
+}
+
+test "promotions in other aisles are set aside, and one in the survey still needs a label"
+    with scenarios {
+  labels = ["L1,YOG,3 for $5"]
+  rules = ["R1,SOAP,$1 off", "R2,YOG,3 for $5.50", "R3,drink,2 for $3", "R4,BRIE,25% off"]
+  stdout = """
+    Overcharge of $0.50: rule R2 takes off less than label L1
+      label     L1 (line 2) "3 for $5"
+      rule      R2 (line 3) "3 for $5.50"
+      basket    3 x YOG (Yogurt), on 2027-01-08 with no card
+      shelf     $5.00 = $6.00 - $1.00 (L1)
+      checkout  $5.50 = $6.00 - $0.50 (R2)
+
+    Undercharge of $1.00: no label matches rule R4
+      rule      R4 (line 5) "25% off"
+      basket    1 x BRIE (Brie), on 2027-01-08 with no card
+      shelf     $4.00
+      checkout  $3.00 = $4.00 - $1.00 (R4)
+
+    Found 1 overcharge and 1 undercharge on 2027-01-08.
+    Set aside 0 labels and 2 rules outside the survey.
+
+    """
+  with_sample(() => {
+    expect audit_aisles(labels, rules, "dairy") == CommandResult { exit_code: 1, stdout }
+  })
+}
+
+test "a clean survey exits with 0, whatever is wrong elsewhere" with scenarios {
+  labels = ["L1,CAKE,half price", "L2,LOAF,now $2", "L3,MILK,BOGO"]
+  rules = ["R1,LOAF,50c off", "R2,MILK,2 for $1.50", "R3,CAKE,$6.50"]
+  stdout = """
+    Found 0 overcharges and 0 undercharges on 2027-01-08.
+    Set aside 1 label and 1 rule outside the survey.
+
+    """
+  with_sample(() => {
+    expect audit_aisles(labels, rules, "Dairy; bakery except cake")
+      == CommandResult { exit_code: 0, stdout }
+  })
+}
+
+test "a row that covers one surveyed product is audited on all of its products" with scenarios {
+  labels = ["L1,lunch + YOG + drink,meal deal $5"]
+  rules = ["R1,lunch + YOG + drink except JUICE,meal deal $5"]
+  stdout = """
+    Overcharge of $2.70: rule R1 leaves out JUICE
+      label     L1 (line 2) "meal deal $5"
+      rule      R1 (line 2) "meal deal $5"
+      basket    1 x YOG (Yogurt) + 1 x WRAP (Wrap) + 1 x JUICE (Juice), on 2027-01-08 with no card
+      shelf     $5.00 = $7.70 - $2.70 (L1)
+      checkout  $7.70
+
+    Found 1 overcharge and 0 undercharges on 2027-01-08.
+    Set aside 0 labels and 0 rules outside the survey.
+
+    """
+  with_sample(() => {
+    expect audit_aisles(labels, rules, "YOG") == CommandResult { exit_code: 1, stdout }
+  })
+}
+
+test "rows are set aside whatever their dates, and so are price tags" with scenarios {
+  labels = ["L1,MILK,$1.40"]
+  rules = [
+    "R1,FOIL,$2.60", "R2,SOAP,BOGO,,,,,2026-11-01,2026-11-30", "R3,BRIE,$4.25,,,,,2027-01-10",
+  ]
+  stdout = """
+    Overcharge of $0.25: BRIE is marked $4.00 but scans at $4.25
+      rule      R3 (line 4) "$4.25", from 2027-01-10
+      basket    1 x BRIE (Brie), on 2027-01-10 with no card
+      shelf     $4.00
+      checkout  $4.25
+
+    Overcharge of $0.10: MILK is marked $1.40 but scans at $1.50
+      label     L1 (line 2) "$1.40"
+      basket    1 x MILK (Milk), on 2027-01-08 with no card
+      shelf     $1.40
+      checkout  $1.50
+
+    Found 2 overcharges and 0 undercharges from 2027-01-08 through 2027-01-14.
+    Set aside 0 labels and 2 rules outside the survey.
+
+    """
+  with_sample(() => {
+    expect audit_aisles(labels, rules, "dairy", "--through 2027-01-14")
+      == CommandResult { exit_code: 1, stdout }
+  })
+}
+
+test "a row that's set aside isn't named as partly tried" with scenarios {
+  labels = ["L1,YOG,3 for $5"]
+  rules = ["R1,home,3 for $6", "R2,YOG,buy 3 save $1"]
+  stdout = """
+    Found 0 overcharges and 0 undercharges on 2027-01-08.
+    Set aside 0 labels and 1 rule outside the survey.
+    Only some baskets were tried for label L1.
+    Only some baskets were tried for rule R2.
+
+    """
+  with_sample(() => {
+    expect audit_aisles(labels, rules, "dairy", "--max-items 2")
+      == CommandResult { exit_code: 3, stdout }
+  })
+}
+
+test "a bad list is refused, and so is a bad row outside the survey" with scenarios {
+  labels = ["L1,YOG,3 for $5"]
+  with_sample(() => {
+    expect audit_aisles(labels, ["R1,YOG,3/$5"], "diary")
+      == refusal(`--surveyed: no SKU or group is named "diary"`)
+    for empty in ["dairy except MILK; YOG; BRIE", ""] {
+      expect audit_aisles(labels, ["R1,YOG,3/$5"], empty)
+        == refusal("--surveyed: it covers no products")
+    }
+
+    expect audit_aisles(labels, ["R1,YOG,3/$5"], "dairy + bakery")
+      == refusal("--surveyed: it can't have parts: write it like dairy; bakery except CAKE")
+    outcome = audit_aisles(labels, ["R1,YOG,3/$5", "R2,SOAP,great value"], "dairy")
+    expect outcome.exit_code == 2
+      and outcome.stderr.starts_with("shelfcheck: r:3: can't understand")
+    expect run_command("price p l l YOG --surveyed dairy").exit_code == 2
+  })
+}
+
+test "a row that's set aside adds no exclusion and no card to the report" with scenarios {
+  rules = ["R1,SOAP,$1 off,,,,gold", "R2,YOG,10% off,,,R1;R3,silver;gold", "R3,MILK,5% off,,2"]
+  with_sample(() => {
+    lines = audit_aisles(["L3,MILK,5% off,,2"], rules, "dairy").stdout.lines()
+    expect lines[1..3] == [
+      `  rule      R2 (line 3) "10% off", silver or gold card, not with rule R3`,
+      "  basket    1 x YOG (Yogurt), on 2027-01-08 with the silver card",
+    ]
+  })
+}

@@ -92,7 +92,7 @@ fn involved(finding: Finding, side: Side) -> List<ListingId> {
   }
 }
 
-fn terms_of(store: Store, side: Side, listing: Listing) -> Text {
+fn terms_of(store: Store, audited: Audit, side: Side, listing: Listing) -> Text {
   var text = "{listing.name} (line {listing.line_number}) \"{listing.wording}\""
   if listing.starts is some(day) { text.add(", from {day}") }
   if listing.ends is some(day) { text.add(", through {day}") }
@@ -100,7 +100,8 @@ fn terms_of(store: Store, side: Side, listing: Listing) -> Text {
   offer = listing.offer() else return text
   if offer.limit is some(limit) { text.add(", limit {limit}") }
   if offer.layer > 1 { text.add(", layer {offer.layer}") }
-  if not offer.excluded.is_empty() { text.add(", not with {names(store, side, offer.excluded)}") }
+  excluded = offer.excluded.filter(id => not audited.is_set_aside(side, id))
+  if not excluded.is_empty() { text.add(", not with {names(store, side, excluded)}") }
   text
 }
 
@@ -120,7 +121,7 @@ fn describe(store: Store, audited: Audit, finding: Finding) -> Text {
   var rows = List<List<Text>>()
   for side in Side.all {
     for id in involved(finding, side) {
-      rows.push(["", side.noun, terms_of(store, side, store.book(side).listings[id])])
+      rows.push(["", side.noun, terms_of(store, audited, side, store.book(side).listings[id])])
     }
   }
 
@@ -153,6 +154,11 @@ pub fn of_audit(store: Store, period: Period, audited: Audit) -> Text {
 
   text.add("Found {over.with_noun("overcharge", "overcharges")} ")
   text.add("and {under.with_noun("undercharge", "undercharges")} {days}.\n")
+  if audited.survey is some(survey) {
+    counts = Side.all.map(side => survey.set_aside.count(row => row.0 == side).with_noun(side.noun))
+    text.add("Set aside {counts.join(" and ")} outside the survey.\n")
+  }
+
   for side in Side.all {
     ids = audited.partly_tried.keys()
       .filter(entry => entry.0 == side)
