@@ -31,6 +31,12 @@ fn differs(store: Store, finding: Finding, basket: [ProductId]) -> Bool {
   comparison.cheaper_side() == finding.cheaper
 }
 
+// In a survey, it has to differ both with and without the rows that were set aside.
+fn Audit.shows(self, store: Store, finding: Finding, basket: [ProductId]) -> Bool {
+  if @survey is some(survey) and not differs(survey.narrowed, finding, basket) { return false }
+  differs(store, finding, basket)
+}
+
 // Returns the offer's products that its counterpart lacks. A multi-buy needs them all in one place,
 // so that they mix. Any other offer only needs those that are charged differently and have no
 // finding of their own.
@@ -58,8 +64,8 @@ pub fn Audit.left_out(
   lacking.keys().filter(product => {
     if sample.has(product) { return true }
     if explained.has(product) { return false }
-    differs(store, finding, List.filled(sample.size, product))
-      or differs(store, finding, sample.map(unit => if lacking.has(unit) { product } else { unit }))
+    @shows(store, finding, List.filled(sample.size, product))
+      or @shows(store, finding, sample.map(unit => if lacking.has(unit) { product } else { unit }))
   })
 }
 
@@ -91,8 +97,13 @@ fn keep_smallest(edit found: Map<(Side, Cause), Finding>, finding: Finding) {
   found[key] = finding
 }
 
-fn run_trials(store: Store, period: Period, effort: Effort) -> Audit {
-  pairing = Pairing(store)
+fn in_report_order(found: [Finding]) -> List<Finding> {
+  found.sorted_by(finding => (finding.cheaper != :shelf, -finding.sample.difference()))
+}
+
+// Given a survey, this prices every row, but only finds fault for those that were kept.
+fn run_trials(store: Store, period: Period, effort: Effort, survey: Survey? = none) -> Audit {
+  pairing = Pairing(store, survey?.set_aside else Set())
   var found = Map<(Side, Cause), Finding>(), partly_tried = Set<(Side, ListingId)>()
 
   // Most trials are the same from one visit to the next. One that found something is still run
@@ -101,6 +112,7 @@ fn run_trials(store: Store, period: Period, effort: Effort) -> Audit {
   for visit in visits(store, period) {
     var due = List<MapEntry<Trial, List<(Side, ListingId)>>>()
     for key, value in take trials.plan(store, pairing, visit) {
+      if survey is some(surveyed) and not surveyed.needs(key, value) { continue }
       if not passed.has(key) { due.push(MapEntry { key, value }) }
     }
 
@@ -114,14 +126,39 @@ fn run_trials(store: Store, period: Period, effort: Effort) -> Audit {
     }
   }
 
-  Audit {
-    findings: found.values()
-      .sorted_by(finding => (finding.cheaper != :shelf, -finding.sample.difference())),
-    partly_tried,
+  if survey is some(surveyed) {
+    found.retain((_, finding) => surveyed.reports(finding))
+    partly_tried.remove_all(surveyed.set_aside)
   }
+
+  Audit { findings: in_report_order(found.values()), partly_tried }
 }
 
-pub fn run(store: Store, period: Period, effort: Effort, take surveyed: Survey? = none) -> Audit {
-  survey = surveyed else return run_trials(store, period, effort)
-  Audit { ..run_trials(survey.narrowed, period, effort), survey }
+fn Audit.add_new_causes(edit self, more: [Finding]) {
+  known = Set.of(@findings.map(finding => (finding.cheaper, finding.cause)))
+  new = more.filter(finding => not known.has((finding.cheaper, finding.cause)))
+  @findings = in_report_order(@findings + new)
+}
+
+// Audits the store without the rows that are set aside. But a row that's kept may cover products
+// elsewhere, whose prices those rows change. If that gave a finding a total that the store doesn't
+// charge, it's dropped, and the kept rows are tried again at the real prices.
+fn run_survey(store: Store, period: Period, effort: Effort, survey: Survey) -> Audit {
+  var audited = Audit { ..run_trials(survey.narrowed, period, effort), survey }
+  found_count = audited.findings.size
+  audited.findings.retain(finding => store.confirms(finding.sample))
+  if audited.findings.size < found_count {
+    whole = run_trials(store, period, effort, survey)
+    audited.add_new_causes(whole.findings)
+    audited.partly_tried.add_all(whole.partly_tried)
+  }
+
+  audited
+}
+
+pub fn run(store: Store, period: Period, effort: Effort, survey: Survey? = none) -> Audit {
+  match survey {
+    some(surveyed) => run_survey(store, period, effort, surveyed)
+    none => run_trials(store, period, effort)
+  }
 }

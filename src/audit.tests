@@ -709,3 +709,34 @@ test "sampled sets find each kind of fault in a large deal with parts" (seed: u6
     expect audit.findings.all(finding => finding.sample.basket.has(odd_one))
   }
 }
+
+fn survey_of(store: Store, products: [ProductId], effort: Effort = Effort {}) -> Audit {
+  run(
+    store,
+    Period { first: january(1), last: january(3) },
+    effort,
+    Survey(store, Set.of(products)),
+  )
+}
+
+fn causes_and_baskets(audit: Audit) -> List<(Cause, List<ProductId>)> {
+  audit.findings.map(finding => (finding.cause, copy finding.sample.basket))
+}
+
+test "a surveyed product's overcharge is found though a sound one elsewhere looks just like it" {
+  store = store_of(["L1,A;B,bogo"], ["R1,A,bogo"])
+  expect causes_and_baskets(survey_of(store, [1])) == [(:unmatched(0), [0, 1])]
+}
+
+test "a stack outside the survey doesn't hide one inside it" {
+  shared = ["X0,A;B,bogo", "X1,A,$0.10 off"]
+  store = store_of(shared + ["X2,all,10% off,,2"], [shared[0], shared[1], "X2,all,10% off"])
+  expect survey_of(store, [1]).findings.map(finding => finding.cause)
+    == [:not_combined([0, 2], [0, 2])]
+}
+
+test "a wrong tag elsewhere is only reported for a row that's kept" {
+  store = store_of(["L1,A;B,$1.50"], ["R1,A,$1.50", "R2,B,$1.75", "R3,C,$2.25"])
+  [finding] = survey_of(store, [0]).findings else panic("expected one")
+  expect finding.sample.basket == [1] and finding.sample.difference() == 0.25
+}

@@ -111,6 +111,9 @@ fn Inquiry.blame(
   }
 
   if not offers.all(offer => shown.has(offer)) { return none }
+
+  // A stack that won't be reported mustn't hide one that would.
+  if offers.any(offer => @pairing.set_aside.has((cheaper, offer.id))) { return none }
   :not_combined(offers.map(offer => offer.id), counterparts)
 }
 

@@ -154,6 +154,7 @@ pub fn judge(
   var candidates = List<Candidate>()
   for at, id in twins + pairing.unpaired(store, side, products, visit) {
     gaps = gaps_in(hearing.listing(id), promise, visit)
+    if not gaps.is_empty() and pairing.set_aside.has((side, id)) { continue }
     is_alike = at < twins.size or pairing.is_part(store, side, id, promise.offer.id)
     candidates.push(Candidate { id, is_alike, gaps })
   }

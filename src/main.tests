@@ -771,3 +771,42 @@ test "a row that's set aside adds no exclusion and no card to the report" with s
     ]
   })
 }
+
+test "a basket outside the survey is shown with the total that the checkout really charges"
+    with scenarios {
+  rules = ["R1,YOG,half price", "R2,SOAP,10% off"]
+  stdout = """
+    Overcharge of $1.20: rule R1 leaves out SOAP
+      label     L1 (line 2) "half price"
+      rule      R1 (line 2) "half price"
+      basket    1 x SOAP (Soap), on 2027-01-08 with no card
+      shelf     $1.50 = $3.00 - $1.50 (L1)
+      checkout  $2.70 = $3.00 - $0.30 (R2)
+
+    Found 1 overcharge and 0 undercharges on 2027-01-08.
+    Set aside 0 labels and 1 rule outside the survey.
+
+    """
+  with_sample(() => {
+    expect audit_aisles(["L1,YOG;SOAP,half price"], rules, "dairy")
+      == CommandResult { exit_code: 1, stdout }
+  })
+}
+
+test "a label isn't flagged if a rule outside the survey charges the same" with scenarios {
+  offer = each("half price", "$1.25", "now $1")
+  stdout = "{nothing_found}Set aside 0 labels and 1 rule outside the survey.\n"
+  with_sample(() => {
+    expect audit_aisles(["L1,YOG;SOAP,{offer}"], ["R1,YOG,{offer}", "R2,SOAP,{offer}"], "dairy")
+      == CommandResult { stdout }
+  })
+}
+
+test "a product that a rule outside the survey charges right isn't listed as left out"
+    with scenarios {
+  with_sample(() => {
+    outcome =
+      audit_aisles(["L1,YOG;home,half price"], ["R1,YOG,half price", "R2,FOIL,now $1.20"], "dairy")
+    expect outcome.stdout.lines()[0] == "Overcharge of $1.50: rule R1 leaves out SOAP"
+  })
+}

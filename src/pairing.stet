@@ -10,6 +10,7 @@ import ./stores { Side, Store }
 pub type Pairing {
   twins: Map<(Side, ListingId), Set<ListingId>>,
   overlaps: Map<(ListingId, ListingId), Int>,  // the products that a similar label and rule share
+  pub readonly set_aside: Set<(Side, ListingId)>,  // rows that are priced, but never blamed
 }
 
 fn share_a_day(a: Listing, b: Listing) -> Bool { not ends_before(a, b) and not ends_before(b, a) }
@@ -82,8 +83,8 @@ fn Pairing.add(edit self, label: ListingId, rule: ListingId) {
   @twins.get_or_insert((:checkout, rule), Set()).add(label)
 }
 
-pub fn Pairing.new(store: Store) -> Pairing {
-  var pairing = Pairing { twins: Map(), overlaps: Map() }, tagged = List<Price>()
+pub fn Pairing.new(store: Store, take set_aside: Set<(Side, ListingId)> = Set()) -> Pairing {
+  var pairing = Pairing { twins: Map(), overlaps: Map(), set_aside }, tagged = List<Price>()
   for id in 0..store.catalog.products.size {
     prices = regular_prices(store, id)
     tagged.push(prices[prices.size - 1])

@@ -2,6 +2,7 @@
 import ./books { Book, Visit }
 import ./catalog { Catalog }
 import ./deals { Money }
+import ./pricing
 import ./receipts { ProductId, Receipt }
 
 pub table Side | title: Str | noun: Str {
@@ -46,6 +47,12 @@ pub fn Store.compare(self, basket: [ProductId], visit: Visit) -> Comparison {
     shelf: @shelf.ring_up(basket, visit),
     checkout: @checkout.ring_up(basket, visit),
   }
+}
+
+// Whether this store charges the same two totals for a basket that was priced in another.
+pub fn Store.confirms(self, sample: Comparison) -> Bool {
+  real = @compare(sample.basket, sample.visit) catch pricing.TooManyChoices(_) { return false }
+  real.shelf.total() == sample.shelf.total() and real.checkout.total() == sample.checkout.total()
 }
 
 pub fn Comparison.receipt(self, side: Side) -> read Receipt {

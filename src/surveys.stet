@@ -1,7 +1,9 @@
 // The part of a store that was surveyed, and the labels and rules that lie outside it.
 import ./books { Book, Listing }
+import ./findings { Finding }
 import ./receipts { ListingId, ProductId }
 import ./stores { Side, Store }
+import ./trials { Trial }
 
 pub type Survey {
   pub readonly products: Set<ProductId>,
@@ -49,4 +51,26 @@ pub fn Survey.new(store: Store, take products: Set<ProductId>) -> Survey {
   }
 
   Survey { products, set_aside, narrowed }
+}
+
+// Whether a trial of the whole store bears on the survey. `callers` are the offers that called for
+// it, of which a product's trial alone has none.
+pub fn Survey.needs(self, trial: Trial, callers: [(Side, ListingId)]) -> Bool {
+  callers.is_empty()
+    or callers.any(row => not @set_aside.has(row))
+    or trial.pairs.any(pair => @products.has(pair.shelf.product))
+}
+
+// Whether a finding in the whole store is about rows that were kept, and not an offer that's set
+// aside.
+pub fn Survey.reports(self, finding: Finding) -> Bool {
+  match finding.cause {
+    :regular_price(product, _, _) => {
+      visit = finding.sample.visit
+      @narrowed.shelf.regular_price(product, visit).price
+        != @narrowed.checkout.regular_price(product, visit).price
+    }
+    :unmatched(offer) | :falls_short(offer, _, _) => not @set_aside.has((finding.cheaper, offer))
+    :not_combined(_, _) => true  // A stack that has such an offer is never blamed.
+  }
 }
