@@ -151,6 +151,12 @@ fn run_survey(store: Store, period: Period, effort: Effort, survey: Survey) -> A
     whole = run_trials(store, period, effort, survey)
     audited.add_new_causes(whole.findings)
     audited.partly_tried.add_all(whole.partly_tried)
+  } else if not audited.partly_tried.is_empty() and survey.has_overlap(store) {
+    // Those rows also sway which baskets are sampled, and no overcharge may be lost by that.
+    audited.add_new_causes(
+      run_trials(store, period, effort, survey).findings
+        .filter(finding => finding.cheaper == :shelf and survey.narrowed.confirms(finding.sample))
+    )
   }
 
   audited

@@ -740,3 +740,13 @@ test "a wrong tag elsewhere is only reported for a row that's kept" {
   [finding] = survey_of(store, [0]).findings else panic("expected one")
   expect finding.sample.basket == [1] and finding.sample.difference() == 0.25
 }
+
+// Without R3, A stands for C, which is then no longer sampled beside its neighbor D.
+test "a sampled survey finds the overcharge that the whole audit does" {
+  store =
+    store_of(["L1,all,3 for $5"], ["R1,A;B;C,3 for $5", "R2,B;D,3 for $5", "R3,A,3 for $5.50"])
+  effort = Effort { max_baskets: 1 }
+  whole = run(store, Period { first: january(1), last: january(3) }, effort)
+  expect causes_and_baskets(whole) == [(:falls_short(0, 0, :products), [2, 2, 3])]
+  expect causes_and_baskets(survey_of(store, [1, 2, 3], effort)) == causes_and_baskets(whole)
+}

@@ -53,6 +53,14 @@ pub fn Survey.new(store: Store, take products: Set<ProductId>) -> Survey {
   Survey { products, set_aside, narrowed }
 }
 
+// Whether a row that's set aside shares a product with one that's kept.
+pub fn Survey.has_overlap(self, store: Store) -> Bool {
+  @set_aside.any(((side, id)) => {
+    store.book(side).listings[id].products
+      .any(product => Side.all.any(kept => not @narrowed.book(kept).covering(product).is_empty()))
+  })
+}
+
 // Whether a trial of the whole store bears on the survey. `callers` are the offers that called for
 // it, of which a product's trial alone has none.
 pub fn Survey.needs(self, trial: Trial, callers: [(Side, ListingId)]) -> Bool {
