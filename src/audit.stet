@@ -134,9 +134,15 @@ fn run_trials(store: Store, period: Period, effort: Effort, survey: Survey? = no
   Audit { findings: in_report_order(found.values()), partly_tried }
 }
 
-fn Audit.add_new_causes(edit self, more: [Finding]) {
-  known = Set.of(@findings.map(finding => (finding.cheaper, finding.cause)))
-  new = more.filter(finding => not known.has((finding.cheaper, finding.cause)))
+// A basket that's already reported isn't new, even if the rows that are set aside change its blame.
+fn Audit.add_new(edit self, more: [Finding]) {
+  causes = Set.of(@findings.map(finding => (finding.cheaper, finding.cause)))
+  samples = Set.of(@findings.map(finding => (copy finding.sample.basket, finding.sample.visit)))
+  new = more.filter(finding => {
+    not causes.has((finding.cheaper, finding.cause))
+      and not samples.has((finding.sample.basket, finding.sample.visit))
+  })
+
   @findings = in_report_order(@findings + new)
 }
 
@@ -149,11 +155,11 @@ fn run_survey(store: Store, period: Period, effort: Effort, survey: Survey) -> A
   audited.findings.retain(finding => store.confirms(finding.sample))
   if audited.findings.size < found_count {
     whole = run_trials(store, period, effort, survey)
-    audited.add_new_causes(whole.findings)
+    audited.add_new(whole.findings)
     audited.partly_tried.add_all(whole.partly_tried)
   } else if not audited.partly_tried.is_empty() and survey.has_overlap(store) {
     // Those rows also sway which baskets are sampled, and no overcharge may be lost by that.
-    audited.add_new_causes(
+    audited.add_new(
       run_trials(store, period, effort, survey).findings
         .filter(finding => finding.cheaper == :shelf and survey.narrowed.confirms(finding.sample))
     )

@@ -750,3 +750,9 @@ test "a sampled survey finds the overcharge that the whole audit does" {
   expect causes_and_baskets(whole) == [(:falls_short(0, 0, :products), [2, 2, 3])]
   expect causes_and_baskets(survey_of(store, [1, 2, 3], effort)) == causes_and_baskets(whole)
 }
+
+test "a sampled survey reports a basket once, though the whole audit blames another row for it" {
+  store = store_of(["L1,A,now $1.50", "L2,B,buy 2 save 15%"], ["R1,A;B,buy 2 save 15%"])
+  audit = survey_of(store, [0], Effort { max_items: 1 })
+  expect causes_and_baskets(audit) == [(:falls_short(0, 0, :amount), [0])]
+}

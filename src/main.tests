@@ -810,3 +810,21 @@ test "a product that a rule outside the survey charges right isn't listed as lef
     expect outcome.stdout.lines()[0] == "Overcharge of $1.50: rule R1 leaves out SOAP"
   })
 }
+
+test "a price tag that's set aside counts in a total, but isn't listed" with scenarios {
+  stdout = """
+    Overcharge of $0.25: SOAP is marked $1.50 but scans at $1.75
+      label     L1 (line 2) "$1.50"
+      basket    1 x SOAP (Soap), on 2027-01-08 with no card
+      shelf     $1.50
+      checkout  $1.75
+
+    Found 1 overcharge and 0 undercharges on 2027-01-08.
+    Set aside 0 labels and 1 rule outside the survey.
+
+    """
+  with_sample(() => {
+    expect audit_aisles(["L1,MILK;SOAP,$1.50"], ["R1,SOAP,$1.75"], "dairy")
+      == CommandResult { exit_code: 1, stdout }
+  })
+}

@@ -121,6 +121,7 @@ fn describe(store: Store, audited: Audit, finding: Finding) -> Text {
   var rows = List<List<Text>>()
   for side in Side.all {
     for id in involved(finding, side) {
+      if audited.is_set_aside(side, id) { continue }
       rows.push(["", side.noun, terms_of(store, audited, side, store.book(side).listings[id])])
     }
   }
