@@ -158,11 +158,13 @@ fn run_survey(store: Store, period: Period, effort: Effort, survey: Survey) -> A
     audited.add_new(whole.findings)
     audited.partly_tried.add_all(whole.partly_tried)
   } else if not audited.partly_tried.is_empty() and survey.has_overlap(store) {
-    // Those rows also sway which baskets are sampled, and no overcharge may be lost by that.
-    audited.add_new(
-      run_trials(store, period, effort, survey).findings
-        .filter(finding => finding.cheaper == :shelf and survey.narrowed.confirms(finding.sample))
-    )
+    // Those rows also sway which mixes are sampled, and no overcharge may be lost by that.
+    whole = run_trials(store, period, effort, survey)
+    audited.add_new(whole.findings.filter(finding => {
+      finding.cheaper == :shelf
+        and finding.sample.basket.size > 1
+        and survey.narrowed.confirms(finding.sample)
+    }))
   }
 
   audited

@@ -752,7 +752,15 @@ test "a sampled survey finds the overcharge that the whole audit does" {
 }
 
 test "a sampled survey reports a basket once, though the whole audit blames another row for it" {
-  store = store_of(["L1,A,now $1.50", "L2,B,buy 2 save 15%"], ["R1,A;B,buy 2 save 15%"])
+  store = store_of(["L1,A,bogo", "L2,B,3 for $5"], ["R1,A;B,3 for $5"])
+  audit = survey_of(store, [0], Effort { max_items: 2 })
+  expect causes_and_baskets(audit) == [(:falls_short(0, 0, :amount), [0, 0])]
+}
+
+test "a sampled survey adds nothing for a product alone, since each one was tried" {
+  sound = "X,B,25% off,,2,,gold"
+  store = store_of(["L1,A;B,now $1.50,2,,,silver", sound], ["R1,A;B,now $1.50,2,,,gold", sound])
   audit = survey_of(store, [0], Effort { max_items: 1 })
-  expect causes_and_baskets(audit) == [(:falls_short(0, 0, :amount), [0])]
+  expect audit.findings.filter(finding => finding.cheaper == :shelf).map(finding => finding.cause)
+    == [:falls_short(0, 0, :card)]
 }
