@@ -134,40 +134,51 @@ fn run_trials(store: Store, period: Period, effort: Effort, survey: Survey? = no
   Audit { findings: in_report_order(found.values()), partly_tried }
 }
 
-// A basket that's already reported isn't new, even if the rows that are set aside change its blame.
-fn Audit.add_new(edit self, more: [Finding]) {
-  causes = Set.of(@findings.map(finding => (finding.cheaper, finding.cause)))
-  samples = Set.of(@findings.map(finding => (copy finding.sample.basket, finding.sample.visit)))
-  new = more.filter(finding => {
-    not causes.has((finding.cheaper, finding.cause))
-      and not samples.has((finding.sample.basket, finding.sample.visit))
-  })
+// What a finding is about, whoever is blamed for it: the cheaper side's price or offers.
+type Subject = price(Side, ProductId) | offer(Side, ListingId)
 
-  @findings = in_report_order(@findings + new)
+fn subjects_of(finding: Finding) -> List<Subject> {
+  match finding.cause {
+    :regular_price(product, _, _) => [:price(finding.cheaper, product)]
+    :unmatched(id) | :falls_short(id, _, _) => [:offer(finding.cheaper, id)]
+    :not_combined(ids, _) => ids.map(id => Subject.offer(finding.cheaper, id))
+  }
+}
+
+// Returns the findings in `more` that add to those that were `kept`. The rows that are set aside
+// can change who's blamed, so a subject isn't taken up again unless one of its findings was
+// `dropped`.
+fn additions(more: [Finding], kept: [Finding], dropped: [Finding]) -> List<Finding> {
+  causes = Set.of(kept.map(finding => (finding.cheaper, finding.cause)))
+  settled = Set.of(kept.flat_map(subjects_of)).difference(Set.of(dropped.flat_map(subjects_of)))
+  more.filter(finding => {
+    not causes.has((finding.cheaper, finding.cause))
+      and not subjects_of(finding).any(subject => settled.has(subject))
+  })
 }
 
 // Audits the store without the rows that are set aside. But a row that's kept may cover products
 // elsewhere, whose prices those rows change. If that gave a finding a total that the store doesn't
 // charge, it's dropped, and the kept rows are tried again at the real prices.
 fn run_survey(store: Store, period: Period, effort: Effort, survey: Survey) -> Audit {
-  var audited = Audit { ..run_trials(survey.narrowed, period, effort), survey }
-  found_count = audited.findings.size
-  audited.findings.retain(finding => store.confirms(finding.sample))
-  if audited.findings.size < found_count {
-    whole = run_trials(store, period, effort, survey)
-    audited.add_new(whole.findings)
-    audited.partly_tried.add_all(whole.partly_tried)
-  } else if not audited.partly_tried.is_empty() and survey.has_overlap(store) {
-    // Those rows also sway which mixes are sampled, and no overcharge may be lost by that.
-    whole = run_trials(store, period, effort, survey)
-    audited.add_new(whole.findings.filter(finding => {
-      finding.cheaper == :shelf
-        and finding.sample.basket.size > 1
-        and survey.narrowed.confirms(finding.sample)
-    }))
+  narrowed = run_trials(survey.narrowed, period, effort)
+  var kept = List<Finding>(), dropped = List<Finding>()
+  for finding in narrowed.findings {
+    if store.confirms(finding.sample) { kept.push(finding) } else { dropped.push(finding) }
   }
 
-  audited
+  var more = List<Finding>(), partly_tried = copy narrowed.partly_tried
+  if not dropped.is_empty() {
+    whole = run_trials(store, period, effort, survey)
+    more = whole.findings
+    partly_tried.add_all(whole.partly_tried)
+  } else if not partly_tried.is_empty() and survey.has_overlap(store) {
+    // Those rows also sway which mixes are sampled, and no overcharge may be lost by that.
+    more = run_trials(store, period, effort, survey).findings
+      .filter(finding => finding.cheaper == :shelf and survey.narrowed.confirms(finding.sample))
+  }
+
+  Audit { findings: in_report_order(kept + additions(more, kept, dropped)), partly_tried, survey }
 }
 
 pub fn run(store: Store, period: Period, effort: Effort, survey: Survey? = none) -> Audit {

@@ -764,3 +764,26 @@ test "a sampled survey adds nothing for a product alone, since each one was trie
   expect audit.findings.filter(finding => finding.cheaper == :shelf).map(finding => finding.cause)
     == [:falls_short(0, 0, :card)]
 }
+
+test "a survey reports each overcharge on a basket of its products" (seed: u64) {
+  set_time_limit(120s)
+
+  var rng = random.new(seed)
+  rows = drawn.faulty_store(edit rng, rng.below(6), has_parts: each(false, true))
+  store = rows.write(edit rng).load()
+  surveyed = rows.draw_survey(edit rng)
+  audit = survey_of(store, surveyed, Effort { max_items: 4 })
+  expect blames_only_faults(audit, rows)
+  for basket in all_baskets(4).filter(basket => basket.all(product => surveyed.has(product))) {
+    for shopper in drawn.all_shoppers() {
+      purchase = store.compare(basket, drawn.visit_of(shopper))
+      if purchase.cheaper_side() == :shelf { expect accounts_for(audit, rows, purchase, shopper) }
+    }
+  }
+}
+
+test "an offer that's tried again is reported, even on the basket of a wrong price" {
+  store = store_of(["L1,all,10% off", "L2,B;C;D,$1.50"], ["R1,A,25% off"])
+  found = survey_of(store, [3]).findings.map(finding => finding.cause)
+  expect found.has(:unmatched(0))
+}

@@ -290,3 +290,31 @@ pub fn Files.load(self) -> Store {
     catalog: stocked,
   }
 }
+
+// Draws some of the products, and most often just one, so that rows are often set aside.
+pub fn DrawnStore.draw_survey(self, edit rng: Rng) -> List<ProductId> {
+  everything: List<ProductId> = List.filled_by(@prices.size, product => product)
+  rng.sample(everything, min(pick(edit rng, [1, 1, 2, 3]), @prices.size))
+}
+
+// Returns the positions of a side's rows that cover none of these products.
+pub fn DrawnStore.outside(self, side: Side, surveyed: [ProductId]) -> List<ListingId> {
+  List
+    .filled_by(@rows(side).size, id => ListingId(id))
+    .filter(id => not @rows(side)[id].products.any(product => surveyed.has(product)))
+}
+
+// Blanks these rows of a drawn file, and takes them out of its last column, the exclusions.
+pub fn without_rows(sheet: Str, ids: [ListingId]) -> Text {
+  var text = ""
+  for line in sheet.lines() {
+    (cells, excludes) = line.cut_last(',')
+    if ids.any(id => line.starts_with("X{id},")) {
+      text.add(",,,,,,,,\n")
+    } else {
+      text.add("{cells},{if ids.any(id => excludes == "x{id}") { "" } else { excludes else "" }}\n")
+    }
+  }
+
+  text
+}

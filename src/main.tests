@@ -828,3 +828,78 @@ test "a price tag that's set aside counts in a total, but isn't listed" with sce
       == CommandResult { exit_code: 1, stdout }
   })
 }
+
+fn findings_in(report: Str) -> List<Text> {
+  parts = report.split_text("\n\n").map(part => Text(part))
+  copy parts[..parts.size - 1]
+}
+
+fn has_real_totals(rows: DrawnStore, finding: Str) -> Bool {
+  (basket, shopper) = purchase_in(row_in(finding, "basket"))
+  Side.all.all(side => {
+    worked_amount(row_in(finding, side.name).words().list()) == rows.total(side, basket, shopper)
+  })
+}
+
+// A list of the products that are left out loses any that the store really charges right.
+fn without_lists(report: Str) -> List<Text> {
+  report.lines().map(line => Text(line.cut_text(" leaves out ").0))
+}
+
+// Compares the survey with an audit of files that don't have the rows outside it.
+fn check_survey(edit rng: random.Rng, rows: DrawnStore) {
+  written = rows.write(edit rng)
+  surveyed = rows.draw_survey(edit rng)
+  labels = rows.outside(:shelf, surveyed)
+  rules = rows.outside(:checkout, surveyed)
+  write_file("p", written.products)
+  write_file("l", written.labels)
+  write_file("r", written.rules)
+  write_file("l2", drawn.without_rows(written.labels, labels))
+  write_file("r2", drawn.without_rows(written.rules, rules))
+
+  options = "--on 2027-01-01 --through 2027-01-03 --max-items 4"
+  list = surveyed.map(product => "P{product}").join(";")
+  outcome = run_command("audit p l r {options} --surveyed '{list}'")
+  for finding in findings_in(outcome.stdout) { _ = check_finding(rows, finding) }
+
+  counts = "Set aside {labels.size.with_noun("label")} and {rules.size.with_noun("rule")}"
+  (before, some(after)) = outcome.stdout.cut_text("{counts} outside the survey.\n")
+    else panic("no counts in {outcome.stdout}")
+  expect before.lines().last()?.starts_with("Found ") == true
+
+  plain = run_command("audit p l2 r2 {options}")
+  expected = findings_in(plain.stdout)
+  if not expected.all(finding => has_real_totals(rows, finding)) { return }
+
+  // An audit that's cut short may miss an overcharge that the whole store's finds.
+  found = findings_in(outcome.stdout)
+  if found.size > expected.size and plain.stdout.contains("Only some baskets") {
+    whole = run_command("audit p l r {options}").stdout
+    known = expected.map(finding => without_lists(finding))
+    extra = found.filter(finding => not known.has(without_lists(finding)))
+    expect extra.size == found.size - expected.size and plain.stdout.ends_with(after)
+    expect extra.all(
+      finding => finding.starts_with("Over") and whole.contains(row_in(finding, "basket"))
+    )
+    return
+  }
+
+  expect without_lists(before + after) == without_lists(plain.stdout)
+  expect outcome.exit_code == plain.exit_code
+}
+
+test "a survey's totals are real, and it's the audit of its rows alone if that one's are" (
+  seed: u64,
+) with scenarios {
+  set_time_limit(120s)
+
+  var rng = random.new(seed)
+  has_parts = each(false, true)
+  with_sample(() => {
+    for _ in 0..5 {
+      rows = drawn.faulty_store(edit rng, 5, has_parts)
+      check_survey(edit rng, rows)
+    }
+  })
+}
