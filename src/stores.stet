@@ -51,6 +51,11 @@ pub fn Store.compare(self, basket: [ProductId], visit: Visit) -> Comparison {
 
 // Whether this store charges the same two totals for a basket that was priced in another.
 pub fn Store.confirms(self, sample: Comparison) -> Bool {
+  claim if result {
+    @shelf.ring_up(sample.basket, sample.visit).cents() == sample.shelf.cents()
+      and @checkout.ring_up(sample.basket, sample.visit).cents() == sample.checkout.cents()
+  }
+
   real = @compare(sample.basket, sample.visit) catch pricing.TooManyChoices(_) { return false }
   real.shelf.total() == sample.shelf.total() and real.checkout.total() == sample.checkout.total()
 }

@@ -11,7 +11,26 @@ pub type Survey {
   pub readonly narrowed: Store,  // the store as it would be without those rows
 }
 
+spec fn covers_any(listing: Listing, surveyed: Set<ProductId>) -> Bool {
+  any product in surveyed { listing.products.has(product) }
+}
+
+// Whether each row that covers a surveyed product is kept whole, and no other has any product.
+spec fn is_narrowing(narrowed: Book, book: Book, surveyed: Set<ProductId>) -> Bool {
+  narrowed.catalog_prices == book.catalog_prices
+    and narrowed.listings.size == book.listings.size
+    and every id, listing in book.listings {
+      if covers_any(listing, surveyed) {
+        narrowed.listings[id] == listing
+      } else {
+        narrowed.listings[id].products.is_empty()
+      }
+    }
+}
+
 fn is_outside(listing: Listing, surveyed: Set<ProductId>) -> Bool {
+  claim result == not covers_any(listing, surveyed)
+
   listing.products.all(product => not surveyed.has(product))
 }
 
@@ -27,6 +46,8 @@ fn blank(listing: Listing) -> Listing {
 }
 
 fn narrow(book: Book, surveyed: Set<ProductId>) -> Book {
+  claim is_narrowing(result, book, surveyed)
+
   listings = book.listings.map(listing => if is_outside(listing, surveyed) {
     blank(listing)
   } else {
@@ -37,6 +58,9 @@ fn narrow(book: Book, surveyed: Set<ProductId>) -> Book {
 }
 
 pub fn Survey.new(store: Store, take products: Set<ProductId>) -> Survey {
+  claim is_narrowing(result.narrowed.shelf, store.shelf, old products)
+  claim is_narrowing(result.narrowed.checkout, store.checkout, old products)
+
   var set_aside = Set<(Side, ListingId)>()
   for side in Side.all {
     for id, listing in store.book(side).listings {
