@@ -29,6 +29,12 @@
   force, the lowest counts.
 - A rule with no label is reported as an undercharge, unless `--surveyed` sets it aside.
 - A row that's set aside is left out of another row's "not with", and adds no card or day to try.
+- A row that's set aside is only ever named in the working of a total, for a basket from outside the survey.
+  A product that it charges right isn't listed as left out.
+- If a survey is cut short, it also reports an overcharge that the whole audit's samples find and its own
+  miss, unless that offer or price is already reported.
+- If a survey's finding is dropped for its totals, the kept rows are tried again beside all the others, and
+  are named as partly tried if that is cut short.
 - A product that a row takes out by `except` doesn't count as one that it covers, for `--surveyed`.
 - A mistake in the files is reported before one in `--surveyed`.
 - The products of an offer mix and match, and the free or reduced units are the cheapest of each group.

@@ -26,6 +26,22 @@ Without dates it checks today. To see one basket unit by unit, list its SKUs:
 Both commands exit with 0 if they find no disagreement, 1 if they find one, and 2 for bad input. An
 audit that finds nothing, but says that only some baskets were tried, exits with 3.
 
+### Auditing only the aisles that were surveyed
+If the labels are from part of the store, list that part as you would in a `products` cell without parts:
+
+    tmp/main audit sample/products.csv sample/labels.csv sample/rules.csv --on 2027-01-08 --surveyed "yogurt; pasta"
+
+A label or rule that covers none of those products is set aside, and the audit runs as it would without
+it. One that covers any of them is audited on all of its products. The files are still checked whole. The
+report counts what was set aside, whatever its dates, and a clean audit still exits with 0:
+
+    Found 1 overcharge and 0 undercharges on 2027-01-08.
+    Set aside 6 labels and 6 rules outside the survey.
+
+A basket's totals are always the ones that `price` gives. So if a row that's kept leads to a basket from
+another aisle, the rows that were set aside still count in its totals, and it's only reported if those
+differ.
+
 ## The files
 All three are CSV in UTF-8, with a header. A `note` column is ignored, and any other unknown one is
 refused. A list in a cell is separated by semicolons.
@@ -92,6 +108,9 @@ a year of daily changes. A multi-buy that stacks on that whole store makes one d
 If all 4,000 are bulk offers, a day takes about 5 seconds while most of them are right. With 600 bulk
 offers under a storewide discount that's wrong, it took three minutes.
 
+With `--surveyed`, one aisle of that store takes under half a second. If a storewide multi-buy is kept,
+it can take about as long as the whole audit.
+
 A meal deal of 40 mains, 60 snacks and 80 drinks takes well under a second, or up to 4 seconds with a
 limit of 32 sets. If the checkout also has it as a plain multi-buy, that limit takes some 13 seconds.
 
@@ -124,10 +143,14 @@ Proved:
 - The order of scanning never changes a receipt.
 - An audit only exits with 0 if it has no finding, and no offer that's listed as cut short. That each
   offer which was cut short gets listed is only tested.
+- `--surveyed` keeps every row that covers a surveyed product as it is, and takes all the products from
+  the others. The receipts above are then rung up from the rows that are kept, or from all of them.
 
 Checked on every call, by a check that's proved right:
 - No offer in force is held back: none could be used once more on a finished receipt and save anything.
   If one could, the program would crash, and not give that total.
+- A finding that was priced without the rows that are set aside has the same two totals with them. If it
+  doesn't, it's dropped.
 
 Only tested:
 - That a total is the lowest that the offers allow, and who gets an odd cent. Drawn stores are written
@@ -143,3 +166,5 @@ Only tested:
   have a deal with parts, small or sampled.
 - That offers which charge the same aren't named when a basket differs for another reason. Drawn stores
   word each sale differently on the two sides, beside one real fault.
+- That `--surveyed` loses no overcharge on a basket of surveyed products, up to four units in drawn stores.
+  Its report on those is also compared with an audit of files that lack the rows that were set aside.
