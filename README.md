@@ -143,14 +143,15 @@ Proved:
 - The order of scanning never changes a receipt.
 - An audit only exits with 0 if it has no finding, and no offer that's listed as cut short. That each
   offer which was cut short gets listed is only tested.
-- `--surveyed` keeps every row that covers a surveyed product as it is, and takes all the products from
-  the others. The receipts above are then rung up from the rows that are kept, or from all of them.
+- `--surveyed` starts from just the rows that cover a surveyed product, and keeps each of them whole.
+  What's proved above about a finding may then hold only for those rows, and not for the whole store.
 
-Checked on every call, by a check that's proved right:
+Checked on every call, by a check that's proved to let no wrong answer through:
 - No offer in force is held back: none could be used once more on a finished receipt and save anything.
   If one could, the program would crash, and not give that total.
-- A finding that was priced without the rows that are set aside has the same two totals with them. If it
-  doesn't, it's dropped.
+- With `--surveyed`, a finding's totals are the ones that the whole store charges. If the rows that are
+  set aside would change either total, the finding is dropped. That each finding which needs this check
+  gets it is only tested.
 
 Only tested:
 - That a total is the lowest that the offers allow, and who gets an odd cent. Drawn stores are written
@@ -166,5 +167,8 @@ Only tested:
   have a deal with parts, small or sampled.
 - That offers which charge the same aren't named when a basket differs for another reason. Drawn stores
   word each sale differently on the two sides, beside one real fault.
+- Which findings `--surveyed` reports, and its count of the rows that are set aside. In drawn stores, its
+  report is compared with an audit of files that lack those rows, wherever that audit's totals are right.
 - That `--surveyed` loses no overcharge on a basket of surveyed products, up to four units in drawn stores.
-  Its report on those is also compared with an audit of files that lack the rows that were set aside.
+  This doesn't always hold: one can be lost when its label is reported for another basket.
+  [REVIEWS.md](REVIEWS.md) has the cases.
