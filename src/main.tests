@@ -903,3 +903,47 @@ test "a survey's totals are real, and it's the audit of its rows alone if that o
     }
   })
 }
+
+const five_aisles = """
+  sku,name,price,groups
+  YOG,Yogurt,2.00,dairy
+  BUN,Bun,2.00,bakery
+  CAKE,Cake,2.00,bakery
+  COLA,Cola,2.00,drinks
+  SOAP,Soap,2.00,home
+  """
+
+test "every --surveyed counts, and each has its own except" with scenarios {
+  labels = ["L1,dairy,10% off", "L2,BUN,20% off", "L3,CAKE,half price", "L4,drinks,25% off"]
+  lists = "--surveyed dairy --surveyed 'bakery except CAKE' --surveyed drinks"
+  stdout = """
+    Overcharge of $0.50: no rule matches label L4
+      label     L4 (line 5) "25% off"
+      basket    1 x COLA (Cola), on 2027-01-08 with no card
+      shelf     $1.50 = $2.00 - $0.50 (L4)
+      checkout  $2.00
+
+    Overcharge of $0.30: rule R1 takes off less than label L2
+      label     L2 (line 3) "20% off"
+      rule      R1 (line 2) "5% off"
+      basket    1 x BUN (Bun), on 2027-01-08 with no card
+      shelf     $1.60 = $2.00 - $0.40 (L2)
+      checkout  $1.90 = $2.00 - $0.10 (R1)
+
+    Overcharge of $0.20: no rule matches label L1
+      label     L1 (line 2) "10% off"
+      basket    1 x YOG (Yogurt), on 2027-01-08 with no card
+      shelf     $1.80 = $2.00 - $0.20 (L1)
+      checkout  $2.00
+
+    Found 3 overcharges and 0 undercharges on 2027-01-08.
+    Set aside 1 label and 1 rule outside the survey.
+
+    """
+  with_store(five_aisles, labels, ["R1,BUN,5% off", "R2,SOAP,$1 off"], () => {
+    expect run_command("audit p l r --on 2027-01-08 {lists}")
+      == CommandResult { exit_code: 1, stdout }
+    expect run_command("audit p l r --on 2027-01-08 --surveyed diary --surveyed bakery")
+      == refusal(`--surveyed: no SKU or group is named "diary"`)
+  })
+}
