@@ -947,3 +947,35 @@ test "every --surveyed counts, and each has its own except" with scenarios {
       == refusal(`--surveyed: no SKU or group is named "diary"`)
   })
 }
+
+// Lists for --surveyed, each with the products that it covers. One that covers none is refused.
+const surveyed_lists: List<(Text, List<Text>)> = [
+  ("dairy", ["YOG"]),
+  ("bakery except CAKE", ["BUN"]),
+  ("CAKE; drinks", ["CAKE", "COLA"]),
+  ("bakery; dairy except YOG; BUN", ["CAKE"]),
+  ("dairy except YOG", []),
+  ("diary", []),
+  ("dairy + bakery", []),
+]
+
+test "however many lists are given, just the products that one of them covers are audited" (
+  seed: u64,
+) with scenarios {
+  var rng = random.new(seed)
+  lists = List.filled_by(rng.between(1, 4), _ => drawn.pick(edit rng, surveyed_lists))
+  skus = ["YOG", "BUN", "CAKE", "COLA", "SOAP"]
+  labels = skus.map(sku => "L{sku},{sku},10% off")
+  with_store(five_aisles, labels.map(row => row[..]), [], () => {
+    options = lists.map(((list, _)) => "--surveyed '{list}'")
+    outcome = run_command("audit p l r --on 2027-01-08 {options.join(" ")}")
+    if lists.find_where(((_, covered)) => covered.is_empty()) is some(at) {
+      expect outcome.exit_code == 2 and outcome == run_command("audit p l r {options[at]}")
+      return
+    }
+
+    for sku in skus {
+      expect outcome.stdout.contains("1 x {sku}") == lists.any(((_, covered)) => covered.has(sku))
+    }
+  })
+}
