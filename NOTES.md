@@ -18,7 +18,7 @@
 9. No total is ever a guess: it's the lowest that the offers allow, or the basket is refused.
 10. A deal with parts is only given on a full set: each part is filled with its own products, and no
     unit fills two places. Every other rule for a multi-buy holds for it too.
-11. Giving `--surveyed` never loses an overcharge on a basket of surveyed products.
+11. Giving `--surveyed`, once or more, never loses an overcharge on a basket of surveyed products.
 
 ## Other rules that a user would notice
 - Where deals overlap, both sides give the cheapest mix.

@@ -31,7 +31,10 @@ If the labels are from part of the store, list that part as you would in a `prod
 
     tmp/main audit sample/products.csv sample/labels.csv sample/rules.csv --on 2027-01-08 --surveyed "yogurt; pasta"
 
-A label or rule that covers none of those products is set aside, and the audit runs as it would without
+You can give the option more than once, to survey every product that any of the lists covers. Each list
+has its own `except`, and is refused if it would be alone.
+
+A label or rule that covers no surveyed product is set aside, and the audit runs as it would without
 it. One that covers any of them is audited on all of its products. The files are still checked whole. The
 report counts what was set aside, whatever its dates, and a clean audit still exits with 0:
 

@@ -31,7 +31,7 @@ type Count = Int where it >= 1, "must be at least 1"
 data AuditOptions {
   on: Date?,  // the day to check, as in 2027-01-31 (default: today)
   through: Date?,  // also check each later day up to this one
-  surveyed: Text?,  // set aside rows that cover none of these products, as in "dairy; bakery"
+  surveyed: List<Text>,  // set aside rows that cover none of these products, as in "dairy; bakery"
   max_items: Count?,  // the most units in a trial basket (default: 24, or 100 for a bulk offer)
   max_baskets: Count = trials.default_max_baskets,  // an offer's baskets are sampled past this many
   max_work: Count = trials.default_max_work,  // or once one takes this many steps to price
@@ -88,9 +88,15 @@ fn verdict_of(audited: audit.Audit) -> Verdict {
   if audited.partly_tried.is_empty() { :agrees } else { :unfinished }
 }
 
-fn survey_of(store: Store, list: Str) -> Survey {
-  products = listings.parse_plain_list(list, store.catalog) catch invalid {
-    fail Refusal { message: "--surveyed: {invalid.message}" }
+// Returns none if no list is given, since the whole store is then audited.
+fn survey_of(store: Store, lists: [Text]) -> Survey? {
+  if lists.is_empty() { return none }
+
+  var products = Set<ProductId>()
+  for list in lists {
+    products.add_all(listings.parse_plain_list(list, store.catalog) catch invalid {
+      fail Refusal { message: "--surveyed: {invalid.message}" }
+    })
   }
 
   Survey(store, products)
@@ -108,7 +114,7 @@ fn audit_store(store: Store, options: AuditOptions) -> Outcome {
     max_work: options.max_work,
   }
 
-  audited = audit.run(store, period, effort, options.surveyed.map(list => survey_of(store, list)))
+  audited = audit.run(store, period, effort, survey_of(store, options.surveyed))
   Outcome { output: report.of_audit(store, period, audited), verdict: verdict_of(audited) }
 }
 
