@@ -55,6 +55,16 @@ test "what's unclear or out of range is refused" {
 
 test "no wording crashes the reader" (wording: Text) { _ = parse(wording) }
 
+test "a wording that ends in full stops means what it does without them, or is refused as it is" {
+  start = each("", "3 for ", "3/", "now ", "save ", "buy 3 save ", "buy 2 get 1 ", "meal deal ")
+  end = each("", "2", "5", "two", "$2", "1.50", "99c", "10%", "2 dollars", "$1 off", "free", "2!")
+  for parts in [List<Quantity>(), [2, 1]] {
+    for stops in [".", "...", " .", ". .", ".!", "\u{a0}."] {
+      expect parse(start + end + stops, parts) == parse(start + end, parts)
+    }
+  }
+}
+
 test "with parts, a wording is for just as many units as they take" {
   expect parse(each("Meal deal $5", "meal deal, five dollars!", "3/$5"), [1, 2]) == deal(3, :pay(5))
   expect parse("buy 3 save $1", [1, 2]) == deal(3, :save(1))
