@@ -72,6 +72,8 @@ of which the first three are required:
 | Free or reduced units | `BOGO`, `3 for 2`, `buy 2 get 1 free`, `buy 1 get 1 50% off` |
 | The price of a full set of parts | `meal deal $5` |
 
+Full stops at the end of a wording are ignored, so `3 for 2.` means `3 for 2`.
+
 ### Meal deals, and other offers with parts
 To take one of each, join two or more lists by a plus with a space on each side:
 

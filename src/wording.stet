@@ -1,4 +1,5 @@
 // Reads the words on a label or in a rule, such as "three for five dollars" or "3/$5".
+import unicode
 import ./deals { Deal, Money, Percent, Price, Quantity, Reward }
 
 pub type Meaning = regular_price(Price) | deal(Deal)
@@ -100,7 +101,9 @@ fn parse_deal(words: [Str], parts: [Quantity]) -> Deal? {
 // Returns none unless every word is understood, since a skipped one could change a total. `parts`
 // has the number of units in each of the offer's parts, and the wording has to be for just those.
 pub fn parse(wording: Str, parts: [Quantity] = []) -> Meaning? {
-  plain = wording.lower_ascii().replace("/", " for ").replace(", ", " ").replace("!", " ")
+  // A full stop at the end would otherwise pass for a decimal point.
+  (phrase, _) = unicode.split_suffix_where(wording, char => char is '.' | '!' or char.is_space())
+  plain = phrase.lower_ascii().replace("/", " for ").replace(", ", " ").replace("!", " ")
   words = plain.words().list()
   if parts.is_empty() and parse_amount(words) is some(price) { return :regular_price(price) }
   deal = try parse_deal(words, parts)
