@@ -70,6 +70,15 @@ test "two offers of one amount that only stack on the shelf each still have thei
   expect causes(labels, ["R1,A,10% off", "X,all,10% off,,,,member"]) is [:not_combined([0, 1], _)]
 }
 
+test "another label's rule doesn't pass for one that needs a card, has a limit or is missing" {
+  labels = ["X,A,half price,2", "L2,A,bogo"]
+  expect causes(labels, [labels[0], "R2,A,bogo,,,,member"]) == [:falls_short(1, 1, :card)]
+  expect causes(labels, [labels[0]]) == [:unmatched(1)]
+
+  sound = "X,A,10% off,,2,,member"
+  expect causes(["L1,A,10% off", sound], ["R1,A,10% off,4", sound]) == [:falls_short(0, 0, :limit)]
+}
+
 test "where each product has a rule of its own, the wrong one is blamed" {
   expect causes(["L1,A;B;C,now $1.50"], ["R1,A,now $1.50", "R2,B,now $1.50", "R3,C,now $1.60"])
     == [:falls_short(0, 2, :amount)]

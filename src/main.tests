@@ -1000,3 +1000,41 @@ test "a full stop doesn't turn a count of units into dollars" with scenarios {
     expect run_command("audit p l r --on 2027-01-08") == CommandResult { exit_code: 1, stdout }
   })
 }
+
+test "a limited rule that saves as much doesn't pass for one that has ended" with scenarios {
+  labels = ["L1,A,half price,2", "L2,A,bogo"]
+  rules = ["R1,A,half price,2", "R2,A,bogo,,,,,,2026-12-31"]
+  stdout = """
+    Overcharge of $1.00: rule R2 doesn't run on 2027-01-08
+      label     L2 (line 3) "bogo"
+      rule      R2 (line 3) "bogo", through 2026-12-31
+      basket    3 x A, on 2027-01-08 with no card
+      shelf     $3.00 = $6.00 - $1.00 (L1) - $2.00 (L2)
+      checkout  $4.00 = $6.00 - $2.00 (R1)
+
+    Found 1 overcharge and 0 undercharges on 2027-01-08.
+
+    """
+  with_store(two_dollar_products, labels, rules, () => {
+    expect run_command("audit p l r --on 2027-01-08") == CommandResult { exit_code: 1, stdout }
+  })
+}
+
+test "of two stacked rules of one amount, the one with a limit is blamed" with scenarios {
+  labels = ["L1,A,10% off", "L2,A,10% off,,2"]
+  rules = ["R1,A,10% off,4", "R2,A,10% off,,2"]
+  stdout = """
+    Overcharge of $0.18: rule R1 reaches its limit before label L1
+      label     L1 (line 2) "10% off"
+      rule      R1 (line 2) "10% off", limit 4
+      basket    5 x A, on 2027-01-08 with no card
+      shelf     $8.10 = $10.00 - $1.00 (L1) - $0.90 (L2)
+      checkout  $8.28 = $10.00 - $0.80 (R1) - $0.92 (R2)
+
+    Found 1 overcharge and 0 undercharges on 2027-01-08.
+
+    """
+  with_store(two_dollar_products, labels, rules, () => {
+    expect run_command("audit p l r --on 2027-01-08") == CommandResult { exit_code: 1, stdout }
+  })
+}
