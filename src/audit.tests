@@ -245,6 +245,60 @@ test "after one slip, every finding names the row that has it" (seed: u64) {
   }
 }
 
+// Like `cells`, but most offers save as much as each other, so one rule can pass for another.
+const alike_cells: List<List<Text>> = [
+  ["A", "A", "A;B", "all"],
+  ["half price", "bogo", "$1 off", "2 for $2", "10% off", "10% off"],
+  ["", "", "1", "2"],
+  ["", "", "2", "3"],
+  ["", "", "", "", "X0"],
+  ["", "", "", "member"],
+]
+
+type Slip = ended | card | limit | products | amount | missing | layer
+
+// Returns rows that agree, and a copy whose last row has the slip.
+fn alike_rows(edit rng: random.Rng, slip: Slip) -> (List<Text>, List<Text>) {
+  var rows = List.filled_by(
+    rng.between(2, 4),
+    _ => alike_cells.map(choices => drawn.pick(edit rng, choices)),
+  )
+  sound = List.filled_by(rows.size, id => row_of(id, rows[id]))
+  edit last = rows[sound.size - 1]
+  match slip {
+    :ended => last.extend(["", "2026-12-31"])
+    :card => last[5] = "gold"
+    :limit => last[2] = "{rng.between(1, 3)}"
+    :products => last[0] = "B"
+    :amount => last[1] = "7% off"
+    :layer => last[3] = "{rng.between(1, 3)}"
+    :missing => _ = rows.pop()
+  }
+
+  (sound, List.filled_by(rows.size, id => row_of(id, rows[id])))
+}
+
+test "among offers of one amount, the faulty row is named, and only a layer's as combined" (
+  seed: u64,
+) {
+  set_time_limit(120s)
+
+  var rng = random.new(seed)
+  slip = each(Slip.all)
+  (sound, slipped) = alike_rows(edit rng, slip)
+  faulty = sound.size - 1
+  sheets = if rng.chance(0.7) { [sound, slipped] } else { [slipped, sound] }
+  store = store_of(sheets[0].map(row => row[..]), sheets[1].map(row => row[..]))
+  for finding in audit_of(store, last_day: 1, max_items: 4).findings {
+    expect match finding.cause {
+      :unmatched(offer) => offer == faulty
+      :falls_short(_, counterpart, _) => counterpart == faulty
+      :not_combined(_, counterparts) => slip == :layer and counterparts.has(faulty)
+      :regular_price(_, _, _) => false
+    }
+  }
+}
+
 // Returns the positions of the labels and rules that the report lists for this cause.
 fn rows_named(cause: Cause) -> List<ListingId> {
   match cause {
