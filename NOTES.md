@@ -63,6 +63,9 @@
   spare, it "takes off less".
 - A rule isn't blamed for one label over a term that it shares with another label of the same amount,
   such as a members' discount's card. The first label is then said to have no rule.
+- Offers only fail "when they're combined" if each is honored by a rule of its own, and those rules are the
+  ones listed. A rule that saves as much as several labels on a product belongs to the one whose terms are
+  most like its own. It serves another too only if its limit has room for both, or that one adds nothing.
 - A price that one side has as a tag and the other reaches by a discount is only blamed if nothing else
   explains the basket, as when a multi-buy stacks on the tag but not on the discount.
 - A faulty offer isn't reported while a better one beats it in every trial basket, and one fault can hide

@@ -169,7 +169,8 @@ Only tested:
   faults, each basket of up to four units that differs has to be put down to a row that's at fault in
   it, and a rule that's said to fall short has to be at fault itself. Other drawn stores reach sampling
   and baskets of 24 units, have a bulk offer of up to 100, have several flavors that ring up alike, or
-  have a deal with parts, small or sampled.
+  have a deal with parts, small or sampled. In those whose offers save as much as each other, the one faulty
+  row has to be the one that's blamed.
 - That offers which charge the same aren't named when a basket differs for another reason. Drawn stores
   word each sale differently on the two sides, beside one real fault.
 - Which findings `--surveyed` reports, and its count of the rows that are set aside. In drawn stores, its

@@ -7,11 +7,11 @@
 import ./deals { Money }
 import ./equivalents
 import ./gaps { Gap, Promise }
-import ./pairing { Pairing }
+import ./pairing { Pairing, offer_in }
 import ./pricing
 import ./receipts { Item, ListingId, Offer, ProductId, Receipt }
 import ./stores { Comparison, Side, Store }
-import ./books { Tag, Visit }
+import ./books { Book, Tag, Visit }
 import ./trials { Effort, Pair, Trial }
 
 // An offer is on the cheaper side, and its counterpart is on the dearer one.
@@ -87,38 +87,69 @@ type Inquiry {
   findings: List<Finding> = [],
 }
 
+// A trial basket that costs less on one side. `shown` are the offers on that side's receipt.
+type Lead { basket: [Size], visit: read Visit, cheaper: Side, shown: List<Offer> }
+
+// Whether the receipt's total would be as low with the `substitute` in place of this offer.
+fn can_replace(substitute: Offer, offer: Offer, receipt: Receipt, book: Book) -> Bool {
+  others = receipt.offers().filter(other => other != offer and other.id != substitute.id)
+  items = receipt.lines.map(line => {
+    var offers = line.item.offers.filter(other => others.has(other))
+    if book.listings[substitute.id].products.has(line.item.product) { offers.push(substitute) }
+    Item { ..line.item.value, offers }
+  })
+
+  pricing.cheapest(items).total() <= receipt.total()
+}
+
+// Returns the dearer side's listings that are there for other offers than the promised one. A
+// listing can serve both if the other offer, with that listing's limit, makes this one needless.
+fn Inquiry.taken(self, lead: Lead, promise: Promise, receipt: Receipt) -> List<ListingId> {
+  book = @store.book(lead.cheaper)
+  products = promise.given.map(item => item.product)
+  @pairing.owners(@store, lead.cheaper.other(), products, lead.visit).filter_map((id, owner) => {
+    if owner == promise.offer.id { return none }
+    limit = offer_in(@store.book(lead.cheaper.other()).listings[id]).limit
+    substitute = Offer { ..offer_in(book.listings[owner]), limit }
+    if can_replace(substitute, promise.offer, receipt, book) { none } else { id }
+  })
+}
+
 // Blames the first offer on the receipt that isn't honored alone, or else their combination. An
-// offer that isn't `shown` on the sample's own receipt isn't blamed, since the sample wouldn't show
+// offer that isn't shown on the sample's own receipt isn't blamed, since the sample wouldn't show
 // the fault.
-fn Inquiry.blame(
-  self,
-  cheaper: Side,
-  visit: Visit,
-  shown: [Offer],
-  receipt: Receipt,
-  dear: [Item],
-) -> Cause? {
+fn Inquiry.first_fault(self, lead: Lead, receipt: Receipt, dear: [Item], one_each: Bool) -> Cause {
   offers = receipt.offers()
   var counterparts = List<ListingId>()
   for offer in offers {
-    if not shown.has(offer) { continue }
+    if not lead.shown.has(offer) { continue }
     promise = promise_of(offer, receipt, dear)
-    match gaps.judge(@store, @pairing, cheaper.other(), promise, visit) {
+    taken: List<ListingId> = if one_each { @taken(lead, promise, receipt) } else { [] }
+    match gaps.judge(@store, @pairing, lead.cheaper.other(), promise, lead.visit, taken) {
       :honored(counterpart) => counterparts.push_unique(counterpart)
       :falls_short(counterpart, gap) => return :falls_short(offer.id, counterpart, gap)
       :unmatched => return :unmatched(offer.id)
     }
   }
 
-  if not offers.all(offer => shown.has(offer)) { return none }
-
-  // A stack that won't be reported mustn't hide one that would.
-  if offers.any(offer => @pairing.set_aside.has((cheaper, offer.id))) { return none }
   :not_combined(offers.map(offer => offer.id), counterparts)
 }
 
+// Returns none if there's only a combination to blame, and it can't be reported.
+fn Inquiry.blame(self, lead: Lead, receipt: Receipt, dear: [Item]) -> Cause? {
+  cause = @first_fault(lead, receipt, dear, one_each: false)
+  :not_combined(offers, _) = cause else return cause
+  if not receipt.offers().all(offer => lead.shown.has(offer)) { return none }
+
+  // A stack that won't be reported mustn't hide one that would.
+  if offers.any(offer => @pairing.set_aside.has((lead.cheaper, offer))) { return none }
+
+  // Each offer is honored alone, but perhaps only by another one's counterpart.
+  @first_fault(lead, receipt, dear, one_each: true)
+}
+
 // Whether the cause accounts for this offer not being given on this product.
-fn explains(cause: Cause, offer: ListingId, product: ProductId, dearer: books.Book) -> Bool {
+fn explains(cause: Cause, offer: ListingId, product: ProductId, dearer: Book) -> Bool {
   match cause {
     :falls_short(blamed, counterpart, :products) =>
       offer == blamed and not dearer.listings[counterpart].products.has(product)
@@ -177,9 +208,6 @@ fn Inquiry.unblamed(self, side: Side, at: Size, item: Item) -> Item {
   Item { ..item, offers: item.offers.filter(offer => @pairs[at].on(side).offers.has(offer)) }
 }
 
-// A trial basket that costs less on one side. `shown` are the offers on that side's receipt.
-type Lead { basket: [Size], visit: read Visit, cheaper: Side, shown: List<Offer> }
-
 // Records the causes of the difference. `units` has a pair for each unit of the basket, which come
 // to `total` on the dearer side.
 fn Inquiry.explain(edit self, lead: Lead, units: [Pair], total: Money) {
@@ -203,7 +231,7 @@ fn Inquiry.explain(edit self, lead: Lead, units: [Pair], total: Money) {
   loop {
     receipt = pricing.cheapest(left)
     if receipt.total() >= dear_total { return }
-    cause = @blame(lead.cheaper, lead.visit, lead.shown, receipt, dear) else return
+    cause = @blame(lead, receipt, dear) else return
     for edit item in left {
       product = item.product
       item.offers.retain(offer => not explains(cause, offer.id, product, dearer))

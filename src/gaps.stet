@@ -3,7 +3,7 @@ import ./assignment
 import ./books { Listing, Visit }
 import ./deals { Money }
 import ./equivalents
-import ./pairing { Pairing }
+import ./pairing { Pairing, offer_in }
 import ./pricing
 import ./receipts { Item, ListingId, Offer }
 import ./stores { Side, Store }
@@ -31,8 +31,6 @@ fn gaps_in_reach(listing: Listing, units: [Item], visit: Visit) -> List<Gap> {
   if not listing.accepts(visit.card) { gaps.push(:card) }
   gaps
 }
-
-fn offer_in(listing: Listing) -> read Offer { listing.offer() else panic("only offers are paired") }
 
 // Whether the units fill the offer's parts as many times as they got the promised one. Where it
 // takes more units than that one, it's enough that they fill as many sets as they have room for.
@@ -140,19 +138,22 @@ fn Hearing.is_spoken_for(self, candidate: Candidate) -> Bool {
     or @stands_for_price(candidate.id)
 }
 
-// Finds the listing of `side` that comes closest to keeping the other side's promise.
+// Finds the listing of `side` that comes closest to keeping the other side's promise, apart from
+// those that are `taken`.
 pub fn judge(
   store: Store,
   pairing: Pairing,
   side: Side,
   promise: Promise,
   visit: Visit,
+  taken: [ListingId] = [],
 ) -> Verdict {
   hearing = Hearing { store, pairing, side, promise, visit }
   products = promise.given.map(item => item.product)
   twins = pairing.twins_of(side.other(), promise.offer.id)
   var candidates = List<Candidate>()
   for at, id in twins + pairing.unpaired(store, side, products, visit) {
+    if taken.has(id) { continue }
     gaps = gaps_in(hearing.listing(id), promise, visit)
     if not gaps.is_empty() and pairing.set_aside.has((side, id)) { continue }
     is_alike = at < twins.size or pairing.is_part(store, side, id, promise.offer.id)
