@@ -1038,3 +1038,42 @@ test "of two stacked rules of one amount, the one with a limit is blamed" with s
     expect run_command("audit p l r --on 2027-01-08") == CommandResult { exit_code: 1, stdout }
   })
 }
+
+test "a period's list has a product that's only overcharged on its later days" with scenarios {
+  sales = ["X2,B,half price,,,,,,2027-01-10", "X3,D,half price"]
+  stdout = """
+    Overcharge of $0.50: rule R1 leaves out B, C
+      label     L1 (line 2) "25% off"
+      rule      R1 (line 2) "25% off"
+      basket    1 x C, on 2027-01-08 with no card
+      shelf     $1.50 = $2.00 - $0.50 (L1)
+      checkout  $2.00
+
+    Found 1 overcharge and 0 undercharges from 2027-01-08 through 2027-01-31.
+
+    """
+  labels = ["L1,A;B;C;D,25% off", sales[0], sales[1]]
+  with_store(two_dollar_products, labels, ["R1,A,25% off", sales[0], sales[1]], () => {
+    expect run_command("audit p l r --on 2027-01-08 --through 2027-01-31")
+      == CommandResult { exit_code: 1, stdout }
+  })
+}
+
+test "the list has a product that's only overcharged with another card" with scenarios {
+  sale = "X2,B,half price,,,,silver"
+  stdout = """
+    Overcharge of $0.50: rule R1 leaves out B, C
+      label     L1 (line 2) "25% off", silver or gold card
+      rule      R1 (line 2) "25% off", silver or gold card
+      basket    1 x C, on 2027-01-08 with the silver card
+      shelf     $1.50 = $2.00 - $0.50 (L1)
+      checkout  $2.00
+
+    Found 1 overcharge and 0 undercharges on 2027-01-08.
+
+    """
+  labels = ["L1,A;B;C,25% off,,,,silver;gold", sale]
+  with_store(two_dollar_products, labels, ["R1,A,25% off,,,,silver;gold", sale], () => {
+    expect run_command("audit p l r --on 2027-01-08") == CommandResult { exit_code: 1, stdout }
+  })
+}
