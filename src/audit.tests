@@ -572,6 +572,29 @@ test "just the products that are overcharged are listed as left out" (seed: u64)
   expect listed == missing
 }
 
+test "a product is listed as left out if it's charged wrong on any day, with any card" (seed: u64) {
+  var rng = random.new(seed)
+  cards = drawn.pick<Text>(edit rng, ["", "silver;gold"])
+  var sales = List<Text>()
+  for sku in ["B", "C", "D"] {
+    card = drawn.pick<Text>(edit rng, ["", "", "silver", "gold"])
+    dates = drawn.pick<Text>(edit rng, [",", ",2027-01-01", "2027-01-02,", "2027-01-02,2027-01-02"])
+    if rng.chance(0.7) { sales.push("S{sku},{sku},half price,,,,{card},{dates}") }
+  }
+
+  sheets = ["all", "A"].map(products => ["X,{products},25% off,,,,{cards}"] + sales)
+  (labels, rules) = each((sheets[0], sheets[1]), (sheets[1], sheets[0]))
+  store = store_of(labels.map(row => row[..]), rules.map(row => row[..]))
+  wrong = List<ProductId>.filled_by(4, product => product).filter(product => {
+    drawn.all_shoppers()
+      .any(shopper => store.compare([product], drawn.visit_of(shopper)).cheaper_side() is not none)
+  })
+
+  // A survey of A sets the sales aside, but they still count in the prices.
+  audit = if each(false, true) { survey_of(store, [0]) } else { audit_of(store) }
+  expect audit.findings.flat_map(finding => audit.left_out(store, finding, 0, 0)) == wrong
+}
+
 // Returns the products that someone who acts on the finding would put right.
 fn products_named(audit: Audit, store: Store, finding: Finding) -> List<ProductId> {
   match finding.cause {
