@@ -56,6 +56,8 @@
 - A stray semicolon doesn't make a list, so `no;` means everyone. `no; none` is a list, and is refused.
 - A cause is reported once, with its smallest trial basket. Overcharges come first, and the largest first.
   Two wrong price tags are two causes, even if they have the same price.
+- A list of products that are left out has each one that the finding would list on any one day of the
+  period, with any one card or none. So its basket may not show them all.
 - A multi-buy that's split over several rules is reported as one of them leaving out all the other
   products, since they only mix in one rule.
 - A product that's in none of a rule's parts is reported as left out. If the rule has all of the basket's

@@ -171,6 +171,8 @@ Only tested:
   and baskets of 24 units, have a bulk offer of up to 100, have several flavors that ring up alike, or
   have a deal with parts, small or sampled. In those whose offers save as much as each other, the one faulty
   row has to be the one that's blamed.
+- That a list of left-out products has each one that's charged wrong on any day, with any card. Drawn
+  stores hide them behind sales that have dates and cards.
 - That offers which charge the same aren't named when a basket differs for another reason. Drawn stores
   word each sale differently on the two sides, beside one real fault.
 - Which findings `--surveyed` reports, and its count of the rows that are set aside. In drawn stores, its

@@ -22,24 +22,42 @@ pub fn Audit.is_set_aside(self, side: Side, id: ListingId) -> Bool {
   @survey is some(survey) and survey.set_aside.has((side, id))
 }
 
-// Whether this basket differs the same way as the finding's own, or may do so.
-fn differs(store: Store, finding: Finding, basket: [ProductId]) -> Bool {
-  comparison = store.compare(basket, finding.sample.visit) catch pricing.TooManyChoices(_) {
-    return true
-  }
-
-  comparison.cheaper_side() == finding.cheaper
+// Whether this basket costs less on that side, or may do so.
+fn differs(store: Store, cheaper: Side, basket: [ProductId], visit: Visit) -> Bool {
+  comparison = store.compare(basket, visit) catch pricing.TooManyChoices(_) { return true }
+  comparison.cheaper_side() == cheaper
 }
 
 // In a survey, it has to differ both with and without the rows that were set aside.
-fn Audit.shows(self, store: Store, finding: Finding, basket: [ProductId]) -> Bool {
-  if @survey is some(survey) and not differs(survey.narrowed, finding, basket) { return false }
-  differs(store, finding, basket)
+fn Audit.shows(self, store: Store, cheaper: Side, basket: [ProductId], visit: Visit) -> Bool {
+  if not differs(store, cheaper, basket, visit) { return false }
+  survey = @survey else return true
+  differs(survey.narrowed, cheaper, basket, visit)
+}
+
+// Returns the products on which the offer falls short in some other way on this visit.
+fn Audit.explained(
+  self,
+  store: Store,
+  cheaper: Side,
+  offer: ListingId,
+  visit: Visit,
+) -> Set<ProductId> {
+  var products = Set<ProductId>()
+  for other in @findings {
+    :falls_short(its_offer, counterpart, gap) = other.cause else continue
+    if other.cheaper != cheaper or its_offer != offer or gap == :products { continue }
+    if other.sightings.has(visit) {
+      products.add_all(store.book(cheaper.other()).listings[counterpart].products)
+    }
+  }
+
+  products
 }
 
 // Returns the offer's products that its counterpart lacks. A multi-buy needs them all in one place,
-// so that they mix. Any other offer only needs those that are charged differently and have no
-// finding of their own.
+// so that they mix. Any other offer only needs those that, on some visit, are charged differently
+// and have no finding of their own.
 pub fn Audit.left_out(
   self,
   store: Store,
@@ -47,26 +65,36 @@ pub fn Audit.left_out(
   offer: ListingId,
   counterpart: ListingId,
 ) -> List<ProductId> {
-  listing = store.book(finding.cheaper).listings[offer]
-  dearer = store.book(finding.cheaper.other())
-  lacking = listing.products.difference(dearer.listings[counterpart].products)
+  cheaper = finding.cheaper
+  listing = store.book(cheaper).listings[offer]
+  lacking = listing.products.difference(store.book(cheaper.other()).listings[counterpart].products)
   if listing.is_multibuy() { return lacking.keys() }
 
-  var explained = Set<ProductId>()
-  for other in @findings {
-    :falls_short(its_offer, its_counterpart, gap) = other.cause else continue
-    if other.cheaper == finding.cheaper and its_offer == offer and gap != :products {
-      explained.add_all(dearer.listings[its_counterpart].products)
+  var listed = Set.of(finding.sample.basket)
+  for visit, samples in finding.sightings {
+    explained = @explained(store, cheaper, offer, visit)
+    for sample in samples {
+      // Only in a survey can a sample be right at the real prices. A larger one then takes over.
+      is_real = @shows(store, cheaper, sample, visit)
+      if is_real { listed.extend(sample) }
+      rest =
+        lacking.keys().filter(product => not listed.has(product) and not explained.has(product))
+      shown = parallel.map(rest, product => {
+        alone = List.filled(sample.size, product)
+        mixed = sample.map(unit => if lacking.has(unit) { product } else { unit })
+        @shows(store, cheaper, alone, visit)
+          or (mixed != alone and @shows(store, cheaper, mixed, visit))
+      })
+
+      for at, product in rest {
+        if shown[at] { listed.add(product) }
+      }
+
+      if is_real { break }
     }
   }
 
-  sample = finding.sample.basket
-  lacking.keys().filter(product => {
-    if sample.has(product) { return true }
-    if explained.has(product) { return false }
-    @shows(store, finding, List.filled(sample.size, product))
-      or @shows(store, finding, sample.map(unit => if lacking.has(unit) { product } else { unit }))
-  })
+  lacking.keys().filter(product => listed.has(product))
 }
 
 // Returns the period's first day, and each later one on which a listing has just begun or ended.
@@ -86,15 +114,6 @@ fn visits(store: Store, period: Period) -> List<Visit> {
   cards = store.cards()
   days_of_change(store, period)
     .flat_map(date => [Visit { date }] + cards.map(card => Visit { date, card }))
-}
-
-fn keep_smallest(edit found: Map<(Side, Cause), Finding>, finding: Finding) {
-  key = (finding.cheaper, finding.cause)
-  if found.get(key) is some(known) and known.sample.basket.size <= finding.sample.basket.size {
-    return
-  }
-
-  found[key] = finding
 }
 
 fn in_report_order(found: [Finding]) -> List<Finding> {
@@ -122,7 +141,9 @@ fn run_trials(store: Store, period: Period, effort: Effort, survey: Survey? = no
       outcome = results[at]
       if not outcome.is_complete { partly_tried.extend(entry.value) }
       if outcome.findings.is_empty() { passed.add(take entry.key) }
-      for finding in outcome.findings { keep_smallest(edit found, finding) }
+      for finding in outcome.findings {
+        found.get_or_insert((finding.cheaper, finding.cause), finding).merge(finding)
+      }
     }
   }
 
@@ -157,6 +178,17 @@ fn additions(more: [Finding], kept: [Finding], dropped: [Finding]) -> List<Findi
   })
 }
 
+// The narrowed store isn't visited on the days when only a row that's set aside changes, but the
+// real prices may then show more. So each sighting is repeated on those days, up to the next visit.
+fn repeat_sightings(edit finding: Finding, days: [Date], visited: Set<Date>) {
+  for visit, baskets in copy finding.sightings {
+    for date in days[days.partition_point(day => day <= visit.date)..] {
+      if visited.has(date) { break }
+      finding.sightings[Visit { ..visit, date }] = baskets
+    }
+  }
+}
+
 // Audits the store without the rows that are set aside. But a row that's kept may cover products
 // elsewhere, whose prices those rows change. If that gave a finding a total that the store doesn't
 // charge, it's dropped, and the kept rows are tried again at the real prices.
@@ -166,6 +198,10 @@ fn run_survey(store: Store, period: Period, effort: Effort, survey: Survey) -> A
   for finding in narrowed.findings {
     if store.confirms(finding.sample) { kept.push(finding) } else { dropped.push(finding) }
   }
+
+  days = days_of_change(store, period)
+  visited = Set.of(days_of_change(survey.narrowed, period))
+  for edit finding in kept { repeat_sightings(edit finding, days, visited) }
 
   var more = List<Finding>(), partly_tried = copy narrowed.partly_tried
   if not dropped.is_empty() {

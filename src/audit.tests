@@ -595,6 +595,17 @@ test "a product is listed as left out if it's charged wrong on any day, with any
   expect audit.findings.flat_map(finding => audit.left_out(store, finding, 0, 0)) == wrong
 }
 
+test "a survey lists a product for a later day, though that day's smallest basket is really right" {
+  sale = "X,A;C,$0.50 off,1,,,,2027-01-03"
+  shared = [sale, "Y,C,half price,,,,,,2027-01-02"]
+  store = store_of(
+    ["L1,all,20% off", shared[0], shared[1]],
+    ["R1,D,20% off", "R2,B,20% off", shared[0], shared[1]],
+  )
+  audit = survey_of(store, [2, 3])
+  expect audit.left_out(store, audit.findings[0], 0, 0) == [0, 2]
+}
+
 // Returns the products that someone who acts on the finding would put right.
 fn products_named(audit: Audit, store: Store, finding: Finding) -> List<ProductId> {
   match finding.cause {

@@ -26,12 +26,29 @@ pub type Finding {
   pub readonly cheaper: Side,
   pub readonly cause: Cause,
   pub readonly sample: Comparison,
+  // If an offer falls short, each visit's first basket of each size that showed it, smallest first.
+  pub sightings: Map<Visit, List<List<ProductId>>>,
 }
   // Nothing is flagged without a basket that really costs less on that side.
   claim match @cheaper {
     :shelf => @sample.shelf.cents() < @sample.checkout.cents()
     :checkout => @sample.checkout.cents() < @sample.shelf.cents()
   }
+
+// Takes in a later finding that has the same cause, and its sample if that's smaller.
+pub fn Finding.merge(edit self, later: Finding) {
+  for visit, baskets in later.sightings {
+    edit known = @sightings.get_or_insert(visit, [])
+    known.extend(baskets)
+    known.sort_by(basket => basket.size)
+    known.dedup_by(basket => basket.size)
+  }
+
+  if later.sample.basket.size < @sample.basket.size {
+    @cheaper = later.cheaper
+    @sample = later.sample
+  }
+}
 
 // Gives `dear` the regular prices in `cheap`, unless its own are lower and do no harm. Returns the
 // products for which that lowered the total, and the new total.
@@ -196,10 +213,13 @@ fn Inquiry.record(edit self, cheaper: Side, cause: Cause, products: [ProductId],
   if @findings.any(known => known.cheaper == cheaper and is_repeat(known.cause, cause)) { return }
 
   sample = @store.compare(products, visit)
+  var sightings = Map<Visit, List<List<ProductId>>>()
+  if cause is :falls_short(_, _, _) { sightings[visit] = [sample.basket] }
   @findings.push(Finding {
     cheaper: sample.cheaper_side() else panic("a trial has the same prices as the books"),
     cause,
     sample,
+    sightings,
   })
 }
 
