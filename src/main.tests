@@ -1077,3 +1077,56 @@ test "the list has a product that's only overcharged with another card" with sce
     expect run_command("audit p l r --on 2027-01-08") == CommandResult { exit_code: 1, stdout }
   })
 }
+
+const bun_and_yogurt = "sku,name,price\nBUN,Bun,2.00\nYOG,Yogurt,2.00\n"
+
+test "a survey names the kept rule that needs a card, on a basket of its own products"
+    with scenarios {
+  labels = ["L1,BUN;YOG,bogo", "L2,BUN,bogo,,,,member"]
+  rules = ["R1,BUN;YOG,bogo,,,,member", "R2,BUN,$0.50 off"]
+  stdout = """
+    Overcharge of $2.00: rule R1 needs the member card
+      label     L1 (line 2) "bogo"
+      rule      R1 (line 2) "bogo", member card
+      basket    2 x YOG (Yogurt), on 2027-01-08 with no card
+      shelf     $2.00 = $4.00 - $2.00 (L1)
+      checkout  $4.00
+
+    Found 1 overcharge and 0 undercharges on 2027-01-08.
+    Set aside 1 label and 1 rule outside the survey.
+
+    """
+  with_store(bun_and_yogurt, labels, rules, () => {
+    expect run_command("audit p l r --on 2027-01-08 --surveyed YOG")
+      == CommandResult { exit_code: 1, stdout }
+  })
+}
+
+test "a survey keeps an overcharge that the whole audit blames on a rule outside it"
+    with scenarios {
+  rules = ["R1,YOG,10% off", "R2,BUN,2 for $3,,,,,,2026-12-31"]
+  finding = """
+    Overcharge of $0.60: rule R1 takes off less than label L1
+      label     L1 (line 2) "2 for $3"
+      rule      R1 (line 2) "10% off"
+      basket    2 x YOG (Yogurt), on 2027-01-08 with no card
+      shelf     $3.00 = $4.00 - $1.00 (L1)
+      checkout  $3.60 = $4.00 - $0.40 (R1)
+    """
+  with_store(bun_and_yogurt, ["L1,BUN;YOG,2 for $3"], rules, () => {
+    expect findings_in(run_command("audit p l r --on 2027-01-08 --surveyed YOG").stdout)
+      .has(finding)
+  })
+}
+
+test "a survey shows both faults of a sampled label" with scenarios {
+  flavors = List.filled_by(20, at => "F{10 + at},,{Money.units(210 + at)},all;f")
+  others = ["A", "B", "C", "D"].map(sku => "{sku},,2,all")
+  products = "sku,name,price,groups\nE,,2,all\n{(flavors + others).join("\n")}"
+  rules = ["R1,f;A;B;C,3 for $5", "R2,f;B;D,3 for $5", "R3,A,3 for $5.50", "R4,E;f,3 for $5,1"]
+  with_store(products, ["L1,all,3 for $5"], rules, () => {
+    outcome = run_command("audit p l r --on 2027-01-08 --surveyed 'all except A'")
+    expect findings_in(outcome.stdout).map(finding => row_in(finding, "basket"))
+      == ["6 x E, on 2027-01-08 with no card", "2 x C + 1 x D, on 2027-01-08 with no card"]
+  })
+}
