@@ -884,3 +884,54 @@ test "an offer that's tried again is reported, even on the basket of a wrong pri
   found = survey_of(store, [3]).findings.map(finding => finding.cause)
   expect found.has(:unmatched(0))
 }
+
+// Like `cells`, for files that have little in common but overlap a lot.
+const tangled_cells: List<List<Text>> = [
+  ["A", "A", "B", "C", "A;B", "A;C", "B;C", "all"],
+  ["bogo", "bogo", "half price", "2 for $3", "25% off", "25% off"],
+  ["", "", "", "", "1"],
+  ["", "", "", "2"],
+  [""],
+  ["", "", "", "silver", "gold;silver"],
+  ["", "", "", "", "2027-01-03"],
+]
+
+fn tangled_store(edit rng: random.Rng) -> Store {
+  sheets = Side.all.map(_ => List.filled_by(rng.between(1, 3), id => {
+    row_of(id, tangled_cells.map(choices => drawn.pick(edit rng, choices)))
+  }))
+
+  store_of(sheets[0].map(row => row[..]), sheets[1].map(row => row[..]))
+}
+
+fn overcharges_on(audit: Audit, products: [ProductId]) -> List<Finding> {
+  audit.findings.filter(finding => {
+    finding.cheaper == :shelf and finding.sample.basket.all(product => products.has(product))
+  })
+}
+
+test "a survey shows each of the whole audit's overcharges on its products, or one like it" (
+  seed: u64,
+) {
+  set_time_limit(120s)
+
+  var rng = random.new(seed)
+  store = tangled_store(edit rng)
+  effort = Effort { max_items: 3, max_baskets: drawn.pick(edit rng, [1, 1000]) }
+  whole = run(store, Period { first: january(1), last: january(3) }, effort)
+  for surveyed in [List<ProductId>.filled(1, 1), [2], [1, 2], [1, 2, 3], [0, 3]] {
+    audit = survey_of(store, surveyed, effort)
+    for owed in overcharges_on(whole, surveyed) {
+      expect overcharges_on(audit, surveyed)
+        .any(shown => shown.sample.basket == owed.sample.basket or shown.cause == owed.cause)
+    }
+
+    // It still has real totals, and blames no row that's set aside.
+    for finding in audit.findings {
+      expect store.confirms(finding.sample)
+      if finding.cause is :falls_short(_, counterpart, _) {
+        expect not audit.is_set_aside(finding.cheaper.other(), counterpart)
+      }
+    }
+  }
+}
