@@ -879,6 +879,16 @@ test "a survey reports each overcharge on a basket of its products" (seed: u64) 
   }
 }
 
+test "a label that's set aside only excuses a kept rule if a kept label has the same terms" {
+  labels = ["L1,A;B,25% off", "L2,A,25% off,,,,member"]
+  rules = ["R1,A;B,25% off,,,,member", "R2,A,5% off"]
+  expect survey_of(store_of(labels, rules), [1]).findings.map(finding => finding.cause)
+    == [:falls_short(0, 0, :card)]
+
+  sound = store_of([labels[0], labels[1], "L3,B,25% off,,,,member"], rules)
+  expect survey_of(sound, [1]).findings.map(finding => finding.cause) == [:unmatched(0)]
+}
+
 test "an offer that's tried again is reported, even on the basket of a wrong price" {
   store = store_of(["L1,all,10% off", "L2,B;C;D,$1.50"], ["R1,A,25% off"])
   found = survey_of(store, [3]).findings.map(finding => finding.cause)

@@ -133,8 +133,19 @@ fn Hearing.stands_for_price(self, id: ListingId) -> Bool {
     and merged.on(@side.other()).offers.has(@promise.offer)
 }
 
+// A twin that's set aside covers no surveyed product, so it can't account for a candidate's gaps by
+// itself. One that's kept has to say the same.
+fn Hearing.has_kept_excuse(self, candidate: Candidate, twins: [ListingId]) -> Bool {
+  candidate.gaps.is_empty() or twins.any(twin => {
+    twin != @promise.offer.id
+      and not @pairing.set_aside.has((@side.other(), twin))
+      and candidate.gaps.any(gap => agree_on(gap, @listing(candidate.id), @opposite(twin)))
+  })
+}
+
 fn Hearing.is_spoken_for(self, candidate: Candidate) -> Bool {
-  @pairing.twins_of(@side, candidate.id).any(twin => @belongs_to(candidate, twin))
+  twins = @pairing.twins_of(@side, candidate.id)
+  (twins.any(twin => @belongs_to(candidate, twin)) and @has_kept_excuse(candidate, twins))
     or @stands_for_price(candidate.id)
 }
 
