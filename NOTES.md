@@ -1,10 +1,7 @@
 # Notes
 
 ## Open questions about the spec
-- With `--surveyed`, the audit is to run as it would without the rows that are set aside. But a row that's
-  kept may also cover a product elsewhere, whose price those rows change. Without them, its basket would
-  get a total that the store doesn't charge, against rules 1 and 4. We keep those rules: such a basket is
-  priced with every row, and is only reported if it still differs. Is that what's wanted?
+None.
 
 ## Rules that must always hold
 1. Every reported basket really comes to the two totals shown, in whole cents.
@@ -18,7 +15,8 @@
 9. No total is ever a guess: it's the lowest that the offers allow, or the basket is refused.
 10. A deal with parts is only given on a full set: each part is filled with its own products, and no
     unit fills two places. Every other rule for a multi-buy holds for it too.
-11. Giving `--surveyed`, once or more, never loses an overcharge on a basket of surveyed products.
+11. Giving `--surveyed`, once or more, never loses an overcharge on a basket of surveyed products. If the
+    whole audit shows one, the survey shows that basket, or another of surveyed products with the same cause.
 
 ## Other rules that a user would notice
 - Where deals overlap, both sides give the cheapest mix.
@@ -28,11 +26,16 @@
 - A product with no regular price in a file costs the catalog's price on that side. If several are in
   force, the lowest counts.
 - A rule with no label is reported as an undercharge, unless `--surveyed` sets it aside.
-- A row that's set aside is left out of another row's "not with", and adds no card or day to try.
+- A row that's set aside is left out of another row's "not with". It adds no card or day to try, except to
+  check the real prices or what the whole audit shows.
 - A row that's set aside is only ever named in the working of a total, for a basket from outside the survey.
   A product that it charges right isn't listed as left out.
-- If a survey is cut short, it also reports an overcharge that the whole audit's samples find and its own
-  miss, unless that offer or price is already reported.
+- An overcharge that the whole audit shows on surveyed products takes the place of a survey's finding with
+  the same cause on other products. If the whole audit blames a rule that's set aside, the survey blames a
+  kept rule or says that there's none, so it can give one cause for two baskets.
+- If a survey is cut short, it also reports an overcharge on other products that the whole store's samples
+  find under its rows and its own miss, unless that offer or price is already reported.
+- In a survey, a label that's set aside only excuses a kept rule's term if a kept label has that term too.
 - If a survey's finding is dropped for its totals, the kept rows are tried again beside all the others, and
   are named as partly tried if that is cut short.
 - A product that a row takes out by `except` doesn't count as one that it covers, for `--surveyed`.

@@ -45,6 +45,9 @@ A basket's totals are always the ones that `price` gives. So if a row that's kep
 another aisle, the rows that were set aside still count in its totals, and it's only reported if those
 differ.
 
+A survey never loses an overcharge. Whenever the whole audit shows one on a basket of surveyed products, the
+survey shows that basket, or another of surveyed products with the same cause.
+
 ## The files
 All three are CSV in UTF-8, with a header. A `note` column is ignored, and any other unknown one is
 refused. A list in a cell is separated by semicolons.
@@ -114,7 +117,9 @@ If all 4,000 are bulk offers, a day takes about 5 seconds while most of them are
 offers under a storewide discount that's wrong, it took three minutes.
 
 With `--surveyed`, one aisle of that store takes under half a second. If a storewide multi-buy is kept,
-it can take about as long as the whole audit.
+it can take about as long as the whole audit. If a row that's set aside shares a product with one that's
+kept, the surveyed products are also tried as the whole audit tries them. So a survey of nearly the whole
+store can take twice as long as that audit.
 
 A meal deal of 40 mains, 60 snacks and 80 drinks takes well under a second, or up to 4 seconds with a
 limit of 32 sets. If the checkout also has it as a plain multi-buy, that limit takes some 13 seconds.
@@ -178,5 +183,4 @@ Only tested:
 - Which findings `--surveyed` reports, and its count of the rows that are set aside. In drawn stores, its
   report is compared with an audit of files that lack those rows, wherever that audit's totals are right.
 - That `--surveyed` loses no overcharge on a basket of surveyed products, up to four units in drawn stores.
-  This doesn't always hold: one can be lost when its label is reported for another basket.
-  [REVIEWS.md](REVIEWS.md) has the cases.
+  Other drawn stores, whose rows overlap a lot, have their surveys compared with the whole audit.

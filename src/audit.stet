@@ -1,16 +1,14 @@
 // Runs the trials for every day and every kind of shopper, and keeps one finding for each cause.
 import parallel
-import time { Date }
 import ./books { Visit }
 import ./findings { Cause, Finding }
 import ./pairing { Pairing }
 import ./pricing
 import ./receipts { ListingId, ProductId }
+import ./scopes { Period, Scope }
 import ./stores { Side, Store }
 import ./surveys { Survey }
 import ./trials { Effort, Trial }
-
-pub data Period { first: Date, last: Date } where first <= last
 
 pub data Audit {
   findings: List<Finding>,               // overcharges first, and the largest first
@@ -97,42 +95,27 @@ pub fn Audit.left_out(
   lacking.keys().filter(product => listed.has(product))
 }
 
-// Returns the period's first day, and each later one on which a listing has just begun or ended.
-fn days_of_change(store: Store, period: Period) -> List<Date> {
-  var days = Set.of([period.first])
-  for side in Side.all {
-    for listing in store.book(side).listings {
-      if listing.starts is some(day) { days.add(day) }
-      if listing.ends?.plus_days(1) is some(day) { days.add(day) }
-    }
-  }
-
-  days.keys().filter(day => period.first <= day and day <= period.last).sorted()
-}
-
-fn visits(store: Store, period: Period) -> List<Visit> {
-  cards = store.cards()
-  days_of_change(store, period)
-    .flat_map(date => [Visit { date }] + cards.map(card => Visit { date, card }))
-}
-
 fn in_report_order(found: [Finding]) -> List<Finding> {
   found.sorted_by(finding => (finding.cheaper != :shelf, -finding.sample.difference()))
 }
 
-// Given a survey, this prices every row, but only finds fault for those that were kept.
-fn run_trials(store: Store, period: Period, effort: Effort, survey: Survey? = none) -> Audit {
-  pairing = Pairing(store, survey?.set_aside else Set())
+// Runs those trials in the scope that are wanted, given the offers that called for each.
+fn run_trials(
+  store: Store,
+  pairing: Pairing,
+  scope: Scope,
+  effort: Effort,
+  is_wanted: fn(Trial, [(Side, ListingId)]) -> Bool,
+) -> Audit {
   var found = Map<(Side, Cause), Finding>(), partly_tried = Set<(Side, ListingId)>()
 
   // Most trials are the same from one visit to the next. One that found something is still run
   // again, since its cause may be a card on one day and a date on another.
   var passed = Set<Trial>()
-  for visit in visits(store, period) {
+  for visit in scope.visits() {
     var due = List<MapEntry<Trial, List<(Side, ListingId)>>>()
-    for key, value in take trials.plan(store, pairing, visit) {
-      if survey is some(surveyed) and not surveyed.needs(key, value) { continue }
-      if not passed.has(key) { due.push(MapEntry { key, value }) }
+    for key, value in take trials.plan(store, pairing, scope.products, visit) {
+      if not passed.has(key) and is_wanted(key, value) { due.push(MapEntry { key, value }) }
     }
 
     results =
@@ -147,12 +130,21 @@ fn run_trials(store: Store, period: Period, effort: Effort, survey: Survey? = no
     }
   }
 
-  if survey is some(surveyed) {
-    found.retain((_, finding) => surveyed.reports(finding))
-    partly_tried.remove_all(surveyed.set_aside)
-  }
-
   Audit { findings: in_report_order(found.values()), partly_tried }
+}
+
+fn run_all(store: Store, scope: Scope, effort: Effort) -> Audit {
+  run_trials(store, Pairing(store), scope, effort, (_, _) => true)
+}
+
+// Prices every row, but only finds fault for those that the survey kept.
+fn run_kept(store: Store, period: Period, effort: Effort, survey: Survey) -> Audit {
+  pairing = Pairing(store, survey.set_aside)
+  scope = scopes.whole(store, period)
+  var audit = run_trials(store, pairing, scope, effort, (trial, rows) => survey.needs(trial, rows))
+  audit.findings.retain(finding => survey.reports(finding))
+  audit.partly_tried.remove_all(survey.set_aside)
+  audit
 }
 
 // What a finding is about, whoever is blamed for it: the cheaper side's price or offers.
@@ -178,48 +170,133 @@ fn additions(more: [Finding], kept: [Finding], dropped: [Finding]) -> List<Findi
   })
 }
 
-// The narrowed store isn't visited on the days when only a row that's set aside changes, but the
-// real prices may then show more. So each sighting is repeated on those days, up to the next visit.
-fn repeat_sightings(edit finding: Finding, days: [Date], visited: Set<Date>) {
-  for visit, baskets in copy finding.sightings {
-    for date in days[days.partition_point(day => day <= visit.date)..] {
-      if visited.has(date) { break }
-      finding.sightings[Visit { ..visit, date }] = baskets
+// A survey's scope skips the days when only a row elsewhere changes, but the real prices may then
+// show more that's left out. So each sighting is repeated on those days, up to the next visit.
+fn repeat_sightings(edit found: List<Finding>, store: Store, period: Period, scope: Scope) {
+  days = scopes.whole(store, period).days
+  visited = Set.of(scope.days)
+  for edit finding in found {
+    for visit, baskets in copy finding.sightings {
+      for date in days[days.partition_point(day => day <= visit.date)..] {
+        if visited.has(date) { break }
+        finding.sightings[Visit { ..visit, date }] = baskets
+      }
     }
   }
 }
 
+// Drops each overcharge whose cause an audit of the period shows on a basket from outside the
+// survey, because that one is smaller or comes first.
+fn drop_outranked(
+  edit found: List<Finding>,
+  store: Store,
+  pairing: Pairing,
+  period: Period,
+  effort: Effort,
+  survey: Survey,
+) {
+  largest = found.map(finding => finding.sample.basket.size).max() else return
+  var labeled = Set<ProductId>()
+  for subject in found.flat_map(subjects_of) {
+    if subject is :offer(side, id) { labeled.add_all(store.book(side).listings[id].products) }
+  }
+
+  scope = scopes.around(store, pairing, period, labeled)
+  rivals = run_trials(store, pairing, scope, effort.up_to(largest), (_, _) => true).findings
+    .filter(rival => rival.cheaper == :shelf and not survey.includes(rival))
+  found.retain(finding => not rivals.any(rival => rival.cause == finding.cause))
+}
+
+// Returns the overcharges that the whole audit shows on surveyed products, and these findings
+// don't. It only runs the trials that decide that, since other aisles may be slow.
+fn lost_overcharges(
+  store: Store,
+  period: Period,
+  effort: Effort,
+  survey: Survey,
+  found: [Finding],
+) -> List<Finding> {
+  pairing = Pairing(store)
+  scope = scopes.around(store, pairing, period, survey.products)
+  audit = run_trials(store, pairing, scope, effort, (trial, _) => survey.may_differ(trial.pairs))
+  var lost = audit.findings.filter(owed => survey.includes(owed) and not survey.shows(found, owed))
+
+  // Most are outranked by their own day, which spares the rest of a long period.
+  latest = lost.map(finding => finding.sample.visit.date).max() else return []
+  for last in Set.of([latest, period.last]) {
+    drop_outranked(edit lost, store, pairing, Period { ..period, last }, effort, survey)
+  }
+
+  repeat_sightings(edit lost, store, period, scope)
+  lost
+}
+
+// Where the whole audit blames a rule that's set aside, the kept rows answer for the same basket.
+fn blame_kept_rows(lost: [Finding], effort: Effort, survey: Survey) -> List<Finding> {
+  if lost.is_empty() { return [] }
+
+  pairing = Pairing(survey.narrowed)
+  lost.map(finding => {
+    :falls_short(_, rule, _) = finding.cause else return finding
+    if not survey.set_aside.has((:checkout, rule)) { return finding }
+    again = findings.of_basket(survey.narrowed, pairing, finding.sample, effort)
+    again.first_where(other => subjects_of(other) == subjects_of(finding))
+      else again.first()
+      else finding  // It's better to name that rule than to lose the overcharge.
+  })
+}
+
+// Adds an overcharge on surveyed products, in place of one with the same cause on other products.
+fn restore(edit found: List<Finding>, take lost: Finding, survey: Survey) {
+  for edit known in found {
+    if known.cheaper != :shelf or known.cause != lost.cause { continue }
+    if known.sample.basket == lost.sample.basket { return }
+    if survey.includes(known) { continue }
+    lost.add_sightings(known)
+    known = lost
+    return
+  }
+
+  found.push(lost)
+}
+
 // Audits the store without the rows that are set aside. But a row that's kept may cover products
 // elsewhere, whose prices those rows change. If that gave a finding a total that the store doesn't
-// charge, it's dropped, and the kept rows are tried again at the real prices.
+// charge, it's dropped, and the kept rows are tried again at the real prices. Last, whatever the
+// whole audit shows on surveyed products is put back if it's missing.
 fn run_survey(store: Store, period: Period, effort: Effort, survey: Survey) -> Audit {
-  narrowed = run_trials(survey.narrowed, period, effort)
+  scope = scopes.whole(survey.narrowed, period)
+  narrowed = run_all(survey.narrowed, scope, effort)
   var kept = List<Finding>(), dropped = List<Finding>()
   for finding in narrowed.findings {
     if store.confirms(finding.sample) { kept.push(finding) } else { dropped.push(finding) }
   }
 
-  days = days_of_change(store, period)
-  visited = Set.of(days_of_change(survey.narrowed, period))
-  for edit finding in kept { repeat_sightings(edit finding, days, visited) }
+  repeat_sightings(edit kept, store, period, scope)
 
   var more = List<Finding>(), partly_tried = copy narrowed.partly_tried
   if not dropped.is_empty() {
-    whole = run_trials(store, period, effort, survey)
+    whole = run_kept(store, period, effort, survey)
     more = whole.findings
     partly_tried.add_all(whole.partly_tried)
   } else if not partly_tried.is_empty() and survey.has_overlap(store) {
     // Those rows also sway which mixes are sampled, and no overcharge may be lost by that.
-    more = run_trials(store, period, effort, survey).findings
+    more = run_kept(store, period, effort, survey).findings
       .filter(finding => finding.cheaper == :shelf and survey.narrowed.confirms(finding.sample))
   }
 
-  Audit { findings: in_report_order(kept + additions(more, kept, dropped)), partly_tried, survey }
+  var found = kept + additions(more, kept, dropped)
+  if survey.may_lose(store, scope.visits()) {
+    lost = lost_overcharges(store, period, effort, survey, found)
+    for finding in blame_kept_rows(lost, effort, survey) { restore(edit found, finding, survey) }
+  }
+
+  Audit { findings: in_report_order(found), partly_tried, survey }
 }
 
 pub fn run(store: Store, period: Period, effort: Effort, survey: Survey? = none) -> Audit {
   match survey {
     some(surveyed) => run_survey(store, period, effort, surveyed)
-    none => run_trials(store, period, effort)
+    none => run_all(store, scopes.whole(store, period), effort)
   }
 }

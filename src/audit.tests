@@ -889,6 +889,21 @@ test "a label that's set aside only excuses a kept rule if a kept label has the 
   expect survey_of(sound, [1]).findings.map(finding => finding.cause) == [:unmatched(0)]
 }
 
+test "a survey keeps its basket from another aisle just if the whole audit has one too" {
+  labels = ["L1,A;B,25% off", "L2,A,5% off"]
+  expect causes_and_baskets(survey_of(store_of(labels, []), [1])) == [(:unmatched(0), [0])]
+
+  // Here the whole audit blames the rule for A and B in two ways.
+  store = store_of(labels[..1], ["R1,A,25% off,,,,member"])
+  expect causes_and_baskets(survey_of(store, [1])) == [(:unmatched(0), [1])]
+}
+
+test "a survey shows the basket that the whole audit gets by trying another card first" {
+  sale = "X,A;C,half price,,,,gold"
+  labels = ["L0,D,$1 off,,,,gold", "L1,A;B,25% off,,,,silver;gold", sale]
+  expect causes_and_baskets(survey_of(store_of(labels, [sale]), [1, 2])) == [(:unmatched(1), [1])]
+}
+
 test "an offer that's tried again is reported, even on the basket of a wrong price" {
   store = store_of(["L1,all,10% off", "L2,B;C;D,$1.50"], ["R1,A,25% off"])
   found = survey_of(store, [3]).findings.map(finding => finding.cause)

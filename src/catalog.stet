@@ -13,6 +13,8 @@ pub type Catalog {
   groups: Map<Text, List<ProductId>> = Map(),
 }
 
+pub fn Catalog.ids(self) -> List<ProductId> { List.filled_by(@products.size, product => product) }
+
 pub fn Catalog.find_sku(self, sku: Str) -> ProductId? { @skus.get(name_key(sku)) }
 
 // Returns the products that a SKU or a group's name stands for.

@@ -35,15 +35,18 @@ pub type Finding {
     :checkout => @sample.checkout.cents() < @sample.shelf.cents()
   }
 
-// Takes in a later finding that has the same cause, and its sample if that's smaller.
-pub fn Finding.merge(edit self, later: Finding) {
-  for visit, baskets in later.sightings {
+pub fn Finding.add_sightings(edit self, other: Finding) {
+  for visit, baskets in other.sightings {
     edit known = @sightings.get_or_insert(visit, [])
     known.extend(baskets)
     known.sort_by(basket => basket.size)
     known.dedup_by(basket => basket.size)
   }
+}
 
+// Takes in a later finding that has the same cause, and its sample if that's smaller.
+pub fn Finding.merge(edit self, later: Finding) {
+  @add_sightings(later)
   if later.sample.basket.size < @sample.basket.size {
     @cheaper = later.cheaper
     @sample = later.sample
@@ -321,6 +324,11 @@ fn Inquiry.run(edit self, trial: Trial, visit: Visit, effort: Effort) -> Bool {
     and is_complete
 }
 
+fn Inquiry.new(store: Store, pairing: Pairing, trial: Trial) -> Inquiry {
+  merged = trial.pairs.map(pair => equivalents.merged(pair))
+  Inquiry { store, pairing, pairs: trial.pairs, merged }
+}
+
 pub data TrialResult { findings: List<Finding>, is_complete: Bool }
 
 pub fn investigate(
@@ -332,8 +340,23 @@ pub fn investigate(
 ) -> TrialResult {
   if trial.is_mirrored() { return TrialResult { findings: [], is_complete: true } }
 
-  merged = trial.pairs.map(pair => equivalents.merged(pair))
-  var inquiry = Inquiry { store, pairing, pairs: trial.pairs, merged }
+  var inquiry = Inquiry(store, pairing, trial)
   is_complete = inquiry.run(trial, visit, effort) and not trial.is_narrowed
   TrialResult { findings: inquiry.findings, is_complete }
+}
+
+// Traces the difference on just one basket to its causes.
+pub fn of_basket(
+  store: Store,
+  pairing: Pairing,
+  sample: Comparison,
+  effort: Effort,
+) -> List<Finding> {
+  kinds = Set.of(sample.basket).keys()
+  pairs = kinds.map(product => Pair(store, product, sample.visit))
+  trial = Trial { pairs, max_size: sample.basket.size }
+  basket: List<Size> = sample.basket.map(product => kinds.find(product) else never)
+  var inquiry = Inquiry(store, pairing, trial)
+  _ = inquiry.try_basket(trial, basket, sample.visit, effort)
+  inquiry.findings
 }

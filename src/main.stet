@@ -12,6 +12,7 @@ import ./listings
 import ./pricing
 import ./receipts { ProductId }
 import ./report
+import ./scopes { Period }
 import ./sheets { InvalidSheet }
 import ./stores { Side, Store }
 import ./surveys { Survey }
@@ -107,7 +108,7 @@ fn audit_store(store: Store, options: AuditOptions) -> Outcome {
   last = options.through else first
   if last < first { fail Refusal { message: "--through is before {first}" } }
 
-  period = audit.Period { first, last }
+  period = Period { first, last }
   effort = trials.Effort {
     max_items: options.max_items,
     max_baskets: options.max_baskets,

@@ -1,11 +1,12 @@
 // Puts receipts and findings into words.
 import printf
 import unicode
-import ./audit { Audit, Period }
+import ./audit { Audit }
 import ./books { Listing, Visit }
 import ./deals { Money }
 import ./findings { Finding }
 import ./receipts { Line, ListingId, ProductId, Receipt }
+import ./scopes { Period }
 import ./stores { Side, Store }
 
 // Returns how the lines' total came about, as in "= $5.97 - $0.97 (L1)", or "" at regular prices.

@@ -1,9 +1,9 @@
 // The part of a store that was surveyed, and the labels and rules that lie outside it.
-import ./books { Book, Listing }
+import ./books { Book, Listing, Visit }
 import ./findings { Finding }
 import ./receipts { ListingId, ProductId }
 import ./stores { Side, Store }
-import ./trials { Trial }
+import ./trials { Pair, Trial }
 
 pub type Survey {
   pub readonly products: Set<ProductId>,
@@ -82,6 +82,34 @@ pub fn Survey.has_overlap(self, store: Store) -> Bool {
   @set_aside.any(((side, id)) => {
     store.book(side).listings[id].products
       .any(product => Side.all.any(kept => not @narrowed.book(kept).covering(product).is_empty()))
+  })
+}
+
+// Whether the whole audit may show an overcharge on surveyed products that the narrowed one, with
+// these visits, doesn't. Cards count because they're tried in the order that the rows name them.
+pub fn Survey.may_lose(self, store: Store, visits: [Visit]) -> Bool {
+  cards = @narrowed.cards()
+  (@has_overlap(store) or store.cards().filter(card => cards.has(card)) != cards)
+    and visits.any(visit => @may_differ(@products.map(product => Pair(store, product, visit))))
+}
+
+// Whether any basket of the surveyed products among these could differ.
+pub fn Survey.may_differ(self, pairs: [Pair]) -> Bool {
+  surveyed = pairs.filter(pair => @products.has(pair.shelf.product))
+  not Trial { pairs: surveyed, max_size: 1 }.is_mirrored()
+}
+
+// Whether it's an overcharge on a basket of surveyed products.
+pub fn Survey.includes(self, finding: Finding) -> Bool {
+  finding.cheaper == :shelf and finding.sample.basket.all(product => @products.has(product))
+}
+
+// Whether the findings have this overcharge's purchase, or a surveyed one with the same cause.
+pub fn Survey.shows(self, found: [Finding], owed: Finding) -> Bool {
+  found.any(finding => {
+    is_same =
+      finding.sample.basket == owed.sample.basket and finding.sample.visit == owed.sample.visit
+    (is_same or finding.cause == owed.cause) and @includes(finding)
   })
 }
 

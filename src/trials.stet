@@ -189,9 +189,10 @@ fn deals_within(side: Side, offer: Offer, coverage: Coverage) -> List<(Side, Off
   })
 }
 
-// Plans a trial of each product alone, and then those of each multi-buy or limited offer.
-pub fn plan(store: Store, pairing: Pairing, visit: Visit) -> Plan {
-  pairs = List.filled_by(store.catalog.products.size, product => Pair(store, product, visit))
+// Plans a trial of each product alone, and then those of each multi-buy or limited offer. The
+// products are in catalog order, and no such offer covers both one of them and any other.
+pub fn plan(store: Store, pairing: Pairing, products: [ProductId], visit: Visit) -> Plan {
+  pairs = products.map(product => Pair(store, product, visit))
 
   // The first product of each kind stands for the rest.
   var coverage: Coverage = Map(), seen = Set<Kind>()
@@ -244,6 +245,11 @@ fn is_bulk(offer: Offer) -> Bool {
 }
 
 fn Effort.max_mixed_items(self) -> Int { @max_items else default_max_items }
+
+// Returns an effort that tries the same baskets of up to this size, and if it can, no larger ones.
+pub fn Effort.up_to(self, size: Int) -> Effort {
+  Effort { ..self, max_items: if size <= @max_mixed_items() { size } else { @max_items } }
+}
 
 // Returns the size that the product's own offers call for, as far as the effort allows.
 fn Effort.largest_sample(self, pair: Pair) -> Int {

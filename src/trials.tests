@@ -1,6 +1,8 @@
 import ./fixtures { january, store_of }
 
-fn plan_of(store: Store) -> Plan { plan(store, Pairing(store), Visit { date: january(1) }) }
+fn plan_of(store: Store) -> Plan {
+  plan(store, Pairing(store), store.catalog.ids(), Visit { date: january(1) })
+}
 
 // Returns the products and size of each trial, after the four of single products.
 fn mixed_trials(labels: [Str], rules: [Str]) -> Text {

@@ -38,3 +38,17 @@ sed 's/^R0,G0,3 for $5/R0,G0,20% off/' rules > changed
 mv changed rules
 audit '1 undercharge'
 grep -qF 'checkout  $1.51 = $1.99 - $0.40 (R0) - $0.08 (CLUB)' out
+
+# The storewide discount has a label too, and the other aisles change on every day of a year. Those
+# days can't change what the whole audit shows in the survey, so it stays quick.
+echo 'CLUB,all,5% off,2,member' >> labels
+awk -F, 'NR == 1 { print $0 ",ends"; next }
+  { group = substr($1, 2) + 0 }
+  $1 == "CLUB" || (group >= 1000 && group < 1220) { print $0 ","; next }
+  { printf "%s,2027-%02d-%02d\n", $0, group % 12 + 1, int(group / 12) % 28 + 1 }' rules > dated
+code=0
+timeout 30 "$PROGRAM" audit products labels dated --on 2027-01-08 --through 2027-12-31 \
+  --surveyed dairy > out || code=$?
+test "$code" = 1
+test "$(grep -c 'leaves out P[0-9]*-4$' out)" = 5
+grep -q '^Found 5 overcharges and 0 undercharges' out
