@@ -33,24 +33,17 @@ fn Audit.shows(self, store: Store, cheaper: Side, basket: [ProductId], visit: Vi
   differs(survey.narrowed, cheaper, basket, visit)
 }
 
-// Returns the products on which the offer falls short in some other way on this visit.
-fn Audit.explained(
-  self,
-  store: Store,
-  cheaper: Side,
-  offer: ListingId,
-  visit: Visit,
-) -> Set<ProductId> {
-  var products = Set<ProductId>()
+// Returns, for each visit, the counterparts that fall short of the offer on products that they
+// have.
+fn Audit.other_faults(self, cheaper: Side, offer: ListingId) -> Map<Visit, List<ListingId>> {
+  var faults = Map<Visit, List<ListingId>>()
   for other in @findings {
     :falls_short(its_offer, counterpart, gap) = other.cause else continue
     if other.cheaper != cheaper or its_offer != offer or gap == :products { continue }
-    if other.sightings.has(visit) {
-      products.add_all(store.book(cheaper.other()).listings[counterpart].products)
-    }
+    for visit, _ in other.sightings { faults.get_or_insert(visit, []).push(counterpart) }
   }
 
-  products
+  faults
 }
 
 // Returns the offer's products that its counterpart lacks. A multi-buy needs them all in one place,
@@ -65,12 +58,20 @@ pub fn Audit.left_out(
 ) -> List<ProductId> {
   cheaper = finding.cheaper
   listing = store.book(cheaper).listings[offer]
-  lacking = listing.products.difference(store.book(cheaper.other()).listings[counterpart].products)
+  dearer = store.book(cheaper.other())
+  lacking = listing.products.difference(dearer.listings[counterpart].products)
   if listing.is_multibuy() { return lacking.keys() }
 
+  faults = @other_faults(cheaper, offer)
   var listed = Set.of(finding.sample.basket)
   for visit, samples in finding.sightings {
-    explained = @explained(store, cheaper, offer, visit)
+    if listed.has_all(lacking) { break }
+
+    var explained = Set<ProductId>()
+    if faults.get(visit) is some(ids) {
+      for id in ids { explained.add_all(dearer.listings[id].products) }
+    }
+
     for sample in samples {
       // Only in a survey can a sample be right at the real prices. A larger one then takes over.
       is_real = @shows(store, cheaper, sample, visit)
