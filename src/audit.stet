@@ -33,6 +33,8 @@ fn Audit.shows(self, store: Store, cheaper: Side, basket: [ProductId], visit: Vi
   differs(survey.narrowed, cheaper, basket, visit)
 }
 
+fn Audit.narrow_visit(self, visit: Visit) -> Visit { @survey?.narrow_visit(visit) else visit }
+
 // Returns, for each visit, the counterparts that fall short of the offer on products that they
 // have.
 fn Audit.other_faults(self, cheaper: Side, offer: ListingId) -> Map<Visit, List<ListingId>> {
@@ -40,7 +42,9 @@ fn Audit.other_faults(self, cheaper: Side, offer: ListingId) -> Map<Visit, List<
   for other in @findings {
     :falls_short(its_offer, counterpart, gap) = other.cause else continue
     if other.cheaper != cheaper or its_offer != offer or gap == :products { continue }
-    for visit, _ in other.sightings { faults.get_or_insert(visit, []).push(counterpart) }
+    for visit, _ in other.sightings {
+      faults.get_or_insert(@narrow_visit(visit), []).push(counterpart)
+    }
   }
 
   faults
@@ -68,7 +72,7 @@ pub fn Audit.left_out(
     if listed.has_all(lacking) { break }
 
     var explained = Set<ProductId>()
-    if faults.get(visit) is some(ids) {
+    if faults.get(@narrow_visit(visit)) is some(ids) {
       for id in ids { explained.add_all(dearer.listings[id].products) }
     }
 

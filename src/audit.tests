@@ -606,6 +606,18 @@ test "a survey lists a product for a later day, though that day's smallest baske
   expect audit.left_out(store, audit.findings[0], 0, 0) == [0, 2]
 }
 
+test "a card that's set aside doesn't list a product that has a finding of its own" {
+  shared = ["X,A,$1.80", "Y,A,5% off,,,,silver"]
+  store = store_of(
+    ["L1,A;B;C,$0.50 off", shared[0], shared[1]],
+    ["R1,B,$0.50 off", "R2,C,$0.50 off,,,,gold", shared[0], shared[1]],
+  )
+  audit = survey_of(store, [1, 2])
+  finding = audit.findings.first_where(found => found.cause == :falls_short(0, 0, :products))
+    else panic("expected one")
+  expect audit.left_out(store, finding, 0, 0) == [0]
+}
+
 // Returns the products that someone who acts on the finding would put right.
 fn products_named(audit: Audit, store: Store, finding: Finding) -> List<ProductId> {
   match finding.cause {

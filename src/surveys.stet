@@ -9,6 +9,7 @@ pub type Survey {
   pub readonly products: Set<ProductId>,
   pub readonly set_aside: Set<(Side, ListingId)>,
   pub readonly narrowed: Store,  // the store as it would be without those rows
+  cards: List<Text>,             // that the kept rows name
 }
 
 spec fn covers_any(listing: Listing, surveyed: Set<ProductId>) -> Bool {
@@ -74,7 +75,12 @@ pub fn Survey.new(store: Store, take products: Set<ProductId>) -> Survey {
     checkout: narrow(store.checkout, products),
   }
 
-  Survey { products, set_aside, narrowed }
+  Survey { products, set_aside, cards: narrowed.cards(), narrowed }
+}
+
+// Returns the visit as the kept rows see it, which is with no card if they don't name its own.
+pub fn Survey.narrow_visit(self, visit: Visit) -> Visit {
+  if visit.card is some(card) and @cards.has(card) { visit } else { Visit { date: visit.date } }
 }
 
 // Whether a row that's set aside shares a product with one that's kept.
@@ -88,8 +94,7 @@ pub fn Survey.has_overlap(self, store: Store) -> Bool {
 // Whether the whole audit may show an overcharge on surveyed products that the narrowed one, with
 // these visits, doesn't. Cards count because they're tried in the order that the rows name them.
 pub fn Survey.may_lose(self, store: Store, visits: [Visit]) -> Bool {
-  cards = @narrowed.cards()
-  (@has_overlap(store) or store.cards().filter(card => cards.has(card)) != cards)
+  (@has_overlap(store) or store.cards().filter(card => @cards.has(card)) != @cards)
     and visits.any(visit => @may_differ(@products.map(product => Pair(store, product, visit))))
 }
 
