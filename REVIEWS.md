@@ -1,4 +1,5 @@
 # Reviews
+The four bugs below have been mended, and `--surveyed` can now be given more than once. The other gaps stand.
 
 ## 2027-01-08, after `--surveyed` was added (006e55e)
 Tried:
