@@ -35,7 +35,8 @@ None.
   kept rule or says that there's none, so it can give one cause for two baskets.
 - If a survey is cut short, it also reports an overcharge on other products that the whole store's samples
   find under its rows and its own miss, unless that offer or price is already reported.
-- In a survey, a label that's set aside only excuses a kept rule's term if a kept label has that term too.
+- Where the whole audit would blame a rule that's set aside, a label that's set aside only excuses a kept
+  rule's term if a kept label has that term too.
 - If a survey's finding is dropped for its totals, the kept rows are tried again beside all the others, and
   are named as partly tried if that is cut short.
 - A product that a row takes out by `except` doesn't count as one that it covers, for `--surveyed`.

@@ -901,6 +901,14 @@ test "a label that's set aside only excuses a kept rule if a kept label has the 
   expect survey_of(sound, [1]).findings.map(finding => finding.cause) == [:unmatched(0)]
 }
 
+test "a survey still says that no label matches a rule where the whole audit does" {
+  sale = "X,A,half price"
+  labels = ["L1,A;B,25% off,,2,,,2027-01-09", sale]
+  store = store_of(labels, ["R1,A,25% off,,2,,,2027-01-09", "R2,A;B,25% off,,2", sale])
+  expect causes_and_baskets(survey_of(store, [1])) == causes_and_baskets(audit_of(store))
+  expect audit_of(store).findings.any(finding => finding.cause == :unmatched(1))
+}
+
 test "a survey keeps its basket from another aisle just if the whole audit has one too" {
   labels = ["L1,A;B,25% off", "L2,A,5% off"]
   expect causes_and_baskets(survey_of(store_of(labels, []), [1])) == [(:unmatched(0), [0])]

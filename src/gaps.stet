@@ -133,20 +133,39 @@ fn Hearing.stands_for_price(self, id: ListingId) -> Bool {
     and merged.on(@side.other()).offers.has(@promise.offer)
 }
 
-// A twin that's set aside covers no surveyed product, so it can't account for a candidate's gaps by
-// itself. One that's kept has to say the same.
-fn Hearing.has_kept_excuse(self, candidate: Candidate, twins: [ListingId]) -> Bool {
-  candidate.gaps.is_empty() or twins.any(twin => {
+fn Hearing.is_spoken_for(self, candidate: Candidate) -> Bool {
+  @pairing.twins_of(@side, candidate.id).any(twin => @belongs_to(candidate, twin))
+    or @stands_for_price(candidate.id)
+}
+
+// A row that's set aside may honor a promise, but is never blamed.
+fn Hearing.may_answer(self, candidate: Candidate) -> Bool {
+  candidate.gaps.is_empty() or not @pairing.set_aside.has((@side, candidate.id))
+}
+
+// Whether the candidate is a twin of the promised offer, with gaps that no other kept twin shares.
+fn Hearing.has_no_kept_excuse(self, candidate: Candidate) -> Bool {
+  twins = @pairing.twins_of(@side, candidate.id)
+  has_excuse = twins.any(twin => {
     twin != @promise.offer.id
       and not @pairing.set_aside.has((@side.other(), twin))
       and candidate.gaps.any(gap => agree_on(gap, @listing(candidate.id), @opposite(twin)))
   })
+
+  twins.has(@promise.offer.id) and not candidate.gaps.is_empty() and not has_excuse
 }
 
-fn Hearing.is_spoken_for(self, candidate: Candidate) -> Bool {
-  twins = @pairing.twins_of(@side, candidate.id)
-  (twins.any(twin => @belongs_to(candidate, twin)) and @has_kept_excuse(candidate, twins))
-    or @stands_for_price(candidate.id)
+// Returns the first candidate that isn't spoken for. If that one can't be blamed because it's set
+// aside, then other rows that are set aside can't speak for a kept twin either. Otherwise the offer
+// would be said to have no counterpart, though it has one with or without those rows.
+fn Hearing.closest(self, candidates: [Candidate]) -> Candidate? {
+  first = try candidates.first_where(candidate => not @is_spoken_for(candidate))
+  if @may_answer(first) { return first }
+
+  kept = candidates.filter(candidate => @may_answer(candidate))
+  kept.first_where(candidate => not @is_spoken_for(candidate)) else kept.first_where(candidate => {
+    @has_no_kept_excuse(candidate) and not @stands_for_price(candidate.id)
+  })
 }
 
 // Finds the listing of `side` that comes closest to keeping the other side's promise, apart from
@@ -166,14 +185,12 @@ pub fn judge(
   for at, id in twins + pairing.unpaired(store, side, products, visit) {
     if taken.has(id) { continue }
     gaps = gaps_in(hearing.listing(id), promise, visit)
-    if not gaps.is_empty() and pairing.set_aside.has((side, id)) { continue }
     is_alike = at < twins.size or pairing.is_part(store, side, id, promise.offer.id)
     candidates.push(Candidate { id, is_alike, gaps })
   }
 
   candidates.sort_by(candidate => candidate.distance())
-  closest =
-    candidates.first_where(candidate => not hearing.is_spoken_for(candidate)) else return :unmatched
+  closest = hearing.closest(candidates) else return :unmatched
   if closest.gaps.first() is some(gap) {
     :falls_short(closest.id, gap)
   } else {
