@@ -182,5 +182,6 @@ Only tested:
   word each sale differently on the two sides, beside one real fault.
 - Which findings `--surveyed` reports, and its count of the rows that are set aside. In drawn stores, its
   report is compared with an audit of files that lack those rows, wherever that audit's totals are right.
+  It may only differ by overcharges that the whole audit shows.
 - That `--surveyed` loses no overcharge on a basket of surveyed products, up to four units in drawn stores.
   Other drawn stores, whose rows overlap a lot, have their surveys compared with the whole audit.

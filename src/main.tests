@@ -1,10 +1,11 @@
 // These tests run the real main on a simulated machine.
 import random
 import server/scenarios { CommandResult, run_command, write_file }
-import ./deals { Money }
+import ./deals { Deal, Money }
 import ./drawn { DrawnStore }
 import ./fixtures { january, sheet_of }
-import ./model { Shopper }
+import ./model { Row, Shopper }
+import ./receipts { Offer }
 
 const sample_products: Str = embed "../sample/products.csv"
 const sample_labels: Str = embed "../sample/labels.csv"
@@ -846,6 +847,17 @@ fn without_lists(report: Str) -> List<Text> {
   report.lines().map(line => Text(line.cut_text(" leaves out ").0))
 }
 
+fn is_overcharge_on(finding: Str, products: [ProductId]) -> Bool {
+  (basket, _) = purchase_in(row_in(finding, "basket"))
+  finding.starts_with("Over") and basket.all(product => products.has(product))
+}
+
+// Returns who's blamed, without the amount, the day or the products that are left out.
+fn blame_in(finding: Str) -> List<Text> {
+  (rows, _) = finding.cut_text("\n  basket")
+  without_lists(rows.cut_text(": ").1 else "").map(line => Text(line.cut_text(" run on ").0))
+}
+
 // Compares the survey with an audit of files that don't have the rows outside it.
 fn check_survey(edit rng: random.Rng, rows: DrawnStore) {
   written = rows.write(edit rng)
@@ -872,16 +884,29 @@ fn check_survey(edit rng: random.Rng, rows: DrawnStore) {
   expected = findings_in(plain.stdout)
   if not expected.all(finding => has_real_totals(rows, finding)) { return }
 
-  // An audit that's cut short may miss an overcharge that the whole store's finds.
+  // That audit may miss an overcharge that the whole store's finds on surveyed products, or on any
+  // if it's cut short.
   found = findings_in(outcome.stdout)
-  if found.size > expected.size and plain.stdout.contains("Only some baskets") {
+  known = expected.map(finding => without_lists(finding))
+  extra = found.filter(finding => not known.has(without_lists(finding)))
+  if not extra.is_empty() {
     whole = run_command("audit p l r {options}").stdout
-    known = expected.map(finding => without_lists(finding))
-    extra = found.filter(finding => not known.has(without_lists(finding)))
-    expect extra.size == found.size - expected.size and plain.stdout.ends_with(after)
+    owed = extra.filter(finding => is_overcharge_on(finding, surveyed))
+    expect owed == extra or plain.stdout.contains("Only some baskets")
     expect extra.all(
       finding => finding.starts_with("Over") and whole.contains(row_in(finding, "basket"))
     )
+
+    // A finding only gives way to one on surveyed products that has the same cause.
+    shown = found.map(finding => without_lists(finding))
+    replaced = expected.filter(finding => not shown.has(without_lists(finding)))
+    expect replaced.all(finding => {
+      not is_overcharge_on(finding, surveyed)
+        and owed.any(other => blame_in(other) == blame_in(finding))
+    })
+
+    expect found.size == expected.size + extra.size - replaced.size
+      and plain.stdout.ends_with(after)
     return
   }
 
@@ -901,6 +926,16 @@ test "a survey's totals are real, and it's the audit of its rows alone if that o
       rows = drawn.faulty_store(edit rng, 5, has_parts)
       check_survey(edit rng, rows)
     }
+  })
+}
+
+test "a survey is the audit of its rows alone, plus what that would lose" with scenarios {
+  var rng = random.new(each(0..8))
+  offer = Offer { id: 0, deal: Deal { quantity: 1, reward: :save(0.50) } }
+  label = Row { products: [0, 1], terms: :offer(offer) }
+  rule = Row { ..label, products: [0], cards: ["gold"] }
+  with_sample(() => {
+    check_survey(edit rng, DrawnStore { prices: [2, 2], labels: [label], rules: [rule] })
   })
 }
 
