@@ -45,8 +45,8 @@ A basket's totals are always the ones that `price` gives. So if a row that's kep
 another aisle, the rows that were set aside still count in its totals, and it's only reported if those
 differ.
 
-A survey never loses an overcharge. Whenever the whole audit shows one on a basket of surveyed products, the
-survey shows that basket, or another of surveyed products with the same cause.
+Whenever the whole audit shows an overcharge on a basket of surveyed products, the survey shows that basket,
+or another of surveyed products with the same cause.
 
 ## The files
 All three are CSV in UTF-8, with a header. A `note` column is ignored, and any other unknown one is
@@ -176,8 +176,8 @@ Only tested:
   and baskets of 24 units, have a bulk offer of up to 100, have several flavors that ring up alike, or
   have a deal with parts, small or sampled. In those whose offers save as much as each other, the one faulty
   row has to be the one that's blamed.
-- That a list of left-out products has each one that's charged wrong on any day, with any card. Drawn
-  stores hide them behind sales that have dates and cards.
+- That a list of left-out products has each one that's charged wrong on any day, with any card, and has no
+  finding of its own there. Drawn stores hide them behind sales that have dates and cards.
 - That offers which charge the same aren't named when a basket differs for another reason. Drawn stores
   word each sale differently on the two sides, beside one real fault.
 - Which findings `--surveyed` reports, and its count of the rows that are set aside. In drawn stores, its

@@ -137,7 +137,7 @@ fn Inquiry.taken(self, lead: Lead, promise: Promise, receipt: Receipt) -> List<L
 
 // Blames the first offer on the receipt that isn't honored alone, or else their combination. An
 // offer that isn't shown on the sample's own receipt isn't blamed, since the sample wouldn't show
-// the fault.
+// the fault. With `one_each`, no offer can be honored by another one's counterpart.
 fn Inquiry.first_fault(self, lead: Lead, receipt: Receipt, dear: [Item], one_each: Bool) -> Cause {
   offers = receipt.offers()
   var counterparts = List<ListingId>()
