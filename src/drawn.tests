@@ -1,13 +1,11 @@
 // Draws stores at random, and writes them as the three files that a supermarket would supply.
 import random { Rng }
 import ./books { Terms, Visit }
-import ./catalog
 import ./deals { Deal, Hundredths, Money, Price, Quantity, Reward }
-import ./fixtures { january }
-import ./listings
+import ./fixtures { Files, january }
 import ./model { Row, Shopper }
 import ./receipts { ListingId, Offer, ProductId }
-import ./stores { Side, Store }
+import ./stores { Side }
 
 // A label and a rule in the same position have the same id.
 pub data DrawnStore { prices: List<Price>, labels: List<Row>, rules: List<Row> }
@@ -270,8 +268,6 @@ fn sheet_of(edit rng: Rng, rows: [Row], product_count: Size) -> Text {
 }
 
 // The products are P0, P1 and so on, and the rows are X0, X1 and so on.
-pub data Files { products: Text, labels: Text, rules: Text }
-
 pub fn DrawnStore.write(self, edit rng: Rng) -> Files {
   var products = "sku,name,price,groups\n"
   for product, price in @prices { products.add("P{product},,{price},all\n") }
@@ -279,15 +275,6 @@ pub fn DrawnStore.write(self, edit rng: Rng) -> Files {
     products,
     labels: sheet_of(edit rng, @labels, @prices.size),
     rules: sheet_of(edit rng, @rules, @prices.size),
-  }
-}
-
-pub fn Files.load(self) -> Store {
-  stocked = catalog.parse(@products)
-  Store {
-    shelf: listings.parse(@labels, stocked),
-    checkout: listings.parse(@rules, stocked),
-    catalog: stocked,
   }
 }
 

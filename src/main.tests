@@ -1,9 +1,9 @@
 // These tests run the real main on a simulated machine.
 import random
-import server/scenarios { CommandResult, run_command, write_file }
+import server/scenarios { CommandResult }
 import ./deals { Deal, Money }
 import ./drawn { DrawnStore }
-import ./fixtures { january, sheet_of }
+import ./fixtures { Files, files_of, january }
 import ./model { Row, Shopper }
 import ./receipts { Offer }
 
@@ -12,13 +12,22 @@ const sample_labels: Str = embed "../sample/labels.csv"
 const sample_rules: Str = embed "../sample/rules.csv"
 const sample_report: Str = embed "../sample/report.txt"
 
-fn with_sample(scene: fn()) {
-  scenarios.run(
-    main,
-    autostart: false,
-    files: [("p", sample_products), ("l", sample_labels), ("r", sample_rules)],
-    scene,
-  )
+const sample = Files { products: sample_products, labels: sample_labels, rules: sample_rules }
+
+// Runs a command on a machine of its own, which has the files as p, l and r.
+pub fn run_on(files: Files, command: Str) -> CommandResult {
+  disk = [("p", files.products.bytes), ("l", files.labels.bytes), ("r", files.rules.bytes)]
+  var outcome = CommandResult {}
+  scenarios.run(main, autostart: false, files: disk, () => {
+    outcome = scenarios.run_command(command)
+  })
+
+  outcome
+}
+
+// Audits the files on January 8.
+pub fn run_audit(files: Files, options: Str = "") -> CommandResult {
+  run_on(files, "audit p l r --on 2027-01-08 {options}")
 }
 
 fn refusal(message: Str) -> CommandResult {
@@ -40,100 +49,78 @@ test "price shows both receipts, in any scanning order" with scenarios {
       Total                    $5.97
 
     """
-  with_sample(() => {
-    expect run_command("price p l r --on 2027-01-08 {skus}")
-      == CommandResult { exit_code: 1, stdout }
-  })
+  expect run_on(sample, "price p l r --on 2027-01-08 {skus}")
+    == CommandResult { exit_code: 1, stdout }
 }
 
 test "price exits with 0 when the totals agree" with scenarios {
-  with_sample(() => {
-    expect run_command("price p l r COFFEE").exit_code == 1
-    expect run_command("price p l r COFFEE --card Member").exit_code == 0
-  })
+  expect run_on(sample, "price p l r COFFEE").exit_code == 1
+  expect run_on(sample, "price p l r COFFEE --card Member").exit_code == 0
 }
 
 test "bad input is refused" with scenarios {
-  with_sample(() => {
-    expect run_command("price p l r TEA") == refusal(`no product has the SKU "TEA"`)
-    expect run_command("price p l r SOUP --card gold")
-      == refusal(`no label or rule mentions the card "gold"`)
-    expect run_command("price p l x SOUP") == refusal("x: no such file or folder")
-    write_file("l", "id,products,offer\nL1,TEA,bogo\n")
-    expect run_command("price p l r SOUP") == refusal(`l:2: no SKU or group is named "TEA"`)
-  })
+  expect run_on(sample, "price p l r TEA") == refusal(`no product has the SKU "TEA"`)
+  expect run_on(sample, "price p l r SOUP --card gold")
+    == refusal(`no label or rule mentions the card "gold"`)
+  expect run_on(sample, "price p l x SOUP") == refusal("x: no such file or folder")
+  files = files_of(sample.products, ["L1,TEA,bogo"], [])
+  expect run_on(files, "price p l r SOUP") == refusal(`l:2: no SKU or group is named "TEA"`)
 }
 
 test "audit explains each disagreement in the sample" with scenarios {
-  with_sample(() => {
-    expect run_command("audit p l r --on 2027-01-08 --through 2027-01-31")
-      == CommandResult { exit_code: 1, stdout: sample_report }
-  })
+  expect run_audit(sample, "--through 2027-01-31")
+    == CommandResult { exit_code: 1, stdout: sample_report }
 }
 
 test "audit exits with 0 when a whole audit finds nothing, and says what it only sampled"
     with scenarios {
   summary = "Found 0 overcharges and 0 undercharges on 2027-01-08.\n"
-  with_sample(() => {
-    expect run_command("audit p l l --on 2027-01-08") == CommandResult { stdout: summary }
-    write_file("r", sample_labels.replace("Three for five dollars", "buy 3 save 97c"))
-    expect run_command("audit p l r --on 2027-01-08 --max-items 2").stdout
-      == "{summary}Only some baskets were tried for label L1.\nOnly some baskets were tried for rule L1.\n"
-  })
+  expect run_on(sample, "audit p l l --on 2027-01-08") == CommandResult { stdout: summary }
+  reworded = sample.labels.replace("Three for five dollars", "buy 3 save 97c")
+  expect run_audit(Files { ..sample, rules: reworded }, "--max-items 2").stdout
+    == "{summary}Only some baskets were tried for label L1.\nOnly some baskets were tried for rule L1.\n"
 }
 
 test "audit says so when it has too little work to price a basket" with scenarios {
-  with_sample(() => {
-    write_file("l", "id,products,offer\nL1,SOUP,bogo\n")
-    write_file("r", "id,products,offer\n")
-    expect run_command("audit p l r --on 2027-01-08 --max-work 1").stdout.lines() == [
-      "Found 0 overcharges and 0 undercharges on 2027-01-08.",
-      "Only some baskets were tried for label L1.",
-    ]
-    expect run_command("audit p l r --max-work 2").exit_code == 1
-  })
+  files = files_of(sample.products, ["L1,SOUP,bogo"], [])
+  expect run_audit(files, "--max-work 1").stdout.lines() == [
+    "Found 0 overcharges and 0 undercharges on 2027-01-08.",
+    "Only some baskets were tried for label L1.",
+  ]
+  expect run_on(files, "audit p l r --max-work 2").exit_code == 1
 }
 
 test "audit names each product that's left out, unless another rule has it" with scenarios {
-  with_sample(() => {
-    write_file("l", "id,products,offer\nL1,yogurt; SOUP,10% off\n")
-    write_file("r", "id,products,offer\nR1,YOG-PLAIN,10% off\nR2,YOG-BERRY,10% off\n")
-    expect run_command("audit p l r").stdout.lines()[0]
-      == "Overcharge of $0.20: rule R1 leaves out YOG-PEACH, SOUP"
-  })
+  files = files_of(
+    sample.products,
+    ["L1,yogurt; SOUP,10% off"],
+    ["R1,YOG-PLAIN,10% off", "R2,YOG-BERRY,10% off"],
+  )
+  expect run_on(files, "audit p l r").stdout.lines()[0]
+    == "Overcharge of $0.20: rule R1 leaves out YOG-PEACH, SOUP"
 }
 
 test "a product that's charged right isn't listed as left out" with scenarios {
-  with_sample(() => {
-    write_file("l", "id,products,offer\nL1,yogurt,now $1.50\n")
-    write_file("r", "id,products,offer\nR1,YOG-PLAIN,now $1.50\nR2,YOG-BERRY,$1.50\n")
-    expect run_command("audit p l r").stdout.lines()[0]
-      == "Overcharge of $0.49: rule R1 leaves out YOG-PEACH"
-  })
+  files = files_of(
+    sample.products,
+    ["L1,yogurt,now $1.50"],
+    ["R1,YOG-PLAIN,now $1.50", "R2,YOG-BERRY,$1.50"],
+  )
+  expect run_on(files, "audit p l r").stdout.lines()[0]
+    == "Overcharge of $0.49: rule R1 leaves out YOG-PEACH"
 }
 
 test "a file can't put control characters in the report" with scenarios {
-  with_sample(() => {
-    write_file("l", "id,products,offer\nL\u{1b}[2J,BUTTER,bogo\n")
-    stdout = run_command("audit p l r").stdout
-    expect stdout.contains("no rule matches label L\u{fffd}[2J") and not stdout.contains("\u{1b}")
-  })
+  files = Files { ..sample, labels: "id,products,offer\nL\u{1b}[2J,BUTTER,bogo\n" }
+  stdout = run_on(files, "audit p l r").stdout
+  expect stdout.contains("no rule matches label L\u{fffd}[2J") and not stdout.contains("\u{1b}")
 }
 
 test "audit refuses a period that runs backward" with scenarios {
-  with_sample(() => {
-    expect run_command("audit p l r --on 2027-01-08 --through 2027-01-07")
-      == refusal("--through is before 2027-01-08")
-  })
+  expect run_audit(sample, "--through 2027-01-07") == refusal("--through is before 2027-01-08")
 }
 
-// Audits 50-cent ramen, $1.50 soup and $3 rice. Rows are as `sheet_of` takes them.
-fn audit_pantry(labels: [Str], rules: [Str], options: Str = "") -> CommandResult {
-  write_file("p", "sku,name,price\nRAMEN,Ramen,0.50\nSOUP,Soup,1.50\nRICE,Rice,3.00\n")
-  write_file("l", sheet_of(labels))
-  write_file("r", sheet_of(rules))
-  run_command("audit p l r --on 2027-01-08 {options}")
-}
+const pantry = "sku,name,price\nRAMEN,Ramen,0.50\nSOUP,Soup,1.50\nRICE,Rice,3.00\n"
 
 const nothing_found = "Found 0 overcharges and 0 undercharges on 2027-01-08.\n"
 
@@ -148,9 +135,8 @@ test "a bulk offer that has no rule is reported" with scenarios {
     Found 1 overcharge and 0 undercharges on 2027-01-08.
 
     """
-  with_sample(() => {
-    expect audit_pantry(["L1,RAMEN,30 for $12"], []) == CommandResult { exit_code: 1, stdout }
-  })
+  files = files_of(pantry, ["L1,RAMEN,30 for $12"], [])
+  expect run_audit(files) == CommandResult { exit_code: 1, stdout }
 }
 
 test "a limit that only shows at 40 units is reported" with scenarios {
@@ -165,46 +151,40 @@ test "a limit that only shows at 40 units is reported" with scenarios {
     Found 1 overcharge and 0 undercharges on 2027-01-08.
 
     """
-  with_sample(() => {
-    expect audit_pantry(["L1,SOUP,10 for $10"], ["R1,SOUP,10 for $10,3"])
-      == CommandResult { exit_code: 1, stdout }
-  })
+  files = files_of(pantry, ["L1,SOUP,10 for $10"], ["R1,SOUP,10 for $10,3"])
+  expect run_audit(files) == CommandResult { exit_code: 1, stdout }
 }
 
 test "bulk offers that charge the same pass, with nothing left untried" with scenarios {
-  with_sample(() => {
-    expect audit_pantry(["L1,SOUP,buy 10 save $5,3"], ["R1,SOUP,10/$10,3"])
-      == CommandResult { stdout: nothing_found }
-  })
+  files = files_of(pantry, ["L1,SOUP,buy 10 save $5,3"], ["R1,SOUP,10/$10,3"])
+  expect run_audit(files) == CommandResult { stdout: nothing_found }
 }
 
 test "an audit that's cut short and finds nothing exits with 3" with scenarios {
-  with_sample(() => {
-    expect audit_pantry(["L1,RAMEN,30 for $12"], [], "--max-items 24") == CommandResult {
-      exit_code: 3,
-      stdout: "{nothing_found}Only some baskets were tried for label L1.\n",
-    }
+  files = files_of(pantry, ["L1,RAMEN,30 for $12"], [])
+  expect run_audit(files, "--max-items 24") == CommandResult {
+    exit_code: 3,
+    stdout: "{nothing_found}Only some baskets were tried for label L1.\n",
+  }
 
-    expect audit_pantry(["L1,SOUP,now $1"], ["R1,SOUP,now $1,100"]) == CommandResult {
-      exit_code: 3,
-      stdout: "{nothing_found}Only some baskets were tried for rule R1.\n",
-    }
-  })
+  limited = files_of(pantry, ["L1,SOUP,now $1"], ["R1,SOUP,now $1,100"])
+  expect run_audit(limited) == CommandResult {
+    exit_code: 3,
+    stdout: "{nothing_found}Only some baskets were tried for rule R1.\n",
+  }
 }
 
 test "a disagreement exits with 1, even if the audit is cut short" with scenarios {
-  with_sample(() => {
-    outcome = audit_pantry(["L1,RAMEN,30 for $12", "L2,SOUP,now $1"], [], "--max-items 24")
-    expect outcome.exit_code == 1 and outcome.stdout.contains("Only some baskets")
-  })
+  files = files_of(pantry, ["L1,RAMEN,30 for $12", "L2,SOUP,now $1"], [])
+  outcome = run_audit(files, "--max-items 24")
+  expect outcome.exit_code == 1 and outcome.stdout.contains("Only some baskets")
 }
 
 test "a loyalty flag that says no isn't taken for a card" with scenarios {
   labels = ["L1,SOUP,now $1", "L2,RICE,$1 off,,,,ALL"]
   rules = ["R1,SOUP,now $1,,,,N", "R2,RICE,now $2,,,,False"]
-  with_sample(() => {
-    expect audit_pantry(labels, rules) == CommandResult { stdout: nothing_found }
-  })
+  files = files_of(pantry, labels, rules)
+  expect run_audit(files) == CommandResult { stdout: nothing_found }
 }
 
 test "both commands refuse a loyalty flag that doesn't name a card" with scenarios {
@@ -214,20 +194,21 @@ test "both commands refuse a loyalty flag that doesn't name a card" with scenari
   )
   sound = ["X,SOUP,now $1,,,,member"]
   flagged = "X,SOUP,now $1,,,,{cell}"
-  with_sample(() => {
-    expect audit_pantry(sound, [flagged]) == refusal("r:2: {message}")
-    expect run_command("price p r l SOUP") == refusal("r:2: {message}")
-  })
+  files = files_of(pantry, sound, [flagged])
+  expect run_audit(files) == refusal("r:2: {message}")
+  expect run_on(files, "price p r l SOUP") == refusal("r:2: {message}")
 }
 
 // Prices twelve different bottles, each a dollar dearer than the last.
 fn price_wine(cheapest: Money) -> CommandResult {
   skus = List.filled_by(12, at => "W{(at + 1).zero_pad(2)}")
   rows = List.filled_by(12, at => "{skus[at]},Wine {skus[at][1..]},{cheapest + Money(at)},wine")
-  write_file("p", "sku,name,price,groups\n{rows.join("\n")}")
-  write_file("l", sheet_of(["L1,wine,$1 off", "L2,wine,buy 6 save 10%,,2"]))
-  write_file("r", sheet_of(["R1,wine,save $1", "R2,wine,buy 6 save 10%,,2"]))
-  run_command("price p l r {skus.join(" ")} --on 2027-01-08")
+  files = files_of(
+    "sku,name,price,groups\n{rows.join("\n")}",
+    ["L1,wine,$1 off", "L2,wine,buy 6 save 10%,,2"],
+    ["R1,wine,save $1", "R2,wine,buy 6 save 10%,,2"],
+  )
+  run_on(files, "price p l r {skus.join(" ")} --on 2027-01-08")
 }
 
 test "a mixed case of wine gets its lowest total" with scenarios {
@@ -251,11 +232,9 @@ test "a mixed case of wine gets its lowest total" with scenarios {
 
     """
   checkout = shelf.replace("Shelf", "Checkout").replace("(L", "(R")
-  with_sample(() => {
-    expect price_wine(13.00) == CommandResult { stdout: shelf + checkout }
-    outcome = price_wine(12.99)
-    expect outcome.exit_code == 0 and outcome.stdout.count("$188.90\n") == 2
-  })
+  expect price_wine(13.00) == CommandResult { stdout: shelf + checkout }
+  outcome = price_wine(12.99)
+  expect outcome.exit_code == 0 and outcome.stdout.count("$188.90\n") == 2
 }
 
 // Reads an amount that's written in dollars and whole cents.
@@ -302,10 +281,10 @@ fn purchase_in(row: Str) -> (List<ProductId>, Shopper) {
 }
 
 // Rings up the basket with the price command, and checks all the amounts that it prints.
-fn check_price(rows: DrawnStore, basket: [ProductId], shopper: Shopper) {
+fn check_price(rows: DrawnStore, files: Files, basket: [ProductId], shopper: Shopper) {
   skus = basket.map(product => "P{product}")
   card = shopper.card.map(name => "--card {name}") else ""
-  outcome = run_command("price p l r --on {january(shopper.day)} {card} {skus.join(" ")}")
+  outcome = run_on(files, "price p l r --on {january(shopper.day)} {card} {skus.join(" ")}")
   (shelf, some(checkout)) = outcome.stdout.cut_text("Checkout\n") else panic("{outcome.stderr}")
   totals = Side.all.map(side => rows.total(side, basket, shopper))
   for at, receipt in [shelf, checkout] {
@@ -319,7 +298,7 @@ fn check_price(rows: DrawnStore, basket: [ProductId], shopper: Shopper) {
 }
 
 // Checks one finding of a report, and returns by how much its basket is overcharged.
-fn check_finding(rows: DrawnStore, finding: Str) -> Money {
+fn check_finding(rows: DrawnStore, files: Files, finding: Str) -> Money {
   (basket, shopper) = purchase_in(row_in(finding, "basket"))
   shelf = worked_amount(row_in(finding, "shelf").words().list())
   checkout = worked_amount(row_in(finding, "checkout").words().list())
@@ -334,27 +313,25 @@ fn check_finding(rows: DrawnStore, finding: Str) -> Money {
     }
   )
 
-  check_price(rows, basket.reversed(), shopper)
+  check_price(rows, files, basket.reversed(), shopper)
   checkout - shelf
 }
 
 test "each printed basket comes to its two printed totals" (seed: u64) with scenarios {
   var rng = random.new(seed)
   rows = drawn.faulty_store(edit rng, 5, has_parts: each(false, true))
-  written = rows.write(edit rng)
-  files = [("p", written.products.bytes), ("l", written.labels.bytes), ("r", written.rules.bytes)]
-  scenarios.run(main, autostart: false, files: files, () => {
-    // The model can't price larger baskets in time.
-    outcome = run_command("audit p l r --on 2027-01-01 --through 2027-01-03 --max-items 5")
-    parts = outcome.stdout.split_text("\n\n").list()
-    excesses = parts[..parts.size - 1].map(finding => check_finding(rows, finding))
-    over = excesses.count(excess => excess > 0).with_noun("overcharge", "overcharges")
-    under = excesses.count(excess => excess < 0).with_noun("undercharge", "undercharges")
-    expect parts[parts.size - 1].starts_with("Found {over} and {under} from")
-    if_clean = if outcome.stdout.contains("Only some baskets") { 3 } else { 0 }
-    expect outcome.exit_code == if excesses.is_empty() { if_clean } else { 1 }
-    check_price(rows, rows.draw_basket(edit rng, 5), Shopper { day: 2 })
-  })
+  files = rows.write(edit rng)
+
+  // The model can't price larger baskets in time.
+  outcome = run_on(files, "audit p l r --on 2027-01-01 --through 2027-01-03 --max-items 5")
+  parts = outcome.stdout.split_text("\n\n").list()
+  excesses = parts[..parts.size - 1].map(finding => check_finding(rows, files, finding))
+  over = excesses.count(excess => excess > 0).with_noun("overcharge", "overcharges")
+  under = excesses.count(excess => excess < 0).with_noun("undercharge", "undercharges")
+  expect parts[parts.size - 1].starts_with("Found {over} and {under} from")
+  if_clean = if outcome.stdout.contains("Only some baskets") { 3 } else { 0 }
+  expect outcome.exit_code == if excesses.is_empty() { if_clean } else { 1 }
+  check_price(rows, files, rows.draw_basket(edit rng, 5), Shopper { day: 2 })
 }
 
 // Checks the exit code against the report, and a pass against the model.
@@ -379,29 +356,14 @@ test "however an audit is limited, it only exits with 0 if the shelves are right
 
   var rng = random.new(seed)
   has_parts = each(false, true)
-  with_sample(() => {
-    for _ in 0..10 {
-      rows = drawn.faulty_store(edit rng, 2, has_parts)
-      written = rows.write(edit rng)
-      write_file("p", written.products)
-      write_file("l", written.labels)
-      write_file("r", written.rules)
-      for limit in ["--max-items", "--max-items 8 --max-baskets", "--max-work"] {
-        outcome = run_command("audit p l r --on 2027-01-02 {limit} {rng.between(1, 3)}")
-        check_exit_code(edit rng, rows, outcome)
-      }
+  for _ in 0..10 {
+    rows = drawn.faulty_store(edit rng, 2, has_parts)
+    files = rows.write(edit rng)
+    for limit in ["--max-items", "--max-items 8 --max-baskets", "--max-work"] {
+      outcome = run_on(files, "audit p l r --on 2027-01-02 {limit} {rng.between(1, 3)}")
+      check_exit_code(edit rng, rows, outcome)
     }
-  })
-}
-
-// Rows are as `sheet_of` takes them.
-fn with_store(products: Str, labels: [Str], rules: [Str], scene: fn()) {
-  with_sample(() => {
-    write_file("p", products)
-    write_file("l", sheet_of(labels))
-    write_file("r", sheet_of(rules))
-    scene()
-  })
+  }
 }
 
 test "a product that's in two parts goes where the total is lowest" with scenarios {
@@ -430,10 +392,9 @@ test "a product that's in two parts goes where the total is lowest" with scenari
       Total               $6.50
 
     """
-  with_store(products, labels, rules, () => {
-    expect run_command("price p l r SMOOTHIE SAND CHIPS WRAP --on 2027-01-08")
-      == CommandResult { exit_code: 1, stdout }
-  })
+  files = files_of(products, labels, rules)
+  expect run_on(files, "price p l r SMOOTHIE SAND CHIPS WRAP --on 2027-01-08")
+    == CommandResult { exit_code: 1, stdout }
 }
 
 test "a discount stacks on each unit's share of a set" with scenarios {
@@ -461,23 +422,18 @@ test "a discount stacks on each unit's share of a set" with scenarios {
       Total                 $17.70
 
     """
-  with_store(products, labels, rules, () => {
-    expect run_command("price p l r CHEESE MEAT SALAD WINGS --on 2027-01-08 --card member")
-      == CommandResult { exit_code: 1, stdout }
-  })
+  files = files_of(products, labels, rules)
+  expect run_on(files, "price p l r CHEESE MEAT SALAD WINGS --on 2027-01-08 --card member")
+    == CommandResult { exit_code: 1, stdout }
 }
 
 test "a wording for fewer units than the parts take is refused" with scenarios {
   products = "sku,name,price\nSAND,Sandwich,4.00\nCHIPS,Chips,1.50\nCOLA,Cola,2.00"
-  with_store(
-    products,
-    ["L1,SAND + CHIPS + COLA,meal deal $5"],
-    ["R1,SAND + CHIPS + COLA,2 for $5"],
-    () => {
-      expect run_command("audit p l r --on 2027-01-08") == refusal(
-        `r:2: "2 for $5" doesn't fit these parts: write it like meal deal $5, 3 for $5 or buy 2 get 1 free`
-      )
-    },
+  labels = ["L1,SAND + CHIPS + COLA,meal deal $5"]
+  rules = ["R1,SAND + CHIPS + COLA,2 for $5"]
+  files = files_of(products, labels, rules)
+  expect run_audit(files) == refusal(
+    `r:2: "2 for $5" doesn't fit these parts: write it like meal deal $5, 3 for $5 or buy 2 get 1 free`
   )
 }
 
@@ -511,9 +467,8 @@ test "a meal deal's rule leaves out a drink, and another has a limit" with scena
     Found 2 overcharges and 0 undercharges on 2027-01-08.
 
     """
-  with_store(products, labels, rules, () => {
-    expect run_command("audit p l r --on 2027-01-08") == CommandResult { exit_code: 1, stdout }
-  })
+  files = files_of(products, labels, rules)
+  expect run_audit(files) == CommandResult { exit_code: 1, stdout }
 }
 
 test "a smoothie that's keyed as a snack is reported both ways" with scenarios {
@@ -544,9 +499,8 @@ test "a smoothie that's keyed as a snack is reported both ways" with scenarios {
     Found 1 overcharge and 1 undercharge on 2027-01-08.
 
     """
-  with_store(products, labels, rules, () => {
-    expect run_command("audit p l r --on 2027-01-08") == CommandResult { exit_code: 1, stdout }
-  })
+  files = files_of(products, labels, rules)
+  expect run_audit(files) == CommandResult { exit_code: 1, stdout }
 }
 
 test "a plain multi-buy at the checkout undercharges for a meal deal" with scenarios {
@@ -568,9 +522,8 @@ test "a plain multi-buy at the checkout undercharges for a meal deal" with scena
     Found 0 overcharges and 1 undercharge on 2027-01-08.
 
     """
-  with_store(products, labels, rules, () => {
-    expect run_command("audit p l r --on 2027-01-08") == CommandResult { exit_code: 1, stdout }
-  })
+  files = files_of(products, labels, rules)
+  expect run_audit(files) == CommandResult { exit_code: 1, stdout }
 }
 
 test "deals that charge the same pass, however their parts are ordered" with scenarios {
@@ -586,9 +539,8 @@ test "deals that charge the same pass, however their parts are ordered" with sce
     Found 0 overcharges and 0 undercharges on 2027-01-08.
 
     """
-  with_store(products, labels, rules, () => {
-    expect run_command("audit p l r --on 2027-01-08") == CommandResult { exit_code: 0, stdout }
-  })
+  files = files_of(products, labels, rules)
+  expect run_audit(files) == CommandResult { exit_code: 0, stdout }
 }
 
 test "a cheap water that the rule leaves out is found among many prices" with scenarios {
@@ -611,9 +563,8 @@ test "a cheap water that the rule leaves out is found among many prices" with sc
     Only some baskets were tried for rule R1.
 
     """
-  with_store(products, labels, rules, () => {
-    expect run_command("audit p l r --on 2027-01-08") == CommandResult { exit_code: 1, stdout }
-  })
+  files = files_of(products, labels, rules)
+  expect run_audit(files) == CommandResult { exit_code: 1, stdout }
 }
 
 const aisles = """
@@ -629,14 +580,6 @@ const aisles = """
   SOAP,Soap,3.00,home
   FOIL,Foil,2.40,home
   """
-
-// Audits the aisles, with rows as `sheet_of` takes them.
-fn audit_aisles(labels: [Str], rules: [Str], surveyed: Str, options: Str = "") -> CommandResult {
-  write_file("p", aisles)
-  write_file("l", sheet_of(labels))
-  write_file("r", sheet_of(rules))
-  run_command("audit p l r --on 2027-01-08 --surveyed '{surveyed}' {options}")
-}
 
 test "promotions in other aisles are set aside, and one in the survey still needs a label"
     with scenarios {
@@ -660,9 +603,8 @@ test "promotions in other aisles are set aside, and one in the survey still need
     Set aside 0 labels and 2 rules outside the survey.
 
     """
-  with_sample(() => {
-    expect audit_aisles(labels, rules, "dairy") == CommandResult { exit_code: 1, stdout }
-  })
+  files = files_of(aisles, labels, rules)
+  expect run_audit(files, "--surveyed dairy") == CommandResult { exit_code: 1, stdout }
 }
 
 test "a clean survey exits with 0, whatever is wrong elsewhere" with scenarios {
@@ -673,10 +615,9 @@ test "a clean survey exits with 0, whatever is wrong elsewhere" with scenarios {
     Set aside 1 label and 1 rule outside the survey.
 
     """
-  with_sample(() => {
-    expect audit_aisles(labels, rules, "Dairy; bakery except cake")
-      == CommandResult { exit_code: 0, stdout }
-  })
+  files = files_of(aisles, labels, rules)
+  expect run_audit(files, "--surveyed 'Dairy; bakery except cake'")
+    == CommandResult { exit_code: 0, stdout }
 }
 
 test "a row that covers one surveyed product is audited on all of its products" with scenarios {
@@ -694,9 +635,8 @@ test "a row that covers one surveyed product is audited on all of its products" 
     Set aside 0 labels and 0 rules outside the survey.
 
     """
-  with_sample(() => {
-    expect audit_aisles(labels, rules, "YOG") == CommandResult { exit_code: 1, stdout }
-  })
+  files = files_of(aisles, labels, rules)
+  expect run_audit(files, "--surveyed YOG") == CommandResult { exit_code: 1, stdout }
 }
 
 test "rows are set aside whatever their dates, and so are price tags" with scenarios {
@@ -721,10 +661,9 @@ test "rows are set aside whatever their dates, and so are price tags" with scena
     Set aside 0 labels and 2 rules outside the survey.
 
     """
-  with_sample(() => {
-    expect audit_aisles(labels, rules, "dairy", "--through 2027-01-14")
-      == CommandResult { exit_code: 1, stdout }
-  })
+  files = files_of(aisles, labels, rules)
+  expect run_audit(files, "--surveyed dairy --through 2027-01-14")
+    == CommandResult { exit_code: 1, stdout }
 }
 
 test "a row that's set aside isn't named as partly tried" with scenarios {
@@ -737,40 +676,36 @@ test "a row that's set aside isn't named as partly tried" with scenarios {
     Only some baskets were tried for rule R2.
 
     """
-  with_sample(() => {
-    expect audit_aisles(labels, rules, "dairy", "--max-items 2")
-      == CommandResult { exit_code: 3, stdout }
-  })
+  files = files_of(aisles, labels, rules)
+  expect run_audit(files, "--surveyed dairy --max-items 2")
+    == CommandResult { exit_code: 3, stdout }
 }
 
 test "a bad list is refused, and so is a bad row outside the survey" with scenarios {
   labels = ["L1,YOG,3 for $5"]
-  with_sample(() => {
-    expect audit_aisles(labels, ["R1,YOG,3/$5"], "diary")
-      == refusal(`--surveyed: no SKU or group is named "diary"`)
-    for empty in ["dairy except MILK; YOG; BRIE", ""] {
-      expect audit_aisles(labels, ["R1,YOG,3/$5"], empty)
-        == refusal("--surveyed: it covers no products")
-    }
+  files = files_of(aisles, labels, ["R1,YOG,3/$5"])
+  expect run_audit(files, "--surveyed diary")
+    == refusal(`--surveyed: no SKU or group is named "diary"`)
+  for empty in ["dairy except MILK; YOG; BRIE", ""] {
+    expect run_audit(files, "--surveyed '{empty}'") == refusal("--surveyed: it covers no products")
+  }
 
-    expect audit_aisles(labels, ["R1,YOG,3/$5"], "dairy + bakery")
-      == refusal("--surveyed: it can't have parts: write it like dairy; bakery except CAKE")
-    outcome = audit_aisles(labels, ["R1,YOG,3/$5", "R2,SOAP,great value"], "dairy")
-    expect outcome.exit_code == 2
-      and outcome.stderr.starts_with("shelfcheck: r:3: can't understand")
-    expect run_command("price p l l YOG --surveyed dairy").exit_code == 2
-  })
+  expect run_audit(files, "--surveyed 'dairy + bakery'")
+    == refusal("--surveyed: it can't have parts: write it like dairy; bakery except CAKE")
+  bad_row = files_of(aisles, labels, ["R1,YOG,3/$5", "R2,SOAP,great value"])
+  outcome = run_audit(bad_row, "--surveyed dairy")
+  expect outcome.exit_code == 2 and outcome.stderr.starts_with("shelfcheck: r:3: can't understand")
+  expect run_on(files, "price p l l YOG --surveyed dairy").exit_code == 2
 }
 
 test "a row that's set aside adds no exclusion and no card to the report" with scenarios {
   rules = ["R1,SOAP,$1 off,,,,gold", "R2,YOG,10% off,,,R1;R3,silver;gold", "R3,MILK,5% off,,2"]
-  with_sample(() => {
-    lines = audit_aisles(["L3,MILK,5% off,,2"], rules, "dairy").stdout.lines()
-    expect lines[1..3] == [
-      `  rule      R2 (line 3) "10% off", silver or gold card, not with rule R3`,
-      "  basket    1 x YOG (Yogurt), on 2027-01-08 with the silver card",
-    ]
-  })
+  files = files_of(aisles, ["L3,MILK,5% off,,2"], rules)
+  lines = run_audit(files, "--surveyed dairy").stdout.lines()
+  expect lines[1..3] == [
+    `  rule      R2 (line 3) "10% off", silver or gold card, not with rule R3`,
+    "  basket    1 x YOG (Yogurt), on 2027-01-08 with the silver card",
+  ]
 }
 
 test "a basket outside the survey is shown with the total that the checkout really charges"
@@ -788,28 +723,22 @@ test "a basket outside the survey is shown with the total that the checkout real
     Set aside 0 labels and 1 rule outside the survey.
 
     """
-  with_sample(() => {
-    expect audit_aisles(["L1,YOG;SOAP,half price"], rules, "dairy")
-      == CommandResult { exit_code: 1, stdout }
-  })
+  files = files_of(aisles, ["L1,YOG;SOAP,half price"], rules)
+  expect run_audit(files, "--surveyed dairy") == CommandResult { exit_code: 1, stdout }
 }
 
 test "a label isn't flagged if a rule outside the survey charges the same" with scenarios {
   offer = each("half price", "$1.25", "now $1")
   stdout = "{nothing_found}Set aside 0 labels and 1 rule outside the survey.\n"
-  with_sample(() => {
-    expect audit_aisles(["L1,YOG;SOAP,{offer}"], ["R1,YOG,{offer}", "R2,SOAP,{offer}"], "dairy")
-      == CommandResult { stdout }
-  })
+  files = files_of(aisles, ["L1,YOG;SOAP,{offer}"], ["R1,YOG,{offer}", "R2,SOAP,{offer}"])
+  expect run_audit(files, "--surveyed dairy") == CommandResult { stdout }
 }
 
 test "a product that a rule outside the survey charges right isn't listed as left out"
     with scenarios {
-  with_sample(() => {
-    outcome =
-      audit_aisles(["L1,YOG;home,half price"], ["R1,YOG,half price", "R2,FOIL,now $1.20"], "dairy")
-    expect outcome.stdout.lines()[0] == "Overcharge of $1.50: rule R1 leaves out SOAP"
-  })
+  files = files_of(aisles, ["L1,YOG;home,half price"], ["R1,YOG,half price", "R2,FOIL,now $1.20"])
+  outcome = run_audit(files, "--surveyed dairy")
+  expect outcome.stdout.lines()[0] == "Overcharge of $1.50: rule R1 leaves out SOAP"
 }
 
 test "a price tag that's set aside counts in a total, but isn't listed" with scenarios {
@@ -824,10 +753,8 @@ test "a price tag that's set aside counts in a total, but isn't listed" with sce
     Set aside 0 labels and 1 rule outside the survey.
 
     """
-  with_sample(() => {
-    expect audit_aisles(["L1,MILK;SOAP,$1.50"], ["R1,SOAP,$1.75"], "dairy")
-      == CommandResult { exit_code: 1, stdout }
-  })
+  files = files_of(aisles, ["L1,MILK;SOAP,$1.50"], ["R1,SOAP,$1.75"])
+  expect run_audit(files, "--surveyed dairy") == CommandResult { exit_code: 1, stdout }
 }
 
 fn findings_in(report: Str) -> List<Text> {
@@ -860,27 +787,27 @@ fn blame_in(finding: Str) -> List<Text> {
 
 // Compares the survey with an audit of files that don't have the rows outside it.
 fn check_survey(edit rng: random.Rng, rows: DrawnStore) {
-  written = rows.write(edit rng)
+  files = rows.write(edit rng)
   surveyed = rows.draw_survey(edit rng)
   labels = rows.outside(:shelf, surveyed)
   rules = rows.outside(:checkout, surveyed)
-  write_file("p", written.products)
-  write_file("l", written.labels)
-  write_file("r", written.rules)
-  write_file("l2", drawn.without_rows(written.labels, labels))
-  write_file("r2", drawn.without_rows(written.rules, rules))
+  kept = Files {
+    products: files.products,
+    labels: drawn.without_rows(files.labels, labels),
+    rules: drawn.without_rows(files.rules, rules),
+  }
 
   options = "--on 2027-01-01 --through 2027-01-03 --max-items 4"
   list = surveyed.map(product => "P{product}").join(";")
-  outcome = run_command("audit p l r {options} --surveyed '{list}'")
-  for finding in findings_in(outcome.stdout) { _ = check_finding(rows, finding) }
+  outcome = run_on(files, "audit p l r {options} --surveyed '{list}'")
+  for finding in findings_in(outcome.stdout) { _ = check_finding(rows, files, finding) }
 
   counts = "Set aside {labels.size.with_noun("label")} and {rules.size.with_noun("rule")}"
   (before, some(after)) = outcome.stdout.cut_text("{counts} outside the survey.\n")
     else panic("no counts in {outcome.stdout}")
   expect before.lines().last()?.starts_with("Found ") == true
 
-  plain = run_command("audit p l2 r2 {options}")
+  plain = run_on(kept, "audit p l r {options}")
   expected = findings_in(plain.stdout)
   if not expected.all(finding => has_real_totals(rows, finding)) { return }
 
@@ -890,7 +817,7 @@ fn check_survey(edit rng: random.Rng, rows: DrawnStore) {
   known = expected.map(finding => without_lists(finding))
   extra = found.filter(finding => not known.has(without_lists(finding)))
   if not extra.is_empty() {
-    whole = run_command("audit p l r {options}").stdout
+    whole = run_on(files, "audit p l r {options}").stdout
     owed = extra.filter(finding => is_overcharge_on(finding, surveyed))
     expect owed == extra or plain.stdout.contains("Only some baskets")
     expect extra.all(
@@ -921,12 +848,10 @@ test "a survey's totals are real, and it's the audit of its rows alone if that o
 
   var rng = random.new(seed)
   has_parts = each(false, true)
-  with_sample(() => {
-    for _ in 0..5 {
-      rows = drawn.faulty_store(edit rng, 5, has_parts)
-      check_survey(edit rng, rows)
-    }
-  })
+  for _ in 0..5 {
+    rows = drawn.faulty_store(edit rng, 5, has_parts)
+    check_survey(edit rng, rows)
+  }
 }
 
 test "a survey is the audit of its rows alone, plus what that would lose" with scenarios {
@@ -934,9 +859,7 @@ test "a survey is the audit of its rows alone, plus what that would lose" with s
   offer = Offer { id: 0, deal: Deal { quantity: 1, reward: :save(0.50) } }
   label = Row { products: [0, 1], terms: :offer(offer) }
   rule = Row { ..label, products: [0], cards: ["gold"] }
-  with_sample(() => {
-    check_survey(edit rng, DrawnStore { prices: [2, 2], labels: [label], rules: [rule] })
-  })
+  check_survey(edit rng, DrawnStore { prices: [2, 2], labels: [label], rules: [rule] })
 }
 
 const five_aisles = """
@@ -975,12 +898,10 @@ test "every --surveyed counts, and each has its own except" with scenarios {
     Set aside 1 label and 1 rule outside the survey.
 
     """
-  with_store(five_aisles, labels, ["R1,BUN,5% off", "R2,SOAP,$1 off"], () => {
-    expect run_command("audit p l r --on 2027-01-08 {lists}")
-      == CommandResult { exit_code: 1, stdout }
-    expect run_command("audit p l r --on 2027-01-08 --surveyed diary --surveyed bakery")
-      == refusal(`--surveyed: no SKU or group is named "diary"`)
-  })
+  files = files_of(five_aisles, labels, ["R1,BUN,5% off", "R2,SOAP,$1 off"])
+  expect run_audit(files, lists) == CommandResult { exit_code: 1, stdout }
+  expect run_audit(files, "--surveyed diary --surveyed bakery")
+    == refusal(`--surveyed: no SKU or group is named "diary"`)
 }
 
 // Lists for --surveyed, each with the products that it covers. One that covers none is refused.
@@ -1001,18 +922,17 @@ test "however many lists are given, just the products that one of them covers ar
   lists = List.filled_by(rng.between(1, 4), _ => drawn.pick(edit rng, surveyed_lists))
   skus = ["YOG", "BUN", "CAKE", "COLA", "SOAP"]
   labels = skus.map(sku => "L{sku},{sku},10% off")
-  with_store(five_aisles, labels.map(row => row[..]), [], () => {
-    options = lists.map(((list, _)) => "--surveyed '{list}'")
-    outcome = run_command("audit p l r --on 2027-01-08 {options.join(" ")}")
-    if lists.find_where(((_, covered)) => covered.is_empty()) is some(at) {
-      expect outcome.exit_code == 2 and outcome == run_command("audit p l r {options[at]}")
-      return
-    }
+  files = files_of(five_aisles, labels.map(row => row[..]), [])
+  options = lists.map(((list, _)) => "--surveyed '{list}'")
+  outcome = run_audit(files, options.join(" "))
+  if lists.find_where(((_, covered)) => covered.is_empty()) is some(at) {
+    expect outcome.exit_code == 2 and outcome == run_on(files, "audit p l r {options[at]}")
+    return
+  }
 
-    for sku in skus {
-      expect outcome.stdout.contains("1 x {sku}") == lists.any(((_, covered)) => covered.has(sku))
-    }
-  })
+  for sku in skus {
+    expect outcome.stdout.contains("1 x {sku}") == lists.any(((_, covered)) => covered.has(sku))
+  }
 }
 
 const two_dollar_products = "sku,name,price\nA,,2.00\nB,,2.00\nC,,2.00\nD,,2.00\n"
@@ -1031,9 +951,8 @@ test "a full stop doesn't turn a count of units into dollars" with scenarios {
     Found 1 overcharge and 0 undercharges on 2027-01-08.
 
     """
-  with_store(two_dollar_products, labels, rules, () => {
-    expect run_command("audit p l r --on 2027-01-08") == CommandResult { exit_code: 1, stdout }
-  })
+  files = files_of(two_dollar_products, labels, rules)
+  expect run_audit(files) == CommandResult { exit_code: 1, stdout }
 }
 
 test "a limited rule that saves as much doesn't pass for one that has ended" with scenarios {
@@ -1050,9 +969,8 @@ test "a limited rule that saves as much doesn't pass for one that has ended" wit
     Found 1 overcharge and 0 undercharges on 2027-01-08.
 
     """
-  with_store(two_dollar_products, labels, rules, () => {
-    expect run_command("audit p l r --on 2027-01-08") == CommandResult { exit_code: 1, stdout }
-  })
+  files = files_of(two_dollar_products, labels, rules)
+  expect run_audit(files) == CommandResult { exit_code: 1, stdout }
 }
 
 test "of two stacked rules of one amount, the one with a limit is blamed" with scenarios {
@@ -1069,9 +987,8 @@ test "of two stacked rules of one amount, the one with a limit is blamed" with s
     Found 1 overcharge and 0 undercharges on 2027-01-08.
 
     """
-  with_store(two_dollar_products, labels, rules, () => {
-    expect run_command("audit p l r --on 2027-01-08") == CommandResult { exit_code: 1, stdout }
-  })
+  files = files_of(two_dollar_products, labels, rules)
+  expect run_audit(files) == CommandResult { exit_code: 1, stdout }
 }
 
 test "a period's list has a product that's only overcharged on its later days" with scenarios {
@@ -1088,10 +1005,8 @@ test "a period's list has a product that's only overcharged on its later days" w
 
     """
   labels = ["L1,A;B;C;D,25% off", sales[0], sales[1]]
-  with_store(two_dollar_products, labels, ["R1,A,25% off", sales[0], sales[1]], () => {
-    expect run_command("audit p l r --on 2027-01-08 --through 2027-01-31")
-      == CommandResult { exit_code: 1, stdout }
-  })
+  files = files_of(two_dollar_products, labels, ["R1,A,25% off", sales[0], sales[1]])
+  expect run_audit(files, "--through 2027-01-31") == CommandResult { exit_code: 1, stdout }
 }
 
 test "the list has a product that's only overcharged with another card" with scenarios {
@@ -1108,9 +1023,8 @@ test "the list has a product that's only overcharged with another card" with sce
 
     """
   labels = ["L1,A;B;C,25% off,,,,silver;gold", sale]
-  with_store(two_dollar_products, labels, ["R1,A,25% off,,,,silver;gold", sale], () => {
-    expect run_command("audit p l r --on 2027-01-08") == CommandResult { exit_code: 1, stdout }
-  })
+  files = files_of(two_dollar_products, labels, ["R1,A,25% off,,,,silver;gold", sale])
+  expect run_audit(files) == CommandResult { exit_code: 1, stdout }
 }
 
 const bun_and_yogurt = "sku,name,price\nBUN,Bun,2.00\nYOG,Yogurt,2.00\n"
@@ -1131,10 +1045,8 @@ test "a survey names the kept rule that needs a card, on a basket of its own pro
     Set aside 1 label and 1 rule outside the survey.
 
     """
-  with_store(bun_and_yogurt, labels, rules, () => {
-    expect run_command("audit p l r --on 2027-01-08 --surveyed YOG")
-      == CommandResult { exit_code: 1, stdout }
-  })
+  files = files_of(bun_and_yogurt, labels, rules)
+  expect run_audit(files, "--surveyed YOG") == CommandResult { exit_code: 1, stdout }
 }
 
 test "a survey keeps an overcharge that the whole audit blames on a rule outside it"
@@ -1148,10 +1060,8 @@ test "a survey keeps an overcharge that the whole audit blames on a rule outside
       shelf     $3.00 = $4.00 - $1.00 (L1)
       checkout  $3.60 = $4.00 - $0.40 (R1)
     """
-  with_store(bun_and_yogurt, ["L1,BUN;YOG,2 for $3"], rules, () => {
-    expect findings_in(run_command("audit p l r --on 2027-01-08 --surveyed YOG").stdout)
-      .has(finding)
-  })
+  files = files_of(bun_and_yogurt, ["L1,BUN;YOG,2 for $3"], rules)
+  expect findings_in(run_audit(files, "--surveyed YOG").stdout).has(finding)
 }
 
 test "a survey shows both faults of a sampled label" with scenarios {
@@ -1159,9 +1069,8 @@ test "a survey shows both faults of a sampled label" with scenarios {
   others = ["A", "B", "C", "D"].map(sku => "{sku},,2,all")
   products = "sku,name,price,groups\nE,,2,all\n{(flavors + others).join("\n")}"
   rules = ["R1,f;A;B;C,3 for $5", "R2,f;B;D,3 for $5", "R3,A,3 for $5.50", "R4,E;f,3 for $5,1"]
-  with_store(products, ["L1,all,3 for $5"], rules, () => {
-    outcome = run_command("audit p l r --on 2027-01-08 --surveyed 'all except A'")
-    expect findings_in(outcome.stdout).map(finding => row_in(finding, "basket"))
-      == ["6 x E, on 2027-01-08 with no card", "2 x C + 1 x D, on 2027-01-08 with no card"]
-  })
+  files = files_of(products, ["L1,all,3 for $5"], rules)
+  outcome = run_audit(files, "--surveyed 'all except A'")
+  expect findings_in(outcome.stdout).map(finding => row_in(finding, "basket"))
+    == ["6 x E, on 2027-01-08 with no card", "2 x C + 1 x D, on 2027-01-08 with no card"]
 }
