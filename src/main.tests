@@ -1052,16 +1052,33 @@ test "a survey names the kept rule that needs a card, on a basket of its own pro
 test "a survey keeps an overcharge that the whole audit blames on a rule outside it"
     with scenarios {
   rules = ["R1,YOG,10% off", "R2,BUN,2 for $3,,,,,,2026-12-31"]
-  finding = """
+  stdout = """
+    Overcharge of $1.00: no rule matches label L1
+      label     L1 (line 2) "2 for $3"
+      basket    2 x BUN (Bun), on 2027-01-08 with no card
+      shelf     $3.00 = $4.00 - $1.00 (L1)
+      checkout  $4.00
+
     Overcharge of $0.60: rule R1 takes off less than label L1
       label     L1 (line 2) "2 for $3"
       rule      R1 (line 2) "10% off"
       basket    2 x YOG (Yogurt), on 2027-01-08 with no card
       shelf     $3.00 = $4.00 - $1.00 (L1)
       checkout  $3.60 = $4.00 - $0.40 (R1)
+
+    Undercharge of $0.20: label L1 takes off less than rule R1
+      label     L1 (line 2) "2 for $3"
+      rule      R1 (line 2) "10% off"
+      basket    1 x YOG (Yogurt), on 2027-01-08 with no card
+      shelf     $2.00
+      checkout  $1.80 = $2.00 - $0.20 (R1)
+
+    Found 2 overcharges and 1 undercharge on 2027-01-08.
+    Set aside 0 labels and 1 rule outside the survey.
+
     """
   files = files_of(bun_and_yogurt, ["L1,BUN;YOG,2 for $3"], rules)
-  expect findings_in(run_audit(files, "--surveyed YOG").stdout).has(finding)
+  expect run_audit(files, "--surveyed YOG") == CommandResult { exit_code: 1, stdout }
 }
 
 test "a survey shows both faults of a sampled label" with scenarios {
@@ -1070,7 +1087,155 @@ test "a survey shows both faults of a sampled label" with scenarios {
   products = "sku,name,price,groups\nE,,2,all\n{(flavors + others).join("\n")}"
   rules = ["R1,f;A;B;C,3 for $5", "R2,f;B;D,3 for $5", "R3,A,3 for $5.50", "R4,E;f,3 for $5,1"]
   files = files_of(products, ["L1,all,3 for $5"], rules)
-  outcome = run_audit(files, "--surveyed 'all except A'")
-  expect findings_in(outcome.stdout).map(finding => row_in(finding, "basket"))
-    == ["6 x E, on 2027-01-08 with no card", "2 x C + 1 x D, on 2027-01-08 with no card"]
+  stdout = """
+    Overcharge of $1.00: rule R4 reaches its limit before label L1
+      label     L1 (line 2) "3 for $5"
+      rule      R4 (line 5) "3 for $5", limit 1
+      basket    6 x E, on 2027-01-08 with no card
+      shelf     $10.00 = $12.00 - $2.00 (L1)
+      checkout  $11.00 = $12.00 - $1.00 (R4)
+
+    Overcharge of $1.00: rule R4 leaves out A, B, C, D
+      label     L1 (line 2) "3 for $5"
+      rule      R4 (line 5) "3 for $5", limit 1
+      basket    2 x C + 1 x D, on 2027-01-08 with no card
+      shelf     $5.00 = $6.00 - $1.00 (L1)
+      checkout  $6.00
+
+    Found 2 overcharges and 0 undercharges on 2027-01-08.
+    Set aside 0 labels and 1 rule outside the survey.
+    Only some baskets were tried for label L1.
+    Only some baskets were tried for rules R1, R2, R4.
+
+    """
+  expect run_audit(files, "--surveyed 'all except A'") == CommandResult { exit_code: 1, stdout }
+}
+
+test "offers that don't stack at the checkout are each listed with their own rule" with scenarios {
+  labels = [
+    "L1,OATS,$0.50 off",
+    "L2,OATS,10% off,,2,,member",
+    "L3,TEA,10% off",
+    "L4,TEA,10% off,,2,,member",
+  ]
+  rules = [
+    "R1,OATS,50c off",
+    "R2,OATS,10% off,,2,R1,member",
+    "R3,TEA,10% off",
+    "R4,TEA,10% off,,,,member",
+  ]
+  files = files_of("sku,name,price\nOATS,Oats,4.00\nTEA,Tea,2.00\n", labels, rules)
+  stdout = """
+    Overcharge of $0.35: the checkout doesn't give labels L1, L2 in full when they're combined
+      label     L1 (line 2) "$0.50 off"
+      label     L2 (line 3) "10% off", member card, layer 2
+      rule      R1 (line 2) "50c off"
+      rule      R2 (line 3) "10% off", member card, layer 2, not with rule R1
+      basket    1 x OATS (Oats), on 2027-01-08 with the member card
+      shelf     $3.15 = $4.00 - $0.50 (L1) - $0.35 (L2)
+      checkout  $3.50 = $4.00 - $0.50 (R1)
+
+    Overcharge of $0.18: the checkout doesn't give labels L3, L4 in full when they're combined
+      label     L3 (line 4) "10% off"
+      label     L4 (line 5) "10% off", member card, layer 2
+      rule      R3 (line 4) "10% off"
+      rule      R4 (line 5) "10% off", member card
+      basket    1 x TEA (Tea), on 2027-01-08 with the member card
+      shelf     $1.62 = $2.00 - $0.20 (L3) - $0.18 (L4)
+      checkout  $1.80 = $2.00 - $0.20 (R3)
+
+    Found 2 overcharges and 0 undercharges on 2027-01-08.
+
+    """
+  expect run_audit(files) == CommandResult { exit_code: 1, stdout }
+}
+
+test "a limited rule that saves as much doesn't pass for one that's missing" with scenarios {
+  files = files_of(two_dollar_products, ["L1,A,half price,2", "L2,A,bogo"], ["R1,A,half price,2"])
+  stdout = """
+    Overcharge of $1.00: no rule matches label L2
+      label     L2 (line 3) "bogo"
+      basket    3 x A, on 2027-01-08 with no card
+      shelf     $3.00 = $6.00 - $1.00 (L1) - $2.00 (L2)
+      checkout  $4.00 = $6.00 - $2.00 (R1)
+
+    Found 1 overcharge and 0 undercharges on 2027-01-08.
+
+    """
+  expect run_audit(files) == CommandResult { exit_code: 1, stdout }
+}
+
+test "a sale that stands for a price tag shows in the total, but isn't blamed" with scenarios {
+  labels = ["L1,A; B,3 for $4", "L2,A,$1.50"]
+  files = files_of(two_dollar_products, labels, ["R1,A,3 for $4", "R2,A,25% off"])
+  stdout = """
+    Overcharge of $1.00: rule R1 leaves out B
+      label     L1 (line 2) "3 for $4"
+      rule      R1 (line 2) "3 for $4"
+      basket    2 x A + 1 x B, on 2027-01-08 with no card
+      shelf     $4.00 = $5.00 - $1.00 (L1)
+      checkout  $5.00 = $6.00 - $1.00 (R2)
+
+    Found 1 overcharge and 0 undercharges on 2027-01-08.
+
+    """
+  expect run_audit(files) == CommandResult { exit_code: 1, stdout }
+}
+
+test "an undercharge has a list too, and a long list is abridged" with scenarios {
+  soups = List.filled_by(14, at => "S{(at + 1).zero_pad(2)},,2.00,soup")
+  files = files_of(
+    "sku,name,price,groups\n{soups.join("\n")}",
+    ["L1,S01,25% off", "L2,S02,half price,,,,,,2027-01-10", "L3,S03,half price"],
+    ["R1,soup,25% off", "R2,S02,half price,,,,,,2027-01-10", "R3,S03,half price"],
+  )
+  stdout = """
+    Undercharge of $0.50: label L1 leaves out S02, S04, S05, S06, S07, S08, S09, S10, S11, S12 and 2 more
+      label     L1 (line 2) "25% off"
+      rule      R1 (line 2) "25% off"
+      basket    1 x S04, on 2027-01-08 with no card
+      shelf     $2.00
+      checkout  $1.50 = $2.00 - $0.50 (R1)
+
+    Found 0 overcharges and 1 undercharge from 2027-01-08 through 2027-01-31.
+
+    """
+  expect run_audit(files, "--through 2027-01-31") == CommandResult { exit_code: 1, stdout }
+}
+
+test "a survey's list and its basket both go by the prices in other aisles" with scenarios {
+  rules = ["R1,YOG,half price", "R2,SOAP,10% off", "R3,FOIL,now $1.20"]
+  files = files_of(aisles, ["L1,YOG; home,half price"], rules)
+  stdout = """
+    Overcharge of $1.20: rule R1 leaves out SOAP
+      label     L1 (line 2) "half price"
+      rule      R1 (line 2) "half price"
+      basket    1 x SOAP (Soap), on 2027-01-08 with no card
+      shelf     $1.50 = $3.00 - $1.50 (L1)
+      checkout  $2.70 = $3.00 - $0.30 (R2)
+
+    Found 1 overcharge and 0 undercharges on 2027-01-08.
+    Set aside 0 labels and 2 rules outside the survey.
+
+    """
+  expect run_audit(files, "--surveyed dairy") == CommandResult { exit_code: 1, stdout }
+}
+
+test "a survey lists a product that's overcharged once a rule outside it has ended" with scenarios {
+  rules = ["R1,A,25% off", "R2,C,now $1.50,,,,,,2027-01-10"]
+  files = files_of(two_dollar_products, ["L1,A; B; C,25% off"], rules)
+  stdout = """
+    Overcharge of $0.50: rule R1 leaves out B, C
+      label     L1 (line 2) "25% off"
+      rule      R1 (line 2) "25% off"
+      basket    1 x B, on 2027-01-08 with no card
+      shelf     $1.50 = $2.00 - $0.50 (L1)
+      checkout  $2.00
+
+    Found 1 overcharge and 0 undercharges from 2027-01-08 through 2027-01-31.
+    Set aside 0 labels and 1 rule outside the survey.
+
+    """
+  expect run_audit(files, "--through 2027-01-31 --surveyed A")
+    == CommandResult { exit_code: 1, stdout }
 }
