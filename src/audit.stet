@@ -6,18 +6,18 @@ import ./pairing { Pairing }
 import ./pricing
 import ./receipts { ListingId, ProductId }
 import ./scopes { Period, Scope }
-import ./stores { Side, Store }
+import ./stores { RowId, Side, Store }
 import ./surveys { Survey }
 import ./trials { Effort, Trial }
 
 pub data Audit {
-  findings: List<Finding>,               // overcharges first, and the largest first
-  partly_tried: Set<(Side, ListingId)>,  // offers for which some trial baskets weren't priced
-  survey: Survey? = none,                // if just part of the store was audited
+  findings: List<Finding>,   // overcharges first, and the largest first
+  partly_tried: Set<RowId>,  // offers for which some trial baskets weren't priced
+  survey: Survey? = none,    // if just part of the store was audited
 }
 
 pub fn Audit.is_set_aside(self, side: Side, id: ListingId) -> Bool {
-  @survey is some(survey) and survey.set_aside.has((side, id))
+  @survey is some(survey) and survey.set_aside.has(RowId { side, id })
 }
 
 // Whether this basket costs less on that side, or may do so.
@@ -110,15 +110,15 @@ fn run_trials(
   pairing: Pairing,
   scope: Scope,
   effort: Effort,
-  is_wanted: fn(Trial, [(Side, ListingId)]) -> Bool,
+  is_wanted: fn(Trial, [RowId]) -> Bool,
 ) -> Audit {
-  var found = Map<(Side, Cause), Finding>(), partly_tried = Set<(Side, ListingId)>()
+  var found = Map<(Side, Cause), Finding>(), partly_tried = Set<RowId>()
 
   // Most trials are the same from one visit to the next. One that found something is still run
   // again, since its cause may be a card on one day and a date on another.
   var passed = Set<Trial>()
   for visit in scope.visits() {
-    var due = List<MapEntry<Trial, List<(Side, ListingId)>>>()
+    var due = List<MapEntry<Trial, List<RowId>>>()
     for key, value in take trials.plan(store, pairing, scope.products, visit) {
       if not passed.has(key) and is_wanted(key, value) { due.push(MapEntry { key, value }) }
     }
@@ -153,13 +153,13 @@ fn run_kept(store: Store, period: Period, effort: Effort, survey: Survey) -> Aud
 }
 
 // What a finding is about, whoever is blamed for it: the cheaper side's price or offers.
-type Subject = price(Side, ProductId) | offer(Side, ListingId)
+type Subject = price(Side, ProductId) | offer(RowId)
 
 fn subjects_of(finding: Finding) -> List<Subject> {
   match finding.cause {
     :regular_price(product, _, _) => [:price(finding.cheaper, product)]
-    :unmatched(id) | :falls_short(id, _, _) => [:offer(finding.cheaper, id)]
-    :not_combined(ids, _) => ids.map(id => Subject.offer(finding.cheaper, id))
+    :unmatched(id) | :falls_short(id, _, _) => [:offer(RowId { side: finding.cheaper, id })]
+    :not_combined(ids, _) => ids.map(id => Subject.offer(RowId { side: finding.cheaper, id }))
   }
 }
 
@@ -203,7 +203,7 @@ fn drop_outranked(
   largest = found.map(finding => finding.sample.basket.size).max() else return
   var labeled = Set<ProductId>()
   for subject in found.flat_map(subjects_of) {
-    if subject is :offer(side, id) { labeled.add_all(store.book(side).listings[id].products) }
+    if subject is :offer(row) { labeled.add_all(store.listing(row).products) }
   }
 
   scope = scopes.around(store, pairing, period, labeled)
@@ -243,7 +243,7 @@ fn blame_kept_rows(lost: [Finding], effort: Effort, survey: Survey) -> List<Find
   pairing = Pairing(survey.narrowed)
   lost.map(finding => {
     :falls_short(_, rule, _) = finding.cause else return finding
-    if not survey.set_aside.has((:checkout, rule)) { return finding }
+    if not survey.set_aside.has(RowId { side: :checkout, id: rule }) { return finding }
     again = findings.of_basket(survey.narrowed, pairing, finding.sample, effort)
     again.first_where(other => subjects_of(other) == subjects_of(finding))
       else again.first()

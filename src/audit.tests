@@ -141,7 +141,8 @@ test "overcharges come first, and the largest first" {
 test "a limit beyond the largest basket is only partly tried" {
   (limit, max_items) = each((100, none), (24, some(24)), (30, some(30)))
   audit = audit_of(store_of(["L1,A,$1 off"], ["R1,A,$1 off,{limit}"]), max_items: max_items)
-  expect audit.findings.is_empty() and audit.partly_tried.keys() == [(:checkout, 0)]
+  expect audit.findings.is_empty()
+    and audit.partly_tried.keys() == [RowId { side: :checkout, id: 0 }]
 }
 
 test "an overcharge that takes two stacked multi-buys on different products" {
@@ -376,8 +377,8 @@ test "at the default size, a basket that differs is reported or its offer is nam
     for _ in 0..10 {
       favorites = rows.draw_basket(edit rng, 2)
       basket = List.filled_by(rng.between(1, 24), _ => drawn.pick(edit rng, favorites))
-      is_cut_short = audit.partly_tried.any(((side, id)) => {
-        basket.any(product => rows.rows(side)[id].applies(product, shopper))
+      is_cut_short = audit.partly_tried.any(row => {
+        basket.any(product => rows.rows(row.side)[row.id].applies(product, shopper))
       })
 
       if is_cut_short or not is_quick(store, basket, drawn.visit_of(shopper)) { continue }
@@ -425,7 +426,7 @@ test "sampled trials of up to 24 units find each kind of fault in a large multi-
   var rng = random.new(seed)
   fault = drawn.pick(edit rng, Fault.all)
   audit = audit_of(wide_store(edit rng, fault).write(edit rng).load(), last_day: 1)
-  expect audit.partly_tried.has((:shelf, 0))
+  expect audit.partly_tried.has(RowId { side: :shelf, id: 0 })
   [finding] = audit.findings else panic("expected one")
   expect finding.cheaper == :shelf
   expect match fault {
@@ -502,7 +503,7 @@ test "a bulk offer that stacks on a sale is tried to its full size" {
 test "an offer's one use is tried, even if its limit is out of reach" {
   audit = audit_of(store_of(["L1,A,30 for $50,5"], []))
   expect audit.findings.map(finding => finding.sample.basket.size) == [30]
-  expect audit.partly_tried.keys() == [(:shelf, 0)]
+  expect audit.partly_tried.keys() == [RowId { side: :shelf, id: 0 }]
 }
 
 // Draws one of the ways to sell the product for a fifth less than its regular price.
@@ -695,7 +696,7 @@ fn is_found_or_cut_short(others: Size, dear: Size) -> Bool {
 
   audit =
     run(store, Period { first: visit.date, last: visit.date }, Effort { max_baskets: 100_000 })
-  not audit.findings.is_empty() or audit.partly_tried.has((:checkout, 1))
+  not audit.findings.is_empty() or audit.partly_tried.has(RowId { side: :checkout, id: 1 })
 }
 
 test "an offer is named as cut short if a wider trial left out some of its neighbor's products" {
@@ -729,7 +730,7 @@ test "a limit on sets is found up to 100 units, or as far as --max-items" {
   audit = audit_of(store, max_items: max_items)
   expect audit.findings.map(finding => finding.sample.basket.size) == sizes
   expect audit.findings.all(finding => finding.cause == :falls_short(0, 0, :limit))
-  expect audit.partly_tried.has((:checkout, 0))
+  expect audit.partly_tried.has(RowId { side: :checkout, id: 0 })
 }
 
 test "a better price with a limit on sets is an overcharge in the end" {
@@ -801,7 +802,7 @@ test "sampled sets find each kind of fault in a large deal with parts" (seed: u6
   fault = drawn.pick(edit rng, SetFault.all)
   (rows, odd_one) = meal_store(edit rng, fault)
   audit = audit_of(rows.write(edit rng).load(), last_day: 1)
-  expect audit.partly_tried.has((:shelf, 0))
+  expect audit.partly_tried.has(RowId { side: :shelf, id: 0 })
   expect audit.findings.map(finding => (finding.cheaper, finding.cause)) == match fault {
     :left_out => [(:shelf, :falls_short(0, 0, :products))]
     :in_wrong_part => [

@@ -4,14 +4,14 @@
 // are found by elimination: we make the regular prices agree, withdraw the offers that were already
 // blamed, and see if a difference is left. Small baskets come first, so that has no bystanders in
 // it.
+import ./books { Book, Tag, Visit }
 import ./deals { Money }
 import ./equivalents
 import ./gaps { Gap, Promise }
 import ./pairing { Pairing, offer_in }
 import ./pricing
 import ./receipts { Item, ListingId, Offer, ProductId, Receipt }
-import ./stores { Comparison, Side, Store }
-import ./books { Book, Tag, Visit }
+import ./stores { Comparison, RowId, Side, Store }
 import ./trials { Effort, Pair, Trial }
 
 // An offer is on the cheaper side, and its counterpart is on the dearer one.
@@ -162,7 +162,7 @@ fn Inquiry.blame(self, lead: Lead, receipt: Receipt, dear: [Item]) -> Cause? {
   if not receipt.offers().all(offer => lead.shown.has(offer)) { return none }
 
   // A stack that won't be reported mustn't hide one that would.
-  if offers.any(offer => @pairing.set_aside.has((lead.cheaper, offer))) { return none }
+  if offers.any(id => @pairing.set_aside.has(RowId { side: lead.cheaper, id })) { return none }
 
   // Each offer is honored alone, but perhaps only by another one's counterpart.
   @first_fault(lead, receipt, dear, one_each: true)

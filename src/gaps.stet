@@ -6,7 +6,7 @@ import ./equivalents
 import ./pairing { Pairing, offer_in }
 import ./pricing
 import ./receipts { Item, ListingId, Offer }
-import ./stores { Side, Store }
+import ./stores { RowId, Side, Store }
 import ./trials { Pair }
 
 // How a label or a rule falls short of the other side's offer. With any gap but the first, it
@@ -140,7 +140,7 @@ fn Hearing.is_spoken_for(self, candidate: Candidate) -> Bool {
 
 // A row that's set aside may honor a promise, but is never blamed.
 fn Hearing.may_answer(self, candidate: Candidate) -> Bool {
-  candidate.gaps.is_empty() or not @pairing.set_aside.has((@side, candidate.id))
+  candidate.gaps.is_empty() or not @pairing.set_aside.has(RowId { side: @side, id: candidate.id })
 }
 
 // Whether the candidate is a twin of the promised offer, with gaps that no other kept twin shares.
@@ -148,7 +148,7 @@ fn Hearing.has_no_kept_excuse(self, candidate: Candidate) -> Bool {
   twins = @pairing.twins_of(@side, candidate.id)
   has_excuse = twins.any(twin => {
     twin != @promise.offer.id
-      and not @pairing.set_aside.has((@side.other(), twin))
+      and not @pairing.set_aside.has(RowId { side: @side.other(), id: twin })
       and candidate.gaps.any(gap => agree_on(gap, @listing(candidate.id), @opposite(twin)))
   })
 

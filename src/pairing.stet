@@ -3,14 +3,14 @@
 import ./books { Book, Listing, Visit }
 import ./deals { Deal, Price }
 import ./receipts { ListingId, Offer, ProductId }
-import ./stores { Side, Store }
+import ./stores { RowId, Side, Store }
 
 // A label and a rule are twins if they share a product and a day, and save as much on each unit at
 // one of its regular prices. If either has parts, they have to save as much on a full set.
 pub type Pairing {
-  twins: Map<(Side, ListingId), Set<ListingId>>,
+  twins: Map<RowId, Set<ListingId>>,
   overlaps: Map<(ListingId, ListingId), Int>,  // the products that a similar label and rule share
-  pub readonly set_aside: Set<(Side, ListingId)>,  // rows that are priced, but never blamed
+  pub readonly set_aside: Set<RowId>,          // rows that are priced, but never blamed
 }
 
 fn share_a_day(a: Listing, b: Listing) -> Bool { not ends_before(a, b) and not ends_before(b, a) }
@@ -79,11 +79,11 @@ fn are_twin_sets(label: Listing, rule: Listing, prices: [Price]) -> Bool {
 }
 
 fn Pairing.add(edit self, label: ListingId, rule: ListingId) {
-  @twins.get_or_insert((:shelf, label), Set()).add(rule)
-  @twins.get_or_insert((:checkout, rule), Set()).add(label)
+  @twins.get_or_insert(RowId { side: :shelf, id: label }, Set()).add(rule)
+  @twins.get_or_insert(RowId { side: :checkout, id: rule }, Set()).add(label)
 }
 
-pub fn Pairing.new(store: Store, take set_aside: Set<(Side, ListingId)> = Set()) -> Pairing {
+pub fn Pairing.new(store: Store, take set_aside: Set<RowId> = Set()) -> Pairing {
   var pairing = Pairing { twins: Map(), overlaps: Map(), set_aside }, tagged = List<Price>()
   for id in 0..store.catalog.products.size {
     prices = regular_prices(store, id)
@@ -115,7 +115,7 @@ pub fn Pairing.new(store: Store, take set_aside: Set<(Side, ListingId)> = Set())
 
 // Whether this listing of `side` is a twin of that one on the other side.
 pub fn Pairing.has(self, side: Side, id: ListingId, other: ListingId) -> Bool {
-  @twins.get((side, id)) is some(twins) and twins.has(other)
+  @twins.get(RowId { side, id }) is some(twins) and twins.has(other)
 }
 
 // Whether this listing of `side` looks like that one on the other side, at any amount, and covers
@@ -126,7 +126,7 @@ pub fn Pairing.is_part(self, store: Store, side: Side, id: ListingId, whole: Lis
 }
 
 pub fn Pairing.twins_of(self, side: Side, id: ListingId) -> List<ListingId> {
-  if @twins.get((side, id)) is some(twins) { twins.keys() } else { [] }
+  if @twins.get(RowId { side, id }) is some(twins) { twins.keys() } else { [] }
 }
 
 // Returns the offers that `side` makes on any of these products with no twin in force. One of them

@@ -157,15 +157,13 @@ pub fn of_audit(store: Store, period: Period, audited: Audit) -> Text {
   text.add("Found {over.with_noun("overcharge", "overcharges")} ")
   text.add("and {under.with_noun("undercharge", "undercharges")} {days}.\n")
   if audited.survey is some(survey) {
-    counts = Side.all.map(side => survey.set_aside.count(row => row.0 == side).with_noun(side.noun))
+    counts =
+      Side.all.map(side => survey.set_aside.count(row => row.side == side).with_noun(side.noun))
     text.add("Set aside {counts.join(" and ")} outside the survey.\n")
   }
 
   for side in Side.all {
-    ids = audited.partly_tried.keys()
-      .filter(entry => entry.0 == side)
-      .map(entry => entry.1)
-      .sorted()
+    ids = audited.partly_tried.keys().filter(row => row.side == side).map(row => row.id).sorted()
     if ids.is_empty() { continue }
     text.add(
       "Only some baskets were tried for {printf.replace_control_chars(names(store, side, ids))}.\n"

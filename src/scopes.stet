@@ -2,8 +2,8 @@
 import time { Date }
 import ./books { Visit }
 import ./pairing { Pairing }
-import ./receipts { ListingId, ProductId }
-import ./stores { Side, Store }
+import ./receipts { ProductId }
+import ./stores { RowId, Side, Store }
 
 pub data Period { first: Date, last: Date } where first <= last
 
@@ -19,10 +19,10 @@ pub fn Scope.visits(self) -> List<Visit> {
 
 // Returns the period's first day, and each later one on which one of the rows has just begun or
 // ended.
-fn days_of_change(store: Store, period: Period, rows: [(Side, ListingId)]) -> List<Date> {
+fn days_of_change(store: Store, period: Period, rows: [RowId]) -> List<Date> {
   var days = Set.of([period.first])
-  for (side, id) in rows {
-    listing = store.book(side).listings[id]
+  for row in rows {
+    listing = store.listing(row)
     if listing.starts is some(day) { days.add(day) }
     if listing.ends?.plus_days(1) is some(day) { days.add(day) }
   }
@@ -32,7 +32,7 @@ fn days_of_change(store: Store, period: Period, rows: [(Side, ListingId)]) -> Li
 
 pub fn whole(store: Store, period: Period) -> Scope {
   rows = Side.all.flat_map(side => {
-    List.filled_by(store.book(side).listings.size, id => (side, ListingId(id)))
+    List.filled_by(store.book(side).listings.size, id => RowId { side, id })
   })
 
   Scope {
@@ -45,13 +45,13 @@ pub fn whole(store: Store, period: Period) -> Scope {
 // Returns the products, and all that multi-buys and limited offers link them to.
 // No other product shares a trial with any of these, or sways one.
 fn linked_products(store: Store, products: Set<ProductId>) -> Set<ProductId> {
-  var linked = copy products, pending = products.keys(), followed = Set<(Side, ListingId)>()
+  var linked = copy products, pending = products.keys(), followed = Set<RowId>()
   while pending.pop() is some(product) {
     for side in Side.all {
       book = store.book(side)
       for id in book.covering(product) {
         offer = book.listings[id].offer() else continue
-        if not offer.links_units() or not followed.add((side, id)) { continue }
+        if not offer.links_units() or not followed.add(RowId { side, id }) { continue }
         for other in book.listings[id].products {
           if linked.add(other) { pending.push(other) }
         }
@@ -62,11 +62,11 @@ fn linked_products(store: Store, products: Set<ProductId>) -> Set<ProductId> {
   linked
 }
 
-fn rows_covering(store: Store, products: Set<ProductId>) -> List<(Side, ListingId)> {
-  var rows = Set<(Side, ListingId)>()
+fn rows_covering(store: Store, products: Set<ProductId>) -> List<RowId> {
+  var rows = Set<RowId>()
   for product in products {
     for side in Side.all {
-      for id in store.book(side).covering(product) { rows.add((side, id)) }
+      for id in store.book(side).covering(product) { rows.add(RowId { side, id }) }
     }
   }
 
@@ -75,18 +75,14 @@ fn rows_covering(store: Store, products: Set<ProductId>) -> List<(Side, ListingI
 
 // Returns the rows that price these products or can sway who's blamed for them. A twin may be
 // blamed for leaving a product out, and whether it is depends on the rows of its own products.
-fn rows_bearing_on(
-  store: Store,
-  pairing: Pairing,
-  products: Set<ProductId>,
-) -> List<(Side, ListingId)> {
-  var twins = Set<(Side, ListingId)>(), nearby = copy products
-  for (side, id) in rows_covering(store, products) {
-    twins.extend(pairing.twins_of(side, id).map(twin => (side.other(), twin)))
+fn rows_bearing_on(store: Store, pairing: Pairing, products: Set<ProductId>) -> List<RowId> {
+  var twins = Set<RowId>(), nearby = copy products
+  for row in rows_covering(store, products) {
+    twins.extend(pairing.twins_of(row.side, row.id).map(id => RowId { side: row.side.other(), id }))
   }
 
-  for (side, id) in twins {
-    covered = store.book(side).listings[id].products
+  for twin in twins {
+    covered = store.listing(twin).products
     if not covered.has_all(products) { nearby.add_all(covered) }
   }
 
@@ -98,7 +94,7 @@ fn rows_bearing_on(
 pub fn around(store: Store, pairing: Pairing, period: Period, products: Set<ProductId>) -> Scope {
   linked = linked_products(store, products)
   rows = rows_bearing_on(store, pairing, linked)
-  cards = Set.of(rows.flat_map(((side, id)) => store.book(side).listings[id].cards))
+  cards = Set.of(rows.flat_map(row => store.listing(row).cards))
   Scope {
     products: linked.keys().sorted(),
     days: days_of_change(store, period, rows),

@@ -1,9 +1,9 @@
 // A store's three files, once they're read, and what a basket comes to on each side.
-import ./books { Book, Visit }
+import ./books { Book, Listing, Visit }
 import ./catalog { Catalog }
 import ./deals { Money }
 import ./pricing
-import ./receipts { ProductId, Receipt }
+import ./receipts { ListingId, ProductId, Receipt }
 
 pub table Side | title: Str | noun: Str {
   shelf        | "Shelf"    | "label"
@@ -14,6 +14,9 @@ pub fn Side.other(self) -> Side {
   if self == :shelf { :checkout } else { :shelf }
 }
 
+// Names a label or a rule, which is a row of one side's file.
+pub data RowId { side: Side, id: ListingId }
+
 pub data Store { catalog: Catalog, shelf: Book, checkout: Book }
 
 pub fn Store.book(self, side: Side) -> read Book {
@@ -22,6 +25,8 @@ pub fn Store.book(self, side: Side) -> read Book {
     :checkout => @checkout
   }
 }
+
+pub fn Store.listing(self, row: RowId) -> read Listing { @book(row.side).listings[row.id] }
 
 // Returns each loyalty card that a label or a rule asks for.
 pub fn Store.cards(self) -> List<Text> {

@@ -1,13 +1,13 @@
 // The part of a store that was surveyed, and the labels and rules that lie outside it.
 import ./books { Book, Listing, Visit }
 import ./findings { Finding }
-import ./receipts { ListingId, ProductId }
-import ./stores { Side, Store }
+import ./receipts { ProductId }
+import ./stores { RowId, Side, Store }
 import ./trials { Pair, Trial }
 
 pub type Survey {
   pub readonly products: Set<ProductId>,
-  pub readonly set_aside: Set<(Side, ListingId)>,
+  pub readonly set_aside: Set<RowId>,
   pub readonly narrowed: Store,  // the store as it would be without those rows
   cards: List<Text>,             // that the kept rows name
 }
@@ -62,10 +62,10 @@ pub fn Survey.new(store: Store, take products: Set<ProductId>) -> Survey {
   claim is_narrowing(result.narrowed.shelf, store.shelf, old products)
   claim is_narrowing(result.narrowed.checkout, store.checkout, old products)
 
-  var set_aside = Set<(Side, ListingId)>()
+  var set_aside = Set<RowId>()
   for side in Side.all {
     for id, listing in store.book(side).listings {
-      if is_outside(listing, products) { set_aside.add((side, id)) }
+      if is_outside(listing, products) { set_aside.add(RowId { side, id }) }
     }
   }
 
@@ -85,8 +85,8 @@ pub fn Survey.narrow_visit(self, visit: Visit) -> Visit {
 
 // Whether a row that's set aside shares a product with one that's kept.
 pub fn Survey.has_overlap(self, store: Store) -> Bool {
-  @set_aside.any(((side, id)) => {
-    store.book(side).listings[id].products
+  @set_aside.any(row => {
+    store.listing(row).products
       .any(product => Side.all.any(kept => not @narrowed.book(kept).covering(product).is_empty()))
   })
 }
@@ -118,11 +118,11 @@ pub fn Survey.shows(self, found: [Finding], owed: Finding) -> Bool {
   })
 }
 
-// Whether a trial of the whole store bears on the survey. `callers` are the offers that called for
-// it, of which a product's trial alone has none.
-pub fn Survey.needs(self, trial: Trial, callers: [(Side, ListingId)]) -> Bool {
-  callers.is_empty()
-    or callers.any(row => not @set_aside.has(row))
+// Whether a trial of the whole store bears on the survey. `rows` are the offers that it was
+// planned for, of which a product's trial alone has none.
+pub fn Survey.needs(self, trial: Trial, rows: [RowId]) -> Bool {
+  rows.is_empty()
+    or rows.any(row => not @set_aside.has(row))
     or trial.pairs.any(pair => @products.has(pair.shelf.product))
 }
 
@@ -135,7 +135,8 @@ pub fn Survey.reports(self, finding: Finding) -> Bool {
       @narrowed.shelf.regular_price(product, visit).price
         != @narrowed.checkout.regular_price(product, visit).price
     }
-    :unmatched(offer) | :falls_short(offer, _, _) => not @set_aside.has((finding.cheaper, offer))
+    :unmatched(offer) | :falls_short(offer, _, _) =>
+      not @set_aside.has(RowId { side: finding.cheaper, id: offer })
     :not_combined(_, _) => true  // A stack that has such an offer is never blamed.
   }
 }

@@ -8,8 +8,8 @@ import ./books { Visit }
 import ./deals { Price, Quantity }
 import ./pairing { Pairing }
 import ./pricing
-import ./receipts { Item, ListingId, Offer, ProductId }
-import ./stores { Side, Store }
+import ./receipts { Item, Offer, ProductId }
+import ./stores { RowId, Side, Store }
 
 // One product as each side sees it on a visit.
 pub data Pair { shelf: Item, checkout: Item }
@@ -79,13 +79,13 @@ pub fn Trial.is_mirrored(self) -> Bool {
 }
 
 // The trials for a visit, each with the offers that called for it.
-pub type Plan = Map<Trial, List<(Side, ListingId)>>
+pub type Plan = Map<Trial, List<RowId>>
 
 // Products of one kind ring up alike, and any difference has the same cause for all of them.
 type Kind {
-  terms: Pair,                          // with no product
-  hidden_price: ProductId?,             // each wrong price is a cause of its own
-  idle_twins: List<(Side, ListingId)>,  // of its offers, which cover it but aren't in force
+  terms: Pair,               // with no product
+  hidden_price: ProductId?,  // each wrong price is a cause of its own
+  idle_twins: List<RowId>,   // of its offers, which cover it but aren't in force
 }
 
 // Whether the regular prices differ, and a trial of the product alone wouldn't say so.
@@ -100,13 +100,13 @@ fn hides_wrong_price(pair: Pair) -> Bool {
 
 fn kind_of(pair: Pair, store: Store, pairing: Pairing, visit: Visit) -> Kind {
   product = pair.shelf.product
-  var idle_twins = List<(Side, ListingId)>()
+  var idle_twins = List<RowId>()
   for side in Side.all {
     book = store.book(side)
     for id in book.covering(product) {
       if book.listings[id].is_in_force(visit) { continue }
       if pair.on(side.other()).offers.any(offer => pairing.has(side, id, offer.id)) {
-        idle_twins.push((side, id))
+        idle_twins.push(RowId { side, id })
       }
     }
   }
@@ -208,13 +208,13 @@ pub fn plan(store: Store, pairing: Pairing, products: [ProductId], visit: Visit)
   for pair in take pairs { trials[Trial { pairs: [pair], max_size: 1 }] = [] }
   for (side, offer), own in coverage {
     for trial in take [trial_of([(side, offer)], own), wider_trial(side, offer, coverage)] {
-      trials.get_or_insert(trial, []).push_unique((side, offer.id))
+      trials.get_or_insert(trial, []).push_unique(RowId { side, id: offer.id })
     }
 
     if not offer.has_parts() { continue }
     edit named = trials[trial_of([(side, offer)], own)]
     for (other_side, other) in deals_within(side, offer, coverage) {
-      named.push_unique((other_side, other.id))
+      named.push_unique(RowId { side: other_side, id: other.id })
     }
   }
 
