@@ -765,27 +765,35 @@ fn meal_store(edit rng: random.Rng, fault: SetFault) -> (DrawnStore, ProductId) 
   offer = Offer {
     id: 0,
     deal: Deal { quantity, reward: :pay(Money.units(170 * quantity - 71)) },
-    parts: counts,
+    part_sizes: counts,
   }
 
-  label = Row { products: parts.flat_map(part => copy part), parts, terms: :offer(offer) }
+  label = Row {
+    products: parts.flat_map(part => copy part),
+    part_products: parts,
+    terms: :offer(offer),
+  }
+
   odd_one = drawn.pick(edit rng, label.products)
   var rule = copy label
   match fault {
     :left_out => {
-      rule.parts[odd_one / 8].retain(product => product != odd_one)
+      rule.part_products[odd_one / 8].retain(product => product != odd_one)
       rule.products.retain(product => product != odd_one)
     }
     :in_wrong_part => {
-      rule.parts[odd_one / 8].retain(product => product != odd_one)
-      rule.parts[(odd_one / 8 + 1) % parts.size].push(odd_one)
+      rule.part_products[odd_one / 8].retain(product => product != odd_one)
+      rule.part_products[(odd_one / 8 + 1) % parts.size].push(odd_one)
     }
     :dearer => {
       deal = Deal { quantity, reward: :pay(Money.units(170 * quantity - 70)) }
       rule.terms = :offer(Offer { ..offer, deal })
     }
     :limited => rule.terms = :offer(Offer { ..offer, limit: rng.between(1, 100 / quantity - 1) })
-    :plain => rule = Row { products: label.products, terms: :offer(Offer { ..offer, parts: [] }) }
+    :plain => rule = Row {
+      products: label.products,
+      terms: :offer(Offer { ..offer, part_sizes: [] }),
+    }
     :missing => {}
   }
 

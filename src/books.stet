@@ -3,7 +3,7 @@
 import time { Date }
 import ./deals { Price, Quantity }
 import ./pricing
-import ./receipts { Item, Line, ListingId, Offer, ProductId, Receipt }
+import ./receipts { Item, Line, ListingId, Membership, Offer, ProductId, Receipt }
 
 // The day of a purchase, and the loyalty card that the shopper shows, if any.
 pub data Visit { date: Date, card: Text? = none }
@@ -17,7 +17,7 @@ pub data Listing {
   wording: Text,
   terms: Terms,
   products: Set<ProductId>,
-  parts: List<Set<ProductId>> = [],  // those products by part, if its offer has parts
+  part_products: List<Set<ProductId>> = [],  // those products by part, if its offer has parts
   starts: Date? = none,
   ends: Date? = none,
   cards: List<Text> = [],  // any one will do, and if there are none it's for everyone
@@ -45,30 +45,35 @@ pub fn Listing.is_multibuy(self) -> Bool { @terms is :offer(offer) and offer.dea
 pub fn Listing.standard_parts(self) -> List<(Quantity, List<ProductId>)> {
   offer = @offer() else return []
   offer.deal.in_standard_order(
-    List.filled_by(@parts.size, part => (offer.parts[part], @parts[part].keys().sorted()))
+    List.filled_by(
+      @part_products.size,
+      part => (offer.part_sizes[part], @part_products[part].keys().sorted()),
+    )
   )
 }
 
-pub fn Listing.has_parts(self) -> Bool { not @parts.is_empty() }
+pub fn Listing.has_parts(self) -> Bool { not @part_products.is_empty() }
 
-// Whether the entry names the listing's offer, and one of its parts that has the product.
-spec fn has_in_part(listing: Listing, product: ProductId, entry: (ListingId, Size)) -> Bool {
+// Whether it names the listing's offer, and one of its parts that has the product.
+spec fn has_in_part(listing: Listing, product: ProductId, membership: Membership) -> Bool {
   listing.terms is :offer(offer)
-    and offer.id == entry.0
-    and entry.1 < listing.parts.size
-    and listing.parts[entry.1].has(product)
+    and offer.id == membership.0
+    and membership.1 < listing.part_products.size
+    and listing.part_products[membership.1].has(product)
 }
 
-fn Listing.parts_with(self, product: ProductId) -> List<(ListingId, Size)> {
-  claim every entry: (ListingId, Size) { result.has(entry) == has_in_part(self, product, entry) }
-
-  :offer(offer) = @terms else return []
-  var parts = List<(ListingId, Size)>()
-  for part, products in @parts {
-    if products.has(product) { parts.push((offer.id, part)) }
+fn Listing.memberships_of(self, product: ProductId) -> List<Membership> {
+  claim every membership: Membership {
+    result.has(membership) == has_in_part(self, product, membership)
   }
 
-  parts
+  :offer(offer) = @terms else return []
+  var memberships = List<Membership>()
+  for part, products in @part_products {
+    if products.has(product) { memberships.push((offer.id, part)) }
+  }
+
+  memberships
 }
 
 spec fn is_due(listing: Listing, product: ProductId, visit: Visit) -> Bool {
@@ -198,9 +203,9 @@ pub spec fn Book.describes(self, item: Item, visit: Visit) -> Bool {
 
 // Whether the item is in just those parts of the offers that are due on it which have its product.
 pub spec fn Book.gives_parts(self, item: Item, visit: Visit) -> Bool {
-  every entry: (ListingId, Size) {
-    item.parts.has(entry) == any listing in @listings {
-      is_due(listing, item.product, visit) and has_in_part(listing, item.product, entry)
+  every membership: Membership {
+    item.memberships.has(membership) == any listing in @listings {
+      is_due(listing, item.product, visit) and has_in_part(listing, item.product, membership)
     }
   }
 }
@@ -209,19 +214,20 @@ pub fn Book.item(self, product: ProductId, visit: Visit) -> Item {
   claim result.product == product
   claim @describes(result, visit) and @gives_parts(result, visit)
 
-  var offers = List<Offer>(), parts = List<(ListingId, Size)>()
+  var offers = List<Offer>(), memberships = List<Membership>()
   ids = @in_force(product, visit)
   for at, id in ids {
-    invariant every entry: (ListingId, Size) {
-      parts.has(entry) == any seen in ids[..at] { has_in_part(@listings[seen], product, entry) }
+    invariant every membership: Membership {
+      memberships.has(membership)
+        == any seen in ids[..at] { has_in_part(@listings[seen], product, membership) }
     }
 
     :offer(offer) = @listings[id].terms else continue
     offers.push(offer)
-    parts.append(@listings[id].parts_with(product))
+    memberships.append(@listings[id].memberships_of(product))
   }
 
-  Item { product, regular: @regular_price(product, visit).price, offers, parts }
+  Item { product, regular: @regular_price(product, visit).price, offers, memberships }
 }
 
 // Prices a basket, which has an entry for each unit.

@@ -124,18 +124,18 @@ fn DrawnStore.slip(edit self, edit rng: Rng, id: ListingId) {
 
 // Gives the offer up to four parts, and a reward that can be worded with them.
 pub fn with_parts(edit rng: Rng, offer: Offer) -> Offer {
-  var parts = List<Quantity>.filled(rng.between(2, min(offer.deal.quantity, 4)), 1)
-  for _ in parts.size..offer.deal.quantity { parts[rng.below(parts.size)] += 1 }
+  var part_sizes = List<Quantity>.filled(rng.between(2, min(offer.deal.quantity, 4)), 1)
+  for _ in part_sizes.size..offer.deal.quantity { part_sizes[rng.below(part_sizes.size)] += 1 }
   reward: Reward = match offer.deal.reward {
     :percent_off(percent, cheapest) if cheapest < offer.deal.quantity => if rng.chance(0.3) {
       :percent_off(100, cheapest)
     } else {
-      :percent_off_last(percent, parts[parts.size - 1])
+      :percent_off_last(percent, part_sizes[part_sizes.size - 1])
     }
     else => offer.deal.reward
   }
 
-  Offer { ..offer, deal: Deal { ..offer.deal, reward }, parts }
+  Offer { ..offer, deal: Deal { ..offer.deal, reward }, part_sizes }
 }
 
 // Most often, divides a multi-buy's products among parts, which may overlap.
@@ -146,14 +146,14 @@ fn Row.divide(edit self, seed: Int) {
 
   divided = with_parts(edit rng, offer)
   @terms = :offer(divided)
-  var parts = divided.parts.map(_ => List.filled(1, pick(edit rng, @products)))
+  var parts = divided.part_sizes.map(_ => List.filled(1, pick(edit rng, @products)))
   for product in @products {
     if not parts.any(part => part.has(product)) or rng.chance(0.2) {
       parts[rng.below(parts.size)].push_unique(product)
     }
   }
 
-  @parts = parts.map(part => part.sorted())
+  @part_products = parts.map(part => part.sorted())
 }
 
 // Divides each label and its rule alike, apart from up to `slips` rules.
@@ -227,9 +227,14 @@ fn products_cell(edit rng: Rng, products: [ProductId], product_count: Size) -> T
 
 // Writes the parts in any order, except that one which is reduced stays last.
 fn parts_cell(edit rng: Rng, row: Row, offer: Offer, product_count: Size) -> Text {
-  var parts = List.filled_by(row.parts.size, part => {
-    count = if offer.parts[part] > 1 or rng.chance(0.2) { "{offer.parts[part]} x " } else { "" }
-    count + products_cell(edit rng, row.parts[part], product_count)
+  var parts = List.filled_by(row.part_products.size, part => {
+    count = if offer.part_sizes[part] > 1 or rng.chance(0.2) {
+      "{offer.part_sizes[part]} x "
+    } else {
+      ""
+    }
+
+    count + products_cell(edit rng, row.part_products[part], product_count)
   })
 
   movable = if offer.deal.reward is :percent_off_last(_, _) { parts.size - 1 } else { parts.size }

@@ -94,9 +94,9 @@ fn parse_cards(row: Row) -> List<Text> {
 }
 
 // Says how to mend a wording that doesn't go with these parts.
-fn wording_mistake(words: Str, parts: [Quantity]) -> Text {
-  if parts.last() is some(last) {
-    units = parts.sum()
+fn wording_mistake(words: Str, part_sizes: [Quantity]) -> Text {
+  if part_sizes.last() is some(last) {
+    units = part_sizes.sum()
     return "\"{words}\" doesn't fit these parts: write it like meal deal $5, {units} for $5 or buy {units - last} get {last} free"
   }
 
@@ -107,9 +107,15 @@ fn wording_mistake(words: Str, parts: [Quantity]) -> Text {
   "can't understand \"{words}\": write it like $1.99, now $1.49, 20% off, 3 for $5 or buy 1 get 1 free"
 }
 
-fn parse_terms(row: Row, id: ListingId, ids: Map<Text, ListingId>, parts: [Quantity]) -> Terms {
+fn parse_terms(
+  row: Row,
+  id: ListingId,
+  ids: Map<Text, ListingId>,
+  part_sizes: [Quantity],
+) -> Terms {
   words = row.required("offer")
-  meaning = wording.parse(words, parts) else fail row.mistake(wording_mistake(words, parts))
+  meaning =
+    wording.parse(words, part_sizes) else fail row.mistake(wording_mistake(words, part_sizes))
   limit = row.optional("limit", a_quantity, wording.parse_quantity)
   layer = row.optional("layer", a_quantity, wording.parse_quantity)
   var excluded = List<ListingId>()
@@ -121,7 +127,7 @@ fn parse_terms(row: Row, id: ListingId, ids: Map<Text, ListingId>, parts: [Quant
   }
 
   match meaning {
-    :deal(deal) => :offer(Offer { id, deal, limit, layer: layer else 1, excluded, parts })
+    :deal(deal) => :offer(Offer { id, deal, limit, layer: layer else 1, excluded, part_sizes })
     :regular_price(price) if limit is none and layer is none and excluded.is_empty() =>
       :regular_price(price)
     :regular_price(price) => fail row.mistake(
@@ -164,12 +170,12 @@ pub fn parse(text: Str, catalog: Catalog) -> Book {
     }
 
     written = split_parts(row.cell("products"), catalog)
-    parts = written.map(((_, list)) => parse_products(row, list, catalog))
+    part_products = written.map(((_, list)) => parse_products(row, list, catalog))
     terms = parse_terms(row, listings.size, ids, written.map(((count, _)) => count))
-    products = if parts.is_empty() {
+    products = if part_products.is_empty() {
       parse_products(row, row.required("products"), catalog)
     } else {
-      Set.of(parts.flat_map(part => part.keys()))
+      Set.of(part_products.flat_map(part => part.keys()))
     }
 
     listings.push(Listing {
@@ -178,7 +184,7 @@ pub fn parse(text: Str, catalog: Catalog) -> Book {
       wording: row.cell("offer"),
       terms,
       products,
-      parts,
+      part_products,
       starts,
       ends,
       cards: parse_cards(row),

@@ -93,15 +93,15 @@ test "each part has its own count, list and exceptions" {
   cell = each("yogurt except A + 2 x A; D + 2 x 2 x 4", "B;C; +  Two  X  a;d  + 2 x D except A")
   listing = listings_of("L1,{cell},meal deal $5,,,,,,")[0]
   deal = Deal { quantity: 5, reward: :pay(5) }
-  expect listing.terms == :offer(Offer { id: 0, deal, parts: [1, 2, 2] })
-  expect listing.parts.map(part => part.keys()) == [[1, 2], [0, 3], [3]]
+  expect listing.terms == :offer(Offer { id: 0, deal, part_sizes: [1, 2, 2] })
+  expect listing.part_products.map(part => part.keys()) == [[1, 2], [0, 3], [3]]
   expect listing.products == Set.of([0, 1, 2, 3])
 }
 
 test "a cell that reads as a plain list has no parts" {
   cell = each("health + beauty", "A; Health + Beauty except A", "2 x 4")
   listing = listings_of("L1,{cell},bogo,,,,,,")[0]
-  expect listing.products.keys() == [3] and listing.parts.is_empty()
+  expect listing.products.keys() == [3] and listing.part_products.is_empty()
   expect mistake_in("L2,Health + Beauty; E,bogo,,,,,,") == `3: no SKU or group is named "E"`
 }
 

@@ -2,13 +2,13 @@
 // code, so that a slip there can't change both.
 import ./books { Terms }
 import ./deals { Price, Quantity, Reward }
-import ./receipts { ListingId, Offer, ProductId }
+import ./receipts { ListingId, Membership, Offer, ProductId }
 
 pub data Unit {
   product: Int,
   cents: Int,
   offered: List<ListingId>,
-  parts: List<(ListingId, Size)> = [],
+  memberships: List<Membership> = [],
   used: List<Offer> = [],
 }
 
@@ -24,21 +24,21 @@ fn saving_on(prices: [Int], reward: Reward) -> Int {
 }
 
 // Returns ways to line the group up part by part, with each unit in a part that has its product:
-// one for each choice of the last part's units. `parts` are the first few of the offer's.
-fn lineups(units: [Unit], group: [Int], offer: Offer, parts: [Quantity]) -> List<List<Int>> {
-  count = parts.last() else return [copy group]
-  earlier = parts[..parts.size - 1]
+// one for each choice of the last part's units. `sizes` are those of its first few parts.
+fn lineups(units: [Unit], group: [Int], offer: Offer, sizes: [Quantity]) -> List<List<Int>> {
+  count = sizes.last() else return [copy group]
+  earlier = sizes[..sizes.size - 1]
   var found = List<List<Int>>()
   for subset in 0..(1 << group.size) {
     last = members(subset, group.size).map(index => group[index])
     if last.size != count { continue }
-    if not last.all(at => units[at].parts.has((offer.id, earlier.size))) { continue }
+    if not last.all(at => units[at].memberships.has((offer.id, earlier.size))) { continue }
     rest =
       lineups(units, group.filter(at => not last.has(at)), offer, earlier).first() else continue
     found.push(rest + last)
 
     // The order of the earlier parts' units changes nothing.
-    if parts.size < offer.parts.size { break }
+    if sizes.size < offer.part_sizes.size { break }
   }
 
   found
@@ -98,7 +98,7 @@ pub fn lowest_total(units: [Unit], offers: [Offer], uses: Int = 0, from: Int = 0
     group = members(subset, units.size)
     if group.size != offer.deal.quantity { continue }
     if not group.all(at => qualifies(units[at], offer)) { continue }
-    for lineup in lineups(units, group, offer, offer.parts) {
+    for lineup in lineups(units, group, offer, offer.part_sizes) {
       for after in after_use(units, lineup, offer) {
         best = min(best, lowest_total(after, offers, uses + 1, subset))
       }
@@ -133,7 +133,7 @@ pub fn lowest_stacked_total(units: [Unit], sale: Offer, multibuy: Offer) -> Int 
     lowest.push(positions.sum(at => alone[at]))
     if positions.size != multibuy.deal.quantity { continue }
     if not positions.all(at => qualifies(units[at], multibuy)) { continue }
-    totals = lineups(units, positions, multibuy, multibuy.parts)
+    totals = lineups(units, positions, multibuy, multibuy.part_sizes)
       .map(lineup => lowest_for_group(lineup.map(at => units[at]), sale, multibuy))
     if totals.min() is some(total) { groups.push((subset, total)) }
   }
@@ -157,7 +157,7 @@ pub data Shopper { day: Int, card: Text? = none }
 // A label or a rule. An offer's id is the position of its row.
 pub data Row {
   products: List<ProductId>,
-  parts: List<List<ProductId>> = [],
+  part_products: List<List<ProductId>> = [],
   terms: Terms,
   starts: Int? = none,
   ends: Int? = none,
@@ -173,21 +173,21 @@ pub fn Row.applies(self, product: ProductId, shopper: Shopper) -> Bool {
 // Returns what the basket costs in cents, given the catalog's prices and one file's rows.
 pub fn total(prices: [Price], rows: [Row], basket: [ProductId], shopper: Shopper) -> Int {
   units = basket.map(product => {
-    var tags = List<Price>(), offered = List<ListingId>(), parts = List<(ListingId, Size)>()
+    var tags = List<Price>(), offered = List<ListingId>(), memberships = List<Membership>()
     for row in rows {
       if not row.applies(product, shopper) { continue }
       match row.terms {
         :regular_price(price) => tags.push(price)
         :offer(offer) => {
           offered.push(offer.id)
-          for part, products in row.parts {
-            if products.has(product) { parts.push((offer.id, part)) }
+          for part, products in row.part_products {
+            if products.has(product) { memberships.push((offer.id, part)) }
           }
         }
       }
     }
 
-    Unit { product, cents: (tags.min() else prices[product]).units, offered, parts }
+    Unit { product, cents: (tags.min() else prices[product]).units, offered, memberships }
   })
 
   offers = rows.filter_map(row => if row.terms is :offer(offer) { offer } else { none })

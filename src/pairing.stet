@@ -59,8 +59,8 @@ fn regular_prices(store: Store, product: ProductId) -> List<Price> {
 // none if some part has none of those. A listing without parts has an empty set.
 fn dearest_shared_set(listing: Listing, other: Listing, prices: [Price]) -> List<Price>? {
   var set = List<Price>()
-  for part, count in (try listing.offer()).parts {
-    shared = listing.parts[part].intersection(other.products)
+  for part, count in (try listing.offer()).part_sizes {
+    shared = listing.part_products[part].intersection(other.products)
     set.grow_by(count, try shared.map(product => prices[product]).max())
   }
 

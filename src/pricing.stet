@@ -172,9 +172,10 @@ fn full_sets(
   edit work_left: Int,
 ) -> List<List<Size>> {
   var sets: List<List<Size>> = [[]]
-  for part, count in offer.parts {
-    is_reduced = offer.deal.reduces_last_part() and part == offer.parts.size - 1
-    fitting = candidates.filter(((_, at)) => receipt.lines[at].item.parts.has((offer.id, part)))
+  for part, count in offer.part_sizes {
+    is_reduced = offer.deal.reduces_last_part() and part == offer.part_sizes.size - 1
+    fitting =
+      candidates.filter(((_, at)) => receipt.lines[at].item.memberships.has((offer.id, part)))
     var grown = List<List<Size>>(), seen = Set<List<Size>>()
     for set in sets {
       each_choice(fitting.filter(((_, at)) => not set.has(at)), count, chosen => {
@@ -244,8 +245,8 @@ fn try_first_offer(
 }
 
 fn has_enough_for(offer: Offer, items: [Item]) -> Bool {
-  for part, count in offer.parts {
-    if items.count(item => item.parts.has((offer.id, part))) < count { return false }
+  for part, count in offer.part_sizes {
+    if items.count(item => item.memberships.has((offer.id, part))) < count { return false }
   }
 
   items.count(item => item.offers.has(offer)) >= offer.deal.quantity

@@ -86,7 +86,7 @@ fn units_of(items: [Item]) -> List<Unit> {
     product: item.product,
     cents: item.regular.units,
     offered: item.offers.map(offer => offer.id),
-    parts: item.parts,
+    memberships: item.memberships,
   })
 }
 
@@ -179,9 +179,9 @@ test "any twelve units under a sale and a multi-buy on top get their lowest tota
 // Puts the item in one part of each of its offers, and in each other part by this chance.
 fn in_parts(edit rng: random.Rng, take item: Item, overlap: F64) -> Item {
   for offer in copy item.offers {
-    for part in 0..offer.parts.size {
-      if part == item.product % offer.parts.size or rng.chance(overlap) {
-        item.parts.push((offer.id, part))
+    for part in 0..offer.part_sizes.size {
+      if part == item.product % offer.part_sizes.size or rng.chance(overlap) {
+        item.memberships.push((offer.id, part))
       }
     }
   }

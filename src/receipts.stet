@@ -14,10 +14,10 @@ pub data Offer {
   limit: Quantity? = none,  // uses in one basket
   layer: Quantity = 1,      // a higher layer stacks on the prices that lower ones leave
   excluded: List<ListingId> = [],
-  parts: List<Quantity> = [],  // how many units each takes. A set's places go part by part.
-} where parts.is_empty() or parts.sum() == deal.quantity
+  part_sizes: List<Quantity> = [],  // in units. A set's places go part by part.
+} where part_sizes.is_empty() or part_sizes.sum() == deal.quantity
 
-pub fn Offer.has_parts(self) -> Bool { not @parts.is_empty() }
+pub fn Offer.has_parts(self) -> Bool { not @part_sizes.is_empty() }
 
 pub fn Offer.excludes(self, other: Offer) -> Bool {
   @layer == other.layer or @excluded.has(other.id) or other.excluded.has(@id)
@@ -26,20 +26,25 @@ pub fn Offer.excludes(self, other: Offer) -> Bool {
 // Whether using this offer on one unit affects what another unit can get.
 pub fn Offer.links_units(self) -> Bool { @deal.quantity > 1 or @limit is not none }
 
+// An offer, and the position of one of its parts.
+pub type Membership = (ListingId, Size)
+
 // One unit of a product, with what the shelf or the checkout offers on it to one shopper on one
 // day.
 pub data Item {
   product: ProductId,
   regular: Price,
   offers: List<Offer>,
-  parts: List<(ListingId, Size)> = [],  // each part of those offers that has this product
+  memberships: List<Membership> = [],  // each part of those offers that has this product
 }
 
 // Whether that place in a set belongs to a part that has the item's product.
 spec fn belongs_in(item: Item, offer: Offer, place: Int) -> Bool {
-  offer.parts.is_empty() or any part in 0..offer.parts.size {
-    item.parts.has((offer.id, part))
-      and offer.parts[..part].sum() <= place < offer.parts[..part].sum() + offer.parts[part]
+  offer.part_sizes.is_empty() or any part in 0..offer.part_sizes.size {
+    item.memberships.has((offer.id, part))
+      and offer.part_sizes[..part].sum()
+        <= place
+        < offer.part_sizes[..part].sum() + offer.part_sizes[part]
   }
 }
 
@@ -47,8 +52,8 @@ pub fn Item.fits(self, offer: Offer, place: Size) -> Bool {
   claim result == belongs_in(self, offer, place)
 
   var first = 0
-  for part, count in offer.parts {
-    if first <= place < first + count { return @parts.has((offer.id, part)) }
+  for part, count in offer.part_sizes {
+    if first <= place < first + count { return @memberships.has((offer.id, part)) }
     first += count
   }
 

@@ -60,13 +60,13 @@ test "an offer is unused while the dearest units that are left would save by it"
 const lunch = Offer {
   id: 0,
   deal: Deal { quantity: 2, reward: :percent_off_last(100, 1) },
-  parts: [1, 1],
+  part_sizes: [1, 1],
 }
 
 // Each unit has a price, and the parts that it's in.
 fn lunch_receipt(units: [(Price, List<Size>)]) -> Receipt {
   Receipt(units.map(((regular, parts)) => {
-    Item { product: 0, regular, offers: [lunch], parts: parts.map(part => (lunch.id, part)) }
+    Item { product: 0, regular, offers: [lunch], memberships: parts.map(part => (lunch.id, part)) }
   }))
 }
 

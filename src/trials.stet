@@ -34,8 +34,11 @@ type Part = (Quantity, List<Size>)
 
 // Returns the offer's parts among the products at these positions.
 fn Trial.parts_of(self, side: Side, offer: Offer, positions: [Size]) -> List<Part> {
-  List.filled_by(offer.parts.size, part => {
-    (offer.parts[part], positions.filter(at => @pairs[at].on(side).parts.has((offer.id, part))))
+  List.filled_by(offer.part_sizes.size, part => {
+    (
+      offer.part_sizes[part],
+      positions.filter(at => @pairs[at].on(side).memberships.has((offer.id, part))),
+    )
   })
 }
 
@@ -54,7 +57,7 @@ fn Trial.offers_by_terms(self, side: Side) -> Map<(Offer, List<Size>, List<Part>
   var groups = Map<(Offer, List<Size>, List<Part>), List<Offer>>()
   for offer, positions in @positions_by_offer(side) {
     parts = offer.deal.in_standard_order(@parts_of(side, offer, positions))
-    terms = (Offer { ..offer, id: 0, excluded: [], parts: [] }, copy positions, parts)
+    terms = (Offer { ..offer, id: 0, excluded: [], part_sizes: [] }, copy positions, parts)
     groups.get_or_insert(terms, []).push(offer)
   }
 
@@ -286,7 +289,7 @@ fn sets_of(parts: [Part], price_of: fn(Size) -> Price) -> List<List<Size>> {
 fn Trial.sample_sets(self, max_size: Int) -> List<List<Size>> {
   var sets = Set<List<Size>>()
   for side in Side.all {
-    if @pairs.all(pair => pair.on(side).parts.is_empty()) { continue }
+    if @pairs.all(pair => pair.on(side).memberships.is_empty()) { continue }
     on_sale = @pairs.map(pair => pricing.alone(pair.on(side)).price)
     for offer, positions in @positions_by_offer(side) {
       if not offer.has_parts() or offer.deal.quantity > max_size { continue }

@@ -62,7 +62,12 @@ fn parse_multibuy(quantity: Quantity, words: [Str]) -> Deal? {
 }
 
 // Reads what follows "buy 2 get 1". With parts, it's the last one that's reduced.
-fn parse_buy_get(bought: Quantity, reduced: Quantity, words: [Str], parts: [Quantity]) -> Deal? {
+fn parse_buy_get(
+  bought: Quantity,
+  reduced: Quantity,
+  words: [Str],
+  part_sizes: [Quantity],
+) -> Deal? {
   percent: Percent = match words {
     ["free"] => 100
     ["half", "price" | "off"] => 50
@@ -70,7 +75,7 @@ fn parse_buy_get(bought: Quantity, reduced: Quantity, words: [Str], parts: [Quan
     else => return none
   }
 
-  reward: Reward = match parts.last() {
+  reward: Reward = match part_sizes.last() {
     none => :percent_off(percent, reduced)
     some(last) if last == reduced => :percent_off_last(percent, reduced)
     some(_) => return none
@@ -79,16 +84,16 @@ fn parse_buy_get(bought: Quantity, reduced: Quantity, words: [Str], parts: [Quan
   Deal { quantity: try Quantity.of(bought + reduced), reward }
 }
 
-fn parse_deal(words: [Str], parts: [Quantity]) -> Deal? {
+fn parse_deal(words: [Str], part_sizes: [Quantity]) -> Deal? {
   match words {
-    ["bogo"] => parse_buy_get(1, 1, ["free"], parts)
+    ["bogo"] => parse_buy_get(1, 1, ["free"], part_sizes)
     ["meal", "deal", ..] => Deal {
-      quantity: try Quantity.of(parts.sum()),
+      quantity: try Quantity.of(part_sizes.sum()),
       reward: :pay(try parse_amount(words[2..])),
     }
     ["half", "price" | "off"] => parse_reduction(["50%"], 1)
     ["buy", bought, "get", reduced, ..] =>
-      parse_buy_get(try parse_quantity(bought), try parse_quantity(reduced), words[4..], parts)
+      parse_buy_get(try parse_quantity(bought), try parse_quantity(reduced), words[4..], part_sizes)
     ["buy", number, "save", ..] => parse_reduction(words[3..], try parse_quantity(number))
     [number, "for", ..] => parse_multibuy(try parse_quantity(number), words[2..])
     ["save", ..] => parse_reduction(words[1..], 1)
@@ -98,14 +103,14 @@ fn parse_deal(words: [Str], parts: [Quantity]) -> Deal? {
   }
 }
 
-// Returns none unless every word is understood, since a skipped one could change a total. `parts`
-// has the number of units in each of the offer's parts, and the wording has to be for just those.
-pub fn parse(wording: Str, parts: [Quantity] = []) -> Meaning? {
+// Returns none unless every word is understood, since a skipped one could change a total. If the
+// offer has parts, the wording has to be for just as many units as they take.
+pub fn parse(wording: Str, part_sizes: [Quantity] = []) -> Meaning? {
   // A full stop at the end would otherwise pass for a decimal point.
   (phrase, _) = unicode.split_suffix_where(wording, char => char is '.' | '!' or char.is_space())
   plain = phrase.lower_ascii().replace("/", " for ").replace(", ", " ").replace("!", " ")
   words = plain.words().list()
-  if parts.is_empty() and parse_amount(words) is some(price) { return :regular_price(price) }
-  deal = try parse_deal(words, parts)
-  if parts.is_empty() or deal.quantity == parts.sum() { :deal(deal) } else { none }
+  if part_sizes.is_empty() and parse_amount(words) is some(price) { return :regular_price(price) }
+  deal = try parse_deal(words, part_sizes)
+  if part_sizes.is_empty() or deal.quantity == part_sizes.sum() { :deal(deal) } else { none }
 }
