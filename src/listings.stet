@@ -100,7 +100,8 @@ fn wording_mistake(words: Str, part_sizes: [Quantity]) -> Text {
     return "\"{words}\" doesn't fit these parts: write it like meal deal $5, {units} for $5 or buy {units - last} get {last} free"
   }
 
-  if wording.parse(words, [1, 1]) is not none {
+  // A meal deal can only be read with parts, and any will do to tell whether this is one.
+  if wording.parse(words, part_sizes: [1, 1]) is not none {
     return "\"{words}\" needs parts: write the products like main + snack + drink"
   }
 

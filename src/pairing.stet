@@ -42,7 +42,7 @@ fn are_similar(label: Listing, rule: Listing) -> Bool {
     and share_a_day(label, rule)
 }
 
-// Returns the product's price in the catalog, and on each of its tags.
+// Returns the product's price in the catalog, and then each other price that its tags give.
 fn regular_prices(store: Store, product: ProductId) -> List<Price> {
   var prices: List<Price> = [store.catalog.products[product].price]
   for side in Side.all {
@@ -84,7 +84,12 @@ fn Pairing.add(edit self, label: ListingId, rule: ListingId) {
 }
 
 pub fn Pairing.new(store: Store, take set_aside: Set<RowId> = Set()) -> Pairing {
-  var pairing = Pairing { twins: Map(), overlaps: Map(), set_aside }, tagged = List<Price>()
+  var pairing = Pairing { twins: Map(), overlaps: Map(), set_aside }
+
+  // A set's products could have their regular prices in too many combinations to try. So sets are
+  // compared at the catalog's prices, and once more at `tagged`. That has the last of each
+  // product's prices, which is a tag's if any tag differs from the catalog.
+  var tagged = List<Price>()
   for id in 0..store.catalog.products.size {
     prices = regular_prices(store, id)
     tagged.push(prices[prices.size - 1])
