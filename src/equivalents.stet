@@ -2,9 +2,9 @@
 // shelf and 25% off $2 at the checkout. Neither is at fault if a basket that has the product
 // differs for some other reason.
 import ./deals { Price }
+import ./pairs { Pair }
 import ./pricing
 import ./receipts { Discount, Item, Offer }
-import ./trials { Pair }
 
 // Whether the other side has the same deal, or stacks a discount in the same layer.
 fn has_counterpart(offer: Offer, other: Item) -> Bool {

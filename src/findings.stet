@@ -9,10 +9,11 @@ import ./deals { Money }
 import ./equivalents
 import ./gaps { Gap, Promise }
 import ./pairing { Pairing, offer_in }
+import ./pairs { Pair, are_mirrored }
 import ./pricing
 import ./receipts { Item, ListingId, Offer, ProductId, Receipt }
 import ./stores { Comparison, RowId, Side, Store }
-import ./trials { Effort, Pair, Trial }
+import ./trials { Effort, Trial }
 
 // An offer is on the cheaper side, and its counterpart is on the dearer one.
 pub type Cause =
@@ -296,10 +297,7 @@ fn Inquiry.examine(edit self, trial: Trial, basket: [Size], visit: Visit, max_wo
 // One fault in a storewide trial leaves thousands of products on which the sides are the same.
 fn Inquiry.is_mirrored(edit self, trial: Trial, basket: [Size]) -> Bool {
   kinds = Set.of(basket).keys()
-  @mirrored.get_or_insert_by(
-    kinds,
-    () => Trial { pairs: kinds.map(at => trial.pairs[at]), max_size: basket.size }.is_mirrored(),
-  )
+  @mirrored.get_or_insert_by(kinds, () => are_mirrored(kinds.map(at => trial.pairs[at])))
 }
 
 // Returns false if the basket's offers combine in too many ways to price it.
@@ -338,7 +336,7 @@ pub fn investigate(
   visit: Visit,
   effort: Effort,
 ) -> TrialResult {
-  if trial.is_mirrored() { return TrialResult { findings: [], is_complete: true } }
+  if are_mirrored(trial.pairs) { return TrialResult { findings: [], is_complete: true } }
 
   var inquiry = Inquiry(store, pairing, trial)
   is_complete = inquiry.run(trial, visit, effort) and not trial.is_narrowed

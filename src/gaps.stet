@@ -4,10 +4,10 @@ import ./books { Listing, Visit }
 import ./deals { Money }
 import ./equivalents
 import ./pairing { Pairing, offer_in }
+import ./pairs { Pair }
 import ./pricing
 import ./receipts { Item, ListingId, Offer }
 import ./stores { RowId, Side, Store }
-import ./trials { Pair }
 
 // How a label or a rule falls short of the other side's offer. With any gap but the first, it
 // covers all the units in question.

@@ -1,9 +1,10 @@
 // The part of a store that was surveyed, and the labels and rules that lie outside it.
 import ./books { Book, Listing, Visit }
 import ./findings { Finding }
+import ./pairs { Pair, are_mirrored }
 import ./receipts { ProductId }
 import ./stores { RowId, Side, Store }
-import ./trials { Pair, Trial }
+import ./trials { Trial }
 
 pub type Survey {
   pub readonly products: Set<ProductId>,
@@ -100,8 +101,7 @@ pub fn Survey.may_lose(self, store: Store, visits: [Visit]) -> Bool {
 
 // Whether any basket of the surveyed products among these could differ.
 pub fn Survey.may_differ(self, pairs: [Pair]) -> Bool {
-  surveyed = pairs.filter(pair => @products.has(pair.shelf.product))
-  not Trial { pairs: surveyed, max_size: 1 }.is_mirrored()
+  not are_mirrored(pairs.filter(pair => @products.has(pair.shelf.product)))
 }
 
 // Whether it's an overcharge on a basket of surveyed products.

@@ -5,81 +5,16 @@
 // once more than a limit allows. Offers that stack or have limits can also disagree only in
 // combination, so they get a wider trial too.
 import ./books { Visit }
-import ./deals { Price, Quantity }
+import ./deals { Price }
 import ./pairing { Pairing }
+import ./pairs { Pair, Part, offers_on, parts_of, positions_by_offer }
 import ./pricing
 import ./receipts { Item, Offer, ProductId }
 import ./stores { RowId, Side, Store }
 
-// One product as each side sees it on a visit.
-pub data Pair { shelf: Item, checkout: Item }
-
-pub fn Pair.new(store: Store, product: ProductId, visit: Visit) -> Pair {
-  Pair { shelf: store.shelf.item(product, visit), checkout: store.checkout.item(product, visit) }
-}
-
-pub fn Pair.on(self, side: Side) -> edit Item {
-  match side {
-    :shelf => @shelf
-    :checkout => @checkout
-  }
-}
-
 // Some products to mix in baskets of up to `max_size` units. It's narrowed if it had no room for
 // others that could matter.
 pub data Trial { pairs: List<Pair>, max_size: Int, is_narrowed: Bool = false }
-
-// One of an offer's parts, with the positions of its products in a trial.
-type Part = (Quantity, List<Size>)
-
-// Returns the offer's parts among the products at these positions.
-fn Trial.parts_of(self, side: Side, offer: Offer, positions: [Size]) -> List<Part> {
-  List.filled_by(offer.part_sizes.size, part => {
-    (
-      offer.part_sizes[part],
-      positions.filter(at => @pairs[at].on(side).memberships.has((offer.id, part))),
-    )
-  })
-}
-
-// Returns the positions of the products that each of a side's offers covers.
-fn Trial.positions_by_offer(self, side: Side) -> Map<Offer, List<Size>> {
-  var positions = Map<Offer, List<Size>>()
-  for at, pair in @pairs {
-    for offer in pair.on(side).offers { positions.get_or_insert(offer, []).push(at) }
-  }
-
-  positions
-}
-
-// Groups a side's offers by their terms, the positions of their products, and their parts.
-fn Trial.offers_by_terms(self, side: Side) -> Map<(Offer, List<Size>, List<Part>), List<Offer>> {
-  var groups = Map<(Offer, List<Size>, List<Part>), List<Offer>>()
-  for offer, positions in @positions_by_offer(side) {
-    parts = offer.deal.in_standard_order(@parts_of(side, offer, positions))
-    terms = (Offer { ..offer, id: 0, excluded: [], part_sizes: [] }, copy positions, parts)
-    groups.get_or_insert(terms, []).push(offer)
-  }
-
-  groups
-}
-
-// Whether the sides have the very same prices and offers, so that there's no basket worth trying.
-pub fn Trial.is_mirrored(self) -> Bool {
-  if @pairs.any(pair => pair.shelf.regular != pair.checkout.regular) { return false }
-  labels = @offers_by_terms(:shelf)
-  rules = @offers_by_terms(:checkout)
-  if labels.size != rules.size { return false }
-
-  var matches = List<(Offer, Offer)>()
-  for terms, alike in labels {
-    [label] = alike else return false
-    some([rule]) = rules.get(terms) else return false
-    matches.push((label, rule))
-  }
-
-  matches.all(a => matches.all(b => a.0.excludes(b.0) == a.1.excludes(b.1)))
-}
 
 // The trials for a visit, each with the offers that called for it.
 pub type Plan = Map<Trial, List<RowId>>
@@ -130,17 +65,6 @@ type Coverage = Map<(Side, Offer), List<Pair>>
 // How many of an overlapping offer's other products join a wider trial. It may cover the whole
 // store.
 const max_borrowed = 3
-
-fn offers_on(pairs: [Pair]) -> List<(Side, Offer)> {
-  var offers = List<(Side, Offer)>()
-  for pair in pairs {
-    for side in Side.all {
-      for offer in pair.on(side).offers { offers.push((side, offer)) }
-    }
-  }
-
-  if pairs.size == 1 { offers } else { Set.of(offers).keys() }
-}
 
 // Makes room for either side to use each of the offers, up to its limit if it has one. Past a
 // limit, there has to be room for one more use of any offer on these products.
@@ -291,9 +215,9 @@ fn Trial.sample_sets(self, max_size: Int) -> List<List<Size>> {
   for side in Side.all {
     if @pairs.all(pair => pair.on(side).memberships.is_empty()) { continue }
     on_sale = @pairs.map(pair => pricing.alone(pair.on(side)).price)
-    for offer, positions in @positions_by_offer(side) {
+    for offer, positions in positions_by_offer(@pairs, side) {
       if not offer.has_parts() or offer.deal.quantity > max_size { continue }
-      parts = @parts_of(side, offer, positions)
+      parts = parts_of(@pairs, side, offer, positions)
       sets.extend(sets_of(parts, at => @pairs[at].on(side).regular))
       sets.extend(sets_of(parts, at => on_sale[at]))
     }

@@ -1,6 +1,6 @@
 import ./fixtures { january, store_of }
 
-fn plan_of(store: Store) -> Plan {
+pub fn plan_of(store: Store) -> Plan {
   plan(store, Pairing(store), store.catalog.ids(), Visit { date: january(1) })
 }
 
@@ -74,38 +74,6 @@ test "past 24 units, only the products of a bulk offer are sampled" {
 
   expect not is_complete
   expect large == [(25, 0), (25, 1), (26, 0), (26, 1), (27, 0), (27, 1), (28, 0), (28, 1)]
-}
-
-fn mirrors(rules: [Str]) -> Bool {
-  store = store_of(["L1,A;B,bogo", "L2,A,10% off,,2"], rules)
-  plan_of(store).all((trial, _) => trial.is_mirrored())
-}
-
-test "sides mirror each other only if all their terms are the same" {
-  expect mirrors(["R1,A,save 10%,,2", "R2,B;A,2 for 1"])
-  expect not mirrors(["R1,A,save 10%,,2", "R2,B;A,2 for 1", each("R3,B,$2.01", "R3,B,5% off")])
-  changed = each(
-    "R1,A,11% off,,2",
-    "R1,B,10% off,,2",
-    "R1,A,10% off,9,2",
-    "R1,A,10% off",
-    "R1,A,10% off,,2,R2",
-  )
-  expect not mirrors([changed, "R2,B;A,2 for 1"])
-}
-
-test "parts mirror each other in any order, unless the last one is reduced" {
-  (label, rule, is_same) = each(
-    ("A;B + 2 x D,meal deal $5", "2 x D + B;A,3 for $5", true),
-    ("A + B + D,buy 2 get 1 free", "B + A + D,buy 2 get 1 free", true),
-    ("A + D,bogo", "D + A,bogo", false),
-    ("A + D,bogo", "A + D,2 for 1", false),
-    ("A + 2 x D,meal deal $5", "2 x A + D,meal deal $5", false),
-    ("A + B;D,meal deal $3", "A;B + D,meal deal $3", false),
-    ("A + D,meal deal $3", "A;D,2 for $3", false),
-  )
-  plan = plan_of(store_of(["L1,{label}"], ["R1,{rule}"]))
-  expect plan.all((trial, _) => trial.is_mirrored()) == is_same
 }
 
 // Returns the samples of L1's trial that are made of sets, as SKUs. A sale on C and a tag on
