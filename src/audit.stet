@@ -1,6 +1,7 @@
 // Runs the trials for every day and every kind of shopper, and keeps one finding for each cause.
 import parallel
 import ./books { Visit }
+import ./efforts { Effort }
 import ./findings { Cause, Finding }
 import ./pairing { Pairing }
 import ./pricing
@@ -8,7 +9,7 @@ import ./receipts { ListingId, ProductId }
 import ./scopes { Period, Scope }
 import ./stores { RowId, Side, Store }
 import ./surveys { Survey }
-import ./trials { Effort, Trial }
+import ./trials { Trial }
 
 pub data Audit {
   findings: List<Finding>,   // overcharges first, and the largest first

@@ -4,8 +4,10 @@
 // are found by elimination: we make the regular prices agree, withdraw the offers that were already
 // blamed, and see if a difference is left. Small baskets come first, so that has no bystanders in
 // it.
+import ./baskets { each_basket, each_larger_basket }
 import ./books { Book, Tag, Visit }
 import ./deals { Money }
+import ./efforts { Effort }
 import ./equivalents
 import ./gaps { Gap, Promise }
 import ./pairing { Pairing, offer_in }
@@ -13,7 +15,7 @@ import ./pairs { Pair, are_mirrored }
 import ./pricing
 import ./receipts { Item, ListingId, Offer, ProductId, Receipt }
 import ./stores { Comparison, RowId, Side, Store }
-import ./trials { Effort, Trial }
+import ./trials { Trial }
 
 // An offer is on the cheaper side, and its counterpart is on the dearer one.
 pub type Cause =
@@ -314,11 +316,11 @@ fn Inquiry.try_basket(
 }
 
 fn Inquiry.run(edit self, trial: Trial, visit: Visit, effort: Effort) -> Bool {
-  is_complete = trial.each_basket(effort, basket => @try_basket(trial, basket, visit, effort))
+  is_complete = each_basket(trial, effort, basket => @try_basket(trial, basket, visit, effort))
   if @findings.is_empty() or not trial.has_limit() { return is_complete }
 
   // The side that's ahead may fall behind once its limited offer is used up.
-  trial.each_larger_basket(effort, basket => @try_basket(trial, basket, visit, effort))
+  each_larger_basket(trial, effort, basket => @try_basket(trial, basket, visit, effort))
     and is_complete
 }
 

@@ -8,6 +8,7 @@ import zone
 import ./audit
 import ./books { Visit }
 import ./catalog
+import ./efforts { Effort }
 import ./listings
 import ./pricing
 import ./receipts { ProductId }
@@ -16,7 +17,6 @@ import ./scopes { Period }
 import ./sheets { InvalidSheet }
 import ./stores { Side, Store }
 import ./surveys { Survey }
-import ./trials
 
 // Compares the offers on a supermarket's shelves with the rules of its checkout.
 type Command =
@@ -30,12 +30,13 @@ type Skus = List<Text> where it.size > 0
 type Count = Int where it >= 1, "must be at least 1"
 
 data AuditOptions {
-  on: Date?,  // the day to check, as in 2027-01-31 (default: today)
-  through: Date?,  // also check each later day up to this one
+  on: Date?,             // the day to check, as in 2027-01-31 (default: today)
+  through: Date?,        // also check each later day up to this one
   surveyed: List<Text>,  // set aside rows that cover none of these products, as in "dairy; bakery"
-  max_items: Count?,  // the most units in a trial basket (default: 24, or 100 for a bulk offer)
-  max_baskets: Count = trials.default_max_baskets,  // an offer's baskets are sampled past this many
-  max_work: Count = trials.default_max_work,  // or once one takes this many steps to price
+  max_items: Count?,     // the most units in a trial basket (default: 24, or 100 for a bulk offer)
+  // an offer's baskets are sampled past this many
+  max_baskets: Count = efforts.default_max_baskets,
+  max_work: Count = efforts.default_max_work,  // or once one takes this many steps to price
 }
 
 data PriceOptions {
@@ -109,7 +110,7 @@ fn audit_store(store: Store, options: AuditOptions) -> Outcome {
   if last < first { fail Refusal { message: "--through is before {first}" } }
 
   period = Period { first, last }
-  effort = trials.Effort {
+  effort = Effort {
     max_items: options.max_items,
     max_baskets: options.max_baskets,
     max_work: options.max_work,
