@@ -3,8 +3,8 @@ import parallel
 import ./books { Visit }
 import ./efforts { Effort }
 import ./findings { Cause, Finding }
+import ./left_out { Evidence, Witness }
 import ./pairing { Pairing }
-import ./pricing
 import ./receipts { ListingId, ProductId }
 import ./scopes { Period, Scope }
 import ./stores { RowId, Side, Store }
@@ -21,88 +21,12 @@ pub fn Audit.is_set_aside(self, side: Side, id: ListingId) -> Bool {
   @survey is some(survey) and survey.set_aside.has(RowId { side, id })
 }
 
-// Whether this basket costs less on that side, or may do so.
-fn differs(store: Store, cheaper: Side, basket: [ProductId], visit: Visit) -> Bool {
-  comparison = store.compare(basket, visit) catch pricing.TooManyChoices(_) { return true }
-  comparison.cheaper_side() == cheaper
-}
+// What some trials have found, before the lists of left-out products are made.
+data Draft { found: List<Evidence>, partly_tried: Set<RowId> }
 
-// In a survey, it has to differ both with and without the rows that were set aside.
-fn Audit.shows(self, store: Store, cheaper: Side, basket: [ProductId], visit: Visit) -> Bool {
-  if not differs(store, cheaper, basket, visit) { return false }
-  survey = @survey else return true
-  differs(survey.narrowed, cheaper, basket, visit)
-}
-
-fn Audit.narrow_visit(self, visit: Visit) -> Visit { @survey?.narrow_visit(visit) else visit }
-
-// Returns, for each visit, the counterparts that fall short of the offer on products that they
-// have.
-fn Audit.other_faults(self, cheaper: Side, offer: ListingId) -> Map<Visit, List<ListingId>> {
-  var faults = Map<Visit, List<ListingId>>()
-  for other in @findings {
-    :falls_short(its_offer, counterpart, gap) = other.cause else continue
-    if other.cheaper != cheaper or its_offer != offer or gap == :products { continue }
-    for visit, _ in other.sightings {
-      faults.get_or_insert(@narrow_visit(visit), []).push(counterpart)
-    }
-  }
-
-  faults
-}
-
-// Returns the offer's products that its counterpart lacks. A multi-buy needs them all in one place,
-// so that they mix. Any other offer only needs those that, on some visit, are charged differently
-// and have no finding of their own.
-pub fn Audit.left_out(
-  self,
-  store: Store,
-  finding: Finding,
-  offer: ListingId,
-  counterpart: ListingId,
-) -> List<ProductId> {
-  cheaper = finding.cheaper
-  listing = store.book(cheaper).listings[offer]
-  dearer = store.book(cheaper.other())
-  lacking = listing.products.difference(dearer.listings[counterpart].products)
-  if listing.is_multibuy() { return lacking.keys() }
-
-  faults = @other_faults(cheaper, offer)
-  var listed = Set.of(finding.sample.basket)
-  for visit, samples in finding.sightings {
-    if listed.has_all(lacking) { break }
-
-    var explained = Set<ProductId>()
-    if faults.get(@narrow_visit(visit)) is some(ids) {
-      for id in ids { explained.add_all(dearer.listings[id].products) }
-    }
-
-    for sample in samples {
-      // Only in a survey can a sample be right at the real prices. A larger one then takes over.
-      is_real = @shows(store, cheaper, sample, visit)
-      if is_real { listed.extend(sample) }
-      rest =
-        lacking.keys().filter(product => not listed.has(product) and not explained.has(product))
-      shown = parallel.map(rest, product => {
-        alone = List.filled(sample.size, product)
-        mixed = sample.map(unit => if lacking.has(unit) { product } else { unit })
-        @shows(store, cheaper, alone, visit)
-          or (mixed != alone and @shows(store, cheaper, mixed, visit))
-      })
-
-      for at, product in rest {
-        if shown[at] { listed.add(product) }
-      }
-
-      if is_real { break }
-    }
-  }
-
-  lacking.keys().filter(product => listed.has(product))
-}
-
-fn in_report_order(found: [Finding]) -> List<Finding> {
-  found.sorted_by(finding => (finding.cheaper != :shelf, -finding.sample.difference()))
+fn in_report_order(take found: List<Evidence>) -> List<Evidence> {
+  found.sort_by(known => (known.finding.cheaper != :shelf, -known.finding.sample.difference()))
+  found
 }
 
 // Runs those trials in the scope that are wanted, given the offers that called for each.
@@ -112,8 +36,8 @@ fn run_trials(
   scope: Scope,
   effort: Effort,
   is_wanted: fn(Trial, [RowId]) -> Bool,
-) -> Audit {
-  var found = Map<(Side, Cause), Finding>(), partly_tried = Set<RowId>()
+) -> Draft {
+  var found = Map<(Side, Cause), Evidence>(), partly_tried = Set<RowId>()
 
   // Most trials are the same from one visit to the next. One that found something is still run
   // again, since its cause may be a card on one day and a date on another.
@@ -131,32 +55,34 @@ fn run_trials(
       if not outcome.is_complete { partly_tried.extend(entry.value) }
       if outcome.findings.is_empty() { passed.add(take entry.key) }
       for finding in outcome.findings {
-        found.get_or_insert((finding.cheaper, finding.cause), finding).merge(finding)
+        evidence = Evidence(finding)
+        found.get_or_insert((finding.cheaper, finding.cause), evidence).merge(evidence)
       }
     }
   }
 
-  Audit { findings: in_report_order(found.values()), partly_tried }
+  Draft { found: in_report_order(found.values()), partly_tried }
 }
 
-fn run_all(store: Store, scope: Scope, effort: Effort) -> Audit {
+fn run_all(store: Store, scope: Scope, effort: Effort) -> Draft {
   run_trials(store, Pairing(store), scope, effort, (_, _) => true)
 }
 
 // Prices every row, but only finds fault for those that the survey kept.
-fn run_kept(store: Store, period: Period, effort: Effort, survey: Survey) -> Audit {
+fn run_kept(store: Store, period: Period, effort: Effort, survey: Survey) -> Draft {
   pairing = Pairing(store, survey.set_aside)
   scope = scopes.whole(store, period)
-  var audit = run_trials(store, pairing, scope, effort, (trial, rows) => survey.needs(trial, rows))
-  audit.findings.retain(finding => survey.reports(finding))
-  audit.partly_tried.remove_all(survey.set_aside)
-  audit
+  var draft = run_trials(store, pairing, scope, effort, (trial, rows) => survey.needs(trial, rows))
+  draft.found.retain(known => survey.reports(known.finding))
+  draft.partly_tried.remove_all(survey.set_aside)
+  draft
 }
 
 // What a finding is about, whoever is blamed for it: the cheaper side's price or offers.
 type Subject = price(Side, ProductId) | offer(RowId)
 
-fn subjects_of(finding: Finding) -> List<Subject> {
+fn subjects_of(known: Evidence) -> List<Subject> {
+  finding = known.finding
   match finding.cause {
     :regular_price(product, _, _) => [:price(finding.cheaper, product)]
     :unmatched(id) | :falls_short(id, _, _) => [:offer(RowId { side: finding.cheaper, id })]
@@ -167,50 +93,43 @@ fn subjects_of(finding: Finding) -> List<Subject> {
 // Returns the findings in `more` that add to those that were `kept`. The rows that are set aside
 // can change who's blamed, so a subject isn't taken up again unless one of its findings was
 // `dropped`.
-fn additions(more: [Finding], kept: [Finding], dropped: [Finding]) -> List<Finding> {
-  causes = Set.of(kept.map(finding => (finding.cheaper, finding.cause)))
+fn additions(more: [Evidence], kept: [Evidence], dropped: [Evidence]) -> List<Evidence> {
+  causes = Set.of(kept.map(known => (known.finding.cheaper, known.finding.cause)))
   settled = Set.of(kept.flat_map(subjects_of)).difference(Set.of(dropped.flat_map(subjects_of)))
-  more.filter(finding => {
-    not causes.has((finding.cheaper, finding.cause))
-      and not subjects_of(finding).any(subject => settled.has(subject))
+  more.filter(new => {
+    not causes.has((new.finding.cheaper, new.finding.cause))
+      and not subjects_of(new).any(subject => settled.has(subject))
   })
 }
 
 // A survey's scope skips the days when only a row elsewhere changes, but the real prices may then
-// show more that's left out. So each sighting is repeated on those days, up to the next visit.
-fn repeat_sightings(edit found: List<Finding>, store: Store, period: Period, scope: Scope) {
+// show more that's left out.
+fn cover_skipped_days(edit found: List<Evidence>, store: Store, period: Period, scope: Scope) {
   days = scopes.whole(store, period).days
   visited = Set.of(scope.days)
-  for edit finding in found {
-    for visit, baskets in copy finding.sightings {
-      for date in days[days.partition_point(day => day <= visit.date)..] {
-        if visited.has(date) { break }
-        finding.sightings[Visit { ..visit, date }] = baskets
-      }
-    }
-  }
+  for edit known in found { known.cover_skipped_days(days, visited) }
 }
 
 // Drops each overcharge whose cause an audit of the period shows on a basket from outside the
 // survey, because that one is smaller or comes first.
 fn drop_outranked(
-  edit found: List<Finding>,
+  edit found: List<Evidence>,
   store: Store,
   pairing: Pairing,
   period: Period,
   effort: Effort,
   survey: Survey,
 ) {
-  largest = found.map(finding => finding.sample.basket.size).max() else return
+  largest = found.map(known => known.finding.sample.basket.size).max() else return
   var labeled = Set<ProductId>()
   for subject in found.flat_map(subjects_of) {
     if subject is :offer(row) { labeled.add_all(store.listing(row).products) }
   }
 
   scope = scopes.around(store, pairing, period, labeled)
-  rivals = run_trials(store, pairing, scope, effort.up_to(largest), (_, _) => true).findings
-    .filter(rival => rival.cheaper == :shelf and not survey.includes(rival))
-  found.retain(finding => not rivals.any(rival => rival.cause == finding.cause))
+  rivals = run_trials(store, pairing, scope, effort.up_to(largest), (_, _) => true).found
+    .filter(rival => rival.finding.cheaper == :shelf and not survey.includes(rival.finding))
+  found.retain(known => not rivals.any(rival => rival.finding.cause == known.finding.cause))
 }
 
 // Returns the overcharges that the whole audit shows on surveyed products, and these findings
@@ -220,50 +139,66 @@ fn lost_overcharges(
   period: Period,
   effort: Effort,
   survey: Survey,
-  found: [Finding],
-) -> List<Finding> {
+  found: [Evidence],
+) -> List<Evidence> {
   pairing = Pairing(store)
   scope = scopes.around(store, pairing, period, survey.products)
-  audit = run_trials(store, pairing, scope, effort, (trial, _) => survey.may_differ(trial.pairs))
-  var lost = audit.findings.filter(owed => survey.includes(owed) and not survey.shows(found, owed))
+  draft = run_trials(store, pairing, scope, effort, (trial, _) => survey.may_differ(trial.pairs))
+  var lost = draft.found.filter(owed => {
+    survey.includes(owed.finding)
+      and not found.any(known => survey.shows(known.finding, owed.finding))
+  })
 
   // Most are outranked by their own day, which spares the rest of a long period.
-  latest = lost.map(finding => finding.sample.visit.date).max() else return []
+  latest = lost.map(known => known.finding.sample.visit.date).max() else return []
   for last in Set.of([latest, period.last]) {
     drop_outranked(edit lost, store, pairing, Period { ..period, last }, effort, survey)
   }
 
-  repeat_sightings(edit lost, store, period, scope)
+  cover_skipped_days(edit lost, store, period, scope)
   lost
 }
 
 // Where the whole audit blames a rule that's set aside, the kept rows answer for the same basket.
-fn blame_kept_rows(lost: [Finding], effort: Effort, survey: Survey) -> List<Finding> {
+fn blame_kept_rows(lost: [Evidence], effort: Effort, survey: Survey) -> List<Evidence> {
   if lost.is_empty() { return [] }
 
   pairing = Pairing(survey.narrowed)
-  lost.map(finding => {
-    :falls_short(_, rule, _) = finding.cause else return finding
-    if not survey.set_aside.has(RowId { side: :checkout, id: rule }) { return finding }
-    again = findings.of_basket(survey.narrowed, pairing, finding.sample, effort)
-    again.first_where(other => subjects_of(other) == subjects_of(finding))
+  lost.map(owed => {
+    :falls_short(_, rule, _) = owed.finding.cause else return owed
+    if not survey.set_aside.has(RowId { side: :checkout, id: rule }) { return owed }
+    again = findings.of_basket(survey.narrowed, pairing, owed.finding.sample, effort)
+      .map(finding => Evidence(finding))
+    again.first_where(other => subjects_of(other) == subjects_of(owed))
       else again.first()
-      else finding  // It's better to name that rule than to lose the overcharge.
+      else owed  // It's better to name that rule than to lose the overcharge.
   })
 }
 
 // Adds an overcharge on surveyed products, in place of one with the same cause on other products.
-fn restore(edit found: List<Finding>, take lost: Finding, survey: Survey) {
+fn restore(edit found: List<Evidence>, take lost: Evidence, survey: Survey) {
   for edit known in found {
-    if known.cheaper != :shelf or known.cause != lost.cause { continue }
-    if known.sample.basket == lost.sample.basket { return }
-    if survey.includes(known) { continue }
+    if known.finding.cheaper != :shelf or known.finding.cause != lost.finding.cause { continue }
+    if known.finding.sample.basket == lost.finding.sample.basket { return }
+    if survey.includes(known.finding) { continue }
     lost.add_sightings(known)
     known = lost
     return
   }
 
   found.push(lost)
+}
+
+// A survey only lists a product that's charged wrong both with and without the rows that were set
+// aside.
+type BothStores { store: read Store, survey: read Survey }
+
+BothStores is Witness {
+  fn is_cheaper(self, side: Side, basket: [ProductId], visit: Visit) -> Bool {
+    @store.is_cheaper(side, basket, visit) and @survey.narrowed.is_cheaper(side, basket, visit)
+  }
+
+  fn tried_as(self, visit: Visit) -> Visit { @survey.narrow_visit(visit) }
 }
 
 // Audits the store without the rows that are set aside. But a row that's kept may cover products
@@ -273,36 +208,37 @@ fn restore(edit found: List<Finding>, take lost: Finding, survey: Survey) {
 fn run_survey(store: Store, period: Period, effort: Effort, survey: Survey) -> Audit {
   scope = scopes.whole(survey.narrowed, period)
   narrowed = run_all(survey.narrowed, scope, effort)
-  var kept = List<Finding>(), dropped = List<Finding>()
-  for finding in narrowed.findings {
-    if store.confirms(finding.sample) { kept.push(finding) } else { dropped.push(finding) }
+  var kept = List<Evidence>(), dropped = List<Evidence>()
+  for known in narrowed.found {
+    if store.confirms(known.finding.sample) { kept.push(known) } else { dropped.push(known) }
   }
 
-  repeat_sightings(edit kept, store, period, scope)
+  cover_skipped_days(edit kept, store, period, scope)
 
-  var more = List<Finding>(), partly_tried = copy narrowed.partly_tried
+  var more = List<Evidence>(), partly_tried = copy narrowed.partly_tried
   if not dropped.is_empty() {
     whole = run_kept(store, period, effort, survey)
-    more = whole.findings
+    more = whole.found
     partly_tried.add_all(whole.partly_tried)
   } else if not partly_tried.is_empty() and survey.has_overlap(store) {
     // Those rows also sway which mixes are sampled, and no overcharge may be lost by that.
-    more = run_kept(store, period, effort, survey).findings
-      .filter(finding => finding.cheaper == :shelf and survey.narrowed.confirms(finding.sample))
+    more = run_kept(store, period, effort, survey).found
+      .filter(new => new.finding.cheaper == :shelf and survey.narrowed.confirms(new.finding.sample))
   }
 
   var found = kept + additions(more, kept, dropped)
   if survey.may_lose(store, scope.visits()) {
     lost = lost_overcharges(store, period, effort, survey, found)
-    for finding in blame_kept_rows(lost, effort, survey) { restore(edit found, finding, survey) }
+    for owed in blame_kept_rows(lost, effort, survey) { restore(edit found, owed, survey) }
   }
 
-  Audit { findings: in_report_order(found), partly_tried, survey }
+  listed = left_out.with_lists(store, in_report_order(found), BothStores { store, survey })
+  Audit { findings: listed, partly_tried, survey }
 }
 
 pub fn run(store: Store, period: Period, effort: Effort, survey: Survey? = none) -> Audit {
-  match survey {
-    some(surveyed) => run_survey(store, period, effort, surveyed)
-    none => run_all(store, scopes.whole(store, period), effort)
-  }
+  if survey is some(surveyed) { return run_survey(store, period, effort, surveyed) }
+
+  Draft { found, partly_tried } = run_all(store, scopes.whole(store, period), effort)
+  Audit { findings: left_out.with_lists(store, found, store), partly_tried }
 }

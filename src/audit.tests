@@ -123,14 +123,15 @@ test "each flavor's multi-buy that isn't in force is reported" {
 test "every flavor that doesn't mix is listed as left out" {
   store = store_of(["L1,A;B;C,3 for $5"], ["R1,A,3/$5", "R2,B,3/$5", "R3,C,3/$5"])
   audit = audit_of(store)
-  expect audit.left_out(store, audit.findings[0], 0, 0) == [1, 2]
+  expect audit.findings[0].cause == :falls_short(0, 0, :products)
+  expect audit.findings[0].left_out == [1, 2]
 }
 
 test "a flavor is listed as left out even if it wouldn't show in the sample's place" {
   sale = "S,A;B;C,now $0.50,1"
   store = store_of(["L1,A;B;C,20% off", "L2,B,$1.85", sale], ["R1,A,20% off", sale])
   audit = audit_of(store)
-  expect audit.findings.any(finding => products_named(audit, store, finding) == [1, 2])
+  expect audit.findings.any(finding => products_named(store, finding) == [1, 2])
 }
 
 test "overcharges come first, and the largest first" {
@@ -565,12 +566,8 @@ test "just the products that are overcharged are listed as left out" (seed: u64)
 
   store = store_of(["X,all,20% off"], rules.map(row => row[..]))
   audit = audit_of(store)
-  listed = audit.findings.flat_map(finding => {
-    :falls_short(offer, counterpart, :products) = finding.cause else panic("not a left-out product")
-    audit.left_out(store, finding, offer, counterpart)
-  })
-
-  expect listed == missing
+  expect audit.findings.all(finding => finding.cause is :falls_short(_, _, :products))
+  expect audit.findings.flat_map(finding => finding.left_out) == missing
 }
 
 test "a product is listed as left out if it's charged wrong on any day, with any card" (seed: u64) {
@@ -593,7 +590,7 @@ test "a product is listed as left out if it's charged wrong on any day, with any
 
   // A survey of A sets the sales aside, but they still count in the prices.
   audit = if each(false, true) { survey_of(store, [0]) } else { audit_of(store) }
-  expect audit.findings.flat_map(finding => audit.left_out(store, finding, 0, 0)) == wrong
+  expect audit.findings.flat_map(finding => finding.left_out) == wrong
 }
 
 test "a survey lists a product for a later day, though that day's smallest basket is really right" {
@@ -604,7 +601,8 @@ test "a survey lists a product for a later day, though that day's smallest baske
     ["R1,D,20% off", "R2,B,20% off", shared[0], shared[1]],
   )
   audit = survey_of(store, [2, 3])
-  expect audit.left_out(store, audit.findings[0], 0, 0) == [0, 2]
+  expect audit.findings[0].cause == :falls_short(0, 0, :products)
+  expect audit.findings[0].left_out == [0, 2]
 }
 
 test "a card that's set aside doesn't list a product that has a finding of its own" {
@@ -616,15 +614,15 @@ test "a card that's set aside doesn't list a product that has a finding of its o
   audit = survey_of(store, [1, 2])
   finding = audit.findings.first_where(found => found.cause == :falls_short(0, 0, :products))
     else panic("expected one")
-  expect audit.left_out(store, finding, 0, 0) == [0]
+  expect finding.left_out == [0]
 }
 
 // Returns the products that someone who acts on the finding would put right.
-fn products_named(audit: Audit, store: Store, finding: Finding) -> List<ProductId> {
+fn products_named(store: Store, finding: Finding) -> List<ProductId> {
   match finding.cause {
     :regular_price(product, _, _) => [product]
     :unmatched(label) => store.shelf.listings[label].products.keys()
-    :falls_short(label, rule, :products) => audit.left_out(store, finding, label, rule)
+    :falls_short(_, _, :products) => finding.left_out
     :falls_short(_, rule, _) => store.checkout.listings[rule].products.keys()
     :not_combined(_, _) => []
   }
@@ -659,7 +657,7 @@ test "each flavor that has a fault is named, however many ring up alike" (seed: 
   var tags = Set<ProductId>(), offers = Set<ProductId>()
   for finding in audit.findings {
     edit named = if finding.cause is :regular_price(_, _, _) { tags } else { offers }
-    named.extend(products_named(audit, store, finding))
+    named.extend(products_named(store, finding))
   }
 
   expect tags == Set.of(wrong_tags) and offers.has_all(Set.of(wrong_offers))

@@ -29,8 +29,8 @@ pub type Finding {
   pub readonly cheaper: Side,
   pub readonly cause: Cause,
   pub readonly sample: Comparison,
-  // If an offer falls short, each visit's first basket of each size that showed it, smallest first.
-  pub sightings: Map<Visit, List<List<ProductId>>>,
+  // The products that the counterpart lacks, if that's the cause. See left_out.stet.
+  pub readonly left_out: List<ProductId> = [],
 }
   // Nothing is flagged without a basket that really costs less on that side.
   claim match @cheaper {
@@ -38,22 +38,8 @@ pub type Finding {
     :checkout => @sample.checkout.cents() < @sample.shelf.cents()
   }
 
-pub fn Finding.add_sightings(edit self, other: Finding) {
-  for visit, baskets in other.sightings {
-    edit known = @sightings.get_or_insert(visit, [])
-    known.extend(baskets)
-    known.sort_by(basket => basket.size)
-    known.dedup_by(basket => basket.size)
-  }
-}
-
-// Takes in a later finding that has the same cause, and its sample if that's smaller.
-pub fn Finding.merge(edit self, later: Finding) {
-  @add_sightings(later)
-  if later.sample.basket.size < @sample.basket.size {
-    @cheaper = later.cheaper
-    @sample = later.sample
-  }
+pub fn Finding.with_left_out(take self, take left_out: List<ProductId>) -> Finding {
+  Finding { ..self, left_out }
 }
 
 // Gives `dear` the regular prices in `cheap`, unless its own are lower and do no harm. Returns the
@@ -219,13 +205,10 @@ fn Inquiry.record(edit self, cheaper: Side, cause: Cause, products: [ProductId],
   if @findings.any(known => known.cheaper == cheaper and is_repeat(known.cause, cause)) { return }
 
   sample = @store.compare(products, visit)
-  var sightings = Map<Visit, List<List<ProductId>>>()
-  if cause is :falls_short(_, _, _) { sightings[visit] = [sample.basket] }
   @findings.push(Finding {
     cheaper: sample.cheaper_side() else panic("a trial has the same prices as the books"),
     cause,
     sample,
-    sightings,
   })
 }
 

@@ -52,7 +52,7 @@ fn abridged(entries: [Text]) -> Text {
   entries.first_items(max_listed).join(", ") + rest
 }
 
-fn headline(store: Store, audited: Audit, finding: Finding) -> Text {
+fn headline(store: Store, finding: Finding) -> Text {
   cheaper = finding.cheaper
   dearer = cheaper.other()
   visit = finding.sample.visit
@@ -64,8 +64,8 @@ fn headline(store: Store, audited: Audit, finding: Finding) -> Text {
     :falls_short(offer, counterpart, gap) => {
       fault = match gap {
         :products => {
-          left_out = audited.left_out(store, finding, offer, counterpart)
-          "leaves out {abridged(left_out.map(product => store.catalog.products[product].sku))}"
+          skus = finding.left_out.map(product => store.catalog.products[product].sku)
+          "leaves out {abridged(skus)}"
         }
         :dates => "doesn't run on {visit.date}"
         :card => "needs the {store.book(dearer).listings[counterpart].cards.join(" or ")} card"
@@ -138,7 +138,7 @@ fn describe(store: Store, audited: Audit, finding: Finding) -> Text {
   }
 
   kind = if finding.cheaper == :shelf { "Overcharge" } else { "Undercharge" }
-  title = printf.replace_control_chars(headline(store, audited, finding))
+  title = printf.replace_control_chars(headline(store, finding))
   "{kind} of ${sample.difference()}: {title}\n{unicode.format_table(rows, [])}"
 }
 

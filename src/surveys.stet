@@ -109,13 +109,11 @@ pub fn Survey.includes(self, finding: Finding) -> Bool {
   finding.cheaper == :shelf and finding.sample.basket.all(product => @products.has(product))
 }
 
-// Whether the findings have this overcharge's purchase, or a surveyed one with the same cause.
-pub fn Survey.shows(self, found: [Finding], owed: Finding) -> Bool {
-  found.any(finding => {
-    is_same =
-      finding.sample.basket == owed.sample.basket and finding.sample.visit == owed.sample.visit
-    (is_same or finding.cause == owed.cause) and @includes(finding)
-  })
+// Whether the finding has this overcharge's purchase, or a surveyed one with the same cause.
+pub fn Survey.shows(self, finding: Finding, owed: Finding) -> Bool {
+  is_same =
+    finding.sample.basket == owed.sample.basket and finding.sample.visit == owed.sample.visit
+  (is_same or finding.cause == owed.cause) and @includes(finding)
 }
 
 // Whether a trial of the whole store bears on the survey. `rows` are the offers that it was
