@@ -1,8 +1,9 @@
 // Runs the trials for every day and every kind of shopper, and keeps one finding for each cause.
 import parallel
+import ./blame { Cause }
 import ./books { Visit }
 import ./efforts { Effort }
-import ./findings { Cause, Finding }
+import ./findings { Finding }
 import ./left_out { Evidence, Witness }
 import ./pairing { Pairing }
 import ./receipts { ListingId, ProductId }

@@ -5,24 +5,17 @@
 // blamed, and see if a difference is left. Small baskets come first, so that has no bystanders in
 // it.
 import ./baskets { each_basket, each_larger_basket }
-import ./books { Book, Tag, Visit }
+import ./blame { Cause, Shortfall }
+import ./books { Book, Visit }
 import ./deals { Money }
 import ./efforts { Effort }
 import ./equivalents
-import ./gaps { Gap, Promise }
-import ./pairing { Pairing, offer_in }
+import ./pairing { Pairing }
 import ./pairs { Pair, are_mirrored }
 import ./pricing
 import ./receipts { Item, ListingId, Offer, ProductId, Receipt }
-import ./stores { Comparison, RowId, Side, Store }
+import ./stores { Comparison, Side, Store }
 import ./trials { Trial }
-
-// An offer is on the cheaper side, and its counterpart is on the dearer one.
-pub type Cause =
-  | regular_price(product: ProductId, shelf: Tag, checkout: Tag)
-  | unmatched(offer: ListingId)
-  | falls_short(offer: ListingId, counterpart: ListingId, Gap)
-  | not_combined(offers: List<ListingId>, counterparts: List<ListingId>)
 
 // It's an overcharge if the shelf is cheaper, and an undercharge if the checkout is.
 pub type Finding {
@@ -75,18 +68,6 @@ fn level_prices(
   (products + lower, raised_total)
 }
 
-fn promise_of(offer: Offer, receipt: Receipt, dear: [Item]) -> Promise {
-  var promise = Promise { offer, given: [], withheld: [] }
-  for at, line in receipt.lines {
-    if line.discounts.any(discount => discount.offer == offer) {
-      promise.given.push(line.item.value)
-      promise.withheld.push(dear[at])
-    }
-  }
-
-  promise
-}
-
 type Inquiry {
   store: read Store,
   pairing: read Pairing,
@@ -98,64 +79,6 @@ type Inquiry {
 
 // A trial basket that costs less on one side. `shown` are the offers on that side's receipt.
 type Lead { basket: [Size], visit: read Visit, cheaper: Side, shown: List<Offer> }
-
-// Whether the receipt's total would be as low with the `substitute` in place of this offer.
-fn can_replace(substitute: Offer, offer: Offer, receipt: Receipt, book: Book) -> Bool {
-  others = receipt.offers().filter(other => other != offer and other.id != substitute.id)
-  items = receipt.lines.map(line => {
-    var offers = line.item.offers.filter(other => others.has(other))
-    if book.listings[substitute.id].products.has(line.item.product) { offers.push(substitute) }
-    Item { ..line.item.value, offers }
-  })
-
-  pricing.cheapest(items).total() <= receipt.total()
-}
-
-// Returns the dearer side's listings that are there for other offers than the promised one. A
-// listing can serve both if the other offer, with that listing's limit, makes this one needless.
-fn Inquiry.taken(self, lead: Lead, promise: Promise, receipt: Receipt) -> List<ListingId> {
-  book = @store.book(lead.cheaper)
-  products = promise.given.map(item => item.product)
-  @pairing.owners(@store, lead.cheaper.other(), products, lead.visit).filter_map((id, owner) => {
-    if owner == promise.offer.id { return none }
-    limit = offer_in(@store.book(lead.cheaper.other()).listings[id]).limit
-    substitute = Offer { ..offer_in(book.listings[owner]), limit }
-    if can_replace(substitute, promise.offer, receipt, book) { none } else { id }
-  })
-}
-
-// Blames the first offer on the receipt that isn't honored alone, or else their combination. An
-// offer that isn't shown on the sample's own receipt isn't blamed, since the sample wouldn't show
-// the fault. With `one_each`, no offer can be honored by another one's counterpart.
-fn Inquiry.first_fault(self, lead: Lead, receipt: Receipt, dear: [Item], one_each: Bool) -> Cause {
-  offers = receipt.offers()
-  var counterparts = List<ListingId>()
-  for offer in offers {
-    if not lead.shown.has(offer) { continue }
-    promise = promise_of(offer, receipt, dear)
-    taken: List<ListingId> = if one_each { @taken(lead, promise, receipt) } else { [] }
-    match gaps.judge(@store, @pairing, lead.cheaper.other(), promise, lead.visit, taken) {
-      :honored(counterpart) => counterparts.push_unique(counterpart)
-      :falls_short(counterpart, gap) => return :falls_short(offer.id, counterpart, gap)
-      :unmatched => return :unmatched(offer.id)
-    }
-  }
-
-  :not_combined(offers.map(offer => offer.id), counterparts)
-}
-
-// Returns none if there's only a combination to blame, and it can't be reported.
-fn Inquiry.blame(self, lead: Lead, receipt: Receipt, dear: [Item]) -> Cause? {
-  cause = @first_fault(lead, receipt, dear, one_each: false)
-  :not_combined(offers, _) = cause else return cause
-  if not receipt.offers().all(offer => lead.shown.has(offer)) { return none }
-
-  // A stack that won't be reported mustn't hide one that would.
-  if offers.any(id => @pairing.set_aside.has(RowId { side: lead.cheaper, id })) { return none }
-
-  // Each offer is honored alone, but perhaps only by another one's counterpart.
-  @first_fault(lead, receipt, dear, one_each: true)
-}
 
 // Whether the cause accounts for this offer not being given on this product.
 fn explains(cause: Cause, offer: ListingId, product: ProductId, dearer: Book) -> Bool {
@@ -240,7 +163,17 @@ fn Inquiry.explain(edit self, lead: Lead, units: [Pair], total: Money) {
   loop {
     receipt = pricing.cheapest(left)
     if receipt.total() >= dear_total { return }
-    cause = @blame(lead, receipt, dear) else return
+    shortfall = Shortfall {
+      store: @store,
+      pairing: @pairing,
+      visit: lead.visit,
+      cheaper: lead.cheaper,
+      receipt,
+      dear,
+      shown: lead.shown,
+    }
+
+    cause = shortfall.cause() else return
     for edit item in left {
       product = item.product
       item.offers.retain(offer => not explains(cause, offer.id, product, dearer))

@@ -1,3 +1,4 @@
+import ./books { Tag }
 import ./fixtures { january, store_of }
 
 const catalog_tag = Tag { price: 2 }

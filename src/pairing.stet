@@ -1,6 +1,6 @@
 // Pairs labels with rules by the products they cover. This only serves to explain a disagreement:
 // whether there is one is decided by pricing baskets.
-import ./books { Book, Listing, Visit }
+import ./books { Listing, Visit }
 import ./deals { Deal, Price }
 import ./receipts { ListingId, Offer, ProductId }
 import ./stores { RowId, Side, Store }
@@ -157,70 +157,4 @@ pub fn Pairing.unpaired(
 
 pub fn offer_in(listing: Listing) -> read Offer {
   listing.offer() else panic("only offers are paired")
-}
-
-// Returns the deals on the product that a listing is kept from by `excludes`, in either one's row.
-fn excluded_deals(book: Book, id: ListingId, product: ProductId) -> Set<Deal> {
-  offer = offer_in(book.listings[id])
-  Set.of(book.covering(product).filter_map(other_id => {
-    other = try book.listings[other_id].offer()
-    if offer.excluded.has(other_id) or other.excluded.has(id) { other.deal } else { none }
-  }))
-}
-
-// Counts the terms on which a label and a rule differ. Both are offers on the product.
-fn differences(store: Store, label: ListingId, rule: ListingId, product: ProductId) -> Size {
-  a = store.shelf.listings[label]
-  b = store.checkout.listings[rule]
-  agreements = [
-    offer_in(a).deal == offer_in(b).deal,
-    offer_in(a).deal.quantity == offer_in(b).deal.quantity,
-    offer_in(a).limit == offer_in(b).limit,
-    offer_in(a).layer == offer_in(b).layer,
-    excluded_deals(store.shelf, label, product) == excluded_deals(store.checkout, rule, product),
-    a.products == b.products,
-    a.starts == b.starts and a.ends == b.ends,
-    Set.of(a.cards) == Set.of(b.cards),
-  ]
-  agreements.count(agrees => not agrees)
-}
-
-fn covering_all(book: Book, products: [ProductId]) -> List<ListingId> {
-  book.covering(products[0])
-    .filter(id => products.all(product => book.listings[id].products.has(product)))
-}
-
-// An offer may have several twins. This gives each one that the other side makes on these products
-// a twin of its own on `side`, the most alike first. Returns the offer that each twin went to.
-pub fn Pairing.owners(
-  self,
-  store: Store,
-  side: Side,
-  products: [ProductId],
-  visit: Visit,
-) -> Map<ListingId, ListingId> {
-  book = store.book(side)
-  others = store.book(side.other())
-  var pairs = List<(ListingId, ListingId)>()
-  for id in covering_all(book, products) {
-    for other in covering_all(others, products) {
-      if @has(side, id, other) and others.listings[other].is_in_force(visit) {
-        pairs.push((id, other))
-      }
-    }
-  }
-
-  // Where the terms can't tell, the ids and then the order of the rows do.
-  pairs.sort_by(((id, other)) => {
-    (label, rule) = if side == :shelf { (id, other) } else { (other, id) }
-    is_renamed = book.listings[id].name != others.listings[other].name
-    (differences(store, label, rule, products[0]), is_renamed, (id - other).abs())
-  })
-
-  var owners = Map<ListingId, ListingId>(), served = Set<ListingId>()
-  for (id, other) in pairs {
-    if not owners.has(id) and served.add(other) { owners[id] = other }
-  }
-
-  owners
 }

@@ -6,13 +6,9 @@ fn verdict_on(rules: [Str]) -> Verdict {
   visit = Visit { date: january(8) }
   given = List.filled(4, store.shelf.item(0, visit))
   withheld = List.filled(4, store.checkout.item(0, visit))
-  judge(
-    store,
-    Pairing(store),
-    :checkout,
-    Promise { offer: given[0].offers[0], given, withheld },
-    visit,
-  )
+  promise = Promise { offer: given[0].offers[0], given, withheld }
+  pairing = Pairing(store)
+  judge(Hearing { store, pairing, side: :checkout, promise, visit })
 }
 
 test "a rule that saves as much honors the label" {
