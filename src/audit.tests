@@ -1,11 +1,14 @@
 import random
+import ./books { Visit }
 import ./deals { Deal, Money }
 import ./drawn { DrawnStore }
 import ./fixtures { january, store_of }
 import ./model { Row, Shopper }
 import ./pricing
-import ./receipts { Offer, ProductId }
+import ./receipts { ListingId, Offer, ProductId }
 import ./stores { Comparison }
+import ./survey_audit
+import ./surveys { Survey }
 
 fn audit_of(store: Store, last_day: Int = 3, max_items: Int? = none) -> Audit {
   run(store, Period { first: january(1), last: january(last_day) }, Effort { max_items })
@@ -827,7 +830,7 @@ test "sampled sets find each kind of fault in a large deal with parts" (seed: u6
 }
 
 fn survey_of(store: Store, products: [ProductId], effort: Effort = Effort {}) -> Audit {
-  run(
+  survey_audit.run(
     store,
     Period { first: january(1), last: january(3) },
     effort,
@@ -982,7 +985,8 @@ test "a survey shows each of the whole audit's overcharges on its products, or o
     for finding in audit.findings {
       expect store.confirms(finding.sample)
       if finding.cause is :falls_short(_, counterpart, _) {
-        expect not audit.is_set_aside(finding.cheaper.other(), counterpart)
+        blamed = store.book(finding.cheaper.other()).listings[counterpart]
+        expect surveyed.any(product => blamed.products.has(product))
       }
     }
   }

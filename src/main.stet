@@ -16,6 +16,7 @@ import ./report
 import ./scopes { Period }
 import ./sheets { InvalidSheet }
 import ./stores { Side, Store }
+import ./survey_audit
 import ./surveys { Survey }
 
 // Compares the offers on a supermarket's shelves with the rules of its checkout.
@@ -116,8 +117,16 @@ fn audit_store(store: Store, options: AuditOptions) -> Outcome {
     max_work: options.max_work,
   }
 
-  audited = audit.run(store, period, effort, survey_of(store, options.surveyed))
-  Outcome { output: report.of_audit(store, period, audited), verdict: verdict_of(audited) }
+  survey = survey_of(store, options.surveyed)
+  audited = match survey {
+    none => audit.run(store, period, effort)
+    some(surveyed) => survey_audit.run(store, period, effort, surveyed)
+  }
+
+  Outcome {
+    output: report.of_audit(store, period, audited, survey?.set_aside),
+    verdict: verdict_of(audited),
+  }
 }
 
 fn known_card(store: Store, name: Str) -> Text {
@@ -164,6 +173,12 @@ fn main() -> u8 {
   // Scripts take 0 to mean that the shelves are right.
   claim if result == 0 {
     every audit.run returned audited {
+      audited.findings.is_empty() and audited.partly_tried.is_empty()
+    }
+  }
+
+  claim if result == 0 {
+    every survey_audit.run returned audited {
       audited.findings.is_empty() and audited.partly_tried.is_empty()
     }
   }

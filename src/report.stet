@@ -7,7 +7,7 @@ import ./deals { Money }
 import ./findings { Finding }
 import ./receipts { Line, ListingId, ProductId, Receipt }
 import ./scopes { Period }
-import ./stores { Side, Store }
+import ./stores { RowId, Side, Store }
 
 // Returns how the lines' total came about, as in "= $5.97 - $0.97 (L1)", or "" at regular prices.
 fn working(store: Store, side: Side, lines: [Line]) -> Text {
@@ -93,7 +93,7 @@ fn involved(finding: Finding, side: Side) -> List<ListingId> {
   }
 }
 
-fn terms_of(store: Store, audited: Audit, side: Side, listing: Listing) -> Text {
+fn terms_of(store: Store, hidden: Set<RowId>, side: Side, listing: Listing) -> Text {
   var text = "{listing.name} (line {listing.line_number}) \"{listing.wording}\""
   if listing.starts is some(day) { text.add(", from {day}") }
   if listing.ends is some(day) { text.add(", through {day}") }
@@ -101,7 +101,7 @@ fn terms_of(store: Store, audited: Audit, side: Side, listing: Listing) -> Text 
   offer = listing.offer() else return text
   if offer.limit is some(limit) { text.add(", limit {limit}") }
   if offer.layer > 1 { text.add(", layer {offer.layer}") }
-  excluded = offer.excluded.filter(id => not audited.is_set_aside(side, id))
+  excluded = offer.excluded.filter(id => not hidden.has(RowId { side, id }))
   if not excluded.is_empty() { text.add(", not with {names(store, side, excluded)}") }
   text
 }
@@ -117,13 +117,14 @@ fn purchase(store: Store, basket: [ProductId], visit: Visit) -> Text {
   "{contents.join(" + ")}, on {visit.date} with {card}"
 }
 
-fn describe(store: Store, audited: Audit, finding: Finding) -> Text {
+// It doesn't list the rows that are `hidden`, though they show in the working of a total.
+fn describe(store: Store, hidden: Set<RowId>, finding: Finding) -> Text {
   sample = finding.sample
   var rows = List<List<Text>>()
   for side in Side.all {
     for id in involved(finding, side) {
-      if audited.is_set_aside(side, id) { continue }
-      rows.push(["", side.noun, terms_of(store, audited, side, store.book(side).listings[id])])
+      if hidden.has(RowId { side, id }) { continue }
+      rows.push(["", side.noun, terms_of(store, hidden, side, store.book(side).listings[id])])
     }
   }
 
@@ -142,9 +143,11 @@ fn describe(store: Store, audited: Audit, finding: Finding) -> Text {
   "{kind} of ${sample.difference()}: {title}\n{unicode.format_table(rows, [])}"
 }
 
-pub fn of_audit(store: Store, period: Period, audited: Audit) -> Text {
+// `set_aside` is none unless just part of the store was audited.
+pub fn of_audit(store: Store, period: Period, audited: Audit, set_aside: Set<RowId>?) -> Text {
+  hidden = set_aside else Set<RowId>()
   var text = ""
-  for finding in audited.findings { text.add("{describe(store, audited, finding)}\n") }
+  for finding in audited.findings { text.add("{describe(store, hidden, finding)}\n") }
 
   over = audited.findings.count(finding => finding.cheaper == :shelf)
   under = audited.findings.size - over
@@ -156,9 +159,8 @@ pub fn of_audit(store: Store, period: Period, audited: Audit) -> Text {
 
   text.add("Found {over.with_noun("overcharge", "overcharges")} ")
   text.add("and {under.with_noun("undercharge", "undercharges")} {days}.\n")
-  if audited.survey is some(survey) {
-    counts =
-      Side.all.map(side => survey.set_aside.count(row => row.side == side).with_noun(side.noun))
+  if set_aside is some(rows) {
+    counts = Side.all.map(side => rows.count(row => row.side == side).with_noun(side.noun))
     text.add("Set aside {counts.join(" and ")} outside the survey.\n")
   }
 
