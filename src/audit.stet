@@ -1,6 +1,6 @@
 // Runs the trials for every day and every kind of shopper, and keeps one finding for each cause.
 import parallel
-import ./blame { Cause }
+import ./blame { AnyRow, Cause, Policy }
 import ./efforts { Effort }
 import ./findings { Finding }
 import ./left_out { Evidence, Witness }
@@ -29,6 +29,7 @@ pub fn Draft.finish(self, store: Store, witness: any Witness) -> Audit {
 pub fn run_trials(
   store: Store,
   pairing: Pairing,
+  policy: any Policy,
   scope: Scope,
   effort: Effort,
   is_wanted: fn(Trial, [RowId]) -> Bool,
@@ -44,8 +45,10 @@ pub fn run_trials(
       if not passed.has(key) and is_wanted(key, value) { due.push(MapEntry { key, value }) }
     }
 
-    results =
-      parallel.map(due, entry => findings.investigate(store, pairing, entry.key, visit, effort))
+    results = parallel.map(due, entry => {
+      findings.investigate(store, pairing, policy, entry.key, visit, effort)
+    })
+
     for at, entry in take due {
       outcome = results[at]
       if not outcome.is_complete { partly_tried.extend(entry.value) }
@@ -63,7 +66,7 @@ pub fn run_trials(
 }
 
 pub fn run_every_trial(store: Store, pairing: Pairing, scope: Scope, effort: Effort) -> Draft {
-  run_trials(store, pairing, scope, effort, (_, _) => true)
+  run_trials(store, pairing, AnyRow {}, scope, effort, (_, _) => true)
 }
 
 pub fn run(store: Store, period: Period, effort: Effort) -> Audit {

@@ -1,10 +1,10 @@
 // Finds the label or rule that's responsible, when one side's offers make a basket cheaper.
 import ./books { Tag, Visit }
 import ./gaps { Candidate, Gap, Hearing, Promise }
-import ./owners { is_spoken_for, shares_a_gap, stands_for_price }
+import ./owners
 import ./pairing { Pairing }
 import ./receipts { Item, ListingId, Offer, ProductId, Receipt }
-import ./stores { RowId, Side, Store }
+import ./stores { Side, Store }
 
 // An offer is on the cheaper side, and its counterpart is on the dearer one.
 pub type Cause =
@@ -13,43 +13,30 @@ pub type Cause =
   | falls_short(offer: ListingId, counterpart: ListingId, Gap)
   | not_combined(offers: List<ListingId>, counterparts: List<ListingId>)
 
-// A row that's set aside may honor a promise, but is never blamed.
-fn may_answer(hearing: Hearing, candidate: Candidate) -> Bool {
-  candidate.gaps.is_empty()
-    or not hearing.pairing.set_aside.has(RowId { side: hearing.side, id: candidate.id })
+// Says which rows may be blamed.
+pub trait Policy {
+  // Returns the candidate that answers for the promise, if any does. The closest come first.
+  choose(self, hearing: Hearing, candidates: [Candidate]) -> Candidate?
+
+  // Whether it may be reported that these offers of one side aren't given together.
+  may_blame_stack(self, side: Side, offers: [ListingId]) -> Bool
 }
 
-// Whether the candidate is a twin of the promised offer, with gaps that no other kept twin shares.
-fn has_no_kept_excuse(hearing: Hearing, candidate: Candidate) -> Bool {
-  twins = hearing.pairing.twins_of(hearing.side, candidate.id)
-  has_excuse = twins.any(twin => {
-    twin != hearing.promise.offer.id
-      and not hearing.pairing.set_aside.has(RowId { side: hearing.side.other(), id: twin })
-      and shares_a_gap(hearing, candidate, twin)
-  })
+pub data AnyRow {}
 
-  twins.has(hearing.promise.offer.id) and not candidate.gaps.is_empty() and not has_excuse
-}
+pub AnyRow is Policy {
+  fn choose(self, hearing: Hearing, candidates: [Candidate]) -> Candidate? {
+    candidates.first_where(candidate => not owners.is_spoken_for(hearing, candidate))
+  }
 
-// Returns the first candidate that isn't spoken for. If that one can't be blamed because it's set
-// aside, then other rows that are set aside can't speak for a kept twin either. Otherwise the offer
-// would be said to have no counterpart, though it has one with or without those rows.
-fn closest(hearing: Hearing, candidates: [Candidate]) -> Candidate? {
-  first = try candidates.first_where(candidate => not is_spoken_for(hearing, candidate))
-  if may_answer(hearing, first) { return first }
-
-  kept = candidates.filter(candidate => may_answer(hearing, candidate))
-  kept.first_where(candidate => not is_spoken_for(hearing, candidate))
-    else kept.first_where(candidate => {
-      has_no_kept_excuse(hearing, candidate) and not stands_for_price(hearing, candidate.id)
-    })
+  fn may_blame_stack(self, _side: Side, _offers: [ListingId]) -> Bool { true }
 }
 
 type Verdict = honored(ListingId) | falls_short(ListingId, Gap) | unmatched
 
 // Finds the listing that comes closest to keeping the promise, apart from those that are `taken`.
-fn judge(hearing: Hearing, taken: [ListingId] = []) -> Verdict {
-  chosen = closest(hearing, hearing.candidates(taken)) else return :unmatched
+fn judge(hearing: Hearing, policy: any Policy, taken: [ListingId] = []) -> Verdict {
+  chosen = policy.choose(hearing, hearing.candidates(taken)) else return :unmatched
   if chosen.gaps.first() is some(gap) { :falls_short(chosen.id, gap) } else { :honored(chosen.id) }
 }
 
@@ -79,7 +66,11 @@ fn promise_of(offer: Offer, receipt: Receipt, dear: [Item]) -> Promise {
 // Blames the first offer on the receipt that isn't honored alone, or else their combination. An
 // offer that isn't shown on the sample's own receipt isn't blamed, since the sample wouldn't show
 // the fault.
-fn Shortfall.first_fault<E>(self, taken: fn(Hearing) -> List<ListingId> fails E) -> Cause {
+fn Shortfall.first_fault<E>(
+  self,
+  policy: any Policy,
+  taken: fn(Hearing) -> List<ListingId> fails E,
+) -> Cause {
   offers = @receipt.offers()
   var counterparts = List<ListingId>()
   for offer in offers {
@@ -93,7 +84,7 @@ fn Shortfall.first_fault<E>(self, taken: fn(Hearing) -> List<ListingId> fails E)
       visit: @visit,
     }
 
-    match judge(hearing, taken(hearing)) {
+    match judge(hearing, policy, taken(hearing)) {
       :honored(counterpart) => counterparts.push_unique(counterpart)
       :falls_short(counterpart, gap) => return :falls_short(offer.id, counterpart, gap)
       :unmatched => return :unmatched(offer.id)
@@ -104,14 +95,12 @@ fn Shortfall.first_fault<E>(self, taken: fn(Hearing) -> List<ListingId> fails E)
 }
 
 // Returns none if there's only a combination to blame, and it can't be reported.
-pub fn Shortfall.cause(self) -> Cause? {
-  cause = @first_fault(_ => [])
+pub fn Shortfall.cause(self, policy: any Policy) -> Cause? {
+  cause = @first_fault(policy, _ => [])
   :not_combined(offers, _) = cause else return cause
   if not @receipt.offers().all(offer => @shown.has(offer)) { return none }
-
-  // A stack that won't be reported mustn't hide one that would.
-  if offers.any(id => @pairing.set_aside.has(RowId { side: @cheaper, id })) { return none }
+  if not policy.may_blame_stack(@cheaper, offers) { return none }
 
   // Each offer is honored alone, but perhaps only by another one's counterpart.
-  @first_fault(hearing => owners.taken(hearing, @receipt))
+  @first_fault(policy, hearing => owners.taken(hearing, @receipt))
 }

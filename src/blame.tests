@@ -8,7 +8,7 @@ fn verdict_on(rules: [Str]) -> Verdict {
   withheld = List.filled(4, store.checkout.item(0, visit))
   promise = Promise { offer: given[0].offers[0], given, withheld }
   pairing = Pairing(store)
-  judge(Hearing { store, pairing, side: :checkout, promise, visit })
+  judge(Hearing { store, pairing, side: :checkout, promise, visit }, AnyRow {})
 }
 
 test "a rule that saves as much honors the label" {

@@ -5,7 +5,7 @@
 // blamed, and see if a difference is left. Small baskets come first, so that has no bystanders in
 // it.
 import ./baskets { each_basket, each_larger_basket }
-import ./blame { Cause, Shortfall }
+import ./blame { AnyRow, Cause, Policy, Shortfall }
 import ./books { Book, Visit }
 import ./deals { Money }
 import ./efforts { Effort }
@@ -68,9 +68,10 @@ fn level_prices(
   (products + lower, raised_total)
 }
 
-type Inquiry {
+type Inquiry<P: Policy> {
   store: read Store,
   pairing: read Pairing,
+  policy: read P,
   pairs: List<Pair>,                        // the trial's, less the offers that have been blamed
   merged: List<Pair?>,                      // the trial's, less what only differs in its wording
   mirrored: Map<List<Size>, Bool> = Map(),  // for each mix of the trial's products so far
@@ -173,7 +174,7 @@ fn Inquiry.explain(edit self, lead: Lead, units: [Pair], total: Money) {
       shown: lead.shown,
     }
 
-    cause = shortfall.cause() else return
+    cause = shortfall.cause(@policy) else return
     for edit item in left {
       product = item.product
       item.offers.retain(offer => not explains(cause, offer.id, product, dearer))
@@ -240,9 +241,9 @@ fn Inquiry.run(edit self, trial: Trial, visit: Visit, effort: Effort) -> Bool {
     and is_complete
 }
 
-fn Inquiry.new(store: Store, pairing: Pairing, trial: Trial) -> Inquiry {
+fn Inquiry.new(store: Store, pairing: Pairing, policy: P, trial: Trial) -> Inquiry<P> {
   merged = trial.pairs.map(pair => equivalents.merged(pair))
-  Inquiry { store, pairing, pairs: trial.pairs, merged }
+  Inquiry { store, pairing, policy, pairs: trial.pairs, merged }
 }
 
 pub data TrialResult { findings: List<Finding>, is_complete: Bool }
@@ -250,13 +251,14 @@ pub data TrialResult { findings: List<Finding>, is_complete: Bool }
 pub fn investigate(
   store: Store,
   pairing: Pairing,
+  policy: any Policy,
   trial: Trial,
   visit: Visit,
   effort: Effort,
 ) -> TrialResult {
   if are_mirrored(trial.pairs) { return TrialResult { findings: [], is_complete: true } }
 
-  var inquiry = Inquiry(store, pairing, trial)
+  var inquiry = Inquiry(store, pairing, policy, trial)
   is_complete = inquiry.run(trial, visit, effort) and not trial.is_narrowed
   TrialResult { findings: inquiry.findings, is_complete }
 }
@@ -272,7 +274,7 @@ pub fn of_basket(
   pairs = kinds.map(product => Pair(store, product, sample.visit))
   trial = Trial { pairs, max_size: sample.basket.size }
   basket: List<Size> = sample.basket.map(product => kinds.find(product) else never)
-  var inquiry = Inquiry(store, pairing, trial)
+  var inquiry = Inquiry(store, pairing, AnyRow {}, trial)
   _ = inquiry.try_basket(trial, basket, sample.visit, effort)
   inquiry.findings
 }

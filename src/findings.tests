@@ -9,7 +9,7 @@ fn overcharges(labels: [Str], rules: [Str]) -> List<(Cause, List<ProductId>)> {
   visit = Visit { date: january(8) }
   var found = List<(Cause, List<ProductId>)>()
   for trial, _ in trials.plan(store, Pairing(store), store.catalog.ids(), visit) {
-    for finding in investigate(store, Pairing(store), trial, visit, Effort {}).findings {
+    for finding in investigate(store, Pairing(store), AnyRow {}, trial, visit, Effort {}).findings {
       if finding.cheaper == :shelf and not found.any(known => known.0 == finding.cause) {
         found.push((finding.cause, finding.sample.basket))
       }

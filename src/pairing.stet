@@ -10,7 +10,6 @@ import ./stores { RowId, Side, Store }
 pub type Pairing {
   twins: Map<RowId, Set<ListingId>>,
   overlaps: Map<(ListingId, ListingId), Int>,  // the products that a similar label and rule share
-  pub readonly set_aside: Set<RowId>,          // rows that are priced, but never blamed
 }
 
 fn share_a_day(a: Listing, b: Listing) -> Bool { not ends_before(a, b) and not ends_before(b, a) }
@@ -83,8 +82,8 @@ fn Pairing.add(edit self, label: ListingId, rule: ListingId) {
   @twins.get_or_insert(RowId { side: :checkout, id: rule }, Set()).add(label)
 }
 
-pub fn Pairing.new(store: Store, take set_aside: Set<RowId> = Set()) -> Pairing {
-  var pairing = Pairing { twins: Map(), overlaps: Map(), set_aside }
+pub fn Pairing.new(store: Store) -> Pairing {
+  var pairing = Pairing { twins: Map(), overlaps: Map() }
 
   // A set's products could have their regular prices in too many combinations to try. So sets are
   // compared at the catalog's prices, and once more at `tagged`. That has the last of each

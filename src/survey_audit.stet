@@ -5,14 +5,16 @@
 // blamed. `run` has a step for each promise that this puts at risk, and the sections below follow
 // it.
 import ./audit { Audit, Draft }
-import ./blame { Cause }
+import ./blame { AnyRow, Cause, Policy }
 import ./books { Visit }
 import ./efforts { Effort }
 import ./findings { Finding }
+import ./gaps { Candidate, Hearing }
 import ./left_out { Evidence, Witness }
+import ./owners
 import ./pairing { Pairing }
 import ./pairs { Pair, are_mirrored }
-import ./receipts { ProductId }
+import ./receipts { ListingId, ProductId }
 import ./scopes { Period, Scope }
 import ./stores { RowId, Side, Store }
 import ./surveys { Survey }
@@ -88,6 +90,47 @@ fn Job.drop_wrong_totals(self, edit draft: Draft) -> List<Evidence> {
 
 // Step 3: the kept rows, tried again beside all the others.
 
+// Under this policy, a row that's set aside may honor a promise, but is never blamed.
+type KeptRows { set_aside: read Set<RowId> }
+
+fn KeptRows.has(self, side: Side, id: ListingId) -> Bool { not @set_aside.has(RowId { side, id }) }
+
+fn KeptRows.may_answer(self, hearing: Hearing, candidate: Candidate) -> Bool {
+  candidate.gaps.is_empty() or @has(hearing.side, candidate.id)
+}
+
+// Whether the candidate is a twin of the promised offer, with gaps that no other kept twin shares.
+fn KeptRows.has_no_excuse(self, hearing: Hearing, candidate: Candidate) -> Bool {
+  twins = hearing.pairing.twins_of(hearing.side, candidate.id)
+  has_excuse = twins.any(twin => {
+    twin != hearing.promise.offer.id
+      and @has(hearing.side.other(), twin)
+      and owners.shares_a_gap(hearing, candidate, twin)
+  })
+
+  twins.has(hearing.promise.offer.id) and not candidate.gaps.is_empty() and not has_excuse
+}
+
+KeptRows is Policy {
+  // If the usual choice can't be blamed because it's set aside, then other rows that are set aside
+  // can't speak for a kept twin either. Otherwise the offer would be said to have no counterpart,
+  // though it has one with or without those rows.
+  fn choose(self, hearing: Hearing, candidates: [Candidate]) -> Candidate? {
+    usual = try AnyRow {}.choose(hearing, candidates)
+    if @may_answer(hearing, usual) { return usual }
+
+    kept = candidates.filter(candidate => @may_answer(hearing, candidate))
+    AnyRow {}.choose(hearing, kept) else kept.first_where(candidate => {
+      @has_no_excuse(hearing, candidate) and not owners.stands_for_price(hearing, candidate.id)
+    })
+  }
+
+  // A stack that won't be reported mustn't hide one that would.
+  fn may_blame_stack(self, side: Side, offers: [ListingId]) -> Bool {
+    offers.all(id => @has(side, id))
+  }
+}
+
 // Whether a trial of the whole store bears on the survey. `offers` are those that the plan has for
 // it, of which a product's trial alone has none.
 fn Job.is_worth_retrying(self, trial: Trial, offers: [RowId]) -> Bool {
@@ -106,7 +149,7 @@ fn Job.is_about_kept_rows(self, finding: Finding) -> Bool {
     }
     :unmatched(id) | :falls_short(id, _, _) =>
       not @survey.set_aside.has(RowId { side: finding.cheaper, id })
-    :not_combined(_, _) => true  // A stack that has an offer which is set aside is never blamed.
+    :not_combined(_, _) => true  // `KeptRows` has seen to that.
   }
 }
 
@@ -114,7 +157,8 @@ fn Job.is_about_kept_rows(self, finding: Finding) -> Bool {
 fn Job.try_at_real_prices(self) -> Draft {
   var draft = audit.run_trials(
     @store,
-    Pairing(@store, @survey.set_aside),
+    Pairing(@store),
+    KeptRows { set_aside: @survey.set_aside },
     scopes.whole(@store, @period),
     @effort,
     (trial, offers) => @is_worth_retrying(trial, offers),
@@ -208,7 +252,7 @@ fn Job.drop_outranked(self, edit owed: List<Evidence>, pairing: Pairing, period:
 fn Job.lost_overcharges(self, found: [Evidence]) -> List<Evidence> {
   pairing = Pairing(@store)
   scope = scopes.around(@store, pairing, @period, @survey.products)
-  whole = audit.run_trials(@store, pairing, scope, @effort, (trial, _) => {
+  whole = audit.run_trials(@store, pairing, AnyRow {}, scope, @effort, (trial, _) => {
     @has_surveyed_difference(trial.pairs)
   })
 
