@@ -1,5 +1,6 @@
 import random
 import ./books { Visit }
+import ./cells { Cells, Choices, store_from }
 import ./deals { Deal, Money }
 import ./drawn { DrawnStore }
 import ./fixtures { january, store_of }
@@ -155,55 +156,6 @@ test "an overcharge that takes two stacked multi-buys on different products" {
   expect audit_of(store).findings.any(finding => finding.cheaper == :shelf)
 }
 
-// The choices for each column after the id. With so few, offers often overlap.
-const cells: List<List<Text>> = [
-  ["A", "A;B", "B;D", "A;B;C", "all"],
-  ["$1.85", "now $1.50", "25% off", "$0.35 off", "bogo", "2 for $3", "3 for $5", "buy 2 save 15%"],
-  ["", "", "", "1", "2"],
-  ["", "", "2"],
-  ["", "", "", "X0"],
-  ["", "", "", "member"],
-  ["", "", "", "2027-01-02"],
-  ["", "", "", "2027-01-02"],
-]
-
-fn random_cell(edit rng: random.Rng, column: Size) -> Text {
-  cells[column][rng.below(cells[column].size)]
-}
-
-fn row_of(id: Int, take row: List<Text>) -> Text {
-  if row[1] == "$1.85" {
-    for column in 2..=4 { row[column] = "" }  // A regular price can't have these.
-  }
-
-  "X{id},{row.join(",")}"
-}
-
-// The rules are a copy of the labels, with `slips` cells drawn again. Also returns the rows of
-// those.
-fn random_store(seed: u64, slips: Size) -> (Store, List<Int>) {
-  var rng = random.new(seed)
-  var rows = List.filled_by(
-    1 + rng.below(4),
-    _ => List.filled_by(cells.size, column => random_cell(edit rng, column)),
-  )
-  var labels = copy rows
-  slipped = List.filled_by(slips, _ => Int(rng.below(rows.size)))
-  for id in slipped {
-    column = rng.below(cells.size)
-    rows[id][column] = random_cell(edit rng, column)
-  }
-
-  // A file that excludes a regular price is refused.
-  if labels[0][1] == "$1.85" or rows[0][1] == "$1.85" {
-    for edit row in labels { row[4] = "" }
-    for edit row in rows { row[4] = "" }
-  }
-
-  sheets = [labels, rows].map(sheet => List.filled_by(sheet.size, id => row_of(id, sheet[id])))
-  (store_of(sheets[0].map(row => row[..]), sheets[1].map(row => row[..])), slipped)
-}
-
 // Every basket of up to `room` units, of the products from `first` on.
 fn all_baskets(room: Int, first: ProductId = 0) -> List<List<ProductId>> {
   var baskets: List<List<ProductId>> = [[]]
@@ -216,7 +168,7 @@ fn all_baskets(room: Int, first: ProductId = 0) -> List<List<ProductId>> {
 }
 
 test "if any basket differs on any visit, the audit finds one that differs that way" (seed: u64) {
-  (store, _) = random_store(seed, 2)
+  (store, _) = cells.slipped_store(seed, 2)
   reported = audit_of(store, max_items: 4).findings.map(finding => finding.cheaper)
   for day in 1..=3 {
     for visit in [Visit { date: january(day) }, Visit { date: january(day), card: "member" }] {
@@ -228,7 +180,7 @@ test "if any basket differs on any visit, the audit finds one that differs that 
 }
 
 test "every sample comes to its two totals when it's scanned again, backward" (seed: u64) {
-  (store, _) = random_store(seed, 5)
+  (store, _) = cells.slipped_store(seed, 5)
   for finding in audit_of(store, max_items: 6).findings {
     for side in Side.all {
       again = store.book(side).ring_up(finding.sample.basket.reversed(), finding.sample.visit)
@@ -238,7 +190,7 @@ test "every sample comes to its two totals when it's scanned again, backward" (s
 }
 
 test "after one slip, every finding names the row that has it" (seed: u64) {
-  (store, slipped) = random_store(seed, 1)
+  (store, slipped) = cells.slipped_store(seed, 1)
   row = slipped[0]
   for finding in audit_of(store, max_items: 6).findings {
     expect match finding.cause {
@@ -250,37 +202,32 @@ test "after one slip, every finding names the row that has it" (seed: u64) {
   }
 }
 
-// Like `cells`, but most offers save as much as each other, so one rule can pass for another.
-const alike_cells: List<List<Text>> = [
-  ["A", "A", "A;B", "all"],
-  ["half price", "bogo", "$1 off", "2 for $2", "10% off", "10% off"],
-  ["", "", "1", "2"],
-  ["", "", "2", "3"],
-  ["", "", "", "", "X0"],
-  ["", "", "", "member"],
-]
+// Most of these offers save as much as each other, so one rule can pass for another.
+const alike: Choices = Map.of_pairs([
+  (:products, ["A", "A", "A;B", "all"]),
+  (:offer, ["half price", "bogo", "$1 off", "2 for $2", "10% off", "10% off"]),
+  (:limit, ["", "", "1", "2"]),
+  (:layer, ["", "", "2", "3"]),
+  (:excludes, ["", "", "", "", "X0"]),
+  (:loyalty, ["", "", "", "member"]),
+])
 
 type Slip = ended | card | limit | products | amount | missing | layer
 
-// Returns rows that agree, and a copy whose last row has the slip.
-fn alike_rows(edit rng: random.Rng, slip: Slip) -> (List<Text>, List<Text>) {
-  var rows = List.filled_by(
-    rng.between(2, 4),
-    _ => alike_cells.map(choices => drawn.pick(edit rng, choices)),
-  )
-  sound = List.filled_by(rows.size, id => row_of(id, rows[id]))
-  edit last = rows[sound.size - 1]
+// Gives the last row the slip.
+fn with_slip(edit rng: random.Rng, take rows: List<Cells>, slip: Slip) -> List<Cells> {
+  edit last = rows[rows.size - 1]
   match slip {
-    :ended => last.extend(["", "2026-12-31"])
-    :card => last[5] = "gold"
-    :limit => last[2] = "{rng.between(1, 3)}"
-    :products => last[0] = "B"
-    :amount => last[1] = "7% off"
-    :layer => last[3] = "{rng.between(1, 3)}"
+    :ended => last[:ends] = "2026-12-31"
+    :card => last[:loyalty] = "gold"
+    :limit => last[:limit] = "{rng.between(1, 3)}"
+    :products => last[:products] = "B"
+    :amount => last[:offer] = "7% off"
+    :layer => last[:layer] = "{rng.between(1, 3)}"
     :missing => _ = rows.pop()
   }
 
-  (sound, List.filled_by(rows.size, id => row_of(id, rows[id])))
+  rows
 }
 
 test "among offers of one amount, the faulty row is named, and only a layer's as combined" (
@@ -290,10 +237,10 @@ test "among offers of one amount, the faulty row is named, and only a layer's as
 
   var rng = random.new(seed)
   slip = each(Slip.all)
-  (sound, slipped) = alike_rows(edit rng, slip)
+  sound = cells.draw_rows(edit rng, alike, rng.between(2, 4))
+  slipped = with_slip(edit rng, sound, slip)
   faulty = sound.size - 1
-  sheets = if rng.chance(0.7) { [sound, slipped] } else { [slipped, sound] }
-  store = store_of(sheets[0].map(row => row[..]), sheets[1].map(row => row[..]))
+  store = if rng.chance(0.7) { store_from(sound, slipped) } else { store_from(slipped, sound) }
   for finding in audit_of(store, last_day: 1, max_items: 4).findings {
     expect match finding.cause {
       :unmatched(offer) => offer == faulty
@@ -940,24 +887,15 @@ test "an offer that's tried again is reported, even on the basket of a wrong pri
   expect found.has(:unmatched(0))
 }
 
-// Like `cells`, for files that have little in common but overlap a lot.
-const tangled_cells: List<List<Text>> = [
-  ["A", "A", "B", "C", "A;B", "A;C", "B;C", "all"],
-  ["bogo", "bogo", "half price", "2 for $3", "25% off", "25% off"],
-  ["", "", "", "", "1"],
-  ["", "", "", "2"],
-  [""],
-  ["", "", "", "silver", "gold;silver"],
-  ["", "", "", "", "2027-01-03"],
-]
-
-fn tangled_store(edit rng: random.Rng) -> Store {
-  sheets = Side.all.map(_ => List.filled_by(rng.between(1, 3), id => {
-    row_of(id, tangled_cells.map(choices => drawn.pick(edit rng, choices)))
-  }))
-
-  store_of(sheets[0].map(row => row[..]), sheets[1].map(row => row[..]))
-}
+// These make files that have little in common, but overlap a lot.
+const tangled: Choices = Map.of_pairs([
+  (:products, ["A", "A", "B", "C", "A;B", "A;C", "B;C", "all"]),
+  (:offer, ["bogo", "bogo", "half price", "2 for $3", "25% off", "25% off"]),
+  (:limit, ["", "", "", "", "1"]),
+  (:layer, ["", "", "", "2"]),
+  (:loyalty, ["", "", "", "silver", "gold;silver"]),
+  (:starts, ["", "", "", "", "2027-01-03"]),
+])
 
 fn overcharges_on(audit: Audit, products: [ProductId]) -> List<Finding> {
   audit.findings.filter(finding => {
@@ -971,7 +909,8 @@ test "a survey shows each of the whole audit's overcharges on its products, or o
   set_time_limit(120s)
 
   var rng = random.new(seed)
-  store = tangled_store(edit rng)
+  sheets = Side.all.map(_ => cells.draw_rows(edit rng, tangled, rng.between(1, 3)))
+  store = store_from(sheets[0], sheets[1])
   effort = Effort { max_items: 3, max_baskets: drawn.pick(edit rng, [1, 1000]) }
   whole = run(store, Period { first: january(1), last: january(3) }, effort)
   for surveyed in [List<ProductId>.filled(1, 1), [2], [1, 2], [1, 2, 3], [0, 3]] {
