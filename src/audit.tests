@@ -3,6 +3,7 @@ import ./books { Visit }
 import ./cells { Cells, Choices, store_from }
 import ./deals { Deal, Money }
 import ./drawn { DrawnStore }
+import ./faults { Fault }
 import ./fixtures { january, store_of }
 import ./model { Row, Shopper }
 import ./pricing
@@ -338,108 +339,71 @@ test "at the default size, a basket that differs is reported or its offer is nam
   }
 }
 
-type Fault = left_out | split_in_two | dearer | limited | missing
+// Returns a label such as "5 for $5" on all of so many products, and their prices from $1.50 up.
+fn dollar_deal(product_count: Size, quantity: Int) -> (Row, List<deals.Price>) {
+  offer = Offer { id: 0, deal: Deal { quantity, reward: :pay(Money(quantity)) } }
+  (
+    Row { products: List.filled_by(product_count, product => product), terms: :offer(offer) },
+    List.filled_by(product_count, at => Money.units(150 + 7 * at)),
+  )
+}
 
 // Draws a large multi-buy on so many prices that its baskets have to be sampled, and may stack a
 // discount on it.
 fn wide_store(edit rng: random.Rng, fault: Fault) -> DrawnStore {
-  prices = List.filled_by(rng.between(10, 14), at => deals.Price(Money.units(150 + 7 * at)))
-  products = List.filled_by(prices.size, product => ProductId(product))
   quantity = rng.between(5, 12)
-  multibuy = Offer { id: 0, deal: Deal { quantity, reward: :pay(Money(quantity)) } }
-  var labels: List<Row> = [Row { products, terms: :offer(multibuy) }]
+  (label, prices) = dollar_deal(rng.between(10, 14), quantity)
+  var labels: List<Row> = [label]
   if rng.chance(0.5) {
     discount = Offer { id: 1, deal: Deal { quantity: 1, reward: :save(0.10) }, layer: 2 }
-    labels.push(Row { products, terms: :offer(discount) })
+    labels.push(Row { ..label, terms: :offer(discount) })
   }
 
-  var rules = copy labels
-  some_products = rng.sample(products, rng.between(1, 3))
-  match fault {
-    :left_out | :split_in_two => {
-      rules[0].products.retain(product => not some_products.has(product))
-      if fault == :split_in_two { rules.push(Row { ..labels[0], products: some_products }) }
-    }
-    :dearer => {
-      deal = Deal { quantity, reward: :pay(Money(quantity) + 0.01) }
-      rules[0].terms = :offer(Offer { ..multibuy, deal })
-    }
-    :limited => rules[0].terms = :offer(Offer { ..multibuy, limit: 24 / quantity - 1 })
-    :missing => rules.remove(0)
-  }
-
-  DrawnStore { prices, labels, rules }
+  odd_ones = rng.sample(label.products, rng.between(1, 3))
+  faults.plant(prices, labels, fault, odd_ones, limit: 24 / quantity - 1)
 }
 
 test "sampled trials of up to 24 units find each kind of fault in a large multi-buy" (seed: u64) {
   set_time_limit(120s)
 
   var rng = random.new(seed)
-  fault = drawn.pick(edit rng, Fault.all)
+  fault = drawn.pick(edit rng, faults.of_multibuys)
   audit = audit_of(wide_store(edit rng, fault).write(edit rng).load(), last_day: 1)
   expect audit.partly_tried.has(RowId { side: :shelf, id: 0 })
   [finding] = audit.findings else panic("expected one")
   expect finding.cheaper == :shelf
-  expect match fault {
-    :left_out | :split_in_two => finding.cause is :falls_short(0, _, :products)
-    :dearer => finding.cause == :falls_short(0, 0, :amount)
-    :limited => finding.cause == :falls_short(0, 0, :limit) and finding.sample.basket.size > 12
-    :missing => finding.cause == :unmatched(0)
-  }
+  expect fault.is_named_by(finding.cause)
+  if fault == :limited { expect finding.sample.basket.size > 12 }
 }
 
-// Draws a label that saves 50 cents or more on each of its units, and a rule with the fault, which
-// first shows at `size` units. With no fault, it words the first product's saving another way.
-fn bulk_store(edit rng: random.Rng, fault: Fault?, product_count: Size, size: Int) -> DrawnStore {
-  prices = List.filled_by(product_count, at => deals.Price(Money.units(150 + 7 * at)))
-  products = List.filled_by(prices.size, product => ProductId(product))
+// Draws a multi-buy whose rule has the fault, which first shows at `size` units.
+fn bulk_store(edit rng: random.Rng, fault: Fault, product_count: Size, size: Int) -> DrawnStore {
   divisors = List.filled_by(size - 1, at => at + 1).filter(divisor => size % divisor == 0)
   quantity = if fault == :limited { drawn.pick(edit rng, divisors) } else { size }
-  offer = Offer { id: 0, deal: Deal { quantity, reward: :pay(Money(quantity)) } }
-  label = Row { products, terms: :offer(offer) }
-  reworded = Offer { ..offer, deal: Deal { quantity, reward: :save(Money.units(50 * size)) } }
-  dearer = Offer { ..offer, deal: Deal { quantity, reward: :pay(Money(quantity) + 0.01) } }
-  odd_one = drawn.pick(edit rng, products)
-  others = Row { ..label, products: products.filter(product => product != odd_one) }
-  rules: List<Row> = match fault {
-    none => [Row { products, terms: :offer(reworded) }]
-    some(:left_out) => [others]
-    some(:split_in_two) => [others, Row { ..label, products: [odd_one] }]
-    some(:dearer) => [Row { products, terms: :offer(dearer) }]
-    some(:limited) => [
-      Row { products, terms: :offer(Offer { ..offer, limit: size / quantity - 1 }) },
-    ]
-    some(:missing) => []
-  }
-
-  DrawnStore { prices, labels: [label], rules }
+  (label, prices) = dollar_deal(product_count, quantity)
+  odd_one = drawn.pick(edit rng, label.products)
+  faults.plant(prices, [label], fault, [odd_one], limit: size / quantity - 1)
 }
 
 test "each kind of fault that takes 25 to 100 units is found at just that size" (seed: u64) {
   set_time_limit(120s)
 
   var rng = random.new(seed)
-  fault = drawn.pick(edit rng, Fault.all)
+  fault = drawn.pick(edit rng, faults.of_multibuys)
   product_count = rng.between(if fault is :left_out | :split_in_two { 2 } else { 1 }, 3)
   size = drawn.pick(edit rng, [25, 100, rng.between(25, 100)])
   audit = audit_of(bulk_store(edit rng, fault, product_count, size).write(edit rng).load())
   [finding] = audit.findings else panic("expected one")
   expect finding.cheaper == :shelf and finding.sample.basket.size == size
-  expect match fault {
-    :left_out | :split_in_two => finding.cause is :falls_short(0, _, :products)
-    :dearer => finding.cause == :falls_short(0, 0, :amount)
-    :limited => finding.cause == :falls_short(0, 0, :limit)
-    :missing => finding.cause == :unmatched(0)
-  }
+  expect fault.is_named_by(finding.cause)
 
   // Only mixes are left out.
   expect audit.partly_tried.is_empty() == (product_count == 1)
 }
 
 test "a sound offer on one product is named as cut short just if it takes over 100 units" {
-  var rng = random.new(0)
   size = each(2..=110)
-  audit = audit_of(bulk_store(edit rng, none, 1, size).write(edit rng).load())
+  audit = audit_of(store_of(["L1,A,{size} for ${size}"], ["R1,A,buy {size} save ${size}"]))
   expect audit.findings.is_empty() and audit.partly_tried.is_empty() == (size <= 100)
 }
 
@@ -700,11 +664,9 @@ test "a deal with parts that stacks on a sale is tried to its full size" {
     == [(:falls_short(1, 1, :limit), 100)]
 }
 
-type SetFault = left_out | in_wrong_part | dearer | limited | missing | plain
-
 // Draws a deal whose parts have so many prices that its baskets have to be sampled. The cheapest
 // products only save anything beside the dearest. Also returns the product that the fault is about.
-fn meal_store(edit rng: random.Rng, fault: SetFault) -> (DrawnStore, ProductId) {
+fn meal_store(edit rng: random.Rng, fault: Fault) -> (DrawnStore, ProductId) {
   counts = List.filled_by(rng.between(3, 4), _ => deals.Quantity(rng.between(1, 2)))
   parts = List.filled_by(counts.size, part => List.filled_by(8, at => ProductId(8 * part + at)))
   prices =
@@ -723,52 +685,23 @@ fn meal_store(edit rng: random.Rng, fault: SetFault) -> (DrawnStore, ProductId) 
   }
 
   odd_one = drawn.pick(edit rng, label.products)
-  var rule = copy label
-  match fault {
-    :left_out => {
-      rule.part_products[odd_one / 8].retain(product => product != odd_one)
-      rule.products.retain(product => product != odd_one)
-    }
-    :in_wrong_part => {
-      rule.part_products[odd_one / 8].retain(product => product != odd_one)
-      rule.part_products[(odd_one / 8 + 1) % parts.size].push(odd_one)
-    }
-    :dearer => {
-      deal = Deal { quantity, reward: :pay(Money.units(170 * quantity - 70)) }
-      rule.terms = :offer(Offer { ..offer, deal })
-    }
-    :limited => rule.terms = :offer(Offer { ..offer, limit: rng.between(1, 100 / quantity - 1) })
-    :plain => rule = Row {
-      products: label.products,
-      terms: :offer(Offer { ..offer, part_sizes: [] }),
-    }
-    :missing => {}
-  }
-
-  (
-    DrawnStore { prices, labels: [label], rules: if fault == :missing { [] } else { [rule] } },
-    odd_one,
-  )
+  limit = rng.between(1, 100 / quantity - 1)
+  (faults.plant(prices, [label], fault, [odd_one], limit), odd_one)
 }
 
 test "sampled sets find each kind of fault in a large deal with parts" (seed: u64) {
   set_time_limit(120s)
 
   var rng = random.new(seed)
-  fault = drawn.pick(edit rng, SetFault.all)
+  fault = drawn.pick(edit rng, faults.of_sets)
   (rows, odd_one) = meal_store(edit rng, fault)
   audit = audit_of(rows.write(edit rng).load(), last_day: 1)
   expect audit.partly_tried.has(RowId { side: :shelf, id: 0 })
-  expect audit.findings.map(finding => (finding.cheaper, finding.cause)) == match fault {
-    :left_out => [(:shelf, :falls_short(0, 0, :products))]
-    :in_wrong_part => [
-      (:shelf, :falls_short(0, 0, :parts)),
-      (:checkout, :falls_short(0, 0, :parts)),
-    ]
-    :dearer => [(:shelf, :falls_short(0, 0, :amount))]
-    :limited => [(:shelf, :falls_short(0, 0, :limit))]
-    :missing => [(:shelf, :unmatched(0))]
-    :plain => [(:checkout, :falls_short(0, 0, :parts))]
+  expect audit.findings.all(finding => fault.is_named_by(finding.cause))
+  expect audit.findings.map(finding => finding.cheaper) == match fault {
+    :in_wrong_part => [:shelf, :checkout]
+    :plain => [:checkout]
+    else => [:shelf]
   }
 
   if fault is :left_out | :in_wrong_part {
