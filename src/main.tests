@@ -324,11 +324,11 @@ test "each printed basket comes to its two printed totals" (seed: u64) with scen
 
   // The model can't price larger baskets in time.
   outcome = run_on(files, "audit p l r --on 2027-01-01 --through 2027-01-03 --max-items 5")
-  parts = outcome.stdout.split_text("\n\n").list()
-  excesses = parts[..parts.size - 1].map(finding => check_finding(rows, files, finding))
+  excesses = findings_in(outcome.stdout).map(finding => check_finding(rows, files, finding))
   over = excesses.count(excess => excess > 0).with_noun("overcharge", "overcharges")
   under = excesses.count(excess => excess < 0).with_noun("undercharge", "undercharges")
-  expect parts[parts.size - 1].starts_with("Found {over} and {under} from")
+  summary = outcome.stdout.split_text("\n\n").last()
+  expect summary?.starts_with("Found {over} and {under} from") == true
   if_clean = if outcome.stdout.contains("Only some baskets") { 3 } else { 0 }
   expect outcome.exit_code == if excesses.is_empty() { if_clean } else { 1 }
   check_price(rows, files, rows.draw_basket(edit rng, 5), Shopper { day: 2 })
@@ -785,72 +785,123 @@ fn blame_in(finding: Str) -> List<Text> {
   without_lists(rows.cut_text(": ").1 else "").map(line => Text(line.cut_text(" run on ").0))
 }
 
-// Compares the survey with an audit of files that don't have the rows outside it.
-fn check_survey(edit rng: random.Rng, rows: DrawnStore) {
-  files = rows.write(edit rng)
-  surveyed = rows.draw_survey(edit rng)
-  labels = rows.outside(:shelf, surveyed)
-  rules = rows.outside(:checkout, surveyed)
-  kept = Files {
-    products: files.products,
-    labels: drawn.without_rows(files.labels, labels),
-    rules: drawn.without_rows(files.rules, rules),
-  }
+const three_days = "audit p l r --on 2027-01-01 --through 2027-01-03 --max-items 4"
 
-  options = "--on 2027-01-01 --through 2027-01-03 --max-items 4"
-  list = surveyed.map(product => "P{product}").join(";")
-  outcome = run_on(files, "audit p l r {options} --surveyed '{list}'")
-  for finding in findings_in(outcome.stdout) { _ = check_finding(rows, files, finding) }
-
-  counts = "Set aside {labels.size.with_noun("label")} and {rules.size.with_noun("rule")}"
-  (before, some(after)) = outcome.stdout.cut_text("{counts} outside the survey.\n")
-    else panic("no counts in {outcome.stdout}")
-  expect before.lines().last()?.starts_with("Found ") == true
-
-  plain = run_on(kept, "audit p l r {options}")
-  expected = findings_in(plain.stdout)
-  if not expected.all(finding => has_real_totals(rows, finding)) { return }
-
-  // That audit may miss an overcharge that the whole store's finds on surveyed products, or on any
-  // if it's cut short.
-  found = findings_in(outcome.stdout)
-  known = expected.map(finding => without_lists(finding))
-  extra = found.filter(finding => not known.has(without_lists(finding)))
-  if not extra.is_empty() {
-    whole = run_on(files, "audit p l r {options}").stdout
-    owed = extra.filter(finding => is_overcharge_on(finding, surveyed))
-    expect owed == extra or plain.stdout.contains("Only some baskets")
-    expect extra.all(
-      finding => finding.starts_with("Over") and whole.contains(row_in(finding, "basket"))
-    )
-
-    // A finding only gives way to one on surveyed products that has the same cause.
-    shown = found.map(finding => without_lists(finding))
-    replaced = expected.filter(finding => not shown.has(without_lists(finding)))
-    expect replaced.all(finding => {
-      not is_overcharge_on(finding, surveyed)
-        and owed.any(other => blame_in(other) == blame_in(finding))
-    })
-
-    expect found.size == expected.size + extra.size - replaced.size
-      and plain.stdout.ends_with(after)
-    return
-  }
-
-  expect without_lists(before + after) == without_lists(plain.stdout)
-  expect outcome.exit_code == plain.exit_code
+// A drawn store, and what the command printed for a survey of some of its products.
+type PrintedSurvey {
+  rows: DrawnStore,
+  files: Files,
+  products: List<ProductId>,
+  outcome: CommandResult,
 }
 
-test "a survey's totals are real, and it's the audit of its rows alone if that one's are" (
-  seed: u64,
-) with scenarios {
+fn print_survey(edit rng: random.Rng, take rows: DrawnStore) -> PrintedSurvey {
+  files = rows.write(edit rng)
+  products = rows.draw_survey(edit rng)
+  list = products.map(product => "P{product}").join(";")
+  PrintedSurvey {
+    outcome: run_on(files, "{three_days} --surveyed '{list}'"),
+    rows,
+    files,
+    products,
+  }
+}
+
+fn print_drawn_surveys(seed: u64, has_parts: Bool) -> List<PrintedSurvey> {
+  var rng = random.new(seed)
+  List.filled_by(5, _ => {
+    rows = drawn.faulty_store(edit rng, 5, has_parts)
+    print_survey(edit rng, rows)
+  })
+}
+
+fn PrintedSurvey.check_totals(self) {
+  for finding in findings_in(@outcome.stdout) { _ = check_finding(@rows, @files, finding) }
+}
+
+// Returns the line that the report has to have.
+fn PrintedSurvey.count_line(self) -> Text {
+  labels = @rows.outside(:shelf, @products).size.with_noun("label")
+  rules = @rows.outside(:checkout, @products).size.with_noun("rule")
+  "Set aside {labels} and {rules} outside the survey.\n"
+}
+
+fn PrintedSurvey.check_counts(self) {
+  (before, after) = @outcome.stdout.cut_text(@count_line())
+  expect after is not none and before.lines().last()?.starts_with("Found ") == true
+}
+
+// Audits files that lack the rows outside the survey.
+fn PrintedSurvey.audit_kept_rows(self) -> CommandResult {
+  labels = drawn.without_rows(@files.labels, @rows.outside(:shelf, @products))
+  rules = drawn.without_rows(@files.rules, @rows.outside(:checkout, @products))
+  run_on(Files { ..@files, labels, rules }, three_days)
+}
+
+// Returns the findings of one report that the other lacks, whatever their lists.
+fn findings_beyond(outcome: CommandResult, other: CommandResult) -> List<Text> {
+  known = findings_in(other.stdout).map(finding => without_lists(finding))
+  findings_in(outcome.stdout).filter(finding => not known.has(without_lists(finding)))
+}
+
+fn PrintedSurvey.check_is_same_as(self, plain: CommandResult) {
+  expect without_lists(@outcome.stdout.replace(@count_line(), "")) == without_lists(plain.stdout)
+  expect @outcome.exit_code == plain.exit_code
+}
+
+// The audit of the kept rows may miss an overcharge that the whole store's finds on surveyed
+// products, or on any if it's cut short.
+fn PrintedSurvey.check_adds_only_overcharges(self, plain: CommandResult) {
+  extra = findings_beyond(@outcome, plain)
+  whole = run_on(@files, three_days).stdout
+  owed = extra.filter(finding => is_overcharge_on(finding, @products))
+  expect owed == extra or plain.stdout.contains("Only some baskets")
+  expect extra.all(
+    finding => finding.starts_with("Over") and whole.contains(row_in(finding, "basket"))
+  )
+
+  // A finding only gives way to one on surveyed products that has the same cause.
+  replaced = findings_beyond(plain, @outcome)
+  expect replaced.all(finding => {
+    not is_overcharge_on(finding, @products)
+      and owed.any(other => blame_in(other) == blame_in(finding))
+  })
+
+  expect findings_in(@outcome.stdout).size
+    == findings_in(plain.stdout).size + extra.size - replaced.size
+  expect @outcome.stdout.cut_text(@count_line()).1 is some(rest) and plain.stdout.ends_with(rest)
+}
+
+// The two can only be compared if the kept rows alone give the totals that the store charges.
+fn PrintedSurvey.check_against_kept_rows(self) {
+  plain = @audit_kept_rows()
+  if not findings_in(plain.stdout).all(finding => has_real_totals(@rows, finding)) { return }
+
+  if findings_beyond(@outcome, plain).is_empty() {
+    @check_is_same_as(plain)
+  } else {
+    @check_adds_only_overcharges(plain)
+  }
+}
+
+test "each of a survey's baskets comes to its two printed totals" (seed: u64) with scenarios {
   set_time_limit(120s)
 
-  var rng = random.new(seed)
-  has_parts = each(false, true)
-  for _ in 0..5 {
-    rows = drawn.faulty_store(edit rng, 5, has_parts)
-    check_survey(edit rng, rows)
+  for survey in print_drawn_surveys(seed, has_parts: each(false, true)) { survey.check_totals() }
+}
+
+test "a survey counts the rows that it sets aside" (seed: u64) with scenarios {
+  set_time_limit(120s)
+
+  for survey in print_drawn_surveys(seed, has_parts: each(false, true)) { survey.check_counts() }
+}
+
+test "a survey is the audit of its rows alone, if that one's totals are real" (seed: u64)
+    with scenarios {
+  set_time_limit(120s)
+
+  for survey in print_drawn_surveys(seed, has_parts: each(false, true)) {
+    survey.check_against_kept_rows()
   }
 }
 
@@ -859,7 +910,10 @@ test "a survey is the audit of its rows alone, plus what that would lose" with s
   offer = Offer { id: 0, deal: Deal { quantity: 1, reward: :save(0.50) } }
   label = Row { products: [0, 1], terms: :offer(offer) }
   rule = Row { ..label, products: [0], cards: ["gold"] }
-  check_survey(edit rng, DrawnStore { prices: [2, 2], labels: [label], rules: [rule] })
+  survey = print_survey(edit rng, DrawnStore { prices: [2, 2], labels: [label], rules: [rule] })
+  survey.check_totals()
+  survey.check_counts()
+  survey.check_against_kept_rows()
 }
 
 const five_aisles = """
