@@ -1,19 +1,29 @@
 import random
 import ./books { Visit }
 import ./cells { Cells, Choices, store_from }
+import ./checks { accounts_for, all_baskets, blames_only_faults, rows_named }
 import ./deals { Deal, Money }
 import ./drawn { DrawnStore }
 import ./faults { Fault }
 import ./fixtures { january, store_of }
-import ./model { Row, Shopper }
+import ./model { Row }
 import ./pricing
-import ./receipts { ListingId, Offer, ProductId }
-import ./stores { Comparison }
+import ./receipts { Offer, ProductId }
 import ./survey_audit
 import ./surveys { Survey }
 
-fn audit_of(store: Store, last_day: Int = 3, max_items: Int? = none) -> Audit {
-  run(store, Period { first: january(1), last: january(last_day) }, Effort { max_items })
+// Audits these days of January.
+pub fn audit_of(
+  store: Store,
+  effort: Effort = Effort {},
+  first_day: Int = 1,
+  last_day: Int = 3,
+) -> Audit {
+  run(store, Period { first: january(first_day), last: january(last_day) }, effort)
+}
+
+pub fn causes(labels: [Str], rules: [Str]) -> List<Cause> {
+  audit_of(store_of(labels, rules)).findings.map(finding => finding.cause)
 }
 
 test "offers that are worded differently but charge the same aren't flagged" {
@@ -52,10 +62,6 @@ test "a rule that needs a card and also ends early is reported for both" {
 test "two wrong price tags with the same price are both reported" {
   store = store_of(["L1,A,$1.85,,,,,,2027-01-01", "L2,A,$1.85,,,,,2027-01-02"], [])
   expect audit_of(store).findings.map(finding => rows_named(finding.cause)) == [[0], [1]]
-}
-
-fn causes(labels: [Str], rules: [Str]) -> List<Cause> {
-  audit_of(store_of(labels, rules)).findings.map(finding => finding.cause)
 }
 
 test "a rule that agrees with its own label isn't blamed for another" {
@@ -146,7 +152,7 @@ test "overcharges come first, and the largest first" {
 
 test "a limit beyond the largest basket is only partly tried" {
   (limit, max_items) = each((100, none), (24, some(24)), (30, some(30)))
-  audit = audit_of(store_of(["L1,A,$1 off"], ["R1,A,$1 off,{limit}"]), max_items: max_items)
+  audit = audit_of(store_of(["L1,A,$1 off"], ["R1,A,$1 off,{limit}"]), Effort { max_items })
   expect audit.findings.is_empty()
     and audit.partly_tried.keys() == [RowId { side: :checkout, id: 0 }]
 }
@@ -157,20 +163,9 @@ test "an overcharge that takes two stacked multi-buys on different products" {
   expect audit_of(store).findings.any(finding => finding.cheaper == :shelf)
 }
 
-// Every basket of up to `room` units, of the products from `first` on.
-fn all_baskets(room: Int, first: ProductId = 0) -> List<List<ProductId>> {
-  var baskets: List<List<ProductId>> = [[]]
-  if room == 0 { return baskets }
-  for product in first..4 {
-    baskets.append(all_baskets(room - 1, product).map(rest => rest + [product]))
-  }
-
-  baskets
-}
-
 test "if any basket differs on any visit, the audit finds one that differs that way" (seed: u64) {
   (store, _) = cells.slipped_store(seed, 2)
-  reported = audit_of(store, max_items: 4).findings.map(finding => finding.cheaper)
+  reported = audit_of(store, Effort { max_items: 4 }).findings.map(finding => finding.cheaper)
   for day in 1..=3 {
     for visit in [Visit { date: january(day) }, Visit { date: january(day), card: "member" }] {
       for basket in all_baskets(4) {
@@ -182,7 +177,7 @@ test "if any basket differs on any visit, the audit finds one that differs that 
 
 test "every sample comes to its two totals when it's scanned again, backward" (seed: u64) {
   (store, _) = cells.slipped_store(seed, 5)
-  for finding in audit_of(store, max_items: 6).findings {
+  for finding in audit_of(store, Effort { max_items: 6 }).findings {
     for side in Side.all {
       again = store.book(side).ring_up(finding.sample.basket.reversed(), finding.sample.visit)
       expect again.total() == finding.sample.receipt(side).total()
@@ -193,7 +188,7 @@ test "every sample comes to its two totals when it's scanned again, backward" (s
 test "after one slip, every finding names the row that has it" (seed: u64) {
   (store, slipped) = cells.slipped_store(seed, 1)
   row = slipped[0]
-  for finding in audit_of(store, max_items: 6).findings {
+  for finding in audit_of(store, Effort { max_items: 6 }).findings {
     expect match finding.cause {
       :regular_price(_, shelf, checkout) => shelf.listing == row or checkout.listing == row
       :unmatched(offer) => offer == row
@@ -242,7 +237,7 @@ test "among offers of one amount, the faulty row is named, and only a layer's as
   slipped = with_slip(edit rng, sound, slip)
   faulty = sound.size - 1
   store = if rng.chance(0.7) { store_from(sound, slipped) } else { store_from(slipped, sound) }
-  for finding in audit_of(store, last_day: 1, max_items: 4).findings {
+  for finding in audit_of(store, Effort { max_items: 4 }, last_day: 1).findings {
     expect match finding.cause {
       :unmatched(offer) => offer == faulty
       :falls_short(_, counterpart, _) => counterpart == faulty
@@ -252,52 +247,11 @@ test "among offers of one amount, the faulty row is named, and only a layer's as
   }
 }
 
-// Returns the positions of the labels and rules that the report lists for this cause.
-fn rows_named(cause: Cause) -> List<ListingId> {
-  match cause {
-    :regular_price(_, shelf, checkout) => [shelf, checkout].filter_map(tag => tag.listing)
-    :unmatched(offer) => [offer]
-    :falls_short(offer, counterpart, _) => [offer, counterpart]
-    :not_combined(offers, counterparts) => offers + counterparts
-  }
-}
-
-// Returns the rows that differ between the files, and that bear on this purchase in either.
-fn suspects(rows: DrawnStore, basket: [ProductId], shopper: Shopper) -> List<ListingId> {
-  List.filled_by(rows.labels.size, id => ListingId(id)).filter(id => {
-    rows.labels[id] != rows.rules[id]
-      and Side.all.any(side => basket.any(product => rows.rows(side)[id].applies(product, shopper)))
-  })
-}
-
-// Whether the audit blames a row that's at fault in this purchase, if it's overcharged or
-// undercharged. A finding about any other row doesn't count.
-fn accounts_for(audit: Audit, rows: DrawnStore, purchase: Comparison, shopper: Shopper) -> Bool {
-  cheaper = purchase.cheaper_side() else return true
-  faulty = suspects(rows, purchase.basket, shopper)
-  audit.findings.any(finding => {
-    finding.cheaper == cheaper and rows_named(finding.cause).any(id => faulty.has(id))
-  })
-}
-
-// The row that's said to fall short has to be at fault itself.
-fn blames_only_faults(audit: Audit, rows: DrawnStore) -> Bool {
-  audit.findings.all(finding => {
-    blamed = if finding.cause is :falls_short(_, counterpart, _) {
-      [counterpart]
-    } else {
-      rows_named(finding.cause)
-    }
-
-    blamed.any(id => rows.labels[id] != rows.rules[id])
-  })
-}
-
 test "each of several faults is reported, and every finding names one" (seed: u64) {
   var rng = random.new(seed)
   rows = drawn.faulty_store(edit rng, rng.below(6), has_parts: each(false, true))
   store = rows.write(edit rng).load()
-  audit = audit_of(store, max_items: 4)
+  audit = audit_of(store, Effort { max_items: 4 })
   expect blames_only_faults(audit, rows)
   baskets = all_baskets(4).filter(basket => basket.all(product => product < rows.prices.size))
   for shopper in drawn.all_shoppers() {
@@ -323,7 +277,7 @@ test "at the default size, a basket that differs is reported or its offer is nam
   var rng = random.new(seed)
   rows = drawn.faulty_store(edit rng, 1, has_parts: each(false, true))
   store = rows.write(edit rng).load()
-  audit = run(store, Period { first: january(2), last: january(2) }, Effort { max_work: 5000 })
+  audit = audit_of(store, Effort { max_work: 5000 }, first_day: 2, last_day: 2)
   expect blames_only_faults(audit, rows)
   for shopper in drawn.all_shoppers().filter(shopper => shopper.day == 2) {
     for _ in 0..10 {
@@ -458,7 +412,7 @@ test "however each side words its sales, only the offer that's at fault is named
   }
 
   store = store_of(labels.map(row => row[..]), rules.map(row => row[..]))
-  [finding] = audit_of(store, max_items: 6).findings else panic("expected one")
+  [finding] = audit_of(store, Effort { max_items: 6 }).findings else panic("expected one")
   expect match finding.cause {
     // A smaller offer may happen to save as much as one of the sales, and be paired with that.
     :unmatched(0) => faulty.is_empty() or faulty.contains(smaller)
@@ -567,7 +521,7 @@ test "each flavor that has a fault is named, however many ring up alike" (seed: 
   // This hides every fault from a basket of one unit.
   sale = "S,A;B;C,now $0.50,1"
   store = store_of((labels + [sale]).map(row => row[..]), (rules + [sale]).map(row => row[..]))
-  audit = audit_of(store, last_day: 1, max_items: 6)
+  audit = audit_of(store, Effort { max_items: 6 }, last_day: 1)
   var tags = Set<ProductId>(), offers = Set<ProductId>()
   for finding in audit.findings {
     edit named = if finding.cause is :regular_price(_, _, _) { tags } else { offers }
@@ -606,8 +560,7 @@ fn is_found_or_cut_short(others: Size, dear: Size) -> Bool {
   visit = Visit { date: january(1) }
   expect store.compare([0, 1 + dear, 1 + others + dear], visit).cheaper_side() == :shelf
 
-  audit =
-    run(store, Period { first: visit.date, last: visit.date }, Effort { max_baskets: 100_000 })
+  audit = audit_of(store, Effort { max_baskets: 100_000 }, last_day: 1)
   not audit.findings.is_empty() or audit.partly_tried.has(RowId { side: :checkout, id: 1 })
 }
 
@@ -639,7 +592,7 @@ test "a limit on sets is found up to 100 units, or as far as --max-items" {
   (limit, max_items, sizes) =
     each<(Int, Int?, List<Size>)>((49, none, [100]), (50, none, []), (50, 102, [102]), (5, 11, []))
   store = store_of(["L1,A + D,meal deal $4"], ["R1,A + D,meal deal $4,{limit}"])
-  audit = audit_of(store, max_items: max_items)
+  audit = audit_of(store, Effort { max_items })
   expect audit.findings.map(finding => finding.sample.basket.size) == sizes
   expect audit.findings.all(finding => finding.cause == :falls_short(0, 0, :limit))
   expect audit.partly_tried.has(RowId { side: :checkout, id: 0 })
@@ -653,7 +606,7 @@ test "a better price with a limit on sets is an overcharge in the end" {
 test "a product that's left out is found even if the dearest is on sale" {
   sale = "X,D,now $1"
   store = store_of(["L1,A;D + B;C,meal deal $3.50", sale], ["R1,A;D + B,meal deal $3.50", sale])
-  audit = run(store, Period { first: january(1), last: january(1) }, Effort { max_baskets: 1 })
+  audit = audit_of(store, Effort { max_baskets: 1 }, last_day: 1)
   expect audit.findings.map(finding => finding.sample.basket) == [[0, 2]]
 }
 
@@ -745,7 +698,7 @@ test "a sampled survey finds the overcharge that the whole audit does" {
   store =
     store_of(["L1,all,3 for $5"], ["R1,A;B;C,3 for $5", "R2,B;D,3 for $5", "R3,A,3 for $5.50"])
   effort = Effort { max_baskets: 1 }
-  whole = run(store, Period { first: january(1), last: january(3) }, effort)
+  whole = audit_of(store, effort)
   expect causes_and_baskets(whole) == [(:falls_short(0, 0, :products), [2, 2, 3])]
   expect causes_and_baskets(survey_of(store, [1, 2, 3], effort)) == causes_and_baskets(whole)
 }
@@ -845,7 +798,7 @@ test "a survey shows each of the whole audit's overcharges on its products, or o
   sheets = Side.all.map(_ => cells.draw_rows(edit rng, tangled, rng.between(1, 3)))
   store = store_from(sheets[0], sheets[1])
   effort = Effort { max_items: 3, max_baskets: drawn.pick(edit rng, [1, 1000]) }
-  whole = run(store, Period { first: january(1), last: january(3) }, effort)
+  whole = audit_of(store, effort)
   for surveyed in [List<ProductId>.filled(1, 1), [2], [1, 2], [1, 2, 3], [0, 3]] {
     audit = survey_of(store, surveyed, effort)
     for owed in overcharges_on(whole, surveyed) {

@@ -35,3 +35,19 @@ pub const four_products = "sku,name,price,groups\nA,,2,all\nB,,2,all\nC,,2,all\n
 pub fn store_of(labels: [Str], rules: [Str]) -> Store {
   files_of(four_products, labels, rules).load()
 }
+
+pub const pantry = "sku,name,price\nRAMEN,Ramen,0.50\nSOUP,Soup,1.50\nRICE,Rice,3.00\n"
+
+pub const aisles = """
+  sku,name,price,groups
+  MILK,Milk,1.50,dairy
+  YOG,Yogurt,2.00,dairy
+  BRIE,Brie,4.00,dairy
+  LOAF,Loaf,2.50,bakery
+  CAKE,Cake,6.00,bakery
+  WRAP,Wrap,3.50,lunch
+  COLA,Cola,1.80,drink
+  JUICE,Juice,2.20,drink
+  SOAP,Soap,3.00,home
+  FOIL,Foil,2.40,home
+  """

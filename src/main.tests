@@ -3,8 +3,9 @@ import random
 import server/scenarios { CommandResult }
 import ./deals { Deal, Money }
 import ./drawn { DrawnStore }
-import ./fixtures { Files, files_of, january }
-import ./model { Row, Shopper }
+import ./fixtures { Files, aisles, files_of, four_products, pantry }
+import ./model { Row }
+import ./printed { check_finding, findings_in, has_real_totals, purchase_in, row_in }
 import ./receipts { Offer }
 
 const sample_products: Str = embed "../sample/products.csv"
@@ -12,7 +13,7 @@ const sample_labels: Str = embed "../sample/labels.csv"
 const sample_rules: Str = embed "../sample/rules.csv"
 const sample_report: Str = embed "../sample/report.txt"
 
-const sample = Files { products: sample_products, labels: sample_labels, rules: sample_rules }
+pub const sample = Files { products: sample_products, labels: sample_labels, rules: sample_rules }
 
 // Runs a command on a machine of its own, which has the files as p, l and r.
 pub fn run_on(files: Files, command: Str) -> CommandResult {
@@ -30,9 +31,11 @@ pub fn run_audit(files: Files, options: Str = "") -> CommandResult {
   run_on(files, "audit p l r --on 2027-01-08 {options}")
 }
 
-fn refusal(message: Str) -> CommandResult {
+pub fn refusal(message: Str) -> CommandResult {
   CommandResult { exit_code: 2, stderr: "shelfcheck: {message}\n" }
 }
+
+pub const nothing_found = "Found 0 overcharges and 0 undercharges on 2027-01-08.\n"
 
 test "price shows both receipts, in any scanning order" with scenarios {
   skus = each("YOG-PEACH YOG-PLAIN YOG-BERRY", "yog-berry yog-peach yog-plain")
@@ -74,11 +77,10 @@ test "audit explains each disagreement in the sample" with scenarios {
 
 test "audit exits with 0 when a whole audit finds nothing, and says what it only sampled"
     with scenarios {
-  summary = "Found 0 overcharges and 0 undercharges on 2027-01-08.\n"
-  expect run_on(sample, "audit p l l --on 2027-01-08") == CommandResult { stdout: summary }
+  expect run_on(sample, "audit p l l --on 2027-01-08") == CommandResult { stdout: nothing_found }
   reworded = sample.labels.replace("Three for five dollars", "buy 3 save 97c")
   expect run_audit(Files { ..sample, rules: reworded }, "--max-items 2").stdout
-    == "{summary}Only some baskets were tried for label L1.\nOnly some baskets were tried for rule L1.\n"
+    == "{nothing_found}Only some baskets were tried for label L1.\nOnly some baskets were tried for rule L1.\n"
 }
 
 test "audit says so when it has too little work to price a basket" with scenarios {
@@ -110,19 +112,9 @@ test "a product that's charged right isn't listed as left out" with scenarios {
     == "Overcharge of $0.49: rule R1 leaves out YOG-PEACH"
 }
 
-test "a file can't put control characters in the report" with scenarios {
-  files = Files { ..sample, labels: "id,products,offer\nL\u{1b}[2J,BUTTER,bogo\n" }
-  stdout = run_on(files, "audit p l r").stdout
-  expect stdout.contains("no rule matches label L\u{fffd}[2J") and not stdout.contains("\u{1b}")
-}
-
 test "audit refuses a period that runs backward" with scenarios {
   expect run_audit(sample, "--through 2027-01-07") == refusal("--through is before 2027-01-08")
 }
-
-const pantry = "sku,name,price\nRAMEN,Ramen,0.50\nSOUP,Soup,1.50\nRICE,Rice,3.00\n"
-
-const nothing_found = "Found 0 overcharges and 0 undercharges on 2027-01-08.\n"
 
 test "a bulk offer that has no rule is reported" with scenarios {
   stdout = """
@@ -235,103 +227,6 @@ test "a mixed case of wine gets its lowest total" with scenarios {
   expect price_wine(13.00) == CommandResult { stdout: shelf + checkout }
   outcome = price_wine(12.99)
   expect outcome.exit_code == 0 and outcome.stdout.count("$188.90\n") == 2
-}
-
-// Reads an amount that's written in dollars and whole cents.
-fn money_of(word: Str) -> Money {
-  amount = Money.read(word.trim_prefix("$")) else panic("{word} isn't an amount")
-  expect word == "${amount.units / 100}.{(amount.units % 100).zero_pad(2)}"
-  amount
-}
-
-// Reads words such as "$5.00 = $5.97 - $0.97 (L1)", checks the arithmetic and returns the $5.00.
-fn worked_amount(words: [Str]) -> Money {
-  amounts = words.filter(word => word.starts_with("$")).map(word => money_of(word))
-  if amounts.size > 1 { expect amounts[0] == amounts[1] - amounts[2..].sum() }
-  amounts[0]
-}
-
-// Returns what follows the heading on the one row that has it.
-fn row_in(text: Str, heading: Str) -> Text {
-  [row] = text.lines().filter(line => line.words().first() == heading)
-    else panic("expected one {heading} in {text}")
-  row.trim().trim_prefix(heading).trim()
-}
-
-fn number_in(word: Str) -> Size {
-  Size.of(word.to_int() else -1) else panic("{word} isn't a number")
-}
-
-// Reads a row such as "2 x P0 + 1 x P3, on 2027-01-02 with the gold card".
-fn purchase_in(row: Str) -> (List<ProductId>, Shopper) {
-  (contents, some(occasion)) = row.cut_text(", on 2027-01-") else panic("no date in {row}")
-  var basket = List<ProductId>()
-  for entry in contents.split('+') {
-    [count, "x", sku] = entry.words().list() else panic("can't read {entry}")
-    basket.grow_by(number_in(count), number_in(sku.trim_prefix("P")))
-  }
-
-  shopper = match occasion.words().list() {
-    [day, "with", "no", "card"] => Shopper { day: number_in(day) }
-    [day, "with", "the", card, "card"] => Shopper { day: number_in(day), card }
-    else => panic("can't read {occasion}")
-  }
-
-  (basket, shopper)
-}
-
-// Rings up the basket with the price command, and checks all the amounts that it prints.
-fn check_price(rows: DrawnStore, files: Files, basket: [ProductId], shopper: Shopper) {
-  skus = basket.map(product => "P{product}")
-  card = shopper.card.map(name => "--card {name}") else ""
-  outcome = run_on(files, "price p l r --on {january(shopper.day)} {card} {skus.join(" ")}")
-  (shelf, some(checkout)) = outcome.stdout.cut_text("Checkout\n") else panic("{outcome.stderr}")
-  totals = Side.all.map(side => rows.total(side, basket, shopper))
-  for at, receipt in [shelf, checkout] {
-    units = receipt.lines().filter(line => line.starts_with("  P")).map(line => line.words().list())
-    expect units.map(words => Text(words[0])) == skus.sorted()
-    expect units.sum(words => worked_amount(words)) == totals[at]
-    expect money_of(row_in(receipt, "Total")) == totals[at]
-  }
-
-  expect outcome.exit_code == if totals[0] == totals[1] { 0 } else { 1 }
-}
-
-// Checks one finding of a report, and returns by how much its basket is overcharged.
-fn check_finding(rows: DrawnStore, files: Files, finding: Str) -> Money {
-  (basket, shopper) = purchase_in(row_in(finding, "basket"))
-  shelf = worked_amount(row_in(finding, "shelf").words().list())
-  checkout = worked_amount(row_in(finding, "checkout").words().list())
-  expect shelf == rows.total(:shelf, basket, shopper)
-  expect checkout == rows.total(:checkout, basket, shopper)
-  expect shelf != checkout
-  expect finding.starts_with(
-    if shelf < checkout {
-      "Overcharge of ${checkout - shelf}: "
-    } else {
-      "Undercharge of ${shelf - checkout}: "
-    }
-  )
-
-  check_price(rows, files, basket.reversed(), shopper)
-  checkout - shelf
-}
-
-test "each printed basket comes to its two printed totals" (seed: u64) with scenarios {
-  var rng = random.new(seed)
-  rows = drawn.faulty_store(edit rng, 5, has_parts: each(false, true))
-  files = rows.write(edit rng)
-
-  // The model can't price larger baskets in time.
-  outcome = run_on(files, "audit p l r --on 2027-01-01 --through 2027-01-03 --max-items 5")
-  excesses = findings_in(outcome.stdout).map(finding => check_finding(rows, files, finding))
-  over = excesses.count(excess => excess > 0).with_noun("overcharge", "overcharges")
-  under = excesses.count(excess => excess < 0).with_noun("undercharge", "undercharges")
-  summary = outcome.stdout.split_text("\n\n").last()
-  expect summary?.starts_with("Found {over} and {under} from") == true
-  if_clean = if outcome.stdout.contains("Only some baskets") { 3 } else { 0 }
-  expect outcome.exit_code == if excesses.is_empty() { if_clean } else { 1 }
-  check_price(rows, files, rows.draw_basket(edit rng, 5), Shopper { day: 2 })
 }
 
 // Checks the exit code against the report, and a pass against the model.
@@ -567,20 +462,6 @@ test "a cheap water that the rule leaves out is found among many prices" with sc
   expect run_audit(files) == CommandResult { exit_code: 1, stdout }
 }
 
-const aisles = """
-  sku,name,price,groups
-  MILK,Milk,1.50,dairy
-  YOG,Yogurt,2.00,dairy
-  BRIE,Brie,4.00,dairy
-  LOAF,Loaf,2.50,bakery
-  CAKE,Cake,6.00,bakery
-  WRAP,Wrap,3.50,lunch
-  COLA,Cola,1.80,drink
-  JUICE,Juice,2.20,drink
-  SOAP,Soap,3.00,home
-  FOIL,Foil,2.40,home
-  """
-
 test "promotions in other aisles are set aside, and one in the survey still needs a label"
     with scenarios {
   labels = ["L1,YOG,3 for $5"]
@@ -755,18 +636,6 @@ test "a price tag that's set aside counts in a total, but isn't listed" with sce
     """
   files = files_of(aisles, ["L1,MILK;SOAP,$1.50"], ["R1,SOAP,$1.75"])
   expect run_audit(files, "--surveyed dairy") == CommandResult { exit_code: 1, stdout }
-}
-
-fn findings_in(report: Str) -> List<Text> {
-  parts = report.split_text("\n\n").map(part => Text(part))
-  copy parts[..parts.size - 1]
-}
-
-fn has_real_totals(rows: DrawnStore, finding: Str) -> Bool {
-  (basket, shopper) = purchase_in(row_in(finding, "basket"))
-  Side.all.all(side => {
-    worked_amount(row_in(finding, side.name).words().list()) == rows.total(side, basket, shopper)
-  })
 }
 
 // A list of the products that are left out loses any that the store really charges right.
@@ -989,8 +858,6 @@ test "however many lists are given, just the products that one of them covers ar
   }
 }
 
-const two_dollar_products = "sku,name,price\nA,,2.00\nB,,2.00\nC,,2.00\nD,,2.00\n"
-
 test "a full stop doesn't turn a count of units into dollars" with scenarios {
   labels = ["L1,A,3 for 2.", "L2,B,3 for $2", "L3,C,3 for $5.", "L4,D,buy 2 get 1 free."]
   rules = ["R1,A,3 for 2", "R2,B,3 for 2.", "R3,C,3/$5.00", "R4,D,3 for 2"]
@@ -1005,7 +872,7 @@ test "a full stop doesn't turn a count of units into dollars" with scenarios {
     Found 1 overcharge and 0 undercharges on 2027-01-08.
 
     """
-  files = files_of(two_dollar_products, labels, rules)
+  files = files_of(four_products, labels, rules)
   expect run_audit(files) == CommandResult { exit_code: 1, stdout }
 }
 
@@ -1023,7 +890,7 @@ test "a limited rule that saves as much doesn't pass for one that has ended" wit
     Found 1 overcharge and 0 undercharges on 2027-01-08.
 
     """
-  files = files_of(two_dollar_products, labels, rules)
+  files = files_of(four_products, labels, rules)
   expect run_audit(files) == CommandResult { exit_code: 1, stdout }
 }
 
@@ -1041,7 +908,7 @@ test "of two stacked rules of one amount, the one with a limit is blamed" with s
     Found 1 overcharge and 0 undercharges on 2027-01-08.
 
     """
-  files = files_of(two_dollar_products, labels, rules)
+  files = files_of(four_products, labels, rules)
   expect run_audit(files) == CommandResult { exit_code: 1, stdout }
 }
 
@@ -1059,7 +926,7 @@ test "a period's list has a product that's only overcharged on its later days" w
 
     """
   labels = ["L1,A;B;C;D,25% off", sales[0], sales[1]]
-  files = files_of(two_dollar_products, labels, ["R1,A,25% off", sales[0], sales[1]])
+  files = files_of(four_products, labels, ["R1,A,25% off", sales[0], sales[1]])
   expect run_audit(files, "--through 2027-01-31") == CommandResult { exit_code: 1, stdout }
 }
 
@@ -1077,7 +944,7 @@ test "the list has a product that's only overcharged with another card" with sce
 
     """
   labels = ["L1,A;B;C,25% off,,,,silver;gold", sale]
-  files = files_of(two_dollar_products, labels, ["R1,A,25% off,,,,silver;gold", sale])
+  files = files_of(four_products, labels, ["R1,A,25% off,,,,silver;gold", sale])
   expect run_audit(files) == CommandResult { exit_code: 1, stdout }
 }
 
@@ -1205,7 +1072,7 @@ test "offers that don't stack at the checkout are each listed with their own rul
 }
 
 test "a limited rule that saves as much doesn't pass for one that's missing" with scenarios {
-  files = files_of(two_dollar_products, ["L1,A,half price,2", "L2,A,bogo"], ["R1,A,half price,2"])
+  files = files_of(four_products, ["L1,A,half price,2", "L2,A,bogo"], ["R1,A,half price,2"])
   stdout = """
     Overcharge of $1.00: no rule matches label L2
       label     L2 (line 3) "bogo"
@@ -1221,7 +1088,7 @@ test "a limited rule that saves as much doesn't pass for one that's missing" wit
 
 test "a sale that stands for a price tag shows in the total, but isn't blamed" with scenarios {
   labels = ["L1,A; B,3 for $4", "L2,A,$1.50"]
-  files = files_of(two_dollar_products, labels, ["R1,A,3 for $4", "R2,A,25% off"])
+  files = files_of(four_products, labels, ["R1,A,3 for $4", "R2,A,25% off"])
   stdout = """
     Overcharge of $1.00: rule R1 leaves out B
       label     L1 (line 2) "3 for $4"
@@ -1277,7 +1144,7 @@ test "a survey's list and its basket both go by the prices in other aisles" with
 
 test "a survey lists a product that's overcharged once a rule outside it has ended" with scenarios {
   rules = ["R1,A,25% off", "R2,C,now $1.50,,,,,,2027-01-10"]
-  files = files_of(two_dollar_products, ["L1,A; B; C,25% off"], rules)
+  files = files_of(four_products, ["L1,A; B; C,25% off"], rules)
   stdout = """
     Overcharge of $0.50: rule R1 leaves out B, C
       label     L1 (line 2) "25% off"
