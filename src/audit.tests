@@ -9,8 +9,7 @@ import ./fixtures { january, store_of }
 import ./model { Row }
 import ./pricing
 import ./receipts { Offer, ProductId }
-import ./survey_audit
-import ./surveys { Survey }
+import ./survey_audit { survey_of }
 
 // Audits these days of January.
 pub fn audit_of(
@@ -461,30 +460,6 @@ test "a product is listed as left out if it's charged wrong on any day, with any
   expect audit.findings.flat_map(finding => finding.left_out) == wrong
 }
 
-test "a survey lists a product for a later day, though that day's smallest basket is really right" {
-  sale = "X,A;C,$0.50 off,1,,,,2027-01-03"
-  shared = [sale, "Y,C,half price,,,,,,2027-01-02"]
-  store = store_of(
-    ["L1,all,20% off", shared[0], shared[1]],
-    ["R1,D,20% off", "R2,B,20% off", shared[0], shared[1]],
-  )
-  audit = survey_of(store, [2, 3])
-  expect audit.findings[0].cause == :falls_short(0, 0, :products)
-  expect audit.findings[0].left_out == [0, 2]
-}
-
-test "a card that's set aside doesn't list a product that has a finding of its own" {
-  shared = ["X,A,$1.80", "Y,A,5% off,,,,silver"]
-  store = store_of(
-    ["L1,A;B;C,$0.50 off", shared[0], shared[1]],
-    ["R1,B,$0.50 off", "R2,C,$0.50 off,,,,gold", shared[0], shared[1]],
-  )
-  audit = survey_of(store, [1, 2])
-  finding = audit.findings.first_where(found => found.cause == :falls_short(0, 0, :products))
-    else panic("expected one")
-  expect finding.left_out == [0]
-}
-
 // Returns the products that someone who acts on the finding would put right.
 fn products_named(store: Store, finding: Finding) -> List<ProductId> {
   match finding.cause {
@@ -659,160 +634,5 @@ test "sampled sets find each kind of fault in a large deal with parts" (seed: u6
 
   if fault is :left_out | :in_wrong_part {
     expect audit.findings.all(finding => finding.sample.basket.has(odd_one))
-  }
-}
-
-fn survey_of(store: Store, products: [ProductId], effort: Effort = Effort {}) -> Audit {
-  survey_audit.run(
-    store,
-    Period { first: january(1), last: january(3) },
-    effort,
-    Survey(store, Set.of(products)),
-  )
-}
-
-fn causes_and_baskets(audit: Audit) -> List<(Cause, List<ProductId>)> {
-  audit.findings.map(finding => (finding.cause, copy finding.sample.basket))
-}
-
-test "a surveyed product's overcharge is found though a sound one elsewhere looks just like it" {
-  store = store_of(["L1,A;B,bogo"], ["R1,A,bogo"])
-  expect causes_and_baskets(survey_of(store, [1])) == [(:unmatched(0), [0, 1])]
-}
-
-test "a stack outside the survey doesn't hide one inside it" {
-  shared = ["X0,A;B,bogo", "X1,A,$0.10 off"]
-  store = store_of(shared + ["X2,all,10% off,,2"], [shared[0], shared[1], "X2,all,10% off"])
-  expect survey_of(store, [1]).findings.map(finding => finding.cause)
-    == [:not_combined([0, 2], [0, 2])]
-}
-
-test "a wrong tag elsewhere is only reported for a row that's kept" {
-  store = store_of(["L1,A;B,$1.50"], ["R1,A,$1.50", "R2,B,$1.75", "R3,C,$2.25"])
-  [finding] = survey_of(store, [0]).findings else panic("expected one")
-  expect finding.sample.basket == [1] and finding.sample.difference() == 0.25
-}
-
-// Without R3, A stands for C, which is then no longer sampled beside its neighbor D.
-test "a sampled survey finds the overcharge that the whole audit does" {
-  store =
-    store_of(["L1,all,3 for $5"], ["R1,A;B;C,3 for $5", "R2,B;D,3 for $5", "R3,A,3 for $5.50"])
-  effort = Effort { max_baskets: 1 }
-  whole = audit_of(store, effort)
-  expect causes_and_baskets(whole) == [(:falls_short(0, 0, :products), [2, 2, 3])]
-  expect causes_and_baskets(survey_of(store, [1, 2, 3], effort)) == causes_and_baskets(whole)
-}
-
-test "a sampled survey reports a basket once, though the whole audit blames another row for it" {
-  store = store_of(["L1,A,bogo", "L2,B,3 for $5"], ["R1,A;B,3 for $5"])
-  audit = survey_of(store, [0], Effort { max_items: 2 })
-  expect causes_and_baskets(audit) == [(:falls_short(0, 0, :amount), [0, 0])]
-}
-
-test "a sampled survey adds nothing for a product alone, since each one was tried" {
-  sound = "X,B,25% off,,2,,gold"
-  store = store_of(["L1,A;B,now $1.50,2,,,silver", sound], ["R1,A;B,now $1.50,2,,,gold", sound])
-  audit = survey_of(store, [0], Effort { max_items: 1 })
-  expect audit.findings.filter(finding => finding.cheaper == :shelf).map(finding => finding.cause)
-    == [:falls_short(0, 0, :card)]
-}
-
-test "a survey reports each overcharge on a basket of its products" (seed: u64) {
-  set_time_limit(120s)
-
-  var rng = random.new(seed)
-  rows = drawn.faulty_store(edit rng, rng.below(6), has_parts: each(false, true))
-  store = rows.write(edit rng).load()
-  surveyed = rows.draw_survey(edit rng)
-  audit = survey_of(store, surveyed, Effort { max_items: 4 })
-  expect blames_only_faults(audit, rows)
-  for basket in all_baskets(4).filter(basket => basket.all(product => surveyed.has(product))) {
-    for shopper in drawn.all_shoppers() {
-      purchase = store.compare(basket, drawn.visit_of(shopper))
-      if purchase.cheaper_side() == :shelf { expect accounts_for(audit, rows, purchase, shopper) }
-    }
-  }
-}
-
-test "a label that's set aside only excuses a kept rule if a kept label has the same terms" {
-  labels = ["L1,A;B,25% off", "L2,A,25% off,,,,member"]
-  rules = ["R1,A;B,25% off,,,,member", "R2,A,5% off"]
-  expect survey_of(store_of(labels, rules), [1]).findings.map(finding => finding.cause)
-    == [:falls_short(0, 0, :card)]
-
-  sound = store_of([labels[0], labels[1], "L3,B,25% off,,,,member"], rules)
-  expect survey_of(sound, [1]).findings.map(finding => finding.cause) == [:unmatched(0)]
-}
-
-test "a survey still says that no label matches a rule where the whole audit does" {
-  sale = "X,A,half price"
-  labels = ["L1,A;B,25% off,,2,,,2027-01-09", sale]
-  store = store_of(labels, ["R1,A,25% off,,2,,,2027-01-09", "R2,A;B,25% off,,2", sale])
-  expect causes_and_baskets(survey_of(store, [1])) == causes_and_baskets(audit_of(store))
-  expect audit_of(store).findings.any(finding => finding.cause == :unmatched(1))
-}
-
-test "a survey keeps its basket from another aisle just if the whole audit has one too" {
-  labels = ["L1,A;B,25% off", "L2,A,5% off"]
-  expect causes_and_baskets(survey_of(store_of(labels, []), [1])) == [(:unmatched(0), [0])]
-
-  // Here the whole audit blames the rule for A and B in two ways.
-  store = store_of(labels[..1], ["R1,A,25% off,,,,member"])
-  expect causes_and_baskets(survey_of(store, [1])) == [(:unmatched(0), [1])]
-}
-
-test "a survey shows the basket that the whole audit gets by trying another card first" {
-  sale = "X,A;C,half price,,,,gold"
-  labels = ["L0,D,$1 off,,,,gold", "L1,A;B,25% off,,,,silver;gold", sale]
-  expect causes_and_baskets(survey_of(store_of(labels, [sale]), [1, 2])) == [(:unmatched(1), [1])]
-}
-
-test "an offer that's tried again is reported, even on the basket of a wrong price" {
-  store = store_of(["L1,all,10% off", "L2,B;C;D,$1.50"], ["R1,A,25% off"])
-  found = survey_of(store, [3]).findings.map(finding => finding.cause)
-  expect found.has(:unmatched(0))
-}
-
-// These make files that have little in common, but overlap a lot.
-const tangled: Choices = Map.of_pairs([
-  (:products, ["A", "A", "B", "C", "A;B", "A;C", "B;C", "all"]),
-  (:offer, ["bogo", "bogo", "half price", "2 for $3", "25% off", "25% off"]),
-  (:limit, ["", "", "", "", "1"]),
-  (:layer, ["", "", "", "2"]),
-  (:loyalty, ["", "", "", "silver", "gold;silver"]),
-  (:starts, ["", "", "", "", "2027-01-03"]),
-])
-
-fn overcharges_on(audit: Audit, products: [ProductId]) -> List<Finding> {
-  audit.findings.filter(finding => {
-    finding.cheaper == :shelf and finding.sample.basket.all(product => products.has(product))
-  })
-}
-
-test "a survey shows each of the whole audit's overcharges on its products, or one like it" (
-  seed: u64,
-) {
-  set_time_limit(120s)
-
-  var rng = random.new(seed)
-  sheets = Side.all.map(_ => cells.draw_rows(edit rng, tangled, rng.between(1, 3)))
-  store = store_from(sheets[0], sheets[1])
-  effort = Effort { max_items: 3, max_baskets: drawn.pick(edit rng, [1, 1000]) }
-  whole = audit_of(store, effort)
-  for surveyed in [List<ProductId>.filled(1, 1), [2], [1, 2], [1, 2, 3], [0, 3]] {
-    audit = survey_of(store, surveyed, effort)
-    for owed in overcharges_on(whole, surveyed) {
-      expect overcharges_on(audit, surveyed)
-        .any(shown => shown.sample.basket == owed.sample.basket or shown.cause == owed.cause)
-    }
-
-    // It still has real totals, and blames no row that's set aside.
-    for finding in audit.findings {
-      expect store.confirms(finding.sample)
-      if finding.cause is :falls_short(_, counterpart, _) {
-        blamed = store.book(finding.cheaper.other()).listings[counterpart]
-        expect surveyed.any(product => blamed.products.has(product))
-      }
-    }
   }
 }

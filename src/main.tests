@@ -1,12 +1,9 @@
 // These tests run the real main on a simulated machine.
 import random
 import server/scenarios { CommandResult }
-import ./deals { Deal, Money }
+import ./deals { Money }
 import ./drawn { DrawnStore }
-import ./fixtures { Files, aisles, files_of, four_products, pantry }
-import ./model { Row }
-import ./printed { check_finding, findings_in, has_real_totals, purchase_in, row_in }
-import ./receipts { Offer }
+import ./fixtures { Files, files_of, four_products, pantry }
 
 const sample_products: Str = embed "../sample/products.csv"
 const sample_labels: Str = embed "../sample/labels.csv"
@@ -462,402 +459,6 @@ test "a cheap water that the rule leaves out is found among many prices" with sc
   expect run_audit(files) == CommandResult { exit_code: 1, stdout }
 }
 
-test "promotions in other aisles are set aside, and one in the survey still needs a label"
-    with scenarios {
-  labels = ["L1,YOG,3 for $5"]
-  rules = ["R1,SOAP,$1 off", "R2,YOG,3 for $5.50", "R3,drink,2 for $3", "R4,BRIE,25% off"]
-  stdout = """
-    Overcharge of $0.50: rule R2 takes off less than label L1
-      label     L1 (line 2) "3 for $5"
-      rule      R2 (line 3) "3 for $5.50"
-      basket    3 x YOG (Yogurt), on 2027-01-08 with no card
-      shelf     $5.00 = $6.00 - $1.00 (L1)
-      checkout  $5.50 = $6.00 - $0.50 (R2)
-
-    Undercharge of $1.00: no label matches rule R4
-      rule      R4 (line 5) "25% off"
-      basket    1 x BRIE (Brie), on 2027-01-08 with no card
-      shelf     $4.00
-      checkout  $3.00 = $4.00 - $1.00 (R4)
-
-    Found 1 overcharge and 1 undercharge on 2027-01-08.
-    Set aside 0 labels and 2 rules outside the survey.
-
-    """
-  files = files_of(aisles, labels, rules)
-  expect run_audit(files, "--surveyed dairy") == CommandResult { exit_code: 1, stdout }
-}
-
-test "a clean survey exits with 0, whatever is wrong elsewhere" with scenarios {
-  labels = ["L1,CAKE,half price", "L2,LOAF,now $2", "L3,MILK,BOGO"]
-  rules = ["R1,LOAF,50c off", "R2,MILK,2 for $1.50", "R3,CAKE,$6.50"]
-  stdout = """
-    Found 0 overcharges and 0 undercharges on 2027-01-08.
-    Set aside 1 label and 1 rule outside the survey.
-
-    """
-  files = files_of(aisles, labels, rules)
-  expect run_audit(files, "--surveyed 'Dairy; bakery except cake'")
-    == CommandResult { exit_code: 0, stdout }
-}
-
-test "a row that covers one surveyed product is audited on all of its products" with scenarios {
-  labels = ["L1,lunch + YOG + drink,meal deal $5"]
-  rules = ["R1,lunch + YOG + drink except JUICE,meal deal $5"]
-  stdout = """
-    Overcharge of $2.70: rule R1 leaves out JUICE
-      label     L1 (line 2) "meal deal $5"
-      rule      R1 (line 2) "meal deal $5"
-      basket    1 x YOG (Yogurt) + 1 x WRAP (Wrap) + 1 x JUICE (Juice), on 2027-01-08 with no card
-      shelf     $5.00 = $7.70 - $2.70 (L1)
-      checkout  $7.70
-
-    Found 1 overcharge and 0 undercharges on 2027-01-08.
-    Set aside 0 labels and 0 rules outside the survey.
-
-    """
-  files = files_of(aisles, labels, rules)
-  expect run_audit(files, "--surveyed YOG") == CommandResult { exit_code: 1, stdout }
-}
-
-test "rows are set aside whatever their dates, and so are price tags" with scenarios {
-  labels = ["L1,MILK,$1.40"]
-  rules = [
-    "R1,FOIL,$2.60", "R2,SOAP,BOGO,,,,,2026-11-01,2026-11-30", "R3,BRIE,$4.25,,,,,2027-01-10",
-  ]
-  stdout = """
-    Overcharge of $0.25: BRIE is marked $4.00 but scans at $4.25
-      rule      R3 (line 4) "$4.25", from 2027-01-10
-      basket    1 x BRIE (Brie), on 2027-01-10 with no card
-      shelf     $4.00
-      checkout  $4.25
-
-    Overcharge of $0.10: MILK is marked $1.40 but scans at $1.50
-      label     L1 (line 2) "$1.40"
-      basket    1 x MILK (Milk), on 2027-01-08 with no card
-      shelf     $1.40
-      checkout  $1.50
-
-    Found 2 overcharges and 0 undercharges from 2027-01-08 through 2027-01-14.
-    Set aside 0 labels and 2 rules outside the survey.
-
-    """
-  files = files_of(aisles, labels, rules)
-  expect run_audit(files, "--surveyed dairy --through 2027-01-14")
-    == CommandResult { exit_code: 1, stdout }
-}
-
-test "a row that's set aside isn't named as partly tried" with scenarios {
-  labels = ["L1,YOG,3 for $5"]
-  rules = ["R1,home,3 for $6", "R2,YOG,buy 3 save $1"]
-  stdout = """
-    Found 0 overcharges and 0 undercharges on 2027-01-08.
-    Set aside 0 labels and 1 rule outside the survey.
-    Only some baskets were tried for label L1.
-    Only some baskets were tried for rule R2.
-
-    """
-  files = files_of(aisles, labels, rules)
-  expect run_audit(files, "--surveyed dairy --max-items 2")
-    == CommandResult { exit_code: 3, stdout }
-}
-
-test "a bad list is refused, and so is a bad row outside the survey" with scenarios {
-  labels = ["L1,YOG,3 for $5"]
-  files = files_of(aisles, labels, ["R1,YOG,3/$5"])
-  expect run_audit(files, "--surveyed diary")
-    == refusal(`--surveyed: no SKU or group is named "diary"`)
-  for empty in ["dairy except MILK; YOG; BRIE", ""] {
-    expect run_audit(files, "--surveyed '{empty}'") == refusal("--surveyed: it covers no products")
-  }
-
-  expect run_audit(files, "--surveyed 'dairy + bakery'")
-    == refusal("--surveyed: it can't have parts: write it like dairy; bakery except CAKE")
-  bad_row = files_of(aisles, labels, ["R1,YOG,3/$5", "R2,SOAP,great value"])
-  outcome = run_audit(bad_row, "--surveyed dairy")
-  expect outcome.exit_code == 2 and outcome.stderr.starts_with("shelfcheck: r:3: can't understand")
-  expect run_on(files, "price p l l YOG --surveyed dairy").exit_code == 2
-}
-
-test "a row that's set aside adds no exclusion and no card to the report" with scenarios {
-  rules = ["R1,SOAP,$1 off,,,,gold", "R2,YOG,10% off,,,R1;R3,silver;gold", "R3,MILK,5% off,,2"]
-  files = files_of(aisles, ["L3,MILK,5% off,,2"], rules)
-  lines = run_audit(files, "--surveyed dairy").stdout.lines()
-  expect lines[1..3] == [
-    `  rule      R2 (line 3) "10% off", silver or gold card, not with rule R3`,
-    "  basket    1 x YOG (Yogurt), on 2027-01-08 with the silver card",
-  ]
-}
-
-test "a basket outside the survey is shown with the total that the checkout really charges"
-    with scenarios {
-  rules = ["R1,YOG,half price", "R2,SOAP,10% off"]
-  stdout = """
-    Overcharge of $1.20: rule R1 leaves out SOAP
-      label     L1 (line 2) "half price"
-      rule      R1 (line 2) "half price"
-      basket    1 x SOAP (Soap), on 2027-01-08 with no card
-      shelf     $1.50 = $3.00 - $1.50 (L1)
-      checkout  $2.70 = $3.00 - $0.30 (R2)
-
-    Found 1 overcharge and 0 undercharges on 2027-01-08.
-    Set aside 0 labels and 1 rule outside the survey.
-
-    """
-  files = files_of(aisles, ["L1,YOG;SOAP,half price"], rules)
-  expect run_audit(files, "--surveyed dairy") == CommandResult { exit_code: 1, stdout }
-}
-
-test "a label isn't flagged if a rule outside the survey charges the same" with scenarios {
-  offer = each("half price", "$1.25", "now $1")
-  stdout = "{nothing_found}Set aside 0 labels and 1 rule outside the survey.\n"
-  files = files_of(aisles, ["L1,YOG;SOAP,{offer}"], ["R1,YOG,{offer}", "R2,SOAP,{offer}"])
-  expect run_audit(files, "--surveyed dairy") == CommandResult { stdout }
-}
-
-test "a product that a rule outside the survey charges right isn't listed as left out"
-    with scenarios {
-  files = files_of(aisles, ["L1,YOG;home,half price"], ["R1,YOG,half price", "R2,FOIL,now $1.20"])
-  outcome = run_audit(files, "--surveyed dairy")
-  expect outcome.stdout.lines()[0] == "Overcharge of $1.50: rule R1 leaves out SOAP"
-}
-
-test "a price tag that's set aside counts in a total, but isn't listed" with scenarios {
-  stdout = """
-    Overcharge of $0.25: SOAP is marked $1.50 but scans at $1.75
-      label     L1 (line 2) "$1.50"
-      basket    1 x SOAP (Soap), on 2027-01-08 with no card
-      shelf     $1.50
-      checkout  $1.75
-
-    Found 1 overcharge and 0 undercharges on 2027-01-08.
-    Set aside 0 labels and 1 rule outside the survey.
-
-    """
-  files = files_of(aisles, ["L1,MILK;SOAP,$1.50"], ["R1,SOAP,$1.75"])
-  expect run_audit(files, "--surveyed dairy") == CommandResult { exit_code: 1, stdout }
-}
-
-// A list of the products that are left out loses any that the store really charges right.
-fn without_lists(report: Str) -> List<Text> {
-  report.lines().map(line => Text(line.cut_text(" leaves out ").0))
-}
-
-fn is_overcharge_on(finding: Str, products: [ProductId]) -> Bool {
-  (basket, _) = purchase_in(row_in(finding, "basket"))
-  finding.starts_with("Over") and basket.all(product => products.has(product))
-}
-
-// Returns who's blamed, without the amount, the day or the products that are left out.
-fn blame_in(finding: Str) -> List<Text> {
-  (rows, _) = finding.cut_text("\n  basket")
-  without_lists(rows.cut_text(": ").1 else "").map(line => Text(line.cut_text(" run on ").0))
-}
-
-const three_days = "audit p l r --on 2027-01-01 --through 2027-01-03 --max-items 4"
-
-// A drawn store, and what the command printed for a survey of some of its products.
-type PrintedSurvey {
-  rows: DrawnStore,
-  files: Files,
-  products: List<ProductId>,
-  outcome: CommandResult,
-}
-
-fn print_survey(edit rng: random.Rng, take rows: DrawnStore) -> PrintedSurvey {
-  files = rows.write(edit rng)
-  products = rows.draw_survey(edit rng)
-  list = products.map(product => "P{product}").join(";")
-  PrintedSurvey {
-    outcome: run_on(files, "{three_days} --surveyed '{list}'"),
-    rows,
-    files,
-    products,
-  }
-}
-
-fn print_drawn_surveys(seed: u64, has_parts: Bool) -> List<PrintedSurvey> {
-  var rng = random.new(seed)
-  List.filled_by(5, _ => {
-    rows = drawn.faulty_store(edit rng, 5, has_parts)
-    print_survey(edit rng, rows)
-  })
-}
-
-fn PrintedSurvey.check_totals(self) {
-  for finding in findings_in(@outcome.stdout) { _ = check_finding(@rows, @files, finding) }
-}
-
-// Returns the line that the report has to have.
-fn PrintedSurvey.count_line(self) -> Text {
-  labels = @rows.outside(:shelf, @products).size.with_noun("label")
-  rules = @rows.outside(:checkout, @products).size.with_noun("rule")
-  "Set aside {labels} and {rules} outside the survey.\n"
-}
-
-fn PrintedSurvey.check_counts(self) {
-  (before, after) = @outcome.stdout.cut_text(@count_line())
-  expect after is not none and before.lines().last()?.starts_with("Found ") == true
-}
-
-// Audits files that lack the rows outside the survey.
-fn PrintedSurvey.audit_kept_rows(self) -> CommandResult {
-  labels = drawn.without_rows(@files.labels, @rows.outside(:shelf, @products))
-  rules = drawn.without_rows(@files.rules, @rows.outside(:checkout, @products))
-  run_on(Files { ..@files, labels, rules }, three_days)
-}
-
-// Returns the findings of one report that the other lacks, whatever their lists.
-fn findings_beyond(outcome: CommandResult, other: CommandResult) -> List<Text> {
-  known = findings_in(other.stdout).map(finding => without_lists(finding))
-  findings_in(outcome.stdout).filter(finding => not known.has(without_lists(finding)))
-}
-
-fn PrintedSurvey.check_is_same_as(self, plain: CommandResult) {
-  expect without_lists(@outcome.stdout.replace(@count_line(), "")) == without_lists(plain.stdout)
-  expect @outcome.exit_code == plain.exit_code
-}
-
-// The audit of the kept rows may miss an overcharge that the whole store's finds on surveyed
-// products, or on any if it's cut short.
-fn PrintedSurvey.check_adds_only_overcharges(self, plain: CommandResult) {
-  extra = findings_beyond(@outcome, plain)
-  whole = run_on(@files, three_days).stdout
-  owed = extra.filter(finding => is_overcharge_on(finding, @products))
-  expect owed == extra or plain.stdout.contains("Only some baskets")
-  expect extra.all(
-    finding => finding.starts_with("Over") and whole.contains(row_in(finding, "basket"))
-  )
-
-  // A finding only gives way to one on surveyed products that has the same cause.
-  replaced = findings_beyond(plain, @outcome)
-  expect replaced.all(finding => {
-    not is_overcharge_on(finding, @products)
-      and owed.any(other => blame_in(other) == blame_in(finding))
-  })
-
-  expect findings_in(@outcome.stdout).size
-    == findings_in(plain.stdout).size + extra.size - replaced.size
-  expect @outcome.stdout.cut_text(@count_line()).1 is some(rest) and plain.stdout.ends_with(rest)
-}
-
-// The two can only be compared if the kept rows alone give the totals that the store charges.
-fn PrintedSurvey.check_against_kept_rows(self) {
-  plain = @audit_kept_rows()
-  if not findings_in(plain.stdout).all(finding => has_real_totals(@rows, finding)) { return }
-
-  if findings_beyond(@outcome, plain).is_empty() {
-    @check_is_same_as(plain)
-  } else {
-    @check_adds_only_overcharges(plain)
-  }
-}
-
-test "each of a survey's baskets comes to its two printed totals" (seed: u64) with scenarios {
-  set_time_limit(120s)
-
-  for survey in print_drawn_surveys(seed, has_parts: each(false, true)) { survey.check_totals() }
-}
-
-test "a survey counts the rows that it sets aside" (seed: u64) with scenarios {
-  set_time_limit(120s)
-
-  for survey in print_drawn_surveys(seed, has_parts: each(false, true)) { survey.check_counts() }
-}
-
-test "a survey is the audit of its rows alone, if that one's totals are real" (seed: u64)
-    with scenarios {
-  set_time_limit(120s)
-
-  for survey in print_drawn_surveys(seed, has_parts: each(false, true)) {
-    survey.check_against_kept_rows()
-  }
-}
-
-test "a survey is the audit of its rows alone, plus what that would lose" with scenarios {
-  var rng = random.new(each(0..8))
-  offer = Offer { id: 0, deal: Deal { quantity: 1, reward: :save(0.50) } }
-  label = Row { products: [0, 1], terms: :offer(offer) }
-  rule = Row { ..label, products: [0], cards: ["gold"] }
-  survey = print_survey(edit rng, DrawnStore { prices: [2, 2], labels: [label], rules: [rule] })
-  survey.check_totals()
-  survey.check_counts()
-  survey.check_against_kept_rows()
-}
-
-const five_aisles = """
-  sku,name,price,groups
-  YOG,Yogurt,2.00,dairy
-  BUN,Bun,2.00,bakery
-  CAKE,Cake,2.00,bakery
-  COLA,Cola,2.00,drinks
-  SOAP,Soap,2.00,home
-  """
-
-test "every --surveyed counts, and each has its own except" with scenarios {
-  labels = ["L1,dairy,10% off", "L2,BUN,20% off", "L3,CAKE,half price", "L4,drinks,25% off"]
-  lists = "--surveyed dairy --surveyed 'bakery except CAKE' --surveyed drinks"
-  stdout = """
-    Overcharge of $0.50: no rule matches label L4
-      label     L4 (line 5) "25% off"
-      basket    1 x COLA (Cola), on 2027-01-08 with no card
-      shelf     $1.50 = $2.00 - $0.50 (L4)
-      checkout  $2.00
-
-    Overcharge of $0.30: rule R1 takes off less than label L2
-      label     L2 (line 3) "20% off"
-      rule      R1 (line 2) "5% off"
-      basket    1 x BUN (Bun), on 2027-01-08 with no card
-      shelf     $1.60 = $2.00 - $0.40 (L2)
-      checkout  $1.90 = $2.00 - $0.10 (R1)
-
-    Overcharge of $0.20: no rule matches label L1
-      label     L1 (line 2) "10% off"
-      basket    1 x YOG (Yogurt), on 2027-01-08 with no card
-      shelf     $1.80 = $2.00 - $0.20 (L1)
-      checkout  $2.00
-
-    Found 3 overcharges and 0 undercharges on 2027-01-08.
-    Set aside 1 label and 1 rule outside the survey.
-
-    """
-  files = files_of(five_aisles, labels, ["R1,BUN,5% off", "R2,SOAP,$1 off"])
-  expect run_audit(files, lists) == CommandResult { exit_code: 1, stdout }
-  expect run_audit(files, "--surveyed diary --surveyed bakery")
-    == refusal(`--surveyed: no SKU or group is named "diary"`)
-}
-
-// Lists for --surveyed, each with the products that it covers. One that covers none is refused.
-const surveyed_lists: List<(Text, List<Text>)> = [
-  ("dairy", ["YOG"]),
-  ("bakery except CAKE", ["BUN"]),
-  ("CAKE; drinks", ["CAKE", "COLA"]),
-  ("bakery; dairy except YOG; BUN", ["CAKE"]),
-  ("dairy except YOG", []),
-  ("diary", []),
-  ("dairy + bakery", []),
-]
-
-test "however many lists are given, just the products that one of them covers are audited" (
-  seed: u64,
-) with scenarios {
-  var rng = random.new(seed)
-  lists = List.filled_by(rng.between(1, 4), _ => drawn.pick(edit rng, surveyed_lists))
-  skus = ["YOG", "BUN", "CAKE", "COLA", "SOAP"]
-  labels = skus.map(sku => "L{sku},{sku},10% off")
-  files = files_of(five_aisles, labels.map(row => row[..]), [])
-  options = lists.map(((list, _)) => "--surveyed '{list}'")
-  outcome = run_audit(files, options.join(" "))
-  if lists.find_where(((_, covered)) => covered.is_empty()) is some(at) {
-    expect outcome.exit_code == 2 and outcome == run_on(files, "audit p l r {options[at]}")
-    return
-  }
-
-  for sku in skus {
-    expect outcome.stdout.contains("1 x {sku}") == lists.any(((_, covered)) => covered.has(sku))
-  }
-}
-
 test "a full stop doesn't turn a count of units into dollars" with scenarios {
   labels = ["L1,A,3 for 2.", "L2,B,3 for $2", "L3,C,3 for $5.", "L4,D,buy 2 get 1 free."]
   rules = ["R1,A,3 for 2", "R2,B,3 for 2.", "R3,C,3/$5.00", "R4,D,3 for 2"]
@@ -946,90 +547,6 @@ test "the list has a product that's only overcharged with another card" with sce
   labels = ["L1,A;B;C,25% off,,,,silver;gold", sale]
   files = files_of(four_products, labels, ["R1,A,25% off,,,,silver;gold", sale])
   expect run_audit(files) == CommandResult { exit_code: 1, stdout }
-}
-
-const bun_and_yogurt = "sku,name,price\nBUN,Bun,2.00\nYOG,Yogurt,2.00\n"
-
-test "a survey names the kept rule that needs a card, on a basket of its own products"
-    with scenarios {
-  labels = ["L1,BUN;YOG,bogo", "L2,BUN,bogo,,,,member"]
-  rules = ["R1,BUN;YOG,bogo,,,,member", "R2,BUN,$0.50 off"]
-  stdout = """
-    Overcharge of $2.00: rule R1 needs the member card
-      label     L1 (line 2) "bogo"
-      rule      R1 (line 2) "bogo", member card
-      basket    2 x YOG (Yogurt), on 2027-01-08 with no card
-      shelf     $2.00 = $4.00 - $2.00 (L1)
-      checkout  $4.00
-
-    Found 1 overcharge and 0 undercharges on 2027-01-08.
-    Set aside 1 label and 1 rule outside the survey.
-
-    """
-  files = files_of(bun_and_yogurt, labels, rules)
-  expect run_audit(files, "--surveyed YOG") == CommandResult { exit_code: 1, stdout }
-}
-
-test "a survey keeps an overcharge that the whole audit blames on a rule outside it"
-    with scenarios {
-  rules = ["R1,YOG,10% off", "R2,BUN,2 for $3,,,,,,2026-12-31"]
-  stdout = """
-    Overcharge of $1.00: no rule matches label L1
-      label     L1 (line 2) "2 for $3"
-      basket    2 x BUN (Bun), on 2027-01-08 with no card
-      shelf     $3.00 = $4.00 - $1.00 (L1)
-      checkout  $4.00
-
-    Overcharge of $0.60: rule R1 takes off less than label L1
-      label     L1 (line 2) "2 for $3"
-      rule      R1 (line 2) "10% off"
-      basket    2 x YOG (Yogurt), on 2027-01-08 with no card
-      shelf     $3.00 = $4.00 - $1.00 (L1)
-      checkout  $3.60 = $4.00 - $0.40 (R1)
-
-    Undercharge of $0.20: label L1 takes off less than rule R1
-      label     L1 (line 2) "2 for $3"
-      rule      R1 (line 2) "10% off"
-      basket    1 x YOG (Yogurt), on 2027-01-08 with no card
-      shelf     $2.00
-      checkout  $1.80 = $2.00 - $0.20 (R1)
-
-    Found 2 overcharges and 1 undercharge on 2027-01-08.
-    Set aside 0 labels and 1 rule outside the survey.
-
-    """
-  files = files_of(bun_and_yogurt, ["L1,BUN;YOG,2 for $3"], rules)
-  expect run_audit(files, "--surveyed YOG") == CommandResult { exit_code: 1, stdout }
-}
-
-test "a survey shows both faults of a sampled label" with scenarios {
-  flavors = List.filled_by(20, at => "F{10 + at},,{Money.units(210 + at)},all;f")
-  others = ["A", "B", "C", "D"].map(sku => "{sku},,2,all")
-  products = "sku,name,price,groups\nE,,2,all\n{(flavors + others).join("\n")}"
-  rules = ["R1,f;A;B;C,3 for $5", "R2,f;B;D,3 for $5", "R3,A,3 for $5.50", "R4,E;f,3 for $5,1"]
-  files = files_of(products, ["L1,all,3 for $5"], rules)
-  stdout = """
-    Overcharge of $1.00: rule R4 reaches its limit before label L1
-      label     L1 (line 2) "3 for $5"
-      rule      R4 (line 5) "3 for $5", limit 1
-      basket    6 x E, on 2027-01-08 with no card
-      shelf     $10.00 = $12.00 - $2.00 (L1)
-      checkout  $11.00 = $12.00 - $1.00 (R4)
-
-    Overcharge of $1.00: rule R4 leaves out A, B, C, D
-      label     L1 (line 2) "3 for $5"
-      rule      R4 (line 5) "3 for $5", limit 1
-      basket    2 x C + 1 x D, on 2027-01-08 with no card
-      shelf     $5.00 = $6.00 - $1.00 (L1)
-      checkout  $6.00
-
-    Found 2 overcharges and 0 undercharges on 2027-01-08.
-    Set aside 0 labels and 1 rule outside the survey.
-    Only some baskets were tried for label L1.
-    Only some baskets were tried for rules R1, R2, R4.
-
-    """
-  expect run_audit(files, "--surveyed 'all except A'") == CommandResult { exit_code: 1, stdout }
 }
 
 test "offers that don't stack at the checkout are each listed with their own rule" with scenarios {
@@ -1122,41 +639,4 @@ test "an undercharge has a list too, and a long list is abridged" with scenarios
 
     """
   expect run_audit(files, "--through 2027-01-31") == CommandResult { exit_code: 1, stdout }
-}
-
-test "a survey's list and its basket both go by the prices in other aisles" with scenarios {
-  rules = ["R1,YOG,half price", "R2,SOAP,10% off", "R3,FOIL,now $1.20"]
-  files = files_of(aisles, ["L1,YOG; home,half price"], rules)
-  stdout = """
-    Overcharge of $1.20: rule R1 leaves out SOAP
-      label     L1 (line 2) "half price"
-      rule      R1 (line 2) "half price"
-      basket    1 x SOAP (Soap), on 2027-01-08 with no card
-      shelf     $1.50 = $3.00 - $1.50 (L1)
-      checkout  $2.70 = $3.00 - $0.30 (R2)
-
-    Found 1 overcharge and 0 undercharges on 2027-01-08.
-    Set aside 0 labels and 2 rules outside the survey.
-
-    """
-  expect run_audit(files, "--surveyed dairy") == CommandResult { exit_code: 1, stdout }
-}
-
-test "a survey lists a product that's overcharged once a rule outside it has ended" with scenarios {
-  rules = ["R1,A,25% off", "R2,C,now $1.50,,,,,,2027-01-10"]
-  files = files_of(four_products, ["L1,A; B; C,25% off"], rules)
-  stdout = """
-    Overcharge of $0.50: rule R1 leaves out B, C
-      label     L1 (line 2) "25% off"
-      rule      R1 (line 2) "25% off"
-      basket    1 x B, on 2027-01-08 with no card
-      shelf     $1.50 = $2.00 - $0.50 (L1)
-      checkout  $2.00
-
-    Found 1 overcharge and 0 undercharges from 2027-01-08 through 2027-01-31.
-    Set aside 0 labels and 1 rule outside the survey.
-
-    """
-  expect run_audit(files, "--through 2027-01-31 --surveyed A")
-    == CommandResult { exit_code: 1, stdout }
 }
