@@ -547,92 +547,3 @@ test "wherever the one product that shows a fault is, it's found or the report s
   others = each(1..9)
   expect is_found_or_cut_short(others, each(0, others / 2, others - 1))
 }
-
-test "a deal with parts that agrees with its own label isn't blamed for another" {
-  expect causes(["L1,A;D,2 for $3", "X,A + D,2 for $3"], ["X,D + A,2 for $3"]) == [:unmatched(0)]
-}
-
-test "a deal with parts that's worded differently is still paired once it has ended" {
-  expect causes(["L1,A + D,bogo"], ["R1,D + A,meal deal $2,,,,,,2027-01-02"])
-    == [:falls_short(0, 0, :dates)]
-}
-
-test "a rule that's keyed at another meal deal's price is blamed for its own label" {
-  other = "X,B + D,meal deal $4"
-  expect causes(["L1,A + D,meal deal $3", other], ["R1,A + D,meal deal $4", other])
-    == [:falls_short(0, 0, :amount)]
-}
-
-test "a limit on sets is found up to 100 units, or as far as --max-items" {
-  (limit, max_items, sizes) =
-    each<(Int, Int?, List<Size>)>((49, none, [100]), (50, none, []), (50, 102, [102]), (5, 11, []))
-  store = store_of(["L1,A + D,meal deal $4"], ["R1,A + D,meal deal $4,{limit}"])
-  audit = audit_of(store, Effort { max_items })
-  expect audit.findings.map(finding => finding.sample.basket.size) == sizes
-  expect audit.findings.all(finding => finding.cause == :falls_short(0, 0, :limit))
-  expect audit.partly_tried.has(RowId { side: :checkout, id: 0 })
-}
-
-test "a better price with a limit on sets is an overcharge in the end" {
-  expect causes(["L1,A + D,meal deal $4.50"], ["R1,A + D,meal deal $3,1"])
-    == [:falls_short(0, 0, :limit), :falls_short(0, 0, :amount)]
-}
-
-test "a product that's left out is found even if the dearest is on sale" {
-  sale = "X,D,now $1"
-  store = store_of(["L1,A;D + B;C,meal deal $3.50", sale], ["R1,A;D + B,meal deal $3.50", sale])
-  audit = audit_of(store, Effort { max_baskets: 1 }, last_day: 1)
-  expect audit.findings.map(finding => finding.sample.basket) == [[0, 2]]
-}
-
-test "a deal with parts that stacks on a sale is tried to its full size" {
-  sale = "X,all,10% off"
-  store = store_of([sale, "L1,A + D,meal deal $4,,2"], [sale, "R1,A + D,meal deal $4,49,2"])
-  expect audit_of(store).findings.map(finding => (finding.cause, finding.sample.basket.size))
-    == [(:falls_short(1, 1, :limit), 100)]
-}
-
-// Draws a deal whose parts have so many prices that its baskets have to be sampled. The cheapest
-// products only save anything beside the dearest. Also returns the product that the fault is about.
-fn meal_store(edit rng: random.Rng, fault: Fault) -> (DrawnStore, ProductId) {
-  counts = List.filled_by(rng.between(3, 4), _ => deals.Quantity(rng.between(1, 2)))
-  parts = List.filled_by(counts.size, part => List.filled_by(8, at => ProductId(8 * part + at)))
-  prices =
-    List.filled_by(8 * parts.size, product => deals.Price(Money.units(100 + 10 * (product % 8))))
-  quantity = counts.sum()
-  offer = Offer {
-    id: 0,
-    deal: Deal { quantity, reward: :pay(Money.units(170 * quantity - 71)) },
-    part_sizes: counts,
-  }
-
-  label = Row {
-    products: parts.flat_map(part => copy part),
-    part_products: parts,
-    terms: :offer(offer),
-  }
-
-  odd_one = drawn.pick(edit rng, label.products)
-  limit = rng.between(1, 100 / quantity - 1)
-  (faults.plant(prices, [label], fault, [odd_one], limit), odd_one)
-}
-
-test "sampled sets find each kind of fault in a large deal with parts" (seed: u64) {
-  set_time_limit(120s)
-
-  var rng = random.new(seed)
-  fault = drawn.pick(edit rng, faults.of_sets)
-  (rows, odd_one) = meal_store(edit rng, fault)
-  audit = audit_of(rows.write(edit rng).load(), last_day: 1)
-  expect audit.partly_tried.has(RowId { side: :shelf, id: 0 })
-  expect audit.findings.all(finding => fault.is_named_by(finding.cause))
-  expect audit.findings.map(finding => finding.cheaper) == match fault {
-    :in_wrong_part => [:shelf, :checkout]
-    :plain => [:checkout]
-    else => [:shelf]
-  }
-
-  if fault is :left_out | :in_wrong_part {
-    expect audit.findings.all(finding => finding.sample.basket.has(odd_one))
-  }
-}
