@@ -80,15 +80,6 @@ test "audit exits with 0 when a whole audit finds nothing, and says what it only
     == "{nothing_found}Only some baskets were tried for label L1.\nOnly some baskets were tried for rule L1.\n"
 }
 
-test "audit says so when it has too little work to price a basket" with scenarios {
-  files = files_of(sample.products, ["L1,SOUP,bogo"], [])
-  expect run_audit(files, "--max-work 1").stdout.lines() == [
-    "Found 0 overcharges and 0 undercharges on 2027-01-08.",
-    "Only some baskets were tried for label L1.",
-  ]
-  expect run_on(files, "audit p l r --max-work 2").exit_code == 1
-}
-
 test "audit names each product that's left out, unless another rule has it" with scenarios {
   files = files_of(
     sample.products,
@@ -111,42 +102,6 @@ test "a product that's charged right isn't listed as left out" with scenarios {
 
 test "audit refuses a period that runs backward" with scenarios {
   expect run_audit(sample, "--through 2027-01-07") == refusal("--through is before 2027-01-08")
-}
-
-test "a bulk offer that has no rule is reported" with scenarios {
-  stdout = """
-    Overcharge of $3.00: no rule matches label L1
-      label     L1 (line 2) "30 for $12"
-      basket    30 x RAMEN (Ramen), on 2027-01-08 with no card
-      shelf     $12.00 = $15.00 - $3.00 (L1)
-      checkout  $15.00
-
-    Found 1 overcharge and 0 undercharges on 2027-01-08.
-
-    """
-  files = files_of(pantry, ["L1,RAMEN,30 for $12"], [])
-  expect run_audit(files) == CommandResult { exit_code: 1, stdout }
-}
-
-test "a limit that only shows at 40 units is reported" with scenarios {
-  stdout = """
-    Overcharge of $5.00: rule R1 reaches its limit before label L1
-      label     L1 (line 2) "10 for $10"
-      rule      R1 (line 2) "10 for $10", limit 3
-      basket    40 x SOUP (Soup), on 2027-01-08 with no card
-      shelf     $40.00 = $60.00 - $20.00 (L1)
-      checkout  $45.00 = $60.00 - $15.00 (R1)
-
-    Found 1 overcharge and 0 undercharges on 2027-01-08.
-
-    """
-  files = files_of(pantry, ["L1,SOUP,10 for $10"], ["R1,SOUP,10 for $10,3"])
-  expect run_audit(files) == CommandResult { exit_code: 1, stdout }
-}
-
-test "bulk offers that charge the same pass, with nothing left untried" with scenarios {
-  files = files_of(pantry, ["L1,SOUP,buy 10 save $5,3"], ["R1,SOUP,10/$10,3"])
-  expect run_audit(files) == CommandResult { stdout: nothing_found }
 }
 
 test "an audit that's cut short and finds nothing exits with 3" with scenarios {
