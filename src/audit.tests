@@ -1,9 +1,10 @@
 import random
 import ./books { Visit }
-import ./cells { Cells, Choices, store_from }
-import ./checks { accounts_for, all_baskets, blames_only_faults, rows_named }
+import ./cells
+import ./checks { all_baskets, rows_named }
 import ./deals { Money }
 import ./drawn
+import ./equivalents { sale_rows }
 import ./fixtures { january, store_of }
 import ./receipts { ProductId }
 import ./survey_audit { survey_of }
@@ -58,62 +59,6 @@ test "a rule that needs a card and also ends early is reported for both" {
 test "two wrong price tags with the same price are both reported" {
   store = store_of(["L1,A,$1.85,,,,,,2027-01-01", "L2,A,$1.85,,,,,2027-01-02"], [])
   expect audit_of(store).findings.map(finding => rows_named(finding.cause)) == [[0], [1]]
-}
-
-test "a rule that agrees with its own label isn't blamed for another" {
-  sound = each(
-    "X,all,10% off,,2,,member",
-    "X,B;C,10% off",
-    "X,A;B,10% off,,,,,2027-01-02",
-    "X,A;B,10% off,1",
-  )
-  expect causes(["L1,A;B,10% off", sound], [sound]) == [:unmatched(0)]
-  expect causes(["L1,A;B,10% off", sound], ["R1,A;B,5% off", sound])
-    == [:falls_short(0, 0, :amount)]
-}
-
-test "two offers of one amount that only stack on the shelf each still have their rule" {
-  labels = ["L1,A,10% off", "X,all,10% off,,2,,member"]
-  expect causes(labels, ["R1,A,10% off", "X,all,10% off,,,,member"]) is [:not_combined([0, 1], _)]
-}
-
-test "another label's rule doesn't pass for one that needs a card, has a limit or is missing" {
-  labels = ["X,A,half price,2", "L2,A,bogo"]
-  expect causes(labels, [labels[0], "R2,A,bogo,,,,member"]) == [:falls_short(1, 1, :card)]
-  expect causes(labels, [labels[0]]) == [:unmatched(1)]
-
-  sound = "X,A,10% off,,2,,member"
-  expect causes(["L1,A,10% off", sound], ["R1,A,10% off,4", sound]) == [:falls_short(0, 0, :limit)]
-}
-
-test "where each product has a rule of its own, the wrong one is blamed" {
-  expect causes(["L1,A;B;C,now $1.50"], ["R1,A,now $1.50", "R2,B,now $1.50", "R3,C,now $1.60"])
-    == [:falls_short(0, 2, :amount)]
-}
-
-test "a sale that's worded differently isn't blamed for a multi-buy's fault" {
-  expect causes(["L1,A;B,3 for $4", "L2,A,$1.50"], ["R1,A,3 for $4", "R2,A,25% off"])
-    == [:falls_short(0, 0, :products)]
-  expect causes(["L1,A,bogo,,2", "L2,A,25% off"], ["R2,A,$1.50"]) == [:unmatched(0)]
-  expect causes(["L1,A,bogo,,3", "L2,A,now $1.35"], ["R2,A,$0.50 off", "R3,A,10% off,,2"])
-    == [:unmatched(0)]
-}
-
-test "a sale that happens to save as much doesn't pass for a missing offer" {
-  labels = ["L1,A,15% off,,3", "L2,A,$1.90", "L3,A,$0.30 off"]
-  expect causes(labels, ["R1,A,$0.10 off", "R2,A,$0.30 off,,2"]) == [:unmatched(0)]
-  expect causes(["L1,A,15% off,,3", "L2,A,$1.70"], ["R1,A,$0.30 off"]) == [:unmatched(0)]
-}
-
-test "a price tag is still blamed if only it lets a multi-buy stack" {
-  expect causes(["L1,A,$1.50", "X,A,bogo"], ["R1,A,25% off", "X,A,bogo"])
-    is [:regular_price(0, _, _)]
-}
-
-test "offers that charge the same at the tag's price are paired" {
-  tag = "T,A,$2.50"
-  expect causes(["L1,A,3 for $3", "L2,A,2 for $4", tag], ["R2,A,buy 2 save $1", tag])
-    == [:unmatched(0)]
 }
 
 test "each wrong price tag is reported, even if a limited sale hides them in small baskets" {
@@ -171,128 +116,6 @@ test "every sample comes to its two totals when it's scanned again, backward" (s
       again = store.book(side).ring_up(finding.sample.basket.reversed(), finding.sample.visit)
       expect again.total() == finding.sample.receipt(side).total()
     }
-  }
-}
-
-test "after one slip, every finding names the row that has it" (seed: u64) {
-  (store, slipped) = cells.slipped_store(seed, 1)
-  row = slipped[0]
-  for finding in audit_of(store, Effort { max_items: 6 }).findings {
-    expect match finding.cause {
-      :regular_price(_, shelf, checkout) => shelf.listing == row or checkout.listing == row
-      :unmatched(offer) => offer == row
-      :falls_short(offer, counterpart, _) => offer == row or counterpart == row
-      :not_combined(offers, counterparts) => offers.has(row) or counterparts.has(row)
-    }
-  }
-}
-
-// Most of these offers save as much as each other, so one rule can pass for another.
-const alike: Choices = Map.of_pairs([
-  (:products, ["A", "A", "A;B", "all"]),
-  (:offer, ["half price", "bogo", "$1 off", "2 for $2", "10% off", "10% off"]),
-  (:limit, ["", "", "1", "2"]),
-  (:layer, ["", "", "2", "3"]),
-  (:excludes, ["", "", "", "", "X0"]),
-  (:loyalty, ["", "", "", "member"]),
-])
-
-type Slip = ended | card | limit | products | amount | missing | layer
-
-// Gives the last row the slip.
-fn with_slip(edit rng: random.Rng, take rows: List<Cells>, slip: Slip) -> List<Cells> {
-  edit last = rows[rows.size - 1]
-  match slip {
-    :ended => last[:ends] = "2026-12-31"
-    :card => last[:loyalty] = "gold"
-    :limit => last[:limit] = "{rng.between(1, 3)}"
-    :products => last[:products] = "B"
-    :amount => last[:offer] = "7% off"
-    :layer => last[:layer] = "{rng.between(1, 3)}"
-    :missing => _ = rows.pop()
-  }
-
-  rows
-}
-
-test "among offers of one amount, the faulty row is named, and only a layer's as combined" (
-  seed: u64,
-) {
-  set_time_limit(120s)
-
-  var rng = random.new(seed)
-  slip = each(Slip.all)
-  sound = cells.draw_rows(edit rng, alike, rng.between(2, 4))
-  slipped = with_slip(edit rng, sound, slip)
-  faulty = sound.size - 1
-  store = if rng.chance(0.7) { store_from(sound, slipped) } else { store_from(slipped, sound) }
-  for finding in audit_of(store, Effort { max_items: 4 }, last_day: 1).findings {
-    expect match finding.cause {
-      :unmatched(offer) => offer == faulty
-      :falls_short(_, counterpart, _) => counterpart == faulty
-      :not_combined(_, counterparts) => slip == :layer and counterparts.has(faulty)
-      :regular_price(_, _, _) => false
-    }
-  }
-}
-
-test "each of several faults is reported, and every finding names one" (seed: u64) {
-  var rng = random.new(seed)
-  rows = drawn.faulty_store(edit rng, rng.below(6), has_parts: each(false, true))
-  store = rows.write(edit rng).load()
-  audit = audit_of(store, Effort { max_items: 4 })
-  expect blames_only_faults(audit, rows)
-  baskets = all_baskets(4).filter(basket => basket.all(product => product < rows.prices.size))
-  for shopper in drawn.all_shoppers() {
-    for basket in baskets {
-      expect accounts_for(audit, rows, store.compare(basket, drawn.visit_of(shopper)), shopper)
-    }
-  }
-}
-
-// Draws one of the ways to sell the product for a fifth less than its regular price.
-fn sale_rows(edit rng: random.Rng, sku: Str, regular: Money) -> List<Text> {
-  saving = Money.units(regular.units / 5)
-  ways: List<List<Text>> = [
-    ["${regular - saving}"],
-    ["now ${regular - saving}"],
-    ["${saving} off"],
-    ["20% off"],
-    ["$0.10 off", "${saving - 0.10} off,,2"],
-    ["${regular - 0.10}", "${saving - 0.10} off"],
-  ]
-  way = drawn.pick(edit rng, ways)
-  List.filled_by(way.size, at => "{sku}{at},{sku},{way[at]}")
-}
-
-test "however each side words its sales, only the offer that's at fault is named" (seed: u64) {
-  var rng = random.new(seed)
-  (offer, smaller) = drawn.pick<(Text, Text)>(edit rng, [
-    ("bogo", "buy 1 get 1 half price"),
-    ("3 for $4", "3 for $4.50"),
-    ("15% off", "7% off"),
-  ])
-  faulty = drawn.pick<Text>(edit rng, [
-    "",
-    "X,all,{smaller},,3",
-    "X,all except B,{offer},,3",
-    "X,all,{offer},1,3",
-    "X,all,{offer},,3,,member",
-  ])
-  var labels: List<Text> = ["X,all,{offer},,3"], rules: List<Text> = [faulty]
-  for (sku, in_catalog) in [("A", Money(2)), ("B", Money(2)), ("D", Money(3))] {
-    regular = if rng.chance(0.5) { in_catalog } else { in_catalog + 0.50 }
-    labels.append(sale_rows(edit rng, sku, regular) + ["T{sku},{sku},${regular}"])
-    rules.append(sale_rows(edit rng, sku, regular) + ["T{sku},{sku},${regular}"])
-  }
-
-  store = store_of(labels.map(row => row[..]), rules.map(row => row[..]))
-  [finding] = audit_of(store, Effort { max_items: 6 }).findings else panic("expected one")
-  expect match finding.cause {
-    // A smaller offer may happen to save as much as one of the sales, and be paired with that.
-    :unmatched(0) => faulty.is_empty() or faulty.contains(smaller)
-    :falls_short(0, 0, _) => not faulty.is_empty()
-    else => false
   }
 }
 

@@ -231,42 +231,6 @@ test "a full stop doesn't turn a count of units into dollars" with scenarios {
   expect run_audit(files) == CommandResult { exit_code: 1, stdout }
 }
 
-test "a limited rule that saves as much doesn't pass for one that has ended" with scenarios {
-  labels = ["L1,A,half price,2", "L2,A,bogo"]
-  rules = ["R1,A,half price,2", "R2,A,bogo,,,,,,2026-12-31"]
-  stdout = """
-    Overcharge of $1.00: rule R2 doesn't run on 2027-01-08
-      label     L2 (line 3) "bogo"
-      rule      R2 (line 3) "bogo", through 2026-12-31
-      basket    3 x A, on 2027-01-08 with no card
-      shelf     $3.00 = $6.00 - $1.00 (L1) - $2.00 (L2)
-      checkout  $4.00 = $6.00 - $2.00 (R1)
-
-    Found 1 overcharge and 0 undercharges on 2027-01-08.
-
-    """
-  files = files_of(four_products, labels, rules)
-  expect run_audit(files) == CommandResult { exit_code: 1, stdout }
-}
-
-test "of two stacked rules of one amount, the one with a limit is blamed" with scenarios {
-  labels = ["L1,A,10% off", "L2,A,10% off,,2"]
-  rules = ["R1,A,10% off,4", "R2,A,10% off,,2"]
-  stdout = """
-    Overcharge of $0.18: rule R1 reaches its limit before label L1
-      label     L1 (line 2) "10% off"
-      rule      R1 (line 2) "10% off", limit 4
-      basket    5 x A, on 2027-01-08 with no card
-      shelf     $8.10 = $10.00 - $1.00 (L1) - $0.90 (L2)
-      checkout  $8.28 = $10.00 - $0.80 (R1) - $0.92 (R2)
-
-    Found 1 overcharge and 0 undercharges on 2027-01-08.
-
-    """
-  files = files_of(four_products, labels, rules)
-  expect run_audit(files) == CommandResult { exit_code: 1, stdout }
-}
-
 test "a period's list has a product that's only overcharged on its later days" with scenarios {
   sales = ["X2,B,half price,,,,,,2027-01-10", "X3,D,half price"]
   stdout = """
@@ -300,77 +264,6 @@ test "the list has a product that's only overcharged with another card" with sce
     """
   labels = ["L1,A;B;C,25% off,,,,silver;gold", sale]
   files = files_of(four_products, labels, ["R1,A,25% off,,,,silver;gold", sale])
-  expect run_audit(files) == CommandResult { exit_code: 1, stdout }
-}
-
-test "offers that don't stack at the checkout are each listed with their own rule" with scenarios {
-  labels = [
-    "L1,OATS,$0.50 off",
-    "L2,OATS,10% off,,2,,member",
-    "L3,TEA,10% off",
-    "L4,TEA,10% off,,2,,member",
-  ]
-  rules = [
-    "R1,OATS,50c off",
-    "R2,OATS,10% off,,2,R1,member",
-    "R3,TEA,10% off",
-    "R4,TEA,10% off,,,,member",
-  ]
-  files = files_of("sku,name,price\nOATS,Oats,4.00\nTEA,Tea,2.00\n", labels, rules)
-  stdout = """
-    Overcharge of $0.35: the checkout doesn't give labels L1, L2 in full when they're combined
-      label     L1 (line 2) "$0.50 off"
-      label     L2 (line 3) "10% off", member card, layer 2
-      rule      R1 (line 2) "50c off"
-      rule      R2 (line 3) "10% off", member card, layer 2, not with rule R1
-      basket    1 x OATS (Oats), on 2027-01-08 with the member card
-      shelf     $3.15 = $4.00 - $0.50 (L1) - $0.35 (L2)
-      checkout  $3.50 = $4.00 - $0.50 (R1)
-
-    Overcharge of $0.18: the checkout doesn't give labels L3, L4 in full when they're combined
-      label     L3 (line 4) "10% off"
-      label     L4 (line 5) "10% off", member card, layer 2
-      rule      R3 (line 4) "10% off"
-      rule      R4 (line 5) "10% off", member card
-      basket    1 x TEA (Tea), on 2027-01-08 with the member card
-      shelf     $1.62 = $2.00 - $0.20 (L3) - $0.18 (L4)
-      checkout  $1.80 = $2.00 - $0.20 (R3)
-
-    Found 2 overcharges and 0 undercharges on 2027-01-08.
-
-    """
-  expect run_audit(files) == CommandResult { exit_code: 1, stdout }
-}
-
-test "a limited rule that saves as much doesn't pass for one that's missing" with scenarios {
-  files = files_of(four_products, ["L1,A,half price,2", "L2,A,bogo"], ["R1,A,half price,2"])
-  stdout = """
-    Overcharge of $1.00: no rule matches label L2
-      label     L2 (line 3) "bogo"
-      basket    3 x A, on 2027-01-08 with no card
-      shelf     $3.00 = $6.00 - $1.00 (L1) - $2.00 (L2)
-      checkout  $4.00 = $6.00 - $2.00 (R1)
-
-    Found 1 overcharge and 0 undercharges on 2027-01-08.
-
-    """
-  expect run_audit(files) == CommandResult { exit_code: 1, stdout }
-}
-
-test "a sale that stands for a price tag shows in the total, but isn't blamed" with scenarios {
-  labels = ["L1,A; B,3 for $4", "L2,A,$1.50"]
-  files = files_of(four_products, labels, ["R1,A,3 for $4", "R2,A,25% off"])
-  stdout = """
-    Overcharge of $1.00: rule R1 leaves out B
-      label     L1 (line 2) "3 for $4"
-      rule      R1 (line 2) "3 for $4"
-      basket    2 x A + 1 x B, on 2027-01-08 with no card
-      shelf     $4.00 = $5.00 - $1.00 (L1)
-      checkout  $5.00 = $6.00 - $1.00 (R2)
-
-    Found 1 overcharge and 0 undercharges on 2027-01-08.
-
-    """
   expect run_audit(files) == CommandResult { exit_code: 1, stdout }
 }
 
