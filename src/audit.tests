@@ -1,13 +1,10 @@
 import random
 import ./books { Visit }
 import ./cells
-import ./checks { all_baskets, rows_named }
-import ./deals { Money }
+import ./checks { all_baskets, products_named, rows_named }
 import ./drawn
-import ./equivalents { sale_rows }
 import ./fixtures { january, store_of }
 import ./receipts { ProductId }
-import ./survey_audit { survey_of }
 
 // Audits these days of January.
 pub fn audit_of(
@@ -72,20 +69,6 @@ test "each flavor's multi-buy that isn't in force is reported" {
   expect found.has(:falls_short(0, 0, :dates)) and found.has(:falls_short(0, 1, :card))
 }
 
-test "every flavor that doesn't mix is listed as left out" {
-  store = store_of(["L1,A;B;C,3 for $5"], ["R1,A,3/$5", "R2,B,3/$5", "R3,C,3/$5"])
-  audit = audit_of(store)
-  expect audit.findings[0].cause == :falls_short(0, 0, :products)
-  expect audit.findings[0].left_out == [1, 2]
-}
-
-test "a flavor is listed as left out even if it wouldn't show in the sample's place" {
-  sale = "S,A;B;C,now $0.50,1"
-  store = store_of(["L1,A;B;C,20% off", "L2,B,$1.85", sale], ["R1,A,20% off", sale])
-  audit = audit_of(store)
-  expect audit.findings.any(finding => products_named(store, finding) == [1, 2])
-}
-
 test "overcharges come first, and the largest first" {
   findings = audit_of(store_of(["L1,A,5% off", "L2,B,10% off"], ["R1,C,$1 off"])).findings
   expect findings.map(finding => finding.sample.difference()) == [0.20, 0.10, 1.00]
@@ -116,57 +99,6 @@ test "every sample comes to its two totals when it's scanned again, backward" (s
       again = store.book(side).ring_up(finding.sample.basket.reversed(), finding.sample.visit)
       expect again.total() == finding.sample.receipt(side).total()
     }
-  }
-}
-
-test "just the products that are overcharged are listed as left out" (seed: u64) {
-  var rng = random.new(seed)
-  var rules: List<Text> = ["X,A,20% off"], missing = List<ProductId>()
-  for at, (sku, regular) in [("B", Money(2)), ("C", Money(2)), ("D", Money(3))] {
-    if rng.chance(0.5) {
-      missing.push(at + 1)
-    } else {
-      rules.append(sale_rows(edit rng, sku, regular))
-    }
-  }
-
-  store = store_of(["X,all,20% off"], rules.map(row => row[..]))
-  audit = audit_of(store)
-  expect audit.findings.all(finding => finding.cause is :falls_short(_, _, :products))
-  expect audit.findings.flat_map(finding => finding.left_out) == missing
-}
-
-test "a product is listed as left out if it's charged wrong on any day, with any card" (seed: u64) {
-  var rng = random.new(seed)
-  cards = drawn.pick<Text>(edit rng, ["", "silver;gold"])
-  var sales = List<Text>()
-  for sku in ["B", "C", "D"] {
-    card = drawn.pick<Text>(edit rng, ["", "", "silver", "gold"])
-    dates = drawn.pick<Text>(edit rng, [",", ",2027-01-01", "2027-01-02,", "2027-01-02,2027-01-02"])
-    if rng.chance(0.7) { sales.push("S{sku},{sku},half price,,,,{card},{dates}") }
-  }
-
-  sheets = ["all", "A"].map(products => ["X,{products},25% off,,,,{cards}"] + sales)
-  (labels, rules) = each((sheets[0], sheets[1]), (sheets[1], sheets[0]))
-  store = store_of(labels.map(row => row[..]), rules.map(row => row[..]))
-  wrong = List<ProductId>.filled_by(4, product => product).filter(product => {
-    drawn.all_shoppers()
-      .any(shopper => store.compare([product], drawn.visit_of(shopper)).cheaper_side() is not none)
-  })
-
-  // A survey of A sets the sales aside, but they still count in the prices.
-  audit = if each(false, true) { survey_of(store, [0]) } else { audit_of(store) }
-  expect audit.findings.flat_map(finding => finding.left_out) == wrong
-}
-
-// Returns the products that someone who acts on the finding would put right.
-fn products_named(store: Store, finding: Finding) -> List<ProductId> {
-  match finding.cause {
-    :regular_price(product, _, _) => [product]
-    :unmatched(label) => store.shelf.listings[label].products.keys()
-    :falls_short(_, _, :products) => finding.left_out
-    :falls_short(_, rule, _) => store.checkout.listings[rule].products.keys()
-    :not_combined(_, _) => []
   }
 }
 

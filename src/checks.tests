@@ -2,9 +2,10 @@
 import ./audit { Audit }
 import ./blame { Cause }
 import ./drawn { DrawnStore }
+import ./findings { Finding }
 import ./model { Shopper }
 import ./receipts { ListingId, ProductId }
-import ./stores { Comparison, Side }
+import ./stores { Comparison, Side, Store }
 
 // Every basket of up to `room` units, of the products from `first` on.
 pub fn all_baskets(room: Int, first: ProductId = 0) -> List<List<ProductId>> {
@@ -61,4 +62,15 @@ pub fn blames_only_faults(audit: Audit, rows: DrawnStore) -> Bool {
 
     blamed.any(id => rows.labels[id] != rows.rules[id])
   })
+}
+
+// Returns the products that someone who acts on the finding would put right.
+pub fn products_named(store: Store, finding: Finding) -> List<ProductId> {
+  match finding.cause {
+    :regular_price(product, _, _) => [product]
+    :unmatched(label) => store.shelf.listings[label].products.keys()
+    :falls_short(_, _, :products) => finding.left_out
+    :falls_short(_, rule, _) => store.checkout.listings[rule].products.keys()
+    :not_combined(_, _) => []
+  }
 }

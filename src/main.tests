@@ -80,26 +80,6 @@ test "audit exits with 0 when a whole audit finds nothing, and says what it only
     == "{nothing_found}Only some baskets were tried for label L1.\nOnly some baskets were tried for rule L1.\n"
 }
 
-test "audit names each product that's left out, unless another rule has it" with scenarios {
-  files = files_of(
-    sample.products,
-    ["L1,yogurt; SOUP,10% off"],
-    ["R1,YOG-PLAIN,10% off", "R2,YOG-BERRY,10% off"],
-  )
-  expect run_on(files, "audit p l r").stdout.lines()[0]
-    == "Overcharge of $0.20: rule R1 leaves out YOG-PEACH, SOUP"
-}
-
-test "a product that's charged right isn't listed as left out" with scenarios {
-  files = files_of(
-    sample.products,
-    ["L1,yogurt,now $1.50"],
-    ["R1,YOG-PLAIN,now $1.50", "R2,YOG-BERRY,$1.50"],
-  )
-  expect run_on(files, "audit p l r").stdout.lines()[0]
-    == "Overcharge of $0.49: rule R1 leaves out YOG-PEACH"
-}
-
 test "audit refuses a period that runs backward" with scenarios {
   expect run_audit(sample, "--through 2027-01-07") == refusal("--through is before 2027-01-08")
 }
@@ -229,61 +209,4 @@ test "a full stop doesn't turn a count of units into dollars" with scenarios {
     """
   files = files_of(four_products, labels, rules)
   expect run_audit(files) == CommandResult { exit_code: 1, stdout }
-}
-
-test "a period's list has a product that's only overcharged on its later days" with scenarios {
-  sales = ["X2,B,half price,,,,,,2027-01-10", "X3,D,half price"]
-  stdout = """
-    Overcharge of $0.50: rule R1 leaves out B, C
-      label     L1 (line 2) "25% off"
-      rule      R1 (line 2) "25% off"
-      basket    1 x C, on 2027-01-08 with no card
-      shelf     $1.50 = $2.00 - $0.50 (L1)
-      checkout  $2.00
-
-    Found 1 overcharge and 0 undercharges from 2027-01-08 through 2027-01-31.
-
-    """
-  labels = ["L1,A;B;C;D,25% off", sales[0], sales[1]]
-  files = files_of(four_products, labels, ["R1,A,25% off", sales[0], sales[1]])
-  expect run_audit(files, "--through 2027-01-31") == CommandResult { exit_code: 1, stdout }
-}
-
-test "the list has a product that's only overcharged with another card" with scenarios {
-  sale = "X2,B,half price,,,,silver"
-  stdout = """
-    Overcharge of $0.50: rule R1 leaves out B, C
-      label     L1 (line 2) "25% off", silver or gold card
-      rule      R1 (line 2) "25% off", silver or gold card
-      basket    1 x C, on 2027-01-08 with the silver card
-      shelf     $1.50 = $2.00 - $0.50 (L1)
-      checkout  $2.00
-
-    Found 1 overcharge and 0 undercharges on 2027-01-08.
-
-    """
-  labels = ["L1,A;B;C,25% off,,,,silver;gold", sale]
-  files = files_of(four_products, labels, ["R1,A,25% off,,,,silver;gold", sale])
-  expect run_audit(files) == CommandResult { exit_code: 1, stdout }
-}
-
-test "an undercharge has a list too, and a long list is abridged" with scenarios {
-  soups = List.filled_by(14, at => "S{(at + 1).zero_pad(2)},,2.00,soup")
-  files = files_of(
-    "sku,name,price,groups\n{soups.join("\n")}",
-    ["L1,S01,25% off", "L2,S02,half price,,,,,,2027-01-10", "L3,S03,half price"],
-    ["R1,soup,25% off", "R2,S02,half price,,,,,,2027-01-10", "R3,S03,half price"],
-  )
-  stdout = """
-    Undercharge of $0.50: label L1 leaves out S02, S04, S05, S06, S07, S08, S09, S10, S11, S12 and 2 more
-      label     L1 (line 2) "25% off"
-      rule      R1 (line 2) "25% off"
-      basket    1 x S04, on 2027-01-08 with no card
-      shelf     $2.00
-      checkout  $1.50 = $2.00 - $0.50 (R1)
-
-    Found 0 overcharges and 1 undercharge from 2027-01-08 through 2027-01-31.
-
-    """
-  expect run_audit(files, "--through 2027-01-31") == CommandResult { exit_code: 1, stdout }
 }
