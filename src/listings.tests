@@ -1,4 +1,7 @@
+import server/scenarios { CommandResult }
 import ./deals { Deal }
+import ./fixtures { files_of, pantry }
+import ./main { nothing_found, refusal, run_audit, run_on }
 
 const products =
   "sku,name,price,groups\nA,,2,yogurt\nB,,2,yogurt\nC,,2,yogurt\nD,,2,Health + Beauty; 2 x 4"
@@ -87,6 +90,25 @@ test "a flag is refused anywhere in a list" {
 test "every other word is a card's name" {
   name = each("0", "1", "f", "t", "any", "n/a", "no card", "yes club", "allstar", "everyone")
   expect cards_in(name) == [Text(name)] and cards_in("gold; {name}") == ["gold", Text(name)]
+}
+
+test "a loyalty flag that says no isn't taken for a card" with scenarios {
+  labels = ["L1,SOUP,now $1", "L2,RICE,$1 off,,,,ALL"]
+  rules = ["R1,SOUP,now $1,,,,N", "R2,RICE,now $2,,,,False"]
+  files = files_of(pantry, labels, rules)
+  expect run_audit(files) == CommandResult { stdout: nothing_found }
+}
+
+test "both commands refuse a loyalty flag that doesn't name a card" with scenarios {
+  (cell, message) = each(
+    ("Y", `loyalty is "y", which doesn't say which card: write the card's name`),
+    ("member; no", `loyalty lists "no", which isn't a card: write only the cards' names`),
+  )
+  sound = ["X,SOUP,now $1,,,,member"]
+  flagged = "X,SOUP,now $1,,,,{cell}"
+  files = files_of(pantry, sound, [flagged])
+  expect run_audit(files) == refusal("r:2: {message}")
+  expect run_on(files, "price p r l SOUP") == refusal("r:2: {message}")
 }
 
 test "each part has its own count, list and exceptions" {

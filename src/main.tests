@@ -1,9 +1,8 @@
 // These tests run the real main on a simulated machine.
 import random
 import server/scenarios { CommandResult }
-import ./deals { Money }
 import ./drawn { DrawnStore }
-import ./fixtures { Files, files_of, four_products, pantry }
+import ./fixtures { Files, files_of, pantry }
 
 const sample_products: Str = embed "../sample/products.csv"
 const sample_labels: Str = embed "../sample/labels.csv"
@@ -104,63 +103,6 @@ test "a disagreement exits with 1, even if the audit is cut short" with scenario
   expect outcome.exit_code == 1 and outcome.stdout.contains("Only some baskets")
 }
 
-test "a loyalty flag that says no isn't taken for a card" with scenarios {
-  labels = ["L1,SOUP,now $1", "L2,RICE,$1 off,,,,ALL"]
-  rules = ["R1,SOUP,now $1,,,,N", "R2,RICE,now $2,,,,False"]
-  files = files_of(pantry, labels, rules)
-  expect run_audit(files) == CommandResult { stdout: nothing_found }
-}
-
-test "both commands refuse a loyalty flag that doesn't name a card" with scenarios {
-  (cell, message) = each(
-    ("Y", `loyalty is "y", which doesn't say which card: write the card's name`),
-    ("member; no", `loyalty lists "no", which isn't a card: write only the cards' names`),
-  )
-  sound = ["X,SOUP,now $1,,,,member"]
-  flagged = "X,SOUP,now $1,,,,{cell}"
-  files = files_of(pantry, sound, [flagged])
-  expect run_audit(files) == refusal("r:2: {message}")
-  expect run_on(files, "price p r l SOUP") == refusal("r:2: {message}")
-}
-
-// Prices twelve different bottles, each a dollar dearer than the last.
-fn price_wine(cheapest: Money) -> CommandResult {
-  skus = List.filled_by(12, at => "W{(at + 1).zero_pad(2)}")
-  rows = List.filled_by(12, at => "{skus[at]},Wine {skus[at][1..]},{cheapest + Money(at)},wine")
-  files = files_of(
-    "sku,name,price,groups\n{rows.join("\n")}",
-    ["L1,wine,$1 off", "L2,wine,buy 6 save 10%,,2"],
-    ["R1,wine,save $1", "R2,wine,buy 6 save 10%,,2"],
-  )
-  run_on(files, "price p l r {skus.join(" ")} --on 2027-01-08")
-}
-
-test "a mixed case of wine gets its lowest total" with scenarios {
-  set_time_limit(120s)
-
-  shelf = """
-    Shelf
-      W01    Wine 01   $10.80  = $13.00 - $1.00 (L1) - $1.20 (L2)
-      W02    Wine 02   $11.70  = $14.00 - $1.00 (L1) - $1.30 (L2)
-      W03    Wine 03   $12.60  = $15.00 - $1.00 (L1) - $1.40 (L2)
-      W04    Wine 04   $13.50  = $16.00 - $1.00 (L1) - $1.50 (L2)
-      W05    Wine 05   $14.40  = $17.00 - $1.00 (L1) - $1.60 (L2)
-      W06    Wine 06   $15.30  = $18.00 - $1.00 (L1) - $1.70 (L2)
-      W07    Wine 07   $16.20  = $19.00 - $1.00 (L1) - $1.80 (L2)
-      W08    Wine 08   $17.10  = $20.00 - $1.00 (L1) - $1.90 (L2)
-      W09    Wine 09   $18.00  = $21.00 - $1.00 (L1) - $2.00 (L2)
-      W10    Wine 10   $18.90  = $22.00 - $1.00 (L1) - $2.10 (L2)
-      W11    Wine 11   $19.80  = $23.00 - $1.00 (L1) - $2.20 (L2)
-      W12    Wine 12   $20.70  = $24.00 - $1.00 (L1) - $2.30 (L2)
-      Total           $189.00
-
-    """
-  checkout = shelf.replace("Shelf", "Checkout").replace("(L", "(R")
-  expect price_wine(13.00) == CommandResult { stdout: shelf + checkout }
-  outcome = price_wine(12.99)
-  expect outcome.exit_code == 0 and outcome.stdout.count("$188.90\n") == 2
-}
-
 // Checks the exit code against the report, and a pass against the model.
 fn check_exit_code(edit rng: random.Rng, rows: DrawnStore, outcome: CommandResult) {
   lines = outcome.stdout.lines()
@@ -191,22 +133,4 @@ test "however an audit is limited, it only exits with 0 if the shelves are right
       check_exit_code(edit rng, rows, outcome)
     }
   }
-}
-
-test "a full stop doesn't turn a count of units into dollars" with scenarios {
-  labels = ["L1,A,3 for 2.", "L2,B,3 for $2", "L3,C,3 for $5.", "L4,D,buy 2 get 1 free."]
-  rules = ["R1,A,3 for 2", "R2,B,3 for 2.", "R3,C,3/$5.00", "R4,D,3 for 2"]
-  stdout = """
-    Overcharge of $2.00: rule R2 takes off less than label L2
-      label     L2 (line 3) "3 for $2"
-      rule      R2 (line 3) "3 for 2."
-      basket    3 x B, on 2027-01-08 with no card
-      shelf     $2.00 = $6.00 - $4.00 (L2)
-      checkout  $4.00 = $6.00 - $2.00 (R2)
-
-    Found 1 overcharge and 0 undercharges on 2027-01-08.
-
-    """
-  files = files_of(four_products, labels, rules)
-  expect run_audit(files) == CommandResult { exit_code: 1, stdout }
 }

@@ -1,6 +1,9 @@
 import random
+import server/scenarios { CommandResult }
 import ./deals { Deal, Money, Quantity, Reward }
 import ./drawn
+import ./fixtures { files_of }
+import ./main { run_on }
 import ./model { Unit }
 
 fn offer_of(id: ListingId, quantity: Quantity, reward: Reward) -> Offer {
@@ -239,4 +242,42 @@ test "any twelve units under a deal with parts, alone or on a sale, get their lo
   })
 
   expect cheapest(items).total().units == model.lowest_stacked_total(units_of(items), sale, deal)
+}
+
+// Prices twelve different bottles, each a dollar dearer than the last.
+fn price_wine(cheapest: Money) -> CommandResult {
+  skus = List.filled_by(12, at => "W{(at + 1).zero_pad(2)}")
+  rows = List.filled_by(12, at => "{skus[at]},Wine {skus[at][1..]},{cheapest + Money(at)},wine")
+  files = files_of(
+    "sku,name,price,groups\n{rows.join("\n")}",
+    ["L1,wine,$1 off", "L2,wine,buy 6 save 10%,,2"],
+    ["R1,wine,save $1", "R2,wine,buy 6 save 10%,,2"],
+  )
+  run_on(files, "price p l r {skus.join(" ")} --on 2027-01-08")
+}
+
+test "a mixed case of wine gets its lowest total" with scenarios {
+  set_time_limit(120s)
+
+  shelf = """
+    Shelf
+      W01    Wine 01   $10.80  = $13.00 - $1.00 (L1) - $1.20 (L2)
+      W02    Wine 02   $11.70  = $14.00 - $1.00 (L1) - $1.30 (L2)
+      W03    Wine 03   $12.60  = $15.00 - $1.00 (L1) - $1.40 (L2)
+      W04    Wine 04   $13.50  = $16.00 - $1.00 (L1) - $1.50 (L2)
+      W05    Wine 05   $14.40  = $17.00 - $1.00 (L1) - $1.60 (L2)
+      W06    Wine 06   $15.30  = $18.00 - $1.00 (L1) - $1.70 (L2)
+      W07    Wine 07   $16.20  = $19.00 - $1.00 (L1) - $1.80 (L2)
+      W08    Wine 08   $17.10  = $20.00 - $1.00 (L1) - $1.90 (L2)
+      W09    Wine 09   $18.00  = $21.00 - $1.00 (L1) - $2.00 (L2)
+      W10    Wine 10   $18.90  = $22.00 - $1.00 (L1) - $2.10 (L2)
+      W11    Wine 11   $19.80  = $23.00 - $1.00 (L1) - $2.20 (L2)
+      W12    Wine 12   $20.70  = $24.00 - $1.00 (L1) - $2.30 (L2)
+      Total           $189.00
+
+    """
+  checkout = shelf.replace("Shelf", "Checkout").replace("(L", "(R")
+  expect price_wine(13.00) == CommandResult { stdout: shelf + checkout }
+  outcome = price_wine(12.99)
+  expect outcome.exit_code == 0 and outcome.stdout.count("$188.90\n") == 2
 }

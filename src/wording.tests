@@ -1,4 +1,6 @@
-import ./deals { Reward }
+import server/scenarios { CommandResult }
+import ./fixtures { files_of, four_products }
+import ./main { run_audit }
 
 fn deal(quantity: Quantity, reward: Reward) -> Meaning { :deal(Deal { quantity, reward }) }
 
@@ -91,4 +93,22 @@ test "a wording that doesn't fit the parts is refused" {
   )
   expect parse(wording, [1, 2]) is none
   expect parse("meal deal $5") is none and parse("meal deal $5", [1_000_000, 1]) is none
+}
+
+test "a full stop doesn't turn a count of units into dollars" with scenarios {
+  labels = ["L1,A,3 for 2.", "L2,B,3 for $2", "L3,C,3 for $5.", "L4,D,buy 2 get 1 free."]
+  rules = ["R1,A,3 for 2", "R2,B,3 for 2.", "R3,C,3/$5.00", "R4,D,3 for 2"]
+  stdout = """
+    Overcharge of $2.00: rule R2 takes off less than label L2
+      label     L2 (line 3) "3 for $2"
+      rule      R2 (line 3) "3 for 2."
+      basket    3 x B, on 2027-01-08 with no card
+      shelf     $2.00 = $6.00 - $4.00 (L2)
+      checkout  $4.00 = $6.00 - $2.00 (R2)
+
+    Found 1 overcharge and 0 undercharges on 2027-01-08.
+
+    """
+  files = files_of(four_products, labels, rules)
+  expect run_audit(files) == CommandResult { exit_code: 1, stdout }
 }
