@@ -42,11 +42,6 @@ test "a row that's set aside adds no exclusion and no card to the report" with s
   ]
 }
 
-test "a surveyed product's overcharge is found though a sound one elsewhere looks just like it" {
-  store = store_of(["L1,A;B,bogo"], ["R1,A,bogo"])
-  expect causes_and_baskets(survey_of(store, [1])) == [(:unmatched(0), [0, 1])]
-}
-
 test "a stack outside the survey doesn't hide one inside it" {
   shared = ["X0,A;B,bogo", "X1,A,$0.10 off"]
   store = store_of(shared + ["X2,all,10% off,,2"], [shared[0], shared[1], "X2,all,10% off"])
@@ -100,6 +95,11 @@ test "a price tag that's set aside counts in a total, but isn't listed" with sce
 
 // Step 3: the kept rows, tried again beside all the others.
 
+test "a surveyed product's overcharge is found though a sound one elsewhere looks just like it" {
+  store = store_of(["L1,A;B,bogo"], ["R1,A,bogo"])
+  expect causes_and_baskets(survey_of(store, [1])) == [(:unmatched(0), [0, 1])]
+}
+
 test "a wrong tag elsewhere is only reported for a row that's kept" {
   store = store_of(["L1,A;B,$1.50"], ["R1,A,$1.50", "R2,B,$1.75", "R3,C,$2.25"])
   [finding] = survey_of(store, [0]).findings else panic("expected one")
@@ -122,6 +122,57 @@ test "a label that's set aside only excuses a kept rule if a kept label has the 
   expect survey_of(sound, [1]).findings.map(finding => finding.cause) == [:unmatched(0)]
 }
 
+test "a survey still says that no label matches a rule where the whole audit does" {
+  sale = "X,A,half price"
+  labels = ["L1,A;B,25% off,,2,,,2027-01-09", sale]
+  store = store_of(labels, ["R1,A,25% off,,2,,,2027-01-09", "R2,A;B,25% off,,2", sale])
+  expect causes_and_baskets(survey_of(store, [1])) == causes_and_baskets(audit_of(store))
+  expect audit_of(store).findings.any(finding => finding.cause == :unmatched(1))
+}
+
+// R4 charges C right, so the kept rows' finding on C is dropped, and A is tried again beside L2.
+test "a stack isn't blamed if one of its offers is set aside" {
+  store = store_of(
+    ["L1,A;B,10% off,,2", "L2,A,25% off", "L3,C;D,half price"],
+    ["R1,A;B,10% off", "R2,A,25% off", "R3,D,half price", "R4,C,now $1"],
+  )
+  expect audit_of(store).findings.map(finding => finding.cause) is [:not_combined([1, 0], _)]
+  expect survey_of(store, [1, 3]).findings.is_empty()
+}
+
+// Without R3, A stands for C, which is then no longer sampled beside its neighbor D.
+test "a sampled survey finds the overcharge that the whole audit does" {
+  store =
+    store_of(["L1,all,3 for $5"], ["R1,A;B;C,3 for $5", "R2,B;D,3 for $5", "R3,A,3 for $5.50"])
+  effort = Effort { max_baskets: 1 }
+  whole = audit_of(store, effort)
+  expect causes_and_baskets(whole) == [(:falls_short(0, 0, :products), [2, 2, 3])]
+  expect causes_and_baskets(survey_of(store, [1, 2, 3], effort)) == causes_and_baskets(whole)
+}
+
+test "a sampled survey finds it even if its basket has a product from another aisle" {
+  store =
+    store_of(["L1,all,3 for $5"], ["R1,A,2 for $3.50", "R2,B;D,3 for $5", "R3,A;B;C,3 for $5"])
+  expect causes_and_baskets(survey_of(store, [1, 3], Effort { max_baskets: 1 }))
+    == [(:falls_short(0, 2, :products), [2, 2, 3])]
+}
+
+test "a sampled survey reports a basket once, though the whole audit blames another row for it" {
+  store = store_of(["L1,A,bogo", "L2,B,3 for $5"], ["R1,A;B,3 for $5"])
+  audit = survey_of(store, [0], Effort { max_items: 2 })
+  expect causes_and_baskets(audit) == [(:falls_short(0, 0, :amount), [0, 0])]
+}
+
+test "a sampled survey adds nothing for a product alone, since each one was tried" {
+  sound = "X,B,25% off,,2,,gold"
+  store = store_of(["L1,A;B,now $1.50,2,,,silver", sound], ["R1,A;B,now $1.50,2,,,gold", sound])
+  audit = survey_of(store, [0], Effort { max_items: 1 })
+  expect audit.findings.filter(finding => finding.cheaper == :shelf).map(finding => finding.cause)
+    == [:falls_short(0, 0, :card)]
+}
+
+// Step 4: the whole audit's overcharges on surveyed products.
+
 const bun_and_yogurt = "sku,name,price\nBUN,Bun,2.00\nYOG,Yogurt,2.00\n"
 
 test "a survey names the kept rule that needs a card, on a basket of its own products"
@@ -143,40 +194,6 @@ test "a survey names the kept rule that needs a card, on a basket of its own pro
   files = files_of(bun_and_yogurt, labels, rules)
   expect run_audit(files, "--surveyed YOG") == CommandResult { exit_code: 1, stdout }
 }
-
-test "a survey still says that no label matches a rule where the whole audit does" {
-  sale = "X,A,half price"
-  labels = ["L1,A;B,25% off,,2,,,2027-01-09", sale]
-  store = store_of(labels, ["R1,A,25% off,,2,,,2027-01-09", "R2,A;B,25% off,,2", sale])
-  expect causes_and_baskets(survey_of(store, [1])) == causes_and_baskets(audit_of(store))
-  expect audit_of(store).findings.any(finding => finding.cause == :unmatched(1))
-}
-
-// Without R3, A stands for C, which is then no longer sampled beside its neighbor D.
-test "a sampled survey finds the overcharge that the whole audit does" {
-  store =
-    store_of(["L1,all,3 for $5"], ["R1,A;B;C,3 for $5", "R2,B;D,3 for $5", "R3,A,3 for $5.50"])
-  effort = Effort { max_baskets: 1 }
-  whole = audit_of(store, effort)
-  expect causes_and_baskets(whole) == [(:falls_short(0, 0, :products), [2, 2, 3])]
-  expect causes_and_baskets(survey_of(store, [1, 2, 3], effort)) == causes_and_baskets(whole)
-}
-
-test "a sampled survey reports a basket once, though the whole audit blames another row for it" {
-  store = store_of(["L1,A,bogo", "L2,B,3 for $5"], ["R1,A;B,3 for $5"])
-  audit = survey_of(store, [0], Effort { max_items: 2 })
-  expect causes_and_baskets(audit) == [(:falls_short(0, 0, :amount), [0, 0])]
-}
-
-test "a sampled survey adds nothing for a product alone, since each one was tried" {
-  sound = "X,B,25% off,,2,,gold"
-  store = store_of(["L1,A;B,now $1.50,2,,,silver", sound], ["R1,A;B,now $1.50,2,,,gold", sound])
-  audit = survey_of(store, [0], Effort { max_items: 1 })
-  expect audit.findings.filter(finding => finding.cheaper == :shelf).map(finding => finding.cause)
-    == [:falls_short(0, 0, :card)]
-}
-
-// Step 4: the whole audit's overcharges on surveyed products.
 
 test "a survey keeps an overcharge that the whole audit blames on a rule outside it"
     with scenarios {
@@ -323,4 +340,14 @@ test "a card that's set aside doesn't list a product that has a finding of its o
   finding = audit.findings.first_where(found => found.cause == :falls_short(0, 0, :products))
     else panic("expected one")
   expect finding.left_out == [0]
+}
+
+test "an overcharge that's put back keeps the list of the finding that it replaces" {
+  rules = [
+    "R1,B,25% off,1,,,silver,2027-01-02",
+    "R2,C,25% off,,,,,,2027-01-01",
+    "R3,A;C,25% off,,,,,,2027-01-01",
+  ]
+  finding = survey_of(store_of(["L1,all,25% off"], rules), [2, 3]).findings[0]
+  expect finding.sample.basket == [3] and finding.left_out == [1, 3]
 }
