@@ -1,7 +1,7 @@
 // Decides whose rule is whose, so that one which is there for another label doesn't answer for this
 // one. Where the checkout is cheaper, the same goes with labels and rules the other way round.
 //
-// A rule can have several twins, and `Pairing` doesn't choose among them. Two tests here do:
+// A rule can have several twins, and `Pairing` doesn't choose among them. Two questions here do:
 //
 // 1. `is_spoken_for` is always asked. It only gives a rule to another label if the terms show that
 //    it's that one's, so a rule may still honor several labels on one receipt.
@@ -76,11 +76,10 @@ pub fn stands_for_price(hearing: Hearing, id: ListingId) -> Bool {
     and merged.on(hearing.side.other()).offers.has(hearing.promise.offer)
 }
 
-// The first test: whether the candidate is there for another offer, or for a price.
+// The first question: whether the candidate is there for another offer, or for a price.
 pub fn is_spoken_for(hearing: Hearing, candidate: Candidate) -> Bool {
-  hearing.pairing.twins_of(hearing.side, candidate.id)
-      .any(twin => belongs_to(hearing, candidate, twin))
-    or stands_for_price(hearing, candidate.id)
+  twins = hearing.pairing.twins_of(hearing.side, candidate.id)
+  twins.any(twin => belongs_to(hearing, candidate, twin)) or stands_for_price(hearing, candidate.id)
 }
 
 // Returns the deals on the product that a listing is kept from by `excludes`, in either one's row.
@@ -151,9 +150,9 @@ fn can_replace(substitute: Offer, offer: Offer, receipt: Receipt, book: Book) ->
   pricing.cheapest(items).total() <= receipt.total()
 }
 
-// The second test: returns the listings that went to other offers than the promised one. A listing
-// can serve both if the other offer, with that listing's limit, makes this one needless on the
-// receipt that has it.
+// The second question: which listings went to other offers than the promised one. A listing can
+// serve both if the other offer, with that listing's limit, makes this one needless on the receipt
+// that has it.
 pub fn taken(hearing: Hearing, receipt: Receipt) -> List<ListingId> {
   promised = hearing.promise.offer
   hand_out_twins(hearing).filter_map((id, owner) => {

@@ -1,9 +1,8 @@
 // Audits just the part of a store that was surveyed, for `--surveyed`.
 //
-// It would be enough to audit the kept rows alone, if they had no products outside the survey. But
-// the rows that are set aside change those products' prices, and sway what's tried and who's
-// blamed. `run` has a step for each promise that this puts at risk, and the sections below follow
-// it.
+// Auditing the kept rows alone isn't enough, because they may cover products in other aisles too.
+// The rows that are set aside change those products' prices, and sway what's tried and who's
+// blamed. So `run` has a step for each of the survey's promises, and the sections below follow it.
 import ./audit { Audit, Draft }
 import ./blame { AnyRow, Cause, Policy }
 import ./books { Visit }
