@@ -66,6 +66,20 @@ test "bad input is refused" with scenarios {
   expect run_on(files, "price p l r SOUP") == refusal(`l:2: no SKU or group is named "TEA"`)
 }
 
+const readme: Str = embed "../README.md"
+const yogurt_products: Str = embed "../sample/yogurt/products.csv"
+const yogurt_labels: Str = embed "../sample/yogurt/labels.csv"
+const yogurt_rules: Str = embed "../sample/yogurt/rules.csv"
+
+test "the example in README.md runs as shown" with scenarios {
+  files = Files { products: yogurt_products, labels: yogurt_labels, rules: yogurt_rules }
+  outcome = run_audit(files)
+  expect outcome.exit_code == 1
+  for shown in [files.products, files.labels, files.rules, outcome.stdout] {
+    expect readme.replace("\n    ", "\n").contains("\n\n{shown}\n")
+  }
+}
+
 test "audit explains each disagreement in the sample" with scenarios {
   expect run_audit(sample, "--through 2027-01-31")
     == CommandResult { exit_code: 1, stdout: sample_report }

@@ -1,0 +1,2 @@
+id,products,offer
+L1,yogurt,Three for five dollars
